@@ -1,0 +1,109 @@
+// A polygon is a list of its corners, in order round it in either direction.
+import ./plane { Line, Point, point, polar }
+
+// Rounding leaves slivers where two edges coincide. They're far below this many square millimeters,
+// and anything that a screen can show is far above it.
+pub const negligible_area = 0.01
+
+pub fn regular(center: Point, radius: F64, corners: Size) -> List<Point> {
+  List.filled_by(corners, i => center + polar(radius, 360.0 * F64(i) / F64(corners)))
+}
+
+// This is positive if the corners go clockwise.
+fn signed_area(corners: [Point]) -> F64 {
+  var previous = corners.last() else return 0.0
+  var doubled = 0.0
+  for corner in corners {
+    doubled += previous.quarter_turn().dot(corner)
+    previous = corner
+  }
+
+  doubled / 2.0
+}
+
+pub fn area(corners: [Point]) -> F64 { signed_area(corners).abs() }
+pub fn is_negligible(corners: [Point]) -> Bool { area(corners) < negligible_area }
+
+// A point is inside if a ray from it crosses the outline an odd number of times.
+pub fn contains(corners: [Point], spot: Point) -> Bool {
+  var previous = corners.last() else return false
+  var is_inside = false
+  for corner in corners {
+    if (corner.y > spot.y) != (previous.y > spot.y) {
+      share = (spot.y - corner.y) / (previous.y - corner.y)
+      if spot.x < corner.x + (previous.x - corner.x) * share { is_inside = not is_inside }
+    }
+
+    previous = corner
+  }
+
+  is_inside
+}
+
+// If the line cuts a concave polygon into several parts, they're joined by edges of no width.
+pub fn part_in_front(corners: [Point], line: Line) -> List<Point> {
+  var previous = corners.last() else return []
+  var part = List<Point>()
+  for corner in corners {
+    (before, after) = (line.height_of(previous), line.height_of(corner))
+    if (before > 0.0) != (after > 0.0) {
+      part.push(previous.toward(corner, before / (before - after)))
+    }
+
+    if after > 0.0 { part.push(corner) }
+    previous = corner
+  }
+
+  part
+}
+
+// The lines along a convex polygon's edges, each facing its inside.
+pub fn walls(convex: [Point]) -> List<Line> {
+  is_clockwise = signed_area(convex) > 0.0
+  var lines = List<Line>()
+  for i, corner in convex {
+    line = Line.through(corner, convex[(i + 1) % convex.size]) else continue
+    lines.push(if is_clockwise { line } else { line.reversed() })
+  }
+
+  lines
+}
+
+pub fn part_within(corners: [Point], enclosure: [Line]) -> List<Point> {
+  var part = corners.list()
+  for wall in enclosure {
+    if part.any(corner => wall.height_of(corner) <= 0.0) { part = part_in_front(part, wall) }
+  }
+
+  part
+}
+
+// What's left of a polygon when all that's within the walls is taken away.
+pub fn parts_outside(corners: [Point], enclosure: [Line]) -> List<List<Point>> {
+  if is_negligible(part_within(corners, enclosure)) { return [corners.list()] }
+  var parts = List<List<Point>>(), rest = corners.list()
+  for wall in enclosure {
+    outside = part_in_front(rest, wall.reversed())
+    if is_negligible(outside) { continue }
+    parts.push(outside)
+    rest = part_in_front(rest, wall)
+  }
+
+  parts
+}
+
+pub data Bounds { low: Point, high: Point }
+
+pub fn bounds(points: [Point]) -> Bounds {
+  var low = points.first() else Point {}
+  var high = low
+  for spot in points {
+    low = point(min(low.x, spot.x), min(low.y, spot.y))
+    high = point(max(high.x, spot.x), max(high.y, spot.y))
+  }
+
+  Bounds { low, high }
+}
+
+pub fn Bounds.center(self) -> Point { @low.toward(@high, 0.5) }
+pub fn Bounds.size(self) -> Point { @high - @low }

@@ -1,0 +1,60 @@
+// One flat part of a folded crepe, bounded by creases and by the rim.
+import ../geometry/plane { Line, Point, Pose }
+import ../geometry/polygon
+import ./crepe { Morsel }
+
+// The outline is convex, and is in the table's coordinates. The pose takes a point of the flat
+// crepe to the table.
+pub data Layer { outline: List<Point>, pose: Pose, morsels: List<Morsel> }
+
+// Whether the side that has the fillings is on top.
+pub fn Layer.is_face_up(self) -> Bool { not @pose.is_mirrored() }
+
+pub fn Layer.covers(self, spot: Point) -> Bool { polygon.contains(@outline, spot) }
+pub fn Layer.position_of(self, morsel: Morsel) -> Point { @pose.to_world(morsel.home) }
+
+// The part of the flat crepe that this layer was.
+pub fn Layer.flat_outline(self) -> List<Point> { @outline.map(corner => @pose.to_own(corner)) }
+
+pub fn Layer.mirrored(self, line: Line) -> Layer {
+  claim identical(result.morsels, @morsels)
+
+  Layer {
+    outline: @outline.map(corner => line.mirror(corner)),
+    pose: @pose.mirrored(line),
+    morsels: @morsels,
+  }
+}
+
+pub data Halves { behind: Layer?, in_front: Layer? }
+
+pub spec fn copies_in(layer: Layer?, morsel: Morsel) -> Int {
+  if layer is some(found) { found.morsels.count_of(morsel) } else { 0 }
+}
+
+// A crease that only grazes the layer leaves it whole.
+pub fn Layer.split(self, crease: Line) -> Halves {
+  claim every morsel: Morsel {
+    copies_in(result.behind, morsel) + copies_in(result.in_front, morsel)
+      == @morsels.count_of(morsel)
+  }
+
+  front = polygon.part_in_front(@outline, crease)
+  back = polygon.part_in_front(@outline, crease.reversed())
+  if polygon.is_negligible(front) { return Halves { behind: self, in_front: none } }
+  if polygon.is_negligible(back) { return Halves { behind: none, in_front: self } }
+
+  var behind = List<Morsel>(), in_front = List<Morsel>()
+  for morsel in @morsels {
+    if crease.height_of(@position_of(morsel)) > 0.0 {
+      in_front.push(morsel)
+    } else {
+      behind.push(morsel)
+    }
+  }
+
+  Halves {
+    behind: Layer { outline: back, pose: @pose, morsels: behind },
+    in_front: Layer { outline: front, pose: @pose, morsels: in_front },
+  }
+}

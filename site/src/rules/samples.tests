@@ -1,0 +1,71 @@
+// What the tests of the rules share: a crepe, generated folds, and a slow model of folding.
+import ../geometry/plane { Line, Point, point }
+import ../geometry/polygon
+import ./bundle { Bundle }
+import ./cook
+import ./crepe { Crepe }
+
+// Chocolate is on the left, cream is at the bottom right, and three bananas are at the top right.
+pub fn sample_crepe() -> Crepe {
+  spreads = [
+    cook.dollop(:chocolate, point(-75.0, 0.0), 40.0, 80.0),
+    cook.dollop(:cream, point(70.0, 70.0), 30.0, 30.0),
+  ]
+  Crepe { toppings: spreads + cook.pieces(:banana, [(30, -60), (70, -30), (90, -80)]) }
+}
+
+// A fold's offset is from the middle of the bundle, so that it seldom misses.
+pub type Step = fold(turn: u8, offset: i8) | turn_over
+
+// What a step did. Everything in front of the line was swung over it, or else the whole bundle was.
+pub data Swing { line: Line, is_whole: Bool }
+
+pub data Sample { bundle: Bundle, swings: List<Swing> }
+
+pub fn fold_sample(steps: [Step]) -> Sample {
+  var folded = Bundle(sample_crepe()), swings = List<Swing>()
+  for step in steps.first_items(6) {
+    match step {
+      :fold(turn, offset) => {
+        degrees = F64(turn) * 15.0
+        middle = polygon.bounds(folded.corners()).center()
+        line = Line.facing(degrees, Line.facing(degrees, 0.0).height_of(middle) + F64(offset))
+        folded = folded.folded(line) catch :misses_the_crepe { continue }
+        swings.push(Swing { line, is_whole: false })
+      }
+      :turn_over => {
+        swings.push(Swing { line: folded.spine(), is_whole: true })
+        folded = folded.turned_over()
+      }
+    }
+  }
+
+  Sample { bundle: folded, swings }
+}
+
+pub data Pierced { home: Point, is_face_up: Bool }
+
+// What a pin would go through, from the table up. This knows nothing of layers. It takes back the
+// last swing, and asks the same of the spot and of its mirror image.
+pub fn pierce(swings: [Swing], spot: Point) -> List<Pierced> {
+  swing = swings.last() else {
+    if not polygon.contains(crepe.rim, spot) { return [] }
+    return [Pierced { home: spot, is_face_up: true }]
+  }
+
+  if not swing.is_whole and swing.line.height_of(spot) > 0.0 { return [] }
+  earlier = swings[..swings.size - 1]
+  swung = pierce(earlier, swing.line.mirror(spot))
+    .reversed()
+    .map(hole => Pierced { ..hole, is_face_up: not hole.is_face_up })
+  if swing.is_whole { swung } else { pierce(earlier, spot) + swung }
+}
+
+// Spots all over the bundle and just beyond it, at odd distances so that none is on a crease.
+pub fn probes(folded: Bundle, across: Size) -> List<Point> {
+  box = polygon.bounds(folded.corners())
+  step = (box.size() + point(4.1237, 4.7319)) / F64(across)
+  List.filled_by(across * across, i => {
+    box.low + point(step.x * F64(i % across) - 0.3719, step.y * F64(i / across) - 0.6173)
+  })
+}

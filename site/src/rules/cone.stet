@@ -1,0 +1,57 @@
+// A paper cone, pressed flat, is a wedge with a round top. In its own coordinates the tip is at the
+// origin, and it opens upward.
+import ../geometry/plane { Point, Pose, point, polar }
+
+// `spread` is the angle at the tip, in degrees. `length` is from the tip to the top.
+pub table Cone | label: Str     | spread: F64 | length: F64 {
+  classic      | "classic cone" | 62.0        | 178.0
+  slim         | "slim cone"    | 46.0        | 200.0
+  wide         | "wide cone"    | 84.0        | 152.0
+}
+
+// The point at this distance from the tip. `across` goes from -1 on the left to 1 on the right.
+pub fn Cone.spot(self, distance: F64, across: F64) -> Point {
+  polar(distance, 270.0 + across * @spread / 2.0)
+}
+
+pub fn Cone.outline(self) -> List<Point> {
+  [Point {}] + List.filled_by(25, i => @spot(@length, F64(i) / 12.0 - 1.0))
+}
+
+// How a bundle sits in a cone. `pose` lays the cone on the table round the bundle, and `reach` is
+// the distance from the tip to the farthest corner.
+pub data Fit { cone: Cone, pose: Pose, reach: F64 }
+
+pub fn Fit.is_inside(self) -> Bool { @reach <= @cone.length }
+pub fn Fit.overhang(self) -> F64 { max(@reach - @cone.length, 0.0) }
+
+// Tries the bundle at every whole degree, and keeps the way in which it sinks deepest.
+pub fn Cone.fit(self, corners: [Point]) -> Fit {
+  var best = @drop_in(corners, 0.0)
+  for degrees in 1..360 {
+    other = @drop_in(corners, F64(degrees))
+
+    // The margin keeps rounding from choosing between two ways that are equally good.
+    if other.reach < best.reach - 1e-6 { best = other }
+  }
+
+  best
+}
+
+// Slides the cone up round the corners, until both of its sides touch them.
+fn Cone.drop_in(self, corners: [Point], degrees: F64) -> Fit {
+  turned = Pose(degrees: degrees)
+  slope = (@spread / 2.0).to_radians().tan()
+  var right = -F64.infinity(), left = -F64.infinity()
+  for corner in corners {
+    upright = turned.to_own(corner)
+    right = max(right, upright.y * slope + upright.x)
+    left = max(left, upright.y * slope - upright.x)
+  }
+
+  tip = turned.to_world(point((right - left) / 2.0, (right + left) / (2.0 * slope)))
+  var reach = 0.0
+  for corner in corners { reach = max(reach, corner.distance_to(tip)) }
+
+  Fit { cone: self, pose: Pose(origin: tip, degrees: degrees), reach }
+}

@@ -27,6 +27,8 @@ pub fn Fit.overhang(self) -> F64 { max(@reach - @cone.length, 0.0) }
 
 // Tries the bundle at every whole degree, and keeps the way in which it sinks deepest.
 pub fn Cone.fit(self, corners: [Point]) -> Fit {
+  claim result.cone == self
+
   var best = @drop_in(corners, 0.0)
   for degrees in 1..360 {
     other = @drop_in(corners, F64(degrees))

@@ -1,0 +1,82 @@
+// Judges a bundle as a customer would.
+import ./bite { Bite }
+import ./bundle { Bundle }
+import ./cone { Cone, Fit }
+import ./crepe { Crepe }
+import ./filling { Filling }
+import ./mess { Smear }
+
+// What a customer makes of one bite. A dry one has no filling at all.
+pub data Taste { bite: Bite, missing: List<Filling>, is_dry: Bool, is_too_thick: Bool }
+
+spec fn holds(mouthful: Bite, filling: Filling) -> Bool {
+  any placed in mouthful.contents { placed.morsel.filling() == filling }
+}
+
+// `jaw` is the most layers that the customer can bite through in comfort.
+pub fn taste(mouthful: Bite, wanted: [Filling], jaw: Int) -> Taste {
+  require jaw >= 0
+  claim identical(result.bite, mouthful)
+  claim every filling: Filling {
+    result.missing.has(filling) == (wanted.has(filling) and not holds(mouthful, filling))
+  }
+
+  claim result.is_dry == every placed in mouthful.contents { placed.morsel.stuff == :batter }
+  claim result.is_too_thick == any placed in mouthful.contents { placed.depth > jaw }
+
+  Taste {
+    bite: mouthful,
+    missing: wanted.filter(
+      filling => not mouthful.contents.any(placed => placed.morsel.filling() == filling)
+    ),
+    is_dry: mouthful.contents.all(placed => placed.morsel.stuff == :batter),
+    is_too_thick: mouthful.thickness() > jaw,
+  }
+}
+
+pub fn Taste.is_full(self) -> Bool { @missing.is_empty() }
+pub fn Taste.is_perfect(self) -> Bool { @is_full() and not @is_too_thick }
+
+pub type Review {
+  pub readonly fit: Fit,
+  pub readonly smears: List<Smear>,
+  pub readonly tastes: List<Taste>,
+}
+
+pub fn Review.new(folded: Bundle, paper: Cone, jaw: Int) -> Review {
+  require jaw >= 0
+
+  // Every smear and every bite is reported.
+  claim identical(result.smears, mess.smears(folded))
+  claim identical(result.tastes.map(judged => judged.bite), bite.bites(folded, result.fit))
+
+  claim result.fit.cone == paper
+
+  // The stars are given for just what the game asks, and for nothing less.
+  claim result.is_full() == every judged in result.tastes {
+    every topping in folded.crepe.toppings { holds(judged.bite, topping.filling) }
+  }
+
+  claim result.is_tender() == every judged in result.tastes {
+    every placed in judged.bite.contents { placed.depth <= jaw }
+  }
+
+  fit = paper.fit(folded.corners())
+  wanted = folded.crepe.fillings()
+  tastes = bite.bites(folded, fit).map(mouthful => taste(mouthful, wanted, jaw))
+  Review { fit, smears: mess.smears(folded), tastes }
+}
+
+pub fn Review.is_clean(self) -> Bool { @smears.is_empty() }
+pub fn Review.is_full(self) -> Bool { @tastes.all(judged => judged.is_full()) }
+pub fn Review.is_tender(self) -> Bool { @tastes.all(judged => not judged.is_too_thick) }
+
+// A bundle that fits earns a star for each of those three.
+pub fn Review.stars(self) -> Int {
+  claim 0 <= result <= 3
+  claim (result == 3)
+    == (@fit.reach <= @fit.cone.length and @smears.is_empty() and @is_full() and @is_tender())
+
+  if not @fit.is_inside() { return 0 }
+  Int(@is_clean()) + Int(@is_full()) + Int(@is_tender())
+}

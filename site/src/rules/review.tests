@@ -1,0 +1,39 @@
+import ../geometry/plane { Line, point }
+import ./cook
+
+// This folds the right over the left, the bottom over the top, and then that quarter in half.
+fn eighth(toppings: List<crepe.Topping>) -> Bundle {
+  Bundle(Crepe { toppings })
+    .folded(Line.facing(0.0, 0.0))
+    .folded(Line.facing(90.0, 0.0))
+    .folded(Line.facing(135.0, 0.0))
+}
+
+fn jam_all_over() -> crepe.Topping { cook.dollop(:jam, point(0.0, 0.0), 135.0, 135.0) }
+
+test "eight layers suit a jaw of eight, and are too thick for a jaw of seven" {
+  expect Review(eighth([jam_all_over()]), :classic, 8).stars() == 3
+  strained = Review(eighth([jam_all_over()]), :classic, 7)
+  expect strained.stars() == 2 and strained.tastes.all(judged => judged.is_too_thick)
+}
+
+test "one piece is tasted in one bite, whichever of the eight layers it's on" {
+  for layer in 0..8 {
+    center = plane.polar(20.0, 22.5 + 45.0 * F64(layer))
+    judged = Review(eighth([crepe.piece(:blueberry, center)]), :classic, 8)
+    expect judged.tastes.map(each => each.is_dry) == [true, true, true, true, true, false]
+    expect judged.tastes.count(each => each.missing == [:blueberry]) == 5
+  }
+}
+
+test "a bite that lacks one filling isn't dry" {
+  judged = Review(eighth([jam_all_over(), crepe.piece(:kiwi, point(8.0, 20.0))]), :classic, 8)
+  expect judged.tastes[0].missing == [:kiwi] and not judged.tastes[0].is_dry
+  expect judged.stars() == 2
+}
+
+test "a bundle that doesn't fit earns nothing, however clean it is" {
+  half = Bundle(Crepe { toppings: [jam_all_over()] }).folded(Line.facing(0.0, 0.0))
+  judged = Review(half, :classic, 8)
+  expect judged.is_clean() and judged.stars() == 0
+}

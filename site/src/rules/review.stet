@@ -2,7 +2,7 @@
 import ./bite { Bite }
 import ./bundle { Bundle }
 import ./cone { Cone, Fit }
-import ./crepe { Crepe }
+
 import ./filling { Filling }
 import ./mess { Smear }
 

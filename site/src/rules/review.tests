@@ -1,9 +1,10 @@
 import ../geometry/plane { Line, point }
 import ./cook
+import ./crepe
 
 // This folds the right over the left, the bottom over the top, and then that quarter in half.
 fn eighth(toppings: List<crepe.Topping>) -> Bundle {
-  Bundle(Crepe { toppings })
+  Bundle(crepe.Crepe { toppings })
     .folded(Line.facing(0.0, 0.0))
     .folded(Line.facing(90.0, 0.0))
     .folded(Line.facing(135.0, 0.0))
@@ -33,7 +34,7 @@ test "a bite that lacks one filling isn't dry" {
 }
 
 test "a bundle that doesn't fit earns nothing, however clean it is" {
-  half = Bundle(Crepe { toppings: [jam_all_over()] }).folded(Line.facing(0.0, 0.0))
+  half = Bundle(crepe.Crepe { toppings: [jam_all_over()] }).folded(Line.facing(0.0, 0.0))
   judged = Review(half, :classic, 8)
   expect judged.is_clean() and judged.stars() == 0
 }

@@ -1,0 +1,30 @@
+// What a customer asks for.
+import ../geometry/plane { Line }
+import ./bundle { Bundle }
+import ./cone { Cone }
+import ./crepe { Crepe }
+import ./review { Review }
+
+// `jaw` is the most layers that a customer can bite through in comfort.
+pub table Customer | label: Str       | jaw: Size {
+  odile            | "Odile"          | 12
+  bastien          | "Bastien"        | 12
+  amara            | "Amara"          | 10
+  pip              | "Little Pip"     | 7
+  kenji            | "Kenji"          | 14
+  rose             | "Grandma Rose"   | 9
+  tomas            | "Tomás"          | 12
+  critic           | "Madame Verdier" | 10
+}
+
+// `chef_folds` is one way to earn three stars.
+pub data Order {
+  title: Text,
+  customer: Customer,
+  request: Text,
+  cone: Cone,
+  crepe: Crepe,
+  chef_folds: List<Line>,
+}
+
+pub fn Order.review(self, folded: Bundle) -> Review { Review(folded, @cone, @customer.jaw) }

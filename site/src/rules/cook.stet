@@ -4,7 +4,7 @@ import ../geometry/polygon
 import ./crepe { Topping }
 import ./filling { Filling }
 
-const outline_corners = 40
+const outline_corners = 64
 
 // An oval with a wavy edge, which reaches about `length` and `width` from its center.
 pub fn dollop(

@@ -14,7 +14,7 @@ pub data Topping { filling: Filling, center: Point, outline: List<Point> }
 
 pub fn piece(filling: Filling, center: Point) -> Topping {
   size = filling.piece_radius else panic("a spread has no pieces")
-  Topping { filling, center, outline: polygon.regular(center, size, 16) }
+  Topping { filling, center, outline: polygon.regular(center, size, 24) }
 }
 
 // A piece is known by its position in the list of toppings.

@@ -7,6 +7,7 @@
   --radius: 12px;
   --wall: light-dark(#f8efdf, #1f1a16);
   --slate: #21484c;
+  --chalk: #f8f1e2;
 }
 
 body { background: var(--wall) }
@@ -30,13 +31,25 @@ canvas { display: block; width: 100%; height: 100% }
 
 .kitchen { flex: 1; display: grid; gap: 12px 16px; padding-bottom: 16px }
 
+/* The table */
 .table {
-  position: relative;
-  min-height: 480px;
+  display: flex;
+  flex-direction: column;
   border-radius: 18px;
   overflow: hidden;
-  color: #f6efe0;
+  color: var(--chalk);
   background: radial-gradient(circle at 50% 45%, #35696c, var(--slate) 75%);
 }
 
-.table canvas { position: absolute; inset: 0 }
+.board { position: relative; flex: 1; min-height: 380px }
+.board canvas { position: absolute; inset: 0 }
+#table { touch-action: none; cursor: grab }
+#table.holding { cursor: grabbing }
+
+.advice { margin: 0; padding: 12px 16px 0; text-align: center; font-size: 1rem }
+
+.tools { display: flex; align-items: center; gap: 4px; padding: 10px; background: rgb(0 0 0 / 0.22) }
+.tool { color: var(--chalk); background: none; border-color: transparent; box-shadow: none; padding-inline: 10px }
+.tool:hover:enabled, .tool[aria-pressed="true"] { background: rgb(255 255 255 / 0.14) }
+.tool:disabled { opacity: 0.4 }
+.table :focus-visible { outline-color: var(--chalk) }

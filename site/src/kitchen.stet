@@ -1,10 +1,111 @@
-// The order that's being made.
+// The order that's being made, and the folds that have been made in it.
+import extra/undo
+import ./geometry/plane { Line, Point }
 import ./paint/layers { Skin }
-import ./rules/bundle { Bundle }
+import ./paint/swing { Swing }
+import ./rules/bundle { Bundle, Refusal }
+import ./rules/folding { Folding, Move }
 import ./rules/menu
 import ./screen
+import ./table/gesture { Drag }
 
 pub var order = menu.orders[0]
+pub var work = Folding(menu.orders[0].crepe)
+pub var history = undo.History<Folding>.new(max_steps: 100)
+pub var drag: Drag? = none
 
-pub live folded = Bundle(@order.crepe)
+// Why the latest fold wasn't made.
+pub var refusal: Refusal? = none
+
+// A move takes effect at once. These only show the flap on its way.
+pub var flap: Swing? = none
+pub var flap_progress = 0.0
+
 pub live skin = Skin { batter: screen.batter, crepe: @order.crepe }
+
+// The crease that would be made if the drag ended now, and the bundle that it would give.
+pub live crease: Line? = (try @drag).crease(@work.bundle)
+pub live preview: Bundle? = @work.bundle.folded(try @crease) catch _ { none }
+
+// Everything on the page describes this bundle, so it all follows a drag.
+pub live shown = @preview else @work.bundle
+
+pub fn begin_drag(pointer: Int, spot: Point) {
+  if @drag is not none { return }
+  settle()
+  @drag = Drag(pointer, spot, @work.bundle)
+}
+
+pub fn move_drag(pointer: Int, spot: Point) {
+  if edit @drag is some(held) and held.pointer == pointer { held.move_to(spot) }
+}
+
+pub fn end_drag(pointer: Int, spot: Point) {
+  if @drag?.pointer != pointer { return }
+  move_drag(pointer, spot)
+
+  // The preview has already shown the flap in place.
+
+  if @crease is some(line) { make(:fold(line), is_animated: false) }
+  @drag = none
+}
+
+pub fn cancel_drag() { @drag = none }
+
+pub fn make(move: Move, is_animated: Bool = true) {
+  settle()
+  next = @work.after(move) catch reason {
+    @refusal = reason
+    return
+  }
+
+  if is_animated { swing_flap(Swing(@work.bundle, move), is_backward: false) }
+  @history.record(replace(edit @work, next))
+}
+
+pub fn undo_move() {
+  settle()
+  before = copy @work
+  if @history.undo(edit @work) { show_change(before) }
+}
+
+pub fn redo_move() {
+  settle()
+  before = copy @work
+  if @history.redo(edit @work) { show_change(before) }
+}
+
+// This is a step of its own, so Undo brings the folds back.
+pub fn unfold() {
+  settle()
+  if not @work.moves.is_empty() { @history.record(replace(edit @work, Folding(@order.crepe))) }
+}
+
+// Ends whatever was under way, since it was about the bundle as it has been until now.
+fn settle() {
+  swing_flap.stop()
+  @flap = none
+  @drag = none
+  @refusal = none
+}
+
+// Swings a flap if the work differs from what it was by one move, in either direction.
+fn show_change(before: Folding) {
+  if @work.moves.last() is some(move) and @work.moves == before.moves + [move] {
+    swing_flap(Swing(before.bundle, move), is_backward: false)
+  } else if before.moves.last() is some(move) and before.moves == @work.moves + [move] {
+    swing_flap(Swing(@work.bundle, move), is_backward: true)
+  }
+}
+
+action swing_flap(moving: Swing, is_backward: Bool = false) {
+  restart if running
+
+  @flap = moving
+  @flap_progress = if is_backward { 1.0 } else { 0.0 }
+  await screen.animate(
+    420ms,
+    share => @flap_progress = if is_backward { 1.0 - share } else { share },
+  )
+  @flap = none
+}

@@ -1,21 +1,88 @@
 // The table on which the crepe is folded.
 import browser
 import ../geometry/camera { Camera }
+import ../geometry/plane { Point, point }
 import ../kitchen
 import ../paint/canvas
+import ../paint/guides
+import ../paint/swing { Swing }
+import ../rules/bundle { Bundle }
 import ../screen
+import ./toolbar { Toolbar }
+
+pub fn framing(folded: Bundle) -> Camera { Camera.framing(folded.corners(), 42.0, 280.0) }
+
+var lens = framing(kitchen.work.bundle)
+
+// The view holds still during a drag, so that the crepe stays under the pointer.
+task follow_bundle {
+  run while kitchen.drag is none
+  restart on kitchen.work
+
+  (from, to) = (copy @lens, framing(kitchen.work.bundle))
+  if from != to {
+    await screen.animate(500ms, share => @lens = from.toward(to, share))
+  }
+}
+
+// A button that's let go in another window is never reported.
+task drop_on_blur {
+  loop {
+    await Window.wait_for(["blur"])
+    kitchen.cancel_drag()
+  }
+}
+
+fn spot_of(event: PointerEvent) -> Point {
+  @lens.to_world(point(event.x, event.y), point(event.width, event.height))
+}
+
+fn paint() {
+  sheet = canvas.wipe(document.element("canvas#table")) else return
+  sheet.look_through(@lens)
+  pen = sheet.pen
+  if kitchen.flap is some(flap) {
+    flap.paint(pen, kitchen.skin, kitchen.flap_progress)
+    return
+  }
+
+  if kitchen.preview is not none and kitchen.crease is some(crease) {
+    guides.footprint(pen, Swing(kitchen.work.bundle, :fold(crease)).lifted)
+  }
+
+  kitchen.skin.paint_stack(pen, kitchen.shown.layers)
+  if kitchen.crease is some(crease) { guides.dashed_line(pen, crease) }
+  if kitchen.drag is some(drag) and drag.has_moved { guides.fingertip(pen, drag.end) }
+}
+
+live advice = match kitchen.refusal {
+  :misses_the_crepe => "That fold missed the crepe."
+  :too_many_layers => "That's too many layers to fold again."
+  none => "Drag an edge over to fold it, or draw a line across from outside."
+}
 
 pub view Table() {
   task repaint {
-    restart on kitchen.folded, screen.size
+    restart on kitchen.shown, kitchen.drag, kitchen.flap, kitchen.flap_progress, @lens, screen.size
 
     await next_draw()
-    sheet = canvas.wipe(document.element("canvas#table")) else return
-    sheet.look_through(Camera.framing(kitchen.folded.corners(), 30.0, 270.0))
-    kitchen.skin.paint_stack(sheet.pen, kitchen.folded.layers)
+    paint()
   }
 
   <section class="table" aria-label="The table">
-    <canvas id="table" role="img" aria-label="The crepe"></canvas>
+    <p class="advice" role="status">{@advice}</p>
+    <div class="board">
+      <canvas
+        id="table"
+        role="img"
+        aria-label="The crepe, with {kitchen.work.fold_count().with_noun("fold", "folds")}"
+        class.holding={kitchen.drag is not none}
+        on.pointerdown={if event.button == 0 { kitchen.begin_drag(event.id, spot_of(event)) }}
+        on.pointermove={kitchen.move_drag(event.id, spot_of(event))}
+        on.pointerup={kitchen.end_drag(event.id, spot_of(event))}
+        on.pointercancel={if kitchen.drag?.pointer == event.id { kitchen.cancel_drag() }}
+      ></canvas>
+    </div>
+    <Toolbar/>
   </section>
 }

@@ -1,0 +1,82 @@
+import test_tabs { css, open_blank_tab, wait }
+import ./geometry/plane { point }
+import ./player { Player, is_bare, is_batter, is_chocolate, is_cream }
+
+with test_tabs
+
+test "the first crepe has chocolate on the left and cream at the bottom right" {
+  cook = Player()
+  expect is_chocolate(cook.color_at(-66.0, 0.0)) and is_cream(cook.color_at(50.0, 54.0))
+  expect is_bare(cook.color_at(130.0, 130.0))
+  expect cook.tab.is_disabled("Undo") and cook.tab.is_disabled("Unfold")
+}
+
+test "pulling an edge folds it over, and leaves the rest as it was" {
+  var cook = Player()
+  cook.pull(point(145.0, 0.0), point(-45.0, 0.0))
+  expect cook.has_folds(1)
+  expect is_bare(cook.color_at(80.0, 0.0))
+  expect is_batter(cook.color_at(-30.0, 0.0)) and is_chocolate(cook.color_at(-80.0, 0.0))
+}
+
+test "a line drawn across from outside folds the smaller side over" {
+  var cook = Player()
+  cook.hold(point(-40.0, -170.0), point(-40.0, 170.0))
+  cook.tab.pointer_up()
+  cook.expected = cook.expected.folded(Line.facing(180.0, 40.0))
+  wait(600ms)
+  expect is_bare(cook.color_at(-66.0, 0.0)) and is_cream(cook.color_at(85.0, 65.0))
+}
+
+test "Undo, Redo and Unfold go back and forth, and Unfold can be undone" {
+  var cook = Player()
+  cook.fold_in_eighths()
+  cook.tab.click("Undo")
+  expect cook.has_folds(2)
+  cook.tab.click("Redo")
+  expect cook.has_folds(3) and cook.tab.is_disabled("Redo")
+  cook.tab.click("Unfold")
+  expect cook.has_folds(0)
+  cook.tab.click("Undo")
+  wait(600ms)
+  expect cook.has_folds(3) and is_bare(cook.color_at(-110.0, -30.0))
+}
+
+test "turning the crepe over hides its fillings" {
+  cook = Player()
+  cook.tab.click("Turn over")
+  wait(600ms)
+  expect cook.has_folds(0) and is_batter(cook.color_at(66.0, 0.0))
+}
+
+test "a drag that comes back to where it began folds nothing" {
+  cook = Player()
+  cook.hold(point(140.0, 0.0), point(0.0, 0.0))
+  expect is_bare(cook.color_at(110.0, 20.0))
+  cook.point_at(139.0, 1.0)
+  cook.tab.pointer_up()
+  expect cook.has_folds(0) and cook.tab.is_disabled("Undo")
+}
+
+test "a pull away from the crepe is refused, with a reason" {
+  cook = Player()
+  cook.hold(point(148.0, 0.0), point(190.0, 0.0))
+  cook.tab.pointer_up()
+  expect cook.has_folds(0) and cook.tab.is_visible("That fold missed the crepe.")
+}
+
+test "a second finger is ignored, and a canceled touch folds nothing" {
+  tab = open_blank_tab()
+  tab.add_touch_screen()
+  tab.visit("/")
+  cook = Player { tab, expected: Bundle(menu.orders[0].crepe) }
+  (edge, middle) = (cook.pixel_of(point(140.0, 0.0)), cook.pixel_of(point(0.0, 0.0)))
+  tab.finger_down(css("#table"), edge.x, edge.y)
+  tab.finger_move(css("#table"), middle.x, middle.y)
+  tab.finger_down(css("#table"), middle.x, middle.y - 90.0, finger: 2)
+  tab.finger_move(css("#table"), middle.x, middle.y + 90.0, finger: 2)
+  tab.finger_up(finger: 2)
+  expect cook.has_folds(0) and is_bare(cook.color_at(110.0, 20.0))
+  tab.cancel_touch()
+  expect cook.has_folds(0) and not is_bare(cook.color_at(110.0, 20.0))
+}

@@ -1,0 +1,33 @@
+// The marks that are drawn over the bundle on the table.
+import browser
+import ../geometry/plane { Line, Point }
+import ../rules/layer { Layer }
+import ./canvas
+
+const chalk = "#fff8e8"
+
+// A dashed line right across the table. Its dark edge keeps it visible on the crepe.
+pub fn dashed_line(pen: CanvasRenderingContext2D, line: Line, color: Str = chalk) {
+  middle = line.nearest_to(Point {})
+  along = line.normal.quarter_turn() * 1500.0
+  canvas.apart(pen, () => {
+    pen.set_line_dash([5.0, 4.5])
+    canvas.trace_segment(pen, middle - along, middle + along)
+    canvas.stroke(pen, "rgb(30 20 10 / 0.55)", 2.0)
+    canvas.stroke(pen, color, 1.0)
+  })
+}
+
+// A faint picture of where a flap has been lifted from.
+pub fn footprint(pen: CanvasRenderingContext2D, flap: [Layer]) {
+  for layer in flap {
+    canvas.trace_outline(pen, layer.outline)
+    canvas.fill(pen, "rgb(255 240 205 / {0.16 / F64(flap.size)})")
+    canvas.stroke(pen, "rgb(255 240 205 / 0.25)", 0.5)
+  }
+}
+
+pub fn fingertip(pen: CanvasRenderingContext2D, spot: Point) {
+  canvas.disc(pen, spot, 3.2, chalk)
+  canvas.stroke(pen, "#5a3412", 0.8)
+}

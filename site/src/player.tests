@@ -1,0 +1,58 @@
+// Plays the game as a person would. Positions are in millimeters on the table.
+import test_tabs { BrowserTab, TestColor, css, open_tab, wait }
+import ./geometry/plane { Line, Point, point }
+import ./rules/bundle { Bundle }
+import ./rules/menu
+import ./table/table
+
+// `expected` is what should be on the table, which says where the camera should be.
+pub data Player { tab: BrowserTab, expected: Bundle }
+
+pub fn Player.new() -> Player {
+  Player { tab: open_tab("/"), expected: Bundle(menu.orders[0].crepe) }
+}
+
+pub fn Player.pixel_of(self, spot: Point) -> Point {
+  box = @tab.bounding_box(css("#table"))
+  table.framing(@expected).to_pixel(spot, point(box.width, box.height))
+}
+
+pub fn Player.point_at(self, x: F64, y: F64) {
+  pixel = @pixel_of(point(x, y))
+  @tab.point_at(css("#table"), pixel.x, pixel.y)
+}
+
+pub fn Player.color_at(self, x: F64, y: F64) -> TestColor {
+  pixel = @pixel_of(point(x, y))
+  @tab.color_at(css("#table"), pixel.x, pixel.y)
+}
+
+// Presses at one spot, and moves to another without letting go.
+pub fn Player.hold(self, from: Point, to: Point) {
+  @point_at(from.x, from.y)
+  @tab.pointer_down()
+  @point_at(to.x, to.y)
+}
+
+pub fn Player.pull(edit self, from: Point, to: Point) {
+  @hold(from, to)
+  @tab.pointer_up()
+  @expected = @expected.folded(Line.between(from, to) else panic("that's no pull"))
+  wait(600ms)
+}
+
+// The right half goes over the left, then the bottom over the top, and that's halved once more.
+pub fn Player.fold_in_eighths(edit self) {
+  @pull(point(140.0, 0.0), point(-140.0, 0.0))
+  @pull(point(-20.0, 120.0), point(-20.0, -120.0))
+  @pull(point(-120.0, -20.0), point(-20.0, -120.0))
+}
+
+pub fn Player.has_folds(self, count: Int) -> Bool {
+  @tab.name_of(css("#table")) == "The crepe, with {count.with_noun("fold", "folds")}"
+}
+
+pub fn is_chocolate(color: TestColor) -> Bool { color.a == 255 and color.r < 130 and color.b < 60 }
+pub fn is_cream(color: TestColor) -> Bool { color.a == 255 and color.b > 190 }
+pub fn is_batter(color: TestColor) -> Bool { color.a == 255 and color.r > 190 and color.b < 190 }
+pub fn is_bare(color: TestColor) -> Bool { color.a < 100 }

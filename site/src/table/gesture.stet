@@ -1,0 +1,50 @@
+// Turns a drag into a crease. All points are in the table's coordinates.
+import ../geometry/plane { Line, Point }
+import ../geometry/polygon
+import ../rules/bundle { Bundle }
+
+// A drag that's shorter than this is a click.
+const least_length = 8.0
+
+// A press that's this close to the edge takes hold of it.
+const grab_margin = 7.0
+
+// A drag that starts on the crepe pulls that spot along. One that starts beside it scores a line.
+pub type Grip = pull | score
+
+pub data Drag { pointer: Int, grip: Grip, start: Point, end: Point, has_moved: Bool = false }
+
+pub fn Drag.new(pointer: Int, spot: Point, folded: Bundle) -> Drag {
+  nearby = [spot] + polygon.regular(spot, grab_margin, 8)
+  grip = if nearby.any(near => folded.depth_at(near) > 0) { Grip.pull } else { Grip.score }
+  Drag { pointer, grip, start: spot, end: spot }
+}
+
+pub fn Drag.move_to(edit self, spot: Point) {
+  @end = spot
+  if @is_long() { @has_moved = true }
+}
+
+fn Drag.is_long(self) -> Bool { @start.distance_to(@end) >= least_length }
+
+// It's none until the drag is long enough, and a scored line has reached the crepe.
+pub fn Drag.crease(self, folded: Bundle) -> Line? {
+  if not @is_long() { return none }
+  if @grip == :pull { return Line.between(@start, @end) }
+  along = List.filled_by(41, i => @start.toward(@end, F64(i) / 40.0))
+  if along.all(spot => folded.depth_at(spot) == 0) { return none }
+  lifting_less(try Line.through(@start, @end), folded)
+}
+
+// Faces the line toward whichever side has less crepe, so that the smaller side is folded over.
+pub fn lifting_less(line: Line, folded: Bundle) -> Line {
+  if area_in_front(line, folded) <= area_in_front(line.reversed(), folded) {
+    line
+  } else {
+    line.reversed()
+  }
+}
+
+fn area_in_front(line: Line, folded: Bundle) -> F64 {
+  folded.layers.sum(layer => polygon.area(polygon.part_in_front(layer.outline, line)))
+}

@@ -1,0 +1,31 @@
+// The buttons along the bottom of the table.
+import icons { Icon }
+import ../kitchen
+
+pub view Toolbar() {
+  <div class="tools">
+    <Tool
+      label="Undo"
+      icon={icons.undo_2}
+      disabled={not kitchen.history.can_undo()}
+      on.click={kitchen.undo_move()}
+    />
+    <Tool
+      label="Redo"
+      icon={icons.redo_2}
+      disabled={not kitchen.history.can_redo()}
+      on.click={kitchen.redo_move()}
+    />
+    <Tool
+      label="Unfold"
+      icon={icons.rotate_ccw}
+      disabled={kitchen.work.moves.is_empty()}
+      on.click={kitchen.unfold()}
+    />
+    <Tool label="Turn over" icon={icons.flip_horizontal_2} on.click={kitchen.make(:turn_over)}/>
+  </div>
+}
+
+view Tool(label: Str, icon: icons.Drawing, ...button) {
+  <button class="tool" ...><Icon name={icon}/>{label}</button>
+}

@@ -8,6 +8,8 @@
   --wall: light-dark(#f8efdf, #1f1a16);
   --slate: #21484c;
   --chalk: #f8f1e2;
+  --good: light-dark(#277a43, #7fd69a);
+  --bad: light-dark(#bd3320, #ff9b87);
 }
 
 body { background: var(--wall) }
@@ -29,10 +31,17 @@ canvas { display: block; width: 100%; height: 100% }
 .stand > header { display: flex; align-items: center; gap: 8px; padding-block: 6px 10px }
 .stand > header h1 { margin: 0 auto 0 0; font-size: 1.6rem; font-style: italic }
 
-.kitchen { flex: 1; display: grid; gap: 12px 16px; padding-bottom: 16px }
+.kitchen {
+  flex: 1;
+  display: grid;
+  grid-template: "table ticket" auto "table forecast" 1fr "table cut" auto / minmax(0, 1fr) 420px;
+  gap: 10px 16px;
+  padding-bottom: 16px;
+}
 
 /* The table */
 .table {
+  grid-area: table;
   display: flex;
   flex-direction: column;
   border-radius: 18px;
@@ -53,3 +62,41 @@ canvas { display: block; width: 100%; height: 100% }
 .tool:hover:enabled, .tool[aria-pressed="true"] { background: rgb(255 255 255 / 0.14) }
 .tool:disabled { opacity: 0.4 }
 .table :focus-visible { outline-color: var(--chalk) }
+
+/* The panels beside it */
+.panel {
+  display: flex;
+  flex-direction: column;
+  gap: 8px;
+  padding: 12px 16px;
+  border-radius: 14px;
+  background: light-dark(#fffdf8, #2b2420);
+  box-shadow: 0 1px 3px rgb(80 50 10 / 0.16);
+}
+
+.panel h2 { margin: 0; font-family: var(--font-heading); font-size: 1.1rem }
+.panel h2 small { font: 400 0.875rem var(--font-sans); letter-spacing: 0; color: var(--muted-foreground) }
+.panel :is(ul, ol) { margin: 0; padding: 0; list-style: none }
+.panel :is(li, p) { margin: 0 }
+
+.ticket { grid-area: ticket }
+.ticket h2 { font-size: 1.35rem }
+.ticket hgroup p { max-width: none; font-style: italic; font-size: 0.9rem }
+
+.legend { display: flex; flex-wrap: wrap; gap: 2px 14px; font-size: 0.85rem }
+.legend li, .swatches { display: flex; align-items: center; gap: 4px }
+.swatch { flex: none; width: 13px; height: 13px; border: 1.5px solid; border-radius: 50% }
+.swatch.missing { background: none !important; border-style: dotted; scale: 0.7 }
+
+.goals { display: grid; gap: 3px }
+.goals li { display: grid; grid-template-columns: auto max-content 1fr; gap: 8px; align-items: center }
+.goals small { text-align: end; line-height: 1.15; font-size: 0.8rem; color: inherit }
+.goals span { color: var(--foreground) }
+.ticket .goals { border-top: 1px dashed var(--border); padding-top: 8px }
+
+/* A mess can take two lines to describe, and the page mustn't jump in the middle of a drag. */
+.ticket .goals li:nth-child(2) { min-height: 1.9rem; margin-block: -4px }
+
+.goal-met { color: var(--good) }
+.goal-unmet { color: var(--bad) }
+.goal-unknown { color: var(--muted-foreground) }

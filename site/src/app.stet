@@ -1,8 +1,9 @@
+import ./panels/ticket { Ticket }
 import ./table/table { Table }
 
 view Page() {
   <div class="stand">
     <header><h1>"Something in Every Bite"</h1></header>
-    <main class="kitchen"><Table/></main>
+    <main class="kitchen"><Ticket/><Table/></main>
   </div>
 }

@@ -13,6 +13,7 @@ pub var order = menu.orders[0]
 pub var work = Folding(menu.orders[0].crepe)
 pub var history = undo.History<Folding>.new(max_steps: 100)
 pub var drag: Drag? = none
+pub var sees_inside = true
 
 // Why the latest fold wasn't made.
 pub var refusal: Refusal? = none
@@ -29,6 +30,9 @@ pub live preview: Bundle? = @work.bundle.folded(try @crease) catch _ { none }
 
 // Everything on the page describes this bundle, so it all follows a drag.
 pub live shown = @preview else @work.bundle
+pub live review = @order.review(@shown)
+
+pub fn toggle_x_ray() { @sees_inside = not @sees_inside }
 
 pub fn begin_drag(pointer: Int, spot: Point) {
   if @drag is not none { return }

@@ -1,5 +1,5 @@
 // Plays the game as a person would. Positions are in millimeters on the table.
-import test_tabs { BrowserTab, TestColor, css, open_tab, wait }
+import test_tabs { BrowserTab, TestColor, css, open_blank_tab, wait }
 import ./geometry/plane { Line, Point, point }
 import ./rules/bundle { Bundle }
 import ./rules/menu
@@ -8,8 +8,12 @@ import ./table/table
 // `expected` is what should be on the table, which says where the camera should be.
 pub data Player { tab: BrowserTab, expected: Bundle }
 
-pub fn Player.new() -> Player {
-  Player { tab: open_tab("/"), expected: Bundle(menu.orders[0].crepe) }
+// Painting every frame of every animation is slow, so most tests ask for reduced motion.
+pub fn Player.new(is_animated: Bool = false) -> Player {
+  tab = open_blank_tab()
+  tab.set_reduced_motion(not is_animated)
+  tab.visit("/")
+  Player { tab, expected: Bundle(menu.orders[0].crepe) }
 }
 
 pub fn Player.pixel_of(self, spot: Point) -> Point {
@@ -25,6 +29,11 @@ pub fn Player.point_at(self, x: F64, y: F64) {
 pub fn Player.color_at(self, x: F64, y: F64) -> TestColor {
   pixel = @pixel_of(point(x, y))
   @tab.color_at(css("#table"), pixel.x, pixel.y)
+}
+
+// This looks at a few spots, so as to see between the stripes that mark a mess.
+pub fn Player.sees(self, x: F64, y: F64, is_wanted: fn(TestColor) -> Bool) -> Bool {
+  [0.0, 3.5].any(shift => is_wanted(@color_at(x + shift, y)))
 }
 
 // Presses at one spot, and moves to another without letting go.

@@ -1,6 +1,7 @@
 // The marks that are drawn over the bundle on the table.
 import browser
 import ../geometry/plane { Line, Point }
+import ../rules/cone { Fit }
 import ../rules/layer { Layer }
 import ./canvas
 
@@ -30,4 +31,18 @@ pub fn footprint(pen: CanvasRenderingContext2D, flap: [Layer]) {
 pub fn fingertip(pen: CanvasRenderingContext2D, spot: Point) {
   canvas.disc(pen, spot, 3.2, chalk)
   canvas.stroke(pen, "#5a3412", 0.8)
+}
+
+// Where the cone would be, if it were slid round the bundle as it lies.
+pub fn cone_outline(pen: CanvasRenderingContext2D, fit: Fit) {
+  canvas.apart(pen, () => {
+    canvas.enter(pen, fit.pose)
+    canvas.trace_outline(pen, fit.cone.outline())
+    if fit.is_inside() {
+      canvas.stroke(pen, "#b9f0c4", 1.2)
+    } else {
+      pen.set_line_dash([2.0, 3.0])
+      canvas.stroke(pen, "#ff8f78", 1.2)
+    }
+  })
 }

@@ -16,7 +16,7 @@ pub fn Skin.paint_stack(self, pen: CanvasRenderingContext2D, stack: [Layer]) {
 pub fn Skin.paint_layer(self, pen: CanvasRenderingContext2D, layer: Layer) {
   // Wide, faint strokes make a soft shadow far more quickly than a blur does.
   canvas.trace_outline(pen, layer.outline)
-  for width in [7.0, 4.0, 1.8] { canvas.stroke(pen, "rgb(50 25 5 / 0.045)", width) }
+  for width in [5.0, 3.0, 1.6] { canvas.stroke(pen, "rgb(50 25 5 / 0.03)", width) }
   within(pen, layer, () => {
     @batter.paint(pen, layer.is_face_up())
     if layer.is_face_up() { @paint_toppings(pen) }
@@ -27,19 +27,13 @@ pub fn Skin.paint_layer(self, pen: CanvasRenderingContext2D, layer: Layer) {
 }
 
 // Lets the fillings of every layer show through, as if the bundle were held up to the light.
-pub fn Skin.paint_hidden(self, pen: CanvasRenderingContext2D, stack: [Layer], strength: F64) {
-  canvas.apart(pen, () => {
-    pen.global_alpha = strength
-    for in_pieces in [false, true] {
-      for layer in stack {
-        within(pen, layer, () => {
-          for topping in @crepe.toppings {
-            if topping.filling.comes_in_pieces() == in_pieces { toppings.paint(pen, topping) }
-          }
-        })
-      }
+pub fn Skin.paint_hidden(self, pen: CanvasRenderingContext2D, stack: [Layer]) {
+  for in_pieces in [false, true] {
+    group = @crepe.toppings.filter(topping => topping.filling.comes_in_pieces() == in_pieces)
+    for layer in stack {
+      within(pen, layer, () => for topping in group { toppings.paint_shadow(pen, topping) })
     }
-  })
+  }
 }
 
 fn Skin.paint_toppings(self, pen: CanvasRenderingContext2D) {

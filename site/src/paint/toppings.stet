@@ -9,7 +9,7 @@ pub data Colors { body: Literal, edge: Literal, shine: Literal }
 
 pub table colors_of(filling: Filling) -> Colors {
   :chocolate  => Colors { body: "#55301b", edge: "#3b1f10", shine: "#7d4c2c" }
-  :cream      => Colors { body: "#fffdf7", edge: "#dcd5c6", shine: "#ece6da" }
+  :cream      => Colors { body: "#fffdf7", edge: "#c4b9a4", shine: "#ece6da" }
   :jam        => Colors { body: "#b51f45", edge: "#86122f", shine: "#dd5273" }
   :pistachio  => Colors { body: "#9dbb5c", edge: "#73933b", shine: "#c3da8d" }
   :caramel    => Colors { body: "#c4661a", edge: "#96470d", shine: "#e8953f" }
@@ -38,6 +38,18 @@ pub fn paint(pen: CanvasRenderingContext2D, topping: Topping) {
       }
     }
   })
+}
+
+// A piece has a dot at its center, since that decides which bite gets it.
+pub fn paint_shadow(pen: CanvasRenderingContext2D, topping: Topping) {
+  colors = colors_of(topping.filling)
+  is_piece = topping.filling.comes_in_pieces()
+  canvas.trace_outline(pen, topping.outline)
+  pen.global_alpha = if is_piece { 0.4 } else if topping.filling == :cream { 0.28 } else { 0.16 }
+  canvas.fill(pen, colors.body)
+  pen.global_alpha = 0.6
+  canvas.stroke(pen, colors.body, 0.7)
+  if is_piece { canvas.disc(pen, topping.center, 1.6, colors.edge) }
 }
 
 // The ridges that a palette knife leaves. A wide stroke with a slightly narrower one on top leaves

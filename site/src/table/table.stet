@@ -5,12 +5,16 @@ import ../geometry/plane { Point, point }
 import ../kitchen
 import ../paint/canvas
 import ../paint/guides
+import ../paint/mess
 import ../paint/swing { Swing }
 import ../rules/bundle { Bundle }
 import ../screen
 import ./toolbar { Toolbar }
 
-pub fn framing(folded: Bundle) -> Camera { Camera.framing(folded.corners(), 42.0, 280.0) }
+// The cone is drawn once the bundle sticks out of it by less than this.
+const nearly_fits = 70.0
+
+pub fn framing(folded: Bundle) -> Camera { Camera.framing(folded.corners(), 30.0, 260.0) }
 
 var lens = framing(kitchen.work.bundle)
 
@@ -51,6 +55,11 @@ fn paint() {
   }
 
   kitchen.skin.paint_stack(pen, kitchen.shown.layers)
+  if kitchen.sees_inside { kitchen.skin.paint_hidden(pen, kitchen.shown.layers) }
+
+  // An open crepe is all mess, and stripes would only hide what's on it.
+  if kitchen.shown.layers.size > 1 { mess.paint(pen, kitchen.review.smears) }
+  if kitchen.review.fit.overhang() < nearly_fits { guides.cone_outline(pen, kitchen.review.fit) }
   if kitchen.crease is some(crease) { guides.dashed_line(pen, crease) }
   if kitchen.drag is some(drag) and drag.has_moved { guides.fingertip(pen, drag.end) }
 }
@@ -63,7 +72,13 @@ live advice = match kitchen.refusal {
 
 pub view Table() {
   task repaint {
-    restart on kitchen.shown, kitchen.drag, kitchen.flap, kitchen.flap_progress, @lens, screen.size
+    restart on kitchen.shown,
+      kitchen.drag,
+      kitchen.sees_inside,
+      kitchen.flap,
+      kitchen.flap_progress,
+      @lens,
+      screen.size
 
     await next_draw()
     paint()

@@ -23,6 +23,12 @@ pub view Toolbar() {
       on.click={kitchen.unfold()}
     />
     <Tool label="Turn over" icon={icons.flip_horizontal_2} on.click={kitchen.make(:turn_over)}/>
+    <Tool
+      label="X-ray"
+      icon={icons.scan_eye}
+      aria-pressed={kitchen.sees_inside}
+      on.click={kitchen.toggle_x_ray()}
+    />
   </div>
 }
 

@@ -1,0 +1,41 @@
+// Small pieces of markup that several panels use.
+import icons { Icon }
+import ../paint/toppings
+import ../rules/filling { Filling }
+import ../words { Goal }
+
+pub view Swatch(filling: Filling, is_missing: Bool = false) {
+  colors = toppings.colors_of(filling)
+
+  <span
+    class="swatch"
+    class.missing={is_missing}
+    style.background-color={colors.body}
+    style.border-color={colors.edge}
+  ></span>
+}
+
+// A dot for each filling that was ordered, which is hollow if this bite lacks it.
+pub view Swatches(wanted: List<Filling>, missing: List<Filling>) {
+  <span class="swatches" aria-hidden="true">
+    for filling in wanted {
+      <Swatch filling={filling} is_missing={missing.has(filling)}/>
+    }
+  </span>
+}
+
+pub view Goals(goals: List<Goal>) {
+  <ul class="goals">
+    for goal in goals {
+      <li class="goal-{goal.standing.name}">
+        match goal.standing {
+          :met => <Icon name={icons.circle_check} role="img" aria-label="Done"/>
+          :unmet => <Icon name={icons.circle_x} role="img" aria-label="Not done"/>
+          :unknown => <Icon name={icons.circle_dashed}/>
+        }
+        <span>{goal.title}</span>
+        <small>{goal.detail}</small>
+      </li>
+    }
+  </ul>
+}

@@ -1,0 +1,40 @@
+import test_tabs { css }
+import ../geometry/plane { point }
+import ../player { Player, is_batter }
+
+with test_tabs
+
+fn details(cook: Player) -> List<Text> { cook.tab.texts(css(".goals small")) }
+
+test "an open crepe is too long, and all of its filling is a mess" {
+  cook = Player()
+  expect cook.tab.texts(css(".legend li")) == ["chocolate", "cream", "banana"]
+  expect details(cook)
+    == ["26.4 cm too long", "chocolate, cream and banana on top", "once it fits", "once it fits"]
+  expect cook.tab.count(css(".goal-met")) == 0
+}
+
+test "the ticket follows a drag, and names a mess on either side" {
+  cook = Player()
+  cook.hold(point(145.0, 0.0), point(-145.0, 0.0))
+  expect details(cook)[1] == "clean"
+  cook.point_at(-45.0, 0.0)
+  expect details(cook)[1] == "chocolate and banana on top"
+  cook.point_at(-215.0, 0.0)
+  expect details(cook)[1] == "cream and banana underneath"
+}
+
+test "an eighth fits, and is eight layers thick" {
+  var cook = Player()
+  cook.fold_in_eighths()
+  expect details(cook) == ["it fits", "clean", "6 of 6", "8 at the thickest"]
+  expect cook.tab.count(css(".goal-met")) == 4
+}
+
+test "the X-ray shows hidden chocolate, until it's turned off" {
+  var cook = Player()
+  cook.pull(point(145.0, 0.0), point(-145.0, 0.0))
+  through = cook.color_at(-50.0, -82.0)
+  cook.tab.click("X-ray")
+  expect is_batter(cook.color_at(-50.0, -82.0)) and cook.color_at(-50.0, -82.0).r > through.r + 15
+}

@@ -1,0 +1,67 @@
+// Puts a review into words.
+import ./rules/filling { Filling }
+import ./rules/mess { Smear }
+import ./rules/order { Order }
+import ./rules/review { Review }
+
+// This gives "jam", "jam and cream", or "jam, cream and kiwi".
+pub fn listed(fillings: [Filling], conjunction: Str = "and") -> Text {
+  names = fillings.map(filling => "{filling.label}")
+  last = names.last() else return ""
+  if names.size == 1 { return last }
+  "{names[..names.size - 1].join(", ")} {conjunction} {last}"
+}
+
+pub fn capitalized(text: Str) -> Text {
+  first = text.first_bytes(1)
+  "{first.upper_ascii()}{text[first.size..]}"
+}
+
+pub fn layers(count: Int) -> Text { count.with_noun("layer", "layers") }
+
+// One line of the ticket. A goal about bites can't be judged until the bundle is in its cone.
+pub type Standing = met | unmet | unknown
+pub data Goal { key title: Text, standing: Standing, detail: Text }
+
+fn goal(title: Str, is_met: Bool, detail: Str) -> Goal {
+  Goal { title, standing: if is_met { :met } else { :unmet }, detail }
+}
+
+pub fn goals(asked: Order, judged: Review) -> List<Goal> {
+  [fit_goal(judged)] + star_goals(asked, judged)
+}
+
+// Each of these earns a star.
+pub fn star_goals(asked: Order, judged: Review) -> List<Goal> {
+  full = judged.tastes.count(taste => taste.is_full())
+  thickest = judged.tastes.map(taste => taste.bite.thickness()).max() else 0
+  of_bites = [
+    goal("Everything in every bite", judged.is_full(), "{full} of {judged.tastes.size}"),
+    goal("At most {layers(asked.customer.jaw)}", judged.is_tender(), "{thickest} at the thickest"),
+  ]
+  [goal("No mess outside", judged.is_clean(), mess_report(judged.smears))]
+    + of_bites.map(each => if judged.fit.is_inside() {
+      each
+    } else {
+      Goal { ..each, standing: :unknown, detail: "once it fits" }
+    })
+}
+
+fn fit_goal(judged: Review) -> Goal {
+  // Rounding up keeps a bundle that doesn't fit from sticking out by 0.0 cm.
+  centimeters = judged.fit.overhang().ceil() / 10.0
+  detail = if judged.fit.is_inside() { "it fits" } else { "{centimeters.to_fixed(1)} cm too long" }
+  goal("Fits the {judged.fit.cone.label}", judged.fit.is_inside(), detail)
+}
+
+fn mess_report(smears: [Smear]) -> Text {
+  (on_top, underneath) = (mess.fillings_on(:top, smears), mess.fillings_on(:underside, smears))
+  var parts = List<Text>()
+  if not on_top.is_empty() { parts.push("{listed(on_top)} on top") }
+  if not underneath.is_empty() { parts.push("{listed(underneath)} underneath") }
+  if parts.is_empty() { "clean" } else { parts.join("; ") }
+}
+
+expect listed([:jam]) == "jam"
+expect listed([:jam, :cream, :kiwi], conjunction: "or") == "jam, cream or kiwi"
+expect capitalized("jam") == "Jam" and capitalized("") == ""

@@ -86,7 +86,13 @@ canvas { display: block; width: 100%; height: 100% }
 .legend { display: flex; flex-wrap: wrap; gap: 2px 14px; font-size: 0.85rem }
 .legend li, .swatches { display: flex; align-items: center; gap: 4px }
 .swatch { flex: none; width: 13px; height: 13px; border: 1.5px solid; border-radius: 50% }
-.swatch.missing { background: none !important; border-style: dotted; scale: 0.7 }
+
+/* A filling that's missing is cut down to a red cross. */
+.swatch.missing {
+  border: 0;
+  background: var(--bad) !important;
+  clip-path: polygon(25% 10%, 50% 35%, 75% 10%, 90% 25%, 65% 50%, 90% 75%, 75% 90%, 50% 65%, 25% 90%, 10% 75%, 35% 50%, 10% 25%);
+}
 
 .goals { display: grid; gap: 3px }
 .goals li { display: grid; grid-template-columns: auto max-content 1fr; gap: 8px; align-items: center }
@@ -100,3 +106,29 @@ canvas { display: block; width: 100%; height: 100% }
 .goal-met { color: var(--good) }
 .goal-unmet { color: var(--bad) }
 .goal-unknown { color: var(--muted-foreground) }
+
+.picture { position: relative }
+.picture canvas { position: absolute; inset: 0 }
+
+.forecast { grid-area: forecast; display: grid; grid-template-columns: 1fr 180px; gap: 10px; min-height: 212px }
+.forecast p { font-size: 0.875rem }
+.forecast h2 { margin-bottom: 6px }
+
+.bites { display: grid; gap: 3px }
+.bites li { display: flex; align-items: center; gap: 6px; line-height: 1.2 }
+.bites small { margin-inline-start: auto; text-align: end; font-size: 0.78rem; color: var(--muted-foreground) }
+.bites .faulty small { color: var(--bad) }
+.bites .swatches { gap: 2px }
+
+.bite-number {
+  flex: none;
+  width: 19px;
+  border-radius: 50%;
+  font-size: 0.75rem;
+  line-height: 19px;
+  text-align: center;
+  color: #fff;
+  background: #277a43;
+}
+
+.faulty .bite-number { background: #bd3320 }

@@ -1,9 +1,10 @@
+import ./panels/forecast { Forecast }
 import ./panels/ticket { Ticket }
 import ./table/table { Table }
 
 view Page() {
   <div class="stand">
     <header><h1>"Something in Every Bite"</h1></header>
-    <main class="kitchen"><Ticket/><Table/></main>
+    <main class="kitchen"><Ticket/><Table/><Forecast/></main>
   </div>
 }

@@ -51,6 +51,7 @@ pub fn Player.pull(edit self, from: Point, to: Point) {
 }
 
 // The right half goes over the left, then the bottom over the top, and that's halved once more.
+// The cream lies along the last crease, so the far corner of the eighth has none.
 pub fn Player.fold_in_eighths(edit self) {
   @pull(point(140.0, 0.0), point(-140.0, 0.0))
   @pull(point(-20.0, 120.0), point(-20.0, -120.0))

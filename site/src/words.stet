@@ -2,7 +2,7 @@
 import ./rules/filling { Filling }
 import ./rules/mess { Smear }
 import ./rules/order { Order }
-import ./rules/review { Review }
+import ./rules/review { Review, Taste }
 
 // This gives "jam", "jam and cream", or "jam, cream and kiwi".
 pub fn listed(fillings: [Filling], conjunction: Str = "and") -> Text {
@@ -18,6 +18,24 @@ pub fn capitalized(text: Str) -> Text {
 }
 
 pub fn layers(count: Int) -> Text { count.with_noun("layer", "layers") }
+
+pub fn bite_summary(taste: Taste) -> Text {
+  thickness = layers(taste.bite.thickness())
+  lack = if taste.is_dry {
+    "dry"
+  } else if taste.missing.size > 1 {
+    "{taste.missing.size} missing"
+  } else {
+    "no {listed(taste.missing)}"
+  }
+
+  match (taste.is_full(), taste.is_too_thick) {
+    (true, false) => thickness
+    (true, true) => "too thick: {taste.bite.thickness()}"
+    (false, false) => lack
+    (false, true) => "{lack}, thick"
+  }
+}
 
 // One line of the ticket. A goal about bites can't be judged until the bundle is in its cone.
 pub type Standing = met | unmet | unknown

@@ -63,6 +63,15 @@ pub fn Pose.to_own(self, spot: Point) -> Point {
   point((spot - @origin).dot(@x_axis), (spot - @origin).dot(@y_axis))
 }
 
+// Where the world lies, as the thing sees it.
+pub fn Pose.inverse(self) -> Pose {
+  Pose {
+    origin: @to_own(Point {}),
+    x_axis: point(@x_axis.x, @y_axis.x),
+    y_axis: point(@x_axis.y, @y_axis.y),
+  }
+}
+
 pub fn Pose.mirrored(self, line: Line) -> Pose {
   origin = line.mirror(@origin)
   Pose {

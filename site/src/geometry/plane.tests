@@ -17,6 +17,7 @@ test "a mirrored pose puts each point at its mirror image" (x: i8, y: i8, degree
   mirrored = pose.mirrored(line)
   expect is_near(mirrored.to_world(spot), line.mirror(pose.to_world(spot)))
   expect is_near(mirrored.to_own(mirrored.to_world(spot)), spot)
+  expect is_near(pose.inverse().to_world(spot), pose.to_own(spot))
   expect mirrored.is_mirrored() and not mirrored.mirrored(line).is_mirrored()
 }
 

@@ -15,7 +15,7 @@ pub view Swatch(filling: Filling, is_missing: Bool = false) {
   ></span>
 }
 
-// A dot for each filling that was ordered, which is hollow if this bite lacks it.
+// A dot for each filling that was ordered, which is a cross if this bite lacks it.
 pub view Swatches(wanted: List<Filling>, missing: List<Filling>) {
   <span class="swatches" aria-hidden="true">
     for filling in wanted {

@@ -27,8 +27,8 @@ test "the ticket follows a drag, and names a mess on either side" {
 test "an eighth fits, and is eight layers thick" {
   var cook = Player()
   cook.fold_in_eighths()
-  expect details(cook) == ["it fits", "clean", "6 of 6", "8 at the thickest"]
-  expect cook.tab.count(css(".goal-met")) == 4
+  expect details(cook) == ["it fits", "clean", "5 of 6", "8 at the thickest"]
+  expect cook.tab.count(css(".goal-met")) == 3
 }
 
 test "the X-ray shows hidden chocolate, until it's turned off" {

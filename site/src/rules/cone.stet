@@ -1,6 +1,7 @@
 // A paper cone, pressed flat, is a wedge with a round top. In its own coordinates the tip is at the
 // origin, and it opens upward.
 import ../geometry/plane { Point, Pose, point, polar }
+import ../geometry/polygon
 
 // `spread` is the angle at the tip, in degrees. `length` is from the tip to the top.
 pub table Cone | label: Str     | spread: F64 | length: F64 {
@@ -25,19 +26,31 @@ pub data Fit { cone: Cone, pose: Pose, reach: F64 }
 pub fn Fit.is_inside(self) -> Bool { @reach <= @cone.length }
 pub fn Fit.overhang(self) -> F64 { max(@reach - @cone.length, 0.0) }
 
-// Tries the bundle at every whole degree, and keeps the way in which it sinks deepest.
+// A bundle may sit this much higher than it has to, if that lets it stand straighter.
+const slack = 3.0
+
+// Tries the bundle at every whole degree. Of the ways in which it sinks deepest, this keeps the one
+// that leans least.
 pub fn Cone.fit(self, corners: [Point]) -> Fit {
   claim result.cone == self
 
-  var best = @drop_in(corners, 0.0)
-  for degrees in 1..360 {
-    other = @drop_in(corners, F64(degrees))
+  ways = List.filled_by(360, degrees => @drop_in(corners, F64(degrees)))
+  var best = ways[0]
+  for way in ways {
+    if way.reach < best.reach { best = way }
+  }
 
+  limit = min(best.reach + slack, @length)
+  for way in ways {
     // The margin keeps rounding from choosing between two ways that are equally good.
-    if other.reach < best.reach - 1e-6 { best = other }
+    if way.reach <= limit and lean(way, corners) < lean(best, corners) - 1e-6 { best = way }
   }
 
   best
+}
+
+fn lean(way: Fit, corners: [Point]) -> F64 {
+  polygon.bounds(corners.map(corner => way.pose.to_own(corner))).center().x.abs()
 }
 
 // Slides the cone up round the corners, until both of its sides touch them.

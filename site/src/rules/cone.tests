@@ -18,6 +18,9 @@ test "an eighth of a crepe goes right into the tip, and a quarter doesn't" {
   fit = Cone.classic.fit(quarter.folded(Line.facing(135.0, 0.0)).corners())
   expect fit.is_inside() and fit.overhang() == 0.0
   expect fit.reach.is_near(150.0, 1e-6) and fit.pose.origin.length() < 1e-6
+
+  // The eighth points toward 247.5°, and stands in the middle of the cone.
+  expect fit.pose.to_own(polar(150.0, 247.5)).x.abs() < 1.5
 }
 
 test "no corner goes through the paper, and the reach is that of the farthest" (

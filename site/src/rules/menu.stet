@@ -24,7 +24,7 @@ fn the_usual() -> Order {
     request: "Chocolate, banana and cream. All three in every bite, please!",
     cone: :classic,
     crepe: Crepe { toppings: spreads + bananas },
-    chef_folds: creases([(291, 3), (208, 3), (342, -2)]),
+    chef_folds: creases([(276, 0), (346, -8), (224, -2)]),
   }
 }
 
@@ -43,7 +43,7 @@ fn four_corners() -> Order {
     request: "I couldn't choose, so I'm having four. Every one in every bite!",
     cone: :classic,
     crepe: Crepe { toppings: spreads + kiwis },
-    chef_folds: creases([(176, -1), (102, -9), (240, 8)]),
+    chef_folds: creases([(332, -3), (237, 0), (7, -12)]),
   }
 }
 
@@ -59,7 +59,7 @@ fn tall_order() -> Order {
     request: "A slim cone, please. I have a bicycle to steer.",
     cone: :slim,
     crepe: Crepe { toppings: spreads + berries },
-    chef_folds: creases([(293, 2), (206, 7), (171, -11)]),
+    chef_folds: creases([(186, -4), (113, -3), (54, 3)]),
   }
 }
 
@@ -74,7 +74,7 @@ fn seven_berries() -> Order {
     request: "Only seven blueberries left? Then we mustn't waste one, dear.",
     cone: :classic,
     crepe: Crepe { toppings: spreads + berries },
-    chef_folds: creases([(60, 10), (145, -17), (186, -26)]),
+    chef_folds: creases([(56, 9), (134, -6), (171, -16)]),
   }
 }
 
@@ -89,7 +89,7 @@ fn cream_tea() -> Order {
     request: "The cook missed the middle again. Don't leave me a dry tip.",
     cone: :classic,
     crepe: Crepe { toppings },
-    chef_folds: creases([(204, 17), (305, 6), (179, -7)]),
+    chef_folds: creases([(235, -1), (358, -4), (241, 12), (124, 73)]),
   }
 }
 
@@ -105,7 +105,7 @@ fn bullseye() -> Order {
     request: "Caramel in the middle, cream round the edge. Can you bring them together?",
     cone: :classic,
     crepe: Crepe { toppings },
-    chef_folds: creases([(174, -5), (133, -49), (14, 110), (256, 61)]),
+    chef_folds: creases([(63, 9), (326, 70), (274, 35), (338, -66)]),
   }
 }
 
@@ -118,10 +118,10 @@ fn wobbly_tooth() -> Order {
   Order {
     title: "Wobbly Tooth",
     customer: :pip,
-    request: "My tooth is wobbly, so it has to be really, really thin.",
+    request: "My tooth is wobbly, so make it thin. Papa folds it in half, then in three.",
     cone: :wide,
     crepe: Crepe { toppings: spreads + bananas },
-    chef_folds: creases([(239, 0), (280, 0), (1, -1)]),
+    chef_folds: creases([(161, 0), (4, 0), (108, 2)]),
   }
 }
 
@@ -139,7 +139,7 @@ fn the_critic() -> Order {
     request: "I have eaten four thousand crepes. I remember the faults of each.",
     cone: :classic,
     crepe: Crepe { toppings: spreads + berries },
-    chef_folds: creases([(179, -3), (80, 25), (43, 7)]),
+    chef_folds: creases([(131, 5), (334, 66), (68, 16), (22, -43)]),
   }
 }
 

@@ -4,6 +4,7 @@ import ../geometry/camera { Camera }
 import ../geometry/plane { Point, point }
 import ../kitchen
 import ../paint/canvas
+import ../paint/cone
 import ../paint/guides
 import ../paint/mess
 import ../paint/swing { Swing }
@@ -60,8 +61,17 @@ fn paint() {
   // An open crepe is all mess, and stripes would only hide what's on it.
   if kitchen.shown.layers.size > 1 { mess.paint(pen, kitchen.review.smears) }
   if kitchen.review.fit.overhang() < nearly_fits { guides.cone_outline(pen, kitchen.review.fit) }
+  if kitchen.review.fit.is_inside() { mark_faults(pen) }
   if kitchen.crease is some(crease) { guides.dashed_line(pen, crease) }
   if kitchen.drag is some(drag) and drag.has_moved { guides.fingertip(pen, drag.end) }
+}
+
+fn mark_faults(pen: CanvasRenderingContext2D) {
+  for i, taste in kitchen.review.tastes {
+    if taste.is_perfect() { continue }
+    middle = kitchen.review.fit.pose.to_world(cone.middle_of(taste.bite))
+    cone.badge(pen, middle, 4.5, i + 1, false)
+  }
 }
 
 live advice = match kitchen.refusal {

@@ -1,5 +1,5 @@
 // A polygon is a list of its corners, in order round it in either direction.
-import ./plane { Line, Point, point, polar }
+import ./plane { Line, Point, Pose, point, polar }
 
 // Rounding leaves slivers where two edges coincide. They're far below this many square millimeters,
 // and anything that a screen can show is far above it.
@@ -107,3 +107,25 @@ pub fn bounds(points: [Point]) -> Bounds {
 
 pub fn Bounds.center(self) -> Point { @low.toward(@high, 0.5) }
 pub fn Bounds.size(self) -> Point { @high - @low }
+
+// A stretch of a line, measured along it.
+pub data Span { from: F64, to: F64 }
+
+pub fn Span.has(self, distance: F64) -> Bool { @from <= distance < @to }
+
+// The stretches of a pose's x axis that are inside the polygon, from left to right.
+pub fn spans_along(corners: [Point], axis: Pose) -> List<Span> {
+  var previous = axis.to_own(corners.last() else return [])
+  var crossings = List<F64>()
+  for corner in corners {
+    next = axis.to_own(corner)
+    if (previous.y > 0.0) != (next.y > 0.0) {
+      crossings.push(previous.toward(next, previous.y / (previous.y - next.y)).x)
+    }
+
+    previous = next
+  }
+
+  crossings.sort_with((a, b) => a < b)
+  List.filled_by(crossings.size / 2, i => Span { from: crossings[2 * i], to: crossings[2 * i + 1] })
+}

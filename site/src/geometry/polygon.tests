@@ -40,3 +40,8 @@ test "a cover with the same edges leaves nothing" {
   shape = regular(point(3.0, 7.0), 50.0, 17)
   expect parts_outside(shape, walls(shape)).is_empty()
 }
+
+test "a line through both arms of a horseshoe is inside it twice" {
+  expect spans_along(horseshoe(), Pose(origin: point(15.0, 5.0)))
+    == [Span { from: -15.0, to: -5.0 }, Span { from: 5.0, to: 15.0 }]
+}

@@ -1,0 +1,35 @@
+import ../geometry/plane { Line }
+import ./samples { Step, fold_sample, pierce, sample_crepe }
+
+test "a crepe that's folded like a letter shows three strands and two bends" {
+  letter = Bundle(sample_crepe()).folded(Line.facing(0.0, 50.0)).folded(Line.facing(180.0, 50.0))
+  section = Cut(letter, Pose(origin: point(0.0, 10.0)))
+  expect section.strands.map(strand => strand.is_face_up) == [true, false, false]
+  expect section.bends() == [
+    Bend { lower: 0, upper: 1, is_on_left: false },
+    Bend { lower: 0, upper: 2, is_on_left: true },
+  ]
+  expect section.fillings_at(-25.0) == [:chocolate] and section.fillings_at(40.0).is_empty()
+}
+
+expect Cut(Bundle(sample_crepe()), Pose(origin: point(0.0, 200.0))).strands.is_empty()
+
+test "a cut shows the layers and the fillings that unfolding finds" (steps: List<Step>, turn: u8) {
+  sample = fold_sample(steps)
+  middle = polygon.bounds(sample.bundle.corners()).center() + point(0.3719, 0.6173)
+  knife = Pose(origin: middle, degrees: F64(turn))
+  section = Cut(sample.bundle, knife)
+  toppings = sample_crepe().toppings
+  for step in -20..=20 {
+    along = F64(step) * 7.31
+    holes = pierce(sample.swings, knife.to_world(point(along, 0.0)))
+    strands = section.strands.filter(strand => strand.span.has(along))
+    expect strands.map(strand => strand.is_face_up) == holes.map(hole => hole.is_face_up)
+    for i, hole in holes {
+      expect strands[i].coats.filter(coat => coat.span.has(along)).map(coat => coat.filling)
+        == toppings
+          .filter(each => polygon.contains(each.outline, hole.home))
+          .map(each => each.filling)
+    }
+  }
+}

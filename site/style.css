@@ -132,3 +132,10 @@ canvas { display: block; width: 100%; height: 100% }
 }
 
 .faulty .bite-number { background: #bd3320 }
+
+.cut { grid-area: cut }
+.cut h2 { white-space: nowrap; overflow: hidden; text-overflow: ellipsis }
+.cut .picture { height: clamp(84px, 15vh, 170px); border-radius: 10px; background: #6f9b9c }
+.cut-controls, .cut-controls label { display: flex; align-items: center; gap: 10px }
+.cut-controls label, .cut-controls input { flex: 1; min-width: 0 }
+.cut-controls input { accent-color: #1f97cc; min-height: 0 }

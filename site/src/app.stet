@@ -1,3 +1,4 @@
+import ./panels/cut_view { CutView }
 import ./panels/forecast { Forecast }
 import ./panels/ticket { Ticket }
 import ./table/table { Table }
@@ -5,6 +6,6 @@ import ./table/table { Table }
 view Page() {
   <div class="stand">
     <header><h1>"Something in Every Bite"</h1></header>
-    <main class="kitchen"><Ticket/><Table/><Forecast/></main>
+    <main class="kitchen"><Ticket/><Table/><Forecast/><CutView/></main>
   </div>
 }

@@ -6,7 +6,7 @@ with test_tabs
 
 test "the first crepe has chocolate on the left and cream at the bottom right" {
   cook = Player()
-  expect is_chocolate(cook.color_at(-66.0, 0.0)) and is_cream(cook.color_at(50.0, 54.0))
+  expect is_chocolate(cook.color_at(-66.0, -20.0)) and is_cream(cook.color_at(50.0, 54.0))
   expect is_bare(cook.color_at(130.0, 130.0))
   expect cook.tab.is_disabled("Undo") and cook.tab.is_disabled("Unfold")
 }
@@ -17,7 +17,7 @@ test "pulling an edge folds it over, and leaves the rest as it was" {
   cook.pull(point(145.0, 0.0), point(-45.0, 0.0))
   expect cook.has_folds(1)
   expect is_bare(cook.color_at(80.0, 0.0))
-  expect is_batter(cook.color_at(-30.0, 0.0)) and cook.sees(-80.0, 0.0, is_chocolate)
+  expect is_batter(cook.color_at(-30.0, -20.0)) and cook.sees(-80.0, -20.0, is_chocolate)
 }
 
 test "a line drawn across from outside folds the smaller side over" {
@@ -26,7 +26,7 @@ test "a line drawn across from outside folds the smaller side over" {
   cook.tab.pointer_up()
   cook.expected = cook.expected.folded(Line.facing(180.0, 40.0))
   wait(600ms)
-  expect is_bare(cook.color_at(-66.0, 0.0)) and cook.sees(85.0, 65.0, is_cream)
+  expect is_bare(cook.color_at(-66.0, -20.0)) and cook.sees(85.0, 65.0, is_cream)
 }
 
 test "Undo, Redo and Unfold go back and forth, and Unfold can be undone" {
@@ -48,7 +48,7 @@ test "turning the crepe over hides its fillings" {
   cook.tab.click("X-ray")
   cook.tab.click("Turn over")
   wait(600ms)
-  expect cook.has_folds(0) and is_batter(cook.color_at(66.0, 0.0))
+  expect cook.has_folds(0) and is_batter(cook.color_at(66.0, -20.0))
 }
 
 test "a drag that comes back to where it began folds nothing" {

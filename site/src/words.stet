@@ -37,6 +37,10 @@ pub fn bite_summary(taste: Taste) -> Text {
   }
 }
 
+pub fn under_pin(depth: Int, fillings: [Filling]) -> Text {
+  "{layers(depth)}, {if fillings.is_empty() { "no filling" } else { listed(fillings) }}"
+}
+
 // One line of the ticket. A goal about bites can't be judged until the bundle is in its cone.
 pub type Standing = met | unmet | unknown
 pub data Goal { key title: Text, standing: Standing, detail: Text }

@@ -24,6 +24,18 @@ fn signed_area(corners: [Point]) -> F64 {
 pub fn area(corners: [Point]) -> F64 { signed_area(corners).abs() }
 pub fn is_negligible(corners: [Point]) -> Bool { area(corners) < negligible_area }
 
+// The point on which it would balance.
+pub fn centroid(corners: [Point]) -> Point {
+  var previous = corners.last() else return Point {}
+  var moment = Point {}
+  for corner in corners {
+    moment = moment + (previous + corner) * previous.quarter_turn().dot(corner)
+    previous = corner
+  }
+
+  moment / (6.0 * signed_area(corners))
+}
+
 // A point is inside if a ray from it crosses the outline an odd number of times.
 pub fn contains(corners: [Point], spot: Point) -> Bool {
   var previous = corners.last() else return false

@@ -1,11 +1,14 @@
 // The marks that are drawn over the bundle on the table.
 import browser
-import ../geometry/plane { Line, Point }
+import ../geometry/plane { Line, Point, Pose, point }
+import ../geometry/polygon
 import ../rules/cone { Fit }
+import ../rules/cut { Cut }
 import ../rules/layer { Layer }
 import ./canvas
 
 const chalk = "#fff8e8"
+pub const knife_color = "#2fb5f0"
 
 // A dashed line right across the table. Its dark edge keeps it visible on the crepe.
 pub fn dashed_line(pen: CanvasRenderingContext2D, line: Line, color: Str = chalk) {
@@ -44,5 +47,22 @@ pub fn cone_outline(pen: CanvasRenderingContext2D, fit: Fit) {
       pen.set_line_dash([2.0, 3.0])
       canvas.stroke(pen, "#ff8f78", 1.2)
     }
+  })
+}
+
+// The line of the cut, with a pin at the spot that was chosen.
+pub fn knife(pen: CanvasRenderingContext2D, blade: Pose, section: Cut) {
+  ends = polygon.bounds(section.strands.flat_map(strand => [
+    point(strand.span.from, 0.0),
+    point(strand.span.to, 0.0),
+  ]))
+  canvas.apart(pen, () => {
+    canvas.enter(pen, blade)
+    canvas.trace_segment(pen, ends.low - point(10.0, 0.0), ends.high + point(10.0, 0.0))
+    pen.global_alpha = 0.8
+    canvas.stroke(pen, knife_color, 0.6)
+    pen.global_alpha = 1.0
+    canvas.disc(pen, Point {}, 2.4, knife_color)
+    canvas.stroke(pen, "#fff", 0.7)
   })
 }

@@ -3,6 +3,7 @@ import browser
 import ../geometry/camera { Camera }
 import ../geometry/plane { Point, point }
 import ../kitchen
+import ../knife
 import ../paint/canvas
 import ../paint/cone
 import ../paint/guides
@@ -42,6 +43,17 @@ fn spot_of(event: PointerEvent) -> Point {
   @lens.to_world(point(event.x, event.y), point(event.width, event.height))
 }
 
+fn follow(event: PointerEvent) {
+  kitchen.move_drag(event.id, spot_of(event))
+  knife.hover(if kitchen.drag is none { spot_of(event) } else { none })
+}
+
+fn let_go(event: PointerEvent) {
+  is_click = kitchen.drag is some(drag) and drag.pointer == event.id and not drag.has_moved
+  kitchen.end_drag(event.id, spot_of(event))
+  if is_click { knife.pin(spot_of(event)) }
+}
+
 fn paint() {
   sheet = canvas.wipe(document.element("canvas#table")) else return
   sheet.look_through(@lens)
@@ -62,7 +74,12 @@ fn paint() {
   if kitchen.shown.layers.size > 1 { mess.paint(pen, kitchen.review.smears) }
   if kitchen.review.fit.overhang() < nearly_fits { guides.cone_outline(pen, kitchen.review.fit) }
   if kitchen.review.fit.is_inside() { mark_faults(pen) }
-  if kitchen.crease is some(crease) { guides.dashed_line(pen, crease) }
+  if kitchen.crease is some(crease) {
+    guides.dashed_line(pen, crease)
+  } else {
+    guides.knife(pen, knife.blade, knife.section)
+  }
+
   if kitchen.drag is some(drag) and drag.has_moved { guides.fingertip(pen, drag.end) }
 }
 
@@ -87,6 +104,7 @@ pub view Table() {
       kitchen.sees_inside,
       kitchen.flap,
       kitchen.flap_progress,
+      knife.blade,
       @lens,
       screen.size
 
@@ -103,8 +121,9 @@ pub view Table() {
         aria-label="The crepe, with {kitchen.work.fold_count().with_noun("fold", "folds")}"
         class.holding={kitchen.drag is not none}
         on.pointerdown={if event.button == 0 { kitchen.begin_drag(event.id, spot_of(event)) }}
-        on.pointermove={kitchen.move_drag(event.id, spot_of(event))}
-        on.pointerup={kitchen.end_drag(event.id, spot_of(event))}
+        on.pointermove={follow(event)}
+        on.pointerup={let_go(event)}
+        on.pointerleave={knife.hover(none)}
         on.pointercancel={if kitchen.drag?.pointer == event.id { kitchen.cancel_drag() }}
       ></canvas>
     </div>

@@ -1,0 +1,44 @@
+import test_tabs { css, wait }
+import ./geometry/plane { point }
+import ./player { Player, is_chocolate }
+
+with test_tabs
+
+fn under_pin(cook: Player) -> Text { cook.tab.texts(css("#under-pin"))[0].trim() }
+
+test "the cut follows the pointer, and goes back to where it was pinned" {
+  var cook = Player()
+  cook.pull(point(145.0, 0.0), point(-145.0, 0.0))
+  cook.point_at(-50.0, 54.0)
+  expect under_pin(cook) == "2 layers, chocolate and cream"
+  cook.tab.pointer_down()
+  cook.tab.pointer_up()
+  cook.point_at(-142.0, 10.0)
+  expect under_pin(cook) == "2 layers, no filling"
+  cook.tab.hover("Undo")
+  expect under_pin(cook) == "2 layers, chocolate and cream" and cook.has_folds(1)
+}
+
+// How many pixels are chocolate, down a line that's this share of the way across the picture.
+fn chocolate_in_cut(cook: Player, share: F64) -> Int {
+  box = cook.tab.bounding_box(css("#cut"))
+  heights = List.filled_by(8, i => box.height - 8.0 - 3.0 * F64(i))
+  heights.count(y => is_chocolate(cook.tab.color_at(css("#cut"), box.width * share, y)))
+}
+
+test "the picture has the chocolate on the left, and none once the knife is upright" {
+  cook = Player()
+  expect chocolate_in_cut(cook, 0.3) > 0 and chocolate_in_cut(cook, 0.7) == 0
+  cook.tab.type("Angle", "-90")
+  expect chocolate_in_cut(cook, 0.3) == 0 and chocolate_in_cut(cook, 0.7) == 0
+}
+
+test "a fold along the cut takes the smaller side over, and the pin stays on the crepe" {
+  cook = Player()
+  cook.point_at(0.0, -100.0)
+  cook.tab.pointer_down()
+  cook.tab.pointer_up()
+  cook.tab.click("Fold along the cut")
+  wait(100ms)
+  expect cook.has_folds(1) and not under_pin(cook).starts_with("0")
+}

@@ -1,0 +1,90 @@
+// What a customer says, and the face that goes with it. The wording varies from bite to bite, but a
+// remark always names everything that's wrong.
+import ../rules/filling { Filling }
+import ../rules/mess { Smear }
+import ../rules/review { Review, Taste }
+import ../words { capitalized, listed }
+
+pub type Mood = eager | delighted | let_down | parched | strained
+pub data Remark { mood: Mood, text: Text }
+
+// A spread with fewer morsels than this is there, but only just.
+const least_generous = 6
+
+pub fn on_being_served(smears: [Smear]) -> Remark {
+  if smears.is_empty() {
+    return Remark { mood: :eager, text: "How neat! I can't wait." }
+  }
+
+  outside = Filling.all.filter(filling => smears.any(smear => smear.filling == filling))
+  Remark { mood: :let_down, text: "What a mess! There's {listed(outside)} on the outside." }
+}
+
+// `number` counts from 0.
+pub fn on_bite(taste: Taste, number: Size) -> Remark {
+  if taste.is_perfect() {
+    return Remark { mood: :delighted, text: praise(taste, number) }
+  }
+
+  var complaints = List<Text>()
+  if taste.is_too_thick { complaints.push(too_thick(taste.bite.thickness(), number)) }
+  if taste.is_dry {
+    complaints.push(pick(number, [
+      "Dry! That was nothing but crepe.",
+      "So dry. Is there any water?",
+      "A dry mouthful. Not a thing in it.",
+    ]))
+  } else if not taste.is_full() {
+    complaints.push(lacking(taste.missing, number))
+  }
+
+  mood = if taste.is_too_thick {
+    Mood.strained
+  } else if taste.is_dry {
+    Mood.parched
+  } else {
+    Mood.let_down
+  }
+
+  Remark { mood, text: complaints.join(" ") }
+}
+
+pub fn on_finishing(judged: Review) -> Remark {
+  match judged.stars() {
+    3 => Remark { mood: :delighted, text: "Something in every bite. I'll be back tomorrow!" }
+    2 => Remark { mood: :eager, text: "Not bad at all. It was one thing short of perfect." }
+    1 => Remark { mood: :let_down, text: "Well, it was a crepe." }
+    else => Remark { mood: :parched, text: "I think I'll try the waffle stand." }
+  }
+}
+
+fn praise(taste: Taste, number: Size) -> Text {
+  for filling in Filling.all {
+    amount = taste.bite.amount_of(filling)
+    if not filling.comes_in_pieces() and 0 < amount < least_generous {
+      return "Only a whisper of {filling.label}, but it's all there."
+    }
+  }
+
+  pick(number, [
+    "Mmm! A bit of everything.", "Oh, that's good.", "It's all here again!", "Just right.",
+    "How did you do that?", "Don't talk to me, I'm busy.", "Lovely, right to the end.",
+  ])
+}
+
+fn lacking(missing: [Filling], number: Size) -> Text {
+  pick(number, [
+    "Where did the {listed(missing)} go?",
+    "Hm. No {listed(missing, conjunction: "or")} in that one.",
+    "{capitalized(listed(missing))} would have been nice.",
+  ])
+}
+
+fn too_thick(count: Int, number: Size) -> Text {
+  pick(number, [
+    "Mmph! {count} layers is too thick.",
+    "Too thick! That's {count} layers of chewing.",
+  ])
+}
+
+fn pick(number: Size, choices: [Text]) -> Text { choices[number % choices.size] }

@@ -1,0 +1,38 @@
+import ../geometry/plane { Point }
+import ../rules/bite { Bite, Placed }
+import ../rules/crepe { Morsel, Stuff }
+import ../rules/review
+
+// A bite of this stuff, from a crepe with jam and kiwi, for someone who can manage ten layers.
+fn tasting(contents: [Stuff], depth: Int) -> Taste {
+  placed = contents.map(stuff => Placed {
+    morsel: Morsel { home: Point {}, stuff },
+    spot: Point {},
+    depth,
+  })
+
+  review.taste(Bite { mouths: [], contents: placed }, [:jam, :kiwi], 10)
+}
+
+test "a remark names every fault, however it's worded" (number: u8) {
+  dry_and_thick = on_bite(tasting([:batter], 11), number).text.lower_ascii()
+  expect dry_and_thick.contains("dry") and dry_and_thick.contains("too thick")
+  expect dry_and_thick.contains("11 layers")
+
+  no_kiwi = on_bite(tasting([:batter, :spread(:jam)], 10), number)
+  expect no_kiwi.mood == :let_down
+  expect no_kiwi.text.lower_ascii().contains("kiwi") and not no_kiwi.text.contains("jam")
+}
+
+test "a trace of a spread counts, but is noticed" {
+  expect on_bite(tasting([:spread(:jam), :piece(:kiwi, 0)], 10), 0)
+    == Remark { mood: :delighted, text: "Only a whisper of jam, but it's all there." }
+}
+
+test "a mess is remarked on, whichever side it's on" {
+  smears = [
+    Smear { filling: :kiwi, side: :underside, outline: [] },
+    Smear { filling: :jam, side: :top, outline: [] },
+  ]
+  expect on_being_served(smears).text == "What a mess! There's jam and kiwi on the outside."
+}

@@ -1,0 +1,54 @@
+// A bundle that has been served, and how far the customer has got with it.
+import ../geometry/plane { Point }
+import ./bundle { Bundle }
+import ./filling { Filling }
+import ./order { Order }
+import ./review { Review, Taste }
+
+pub type Meal {
+  pub readonly bundle: Bundle,
+  pub readonly review: Review,
+  pub readonly bites_taken: Size,
+}
+  // Only a bundle that fits its cone is ever served.
+  claim @review.fit.is_inside()
+  claim @bites_taken <= @review.tastes.size
+
+pub fn Meal.serve(asked: Order, folded: Bundle) -> Meal? {
+  claim (result is none) == not asked.review(folded).fit.is_inside()
+
+  judged = asked.review(folded)
+  if not judged.fit.is_inside() { return none }
+  Meal { bundle: folded, review: judged, bites_taken: 0 }
+}
+
+pub fn Meal.is_finished(self) -> Bool { @bites_taken == @review.tastes.size }
+
+// No bite is skipped or taken twice.
+pub fn Meal.take_bite(edit self) {
+  claim identical(@review, old @review)
+  claim @bites_taken == min(old @bites_taken + 1, @review.tastes.size)
+
+  if not @is_finished() { @bites_taken += 1 }
+}
+
+pub fn Meal.finish(edit self) {
+  claim identical(@review, old @review) and @is_finished()
+
+  @bites_taken = @review.tastes.size
+}
+
+pub fn Meal.tasted(self) -> [Taste] { @review.tastes[..@bites_taken] }
+
+// The centers of the circles that the first few bites take.
+pub fn Meal.mouths_of_first(self, count: Size) -> List<Point> {
+  @review.tastes.first_items(count).flat_map(taste => taste.bite.mouths)
+}
+
+pub fn Meal.amount_eaten(self, filling: Filling) -> Int {
+  @tasted().sum(taste => taste.bite.amount_of(filling))
+}
+
+pub fn Meal.amount_cooked(self, filling: Filling) -> Int {
+  @bundle.cooked.count(morsel => morsel.filling() == filling)
+}

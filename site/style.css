@@ -139,3 +139,52 @@ canvas { display: block; width: 100%; height: 100% }
 .cut-controls, .cut-controls label { display: flex; align-items: center; gap: 10px }
 .cut-controls label, .cut-controls input { flex: 1; min-width: 0 }
 .cut-controls input { accent-color: #1f97cc; min-height: 0 }
+
+/* The counter */
+.eating {
+  flex: 1;
+  display: grid;
+  grid-template: "table notes" auto "table map" 1fr / minmax(0, 1fr) 420px;
+  gap: 10px 16px;
+  padding-bottom: 16px;
+}
+
+.serve { padding-inline: 20px; font-size: 1rem; font-weight: 600; color: #3a2408; background: #f6c453; border-color: transparent }
+.serve:hover:enabled { background: #ffd572 }
+.serve:disabled { color: var(--chalk); background: rgb(255 255 255 / 0.12); opacity: 0.55 }
+.tools .end { margin-inline-start: auto }
+
+/* A millimeter of the scene, as `framing` in eating.stet has it. */
+.counter .board { container-type: size; --mm: min(100cqw / 460, 100cqh / 360) }
+
+.speech {
+  position: absolute;
+  inset: auto auto calc(290 * var(--mm)) calc(50cqw - 205 * var(--mm));
+  min-width: calc(130 * var(--mm));
+  max-width: calc(410 * var(--mm));
+  margin: 0;
+  padding: 0.55em 0.9em;
+  border-radius: 0.9em;
+  font: italic clamp(1rem, 13 * var(--mm), 1.6rem) / 1.2 var(--font-heading);
+  color: #33211a;
+  background: #fffaf0;
+}
+
+.speech::after {
+  content: "";
+  position: absolute;
+  inset: calc(100% - 1px) auto auto calc(75 * var(--mm));
+  width: 1em;
+  height: 0.8em;
+  background: inherit;
+  clip-path: polygon(0 0, 100% 0, 85% 100%);
+}
+
+.notes { grid-area: notes; min-height: 330px }
+.notes .bites { gap: 2px }
+.notes .bites li { min-height: 32px }
+.notes .said { font-size: 0.875rem }
+.notes small { flex: none }
+.notes .bites small.muted { color: var(--muted-foreground) }
+.notes p { font-size: 0.875rem }
+.notes .tally { margin-top: auto }

@@ -1,3 +1,6 @@
+import ./counter/counter { Counter }
+import ./counter/notes { Notes }
+import ./counter/serving
 import ./panels/cut_view { CutView }
 import ./panels/forecast { Forecast }
 import ./panels/ticket { Ticket }
@@ -6,6 +9,10 @@ import ./table/table { Table }
 view Page() {
   <div class="stand">
     <header><h1>"Something in Every Bite"</h1></header>
-    <main class="kitchen"><Ticket/><Table/><Forecast/><CutView/></main>
+    if serving.served is some(current) {
+      <main class="eating"><Counter/><Notes current={current}/></main>
+    } else {
+      <main class="kitchen"><Ticket/><Table/><Forecast/><CutView/></main>
+    }
   </div>
 }

@@ -13,9 +13,11 @@ task follow_size {
   }
 }
 
+pub fn is_still() -> Bool { Window.matches_media("(prefers-reduced-motion: reduce)") }
+
 // Calls `show` on each frame with a number that eases from 0 to 1.
 pub fn animate(time: Duration, show: fn(F64)) {
-  if not Window.matches_media("(prefers-reduced-motion: reduce)") {
+  if not is_still() {
     start = await Window.next_frame()
     loop {
       share = (await Window.next_frame() - start) / F64(time.ms())

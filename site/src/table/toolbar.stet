@@ -1,5 +1,6 @@
 // The buttons along the bottom of the table.
 import icons { Icon }
+import ../counter/serving
 import ../kitchen
 
 pub view Toolbar() {
@@ -29,6 +30,13 @@ pub view Toolbar() {
       aria-pressed={kitchen.sees_inside}
       on.click={kitchen.toggle_x_ray()}
     />
+    <button
+      class="primary serve end"
+      disabled={not kitchen.review.fit.is_inside()}
+      on.click={serving.serve()}
+    >
+      <Icon name={icons.concierge_bell}/>"Serve"
+    </button>
   </div>
 }
 

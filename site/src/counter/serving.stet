@@ -1,0 +1,66 @@
+// The meal that's being eaten, if there is one.
+import ../kitchen
+import ../paint/cone
+import ../paint/eating { Motion }
+import ../rules/meal { Meal }
+import ../screen
+import ./remarks { Remark }
+
+pub var served: Meal? = none
+pub var motion = Motion {}
+
+// The verdict waits until the last bite has been chewed.
+pub var has_verdict = false
+
+pub live remark: Remark? = remark_on(try @served, @has_verdict)
+
+fn remark_on(current: Meal, is_over: Bool) -> Remark {
+  if is_over { return remarks.on_finishing(current.review) }
+  latest = current.tasted().last() else return remarks.on_being_served(current.review.smears)
+  remarks.on_bite(latest, current.bites_taken - 1)
+}
+
+pub fn serve() {
+  if @served is not none { return }
+  kitchen.cancel_drag()
+  @served = Meal.serve(kitchen.order, kitchen.work.bundle) else return
+  @has_verdict = false
+  eat()
+}
+
+action eat() {
+  restart if running
+
+  await sleep(1400ms)
+  while @served is some(current) and not current.is_finished() {
+    @motion = Motion { aim: cone.middle_of(current.review.tastes[current.bites_taken].bite) }
+    await screen.animate(380ms, share => @motion.lift = share)
+    if edit @served is some(bitten) { bitten.take_bite() }
+    await screen.animate(900ms, share => {
+      @motion.lift = max(1.0 - 2.0 * share, 0.0)
+      @motion.chewing = share
+    })
+
+    // This is time to read the remark, which is longer if nothing has been moving.
+    await sleep(if screen.is_still() { 2s } else { 800ms })
+  }
+
+  give_verdict()
+}
+
+pub fn skip_to_verdict() {
+  eat.stop()
+  give_verdict()
+}
+
+fn give_verdict() {
+  if edit @served is some(current) { current.finish() }
+  @motion = Motion {}
+  @has_verdict = true
+}
+
+pub fn back_to_table() {
+  eat.stop()
+  @served = none
+  @motion = Motion {}
+}

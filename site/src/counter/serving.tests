@@ -1,0 +1,77 @@
+import test_tabs { css, wait }
+import ../geometry/plane { point }
+import ../paint/eating
+import ../player { Player, is_batter }
+
+with test_tabs
+
+fn serve_an_eighth(is_animated: Bool = false) -> Player {
+  var cook = Player(is_animated: is_animated)
+  cook.tab.set_frame_rate(10)
+  cook.fold_in_eighths()
+  cook.tab.click("Serve")
+  cook
+}
+
+fn speech(cook: Player) -> Text { cook.tab.texts(css(".speech"))[0] }
+fn tally(cook: Player) -> Text { cook.tab.texts(css(".tally"))[0] }
+
+// Whether there's crepe at a spot that's measured from the tip of the cone in the customer's hand.
+fn has_crepe_at(cook: Player, x: F64, y: F64) -> Bool {
+  box = cook.tab.bounding_box(css("#scene"))
+  size = point(box.width, box.height)
+  pixel = eating.framing(size).to_pixel(eating.resting_tip + point(x, y), size)
+  color = cook.tab.color_at(css("#scene"), pixel.x, pixel.y)
+  is_batter(color) and color.b < 160
+}
+
+test "a crepe that doesn't fit can't be served" { expect Player().tab.is_disabled("Serve") }
+
+test "the customer eats one bite at a time, from the top left, and remarks on each" {
+  cook = serve_an_eighth()
+  expect speech(cook) == "How neat! I can't wait."
+    and tally(cook) == "0 of 13 pieces of banana eaten"
+  expect has_crepe_at(cook, -40.0, -128.0)
+  wait(1500ms)
+  expect cook.tab.count(css(".bites li")) == 1
+  expect not has_crepe_at(cook, -40.0, -128.0) and has_crepe_at(cook, 40.0, -128.0)
+  wait(4s)
+  expect speech(cook) == "Cream would have been nice."
+  expect cook.tab.texts(css(".faulty .bite-number")) == ["3"]
+  wait(10s)
+  expect cook.tab.count(css(".bites li")) == 6 and tally(cook) == "13 of 13 pieces of banana eaten"
+  expect speech(cook) == "Not bad at all. It was one thing short of perfect."
+}
+
+test "skipping in the middle of a bite eats the rest once" {
+  cook = serve_an_eighth(is_animated: true)
+  wait(1700ms)
+  cook.tab.click("Skip to the end")
+  wait(3s)
+  expect cook.tab.count(css(".bites li")) == 6 and tally(cook) == "13 of 13 pieces of banana eaten"
+}
+
+test "a double click on Serve doesn't skip the meal" {
+  var cook = Player()
+  cook.fold_in_eighths()
+  cook.tab.double_click("Serve")
+  expect cook.tab.is_visible("Skip to the end")
+}
+
+test "going back in the middle keeps the folds, and serving again starts from the first bite" {
+  cook = serve_an_eighth()
+  wait(4s)
+  cook.tab.click("Back to the table")
+  wait(20s)
+  expect cook.has_folds(3)
+  cook.tab.click("Serve")
+  expect cook.tab.count(css(".bites li")) == 0 and cook.tab.is_visible("Skip to the end")
+}
+
+test "a mess is the first thing that the customer mentions" {
+  var cook = Player()
+  cook.tab.click("Turn over")
+  cook.fold_in_eighths()
+  cook.tab.click("Serve")
+  expect speech(cook).starts_with("What a mess! There's ")
+}

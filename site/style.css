@@ -182,9 +182,52 @@ canvas { display: block; width: 100%; height: 100% }
 
 .notes { grid-area: notes; min-height: 330px }
 .notes .bites { gap: 2px }
-.notes .bites li { min-height: 32px }
+.notes .bites button {
+  flex: 1;
+  display: flex;
+  align-items: center;
+  gap: 6px;
+  min-height: 32px;
+  margin-inline: -8px;
+  padding: 2px 8px;
+  border-radius: 8px;
+  text-align: start;
+}
+
+.notes .bites button:is(:hover, [aria-pressed="true"]) { background: rgb(246 196 83 / 0.22) }
 .notes .said { font-size: 0.875rem }
 .notes small { flex: none }
 .notes .bites small.muted { color: var(--muted-foreground) }
 .notes p { font-size: 0.875rem }
 .notes .tally { margin-top: auto }
+
+.origins { grid-area: map }
+.origins .picture { flex: 1; min-height: 220px }
+
+.verdict {
+  position: absolute;
+  inset: auto calc(50cqw - 222 * var(--mm)) calc(70 * var(--mm)) auto;
+  width: calc(216 * var(--mm));
+  gap: 12px;
+  padding: 18px;
+  color: var(--foreground);
+}
+
+.verdict p { text-align: center; font-size: 0.875rem }
+.verdict .goals { gap: 6px }
+.verdict .stars { justify-content: center; font-size: 3rem }
+
+.stars { display: flex; gap: 0.08em; color: var(--border) }
+.stars svg { width: 1em; height: 1em; fill: currentColor; stroke-width: 1.5 }
+.stars .earned { color: #f2b01e }
+
+@media (prefers-reduced-motion: no-preference) {
+  .verdict .earned { animation: pop 0.45s backwards }
+  .verdict .earned:nth-child(2) { animation-delay: 0.18s }
+  .verdict .earned:nth-child(3) { animation-delay: 0.36s }
+}
+
+@keyframes pop {
+  from { scale: 0; rotate: -60deg }
+  70% { scale: 1.25 }
+}

@@ -7,6 +7,7 @@ import ../paint/eating { Scene }
 
 import ../screen
 import ./serving
+import ./verdict { Verdict }
 
 fn paint() {
   sheet = canvas.wipe(document.element("canvas#scene")) else return
@@ -16,6 +17,7 @@ fn paint() {
     mood: remark.mood,
     meal: current,
     motion: serving.motion,
+    holds_cone: not serving.has_verdict,
   }
 
   scene.paint(sheet, kitchen.skin)
@@ -37,18 +39,16 @@ pub view Counter() {
         aria-label="{kitchen.order.customer.label}, with the crepe"
       ></canvas>
       <p class="speech" role="status">{serving.remark?.text else ""}</p>
+      if serving.has_verdict and serving.served is some(current) {
+        <Verdict judged={current.review}/>
+      }
     </div>
     <div class="tools">
       <button class="tool" on.click={serving.back_to_table()}>
         <Icon name={icons.arrow_left}/>"Back to the table"
       </button>
       if not serving.has_verdict {
-        // This takes the place of Serve, so it ignores the second half of a double click.
-        <button
-          class="tool end"
-          autofocus
-          on.click={if event.click_count < 2 { serving.skip_to_verdict() }}
-        >
+        <button class="tool end" autofocus on.click={serving.skip_to_verdict()}>
           <Icon name={icons.fast_forward}/>"Skip to the end"
         </button>
       }

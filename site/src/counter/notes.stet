@@ -4,6 +4,7 @@ import ../panels/parts { Swatches }
 import ../rules/meal { Meal }
 import ../words
 import ./remarks
+import ./serving
 
 pub view Notes(current: Meal) {
   wanted = kitchen.order.crepe.fillings()
@@ -14,10 +15,18 @@ pub view Notes(current: Meal) {
     <ol class="bites" aria-label="Bites">
       for i, taste in current.tasted() key i {
         <li class.faulty={not taste.is_perfect()}>
-          <b class="bite-number">{i + 1}</b>
-          <Swatches wanted={wanted} missing={taste.missing}/>
-          <span class="said">{remarks.on_bite(taste, i).text}</span>
-          <small class.muted={not taste.is_too_thick}>{words.layers(taste.bite.thickness())}</small>
+          <button
+            class="plain"
+            aria-pressed={serving.traced_bite == i}
+            on.click={serving.trace_bite(i)}
+          >
+            <b class="bite-number">{i + 1}</b>
+            <Swatches wanted={wanted} missing={taste.missing}/>
+            <span class="said">{remarks.on_bite(taste, i).text}</span>
+            <small class.muted={not taste.is_too_thick}>
+              {words.layers(taste.bite.thickness())}
+            </small>
+          </button>
         </li>
       }
     </ol>

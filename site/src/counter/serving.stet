@@ -12,6 +12,16 @@ pub var motion = Motion {}
 // The verdict waits until the last bite has been chewed.
 pub var has_verdict = false
 
+var chosen_bite: Int? = none
+
+// The bite that's shown on the open crepe: the one that was chosen, or else the latest.
+pub live traced_bite: Int? = match @served?.bites_taken else 0 {
+  0 => none
+  taken => @chosen_bite else taken - 1
+}
+
+pub fn trace_bite(index: Int) { @chosen_bite = index }
+
 pub live remark: Remark? = remark_on(try @served, @has_verdict)
 
 fn remark_on(current: Meal, is_over: Bool) -> Remark {
@@ -25,6 +35,7 @@ pub fn serve() {
   kitchen.cancel_drag()
   @served = Meal.serve(kitchen.order, kitchen.work.bundle) else return
   @has_verdict = false
+  @chosen_bite = none
   eat()
 }
 

@@ -2,6 +2,7 @@ import test_tabs { css, wait }
 import ../geometry/plane { point }
 import ../paint/eating
 import ../player { Player, is_batter }
+import ./origins
 
 with test_tabs
 
@@ -74,4 +75,27 @@ test "a mess is the first thing that the customer mentions" {
   cook.fold_in_eighths()
   cook.tab.click("Serve")
   expect speech(cook).starts_with("What a mess! There's ")
+}
+
+test "the verdict has a star for each goal that was met" {
+  cook = serve_an_eighth()
+  cook.tab.click("Skip to the end")
+  expect cook.tab.name_of(css(".verdict .stars")) == "2 of 3 stars"
+  expect cook.tab.count(css(".verdict .earned")) == 2
+  expect cook.tab.texts(css(".verdict .goal-unmet span")) == ["Everything in every bite"]
+  expect cook.tab.is_visible("You made 3 folds. The chef makes 3.")
+}
+
+fn is_lit(cook: Player, x: F64, y: F64) -> Bool {
+  box = cook.tab.bounding_box(css("#origins"))
+  pixel = origins.lens.to_pixel(point(x, y), point(box.width, box.height))
+  cook.tab.color_at(css("#origins"), pixel.x, pixel.y).r > 170
+}
+
+test "the tip came from the center of the crepe, and the corner with no cream from its edge" {
+  cook = serve_an_eighth()
+  cook.tab.click("Skip to the end")
+  expect is_lit(cook, 20.0, -8.0) and not is_lit(cook, 6.0, 138.0)
+  cook.tab.click(css(".faulty button"))
+  expect is_lit(cook, 6.0, 138.0) and not is_lit(cook, 20.0, -8.0) and not is_lit(cook, 6.0, 80.0)
 }

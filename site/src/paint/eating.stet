@@ -23,7 +23,7 @@ const sleeve_length = 62.0
 // `lift` is 1 when the bite that's `aim` is at the mouth, and `chewing` goes from 0 to 1 after it.
 pub data Motion { aim: Point = Point {}, lift: F64 = 0.0, chewing: F64 = 1.0 }
 
-pub data Scene { customer: Customer, mood: Mood, meal: Meal, motion: Motion }
+pub data Scene { customer: Customer, mood: Mood, meal: Meal, motion: Motion, holds_cone: Bool }
 
 // Shows the whole width of the scene, with its bottom at the bottom of the canvas. The style sheet
 // works out the same scale, to put the speech bubble over the customer's head.
@@ -44,6 +44,7 @@ pub fn Scene.paint(self, sheet: Sheet, skin: Skin) {
     if @meal.bites_taken > 0 { smudges(pen, @meal) }
   })
 
+  if not @holds_cone { return }
   canvas.apart(pen, () => {
     at_mouth = face_center + customer.mouth_center + point(0.0, 22.0) - @motion.aim
     canvas.enter(pen, Pose(origin: resting_tip.toward(at_mouth, @motion.lift)))

@@ -24,6 +24,12 @@ pub view Swatches(wanted: List<Filling>, missing: List<Filling>) {
   </span>
 }
 
+pub view Stars(count: Int) {
+  <span class="stars" role="img" aria-label="{count} of 3 stars">
+    for star in 1..=3 { <Icon name={icons.star} class.earned={star <= count}/> }
+  </span>
+}
+
 pub view Goals(goals: List<Goal>) {
   <ul class="goals">
     for goal in goals {

@@ -231,3 +231,20 @@ canvas { display: block; width: 100%; height: 100% }
   from { scale: 0; rotate: -60deg }
   70% { scale: 1.25 }
 }
+
+/* The dialogs */
+.total { align-items: center; gap: 6px; margin-inline-end: 8px; color: var(--foreground); white-space: nowrap }
+.total svg { font-size: 1.25rem }
+
+dialog > header { display: flex; align-items: center; justify-content: space-between }
+dialog h2 { margin: 0; font: italic 700 1.5rem var(--font-heading) }
+
+dialog.orders { width: min(780px, 100vw - 24px); max-width: none }
+.orders ul { display: grid; grid-template-columns: repeat(auto-fill, minmax(min(150px, 40%), 1fr)); gap: 8px; margin: 0; padding: 0; list-style: none }
+.orders li { margin: 0 }
+
+.order-card { display: grid; justify-items: center; gap: 3px; width: 100%; padding: 10px 6px; border-radius: 14px; text-align: center }
+.order-card:hover, .order-card[aria-current="true"] { background: rgb(246 196 83 / 0.22) }
+.order-card canvas { width: 120px; height: 120px }
+.order-card b { font: 700 1.05rem var(--font-heading) }
+.order-card small { color: var(--muted-foreground) }

@@ -1,19 +1,34 @@
+// A crepe stand. The player folds each order at the table, and then serves it at the counter.
+import icons { Icon }
 import ./counter/counter { Counter }
 import ./counter/notes { Notes }
 import ./counter/origins { Origins }
 import ./counter/serving
 import ./panels/cut_view { CutView }
 import ./panels/forecast { Forecast }
+import ./panels/orders { Orders }
 import ./panels/ticket { Ticket }
+import ./progress
+import ./rules/menu
 import ./table/table { Table }
+
+var shows_orders = false
 
 view Page() {
   <div class="stand">
-    <header><h1>"Something in Every Bite"</h1></header>
+    <header>
+      <h1>"Something in Every Bite"</h1>
+      <span class="stars total">
+        <Icon name={icons.star} class="earned" role="img" aria-label="Stars"/>
+        "{progress.total_stars} of {3 * menu.orders.size}"
+      </span>
+      <button on.click={@shows_orders = true}><Icon name={icons.clipboard_list}/>"Orders"</button>
+    </header>
     if serving.served is some(current) {
       <main class="eating"><Counter/><Notes current={current}/><Origins/></main>
     } else {
       <main class="kitchen"><Ticket/><Table/><Forecast/><CutView/></main>
     }
+    if @shows_orders { <Orders on.close={@shows_orders = false}/> }
   </div>
 }

@@ -3,14 +3,15 @@ import extra/undo
 import ./geometry/plane { Line, Point }
 import ./paint/layers { Skin }
 import ./paint/swing { Swing }
+import ./progress
 import ./rules/bundle { Bundle, Refusal }
 import ./rules/folding { Folding, Move }
-import ./rules/menu
+import ./rules/order { Order }
 import ./screen
 import ./table/gesture { Drag }
 
-pub var order = menu.orders[0]
-pub var work = Folding(menu.orders[0].crepe)
+pub var order = progress.first_unfinished()
+pub var work = Folding(@order.crepe)
 pub var history = undo.History<Folding>.new(max_steps: 100)
 pub var drag: Drag? = none
 pub var sees_inside = true
@@ -31,6 +32,15 @@ pub live preview: Bundle? = @work.bundle.folded(try @crease) catch _ { none }
 // Everything on the page describes this bundle, so it all follows a drag.
 pub live shown = @preview else @work.bundle
 pub live review = @order.review(@shown)
+
+// Choosing the order that's already on the table keeps its folds.
+pub fn take_order(next: Order) {
+  settle()
+  if next == @order { return }
+  @order = next
+  @work = Folding(next.crepe)
+  @history.clear()
+}
 
 pub fn toggle_x_ray() { @sees_inside = not @sees_inside }
 

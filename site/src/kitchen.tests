@@ -1,5 +1,6 @@
 import test_tabs { css, open_blank_tab, wait }
 import ./geometry/plane { point }
+import ./rules/menu
 import ./player { Player, is_bare, is_batter, is_chocolate, is_cream }
 
 with test_tabs

@@ -3,6 +3,7 @@ import test_tabs { BrowserTab, TestColor, css, open_blank_tab, wait }
 import ./geometry/plane { Line, Point, point }
 import ./rules/bundle { Bundle }
 import ./rules/menu
+import ./rules/order { Order }
 import ./table/table
 
 // `expected` is what should be on the table, which says where the camera should be.
@@ -66,3 +67,12 @@ pub fn is_chocolate(color: TestColor) -> Bool { color.a == 255 and color.r < 130
 pub fn is_cream(color: TestColor) -> Bool { color.a == 255 and color.b > 190 }
 pub fn is_batter(color: TestColor) -> Bool { color.a == 255 and color.r > 190 and color.b < 190 }
 pub fn is_bare(color: TestColor) -> Bool { color.a < 100 }
+
+// Makes each of the chef's folds by pulling the corner that is farthest from its crease.
+pub fn Player.fold_like_the_chef(edit self, asked: Order) {
+  @expected = Bundle(asked.crepe)
+  for crease in asked.chef_folds {
+    grip = @expected.corners().max_by(corner => crease.height_of(corner)) else return
+    @pull(grip, crease.mirror(grip))
+  }
+}

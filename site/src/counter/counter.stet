@@ -51,6 +51,10 @@ pub view Counter() {
         <button class="tool end" autofocus on.click={serving.skip_to_verdict()}>
           <Icon name={icons.fast_forward}/>"Skip to the end"
         </button>
+      } else {
+        <button class="primary serve end" autofocus on.click={serving.next_order()}>
+          "Next order"<Icon name={icons.arrow_right}/>
+        </button>
       }
     </div>
   </section>

@@ -2,7 +2,11 @@
 import ../kitchen
 import ../paint/cone
 import ../paint/eating { Motion }
+import ../progress
 import ../rules/meal { Meal }
+import ../rules/menu
+import ../rules/order { Order }
+import ../rules/scores { Score }
 import ../screen
 import ./remarks { Remark }
 
@@ -66,6 +70,8 @@ pub fn skip_to_verdict() {
 
 fn give_verdict() {
   if edit @served is some(current) { current.finish() }
+  stars = @served?.review.stars() else return
+  progress.record(kitchen.order.title, Score { stars, folds: kitchen.work.fold_count() })
   @motion = Motion {}
   @has_verdict = true
 }
@@ -74,4 +80,14 @@ pub fn back_to_table() {
   eat.stop()
   @served = none
   @motion = Motion {}
+}
+
+pub fn switch_to(next: Order) {
+  back_to_table()
+  kitchen.take_order(next)
+}
+
+pub fn next_order() {
+  position = menu.orders.find_where(each => each.title == kitchen.order.title) else return
+  switch_to(menu.orders[(position + 1) % menu.orders.size])
 }

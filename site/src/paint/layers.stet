@@ -1,5 +1,6 @@
 // Paints a stack of layers, with the pen in the table's coordinates.
 import browser
+import ../geometry/plane { Pose }
 import ../rules/crepe { Crepe }
 import ../rules/layer { Layer }
 import ./batter { Batter }
@@ -13,7 +14,11 @@ pub fn Skin.paint_stack(self, pen: CanvasRenderingContext2D, stack: [Layer]) {
   for layer in stack { @paint_layer(pen, layer) }
 }
 
-pub fn Skin.paint_layer(self, pen: CanvasRenderingContext2D, layer: Layer) {
+pub fn Skin.paint_flat(self, pen: CanvasRenderingContext2D) {
+  @paint_layer(pen, Layer { outline: crepe.rim, pose: Pose(), morsels: [] })
+}
+
+fn Skin.paint_layer(self, pen: CanvasRenderingContext2D, layer: Layer) {
   // Wide, faint strokes make a soft shadow far more quickly than a blur does.
   canvas.trace_outline(pen, layer.outline)
   for width in [5.0, 3.0, 1.6] { canvas.stroke(pen, "rgb(50 25 5 / 0.03)", width) }

@@ -1,9 +1,7 @@
 // Paints the crepe opened out again, with its creases, and lights up the parts that made one bite.
 import browser
 import math { tau }
-import ../geometry/plane { Point, Pose }
-import ../rules/crepe
-import ../rules/layer { Layer }
+import ../geometry/plane { Point }
 import ../rules/meal { Meal }
 import ../rules/mouth
 import ./canvas
@@ -13,7 +11,7 @@ import ./layers { Skin }
 const shade = "rgb(24 52 55 / 0.72)"
 
 pub fn paint(pen: CanvasRenderingContext2D, skin: Skin, eaten: Meal, traced: Int?) {
-  skin.paint_layer(pen, Layer { outline: crepe.rim, pose: Pose(), morsels: [] })
+  skin.paint_flat(pen)
   for part in eaten.bundle.layers {
     canvas.apart(pen, () => {
       canvas.trace_outline(pen, part.flat_outline())

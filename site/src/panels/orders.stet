@@ -1,0 +1,70 @@
+// The dialog in which to choose an order.
+import browser
+import icons { Icon }
+import widgets/dialog
+import ../counter/serving
+import ../geometry/camera { Camera }
+import ../kitchen
+import ../paint/canvas
+import ../paint/layers { Skin }
+import ../progress
+import ../rules/crepe
+import ../rules/menu
+import ../rules/order { Order }
+import ../screen
+import ./parts { Stars }
+
+pub view Orders(on.close) {
+  <dialog.Dialog class="orders" aria-label="Orders" on.close={on.close()}>
+    <header>
+      <h2>"Who's next?"</h2>
+      <button class="ghost icon" aria-label="Close" on.click={on.close()}>
+        <Icon name={icons.x}/>
+      </button>
+    </header>
+    <ul>
+      for each in menu.orders key each.title {
+        <li>
+          <OrderCard
+            asked={each}
+            on.choose={
+              serving.switch_to(each)
+              on.close()
+            }
+          />
+        </li>
+      }
+    </ul>
+  </dialog.Dialog>
+}
+
+view OrderCard(asked: Order, on.choose) {
+  best = progress.best_for(asked)
+  is_current = asked.title == kitchen.order.title
+
+  <button
+    class="plain order-card"
+    aria-current={is_current}
+    autofocus={is_current}
+    on.click={on.choose()}
+  >
+    <canvas aria-hidden="true" on.mount={await paint_thumbnail(element, asked)}></canvas>
+    <b>{asked.title}</b>
+    <Stars count={best?.stars else 0}/>
+    <small>
+      if best is some(score) {
+        "in {score.folds.with_noun("fold", "folds")}"
+      } else {
+        "for {asked.customer.label}"
+      }
+    </small>
+  </button>
+}
+
+fn paint_thumbnail(picture: HTMLCanvasElement, asked: Order) {
+  // The canvas has no size until its dialog has opened.
+  await next_draw()
+  sheet = canvas.wipe(picture) else return
+  sheet.look_through(Camera.framing(crepe.rim, 4.0, 0.0))
+  Skin { batter: screen.batter, crepe: asked.crepe }.paint_flat(sheet.pen)
+}

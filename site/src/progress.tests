@@ -1,0 +1,68 @@
+import test_tabs { css, wait }
+import ./player { Player }
+
+with test_tabs
+
+fn serve_and_skip(cook: Player) {
+  cook.tab.click("Serve")
+  cook.tab.click("Skip to the end")
+}
+
+fn total(cook: Player) -> Text { cook.tab.texts(css(".total"))[0] }
+fn title(cook: Player) -> Text { cook.tab.texts(css(".ticket h2"))[0] }
+
+test "three stars are kept, and after a reload the next order is waiting" {
+  var cook = Player()
+  expect total(cook) == "0 of 24"
+  cook.fold_like_the_chef(menu.orders[0])
+  serve_and_skip(cook)
+  cook.tab.reload()
+  expect total(cook) == "3 of 24" and title(cook) == "Four Corners for Tomás"
+  cook.tab.click("Orders")
+  expect cook.tab.texts(css(".order-card small"))[..2] == ["in 3 folds", "for Tomás"]
+  expect cook.tab.count(css(".order-card .earned")) == 3
+}
+
+test "serving the same order twice doesn't add its stars twice" {
+  var cook = Player()
+  cook.fold_in_eighths()
+  serve_and_skip(cook)
+  cook.tab.click("Back to the table")
+  serve_and_skip(cook)
+  expect total(cook) == "2 of 24"
+}
+
+test "the next order starts with an open crepe, and nothing to undo" {
+  var cook = Player()
+  cook.fold_in_eighths()
+  serve_and_skip(cook)
+  cook.tab.click("Next order")
+  expect title(cook) == "Four Corners for Tomás"
+    and cook.has_folds(0)
+    and cook.tab.is_disabled("Undo")
+}
+
+test "choosing another order in the middle of a meal earns no stars for either" {
+  var cook = Player()
+  cook.fold_in_eighths()
+  cook.tab.click("Serve")
+  cook.tab.click("Orders")
+  cook.tab.click(css(".order-card", showing: "Bullseye"))
+  wait(30s)
+  expect title(cook) == "Bullseye for Amara" and total(cook) == "0 of 24"
+}
+
+test "choosing the order that's on the table keeps its folds" {
+  var cook = Player()
+  cook.fold_in_eighths()
+  cook.tab.click("Orders")
+  cook.tab.click(css(".order-card", showing: "The Usual"))
+  expect cook.has_folds(3)
+}
+
+test "scores that can't be read are treated as none" {
+  cook = Player()
+  cook.tab.store(:local, "scores", `{"best":{"The Usual":{"stars":9,"folds":1}}}`)
+  cook.tab.reload()
+  expect total(cook) == "0 of 24" and title(cook) == "The Usual for Odile"
+}

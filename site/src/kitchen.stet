@@ -25,6 +25,8 @@ pub var flap_progress = 0.0
 
 pub live skin = Skin { batter: screen.batter, crepe: @order.crepe }
 
+pub live chef_progress = @work.progress_along(@order.chef_folds)
+
 // The crease that would be made if the drag ended now, and the bundle that it would give.
 pub live crease: Line? = (try @drag).crease(@work.bundle)
 pub live preview: Bundle? = @work.bundle.folded(try @crease) catch _ { none }
@@ -75,6 +77,12 @@ pub fn make(move: Move, is_animated: Bool = true) {
 
   if is_animated { swing_flap(Swing(@work.bundle, move), is_backward: false) }
   @history.record(replace(edit @work, next))
+}
+
+// Makes the chef's next fold. If the player has gone another way, this first opens the crepe out.
+pub fn follow_chef() {
+  if @chef_progress is none { unfold() }
+  if @order.chef_folds.get(@chef_progress else 0) is some(line) { make(:fold(line)) }
 }
 
 pub fn undo_move() {

@@ -7,7 +7,7 @@ with test_tabs
 
 test "the first crepe has chocolate on the left and cream at the bottom right" {
   cook = Player()
-  expect is_chocolate(cook.color_at(-66.0, -20.0)) and is_cream(cook.color_at(50.0, 54.0))
+  expect is_chocolate(cook.color_at(-66.0, 20.0)) and is_cream(cook.color_at(50.0, 54.0))
   expect is_bare(cook.color_at(130.0, 130.0))
   expect cook.tab.is_disabled("Undo") and cook.tab.is_disabled("Unfold")
 }

@@ -58,9 +58,13 @@ pub fn Scene.paint(self, sheet: Sheet, skin: Skin) {
 // The paper is peeled down ahead of the bites, as `peeled` goes from 0 to 1.
 fn paint_cone(pen: CanvasRenderingContext2D, meal: Meal, skin: Skin, peeled: F64) {
   fit = meal.review.fit
-  next = meal.review.tastes.get(meal.bites_taken)
-  lowered =
-    max((next.map(taste => cone.middle_of(taste.bite).length()) else 0.0) - 20.0, sleeve_length)
+  next = if meal.is_finished() {
+    Point {}
+  } else {
+    cone.middle_of(meal.review.tastes[meal.bites_taken].bite)
+  }
+
+  lowered = max(next.length() - 20.0, sleeve_length)
   cone.paper(pen, fit.cone, fit.cone.length + (lowered - fit.cone.length) * peeled, "#eeb9ac")
   if not meal.is_finished() {
     mouths = meal.mouths_of_first(meal.bites_taken)

@@ -66,3 +66,17 @@ pub fn knife(pen: CanvasRenderingContext2D, blade: Pose, section: Cut) {
     canvas.stroke(pen, "#fff", 0.7)
   })
 }
+
+// An arrow from the right edge of an open crepe, over to its left.
+pub fn first_pull(pen: CanvasRenderingContext2D) {
+  (start, end) = (point(146.0, 26.0), point(-128.0, -22.0))
+  pen.begin_path()
+  pen.move_to(start.x, start.y)
+  pen.quadratic_curve_to(30, -50, end.x, end.y)
+  pen.move_to(end.x + 9.0, end.y - 9.0)
+  pen.line_to(end.x, end.y)
+  pen.line_to(end.x + 11.0, end.y + 5.5)
+  canvas.stroke(pen, "#5a3412", 3.6)
+  canvas.stroke(pen, chalk, 2.0)
+  fingertip(pen, start)
+}

@@ -32,7 +32,7 @@ fn four_corners() -> Order {
   spreads = [
     dollop(:chocolate, point(-58.0, -58.0), 50.0, 56.0, degrees: 45.0),
     dollop(:jam, point(58.0, -58.0), 56.0, 50.0, degrees: 45.0),
-    dollop(:pistachio, point(58.0, 58.0), 50.0, 56.0, degrees: 45.0),
+    dollop(:cream, point(58.0, 58.0), 50.0, 56.0, degrees: 45.0),
   ]
   kiwis = pieces(:kiwi, [
     (-24, 24), (-66, 20), (-112, 24), (-22, 68), (-62, 60), (-100, 68), (-24, 114), (-64, 102),

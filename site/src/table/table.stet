@@ -9,14 +9,19 @@ import ../paint/cone
 import ../paint/guides
 import ../paint/mess
 import ../paint/swing { Swing }
+import ../progress
 import ../rules/bundle { Bundle }
 import ../screen
+import ./advice
 import ./toolbar { Toolbar }
 
 // The cone is drawn once the bundle sticks out of it by less than this.
 const nearly_fits = 70.0
 
 pub fn framing(folded: Bundle) -> Camera { Camera.framing(folded.corners(), 30.0, 260.0) }
+
+// Someone who hasn't earned a star or touched this crepe is shown how to begin.
+live is_new = progress.total_stars == 0 and kitchen.work.moves.is_empty() and kitchen.drag is none
 
 var lens = framing(kitchen.work.bundle)
 
@@ -80,6 +85,7 @@ fn paint() {
     guides.knife(pen, knife.blade, knife.section)
   }
 
+  if @is_new { guides.first_pull(pen) }
   if kitchen.drag is some(drag) and drag.has_moved { guides.fingertip(pen, drag.end) }
 }
 
@@ -89,12 +95,6 @@ fn mark_faults(pen: CanvasRenderingContext2D) {
     middle = kitchen.review.fit.pose.to_world(cone.middle_of(taste.bite))
     cone.badge(pen, middle, 4.5, i + 1, false)
   }
-}
-
-live advice = match kitchen.refusal {
-  :misses_the_crepe => "That fold missed the crepe."
-  :too_many_layers => "That's too many layers to fold again."
-  none => "Drag an edge over to fold it, or draw a line across from outside."
 }
 
 pub view Table() {
@@ -113,7 +113,7 @@ pub view Table() {
   }
 
   <section class="table" aria-label="The table">
-    <p class="advice" role="status">{@advice}</p>
+    <p class="advice" role="status">{advice.text}</p>
     <div class="board">
       <canvas
         id="table"

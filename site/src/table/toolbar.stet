@@ -30,6 +30,12 @@ pub view Toolbar() {
       aria-pressed={kitchen.sees_inside}
       on.click={kitchen.toggle_x_ray()}
     />
+    <Tool
+      label="Hint"
+      icon={icons.chef_hat}
+      disabled={kitchen.chef_progress == kitchen.order.chef_folds.size}
+      on.click={kitchen.follow_chef()}
+    />
     <button
       class="primary serve end"
       disabled={not kitchen.review.fit.is_inside()}

@@ -1,0 +1,39 @@
+// The line above the crepe, which says what to do next.
+import ../kitchen
+import ../rules/bundle { Refusal }
+
+pub live text: Text = match kitchen.refusal {
+  some(reason) => explain(reason)
+  none => if kitchen.preview is none {
+    next_step()
+  } else {
+    "Let go to fold, or drag back to cancel."
+  }
+}
+
+table explain(reason: Refusal) -> Str {
+  :misses_the_crepe => "That fold missed the crepe."
+  :too_many_layers  => "That's too many layers to fold again."
+}
+
+fn next_step() -> Text {
+  judged = kitchen.review
+  if kitchen.work.fold_count() == 0 {
+    return "Drag an edge over to fold it, or draw a line across from outside."
+  }
+
+  if judged.stars() == 3 { return "Something in every bite! Serve it while it's warm." }
+  if kitchen.chef_progress is some(made) {
+    return "That's {made} of the chef's {kitchen.order.chef_folds.size} folds. Can you finish it?"
+  }
+
+  if not judged.fit.is_inside() {
+    return "Keep folding until it fits the {judged.fit.cone.label}."
+  }
+
+  if not judged.is_clean() {
+    return "It fits, but the stripes show filling on the outside."
+  }
+
+  "It fits, but the red bites will disappoint. Serve it, or undo and try again."
+}

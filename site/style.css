@@ -239,8 +239,8 @@ canvas { display: block; width: 100%; height: 100% }
 dialog > header { display: flex; align-items: center; justify-content: space-between }
 dialog h2 { margin: 0; font: italic 700 1.5rem var(--font-heading) }
 
-dialog.orders { width: min(780px, 100vw - 24px); max-width: none }
-.orders ul { display: grid; grid-template-columns: repeat(auto-fill, minmax(min(150px, 40%), 1fr)); gap: 8px; margin: 0; padding: 0; list-style: none }
+dialog.titled { width: min(780px, 100vw - 24px); max-width: none }
+.orders { display: grid; grid-template-columns: repeat(auto-fill, minmax(min(150px, 40%), 1fr)); gap: 8px; margin: 0; padding: 0; list-style: none }
 .orders li { margin: 0 }
 
 .order-card { display: grid; justify-items: center; gap: 3px; width: 100%; padding: 10px 6px; border-radius: 14px; text-align: center }
@@ -248,3 +248,8 @@ dialog.orders { width: min(780px, 100vw - 24px); max-width: none }
 .order-card canvas { width: 120px; height: 120px }
 .order-card b { font: 700 1.05rem var(--font-heading) }
 .order-card small { color: var(--muted-foreground) }
+
+.help { display: flex; gap: 32px }
+.help > div { flex: 1 }
+.help p { margin: 0 0 12px }
+.help .shortcuts { flex: 0 0 250px; margin: 0; font-size: 0.85rem }

@@ -4,8 +4,10 @@ import ./counter/counter { Counter }
 import ./counter/notes { Notes }
 import ./counter/origins { Origins }
 import ./counter/serving
+import ./keys
 import ./panels/cut_view { CutView }
 import ./panels/forecast { Forecast }
+import ./panels/help { Help }
 import ./panels/orders { Orders }
 import ./panels/ticket { Ticket }
 import ./progress
@@ -13,9 +15,10 @@ import ./rules/menu
 import ./table/table { Table }
 
 var shows_orders = false
+var shows_help = false
 
 view Page() {
-  <div class="stand">
+  <div class="stand" on.keydown={keys.press(event)}>
     <header>
       <h1>"Something in Every Bite"</h1>
       <span class="stars total">
@@ -23,12 +26,16 @@ view Page() {
         "{progress.total_stars} of {3 * menu.orders.size}"
       </span>
       <button on.click={@shows_orders = true}><Icon name={icons.clipboard_list}/>"Orders"</button>
+      <button class="icon" aria-label="How to play" on.click={@shows_help = true}>
+        <Icon name={icons.circle_question_mark}/>
+      </button>
     </header>
     if serving.served is some(current) {
       <main class="eating"><Counter/><Notes current={current}/><Origins/></main>
     } else {
       <main class="kitchen"><Ticket/><Table/><Forecast/><CutView/></main>
     }
+    if @shows_help { <Help on.close={@shows_help = false}/> }
     if @shows_orders { <Orders on.close={@shows_orders = false}/> }
   </div>
 }

@@ -32,6 +32,7 @@ pub view CutView() {
           max="89"
           value={knife.degrees}
           on.input={knife.turn_to(value)}
+          on.keydown={if event.key.starts_with("Arrow") { event.stop_propagation() }}
         />
       </label>
       <button class="small" on.click={knife.fold_along()}>"Fold along the cut"</button>

@@ -1,7 +1,5 @@
 // The dialog in which to choose an order.
 import browser
-import icons { Icon }
-import widgets/dialog
 import ../counter/serving
 import ../geometry/camera { Camera }
 import ../kitchen
@@ -12,17 +10,11 @@ import ../rules/crepe
 import ../rules/menu
 import ../rules/order { Order }
 import ../screen
-import ./parts { Stars }
+import ./parts { Stars, TitledDialog }
 
 pub view Orders(on.close) {
-  <dialog.Dialog class="orders" aria-label="Orders" on.close={on.close()}>
-    <header>
-      <h2>"Who's next?"</h2>
-      <button class="ghost icon" aria-label="Close" on.click={on.close()}>
-        <Icon name={icons.x}/>
-      </button>
-    </header>
-    <ul>
+  <TitledDialog title="Who's next?" on.close={on.close()}>
+    <ul class="orders">
       for each in menu.orders key each.title {
         <li>
           <OrderCard
@@ -35,7 +27,7 @@ pub view Orders(on.close) {
         </li>
       }
     </ul>
-  </dialog.Dialog>
+  </TitledDialog>
 }
 
 view OrderCard(asked: Order, on.choose) {

@@ -1,5 +1,6 @@
 // Small pieces of markup that several panels use.
 import icons { Icon }
+import widgets/dialog
 import ../paint/toppings
 import ../rules/filling { Filling }
 import ../words { Goal }
@@ -44,4 +45,16 @@ pub view Goals(goals: List<Goal>) {
       </li>
     }
   </ul>
+}
+
+pub view TitledDialog(title: Str, on.close, children: view()) {
+  <dialog.Dialog class="titled" aria-label={title} on.close={on.close()}>
+    <header>
+      <h2>{title}</h2>
+      <button class="ghost icon" aria-label="Close" on.click={on.close()}>
+        <Icon name={icons.x}/>
+      </button>
+    </header>
+    children()
+  </dialog.Dialog>
 }

@@ -1,0 +1,62 @@
+// The keyboard's shortcuts. With these, the whole game can be played without a pointer.
+import widgets/shortcuts { Command }
+import ./counter/serving
+import ./geometry/plane { point }
+import ./kitchen
+import ./knife
+
+pub type Action =
+  | move_pin(right: F64, down: F64)
+  | turn_knife(degrees: Int)
+  | fold
+  | cancel_drag
+  | undo
+  | redo
+  | turn_over
+  | x_ray
+  | hint
+  | serve
+
+// The pin moves this many millimeters at a time.
+const step = 3.0
+
+pub const commands: List<Command<Action>> = [
+  Command { id: :move_pin(-step, 0.0), label: "Move the pin left", keys: "left" },
+  Command { id: :move_pin(step, 0.0), label: "Move the pin right", keys: "right" },
+  Command { id: :move_pin(0.0, -step), label: "Move the pin up", keys: "up" },
+  Command { id: :move_pin(0.0, step), label: "Move the pin down", keys: "down" },
+  Command { id: :turn_knife(-3), label: "Turn the cut left", keys: "a" },
+  Command { id: :turn_knife(3), label: "Turn the cut right", keys: "d" },
+  Command { id: :fold, label: "Fold along the cut", keys: "f" },
+  Command { id: :cancel_drag, label: "Cancel a drag", keys: "escape" },
+  Command { id: :undo, label: "Undo", keys: "mod+z" },
+  Command { id: :redo, label: "Redo", keys: "mod+shift+z" },
+  Command { id: :turn_over, label: "Turn over", keys: "t" },
+  Command { id: :x_ray, label: "X-ray", keys: "x" },
+  Command { id: :hint, label: "Hint", keys: "h" },
+  Command { id: :serve, label: "Serve", keys: "s" },
+]
+
+var listener = shortcuts.Listener()
+
+// The crepe can't be touched once it has been served.
+pub fn press(event: KeyEvent) {
+  if serving.served is not none { return }
+  chosen = @listener.press(event, commands) else return
+  if not event.repeat or chosen is :move_pin(_, _) | :turn_knife(_) | :undo | :redo { run(chosen) }
+}
+
+fn run(chosen: Action) {
+  match chosen {
+    :move_pin(right, down) => knife.nudge(point(right, down))
+    :turn_knife(degrees) => knife.turn_to(knife.degrees + degrees)
+    :fold => knife.fold_along()
+    :cancel_drag => kitchen.cancel_drag()
+    :undo => kitchen.undo_move()
+    :redo => kitchen.redo_move()
+    :turn_over => kitchen.make(:turn_over)
+    :x_ray => kitchen.toggle_x_ray()
+    :hint => kitchen.follow_chef()
+    :serve => serving.serve()
+  }
+}

@@ -68,21 +68,24 @@ pub fn end_drag(pointer: Int, spot: Point) {
 
 pub fn cancel_drag() { @drag = none }
 
-pub fn make(move: Move, is_animated: Bool = true) {
+pub fn make(move: Move, is_animated: Bool = true) { make_from(copy @work, move, is_animated: is_animated) }
+
+fn make_from(start: Folding, move: Move, is_animated: Bool = true) {
   settle()
-  next = @work.after(move) catch reason {
+  next = start.after(move) catch reason {
     @refusal = reason
     return
   }
 
-  if is_animated { swing_flap(Swing(@work.bundle, move), is_backward: false) }
+  if is_animated { swing_flap(Swing(start.bundle, move), is_backward: false) }
   @history.record(replace(edit @work, next))
 }
 
-// Makes the chef's next fold. If the player has gone another way, this first opens the crepe out.
+// Makes the chef's next fold. If the player has gone another way, it starts from the open crepe.
 pub fn follow_chef() {
-  if @chef_progress is none { unfold() }
-  if @order.chef_folds.get(@chef_progress else 0) is some(line) { make(:fold(line)) }
+  line = @order.chef_folds.get(@chef_progress else 0) else return
+  start = if @chef_progress is none { Folding(@order.crepe) } else { copy @work }
+  make_from(start, :fold(line), is_animated: true)
 }
 
 pub fn undo_move() {

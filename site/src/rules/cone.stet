@@ -29,6 +29,9 @@ pub fn Fit.overhang(self) -> F64 { max(@reach - @cone.length, 0.0) }
 // A bundle may sit this much higher than it has to, if that lets it stand straighter.
 const slack = 3.0
 
+// This margin keeps rounding from choosing between two ways that are equally good.
+const rounding = 1e-6
+
 // Tries the bundle at every whole degree. Of the ways in which it sinks deepest, this keeps the one
 // that leans least.
 pub fn Cone.fit(self, corners: [Point]) -> Fit {
@@ -37,13 +40,12 @@ pub fn Cone.fit(self, corners: [Point]) -> Fit {
   ways = List.filled_by(360, degrees => @drop_in(corners, F64(degrees)))
   var best = ways[0]
   for way in ways {
-    if way.reach < best.reach { best = way }
+    if way.reach < best.reach - rounding { best = way }
   }
 
   limit = min(best.reach + slack, @length)
   for way in ways {
-    // The margin keeps rounding from choosing between two ways that are equally good.
-    if way.reach <= limit and lean(way, corners) < lean(best, corners) - 1e-6 { best = way }
+    if way.reach <= limit and lean(way, corners) < lean(best, corners) - rounding { best = way }
   }
 
   best

@@ -21,7 +21,6 @@ test "a hint starts again from the chef's first fold, and Undo brings the player
   cook.tab.click("Hint")
   expect cook.has_folds(1) and advice(cook) == "That's 1 of the chef's 3 folds. Can you finish it?"
   cook.tab.click("Undo")
-  cook.tab.click("Undo")
   expect cook.has_folds(3)
 }
 

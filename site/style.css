@@ -39,9 +39,12 @@ canvas { display: block; width: 100%; height: 100% }
   padding-bottom: 16px;
 }
 
-/* The table */
+/* The table. Its size never depends on any text, so the crepe can't shift in the middle of a drag. */
 .table {
   grid-area: table;
+  position: sticky;
+  top: 8px;
+  height: max(100dvh - 84px, 460px);
   display: flex;
   flex-direction: column;
   border-radius: 18px;
@@ -50,12 +53,20 @@ canvas { display: block; width: 100%; height: 100% }
   background: radial-gradient(circle at 50% 45%, #35696c, var(--slate) 75%);
 }
 
-.board { position: relative; flex: 1; min-height: 380px }
+.board { position: relative; flex: 1 }
 .board canvas { position: absolute; inset: 0 }
 #table { touch-action: none; cursor: grab }
 #table.holding { cursor: grabbing }
 
-.advice { margin: 0; padding: 12px 16px 0; text-align: center; font-size: 1rem }
+.advice {
+  display: grid;
+  place-items: center;
+  height: 2.6em;
+  margin: 6px 12px 0;
+  font-size: 1rem;
+  line-height: 1.25;
+  text-align: center;
+}
 
 .tools { display: flex; align-items: center; gap: 4px; padding: 10px; background: rgb(0 0 0 / 0.22) }
 .tool { color: var(--chalk); background: none; border-color: transparent; box-shadow: none; padding-inline: 10px }
@@ -85,7 +96,7 @@ canvas { display: block; width: 100%; height: 100% }
 
 .legend { display: flex; flex-wrap: wrap; gap: 2px 14px; font-size: 0.85rem }
 .legend li, .swatches { display: flex; align-items: center; gap: 4px }
-.swatch { flex: none; width: 13px; height: 13px; border: 1.5px solid; border-radius: 50% }
+.swatch { flex: none; width: 13px; height: 13px; border: 1.5px solid; border-radius: 50%; box-shadow: 0 0 0 1px light-dark(#0000, #fff5) }
 
 /* A filling that's missing is cut down to a red cross. */
 .swatch.missing {
@@ -100,7 +111,7 @@ canvas { display: block; width: 100%; height: 100% }
 .goals span { color: var(--foreground) }
 .ticket .goals { border-top: 1px dashed var(--border); padding-top: 8px }
 
-/* A mess can take two lines to describe, and the page mustn't jump in the middle of a drag. */
+/* A mess often takes two lines to describe. */
 .ticket .goals li:nth-child(2) { min-height: 1.9rem; margin-block: -4px }
 
 .goal-met { color: var(--good) }
@@ -251,5 +262,37 @@ dialog.titled { width: min(780px, 100vw - 24px); max-width: none }
 
 .help { display: flex; gap: 32px }
 .help > div { flex: 1 }
-.help p { margin: 0 0 12px }
+.help p { margin: 0 0 14px; font-size: 1rem }
 .help .shortcuts { flex: 0 0 250px; margin: 0; font-size: 0.85rem }
+
+/* Where the table is narrow, each tool's name goes under its icon. */
+@media (max-width: 1160px) {
+  .kitchen .tools { gap: 0; padding: 6px }
+  .kitchen .tool { flex-direction: column; gap: 2px; height: auto; padding: 5px 9px; font-size: 0.7rem; white-space: nowrap }
+  .counter .verdict { gap: 6px; padding: 10px; font-size: 0.8rem }
+  .verdict .goals li { grid-template-columns: auto 1fr; gap: 0 6px }
+  .verdict .goals small { grid-column: 2; text-align: start }
+  .verdict .stars { font-size: 2rem }
+}
+
+/* On a phone, the panels go under the table. */
+@media (max-width: 880px) {
+  .stand > header, .stand > main { padding-inline: 10px }
+  .stand > header h1 { font-size: clamp(1.05rem, 4.6vw, 1.6rem); line-height: 1.1 }
+  .kitchen { grid-template: "table" "ticket" "forecast" "cut" / minmax(0, 1fr); align-content: start }
+  .eating { grid-template: "table" "notes" "map" / minmax(0, 1fr); align-content: start }
+  .table { position: static; height: clamp(340px, 100dvh - 84px, min(100vw + 90px, 640px)) }
+  .origins .picture { min-height: 280px }
+  .verdict { bottom: calc(12 * var(--mm)) }
+}
+
+@media (max-width: 480px) {
+  .total { display: none }
+  .advice { font-size: 0.9rem }
+  .kitchen .tool { flex: auto; min-width: 0; padding-inline: 0 }
+  .kitchen .serve { padding-inline: 12px; margin-inline-start: 4px }
+  .kitchen .serve svg { display: none }
+  .verdict { width: calc(235 * var(--mm)) }
+  .board:has(.verdict) .speech { bottom: max(290 * var(--mm), 268px) }
+  .verdict :is(p, .goals small) { font-size: 0.75rem }
+}

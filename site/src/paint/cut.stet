@@ -76,7 +76,7 @@ fn Scale.pixel(self, spot: Point) -> Point { @origin + point(spot.x * @unit.x, -
 fn Scale.fitting(points: [Point], size: Point) -> Scale {
   box = polygon.bounds(points + [Point {}])
   unit = point(
-    min((size.x - 76.0) / max(box.size().x, 1.0), 3.5),
+    min((size.x - 0.8 * size.y) / max(box.size().x, 1.0), 3.5),
     min((size.y - 22.0) / (box.high.y + 1.5), 8.0),
   )
   Scale { origin: point(size.x / 2.0 - box.center().x * unit.x, size.y - 8.0), unit }

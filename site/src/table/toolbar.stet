@@ -47,5 +47,5 @@ pub view Toolbar() {
 }
 
 view Tool(label: Str, icon: icons.Drawing, ...button) {
-  <button class="tool" ...><Icon name={icon}/>{label}</button>
+  <button class="tool" ...><Icon name={icon}/><span>{label}</span></button>
 }

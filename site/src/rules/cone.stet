@@ -7,7 +7,7 @@ import ../geometry/polygon
 pub table Cone | label: Str     | spread: F64 | length: F64 {
   classic      | "classic cone" | 62.0        | 178.0
   slim         | "slim cone"    | 46.0        | 200.0
-  wide         | "wide cone"    | 84.0        | 152.0
+  wide         | "wide cone"    | 78.0        | 164.0
 }
 
 // The point at this distance from the tip. `across` goes from -1 on the left to 1 on the right.

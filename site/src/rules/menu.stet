@@ -121,7 +121,7 @@ fn wobbly_tooth() -> Order {
     request: "My tooth is wobbly, so make it thin. Papa folds it in half, then in three.",
     cone: :wide,
     crepe: Crepe { toppings: spreads + bananas },
-    chef_folds: creases([(161, 0), (4, 0), (108, 2)]),
+    chef_folds: creases([(254, 0), (18, 1), (79, -7)]),
   }
 }
 

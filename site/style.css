@@ -98,6 +98,8 @@ canvas { display: block; width: 100%; height: 100% }
 .legend li, .swatches { display: flex; align-items: center; gap: 4px }
 .swatch { flex: none; width: 13px; height: 13px; border: 1.5px solid; border-radius: 50%; box-shadow: 0 0 0 1px light-dark(#0000, #fff5) }
 
+.swatch.spread { border-radius: 3px }
+
 /* A filling that's missing is cut down to a red cross. */
 .swatch.missing {
   border: 0;
@@ -253,6 +255,7 @@ dialog h2 { margin: 0; font: italic 700 1.5rem var(--font-heading) }
 dialog.titled { width: min(780px, 100vw - 24px); max-width: none }
 .orders { display: grid; grid-template-columns: repeat(auto-fill, minmax(min(150px, 40%), 1fr)); gap: 8px; margin: 0; padding: 0; list-style: none }
 .orders li { margin: 0 }
+.special { width: 100%; margin-top: 8px }
 
 .order-card { display: grid; justify-items: center; gap: 3px; width: 100%; padding: 10px 6px; border-radius: 14px; text-align: center }
 .order-card:hover, .order-card[aria-current="true"] { background: rgb(246 196 83 / 0.22) }

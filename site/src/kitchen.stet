@@ -68,7 +68,9 @@ pub fn end_drag(pointer: Int, spot: Point) {
 
 pub fn cancel_drag() { @drag = none }
 
-pub fn make(move: Move, is_animated: Bool = true) { make_from(copy @work, move, is_animated: is_animated) }
+pub fn make(move: Move, is_animated: Bool = true) {
+  make_from(copy @work, move, is_animated: is_animated)
+}
 
 fn make_from(start: Folding, move: Move, is_animated: Bool = true) {
   settle()

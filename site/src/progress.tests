@@ -66,3 +66,15 @@ test "scores that can't be read are treated as none" {
   cook.tab.reload()
   expect total(cook) == "0 of 24" and title(cook) == "The Usual for Odile"
 }
+
+test "an order that the cook makes up can be solved, and adds nothing to the total" {
+  cook = Player()
+  cook.tab.click("Orders")
+  cook.tab.click("Let the cook make one up")
+  expect title(cook).starts_with("Cook's Whim")
+  while cook.tab.is_enabled("Hint") { cook.tab.click("Hint") }
+  serve_and_skip(cook)
+  expect cook.tab.name_of(css(".verdict .stars")) == "3 of 3 stars" and total(cook) == "0 of 24"
+  cook.tab.click("Next order")
+  expect title(cook).starts_with("Cook's Whim") and cook.has_folds(0)
+}

@@ -1,12 +1,12 @@
 // The meal that's being eaten, if there is one.
 import ../kitchen
-import ../paint/cone
 import ../paint/eating { Motion }
 import ../progress
 import ../rules/meal { Meal }
 import ../rules/menu
 import ../rules/order { Order }
 import ../rules/scores { Score }
+import ../rules/special
 import ../screen
 import ./remarks { Remark }
 
@@ -48,7 +48,7 @@ action eat() {
 
   await sleep(1400ms)
   while @served is some(current) and not current.is_finished() {
-    @motion = Motion { aim: cone.middle_of(current.review.tastes[current.bites_taken].bite) }
+    @motion = Motion { aim: current.review.tastes[current.bites_taken].bite.middle() }
     await screen.animate(380ms, share => @motion.lift = share)
     if edit @served is some(bitten) { bitten.take_bite() }
     await screen.animate(900ms, share => {
@@ -87,7 +87,12 @@ pub fn switch_to(next: Order) {
   kitchen.take_order(next)
 }
 
+// Once the menu has run out, the cook makes them up.
 pub fn next_order() {
-  position = menu.orders.find_where(each => each.title == kitchen.order.title) else return
-  switch_to(menu.orders[(position + 1) % menu.orders.size])
+  position = menu.orders.find_where(each => each.title == kitchen.order.title) else menu.orders.size
+  if menu.orders.get(position + 1) is some(next) { switch_to(next) } else { switch_to_special() }
+}
+
+pub fn switch_to_special() {
+  switch_to(special.invent(Random.below(1_000_000_000)) else panic("the cook ran out of ideas"))
 }

@@ -45,6 +45,12 @@ pub fn Line.between(start: Point, end: Point) -> Line? {
 pub fn Line.height_of(self, spot: Point) -> F64 { @normal.dot(spot) - @offset }
 
 pub fn Line.reversed(self) -> Line { Line { normal: @normal * -1.0, offset: -@offset } }
+
+// The same line, turned clockwise about the origin.
+pub fn Line.turned(self, degrees: F64) -> Line {
+  Line { normal: Pose(degrees: degrees).to_world(@normal), offset: @offset }
+}
+
 pub fn Line.nearest_to(self, spot: Point) -> Point { spot - @normal * @height_of(spot) }
 pub fn Line.mirror(self, spot: Point) -> Point { spot - @normal * (2.0 * @height_of(spot)) }
 

@@ -2,7 +2,6 @@
 import browser
 import math { tau }
 import ../geometry/plane { Point, point }
-import ../rules/bite { Bite }
 import ../rules/cone { Cone, Fit }
 import ../rules/mouth
 import ../rules/review { Taste }
@@ -57,13 +56,6 @@ pub fn bite_lines(pen: CanvasRenderingContext2D, shape: Cone, tastes: [Taste]) {
       }
     }
   })
-}
-
-pub fn middle_of(mouthful: Bite) -> Point {
-  var total = Point {}
-  for placed in mouthful.contents { total = total + placed.spot }
-
-  total / F64(max(mouthful.contents.size, 1))
 }
 
 // A bite's number, which is green if there's nothing wrong with that bite.

@@ -61,7 +61,7 @@ fn paint_cone(pen: CanvasRenderingContext2D, meal: Meal, skin: Skin, peeled: F64
   next = if meal.is_finished() {
     Point {}
   } else {
-    cone.middle_of(meal.review.tastes[meal.bites_taken].bite)
+    meal.review.tastes[meal.bites_taken].bite.middle()
   }
 
   lowered = max(next.length() - 20.0, sleeve_length)

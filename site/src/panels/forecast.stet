@@ -23,7 +23,7 @@ fn paint() {
   if not fit.is_inside() { return }
   cone.bite_lines(pen, fit.cone, kitchen.review.tastes)
   for i, taste in kitchen.review.tastes {
-    cone.badge(pen, cone.middle_of(taste.bite), 9.0, i + 1, taste.is_perfect())
+    cone.badge(pen, taste.bite.middle(), 9.0, i + 1, taste.is_perfect())
   }
 }
 

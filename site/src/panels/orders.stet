@@ -1,5 +1,6 @@
 // The dialog in which to choose an order.
 import browser
+import icons { Icon }
 import ../counter/serving
 import ../geometry/camera { Camera }
 import ../kitchen
@@ -27,6 +28,15 @@ pub view Orders(on.close) {
         </li>
       }
     </ul>
+    <button
+      class="special"
+      on.click={
+        serving.switch_to_special()
+        on.close()
+      }
+    >
+      <Icon name={icons.dices}/>"Let the cook make one up"
+    </button>
   </TitledDialog>
 }
 

@@ -11,6 +11,7 @@ pub view Swatch(filling: Filling, is_missing: Bool = false) {
   <span
     class="swatch"
     class.missing={is_missing}
+    class.spread={not filling.comes_in_pieces()}
     style.background-color={colors.body}
     style.border-color={colors.edge}
   ></span>

@@ -20,6 +20,13 @@ pub fn Bite.amount_of(self, filling: Filling) -> Int {
   @contents.count(placed => placed.morsel.filling() == filling)
 }
 
+pub fn Bite.middle(self) -> Point {
+  var total = Point {}
+  for placed in @contents { total = total + placed.spot }
+
+  total / F64(max(@contents.size, 1))
+}
+
 // The number of layers where it's thickest.
 pub fn Bite.thickness(self) -> Int {
   claim every placed in @contents { placed.depth <= result }

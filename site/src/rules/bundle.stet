@@ -42,7 +42,7 @@ pub fn Bundle.folded(self, crease: Line) -> Bundle {
   (resting, lifted) = split(@layers, crease)
   if resting.is_empty() or lifted.is_empty() { fail Refusal.misses_the_crepe }
   if resting.size + lifted.size > most_layers { fail Refusal.too_many_layers }
-  Bundle { crepe: @crepe, cooked: @cooked, layers: resting + flipped(lifted, crease) }
+  Bundle { crepe: copy @crepe, cooked: copy @cooked, layers: resting + flipped(lifted, crease) }
 }
 
 pub fn Bundle.turned_over(self) -> Bundle {

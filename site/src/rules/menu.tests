@@ -1,11 +1,8 @@
 import ../geometry/polygon
-import ./bundle { Bundle }
 
 test "the chef's folds earn three stars on every order" {
   for each in orders {
-    var folded = Bundle(each.crepe)
-    for crease in each.chef_folds { folded = folded.folded(crease) }
-    expect (each.title, each.review(folded).stars()) == (each.title, 3)
+    expect (each.title, each.chef_review()?.stars() else 0) == (each.title, 3)
   }
 }
 

@@ -28,3 +28,13 @@ pub data Order {
 }
 
 pub fn Order.review(self, folded: Bundle) -> Review { Review(folded, @cone, @customer.jaw) }
+
+// It's none if one of the chef's folds can't be made.
+pub fn Order.chef_review(self) -> Review? {
+  var folded = Bundle(@crepe)
+  for crease in @chef_folds {
+    folded = folded.folded(crease) catch _ { return none }
+  }
+
+  @review(folded)
+}

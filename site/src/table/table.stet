@@ -92,7 +92,7 @@ fn paint() {
 fn mark_faults(pen: CanvasRenderingContext2D) {
   for i, taste in kitchen.review.tastes {
     if taste.is_perfect() { continue }
-    middle = kitchen.review.fit.pose.to_world(cone.middle_of(taste.bite))
+    middle = kitchen.review.fit.pose.to_world(taste.bite.middle())
     cone.badge(pen, middle, 4.5, i + 1, false)
   }
 }

@@ -120,6 +120,13 @@ pub fn bounds(points: [Point]) -> Bounds {
 pub fn Bounds.center(self) -> Point { @low.toward(@high, 0.5) }
 pub fn Bounds.size(self) -> Point { @high - @low }
 
+pub fn Bounds.overlaps(self, other: Bounds) -> Bool {
+  @low.x <= other.high.x
+    and other.low.x <= @high.x
+    and @low.y <= other.high.y
+    and other.low.y <= @high.y
+}
+
 // A stretch of a line, measured along it.
 pub data Span { from: F64, to: F64 }
 

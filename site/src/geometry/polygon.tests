@@ -13,6 +13,8 @@ fn horseshoe() -> List<Point> {
 expect area(horseshoe()) == 700.0
 expect area(horseshoe().reversed()) == 700.0
 expect centroid(square(10.0, 20.0, 4.0)) == point(12.0, 22.0)
+expect bounds(horseshoe()).overlaps(bounds(square(25.0, -5.0, 10.0)))
+expect not bounds(horseshoe()).overlaps(bounds(square(25.0, 31.0, 10.0)))
 expect area([]) == 0.0
 expect contains(horseshoe(), point(5.0, 5.0))
 expect not contains(horseshoe(), point(15.0, 5.0))

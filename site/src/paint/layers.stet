@@ -1,7 +1,8 @@
 // Paints a stack of layers, with the pen in the table's coordinates.
 import browser
 import ../geometry/plane { Pose }
-import ../rules/crepe { Crepe }
+import ../geometry/polygon
+import ../rules/crepe { Crepe, Topping }
 import ../rules/layer { Layer }
 import ./batter { Batter }
 import ./canvas
@@ -11,38 +12,48 @@ import ./toppings
 pub data Skin { batter: Batter, crepe: Crepe }
 
 pub fn Skin.paint_stack(self, pen: CanvasRenderingContext2D, stack: [Layer]) {
-  for layer in stack { @paint_layer(pen, layer) }
+  // The shadows add up, so each is fainter in a tall stack.
+  shadow = "rgb(50 25 5 / {min(0.24 / F64(max(stack.size, 1)), 0.04)})"
+  for layer in stack { @paint_layer(pen, layer, shadow) }
 }
 
 pub fn Skin.paint_flat(self, pen: CanvasRenderingContext2D) {
-  @paint_layer(pen, Layer { outline: crepe.rim, pose: Pose(), morsels: [] })
+  @paint_stack(pen, [Layer { outline: crepe.rim, pose: Pose(), morsels: [] }])
 }
 
-fn Skin.paint_layer(self, pen: CanvasRenderingContext2D, layer: Layer) {
+fn Skin.paint_layer(self, pen: CanvasRenderingContext2D, layer: Layer, shadow: Str) {
   // Wide, faint strokes make a soft shadow far more quickly than a blur does.
   canvas.trace_outline(pen, layer.outline)
-  for width in [5.0, 3.0, 1.6] { canvas.stroke(pen, "rgb(50 25 5 / 0.03)", width) }
+  for width in [5.0, 3.0, 1.6] { canvas.stroke(pen, shadow, width) }
   within(pen, layer, () => {
     @batter.paint(pen, layer.is_face_up())
-    if layer.is_face_up() { @paint_toppings(pen) }
+    if layer.is_face_up() {
+      @each_topping_near(layer, topping => toppings.paint(pen, topping))
+    }
   })
 
   canvas.trace_outline(pen, layer.outline)
   canvas.stroke(pen, "rgb(150 92 30 / 0.75)", 0.55)
 }
 
-// Lets the fillings of every layer show through, as if the bundle were held up to the light.
+// Lets the fillings of every layer show through, as if the bundle were held up to the light. The
+// fruit is painted last, so that no spread hides it.
 pub fn Skin.paint_hidden(self, pen: CanvasRenderingContext2D, stack: [Layer]) {
   for in_pieces in [false, true] {
-    group = @crepe.toppings.filter(topping => topping.filling.comes_in_pieces() == in_pieces)
     for layer in stack {
-      within(pen, layer, () => for topping in group { toppings.paint_shadow(pen, topping) })
+      within(pen, layer, () => @each_topping_near(layer, topping => {
+        if topping.filling.comes_in_pieces() == in_pieces { toppings.paint_shadow(pen, topping) }
+      }))
     }
   }
 }
 
-fn Skin.paint_toppings(self, pen: CanvasRenderingContext2D) {
-  for topping in @crepe.toppings { toppings.paint(pen, topping) }
+// Most toppings are nowhere near a given layer, and would only be clipped away.
+fn Skin.each_topping_near(self, layer: Layer, paint: fn(Topping)) {
+  extent = polygon.bounds(layer.flat_outline())
+  for topping in @crepe.toppings {
+    if polygon.bounds(topping.outline).overlaps(extent) { paint(topping) }
+  }
 }
 
 // `paint` draws in the flat crepe's coordinates, and only this layer's part of that shows.

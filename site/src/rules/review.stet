@@ -14,7 +14,7 @@ spec fn holds(mouthful: Bite, filling: Filling) -> Bool {
 }
 
 // `jaw` is the most layers that the customer can bite through in comfort.
-pub fn taste(mouthful: Bite, wanted: [Filling], jaw: Int) -> Taste {
+pub fn taste(take mouthful: Bite, wanted: [Filling], jaw: Int) -> Taste {
   require jaw >= 0
   claim identical(result.bite, mouthful)
   claim every filling: Filling {
@@ -25,12 +25,12 @@ pub fn taste(mouthful: Bite, wanted: [Filling], jaw: Int) -> Taste {
   claim result.is_too_thick == any placed in mouthful.contents { placed.depth > jaw }
 
   Taste {
-    bite: mouthful,
     missing: wanted.filter(
       filling => not mouthful.contents.any(placed => placed.morsel.filling() == filling)
     ),
     is_dry: mouthful.contents.all(placed => placed.morsel.stuff == :batter),
     is_too_thick: mouthful.thickness() > jaw,
+    bite: mouthful,
   }
 }
 
@@ -63,7 +63,9 @@ pub fn Review.new(folded: Bundle, paper: Cone, jaw: Int) -> Review {
 
   fit = paper.fit(folded.corners())
   wanted = folded.crepe.fillings()
-  tastes = bite.bites(folded, fit).map(mouthful => taste(mouthful, wanted, jaw))
+  var tastes = List<Taste>()
+  for mouthful in take bite.bites(folded, fit) { tastes.push(taste(mouthful, wanted, jaw)) }
+
   Review { fit, smears: mess.smears(folded), tastes }
 }
 

@@ -43,20 +43,46 @@ pub fn Crepe.fillings(self) -> List<Filling> {
 }
 
 pub fn Crepe.morsels(self) -> List<Morsel> {
-  var morsels = morsel_homes.map(home => Morsel { home, stuff: :batter })
-  for number, topping in @toppings { morsels.append(topping.morsels(number)) }
+  // Each piece of fruit is exactly one morsel.
+  claim every number, topping in @toppings {
+    if topping.filling.comes_in_pieces() { pieces_numbered(number, result) == 1 }
+  }
+
+  var morsels = coat(morsel_homes, :batter)
+  for at, topping in @toppings {
+    invariant every number in 0..@toppings.size {
+      pieces_numbered(number, morsels)
+        == Int(number < at and @toppings[number].filling.comes_in_pieces())
+    }
+
+    morsels.append(topping.morsels(at, morsel_homes))
+  }
 
   morsels
 }
 
-fn Topping.morsels(self, number: Int) -> List<Morsel> {
+spec fn pieces_numbered(number: Int, morsels: [Morsel]) -> Int {
+  morsels.count(morsel => morsel.stuff is :piece(_, found) and found == number)
+}
+
+fn Topping.morsels(self, number: Int, homes: [Point]) -> List<Morsel> {
+  claim every other: Int {
+    pieces_numbered(other, result) == Int(other == number and @filling.comes_in_pieces())
+  }
+
   if @filling.comes_in_pieces() {
     return [Morsel { home: @center, stuff: :piece(@filling, number) }]
   }
 
-  morsel_homes
-    .filter(home => polygon.contains(@outline, home))
-    .map(home => Morsel { home, stuff: :spread(@filling) })
+  coat(homes.filter(home => polygon.contains(@outline, home)), :spread(@filling))
+}
+
+fn coat(homes: [Point], stuff: Stuff) -> List<Morsel> {
+  claim if stuff is not :piece(_, _) {
+    every number: Int { pieces_numbered(number, result) == 0 }
+  }
+
+  homes.map(home => Morsel { home, stuff })
 }
 
 // The morsels lie like a sunflower's seeds. Those are evenly spread but never in rows, so no

@@ -1,6 +1,8 @@
 // A bundle that has been served, and how far the customer has got with it.
 import ../geometry/plane { Point }
+import ./bite
 import ./bundle { Bundle }
+import ./crepe { Morsel }
 import ./filling { Filling }
 import ./order { Order }
 import ./review { Review, Taste }
@@ -13,9 +15,20 @@ pub type Meal {
   // Only a bundle that fits its cone is ever served.
   claim @review.fit.is_inside()
   claim @bites_taken <= @review.tastes.size
+  // The bites have each morsel that was cooked, once.
+  claim every morsel: Morsel {
+    @review.tastes.sum(taste => bite.copies_in(taste.bite.contents, morsel))
+      == @bundle.cooked.count_of(morsel)
+  }
 
 pub fn Meal.serve(asked: Order, folded: Bundle) -> Meal? {
   claim (result is none) == not asked.review(folded).fit.is_inside()
+
+  claim if result is some(served) {
+    identical(served.bundle, folded)
+      and identical(served.review, asked.review(folded))
+      and served.bites_taken == 0
+  }
 
   judged = asked.review(folded)
   if not judged.fit.is_inside() { return none }

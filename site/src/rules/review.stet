@@ -3,6 +3,7 @@ import ./bite { Bite }
 import ./bundle { Bundle }
 import ./cone { Cone, Fit }
 
+import ./crepe { Morsel }
 import ./filling { Filling }
 import ./mess { Smear }
 
@@ -49,6 +50,11 @@ pub fn Review.new(folded: Bundle, paper: Cone, jaw: Int) -> Review {
   // Every smear and every bite is reported.
   claim identical(result.smears, mess.smears(folded))
   claim identical(result.tastes.map(judged => judged.bite), bite.bites(folded, result.fit))
+
+  claim every morsel: Morsel {
+    result.tastes.sum(judged => bite.copies_in(judged.bite.contents, morsel))
+      == folded.cooked.count_of(morsel)
+  }
 
   claim result.fit.cone == paper
 

@@ -112,13 +112,7 @@ fn place(folded: Bundle, fit: Fit) -> List<Placed> {
       copies_in(all, any_morsel) == bundle.copies_in(folded.layers[..level], any_morsel)
     }
 
-    for i, morsel in layer.morsels {
-      invariant every any_morsel: Morsel {
-        copies_in(all, any_morsel)
-          == bundle.copies_in(folded.layers[..level], any_morsel)
-            + layer.morsels[..i].count_of(any_morsel)
-      }
-
+    for morsel in layer.morsels {
       position = layer.position_of(morsel)
       all.push(Placed { morsel, spot: fit.pose.to_own(position), depth: folded.depth_at(position) })
     }

@@ -46,8 +46,9 @@ pub fn take_order(next: Order) {
 
 pub fn toggle_x_ray() { @sees_inside = not @sees_inside }
 
+// A second finger is ignored. If the same pointer is pressed again, its release was never reported.
 pub fn begin_drag(pointer: Int, spot: Point) {
-  if @drag is not none { return }
+  if @drag is some(held) and held.pointer != pointer { return }
   settle()
   @drag = Drag(pointer, spot, @work.bundle)
 }
@@ -61,7 +62,6 @@ pub fn end_drag(pointer: Int, spot: Point) {
   move_drag(pointer, spot)
 
   // The preview has already shown the flap in place.
-
   if @crease is some(line) { make(:fold(line), is_animated: false) }
   @drag = none
 }

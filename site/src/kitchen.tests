@@ -83,3 +83,12 @@ test "a second finger is ignored, and a canceled touch folds nothing" {
   tab.cancel_touch()
   expect cook.has_folds(0) and not is_bare(cook.color_at(110.0, 20.0))
 }
+
+test "a drag ends without a fold when the window loses the focus" {
+  cook = Player()
+  cook.hold(point(140.0, 0.0), point(0.0, 0.0))
+  cook.tab.hide()
+  cook.tab.show()
+  cook.tab.pointer_up()
+  expect cook.has_folds(0)
+}

@@ -1,6 +1,6 @@
 import test_tabs { css, wait }
-import ./geometry/plane { point }
-import ./player { Player, is_chocolate }
+import ./geometry/plane { Line, point }
+import ./player { Player, is_bare, is_chocolate }
 
 with test_tabs
 
@@ -34,11 +34,13 @@ test "the picture has the chocolate on the left, and none once the knife is upri
 }
 
 test "a fold along the cut takes the smaller side over, and the pin stays on the crepe" {
-  cook = Player()
+  var cook = Player()
   cook.point_at(0.0, -100.0)
   cook.tab.pointer_down()
   cook.tab.pointer_up()
   cook.tab.click("Fold along the cut")
   wait(100ms)
   expect cook.has_folds(1) and not under_pin(cook).starts_with("0")
+  cook.expected = cook.expected.folded(Line.facing(270.0, 100.0))
+  expect is_bare(cook.color_at(0.0, -120.0)) and not is_bare(cook.color_at(0.0, 120.0))
 }

@@ -1,5 +1,4 @@
-// Paints a cut as if seen from the side. Heights are in thicknesses of crepe, and are much
-// enlarged.
+// Paints a cut as if seen from the side. Heights are in thicknesses of crepe, much enlarged.
 import browser
 import math { pi }
 import ../geometry/plane { Point, point }

@@ -23,7 +23,8 @@ pub fn paint(pen: CanvasRenderingContext2D, smears: [Smear]) {
   }
 }
 
-// The stripes are broken for a smear that's underneath, as hidden lines are in a drawing.
+// The stripes are broken for a smear that's underneath, as hidden lines are in a drawing. Their
+// white edges keep them visible on jam and strawberries.
 fn hatch(pen: CanvasRenderingContext2D, outlines: [List<Point>], side: Side) {
   box = polygon.bounds(outlines.flatten())
   canvas.apart(pen, () => {
@@ -35,6 +36,7 @@ fn hatch(pen: CanvasRenderingContext2D, outlines: [List<Point>], side: Side) {
     for stripe in 0..((size.x + size.y) / stripe_gap).to_int_clamped(0, 400) + 2 {
       top = point(box.low.x + stripe_gap * F64(stripe), box.low.y)
       canvas.trace_segment(pen, top, top + point(-size.y, size.y))
+      canvas.stroke(pen, "rgb(255 255 255 / 0.8)", 1.7)
       canvas.stroke(pen, alarm, 1.0)
     }
   })

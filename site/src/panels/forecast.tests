@@ -1,6 +1,7 @@
 import test_tabs { css }
 import ../geometry/plane { point }
 import ../player { Player }
+import ../rules/menu
 
 with test_tabs
 
@@ -22,4 +23,21 @@ test "folding the tip in makes the bites that it lands on too thick" {
   summaries = cook.tab.texts(css(".bites small"))
   expect summaries.first() == "8 layers" and summaries.last() == "too thick: 16"
   expect cook.tab.is_visible("16 at the thickest")
+}
+
+// Whether the picture has the red of a bad bite, at a spot that's measured from the cone's tip.
+fn is_marked_bad(cook: Player, x: F64, y: F64) -> Bool {
+  box = cook.tab.bounding_box(css("#cone"))
+  lens = Camera.framing(menu.orders[0].cone.outline(), 3.0, 0.0)
+  List.filled_by(9, i => point(x + 5.0 * F64(i % 3 - 1), y + 5.0 * F64(i / 3 - 1))).any(spot => {
+    pixel = lens.to_pixel(spot, point(box.width, box.height))
+    color = cook.tab.color_at(css("#cone"), pixel.x, pixel.y)
+    (color.r, color.g, color.b) == (189, 51, 32)
+  })
+}
+
+test "the picture marks the top right corner as the bite with no cream" {
+  var cook = Player()
+  cook.fold_in_eighths()
+  expect is_marked_bad(cook, 40.0, -122.0) and not is_marked_bad(cook, -33.0, -126.0)
 }

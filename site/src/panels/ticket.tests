@@ -38,3 +38,16 @@ test "the X-ray shows hidden chocolate, until it's turned off" {
   cook.tab.click("X-ray")
   expect is_batter(cook.color_at(-50.0, -82.0)) and cook.color_at(-50.0, -82.0).r > through.r + 15
 }
+
+// Whether there's a stripe within the 7 mm that are between one and the next.
+fn is_striped(cook: Player, x: F64, y: F64) -> Bool {
+  List
+    .filled_by(10, i => cook.color_at(x + 0.7 * F64(i), y))
+    .any(color => color.r > 240 and color.g < 110)
+}
+
+test "the chocolate that's outside is striped, and the chocolate under the flap isn't" {
+  var cook = Player()
+  cook.pull(point(145.0, 0.0), point(-45.0, 0.0))
+  expect is_striped(cook, -90.0, 20.0) and not is_striped(cook, -35.0, 20.0)
+}

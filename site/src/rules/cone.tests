@@ -4,8 +4,7 @@ import ./crepe { Crepe }
 import ./samples { Step, fold_sample }
 
 test "a flat crepe rests on both sides of the cone, far from the tip" {
-  // A circle's center stops at radius / sin(31°) from the tip, and its far edge is a radius
-  // further.
+  // The center stops at radius / sin(31°) from the tip, and the far edge is a radius beyond it.
   fit = Cone.classic.fit(crepe.rim)
   expect fit.reach.is_near(441.2, 0.5) and not fit.is_inside()
   expect fit.overhang().is_near(263.2, 0.5)

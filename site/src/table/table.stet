@@ -74,11 +74,18 @@ fn paint() {
 
   kitchen.skin.paint_stack(pen, kitchen.shown.layers)
   if kitchen.sees_inside { kitchen.skin.paint_hidden(pen, kitchen.shown.layers) }
+  paint_review(pen)
+  paint_tools(pen)
+}
 
+fn paint_review(pen: CanvasRenderingContext2D) {
   // An open crepe is all mess, and stripes would only hide what's on it.
   if kitchen.shown.layers.size > 1 { mess.paint(pen, kitchen.review.smears) }
   if kitchen.review.fit.overhang() < nearly_fits { guides.cone_outline(pen, kitchen.review.fit) }
   if kitchen.review.fit.is_inside() { mark_faults(pen) }
+}
+
+fn paint_tools(pen: CanvasRenderingContext2D) {
   if kitchen.crease is some(crease) {
     guides.dashed_line(pen, crease)
   } else {

@@ -1,6 +1,6 @@
-import test_tabs { css, wait }
+import test_tabs { TestColor, css, wait }
 import ./geometry/plane { Line, point }
-import ./player { Player, is_bare, is_chocolate }
+import ./player { Player, is_bare, is_batter, is_chocolate }
 
 with test_tabs
 
@@ -43,4 +43,21 @@ test "a fold along the cut takes the smaller side over, and the pin stays on the
   expect cook.has_folds(1) and not under_pin(cook).starts_with("0")
   cook.expected = cook.expected.folded(Line.facing(270.0, 100.0))
   expect is_bare(cook.color_at(0.0, -120.0)) and not is_bare(cook.color_at(0.0, 120.0))
+}
+
+test "the cut has a filling above a layer that's face up, and below one that's face down" {
+  cook = Player()
+  expect is_chocolate(top_of_cut(cook, 0.3))
+  cook.tab.click("Turn over")
+  expect chocolate_in_cut(cook, 0.7) > 0 and is_batter(top_of_cut(cook, 0.7))
+}
+
+// The color just inside the top of what's drawn, this share of the way across the picture.
+fn top_of_cut(cook: Player, share: F64) -> TestColor {
+  box = cook.tab.bounding_box(css("#cut"))
+  colors = List.filled_by(
+    40,
+    i => cook.tab.color_at(css("#cut"), box.width * share, box.height - F64(40 - i)),
+  )
+  colors[(colors.find_where(color => color.a == 255) else panic("nothing is drawn")) + 3]
 }

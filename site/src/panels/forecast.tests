@@ -1,5 +1,5 @@
 import test_tabs { css }
-import ../geometry/plane { point }
+import ../geometry/plane { point, polar }
 import ../player { Player }
 import ../rules/menu
 
@@ -40,4 +40,14 @@ test "the picture marks the top right corner as the bite with no cream" {
   var cook = Player()
   cook.fold_in_eighths()
   expect is_marked_bad(cook, 40.0, -122.0) and not is_marked_bad(cook, -33.0, -126.0)
+}
+
+test "the table shows the cone round the eighth, and marks the corner with no cream" {
+  var cook = Player()
+  cook.fold_in_eighths()
+
+  // The eighth points toward 247.5°, and the cone is 178 mm long.
+  top = polar(178.0, 247.5)
+  expect cook.color_at(top.x, top.y).g == 240
+  expect [-13.0, -10.0, -7.0].any(x => cook.color_at(x, -127.0).r == 189)
 }

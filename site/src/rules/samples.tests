@@ -14,8 +14,10 @@ pub fn sample_crepe() -> Crepe {
   Crepe { toppings: spreads + cook.pieces(:banana, [(30, -60), (70, -30), (90, -80)]) }
 }
 
-// A fold's offset is from the middle of the bundle, so that it seldom misses.
-pub type Step = fold(turn: u8, offset: i8) | turn_over
+// A fold's offset is from the middle of the bundle, so that it seldom misses. Plain folds are at
+// multiples of 15°, so their edges often coincide. One that's askew is at an odd angle, as a
+// player's is.
+pub type Step = fold(turn: u8, offset: i8) | fold_askew(turn: u8, offset: i8) | turn_over
 
 // What a step did. Everything in front of the line was swung over it, or else the whole bundle was.
 pub data Swing { line: Line, is_whole: Bool }
@@ -25,22 +27,27 @@ pub data Sample { bundle: Bundle, swings: List<Swing> }
 pub fn fold_sample(steps: [Step]) -> Sample {
   var folded = Bundle(sample_crepe()), swings = List<Swing>()
   for step in steps.first_items(6) {
-    match step {
-      :fold(turn, offset) => {
-        degrees = F64(turn) * 15.0
-        middle = polygon.bounds(folded.corners()).center()
-        line = Line.facing(degrees, Line.facing(degrees, 0.0).height_of(middle) + F64(offset))
-        folded = folded.folded(line) catch :misses_the_crepe { continue }
-        swings.push(Swing { line, is_whole: false })
-      }
-      :turn_over => {
-        swings.push(Swing { line: folded.spine(), is_whole: true })
-        folded = folded.turned_over()
-      }
+    if crease_for(step, folded) is some(line) {
+      folded = folded.folded(line) catch :misses_the_crepe { continue }
+      swings.push(Swing { line, is_whole: false })
+    } else {
+      swings.push(Swing { line: folded.spine(), is_whole: true })
+      folded = folded.turned_over()
     }
   }
 
   Sample { bundle: folded, swings }
+}
+
+fn crease_for(step: Step, folded: Bundle) -> Line? {
+  (degrees, shift) = match step {
+    :fold(turn, offset) => (F64(turn) * 15.0, F64(offset))
+    :fold_askew(turn, offset) => (F64(turn) * 137.5078 + 21.4142, F64(offset) * 0.3183)
+    :turn_over => return none
+  }
+
+  middle = polygon.bounds(folded.corners()).center()
+  Line.facing(degrees, Line.facing(degrees, 0.0).height_of(middle) + shift)
 }
 
 pub data Pierced { home: Point, is_face_up: Bool }

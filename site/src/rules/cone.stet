@@ -26,18 +26,18 @@ pub data Fit { cone: Cone, pose: Pose, reach: F64 }
 pub fn Fit.is_inside(self) -> Bool { @reach <= @cone.length }
 pub fn Fit.overhang(self) -> F64 { max(@reach - @cone.length, 0.0) }
 
-// A bundle may sit this much higher than it has to, if that lets it stand straighter.
-const slack = 3.0
+// A bundle may sit this much higher than it has to, if that lets it stand straighter. With the
+// tenth of a millimeter by which the search can miss the deepest way, that makes 3 mm.
+const slack = 2.9
 
 // This margin keeps rounding from choosing between two ways that are equally good.
 const rounding = 1e-6
 
-// Tries the bundle at every whole degree. Of the ways in which it sinks deepest, this keeps the one
-// that leans least.
+// Of the ways in which the bundle sinks deepest, this keeps the one that leans least.
 pub fn Cone.fit(self, corners: [Point]) -> Fit {
   claim result.cone == self
 
-  ways = List.filled_by(360, degrees => @drop_in(corners, F64(degrees)))
+  ways = @ways_in(corners)
   var best = ways[0]
   for way in ways {
     if way.reach < best.reach - rounding { best = way }
@@ -46,6 +46,35 @@ pub fn Cone.fit(self, corners: [Point]) -> Fit {
   limit = min(best.reach + slack, @length)
   for way in ways {
     if way.reach <= limit and lean(way, corners) < lean(best, corners) - rounding { best = way }
+  }
+
+  best
+}
+
+// Tries the bundle at every whole degree. Half a degree can be worth a millimeter, so this also
+// looks closer round each way that sinks deeper than its neighbors.
+fn Cone.ways_in(self, corners: [Point]) -> List<Fit> {
+  var ways = List.filled_by(360, degrees => @drop_in(corners, F64(degrees)))
+  for degrees in 0..360 {
+    (before, after) = (ways[(degrees + 359) % 360].reach, ways[(degrees + 1) % 360].reach)
+    if ways[degrees].reach < before and ways[degrees].reach <= after {
+      ways.push(@wiggle_in(corners, F64(degrees)))
+    }
+  }
+
+  ways
+}
+
+// Rocks the bundle from side to side, by half as much each time, and keeps each turn that helps.
+fn Cone.wiggle_in(self, corners: [Point], start: F64) -> Fit {
+  var degrees = start, best = @drop_in(corners, start), step = 0.5
+  for _ in 0..12 {
+    for tried in [degrees - step, degrees + step] {
+      way = @drop_in(corners, tried)
+      if way.reach < best.reach { (best, degrees) = (way, tried) }
+    }
+
+    step /= 2.0
   }
 
   best

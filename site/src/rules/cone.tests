@@ -37,3 +37,50 @@ test "no corner goes through the paper, and the reach is that of the farthest" (
 
   expect upright.any(corner => corner.length().is_near(fit.reach, 1e-6))
 }
+
+// The least reach, by a slow model that shares nothing with the real search. At every twentieth of
+// a degree, it pushes two rulers up against the bundle, and takes the point where they cross.
+fn least_reach(cone: Cone, corners: [Point]) -> F64 {
+  var least = F64.infinity()
+  for step in 0..7200 {
+    degrees = F64(step) / 20.0
+    (a, b) = (polar(1.0, degrees), polar(1.0, degrees + 180.0 - cone.spread))
+    (to_a, to_b) = (most(corners, corner => corner.dot(a)), most(corners, corner => corner.dot(b)))
+    tip = point(to_a * b.y - to_b * a.y, to_b * a.x - to_a * b.x) / (a.x * b.y - a.y * b.x)
+    least = min(least, most(corners, corner => corner.distance_to(tip)))
+  }
+
+  least
+}
+
+fn most(corners: [Point], measure: fn(Point) -> F64) -> F64 {
+  var found = -F64.infinity()
+  for corner in corners { found = max(found, measure(corner)) }
+
+  found
+}
+
+test "a bundle sinks to within 3 mm of the deepest, and fits whenever some way does" (
+  steps: List<Step>,
+  cone: Cone,
+) {
+  set_time_limit(120s)
+  corners = fold_sample(steps).bundle.corners()
+  least = least_reach(cone, corners)
+  expect cone.fit(corners).reach <= least + 3.0
+
+  // Few bundles only just fit, so this one is scaled until it has this much room to spare.
+  for room in [0.1, 0.5, 1.5, 2.9, 3.5, 20.0] {
+    fit = cone.fit(corners.map(corner => corner * ((cone.length - room) / least)))
+    expect fit.is_inside() and fit.reach <= cone.length - room + 3.0
+  }
+}
+
+test "a wedge as wide as the cone fits by a hair, though it lies between two whole degrees" (
+  cone: Cone,
+) {
+  for (room, does_fit) in [(0.01, true), (-0.01, false)] {
+    ends = [40.37, 40.37 + cone.spread].map(degrees => polar(cone.length - room, degrees))
+    expect cone.fit([Point {}, ends[0], ends[1]]).is_inside() == does_fit
+  }
+}

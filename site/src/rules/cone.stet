@@ -26,6 +26,11 @@ pub data Fit { cone: Cone, pose: Pose, reach: F64 }
 pub fn Fit.is_inside(self) -> Bool { @reach <= @cone.length }
 pub fn Fit.overhang(self) -> F64 { max(@reach - @cone.length, 0.0) }
 
+// Whether every corner is within the cone's length of its tip.
+pub spec fn Fit.holds(self, corners: [Point]) -> Bool {
+  every corner in corners { corner.distance_to(@pose.origin) <= @cone.length }
+}
+
 // A bundle may sit this much higher than it has to, if that lets it stand straighter. With the
 // tenth of a millimeter by which the search can miss the deepest way, that makes 3 mm.
 const slack = 2.9
@@ -35,17 +40,48 @@ const rounding = 1e-6
 
 // Of the ways in which the bundle sinks deepest, this keeps the one that leans least.
 pub fn Cone.fit(self, corners: [Point]) -> Fit {
-  claim result.cone == self
+  claim is_measured(result, self, corners)
 
-  ways = @ways_in(corners)
-  var best = ways[0]
-  for way in ways {
-    if way.reach < best.reach - rounding { best = way }
+  // A bundle is never called too long if it went in at any of the angles that were tried. Nor does
+  // it sit more than 3 mm higher than it did there.
+  claim every way in @ways_in(corners) {
+    if way.is_inside() { result.is_inside() and result.reach <= way.reach + 3.0 }
   }
 
-  limit = min(best.reach + slack, @length)
+  ways = @ways_in(corners)
+  deepest = deepest_of(ways)
+  limit = if deepest.is_inside() {
+    min(deepest.reach + slack, @length)
+  } else {
+    deepest.reach + rounding
+  }
+
+  var best = deepest, least_lean = F64.infinity()
   for way in ways {
-    if way.reach <= limit and lean(way, corners) < lean(best, corners) - rounding { best = way }
+    invariant is_measured(best, self, corners)
+    invariant best.reach <= limit or identical(best, deepest)
+
+    if way.reach <= limit and lean(way, corners) < least_lean - rounding {
+      (best, least_lean) = (way, lean(way, corners))
+    }
+  }
+
+  best
+}
+
+// Whether a way is for this cone, and is only said to fit if all the corners do.
+spec fn is_measured(way: Fit, cone: Cone, corners: [Point]) -> Bool {
+  way.cone == cone and if way.is_inside() { way.reach >= 0.0 and way.holds(corners) }
+}
+
+fn deepest_of(ways: [Fit]) -> Fit {
+  require ways.size > 0
+  claim any way in ways { identical(way, result) }
+  claim every way in ways { way.reach.is_nan() or result.reach <= way.reach }
+
+  var best = ways[0]
+  for way in ways {
+    if way.reach < best.reach or best.reach.is_nan() { best = way }
   }
 
   best
@@ -54,6 +90,10 @@ pub fn Cone.fit(self, corners: [Point]) -> Fit {
 // Tries the bundle at every whole degree. Half a degree can be worth a millimeter, so this also
 // looks closer round each way that sinks deeper than its neighbors.
 fn Cone.ways_in(self, corners: [Point]) -> List<Fit> {
+  claim result.size >= 360
+  claim every degrees in 0..360 { identical(result[degrees], @drop_in(corners, F64(degrees))) }
+  claim every way in result { is_measured(way, self, corners) }
+
   var ways = List.filled_by(360, degrees => @drop_in(corners, F64(degrees)))
   for degrees in 0..360 {
     (before, after) = (ways[(degrees + 359) % 360].reach, ways[(degrees + 1) % 360].reach)
@@ -67,6 +107,8 @@ fn Cone.ways_in(self, corners: [Point]) -> List<Fit> {
 
 // Rocks the bundle from side to side, by half as much each time, and keeps each turn that helps.
 fn Cone.wiggle_in(self, corners: [Point], start: F64) -> Fit {
+  claim is_measured(result, self, corners)
+
   var degrees = start, best = @drop_in(corners, start), step = 0.5
   for _ in 0..12 {
     for tried in [degrees - step, degrees + step] {
@@ -86,6 +128,8 @@ fn lean(way: Fit, corners: [Point]) -> F64 {
 
 // Slides the cone up round the corners, until both of its sides touch them.
 fn Cone.drop_in(self, corners: [Point], degrees: F64) -> Fit {
+  claim is_measured(result, self, corners)
+
   turned = Pose(degrees: degrees)
   slope = (@spread / 2.0).to_radians().tan()
   var right = -F64.infinity(), left = -F64.infinity()
@@ -97,7 +141,12 @@ fn Cone.drop_in(self, corners: [Point], degrees: F64) -> Fit {
 
   tip = turned.to_world(point((right - left) / 2.0, (right + left) / (2.0 * slope)))
   var reach = 0.0
-  for corner in corners { reach = max(reach, corner.distance_to(tip)) }
+  for at, corner in corners {
+    invariant reach.is_nan() or reach >= 0.0
+    invariant reach.is_nan() or every done in corners[..at] { done.distance_to(tip) <= reach }
+
+    reach = max(reach, corner.distance_to(tip))
+  }
 
   Fit { cone: self, pose: Pose(origin: tip, degrees: degrees), reach }
 }

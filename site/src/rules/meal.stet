@@ -14,6 +14,7 @@ pub type Meal {
 }
   // Only a bundle that fits its cone is ever served.
   claim @review.fit.is_inside()
+  claim every layer in @bundle.layers { @review.fit.holds(layer.outline) }
   claim @bites_taken <= @review.tastes.size
   // The bites have each morsel that was cooked, once.
   claim every morsel: Morsel {

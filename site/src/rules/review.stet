@@ -56,7 +56,10 @@ pub fn Review.new(folded: Bundle, paper: Cone, jaw: Int) -> Review {
       == folded.cooked.count_of(morsel)
   }
 
-  claim result.fit.cone == paper
+  claim result.fit.cone == paper and identical(result.fit, paper.fit(folded.corners()))
+  claim if result.fit.is_inside() {
+    every layer in folded.layers { result.fit.holds(layer.outline) }
+  }
 
   // The stars are given for just what the game asks, and for nothing less.
   claim result.is_full() == every judged in result.tastes {

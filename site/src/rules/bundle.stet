@@ -20,6 +20,7 @@ pub type Bundle {
   pub readonly layers: List<Layer>,
 }
   // No morsel of crepe or of filling is ever created or lost.
+  claim identical(@cooked, @crepe.morsels())
   claim every morsel: Morsel { copies_in(@layers, morsel) == @cooked.count_of(morsel) }
 
 pub fn Bundle.new(flat: Crepe) -> Bundle {

@@ -48,8 +48,15 @@ pub fn Crepe.morsels(self) -> List<Morsel> {
     if topping.filling.comes_in_pieces() { pieces_numbered(number, result) == 1 }
   }
 
+  // There are just the morsels that the picture shows, with none lost and none made up.
+  claim every morsel: Morsel { result.count_of(morsel) == copies_drawn(@toppings, morsel) }
+
   var morsels = coat(morsel_homes, :batter)
   for at, topping in @toppings {
+    invariant every morsel: Morsel {
+      morsels.count_of(morsel) == copies_drawn(@toppings[..at], morsel)
+    }
+
     invariant every number in 0..@toppings.size {
       pieces_numbered(number, morsels)
         == Int(number < at and @toppings[number].filling.comes_in_pieces())
@@ -61,6 +68,33 @@ pub fn Crepe.morsels(self) -> List<Morsel> {
   morsels
 }
 
+// Batter is at every home. A spread is at each home that's inside its outline, and a piece is at
+// its own center.
+spec fn copies_drawn(toppings: [Topping], morsel: Morsel) -> Int {
+  match morsel.stuff {
+    :batter => morsel_homes.count_of(morsel.home)
+    :spread(_) => toppings.sum(topping => if is_spread_by(topping, morsel) {
+      morsel_homes.count_of(morsel.home)
+    } else {
+      0
+    })
+    :piece(_, number) =>
+      Int(0 <= number < toppings.size and is_piece(toppings[number], number, morsel))
+  }
+}
+
+spec fn is_spread_by(topping: Topping, morsel: Morsel) -> Bool {
+  not topping.filling.comes_in_pieces()
+    and morsel.stuff == :spread(topping.filling)
+    and polygon.contains(topping.outline, morsel.home)
+}
+
+spec fn is_piece(topping: Topping, number: Int, morsel: Morsel) -> Bool {
+  topping.filling.comes_in_pieces()
+    and morsel.stuff == :piece(topping.filling, number)
+    and identical(morsel.home, topping.center)
+}
+
 spec fn pieces_numbered(number: Int, morsels: [Morsel]) -> Int {
   morsels.count(morsel => morsel.stuff is :piece(_, found) and found == number)
 }
@@ -68,6 +102,15 @@ spec fn pieces_numbered(number: Int, morsels: [Morsel]) -> Int {
 fn Topping.morsels(self, number: Int, homes: [Point]) -> List<Morsel> {
   claim every other: Int {
     pieces_numbered(other, result) == Int(other == number and @filling.comes_in_pieces())
+  }
+
+  claim every morsel: Morsel {
+    result.count_of(morsel)
+      == if is_spread_by(self, morsel) {
+        homes.count_of(morsel.home)
+      } else {
+        Int(is_piece(self, number, morsel))
+      }
   }
 
   if @filling.comes_in_pieces() {
@@ -80,6 +123,10 @@ fn Topping.morsels(self, number: Int, homes: [Point]) -> List<Morsel> {
 fn coat(homes: [Point], stuff: Stuff) -> List<Morsel> {
   claim if stuff is not :piece(_, _) {
     every number: Int { pieces_numbered(number, result) == 0 }
+  }
+
+  claim every morsel: Morsel {
+    result.count_of(morsel) == if morsel.stuff == stuff { homes.count_of(morsel.home) } else { 0 }
   }
 
   homes.map(home => Morsel { home, stuff })

@@ -24,8 +24,10 @@ pub data Swing { line: Line, is_whole: Bool }
 
 pub data Sample { bundle: Bundle, swings: List<Swing> }
 
-pub fn fold_sample(steps: [Step]) -> Sample {
-  var folded = Bundle(sample_crepe()), swings = List<Swing>()
+pub fn fold_sample(steps: [Step]) -> Sample { fold_crepe(sample_crepe(), steps) }
+
+pub fn fold_crepe(flat: Crepe, steps: [Step]) -> Sample {
+  var folded = Bundle(flat), swings = List<Swing>()
   for step in steps.first_items(6) {
     if crease_for(step, folded) is some(line) {
       folded = folded.folded(line) catch :misses_the_crepe { continue }
@@ -66,6 +68,18 @@ pub fn pierce(swings: [Swing], spot: Point) -> List<Pierced> {
     .reversed()
     .map(hole => Pierced { ..hole, is_face_up: not hole.is_face_up })
   if swing.is_whole { swung } else { pierce(earlier, spot) + swung }
+}
+
+// Where a spot of the flat crepe ends up, and whether it then faces up.
+pub fn landing(swings: [Swing], home: Point) -> (Point, Bool) {
+  var spot = home, is_face_up = true
+  for swing in swings {
+    if swing.is_whole or swing.line.height_of(spot) > 0.0 {
+      (spot, is_face_up) = (swing.line.mirror(spot), not is_face_up)
+    }
+  }
+
+  (spot, is_face_up)
 }
 
 // Spots all over the bundle and just beyond it, at odd distances so that none is on a crease.

@@ -62,6 +62,10 @@ pub fn bites(folded: Bundle, fit: Fit) -> List<Bite> {
     every placed in result[i].contents { mouth.takes(result[i].mouths, placed.spot) }
   }
 
+  // No bite is a mere nibble, and between them they use each mouth once, in order.
+  claim result.size == 1 or every bite in result { batter_in(bite.contents) >= 150 }
+  claim identical(result.flat_map(bite => bite.mouths), mouth.path(fit.cone))
+
   path = mouth.path(fit.cone)
   var taken = List<Bite>(), left = place(folded, fit), first = 0
   for last in 0..path.size {
@@ -69,6 +73,9 @@ pub fn bites(folded: Bundle, fit: Fit) -> List<Bite> {
       taken.sum(bite => copies_in(bite.contents, morsel)) + copies_in(left, morsel)
         == folded.cooked.count_of(morsel)
     }
+
+    invariant identical(taken.flat_map(bite => bite.mouths), path[..first])
+    invariant taken.is_empty() or batter_in(left) >= 150
 
     mouths = path[first..last + 1].list()
     inside = left.filter(placed => mouth.takes(mouths, placed.spot))
@@ -86,6 +93,10 @@ pub fn bites(folded: Bundle, fit: Fit) -> List<Bite> {
 
 spec fn is_clear_of(contents: [Placed], mouths: [Point]) -> Bool {
   every placed in contents { not mouth.takes(mouths, placed.spot) }
+}
+
+spec fn batter_in(contents: [Placed]) -> Int {
+  contents.count(placed => placed.morsel.stuff == :batter)
 }
 
 fn is_nibble(contents: [Placed]) -> Bool {

@@ -1,6 +1,6 @@
 import ../geometry/plane { Line }
 import ./cone { Cone }
-import ./samples { Step, fold_sample, pierce, sample_crepe }
+import ./samples { Step, fold_sample, landing, pierce, sample_crepe }
 
 fn eighth() -> Bundle {
   Bundle(sample_crepe())
@@ -40,5 +40,42 @@ test "no bite is a nibble, and each morsel knows how thick the stack is" (steps:
       expect batter[i].depth == holes.size
       expect holes.any(hole => hole.home.distance_to(batter[i].morsel.home) < 1e-6)
     }
+  }
+}
+
+// The bites as README.md describes them. This follows each morsel through the folds by itself, and
+// gives it to the first mouth that reaches it. Each bite is a list of positions in `cooked`.
+fn modeled_bites(cooked: [Morsel], spots: [Point], cone: Cone) -> List<List<Int>> {
+  centers = mouth.path(cone)
+  var mouthfuls = List.filled(centers.size, List<Int>())
+  for i, spot in spots {
+    mouthfuls[
+      centers.find_where(center => center.distance_to(spot) <= 86.0 / 2.0) else centers.size - 1
+    ].push(i)
+  }
+
+  var eaten = List<List<Int>>(), carried = List<Int>()
+  for mouthful in mouthfuls {
+    carried.extend(mouthful)
+    if carried.count(i => cooked[i].stuff == :batter) >= 3000 / 20 {
+      eaten.push(replace(edit carried, []))
+    }
+  }
+
+  eaten[eaten.size - 1].extend(carried)
+  eaten
+}
+
+test "each bite has what a plain model gives it, from every layer" (steps: List<Step>, cone: Cone) {
+  // Two folds come first, so that most of these bundles reach well into the cone.
+  sample = fold_sample([Step.fold_askew(0, 9), :fold_askew(2, -7)] + steps)
+  fit = cone.fit(sample.bundle.corners())
+  cooked = sample_crepe().morsels()
+  spots = cooked.map(morsel => fit.pose.to_own(landing(sample.swings, morsel.home).0))
+  (found, expected) = (bites(sample.bundle, fit), modeled_bites(cooked, spots, cone))
+  expect found.map(bite => bite.contents.size) == expected.map(bite => bite.size)
+  for filling in Filling.all {
+    expect found.map(bite => bite.amount_of(filling))
+      == expected.map(bite => bite.count(i => cooked[i].filling() == filling))
   }
 }

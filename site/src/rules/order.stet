@@ -3,6 +3,7 @@ import ../geometry/plane { Line }
 import ./bundle { Bundle }
 import ./cone { Cone }
 import ./crepe { Crepe }
+import ./mess
 import ./review { Review }
 
 // `jaw` is the most layers that a customer can bite through in comfort.
@@ -27,7 +28,14 @@ pub data Order {
   chef_folds: List<Line>,
 }
 
-pub fn Order.review(self, folded: Bundle) -> Review { Review(folded, @cone, @customer.jaw) }
+pub fn Order.review(self, folded: Bundle) -> Review {
+  claim result.fit.cone == @cone and identical(result.smears, mess.smears(folded))
+  claim result.is_tender() == every judged in result.tastes {
+    every placed in judged.bite.contents { placed.depth <= @customer.jaw }
+  }
+
+  Review(folded, @cone, @customer.jaw)
+}
 
 // It's none if one of the chef's folds can't be made.
 pub fn Order.chef_review(self) -> Review? {

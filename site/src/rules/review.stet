@@ -3,7 +3,7 @@ import ./bite { Bite }
 import ./bundle { Bundle }
 import ./cone { Cone, Fit }
 
-import ./crepe { Morsel }
+import ./crepe { Crepe, Morsel }
 import ./filling { Filling }
 import ./mess { Smear }
 
@@ -56,6 +56,11 @@ pub fn Review.new(folded: Bundle, paper: Cone, jaw: Int) -> Review {
       == folded.cooked.count_of(morsel)
   }
 
+  // Each bite is judged against all the crepe's fillings, and this customer's jaw.
+  claim every judged in result.tastes {
+    identical(judged, taste(judged.bite, folded.crepe.fillings(), jaw))
+  }
+
   claim result.fit.cone == paper and identical(result.fit, paper.fit(folded.corners()))
   claim if result.fit.is_inside() {
     every layer in folded.layers { result.fit.holds(layer.outline) }
@@ -71,11 +76,35 @@ pub fn Review.new(folded: Bundle, paper: Cone, jaw: Int) -> Review {
   }
 
   fit = paper.fit(folded.corners())
+  proof holds_each_layer(fit, folded)
   wanted = folded.crepe.fillings()
   var tastes = List<Taste>()
-  for mouthful in take bite.bites(folded, fit) { tastes.push(taste(mouthful, wanted, jaw)) }
+  for mouthful in take bite.bites(folded, fit) {
+    invariant every judged in tastes {
+      judged.is_full()
+        == every topping in folded.crepe.toppings { holds(judged.bite, topping.filling) }
+    }
+
+    proof full_has_every_topping(mouthful, folded.crepe, jaw)
+    tastes.push(taste(mouthful, wanted, jaw))
+  }
 
   Review { fit, smears: mess.smears(folded), tastes }
+}
+
+proof fn full_has_every_topping(mouthful: Bite, flat: Crepe, jaw: Int) {
+  require jaw >= 0
+  claim taste(mouthful, flat.fillings(), jaw).is_full()
+    == every topping in flat.toppings { holds(mouthful, topping.filling) }
+
+  missing = taste(mouthful, flat.fillings(), jaw).missing
+  prove if missing.size > 0 { missing.has(missing[0]) }
+}
+
+proof fn holds_each_layer(fit: Fit, folded: Bundle) {
+  claim if fit.holds(folded.corners()) {
+    every layer in folded.layers { fit.holds(layer.outline) }
+  }
 }
 
 pub fn Review.is_clean(self) -> Bool { @smears.is_empty() }
@@ -85,6 +114,13 @@ pub fn Review.is_tender(self) -> Bool { @tastes.all(judged => not judged.is_too_
 // A bundle that fits earns a star for each of those three.
 pub fn Review.stars(self) -> Int {
   claim 0 <= result <= 3
+  claim result
+    == if @fit.reach <= @fit.cone.length {
+      [@smears.is_empty(), @is_full(), @is_tender()].count(is_met => is_met)
+    } else {
+      0
+    }
+
   claim (result == 3)
     == (@fit.reach <= @fit.cone.length and @smears.is_empty() and @is_full() and @is_tender())
 

@@ -22,6 +22,7 @@ pub type Bundle {
   // No morsel of crepe or of filling is ever created or lost.
   claim identical(@cooked, @crepe.morsels())
   claim every morsel: Morsel { copies_in(@layers, morsel) == @cooked.count_of(morsel) }
+  claim 1 <= @layers.size <= 128
 
 pub fn Bundle.new(flat: Crepe) -> Bundle {
   claim identical(result.crepe, flat) and identical(result.cooked, flat.morsels())
@@ -39,6 +40,10 @@ pub fn Bundle.folded(self, crease: Line) -> Bundle {
   claim if succeeds {
     identical(result.crepe, @crepe) and identical(result.cooked, @cooked)
   }
+
+  // Any line will do, if it has crepe on both sides and leaves at most 128 parts.
+  spec parts = split(@layers, crease)
+  claim succeeds == (parts.0.size > 0 and parts.1.size > 0 and parts.0.size + parts.1.size <= 128)
 
   (resting, lifted) = split(@layers, crease)
   if resting.is_empty() or lifted.is_empty() { fail Refusal.misses_the_crepe }

@@ -39,6 +39,12 @@ pub fn Layer.split(self, crease: Line) -> Halves {
       == @morsels.count_of(morsel)
   }
 
+  // When the crease does divide it, each morsel goes with the side that it's on.
+  claim if result.behind is some(resting) and result.in_front is some(lifted) {
+    (every morsel in lifted.morsels { crease.height_of(lifted.position_of(morsel)) > 0.0 })
+      and not any morsel in resting.morsels { crease.height_of(resting.position_of(morsel)) > 0.0 }
+  }
+
   front = polygon.part_in_front(@outline, crease)
   back = polygon.part_in_front(@outline, crease.reversed())
   if polygon.is_negligible(front) { return Halves { behind: self, in_front: none } }

@@ -92,3 +92,22 @@ test "a drag ends without a fold when the window loses the focus" {
   cook.tab.pointer_up()
   expect cook.has_folds(0)
 }
+
+test "a press that comes before the last release was reported starts a new drag" {
+  var cook = Player()
+  cook.hold(point(140.0, 0.0), point(0.0, 0.0))
+  expect is_bare(cook.color_at(110.0, 20.0))
+
+  // A test can't press a button that's already down, so it sends just the event.
+  cook.tab.fire_event(css("#table"), "pointerdown")
+  expect cook.has_folds(0) and not is_bare(cook.color_at(110.0, 20.0))
+  cook.point_at(0.0, 100.0)
+  cook.tab.pointer_up()
+  cook.expected = cook.expected.folded(Line.facing(270.0, -50.0))
+  wait(600ms)
+  expect cook.has_folds(1)
+  expect is_bare(cook.color_at(0.0, 40.0)) and not is_bare(cook.color_at(130.0, 60.0))
+  expect not is_bare(cook.color_at(-130.0, 60.0))
+  cook.tab.click("Undo")
+  expect cook.has_folds(0) and cook.tab.is_disabled("Undo")
+}

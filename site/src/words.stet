@@ -55,6 +55,14 @@ pub fn goals(asked: Order, judged: Review) -> List<Goal> {
 
 // Each of these earns a star.
 pub fn star_goals(asked: Order, judged: Review) -> List<Goal> {
+  // The ticket never ticks off a mess, and in the cone its ticks are the stars.
+  claim result.size == 3
+    and result[0].standing == if judged.smears.is_empty() { :met } else { :unmet }
+  claim if judged.fit.is_inside() {
+    (result[1].standing == :met) == judged.is_full()
+      and (result[2].standing == :met) == judged.is_tender()
+  }
+
   full = judged.tastes.count(taste => taste.is_full())
   thickest = judged.tastes.map(taste => taste.bite.thickness()).max() else 0
   of_bites = [

@@ -12,6 +12,8 @@ pub data Remark { mood: Mood, text: Text }
 const least_generous = 6
 
 pub fn on_being_served(smears: [Smear]) -> Remark {
+  claim (result.mood == :let_down) == (smears.size > 0)
+
   if smears.is_empty() {
     return Remark { mood: :eager, text: "How neat! I can't wait." }
   }
@@ -22,6 +24,8 @@ pub fn on_being_served(smears: [Smear]) -> Remark {
 
 // `number` counts from 0.
 pub fn on_bite(taste: Taste, number: Size) -> Remark {
+  claim (result.mood == :delighted) == (taste.missing.is_empty() and not taste.is_too_thick)
+
   if taste.is_perfect() {
     return Remark { mood: :delighted, text: praise(taste, number) }
   }

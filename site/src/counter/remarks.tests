@@ -1,6 +1,7 @@
 import ../geometry/plane { Point }
 import ../rules/bite { Bite, Placed }
 import ../rules/crepe { Morsel, Stuff }
+import ../rules/mess
 import ../rules/review
 
 // A bite of this stuff, from a crepe with jam and kiwi, for someone who can manage ten layers.
@@ -35,4 +36,27 @@ test "a mess is remarked on, whichever side it's on" {
     Smear { filling: :jam, side: :top, outline: [] },
   ]
   expect on_being_served(smears).text == "What a mess! There's jam and kiwi on the outside."
+}
+
+test "the customer names every filling that's outside, and no other" (
+  outside: List<(Filling, mess.Side)>,
+) {
+  said =
+    on_being_served(outside.map(((filling, side)) => Smear { filling, side, outline: [] })).text
+  expect said.starts_with("What a mess!") == (outside.size > 0)
+  for filling in Filling.all {
+    expect said.contains(filling.label) == outside.any(each => each.0 == filling)
+  }
+}
+
+test "a remark on a bite that isn't dry names every filling that it lacks" (
+  lacks: List<Filling>,
+  depth: u8,
+  number: u8,
+) {
+  missing = Filling.all.filter(filling => lacks.has(filling))
+  taste = Taste { ..tasting([:spread(:jam)], depth), missing }
+  said = on_bite(taste, number).text.lower_ascii()
+  expect missing.all(filling => said.contains(filling.label))
+  expect said.contains("too thick") == (depth > 10)
 }

@@ -90,13 +90,17 @@ pub fn part_within(corners: [Point], enclosure: [Line]) -> List<Point> {
   part
 }
 
+// Many parts that are each negligible can add up to something that isn't. So cutting a polygon up
+// only drops those that are smaller than this.
+const crumb_area = 1e-7
+
 // What's left of a polygon when all that's within the walls is taken away.
 pub fn parts_outside(corners: [Point], enclosure: [Line]) -> List<List<Point>> {
-  if is_negligible(part_within(corners, enclosure)) { return [corners.list()] }
+  if area(part_within(corners, enclosure)) < crumb_area { return [corners.list()] }
   var parts = List<List<Point>>(), rest = corners.list()
   for wall in enclosure {
     outside = part_in_front(rest, wall.reversed())
-    if is_negligible(outside) { continue }
+    if area(outside) < crumb_area { continue }
     parts.push(outside)
     rest = part_in_front(rest, wall)
   }

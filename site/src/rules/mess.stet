@@ -120,7 +120,7 @@ fn patch_on(layer: Layer, topping: Topping) -> List<Point> {
 // What's left of a patch when each cover in turn has been cut out of it.
 spec fn left_of(patch: [Point], covers: [List<Line>]) -> [List<Point>] {
   cover = covers.last() else return if polygon.area(patch) < 0.01 { [] } else { [patch.list()] }
-  left_of(patch, covers[..covers.size - 1]).flat_map(part => polygon.parts_outside(part, cover))
+  cut_away(left_of(patch, covers[..covers.size - 1]), cover)
 }
 
 fn part_on(layer: Layer, walls: [Line], topping: Topping) -> List<Point> {
@@ -134,10 +134,23 @@ fn uncovered(patch: [Point], covers: [List<Line>]) -> List<List<Point>> {
   for at, cover in covers {
     invariant identical(parts, left_of(patch, covers[..at]))
 
-    parts = parts.flat_map(part => polygon.parts_outside(part, cover))
+    parts = cut_away(parts, cover)
   }
 
   parts
+}
+
+fn cut_away(parts: [List<Point>], cover: [Line]) -> List<List<Point>> {
+  // What's left is only taken for rounding if all its parts together are under 0.01 mm².
+  spec outside = parts.flat_map(part => polygon.parts_outside(part, cover))
+  claim if outside.sum(polygon.area) < 0.01 {
+    result.is_empty()
+  } else {
+    identical(result, outside)
+  }
+
+  left = parts.flat_map(part => polygon.parts_outside(part, cover))
+  if left.sum(polygon.area) < polygon.negligible_area { [] } else { left }
 }
 
 // The fillings that show on one side, in the order of the table.

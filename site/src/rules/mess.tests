@@ -82,6 +82,14 @@ test "less than a hundredth of a square millimeter is taken for rounding" {
   expect smears(folded).is_empty() and smears(folded.turned_over()).is_empty()
 }
 
+test "a hairline along the rim is reported, though no one edge has a hundredth beside it" {
+  // The flap stops 0.0006 mm short, all round a half circle that's 300 mm across.
+  jam = Topping { filling: :jam, center: Point {}, outline: crepe.rim }
+  folded = Bundle(Crepe { toppings: [jam] }).folded(Line.facing(0.0, 0.0003))
+  expect area_on(:top, smears(folded)).is_near(0.18, 1e-4)
+  expect area_on(:underside, smears(folded.turned_over())).is_near(0.18, 1e-4)
+}
+
 fn is_near_an_edge(folded: Bundle, spot: Point) -> Bool {
   folded.layers.any(layer => {
     inset = polygon.walls(layer.outline).map(wall => wall.height_of(spot)).min() else 0.0

@@ -99,3 +99,16 @@ test "the tip came from the center of the crepe, and the corner with no cream fr
   cook.tab.click(css(".faulty button"))
   expect is_lit(cook, 6.0, 138.0) and not is_lit(cook, 20.0, -8.0) and not is_lit(cook, 6.0, 80.0)
 }
+
+test "a mess costs a star at the counter, and the verdict names it" {
+  var cook = Player()
+  cook.tab.click("Turn over")
+  cook.fold_in_eighths()
+  cook.tab.click("Serve")
+  cook.tab.click("Skip to the end")
+  expect cook.tab.texts(css(".verdict .goal-unmet"))[0]
+    == "No mess outside cream and banana on top; banana underneath"
+  expect cook.tab.name_of(css(".verdict .stars")) == "1 of 3 stars"
+  expect cook.tab.texts(css(".notes > p"))[0]
+    == "What a mess! There's cream and banana on the outside."
+}

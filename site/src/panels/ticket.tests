@@ -1,4 +1,4 @@
-import test_tabs { css }
+import test_tabs { css, wait }
 import ../geometry/plane { point }
 import ../player { Player, is_batter }
 
@@ -50,4 +50,28 @@ test "the chocolate that's outside is striped, and the chocolate under the flap 
   var cook = Player()
   cook.pull(point(145.0, 0.0), point(-45.0, 0.0))
   expect is_striped(cook, -90.0, 20.0) and not is_striped(cook, -35.0, 20.0)
+}
+
+test "a mess underneath is striped too, where it would be seen through the crepe" {
+  var cook = Player()
+  cook.tab.click("X-ray")
+  cook.pull(point(145.0, 0.0), point(-45.0, 0.0))
+  cook.tab.click("Turn over")
+  cook.expected = cook.expected.turned_over()
+  wait(600ms)
+  expect details(cook)[1] == "chocolate and banana underneath"
+
+  // The bundle is turned about x = -50. These stripes are broken, so this looks along three rows.
+  expect [18.0, 20.0, 22.0].any(y => is_striped(cook, -17.0, y))
+  expect not [18.0, 20.0, 22.0].any(y => is_striped(cook, -72.0, y))
+}
+
+test "a sliver of mess that's easy to overlook has a ring round it" {
+  // A crease at 11 leaves a sliver of chocolate near (-119, 50), and one at 9 leaves none.
+  for (crease, is_messy) in [(11.0, true), (9.0, false)] {
+    var cook = Player()
+    cook.pull(point(145.0, 0.0), point(2.0 * crease - 145.0, 0.0))
+    expect details(cook)[1] == if is_messy { "chocolate on top" } else { "clean" }
+    expect is_striped(cook, -114.0, 50.0) == is_messy
+  }
 }

@@ -78,3 +78,33 @@ test "an order that the cook makes up can be solved, and adds nothing to the tot
   cook.tab.click("Next order")
   expect title(cook).starts_with("Cook's Whim") and cook.has_folds(0)
 }
+
+test "two tabs that finish their meals at the same time keep both scores" {
+  (first, second) = (Player(), Player())
+  second.tab.click("Orders")
+  second.tab.click(css(".order-card", showing: "Four Corners"))
+  for cook in [first, second] {
+    while cook.tab.is_enabled("Hint") { cook.tab.click("Hint") }
+  }
+
+  for cook in [first, second] { cook.tab.click("Serve") }
+  wait(30s)
+  expect total(first) == "6 of 24" and total(second) == "6 of 24"
+}
+
+test "a worse try doesn't replace another tab's score that this one hasn't heard of" {
+  var cook = Player()
+  cook.fold_in_eighths()
+  cook.tab.store(:local, "scores", `{"best":{"The Usual":{"stars":3,"folds":5}}}`, is_heard: false)
+  serve_and_skip(cook)
+  cook.tab.reload()
+  expect total(cook) == "3 of 24"
+}
+
+test "the verdict is still given when the score can't be saved" {
+  var cook = Player()
+  cook.fold_in_eighths()
+  cook.tab.set_storage_full(true)
+  serve_and_skip(cook)
+  expect cook.tab.name_of(css(".verdict .stars")) == "2 of 3 stars"
+}

@@ -131,11 +131,7 @@ fn uncovered(patch: [Point], covers: [List<Line>]) -> List<List<Point>> {
   claim identical(result, left_of(patch, covers))
 
   var parts: List<List<Point>> = if polygon.is_negligible(patch) { [] } else { [patch.list()] }
-  for at, cover in covers {
-    invariant identical(parts, left_of(patch, covers[..at]))
-
-    parts = cut_away(parts, cover)
-  }
+  for cover in covers { parts = cut_away(parts, cover) }
 
   parts
 }

@@ -108,3 +108,12 @@ test "the verdict is still given when the score can't be saved" {
   serve_and_skip(cook)
   expect cook.tab.name_of(css(".verdict .stars")) == "2 of 3 stars"
 }
+
+test "turning over doesn't count as a fold in the score" {
+  var cook = Player()
+  for _ in 0..2 { cook.tab.press("t") }
+  cook.fold_in_eighths()
+  serve_and_skip(cook)
+  cook.tab.click("Orders")
+  expect cook.tab.texts(css(".order-card small"))[0] == "in 3 folds"
+}

@@ -25,6 +25,11 @@ test "a cut shows the layers and the fillings that unfolding finds" (steps: List
     holes = pierce(sample.swings, knife.to_world(point(along, 0.0)))
     strands = section.strands.filter(strand => strand.span.has(along))
     expect strands.map(strand => strand.is_face_up) == holes.map(hole => hole.is_face_up)
+    expect section.depth_at(along) == holes.size
+    expect section.fillings_at(along) == Filling.all.filter(filling => toppings.any(each => {
+      each.filling == filling and holes.any(hole => polygon.contains(each.outline, hole.home))
+    }))
+
     for i, hole in holes {
       expect strands[i].coats.filter(coat => coat.span.has(along)).map(coat => coat.filling)
         == toppings

@@ -36,3 +36,19 @@ test "the hints lead to three stars on every order" {
     cook.tab.click("Next order")
   }
 }
+
+test "a bundle that fits with filling outside is pointed out as a mess" {
+  var cook = Player()
+  cook.tab.click("Turn over")
+  cook.fold_in_eighths()
+  expect advice(cook) == "It fits, but the stripes show filling on the outside."
+}
+
+test "a fold that would make too many layers is refused, with the reason" {
+  cook = Player()
+  for _ in 0..7 { cook.tab.press("f") }
+  expect cook.has_folds(7) and advice(cook) != "That's too many layers to fold again."
+  cook.tab.type("Angle", "-90")
+  cook.tab.click("Fold along the cut")
+  expect cook.has_folds(7) and advice(cook) == "That's too many layers to fold again."
+}

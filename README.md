@@ -33,18 +33,25 @@ what's eaten, and an outline, which is what's drawn, cut and checked for mess.
 
 | Rule | Proved | Only tested |
 |-|-|-|
-| Folding never creates or loses crepe or filling. | After any folds and turns, the layers have exactly the morsels that were cooked. | The outlines keep their area, and each morsel stays inside its layer's outline. |
-| Each piece is eaten exactly once. | Each piece is one morsel, and a meal's bites have each morsel exactly once. Taking a bite moves on by just one. | The page takes every bite, and its tally is right. |
-| A bite is judged on all the layers inside it. | A bite leaves nothing within its mouth for later, on any layer, and only the last can take anything from outside its mouth. A filling is called missing just when no morsel of the bite has it, and a bite too thick just when the stack at one of its morsels is over the limit. | The geometry: where a morsel lands, how many layers cover that spot, and that the mouths reach the whole cone. |
-| Filling on an outside face is always reported as a mess. | Every smear that's found is in the review, and rules out three stars. | Finding the smears, and the words and stripes that report them. |
-| Only a bundle that fits is served. | No meal starts unless the bundle's measured reach is within the cone's length. | Measuring that reach. |
-| Every order can earn three stars. | For an order that the cook makes up, this is checked on every call. | For the eight on the menu, a test plays the chef's folds. |
+| Folding never creates or loses crepe or filling. | A spread starts with a morsel on each morsel of batter that's inside its outline, and with no others. After any folds and turns, the layers have exactly the morsels that were cooked. | What's inside an outline, and that the batter's morsels cover the crepe. The outlines keep their area, and each morsel stays inside its layer's outline. |
+| A fold can be along any line. | A fold is refused just when one side has no layers, or it would leave over 128. When a layer is divided, each morsel goes with the side that it's on. | Dividing the outlines, mirroring them, and the order of the layers. |
+| Each piece is eaten exactly once. | Each piece is one morsel, at its center, and a meal's bites have each morsel exactly once. Taking a bite moves on by just one. | The page takes every bite, and its tally is right. |
+| A bite is judged on all the layers inside it. | A bite leaves nothing within its mouth for later, on any layer, and only the last can take anything from outside its mouth. If there are several, each has a twentieth of the batter or more. A filling is called missing just when no morsel of the bite has it, and a bite too thick just when the stack at one of its morsels is over that customer's limit. The customer is delighted with a bite just when it has neither fault. | The geometry: where a morsel lands, how many layers cover that spot, what's within a mouth, and that the mouths reach the whole cone. That only nibbles are joined to other bites, and the words of a remark. |
+| Filling on an outside face is always reported as a mess. | The smears are just what's left of each topping on each layer, once the layers on the side that it faces are cut out of it. A filling that faces out from the top or the bottom layer is always among them. Both leave out less than 0.01 mm². Any smear costs a star, is a cross on the ticket, and disappoints the customer. | The geometry: which way a layer faces, cutting one outline by another, and measuring areas. The words, stripes and rings that report a smear. |
+| Only a bundle that fits is served. | No meal starts unless every corner of every layer is within the cone's length of its tip. | That no corner goes through the cone's sides. |
+| A bundle that fits can be served. | If it goes in at any angle that's tried, which includes every whole degree, it's said to fit, and sits at most 3 mm higher than it does there. One that's said to fit is never refused. | How deep it goes at one angle, and that the search comes within 0.1 mm of the best angle of all. |
+| Every order can earn three stars. | For an order that the cook makes up, this is checked on every call. | For the eight on the menu, a test plays the chef's folds. That the cook finds an order at all. |
 
-It's also proved that recording a score never lowers the stars for any order.
+It's also proved that a bundle in its order's cone earns a star for each of the three goals that it
+meets, that one that doesn't fit earns none, and that recording a score never lowers the stars for
+any order. The proofs are about calls that return, so they don't rule out a panic.
 
-The tests compare layers, depths, cuts and smears with a slow model that finds what's at a spot by
-unfolding the crepe, on generated folds. Page tests drag, interrupt and serve as a person would, and
-read back the figures and some pixels of each picture. Nothing about the drawing is proved.
+The tests compare layers, depths, cuts, smears and bites with a slow model that follows single spots
+through the folds, and the fit with one that tries every twentieth of a degree. They use up to six
+generated folds and turns, both square and askew. Page tests drag, interrupt and serve as a person
+would, in one tab and in two, and read back the figures and some pixels of each picture. Random
+sessions of hints, turns, undoing and serving are compared with a plain model. Nothing about the
+drawing, the dragging or the page's state is proved.
 
 ## Choices where the brief is silent
 
@@ -52,18 +59,19 @@ read back the figures and some pixels of each picture. Nothing about the drawing
   bundle over first, which doesn't count as a fold. Crepe has no thickness when it's folded.
 - A fold is refused if it would leave more than 128 flat parts.
 - The bundle goes into the cone whichever way sinks deepest, give or take 3 mm to stand straighter.
+  It's said to fit whenever some way does, though a way with under 0.1 mm to spare can be missed.
 - Bites are circles 86 mm across, taken in rows from the top. One that would have less than a
   twentieth of the batter counts as part of the next bite, or else of the last.
 - A piece of fruit goes whole to the bite that has its center. One morsel of a spread is enough.
-- A smear under 0.01 mm² is taken for rounding. A filling that shows only edge-on, between two
-  layers, isn't on a face.
+- If under 0.01 mm² of a topping shows on a layer, that's taken for rounding. A filling that shows
+  only edge-on, between two layers, isn't on a face.
 - Hints cost no stars.
 
 ## The code
 
-Everything is in site/src. geometry/ and rules/ are plain functions, and rules/ has the claims.
-paint/ draws. kitchen.stet, knife.stet, progress.stet and counter/serving.stet have the state, and
-the views are in table/, panels/ and counter/.
+Everything is in site/src. geometry/ and rules/ are plain functions, and rules/ has most of the
+claims. paint/ draws. kitchen.stet, knife.stet, progress.stet and counter/serving.stet have the
+state, and the views are in table/, panels/ and counter/.
 
 It uses Stet's look, icons, dialog, shortcuts and extra/undo. These were left:
 

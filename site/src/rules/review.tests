@@ -1,6 +1,7 @@
 import ../geometry/plane { Line, point }
 import ./cook
 import ./crepe
+import ./menu
 
 // This folds the right over the left, the bottom over the top, and then that quarter in half.
 fn eighth(toppings: List<crepe.Topping>) -> Bundle {
@@ -37,4 +38,21 @@ test "a bundle that doesn't fit earns nothing, however clean it is" {
   half = Bundle(crepe.Crepe { toppings: [jam_all_over()] }).folded(Line.facing(0.0, 0.0))
   judged = Review(half, :classic, 8)
   expect judged.is_clean() and judged.stars() == 0
+}
+
+// An order from the menu, folded along creases that are given as the chef's are.
+fn folded_order(number: Int, creases: [(Int, Int)]) -> (Bundle, Review) {
+  var folded = Bundle(menu.orders[number].crepe)
+  for (degrees, offset) in creases {
+    folded = folded.folded(Line.facing(F64(degrees), F64(offset)))
+  }
+
+  (folded, menu.orders[number].review(folded))
+}
+
+test "a stack that's too thick costs a star, though it's narrower than a morsel" {
+  // Little Pip can manage seven layers.
+  (folded, judged) = folded_order(6, [(246, 9), (6, -8), (83, -6)])
+  expect folded.depth_at(point(-9.0, -5.0)) == 8
+  expect judged.tastes.last()?.bite.thickness() == 8 and judged.stars() == 2
 }

@@ -1,4 +1,5 @@
-import ../geometry/plane { Line }
+import ../geometry/plane { Line, point }
+import ../geometry/polygon
 import ./cone { Cone }
 import ./samples { Step, fold_sample, landing, pierce, sample_crepe }
 
@@ -77,5 +78,46 @@ test "each bite has what a plain model gives it, from every layer" (steps: List<
   for filling in Filling.all {
     expect found.map(bite => bite.amount_of(filling))
       == expected.map(bite => bite.count(i => cooked[i].filling() == filling))
+  }
+}
+
+// The position of the bite that takes this spot on the table.
+fn bite_at(eaten: [Bite], fit: Fit, spot: Point) -> Int? {
+  eaten.find_where(bite => {
+    bite.mouths.any(center => center.distance_to(fit.pose.to_own(spot)) <= 86.0 / 2.0)
+  })
+}
+
+fn ring(center: Point, radius: F64) -> List<Point> {
+  List.filled_by(7, i => center + plane.polar(radius, 11.3 + 360.0 * F64(i) / 7.0))
+}
+
+// Each place where two edges meet or cross. However small a stack is, it's beside one of these.
+fn junctions(folded: Bundle) -> List<Point> {
+  var found = Map<(Int, Int), Point>()
+  walls = folded.layers.map(layer => polygon.walls(layer.outline))
+  for upper, layer in folded.layers {
+    for below in walls[..=upper] {
+      for corner in polygon.part_within(layer.outline, below) {
+        found[((corner.x * 20.0).to_int_clamped(), (corner.y * 20.0).to_int_clamped())] = corner
+      }
+    }
+  }
+
+  found.values()
+}
+
+test "no stack in a bite is deeper than the bite is said to be" (steps: List<Step>, cone: Cone) {
+  sample = fold_sample([Step.fold_askew(0, 9), :fold_askew(2, -7)] + steps.first_items(3))
+  fit = cone.fit(sample.bundle.corners())
+  eaten = bites(sample.bundle, fit)
+  for spot in junctions(sample.bundle).flat_map(junction => ring(junction, 0.4)) {
+    number = bite_at(eaten, fit, spot) else continue
+
+    // This leaves out a stack that's only a hairline, or that's only just within the bite.
+    expect ([spot] + ring(spot, 0.05)).any(near => {
+      pierce(sample.swings, near).size <= eaten[number].thickness()
+        or bite_at(eaten, fit, near) != number
+    })
   }
 }

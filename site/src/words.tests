@@ -20,7 +20,7 @@ test "the ticket names each filling that's outside, on its own side" (
 fn summary_of(missing: List<Filling>, is_dry: Bool, is_too_thick: Bool) -> Text {
   placed = Placed { morsel: Morsel { home: Point {}, stuff: :batter }, spot: Point {}, depth: 9 }
   bite_summary(Taste {
-    bite: Bite { mouths: [], contents: [placed] },
+    bite: Bite { mouths: [], contents: [placed], probes: [] },
     missing,
     is_dry,
     is_too_thick,

@@ -12,7 +12,7 @@ fn tasting(contents: [Stuff], depth: Int) -> Taste {
     depth,
   })
 
-  review.taste(Bite { mouths: [], contents: placed }, [:jam, :kiwi], 10)
+  review.taste(Bite { mouths: [], contents: placed, probes: [] }, [:jam, :kiwi], 10)
 }
 
 test "a remark names every fault, however it's worded" (number: u8) {

@@ -62,6 +62,15 @@ pub fn Pose.new(origin: Point = Point {}, degrees: F64 = 0.0) -> Pose {
   Pose { origin, x_axis, y_axis: x_axis.quarter_turn() }
 }
 
+// A pose whose x axis runs along the line, this far in front of it.
+pub fn Line.axis(self, height: F64) -> Pose {
+  Pose {
+    origin: @normal * (@offset + height),
+    x_axis: @normal.quarter_turn() * -1.0,
+    y_axis: @normal,
+  }
+}
+
 // Takes a point from the thing's own coordinates to those of the world around it.
 pub fn Pose.to_world(self, spot: Point) -> Point { @origin + @x_axis * spot.x + @y_axis * spot.y }
 

@@ -5,6 +5,7 @@ import ./cone { Fit }
 import ./crepe { Morsel }
 import ./filling { Filling }
 import ./mouth
+import ./probe { Probe }
 
 // A mouthful with fewer morsels of batter than this is only a nibble. It wouldn't be fair to expect
 // every filling in one, so it counts as part of the next bite, or else of the last.
@@ -14,7 +15,8 @@ const least_batter = 150
 pub data Placed { morsel: Morsel, spot: Point, depth: Int }
 
 // `mouths` are the centers of the circles that it takes, which are several if it includes nibbles.
-pub data Bite { mouths: List<Point>, contents: List<Placed> }
+// `probes` tell what lies between its morsels.
+pub data Bite { mouths: List<Point>, contents: List<Placed>, probes: List<Probe> }
 
 pub fn Bite.amount_of(self, filling: Filling) -> Int {
   @contents.count(placed => placed.morsel.filling() == filling)
@@ -27,13 +29,19 @@ pub fn Bite.middle(self) -> Point {
   total / F64(max(@contents.size, 1))
 }
 
+// Whether the stack has more layers than this at one of its morsels or its probes.
+pub spec fn Bite.is_deeper_than(self, limit: Int) -> Bool {
+  (any placed in @contents { placed.depth > limit }) or any found in @probes { found.depth > limit }
+}
+
 // The number of layers where it's thickest.
 pub fn Bite.thickness(self) -> Int {
-  claim every placed in @contents { placed.depth <= result }
-  claim result == 0 or any placed in @contents { placed.depth == result }
+  claim not @is_deeper_than(result)
+  claim result == 0 or (result > 0 and @is_deeper_than(result - 1))
 
   var most = 0
   for placed in @contents { most = max(most, placed.depth) }
+  for found in @probes { most = max(most, found.depth) }
 
   most
 }
@@ -66,7 +74,10 @@ pub fn bites(folded: Bundle, fit: Fit) -> List<Bite> {
   claim result.size == 1 or every bite in result { batter_in(bite.contents) >= 150 }
   claim identical(result.flat_map(bite => bite.mouths), mouth.path(fit.cone))
 
-  path = mouth.path(fit.cone)
+  // Each probe is in the first bite whose mouth reaches it, and in no other.
+  claim are_probed(result, probe.probes(folded, fit))
+
+  (path, probes) = (mouth.path(fit.cone), probe.probes(folded, fit))
   var taken = List<Bite>(), left = place(folded, fit), first = 0
   for last in 0..path.size {
     invariant every morsel: Morsel {
@@ -76,19 +87,52 @@ pub fn bites(folded: Bundle, fit: Fit) -> List<Bite> {
 
     invariant identical(taken.flat_map(bite => bite.mouths), path[..first])
     invariant taken.is_empty() or batter_in(left) >= 150
+    invariant are_probed(taken, probes)
+    invariant every bite in taken { is_clear_of(left, bite.mouths) }
+    invariant every later in 0..taken.size {
+      every earlier in 0..later { is_clear_of(taken[later].contents, taken[earlier].mouths) }
+    }
+
+    invariant every placed in left { is_from(folded, fit, placed) }
+    invariant every bite in taken {
+      every placed in bite.contents { is_from(folded, fit, placed) }
+    }
 
     mouths = path[first..last + 1].list()
     inside = left.filter(placed => mouth.takes(mouths, placed.spot))
     if is_nibble(inside) { continue }
     outside = left.filter(placed => not mouth.takes(mouths, placed.spot))
     if is_nibble(outside) { break }
-    taken.push(Bite { mouths, contents: inside })
+    taken.push(Bite { mouths, contents: inside, probes: probes_for(mouths, path[..first], probes) })
     left = outside
     first = last + 1
   }
 
-  taken.push(Bite { mouths: path[first..].list(), contents: left })
+  mouths = path[first..].list()
+  taken.push(Bite { mouths, contents: left, probes: probes_for(mouths, path[..first], probes) })
   taken
+}
+
+fn probes_for(mouths: [Point], earlier: [Point], probes: [Probe]) -> List<Probe> {
+  claim every found: Probe {
+    result.count_of(found)
+      == if mouth.takes(mouths, found.spot) and not mouth.takes(earlier, found.spot) {
+        probes.count_of(found)
+      } else {
+        0
+      }
+  }
+
+  probes.filter(found => mouth.takes(mouths, found.spot) and not mouth.takes(earlier, found.spot))
+}
+
+spec fn are_probed(taken: [Bite], probes: [Probe]) -> Bool {
+  every i, bite in taken {
+    identical(
+      bite.probes,
+      probes_for(bite.mouths, taken[..i].flat_map(each => each.mouths), probes),
+    )
+  }
 }
 
 spec fn is_clear_of(contents: [Placed], mouths: [Point]) -> Bool {

@@ -121,3 +121,19 @@ test "no stack in a bite is deeper than the bite is said to be" (steps: List<Ste
     })
   }
 }
+
+test "a probe is inside its bite, and finds just what unfolding does" (
+  steps: List<Step>,
+  cone: Cone,
+) {
+  sample = fold_sample([Step.fold_askew(0, 9), :fold_askew(2, -7)] + steps)
+  fit = cone.fit(sample.bundle.corners())
+  eaten = bites(sample.bundle, fit)
+  for number, bite in eaten {
+    for found in bite.probes {
+      spot = fit.pose.to_world(found.spot)
+      expect bite_at(eaten, fit, spot) == number
+      expect found.depth == pierce(sample.swings, spot).size
+    }
+  }
+}

@@ -1,5 +1,5 @@
 // Where a customer bites. All positions here are in the cone's coordinates.
-import ../geometry/plane { Point }
+import ../geometry/plane { Point, Pose }
 import ./cone { Cone }
 
 pub const radius = 43.0
@@ -27,4 +27,16 @@ pub fn path(cone: Cone) -> List<Point> {
 // A bite takes all that's left within the mouth.
 pub fn takes(centers: [Point], spot: Point) -> Bool {
   centers.any(center => center.distance_to(spot) <= radius)
+}
+
+// How far along a pose's x axis it goes into or out of each mouth.
+pub fn crossings(centers: [Point], axis: Pose) -> List<F64> {
+  var found = List<F64>()
+  for center in centers.map(each => axis.to_own(each)) {
+    if center.y.abs() >= radius { continue }
+    half = (radius * radius - center.y * center.y).sqrt()
+    found.extend([center.x - half, center.x + half])
+  }
+
+  found
 }

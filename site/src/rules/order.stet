@@ -30,9 +30,8 @@ pub data Order {
 
 pub fn Order.review(self, folded: Bundle) -> Review {
   claim result.fit.cone == @cone and identical(result.smears, mess.smears(folded))
-  claim result.is_tender() == every judged in result.tastes {
-    every placed in judged.bite.contents { placed.depth <= @customer.jaw }
-  }
+  claim result.is_tender()
+    == every judged in result.tastes { not judged.bite.is_deeper_than(@customer.jaw) }
 
   Review(folded, @cone, @customer.jaw)
 }

@@ -23,7 +23,7 @@ pub fn taste(take mouthful: Bite, wanted: [Filling], jaw: Int) -> Taste {
   }
 
   claim result.is_dry == every placed in mouthful.contents { placed.morsel.stuff == :batter }
-  claim result.is_too_thick == any placed in mouthful.contents { placed.depth > jaw }
+  claim result.is_too_thick == mouthful.is_deeper_than(jaw)
 
   Taste {
     missing: wanted.filter(
@@ -71,9 +71,7 @@ pub fn Review.new(folded: Bundle, paper: Cone, jaw: Int) -> Review {
     every topping in folded.crepe.toppings { holds(judged.bite, topping.filling) }
   }
 
-  claim result.is_tender() == every judged in result.tastes {
-    every placed in judged.bite.contents { placed.depth <= jaw }
-  }
+  claim result.is_tender() == every judged in result.tastes { not judged.bite.is_deeper_than(jaw) }
 
   fit = paper.fit(folded.corners())
   proof holds_each_layer(fit, folded)

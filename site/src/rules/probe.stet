@@ -1,0 +1,66 @@
+// Morsels are 5 mm apart, so a narrow stack can lie between them. This goes by the outlines, and
+// picks the spots at which a bite has to be probed too. All positions are in the cone's
+// coordinates.
+import ../geometry/plane { Point, Pose, point }
+import ../geometry/polygon
+import ./bundle { Bundle }
+import ./cone { Fit }
+import ./mouth
+
+// What's narrower than this many millimeters is taken for rounding.
+const hairline = 0.01
+
+// A spot, and how many layers are stacked there.
+pub data Probe { spot: Point, depth: Int }
+
+// Whether a probe has what's really at its spot.
+pub spec fn Probe.is_true_of(self, folded: Bundle, fit: Fit) -> Bool {
+  @depth == folded.depth_at(fit.pose.to_world(@spot))
+}
+
+pub fn probes(folded: Bundle, fit: Fit) -> List<Probe> {
+  // However the spots were picked, nothing is found at one that isn't there.
+  claim every probe in result { probe.is_true_of(folded, fit) }
+
+  outlines = folded.layers.map(layer => layer.outline.map(corner => fit.pose.to_own(corner)))
+  deepest_spots(outlines, mouth.path(fit.cone))
+    .map(spot => Probe { spot, depth: folded.depth_at(fit.pose.to_world(spot)) })
+}
+
+// For each mouth, a spot that it takes at which the most outlines overlap. An overlap begins at an
+// edge, so this looks along a line just inside each of those. A mouth that no edge crosses is
+// equally deep all over, and is left to its morsels.
+fn deepest_spots(outlines: [List<Point>], mouths: [Point]) -> List<Point> {
+  var deepest = Map<Int, Stretch>()
+  for wall in outlines.flat_map(outline => polygon.walls(outline)) {
+    for stretch in stretches(wall.axis(hairline), outlines, mouths) {
+      taker = mouths.find_where(center => mouth.takes([center], stretch.middle)) else continue
+      if stretch.depth > (deepest.get(taker)?.depth else 0) { deepest[taker] = stretch }
+    }
+  }
+
+  deepest.values().map(stretch => stretch.middle)
+}
+
+// A part of a line that's inside `depth` outlines, and crosses no outline and no mouth's edge.
+data Stretch { middle: Point, depth: Int }
+
+fn stretches(axis: Pose, outlines: [List<Point>], mouths: [Point]) -> List<Stretch> {
+  // Each mark is a distance along the axis, and how much the depth changes there.
+  var marks = mouth.crossings(mouths, axis).map(along => (along, 0))
+  for outline in outlines {
+    for span in polygon.spans_along(outline, axis) { marks.extend([(span.from, 1), (span.to, -1)]) }
+  }
+
+  marks.sort_with((a, b) => a.0 < b.0)
+  var found = List<Stretch>(), depth = 0
+  for i in 1..marks.size {
+    (from, to) = (marks[i - 1].0, marks[i].0)
+    depth += marks[i - 1].1
+    if depth > 0 and to - from >= hairline {
+      found.push(Stretch { middle: axis.to_world(point((from + to) / 2.0, 0.0)), depth })
+    }
+  }
+
+  found
+}

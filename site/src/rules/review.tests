@@ -1,6 +1,7 @@
-import ../geometry/plane { Line, point }
+import ../geometry/plane { Line, Pose, point }
 import ./cook
 import ./crepe
+import ./cut { Cut }
 import ./menu
 
 // This folds the right over the left, the bottom over the top, and then that quarter in half.
@@ -55,4 +56,17 @@ test "a stack that's too thick costs a star, though it's narrower than a morsel"
   (folded, judged) = folded_order(6, [(246, 9), (6, -8), (83, -6)])
   expect folded.depth_at(point(-9.0, -5.0)) == 8
   expect judged.tastes.last()?.bite.thickness() == 8 and judged.stars() == 2
+}
+
+test "a sliver of spread that lies between the morsels is tasted" {
+  // The second bite has about 50 mm² of caramel.
+  (folded, judged) = folded_order(7, [(139, 13), (341, 70), (82, 14), (36, -34)])
+  expect Cut(folded, Pose(origin: point(-18.0, -103.0))).fillings_at(0.0).has(:caramel)
+  expect judged.tastes[1].missing.is_empty() and judged.stars() == 3
+}
+
+test "a bite that has a sliver of spread isn't dry" {
+  (folded, judged) = folded_order(2, [(194, -2), (105, -1), (59, 1)])
+  expect Cut(folded, Pose(origin: point(98.0, -94.0))).fillings_at(0.0) == [:pistachio]
+  expect judged.tastes[2].missing == [:strawberry] and not judged.tastes[2].is_dry
 }

@@ -1,7 +1,9 @@
 import ../geometry/plane { Line, point }
 import ../geometry/polygon
 import ./cone { Cone }
-import ./samples { Step, fold_sample, landing, pierce, sample_crepe }
+import ./menu
+import ./review { Review }
+import ./samples { Step, fold_crepe, fold_sample, landing, pierce, sample_crepe }
 
 fn eighth() -> Bundle {
   Bundle(sample_crepe())
@@ -134,6 +136,33 @@ test "a probe is inside its bite, and finds just what unfolding does" (
       spot = fit.pose.to_world(found.spot)
       expect bite_at(eaten, fit, spot) == number
       expect found.depth == pierce(sample.swings, spot).size
+    }
+  }
+}
+
+// Spots of the flat crepe that are inside a topping: all over it, and close along its edge.
+fn spots_in(topping: crepe.Topping) -> List<Point> {
+  low = polygon.bounds(topping.outline).low
+  grid = List.filled_by(100 * 100, i => low + point(F64(i % 100) + 0.37, F64(i / 100) + 0.61) * 2.6)
+  (grid + topping.outline.flat_map(corner => ring(corner, 0.4))).filter(
+    spot => polygon.contains(topping.outline, spot)
+  )
+}
+
+test "a bite is never said to lack a spread that's in it" (steps: List<Step>, number: u8) {
+  asked = menu.orders[Int(number) % menu.orders.size]
+  sample = fold_crepe(asked.crepe, [Step.fold_askew(0, 9), :fold_askew(2, -7)] + steps)
+  judged = Review(sample.bundle, asked.cone, 12)
+  eaten = judged.tastes.map(taste => taste.bite)
+  for topping in asked.crepe.toppings.filter(each => not each.filling.comes_in_pieces()) {
+    for home in spots_in(topping) {
+      spot = landing(sample.swings, home).0
+      taker = bite_at(eaten, judged.fit, spot) else continue
+
+      // This leaves out a spot that's only just within the bite.
+      if ring(spot, 0.05).any(near => bite_at(eaten, judged.fit, near) != taker) { continue }
+      expect not judged.tastes[taker].missing.has(topping.filling)
+      expect not judged.tastes[taker].is_dry
     }
   }
 }

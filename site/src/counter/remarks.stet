@@ -64,8 +64,8 @@ pub fn on_finishing(judged: Review) -> Remark {
 
 fn praise(taste: Taste, number: Size) -> Text {
   for filling in Filling.all {
-    amount = taste.bite.amount_of(filling)
-    if not filling.comes_in_pieces() and 0 < amount < least_generous {
+    if filling.comes_in_pieces() or not taste.bite.has(filling) { continue }
+    if taste.bite.amount_of(filling) < least_generous {
       return "Only a whisper of {filling.label}, but it's all there."
     }
   }

@@ -2,6 +2,7 @@ import ../geometry/plane { Point }
 import ../rules/bite { Bite, Placed }
 import ../rules/crepe { Morsel, Stuff }
 import ../rules/mess
+import ../rules/probe { Probe }
 import ../rules/review
 
 // A bite of this stuff, from a crepe with jam and kiwi, for someone who can manage ten layers.
@@ -28,6 +29,13 @@ test "a remark names every fault, however it's worded" (number: u8) {
 test "a trace of a spread counts, but is noticed" {
   expect on_bite(tasting([:spread(:jam), :piece(:kiwi, 0)], 10), 0)
     == Remark { mood: :delighted, text: "Only a whisper of jam, but it's all there." }
+}
+
+test "so is a sliver that has no morsel" {
+  sliver = Probe { spot: Point {}, depth: 1, spreads: [:jam] }
+  mouthful = Bite { ..tasting([:piece(:kiwi, 0)], 10).bite, probes: [sliver] }
+  expect on_bite(review.taste(mouthful, [:jam, :kiwi], 10), 0).text
+    == "Only a whisper of jam, but it's all there."
 }
 
 test "a mess is remarked on, whichever side it's on" {

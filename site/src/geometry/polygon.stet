@@ -69,12 +69,12 @@ pub fn part_in_front(corners: [Point], line: Line) -> List<Point> {
   part
 }
 
-// The lines along a convex polygon's edges, each facing its inside.
-pub fn walls(convex: [Point]) -> List<Line> {
-  is_clockwise = signed_area(convex) > 0.0
+// The lines along a polygon's edges, each facing its inside. If it's convex, they enclose it.
+pub fn walls(corners: [Point]) -> List<Line> {
+  is_clockwise = signed_area(corners) > 0.0
   var lines = List<Line>()
-  for i, corner in convex {
-    line = Line.through(corner, convex[(i + 1) % convex.size]) else continue
+  for i, corner in corners {
+    line = Line.through(corner, corners[(i + 1) % corners.size]) else continue
     lines.push(if is_clockwise { line } else { line.reversed() })
   }
 

@@ -18,6 +18,12 @@ pub data Placed { morsel: Morsel, spot: Point, depth: Int }
 // `probes` tell what lies between its morsels.
 pub data Bite { mouths: List<Point>, contents: List<Placed>, probes: List<Probe> }
 
+pub fn Bite.has(self, filling: Filling) -> Bool {
+  @contents.any(placed => placed.morsel.filling() == filling)
+    or @probes.any(found => found.spreads.has(filling))
+}
+
+// This counts morsels, so it can be 0 for a sliver of spread.
 pub fn Bite.amount_of(self, filling: Filling) -> Int {
   @contents.count(placed => placed.morsel.filling() == filling)
 }

@@ -135,7 +135,13 @@ test "a probe is inside its bite, and finds just what unfolding does" (
     for found in bite.probes {
       spot = fit.pose.to_world(found.spot)
       expect bite_at(eaten, fit, spot) == number
-      expect found.depth == pierce(sample.swings, spot).size
+      holes = pierce(sample.swings, spot)
+      expect found.depth == holes.size
+      expect found.spreads
+        == sample.bundle.crepe.toppings
+          .filter(each => not each.filling.comes_in_pieces())
+          .filter(each => holes.any(hole => polygon.contains(each.outline, hole.home)))
+          .map(each => each.filling)
     }
   }
 }

@@ -2,6 +2,7 @@
 import ../geometry/plane { Line, Point, Pose }
 import ../geometry/polygon
 import ./crepe { Crepe, Morsel }
+import ./filling { Filling }
 import ./layer { Layer }
 
 // Each fold can double the layers, so without a limit the page would grind to a halt.
@@ -64,6 +65,16 @@ pub fn Bundle.corners(self) -> List<Point> { @layers.flat_map(layer => layer.out
 
 // How many layers a pin through this spot would pierce.
 pub fn Bundle.depth_at(self, spot: Point) -> Int { @layers.count(layer => layer.covers(spot)) }
+
+// The spreads that such a pin would go through, on any layer.
+pub fn Bundle.spreads_at(self, spot: Point) -> List<Filling> {
+  homes = @layers.filter(layer => layer.covers(spot)).map(layer => layer.pose.to_own(spot))
+  Filling.all.filter(
+    filling => not filling.comes_in_pieces() and @crepe.toppings.any(topping => {
+      topping.filling == filling and homes.any(home => polygon.contains(topping.outline, home))
+    })
+  )
+}
 
 // Returns the parts of the layers that are behind the crease, and the parts that are in front.
 pub fn split(layers: [Layer], crease: Line) -> (List<Layer>, List<Layer>) {

@@ -16,6 +16,11 @@ pub fn Layer.position_of(self, morsel: Morsel) -> Point { @pose.to_world(morsel.
 // The part of the flat crepe that this layer was.
 pub fn Layer.flat_outline(self) -> List<Point> { @outline.map(corner => @pose.to_own(corner)) }
 
+// Where this layer's share of a shape on the flat crepe lies on the table.
+pub fn Layer.share_of(self, shape: [Point]) -> List<Point> {
+  polygon.part_within(shape.map(corner => @pose.to_world(corner)), polygon.walls(@outline))
+}
+
 pub fn Layer.mirrored(self, line: Line) -> Layer {
   claim identical(result.morsels, @morsels)
 

@@ -1,35 +1,49 @@
-// Morsels are 5 mm apart, so a narrow stack can lie between them. This goes by the outlines, and
-// picks the spots at which a bite has to be probed too. All positions are in the cone's
-// coordinates.
+// Morsels are 5 mm apart, so a narrow stack or a sliver of spread can lie between them. This goes
+// by the outlines, and picks the spots at which a bite has to be probed too. All positions are in
+// the cone's coordinates.
 import ../geometry/plane { Point, Pose, point }
 import ../geometry/polygon
 import ./bundle { Bundle }
 import ./cone { Fit }
+import ./filling { Filling }
 import ./mouth
 
 // What's narrower than this many millimeters is taken for rounding.
 const hairline = 0.01
 
-// A spot, and how many layers are stacked there.
-pub data Probe { spot: Point, depth: Int }
+// A spot, how many layers are stacked there, and the spreads that are on them there.
+pub data Probe { spot: Point, depth: Int, spreads: List<Filling> }
 
-// Whether a probe has what's really at its spot.
-pub spec fn Probe.is_true_of(self, folded: Bundle, fit: Fit) -> Bool {
-  @depth == folded.depth_at(fit.pose.to_world(@spot))
+// Whether a probe has just what's at its spot.
+spec fn Probe.is_true_of(self, folded: Bundle, fit: Fit) -> Bool {
+  on_table = fit.pose.to_world(@spot)
+  @depth == folded.depth_at(on_table) and identical(@spreads, folded.spreads_at(on_table))
 }
 
 pub fn probes(folded: Bundle, fit: Fit) -> List<Probe> {
   // However the spots were picked, nothing is found at one that isn't there.
   claim every probe in result { probe.is_true_of(folded, fit) }
 
+  mouths = mouth.path(fit.cone)
   outlines = folded.layers.map(layer => layer.outline.map(corner => fit.pose.to_own(corner)))
-  deepest_spots(outlines, mouth.path(fit.cone))
-    .map(spot => Probe { spot, depth: folded.depth_at(fit.pose.to_world(spot)) })
+  var spots = deepest_spots(outlines, mouths)
+  for topping in folded.crepe.toppings {
+    if topping.filling.comes_in_pieces() { continue }
+    for layer in folded.layers {
+      patch = layer.share_of(topping.outline).map(corner => fit.pose.to_own(corner))
+      spots.append(deepest_spots([patch], mouths))
+    }
+  }
+
+  spots.map(spot => {
+    on_table = fit.pose.to_world(spot)
+    Probe { spot, depth: folded.depth_at(on_table), spreads: folded.spreads_at(on_table) }
+  })
 }
 
 // For each mouth, a spot that it takes at which the most outlines overlap. An overlap begins at an
 // edge, so this looks along a line just inside each of those. A mouth that no edge crosses is
-// equally deep all over, and is left to its morsels.
+// the same all over, and is left to its morsels.
 fn deepest_spots(outlines: [List<Point>], mouths: [Point]) -> List<Point> {
   var deepest = Map<Int, Stretch>()
   for wall in outlines.flat_map(outline => polygon.walls(outline)) {

@@ -11,7 +11,8 @@ import ./mess { Smear }
 pub data Taste { bite: Bite, missing: List<Filling>, is_dry: Bool, is_too_thick: Bool }
 
 spec fn holds(mouthful: Bite, filling: Filling) -> Bool {
-  any placed in mouthful.contents { placed.morsel.filling() == filling }
+  (any placed in mouthful.contents { placed.morsel.filling() == filling })
+    or any found in mouthful.probes { found.spreads.has(filling) }
 }
 
 // `jaw` is the most layers that the customer can bite through in comfort.
@@ -22,14 +23,12 @@ pub fn taste(take mouthful: Bite, wanted: [Filling], jaw: Int) -> Taste {
     result.missing.has(filling) == (wanted.has(filling) and not holds(mouthful, filling))
   }
 
-  claim result.is_dry == every placed in mouthful.contents { placed.morsel.stuff == :batter }
+  claim result.is_dry == every filling: Filling { not holds(mouthful, filling) }
   claim result.is_too_thick == mouthful.is_deeper_than(jaw)
 
   Taste {
-    missing: wanted.filter(
-      filling => not mouthful.contents.any(placed => placed.morsel.filling() == filling)
-    ),
-    is_dry: mouthful.contents.all(placed => placed.morsel.stuff == :batter),
+    missing: wanted.filter(filling => not mouthful.has(filling)),
+    is_dry: Filling.all.all(filling => not mouthful.has(filling)),
     is_too_thick: mouthful.thickness() > jaw,
     bite: mouthful,
   }

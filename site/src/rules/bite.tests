@@ -83,6 +83,13 @@ test "each bite has what a plain model gives it, from every layer" (steps: List<
   }
 }
 
+test "what sticks out of the cone goes with the last mouth, and isn't a bite of its own" {
+  steps = [Step.fold_askew(0, 9), :fold_askew(2, -7), :turn_over, :fold_askew(254, -46)]
+  folded = fold_sample(steps).bundle
+  expect not Cone.classic.fit(folded.corners()).is_inside()
+  expect bites_of(folded).map(bite => bite.mouths.size) == [1, 1, 2, 1, 1]
+}
+
 // The position of the bite that takes this spot on the table.
 fn bite_at(eaten: [Bite], fit: Fit, spot: Point) -> Int? {
   eaten.find_where(bite => {

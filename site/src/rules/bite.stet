@@ -78,6 +78,7 @@ pub fn bites(folded: Bundle, fit: Fit) -> List<Bite> {
 
   // No bite is a mere nibble, and between them they use each mouth once, in order.
   claim result.size == 1 or every bite in result { batter_in(bite.contents) >= 150 }
+  claim every bite in result { bite.mouths.size > 0 }
   claim identical(result.flat_map(bite => bite.mouths), mouth.path(fit.cone))
 
   // Each probe is in the first bite whose mouth reaches it, and in no other.

@@ -10,6 +10,8 @@ const pitch = 60.0
 // The centers of the bites, in the order that they're taken. The customer works down the cone in
 // rows, turning back at the end of each, so each bite is beside the one before.
 pub fn path(cone: Cone) -> List<Point> {
+  claim result.size > 0
+
   rows = (cone.length / pitch).round().to_int_clamped(1, 10)
   var centers = List<Point>()
   for row in 0..rows {

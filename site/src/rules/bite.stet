@@ -86,7 +86,9 @@ pub fn bites(folded: Bundle, fit: Fit) -> List<Bite> {
 
   (path, probes) = (mouth.path(fit.cone), probe.probes(folded, fit))
   var taken = List<Bite>(), left = place(folded, fit), first = 0
-  for last in 0..path.size {
+
+  // The last mouth always belongs to the last bite.
+  for last in 0..path.size - 1 {
     invariant every morsel: Morsel {
       taken.sum(bite => copies_in(bite.contents, morsel)) + copies_in(left, morsel)
         == folded.cooked.count_of(morsel)

@@ -1,11 +1,20 @@
 import ../geometry/plane { point }
 import ../rules/crepe { Crepe }
 
-fn crease_of(start: Point, end: Point) -> Line? {
-  flat = Bundle(Crepe {})
-  var drag = Drag(1, start, flat)
+fn crease_on(folded: Bundle, start: Point, end: Point) -> Line? {
+  var drag = Drag(1, start, folded)
   drag.move_to(end)
-  drag.crease(flat)
+  drag.crease(folded)
+}
+
+fn crease_of(start: Point, end: Point) -> Line? { crease_on(Bundle(Crepe {}), start, end) }
+
+// Its tip is at the origin, and it lies between 225° and 270°.
+fn eighth() -> Bundle {
+  Bundle(Crepe {})
+    .folded(Line.facing(0.0, 0.0))
+    .folded(Line.facing(90.0, 0.0))
+    .folded(Line.facing(135.0, 0.0))
 }
 
 test "a pull brings the spot that's held to the pointer, even from just off the edge" {
@@ -24,4 +33,13 @@ test "a scored line lifts the smaller side, whichever way it's drawn" {
 test "a twitch, or a line that stops short of the crepe, makes no crease" {
   expect crease_of(point(0.0, 0.0), point(5.0, 5.0)) is none
   expect crease_of(point(0.0, -200.0), point(0.0, -160.0)) is none
+}
+
+test "a long line that only crosses the tip still makes a crease" {
+  crease = crease_on(eighth(), point(-139.0, -5.0), point(141.0, -5.0))
+  expect crease is some(line) and line.height_of(point(0.0, 0.0)).is_near(5.0, 1e-9)
+}
+
+test "a press that's 3 mm from the tip takes hold of it" {
+  expect Drag(1, plane.polar(3.0, 67.5), eighth()).grip == :pull
 }

@@ -16,6 +16,12 @@ pub fn Point.distance_to(self, other: Point) -> F64 { (other - self).length() }
 pub fn Point.quarter_turn(self) -> Point { point(-@y, @x) }
 pub fn Point.toward(self, other: Point, share: F64) -> Point { self + (other - self) * share }
 
+pub fn Point.distance_to_segment(self, start: Point, end: Point) -> F64 {
+  edge = end - start
+  share = if start == end { 0.0 } else { (self - start).dot(edge) / edge.dot(edge) }
+  @distance_to(start.toward(end, share.clamp(0.0, 1.0)))
+}
+
 // A straight line that has a front and a back. `normal` has length 1, and points to the front.
 pub type Line { pub readonly normal: Point, pub readonly offset: F64 }
 
@@ -62,7 +68,7 @@ pub fn Pose.new(origin: Point = Point {}, degrees: F64 = 0.0) -> Pose {
   Pose { origin, x_axis, y_axis: x_axis.quarter_turn() }
 }
 
-// A pose whose x axis runs along the line, this far in front of it.
+// A pose whose x axis runs along the line, this far in front of it, with the front on its right.
 pub fn Line.axis(self, height: F64) -> Pose {
   Pose {
     origin: @normal * (@offset + height),

@@ -52,6 +52,17 @@ pub fn contains(corners: [Point], spot: Point) -> Bool {
   is_inside
 }
 
+// How far a spot is from the nearest point of the polygon, which is 0 if it's inside.
+pub fn distance(corners: [Point], spot: Point) -> F64 {
+  if contains(corners, spot) { return 0.0 }
+  var least = F64.infinity()
+  for i, corner in corners {
+    least = min(least, spot.distance_to_segment(corner, corners[(i + 1) % corners.size]))
+  }
+
+  least
+}
+
 // If the line cuts a concave polygon into several parts, they're joined by edges of no width.
 pub fn part_in_front(corners: [Point], line: Line) -> List<Point> {
   var previous = corners.last() else return []

@@ -18,6 +18,9 @@ expect not bounds(horseshoe()).overlaps(bounds(square(25.0, 31.0, 10.0)))
 expect area([]) == 0.0
 expect contains(horseshoe(), point(5.0, 5.0))
 expect not contains(horseshoe(), point(15.0, 5.0))
+expect distance(horseshoe(), point(5.0, 5.0)) == 0.0
+expect distance(horseshoe(), point(14.0, 5.0)) == 4.0
+expect distance(horseshoe(), point(33.0, 34.0)) == 5.0
 expect bounds(horseshoe()).center() == point(15.0, 15.0)
 
 test "a line can cut both arms off a horseshoe" {

@@ -15,8 +15,8 @@ pub type Grip = pull | score
 pub data Drag { pointer: Int, grip: Grip, start: Point, end: Point, has_moved: Bool = false }
 
 pub fn Drag.new(pointer: Int, spot: Point, folded: Bundle) -> Drag {
-  nearby = [spot] + polygon.regular(spot, grab_margin, 8)
-  grip = if nearby.any(near => folded.depth_at(near) > 0) { Grip.pull } else { Grip.score }
+  is_near = folded.layers.any(layer => polygon.distance(layer.outline, spot) <= grab_margin)
+  grip = if is_near { Grip.pull } else { Grip.score }
   Drag { pointer, grip, start: spot, end: spot }
 }
 
@@ -31,9 +31,12 @@ fn Drag.is_long(self) -> Bool { @start.distance_to(@end) >= least_length }
 pub fn Drag.crease(self, folded: Bundle) -> Line? {
   if not @is_long() { return none }
   if @grip == :pull { return Line.between(@start, @end) }
-  along = List.filled_by(41, i => @start.toward(@end, F64(i) / 40.0))
-  if along.all(spot => folded.depth_at(spot) == 0) { return none }
-  lifting_less(try Line.through(@start, @end), folded)
+  line = try Line.through(@start, @end)
+  axis = line.axis(0.0)
+  (from, to) = (axis.to_own(@start).x, axis.to_own(@end).x)
+  crossed = folded.layers.flat_map(layer => polygon.spans_along(layer.outline, axis))
+  if not crossed.any(span => span.from <= to and from <= span.to) { return none }
+  lifting_less(line, folded)
 }
 
 // Faces the line toward whichever side has less crepe, so that the smaller side is folded over.

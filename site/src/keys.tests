@@ -64,3 +64,15 @@ test "a key that's held down folds only once" {
   cook.tab.key_up("f")
   expect cook.has_folds(1)
 }
+
+test "a fold along the cut leaves the pin on both layers" {
+  for angle in ["30", "45"] {
+    cook = Player()
+    cook.tab.type("Angle", angle)
+    cook.tab.focus("X-ray")
+    press_times(cook, "down", 7)
+    press_times(cook, "left", 8)
+    cook.tab.press("f")
+    expect cook.tab.texts(css("#under-pin"))[0].trim().cut(',').0 == "2 layers"
+  }
+}

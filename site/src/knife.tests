@@ -1,3 +1,4 @@
+import random
 import test_tabs { TestColor, css, wait }
 import ./geometry/plane { Line, point }
 import ./player { Player, is_bare, is_batter, is_chocolate }
@@ -60,4 +61,19 @@ fn top_of_cut(cook: Player, share: F64) -> TestColor {
     i => cook.tab.color_at(css("#cut"), box.width * share, box.height - F64(40 - i)),
   )
   colors[(colors.find_where(color => color.a == 255) else panic("nothing is drawn")) + 3]
+}
+
+test "the pin is always on the crepe, wherever the keys move it and fold" {
+  set_time_limit(120s)
+  cook = Player()
+  var rng = random.new(1)
+  for _ in 0..12 {
+    for key in ["left", "right", "up", "down", "a", "d"] {
+      for _ in 0..rng.below(4) { cook.tab.press(key) }
+    }
+
+    cook.tab.press("f")
+    expect cook.has_folds(1) and not under_pin(cook).starts_with("0")
+    cook.tab.press("ctrl+z")
+  }
 }

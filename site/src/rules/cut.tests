@@ -38,3 +38,19 @@ test "a cut shows the layers and the fillings that unfolding finds" (steps: List
     }
   }
 }
+
+test "a cut along an edge shows the whole stack from one side of it" (steps: List<Step>) {
+  sample = fold_sample(steps.first_items(4))
+  for layer in sample.bundle.layers {
+    for i, corner in layer.outline {
+      edge = layer.outline[(i + 1) % layer.outline.size] - corner
+      if edge.length() < 1.0 { continue }
+      knife = Pose(origin: corner + edge * 0.3719, degrees: edge.y.atan2(edge.x).to_degrees())
+      strands = Cut(sample.bundle, knife).strands.filter(strand => strand.span.has(0.0))
+      sides = [-1e-9, 1e-9].map(height => pierce(sample.swings, knife.to_world(point(0.0, height))))
+      expect sides.any(
+        holes => holes.map(hole => hole.is_face_up) == strands.map(strand => strand.is_face_up)
+      )
+    }
+  }
+}

@@ -15,10 +15,11 @@ live spot = on_crepe(@hovered) else on_crepe(@pinned) else middle()
 pub live blade = Pose(origin: @spot, degrees: F64(@degrees))
 pub live section = Cut(kitchen.shown, @blade)
 
-// A fold can take the crepe out from under the pin.
+// A fold can take the crepe out from under the pin. This asks a cut, so that it agrees with the one
+// that's shown even at an edge.
 fn on_crepe(candidate: Point?) -> Point? {
   found = try candidate
-  if kitchen.shown.depth_at(found) > 0 { found } else { none }
+  if Cut(kitchen.shown, Pose(origin: found)).depth_at(0.0) > 0 { found } else { none }
 }
 
 // The middle of the largest layer is always on the crepe, since a layer is convex.

@@ -93,6 +93,8 @@ pub fn Pose.inverse(self) -> Pose {
   }
 }
 
+pub fn Pose.moved(self, step: Point) -> Pose { Pose { ..self, origin: @origin + step } }
+
 pub fn Pose.mirrored(self, line: Line) -> Pose {
   origin = line.mirror(@origin)
   Pose {

@@ -14,8 +14,12 @@ pub data Strand { span: Span, is_face_up: Bool, coats: List<Coat>, homes: (Point
 // The strands go from the table up.
 pub data Cut { strands: List<Strand> }
 
+// A knife can be exactly on a crease, where rounding would put each layer on a side of its own. So
+// the cut is made this far away, in a direction that's no whole number of degrees.
+const hair = Point { x: 3.7e-7, y: 6.1e-7 }
+
 pub fn Cut.new(folded: Bundle, knife: Pose) -> Cut {
-  Cut { strands: folded.layers.filter_map(layer => strand_of(layer, folded, knife)) }
+  Cut { strands: folded.layers.filter_map(layer => strand_of(layer, folded, knife.moved(hair))) }
 }
 
 fn strand_of(layer: Layer, folded: Bundle, knife: Pose) -> Strand? {

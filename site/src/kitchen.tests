@@ -68,14 +68,24 @@ test "a pull away from the crepe is refused, with a reason" {
   expect cook.has_folds(0) and cook.tab.is_visible("That fold missed the crepe.")
 }
 
-test "a second finger is ignored, and a canceled touch folds nothing" {
+fn with_touch_screen() -> Player {
   tab = open_blank_tab()
   tab.add_touch_screen()
   tab.visit("/")
-  cook = Player { tab, expected: Bundle(menu.orders[0].crepe) }
+  Player { tab, expected: Bundle(menu.orders[0].crepe) }
+}
+
+// Brings the right edge to the middle with a finger, and doesn't let go.
+fn swipe(cook: Player) {
   (edge, middle) = (cook.pixel_of(point(140.0, 0.0)), cook.pixel_of(point(0.0, 0.0)))
-  tab.finger_down(css("#table"), edge.x, edge.y)
-  tab.finger_move(css("#table"), middle.x, middle.y)
+  cook.tab.finger_down(css("#table"), edge.x, edge.y)
+  cook.tab.finger_move(css("#table"), middle.x, middle.y)
+}
+
+test "a second finger is ignored, and a canceled touch folds nothing" {
+  cook = with_touch_screen()
+  (tab, middle) = (cook.tab, cook.pixel_of(point(0.0, 0.0)))
+  swipe(cook)
   tab.finger_down(css("#table"), middle.x, middle.y - 90.0, finger: 2)
   tab.finger_move(css("#table"), middle.x, middle.y + 90.0, finger: 2)
   tab.finger_up(finger: 2)
@@ -110,4 +120,12 @@ test "a press that comes before the last release was reported starts a new drag"
   expect not is_bare(cook.color_at(-130.0, 60.0))
   cook.tab.click("Undo")
   expect cook.has_folds(0) and cook.tab.is_disabled("Undo")
+}
+
+test "a finger can fold after another pointer's release was never reported" {
+  cook = with_touch_screen()
+  cook.tab.fire_event(css("#table"), "pointerdown")
+  swipe(cook)
+  cook.tab.finger_up()
+  expect cook.has_folds(1)
 }

@@ -129,3 +129,33 @@ test "a finger can fold after another pointer's release was never reported" {
   cook.tab.finger_up()
   expect cook.has_folds(1)
 }
+
+type Ending = never_reported | canceled | escaped | window_left
+
+test "however one drag ends, the next can be made by a finger or by the mouse" {
+  set_time_limit(120s)
+  cook = with_touch_screen()
+  (tab, ending) = (cook.tab, each(Ending.all))
+  if ending == :never_reported { tab.fire_event(css("#table"), "pointerdown") } else { swipe(cook) }
+  match ending {
+    :never_reported => {}
+    :canceled => tab.cancel_touch()
+    :escaped => tab.press("escape")
+    :window_left => {
+      tab.hide()
+      tab.show()
+    }
+  }
+
+  if ending is :escaped | :window_left { tab.finger_up() }
+  expect cook.has_folds(0)
+  if each(true, false) {
+    swipe(cook)
+    tab.finger_up()
+  } else {
+    cook.hold(point(140.0, 0.0), point(0.0, 0.0))
+    tab.pointer_up()
+  }
+
+  expect cook.has_folds(1)
+}

@@ -48,6 +48,17 @@ fn spot_of(event: PointerEvent) -> Point {
   @lens.to_world(point(event.x, event.y), point(event.width, event.height))
 }
 
+// The table has captured any pointer that's still down on it. So one that it no longer has is gone,
+// even if its release was never reported, and mustn't keep this one out.
+fn take_hold(event: PointerEvent) {
+  board = document.element("canvas#table")
+  if kitchen.drag is some(held) and not board.has_pointer_capture(held.pointer) {
+    kitchen.cancel_drag()
+  }
+
+  kitchen.begin_drag(event.id, spot_of(event))
+}
+
 fn follow(event: PointerEvent) {
   kitchen.move_drag(event.id, spot_of(event))
   knife.hover(if kitchen.drag is none { spot_of(event) } else { none })
@@ -127,7 +138,7 @@ pub view Table() {
         role="img"
         aria-label="The crepe, with {kitchen.work.fold_count().with_noun("fold", "folds")}"
         class.holding={kitchen.drag is not none}
-        on.pointerdown={if event.button == 0 { kitchen.begin_drag(event.id, spot_of(event)) }}
+        on.pointerdown={if event.button == 0 { take_hold(event) }}
         on.pointermove={follow(event)}
         on.pointerup={let_go(event)}
         on.pointerleave={knife.hover(none)}

@@ -112,3 +112,12 @@ test "a mess costs a star at the counter, and the verdict names it" {
   expect cook.tab.texts(css(".notes > p"))[0]
     == "What a mess! There's cream and banana on the outside."
 }
+
+test "Enter on a bite traces it, even if the verdict has just come" {
+  cook = serve_an_eighth()
+  wait(4s)
+  cook.tab.focus(css(".bites li:first-child button"))
+  wait(20s)
+  cook.tab.press("enter")
+  expect cook.tab.has_text(css("body"), "Where bite 1 came from")
+}

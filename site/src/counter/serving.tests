@@ -121,3 +121,22 @@ test "Enter on a bite traces it, even if the verdict has just come" {
   cook.tab.press("enter")
   expect cook.tab.has_text(css("body"), "Where bite 1 came from")
 }
+
+test "a meal never moves the focus, except from the button that it takes away" {
+  set_time_limit(120s)
+  cook = serve_an_eighth()
+  expect cook.tab.is_focused("Skip to the end")
+  wait(2s)
+  controls: List<Text> = [
+    "Orders",
+    "How to play",
+    "Back to the table",
+    css(".bites li:first-child button"),
+    "Skip to the end",
+  ]
+  chosen = each(controls)
+  cook.tab.focus("Orders")
+  cook.tab.focus(chosen)
+  wait(20s)
+  expect cook.tab.is_focused(if chosen == "Skip to the end" { "Next order" } else { chosen })
+}

@@ -24,6 +24,9 @@ fn paint() {
 }
 
 pub view Counter() {
+  // Next order throws the folds away, so it only takes the focus from the button that it replaces.
+  var is_on_skip = true
+
   task repaint {
     restart on serving.served, serving.remark, serving.motion, screen.size
 
@@ -48,11 +51,11 @@ pub view Counter() {
         <Icon name={icons.arrow_left}/>"Back to the table"
       </button>
       if not serving.has_verdict {
-        <button class="tool end" autofocus on.click={serving.skip_to_verdict()}>
+        <button class="tool end" autofocus on.focus={@is_on_skip = true} on.blur={@is_on_skip = false} on.click={serving.skip_to_verdict()}>
           <Icon name={icons.fast_forward}/>"Skip to the end"
         </button>
       } else {
-        <button class="primary serve end" autofocus on.click={serving.next_order()}>
+        <button class="primary serve end" autofocus={@is_on_skip} on.click={serving.next_order()}>
           "Next order"<Icon name={icons.arrow_right}/>
         </button>
       }

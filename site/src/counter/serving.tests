@@ -140,3 +140,9 @@ test "a meal never moves the focus, except from the button that it takes away" {
   wait(20s)
   expect cook.tab.is_focused(if chosen == "Skip to the end" { "Next order" } else { chosen })
 }
+
+test "skipping by the keyboard leaves the focus on Next order" {
+  cook = serve_an_eighth()
+  cook.tab.press("enter")
+  expect cook.tab.is_focused("Next order")
+}

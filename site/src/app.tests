@@ -30,3 +30,26 @@ test "nothing goes wrong for someone who presses things at random" {
   set_time_limit(120s)
   Player().tab.run_random_steps(60)
 }
+
+test "the keys are listed for someone who has zoomed in" {
+  cook = Player()
+  cook.tab.resize(640, 400, pixel_ratio: 2.0)
+  cook.tab.click("How to play")
+  expect cook.tab.is_visible("Move the pin left")
+}
+
+// The pin is then on all four fillings, which is the most that any order has.
+fn fold_four_corners(cook: Player) {
+  cook.tab.click("Orders")
+  cook.tab.click(css(".order-card", showing: "Four Corners"))
+  for _ in 0..3 { cook.tab.click("Hint") }
+  cook.tab.hover("Undo")
+  expect cook.tab.texts(css("#under-pin"))[0].trim() == "8 layers, chocolate, cream, jam and kiwi"
+}
+
+test "a phone shows all that's under the pin" {
+  cook = Player()
+  cook.tab.resize(340, 700)
+  fold_four_corners(cook)
+  expect not cook.tab.overflows_horizontally(css(".cut h2"))
+}

@@ -53,3 +53,19 @@ test "a phone shows all that's under the pin" {
   fold_four_corners(cook)
   expect not cook.tab.overflows_horizontally(css(".cut h2"))
 }
+
+// A phone leaves out the total of stars, since each order's are in the list of orders.
+fn words_shown(cook: Player) -> Text { cook.tab.screen().replace(" 0 of 24", "") }
+
+test "a narrow window hides no words, and cuts none off" {
+  set_time_limit(120s)
+  cook = Player()
+  fold_four_corners(cook)
+  if each(false, true) { cook.tab.click("How to play") }
+  when_wide = words_shown(cook)
+  for width in [320, 390, 640, 900] {
+    cook.tab.resize(width, 700)
+    expect words_shown(cook) == when_wide
+    expect not cook.tab.overflows_horizontally(css(":is(.panel, dialog) :is(h2, p, li, dl)"))
+  }
+}

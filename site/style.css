@@ -147,7 +147,6 @@ canvas { display: block; width: 100%; height: 100% }
 .faulty .bite-number { background: #bd3320 }
 
 .cut { grid-area: cut }
-.cut h2 { white-space: nowrap; overflow: hidden; text-overflow: ellipsis }
 .cut .picture { height: clamp(84px, 15vh, 170px); border-radius: 10px; background: #6f9b9c }
 .cut-controls, .cut-controls label { display: flex; align-items: center; gap: 10px }
 .cut-controls label, .cut-controls input { flex: 1; min-width: 0 }
@@ -263,8 +262,8 @@ dialog.titled { width: min(780px, 100vw - 24px); max-width: none }
 .order-card b { font: 700 1.05rem var(--font-heading) }
 .order-card small { color: var(--muted-foreground) }
 
-.help { display: flex; gap: 32px }
-.help > div { flex: 1 }
+.help { display: flex; flex-wrap: wrap; gap: 0 32px }
+.help > div { flex: 1 1 300px }
 .help p { margin: 0 0 14px; font-size: 1rem }
 .help .shortcuts { flex: 0 0 250px; margin: 0; font-size: 0.85rem }
 
@@ -292,6 +291,8 @@ dialog.titled { width: min(780px, 100vw - 24px); max-width: none }
 @media (max-width: 480px) {
   .total { display: none }
   .advice { font-size: 0.9rem }
+  /* This has room for two lines, so that the cut doesn't jump about as the pin moves. */
+  .cut h2 { min-height: 2.2lh }
   .kitchen .tool { flex: auto; min-width: 0; padding-inline: 0 }
   .kitchen .serve { padding-inline: 12px; margin-inline-start: 4px }
   .kitchen .serve svg { display: none }

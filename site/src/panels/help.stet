@@ -31,7 +31,7 @@ pub view Help(on.close) {
           "your own folds back."
         </p>
       </div>
-      <shortcuts.Sheet commands={keys.commands} class="wide-only"/>
+      <shortcuts.Sheet commands={keys.commands}/>
     </div>
   </TitledDialog>
 }

@@ -98,7 +98,7 @@ fn is_near_an_edge(folded: Bundle, spot: Point) -> Bool {
 }
 
 // Probes on a grid would almost never hit a smear that's this small.
-test "a speck is reported just when it can be seen, whichever layer it's on" (steps: List<Step>) {
+fn check_specks(steps: [Step]) {
   specks =
     List.filled_by(60, i => patch_of_jam(plane.polar(2.4 * F64(i + 1), 137.5 * F64(i)), 0.11, 0.11))
   sample = fold_crepe(Crepe { toppings: specks }, steps)
@@ -112,8 +112,17 @@ test "a speck is reported just when it can be seen, whichever layer it's on" (st
     outermost = if is_face_up { holes[holes.size - 1] } else { holes[0] }
     side = if is_face_up { Side.top } else { Side.underside }
     expect found.any(smear => smear.side == side and polygon.contains(smear.outline, spot))
-      == (outermost.home.distance_to(speck.center) < 0.1)
+      == (outermost.is_face_up == is_face_up
+        and specks.any(each => polygon.contains(each.outline, outermost.home)))
   }
+}
+
+test "a speck is reported just when it can be seen, whichever layer it's on" (steps: List<Step>) {
+  check_specks(steps)
+}
+
+test "a speck that's hidden can lie just under one that shows" {
+  check_specks([Step.fold(44, -65), :fold(44, 39), :fold_askew(40, -48)])
 }
 
 test "turning a bundle over swaps the mess on top with the mess underneath" (steps: List<Step>) {

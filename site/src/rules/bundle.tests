@@ -65,3 +65,10 @@ test "the layers at each spot are those that unfolding finds" (steps: List<Step>
     }
   }
 }
+
+test "a hairline of crepe is folded with the rest, and doesn't stick out past the crease" {
+  // The first three creases are almost the same, which leaves strips that are 0.0001 mm wide.
+  sample = fold_sample([Step.fold(249, 106), :fold(249, 106), :fold(249, 106), :fold(167, -102)])
+  heights = sample.bundle.corners().map(corner => sample.swings[3].line.height_of(corner))
+  expect (heights.max() else 0.0) <= 0.001
+}

@@ -51,7 +51,13 @@ pub view Counter() {
         <Icon name={icons.arrow_left}/>"Back to the table"
       </button>
       if not serving.has_verdict {
-        <button class="tool end" autofocus on.focus={@is_on_skip = true} on.blur={@is_on_skip = false} on.click={serving.skip_to_verdict()}>
+        <button
+          class="tool end"
+          autofocus
+          on.focus={@is_on_skip = true}
+          on.blur={@is_on_skip = false}
+          on.click={serving.skip_to_verdict()}
+        >
           <Icon name={icons.fast_forward}/>"Skip to the end"
         </button>
       } else {

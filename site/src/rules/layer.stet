@@ -50,6 +50,15 @@ pub fn Layer.split(self, crease: Line) -> Halves {
       and not any morsel in resting.morsels { crease.height_of(resting.position_of(morsel)) > 0.0 }
   }
 
+  // It's only left whole if none of it is more than a thousandth of a millimeter over the line.
+  claim if result.in_front is none {
+    not any corner in @outline { crease.height_of(corner) > 0.001 }
+  }
+
+  claim if result.behind is none {
+    not any corner in @outline { crease.reversed().height_of(corner) > 0.001 }
+  }
+
   front = polygon.part_in_front(@outline, crease)
   back = polygon.part_in_front(@outline, crease.reversed())
   if polygon.is_negligible(front) { return Halves { behind: self, in_front: none } }

@@ -85,11 +85,22 @@ pub fn walls(corners: [Point]) -> List<Line> {
   is_clockwise = signed_area(corners) > 0.0
   var lines = List<Line>()
   for i, corner in corners {
-    line = Line.through(corner, corners[(i + 1) % corners.size]) else continue
-    lines.push(if is_clockwise { line } else { line.reversed() })
+    next = corners[(i + 1) % corners.size]
+    (start, end) = if is_clockwise { (corner, next) } else { (next, corner) }
+    lines.push(Line.through(start, end) else wall_behind(corners, (end - start).quarter_turn()))
   }
 
   lines
+}
+
+// A splinter needs a wall at its end too, though that edge is too short to have a sure direction.
+// So this one stands just behind all the corners, where it can't cut any off.
+fn wall_behind(corners: [Point], inward: Point) -> Line {
+  degrees = inward.y.atan2(inward.x).to_degrees()
+  var offset = F64.infinity()
+  for corner in corners { offset = min(offset, polar(1.0, degrees).dot(corner)) }
+
+  Line.facing(degrees, offset)
 }
 
 pub fn part_within(corners: [Point], enclosure: [Line]) -> List<Point> {

@@ -51,3 +51,12 @@ test "a line through both arms of a horseshoe is inside it twice" {
   expect spans_along(horseshoe(), Pose(origin: point(15.0, 5.0)))
     == [Span { from: -15.0, to: -5.0 }, Span { from: 5.0, to: 15.0 }]
 }
+
+test "a splinter's walls enclose nothing else, however short its edges are" (degrees: u8) {
+  pose = Pose(origin: point(15.0, 25.0), degrees: F64(degrees))
+  for length in [0.00005, 0.002, 1.0] {
+    splinter =
+      [Point {}, point(length, 0.0), point(length, 0.00005)].map(corner => pose.to_world(corner))
+    expect area(part_within(horseshoe(), walls(splinter))) < 0.0001
+  }
+}

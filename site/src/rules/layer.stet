@@ -59,10 +59,8 @@ pub fn Layer.split(self, crease: Line) -> Halves {
     not any corner in @outline { crease.reversed().height_of(corner) > 0.001 }
   }
 
-  front = polygon.part_in_front(@outline, crease)
-  back = polygon.part_in_front(@outline, crease.reversed())
-  if polygon.is_negligible(front) { return Halves { behind: self, in_front: none } }
-  if polygon.is_negligible(back) { return Halves { behind: none, in_front: self } }
+  front = @part_over(crease) else return Halves { behind: self, in_front: none }
+  back = @part_over(crease.reversed()) else return Halves { behind: none, in_front: self }
 
   var behind = List<Morsel>(), in_front = List<Morsel>()
   for morsel in @morsels {
@@ -77,4 +75,12 @@ pub fn Layer.split(self, crease: Line) -> Halves {
     behind: Layer { outline: back, pose: @pose, morsels: behind },
     in_front: Layer { outline: front, pose: @pose, morsels: in_front },
   }
+}
+
+// The part that's in front of a line, unless the line only grazes it. A hairline has almost no
+// area, but can still reach a long way.
+fn Layer.part_over(self, line: Line) -> List<Point>? {
+  part = polygon.part_in_front(@outline, line)
+  reaches_over = @outline.any(corner => line.height_of(corner) > 0.001)
+  if reaches_over or not polygon.is_negligible(part) { part } else { none }
 }

@@ -131,10 +131,7 @@ test "no stack in a bite is deeper than the bite is said to be" (steps: List<Ste
   }
 }
 
-test "a probe is inside its bite, and finds just what unfolding does" (
-  steps: List<Step>,
-  cone: Cone,
-) {
+fn check_probes(steps: [Step], cone: Cone) {
   sample = fold_sample([Step.fold_askew(0, 9), :fold_askew(2, -7)] + steps)
   fit = cone.fit(sample.bundle.corners())
   eaten = bites(sample.bundle, fit)
@@ -151,6 +148,17 @@ test "a probe is inside its bite, and finds just what unfolding does" (
           .map(each => each.filling)
     }
   }
+}
+
+test "a probe is inside its bite, and finds just what unfolding does" (
+  steps: List<Step>,
+  cone: Cone,
+) {
+  check_probes(steps, cone)
+}
+
+test "a probe doesn't land on the crease that a bundle is symmetrical about" {
+  check_probes([Step.fold(5, 0), :fold(4, 0), :fold(1, 2), :fold(5, 1)], :wide)
 }
 
 // Spots of the flat crepe that are inside a topping: all over it, and close along its edge.

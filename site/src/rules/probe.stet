@@ -48,16 +48,17 @@ fn deepest_spots(outlines: [List<Point>], mouths: [Point]) -> List<Point> {
   var deepest = Map<Int, Stretch>()
   for wall in outlines.flat_map(outline => polygon.walls(outline)) {
     for stretch in stretches(wall.axis(hairline), outlines, mouths) {
-      taker = mouths.find_where(center => mouth.takes([center], stretch.middle)) else continue
+      taker = mouths.find_where(center => mouth.takes([center], stretch.spot)) else continue
       if stretch.depth > (deepest.get(taker)?.depth else 0) { deepest[taker] = stretch }
     }
   }
 
-  deepest.values().map(stretch => stretch.middle)
+  deepest.values().map(stretch => stretch.spot)
 }
 
-// A part of a line that's inside `depth` outlines, and crosses no outline and no mouth's edge.
-data Stretch { middle: Point, depth: Int }
+// A spot on a part of a line that's inside `depth` outlines, and that crosses no outline and no
+// mouth's edge.
+data Stretch { spot: Point, depth: Int }
 
 fn stretches(axis: Pose, outlines: [List<Point>], mouths: [Point]) -> List<Stretch> {
   // Each mark is a distance along the axis, and how much the depth changes there.
@@ -72,7 +73,8 @@ fn stretches(axis: Pose, outlines: [List<Point>], mouths: [Point]) -> List<Stret
     (from, to) = (marks[i - 1].0, marks[i].0)
     depth += marks[i - 1].1
     if depth > 0 and to - from >= hairline {
-      found.push(Stretch { middle: axis.to_world(point((from + to) / 2.0, 0.0)), depth })
+      // Folds are often symmetrical, so the very middle could be on some other outline's edge.
+      found.push(Stretch { spot: axis.to_world(point(from + (to - from) * 0.4142, 0.0)), depth })
     }
   }
 

@@ -50,6 +50,10 @@ fn goal(title: Str, is_met: Bool, detail: Str) -> Goal {
 }
 
 pub fn goals(asked: Order, judged: Review) -> List<Goal> {
+  // The ticket has the fit, and then every goal that earns a star.
+  claim result.size == 4 and identical(result[1..], star_goals(asked, judged))
+  claim (result[0].standing == :met) == judged.fit.is_inside()
+
   [fit_goal(judged)] + star_goals(asked, judged)
 }
 

@@ -21,6 +21,16 @@ pub fn Scores.record(edit self, title: Str, score: Score) {
   // Trying an order again never costs a star, on that order or any other.
   claim every other: Text { @stars_for(other) >= (old self).stars_for(other) }
 
+  // Nor does it change another order's score, or lose a try that took fewer folds for the same
+  // stars.
+  claim every other: Text {
+    other == title or @best.get(other) == (old self).best.get(other)
+  }
+
+  claim if (old self).best.get(title) is some(before) and before.stars == score.stars {
+    @best.get(title)?.folds == min(before.folds, score.folds)
+  }
+
   if @best.get(title) is some(earlier) and not score.beats(earlier) { return }
   @best[title] = score
 }

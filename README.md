@@ -13,6 +13,20 @@ one has only been tried in Chromium.
     stet prove          # proves the claims
     stet release        # writes the site to site/dist
 
+## Questions for the owner
+
+The brief doesn't settle these. Each says what the page does today.
+
+- **Should a dry nibble cost the star?** A mouthful with under a twentieth of the batter, which is
+  35 cm², is judged as part of another bite. So a dry corner or tip can go unremarked. Judging it
+  alone would be stricter, and the chef's folds would have to be checked again.
+- **Should folds be kept?** A reload or another order throws them away, with no warning and no Undo,
+  and an order that the cook made up goes with them. They could be saved for each order.
+- **Should stars count from the moment of serving?** They're saved at the verdict, so leaving the
+  counter before then earns none, even after the last bite.
+- **Should part of a piece count?** A bite can take almost half of a slice of banana in the picture
+  and still have "no banana", since the piece goes whole to the bite that has its center.
+
 ## How to play
 
 - **Fold** by dragging any part of the crepe to where it should land. Or start beside it and draw a
@@ -36,17 +50,18 @@ deepest, and in each patch of spread that it reaches.
 | Rule | Proved | Only tested |
 |-|-|-|
 | Folding never creates or loses crepe or filling. | A spread starts with a morsel on each morsel of batter that's inside its outline, and with no others. After any folds and turns, the layers have exactly the morsels that were cooked. | What's inside an outline, and that the batter's morsels cover the crepe. The outlines keep their area, and each morsel stays inside its layer's outline. |
-| A fold can be along any line. | A fold is refused just when one side has no layers, or it would leave over 128. When a layer is divided, each morsel goes with the side that it's on. | Dividing the outlines, mirroring them, and the order of the layers. |
+| A fold can be along any line. | A fold is refused just when one side has no layers, or it would leave over 128. A layer is only left whole if it's all on one side, to within 0.001 mm. When it's divided, each morsel goes with the side that it's on. | Dividing the outlines, mirroring them, and the order of the layers. Turning a drag into a line. |
 | Each piece is eaten exactly once. | Each piece is one morsel, at its center, and a meal's bites have each morsel exactly once. Taking a bite moves on by just one. | The page takes every bite, and its tally is right. |
-| A bite is judged on all the layers inside it. | A bite leaves nothing within its mouth for later, on any layer, and only the last can take anything from outside its mouth. If there are several, each has a twentieth of the batter or more. A filling is called missing just when no morsel or probe of the bite has it, and a bite too thick just when the stack at one of its morsels or probes is over that customer's limit. The customer is delighted with a bite just when it has neither fault. | That the probes find the deepest stack and every spread. The geometry: where a morsel lands, how many layers cover that spot, what's within a mouth, and that the mouths reach the whole cone. That only nibbles are joined to other bites, and the words of a remark. |
+| A bite is judged on all the layers inside it. | A bite leaves nothing within its mouth for later, on any layer, and only the last can take anything from outside its mouth. If there are several, each has a twentieth of the batter or more. A filling is called missing just when no morsel or probe of the bite has it, and a bite too thick just when the stack at one of its morsels or probes is over that customer's limit. The customer is delighted with a bite just when it has neither fault. | That the probes find the deepest stack and every spread. The geometry: where a morsel lands, which layers and spreads are at a spot, what's within a mouth, and that the mouths reach the whole cone. That only nibbles are joined to other bites, and the words of a remark. |
 | Filling on an outside face is always reported as a mess. | The smears are just what's left of each topping on each layer, once the layers on the side that it faces are cut out of it. A filling that faces out from the top or the bottom layer is always among them. Both leave out less than 0.01 mm². Any smear costs a star, is a cross on the ticket, and disappoints the customer. | The geometry: which way a layer faces, cutting one outline by another, and measuring areas. The words, stripes and rings that report a smear. |
 | Only a bundle that fits is served. | No meal starts unless every corner of every layer is within the cone's length of its tip. | That no corner goes through the cone's sides. |
 | A bundle that fits can be served. | If it goes in at any angle that's tried, which includes every whole degree, it's said to fit, and sits at most 3 mm higher than it does there. One that's said to fit is never refused. | How deep it goes at one angle, and that the search comes within 0.1 mm of the best angle of all. |
 | Every order can earn three stars. | For an order that the cook makes up, this is checked on every call. | For the eight on the menu, a test plays the chef's folds. That the cook finds an order at all. |
 
 It's also proved that a bundle in its order's cone earns a star for each of the three goals that it
-meets, that one that doesn't fit earns none, and that recording a score never lowers the stars for
-any order. The proofs are about calls that return, so they don't rule out a panic.
+meets, that one that doesn't fit earns none, and that recording a score never lowers an order's
+stars, adds folds for the same stars, or changes another order's. The proofs are about calls that
+return, so they don't rule out a panic.
 
 The tests compare layers, depths, cuts, smears and bites with a slow model that follows single spots
 through the folds, and the fit with one that tries every twentieth of a degree. They use up to six
@@ -69,6 +84,7 @@ drawing, the dragging or the page's state is proved.
   only edge-on, between two layers, isn't on a face.
 - A bite is as thick as its deepest stack. A stack or a spread that's under 0.02 mm wide within a
   bite may be taken for rounding.
+- A press within 7 mm of the crepe takes hold of it, and one that's farther off draws a line.
 - Hints cost no stars.
 
 ## The code

@@ -70,3 +70,32 @@ test "a bite that has a sliver of spread isn't dry" {
   expect Cut(folded, Pose(origin: point(98.0, -94.0))).fillings_at(0.0) == [:pistachio]
   expect judged.tastes[2].missing == [:strawberry] and not judged.tastes[2].is_dry
 }
+
+// How many pieces of a fruit have been eaten after each bite.
+fn tallies(judged: Review, fruit: Filling) -> List<Int> {
+  List.filled_by(
+    judged.tastes.size,
+    last => judged.tastes[..=last].sum(each => each.bite.amount_of(fruit)),
+  )
+}
+
+test "a bite through most of a slice has banana, though the tally counts that slice later" {
+  (_, judged) = folded_order(0, [(280, 6), (344, -8), (222, -4)])
+  expect tallies(judged, :banana) == [0, 3, 5, 10, 12, 13]
+  expect judged.tastes.all(each => each.missing.is_empty()) and judged.stars() == 3
+}
+
+test "a bite that has only parts of slices of kiwi isn't dry" {
+  (_, judged) = folded_order(1, [(45, 0), (135, 0), (180, 0)])
+  expect not judged.tastes[0].is_dry and judged.tastes[0].missing == [:chocolate, :cream, :jam]
+  expect judged.tastes.map(each => each.is_full()) == [false, true, true, true, true, true]
+  expect judged.stars() == 2 and tallies(judged, :kiwi).last() == 8
+}
+
+test "half a square millimeter of strawberry is tasted, and a bite with none is still dry" {
+  (_, judged) = folded_order(2, [(0, 0), (90, 0), (135, 0)])
+  expect judged.tastes[0].missing.is_empty() and judged.tastes[1].missing == [:pistachio]
+  expect judged.tastes[2].is_dry
+  expect judged.tastes.count(each => each.is_full()) == 4 and judged.tastes.size == 6
+  expect judged.stars() == 2
+}

@@ -142,10 +142,9 @@ fn check_probes(steps: [Step], cone: Cone) {
       holes = pierce(sample.swings, spot)
       expect found.depth == holes.size
       expect found.spreads
-        == sample.bundle.crepe.toppings
-          .filter(each => not each.filling.comes_in_pieces())
-          .filter(each => holes.any(hole => polygon.contains(each.outline, hole.home)))
-          .map(each => each.filling)
+        == Filling.all.filter(filling => sample.bundle.crepe.toppings.any(each => {
+          each.filling == filling and holes.any(hole => polygon.contains(each.outline, hole.home))
+        }))
     }
   }
 }
@@ -163,19 +162,23 @@ test "a probe doesn't land on the crease that a bundle is symmetrical about" {
 
 // Spots of the flat crepe that are inside a topping: all over it, and close along its edge.
 fn spots_in(topping: crepe.Topping) -> List<Point> {
-  low = polygon.bounds(topping.outline).low
-  grid = List.filled_by(100 * 100, i => low + point(F64(i % 100) + 0.37, F64(i / 100) + 0.61) * 2.6)
+  box = polygon.bounds(topping.outline)
+  across = (max(box.size().x, box.size().y) / 2.6).ceil().to_int_clamped(1, 200)
+  grid = List.filled_by(
+    across * across,
+    i => box.low + point(F64(i % across) + 0.37, F64(i / across) + 0.61) * 2.6,
+  )
   (grid + topping.outline.flat_map(corner => ring(corner, 0.4))).filter(
     spot => polygon.contains(topping.outline, spot)
   )
 }
 
-test "a bite is never said to lack a spread that's in it" (steps: List<Step>, number: u8) {
+test "a bite is never said to lack a filling that's in it" (steps: List<Step>, number: u8) {
   asked = menu.orders[Int(number) % menu.orders.size]
   sample = fold_crepe(asked.crepe, [Step.fold_askew(0, 9), :fold_askew(2, -7)] + steps)
   judged = Review(sample.bundle, asked.cone, 12)
   eaten = judged.tastes.map(taste => taste.bite)
-  for topping in asked.crepe.toppings.filter(each => not each.filling.comes_in_pieces()) {
+  for topping in asked.crepe.toppings {
     for home in spots_in(topping) {
       spot = landing(sample.swings, home).0
       taker = bite_at(eaten, judged.fit, spot) else continue

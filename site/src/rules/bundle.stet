@@ -68,6 +68,14 @@ pub fn Bundle.depth_at(self, spot: Point) -> Int { @layers.count(layer => layer.
 
 // The spreads that such a pin would go through, on any layer.
 pub fn Bundle.spreads_at(self, spot: Point) -> List<Filling> {
+  claim every filling: Filling {
+    result.has(filling) == any topping in @crepe.toppings {
+      topping.filling == filling and any layer in @layers {
+        layer.covers(spot) and polygon.contains(topping.outline, layer.pose.to_own(spot))
+      }
+    }
+  }
+
   homes = @layers.filter(layer => layer.covers(spot)).map(layer => layer.pose.to_own(spot))
   Filling.all.filter(
     filling => not filling.comes_in_pieces() and @crepe.toppings.any(topping => {

@@ -24,8 +24,6 @@ The brief doesn't settle these. Each says what the page does today.
   and an order that the cook made up goes with them. They could be saved for each order.
 - **Should stars count from the moment of serving?** They're saved at the verdict, so leaving the
   counter before then earns none, even after the last bite.
-- **Should part of a piece count?** A bite can take almost half of a slice of banana in the picture
-  and still have "no banana", since the piece goes whole to the bite that has its center.
 
 ## How to play
 
@@ -43,16 +41,16 @@ Your best score on each order is kept in the browser. Folds aren't kept after a 
 
 The crepe is divided into *morsels*: 3,000 of batter, each about 5 mm across, one more wherever a
 spread covers one of those, and one for each piece of fruit. Each layer has its morsels, which are
-what's eaten, and an outline, which is what's drawn, cut and checked for mess. A narrow stack or a
-sliver of spread can lie between morsels, so each bite is also *probed* where its outlines are
-deepest, and in each patch of spread that it reaches.
+what's eaten, and an outline, which is what's drawn, cut and checked for mess. A narrow stack, a
+sliver of spread or part of a piece can lie between morsels, so each bite is also *probed* where its
+outlines are deepest, and in each part of a topping that it reaches.
 
 | Rule | Proved | Only tested |
 |-|-|-|
 | Folding never creates or loses crepe or filling. | A spread starts with a morsel on each morsel of batter that's inside its outline, and with no others. After any folds and turns, the layers have exactly the morsels that were cooked. | What's inside an outline, and that the batter's morsels cover the crepe. The outlines keep their area, and each morsel stays inside its layer's outline. |
 | A fold can be along any line. | A fold is refused just when one side has no layers, or it would leave over 128. A layer is only left whole if it's all on one side, to within 0.001 mm. When it's divided, each morsel goes with the side that it's on. | Dividing the outlines, mirroring them, and the order of the layers. Turning a drag into a line. |
 | Each piece is eaten exactly once. | Each piece is one morsel, at its center, and a meal's bites have each morsel exactly once. Taking a bite moves on by just one. | The page takes every bite, and its tally is right. |
-| A bite is judged on all the layers inside it. | A bite leaves nothing within its mouth for later, on any layer, and only the last can take anything from outside its mouth. If there are several, each has a twentieth of the batter or more. A filling is called missing just when no morsel or probe of the bite has it, and a bite too thick just when the stack at one of its morsels or probes is over that customer's limit. The customer is delighted with a bite just when it has neither fault. | That the probes find the deepest stack and every spread. The geometry: where a morsel lands, which layers and spreads are at a spot, what's within a mouth, and that the mouths reach the whole cone. That only nibbles are joined to other bites, and the words of a remark. |
+| A bite is judged on all the layers inside it. | A bite leaves nothing within its mouth for later, on any layer, and only the last can take anything from outside its mouth. If there are several, each has a twentieth of the batter or more. A filling is called missing just when no morsel or probe of the bite has it, and a bite too thick just when the stack at one of its morsels or probes is over that customer's limit. The customer is delighted with a bite just when it has neither fault. | That the probes find the deepest stack and every filling. The geometry: where a morsel lands, which layers and toppings are at a spot, what's within a mouth, and that the mouths reach the whole cone. That only nibbles are joined to other bites, and the words of a remark. |
 | Filling on an outside face is always reported as a mess. | The smears are just what's left of each topping on each layer, once the layers on the side that it faces are cut out of it. A filling that faces out from the top or the bottom layer is always among them. Both leave out less than 0.01 mm². Any smear costs a star, is a cross on the ticket, and disappoints the customer. | The geometry: which way a layer faces, cutting one outline by another, and measuring areas. The words, stripes and rings that report a smear. |
 | Only a bundle that fits is served. | No meal starts unless every corner of every layer is within the cone's length of its tip. | That no corner goes through the cone's sides. |
 | A bundle that fits can be served. | If it goes in at any angle that's tried, which includes every whole degree, it's said to fit, and sits at most 3 mm higher than it does there. One that's said to fit is never refused. | How deep it goes at one angle, and that the search comes within 0.1 mm of the best angle of all. |
@@ -79,10 +77,12 @@ drawing, the dragging or the page's state is proved.
   It's said to fit whenever some way does, though a way with under 0.1 mm to spare can be missed.
 - Bites are circles 86 mm across, taken in rows from the top. One that would have less than a
   twentieth of the batter counts as part of the next bite, or else of the last.
-- A piece of fruit goes whole to the bite that has its center. Any amount of a spread is enough.
+- A bite has a filling if any of it is inside, on any layer. That goes for any part of a piece of
+  fruit, even one that a crease has carried away from the rest. The tally counts each piece once, at
+  the bite that has its center.
 - If under 0.01 mm² of a topping shows on a layer, that's taken for rounding. A filling that shows
   only edge-on, between two layers, isn't on a face.
-- A bite is as thick as its deepest stack. A stack or a spread that's under 0.02 mm wide within a
+- A bite is as thick as its deepest stack. A stack or a filling that's under 0.02 mm wide within a
   bite may be taken for rounding.
 - A press within 7 mm of the crepe takes hold of it, and one that's farther off draws a line.
 - Hints cost no stars.

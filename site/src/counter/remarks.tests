@@ -32,7 +32,7 @@ test "a trace of a spread counts, but is noticed" {
 }
 
 test "so is a sliver that has no morsel" {
-  sliver = Probe { spot: Point {}, depth: 1, spreads: [:jam] }
+  sliver = Probe { spot: Point {}, depth: 1, fillings: [:jam] }
   mouthful = Bite { ..tasting([:piece(:kiwi, 0)], 10).bite, probes: [sliver] }
   expect on_bite(review.taste(mouthful, [:jam, :kiwi], 10), 0).text
     == "Only a whisper of jam, but it's all there."

@@ -40,7 +40,7 @@ pub fn paint(pen: CanvasRenderingContext2D, topping: Topping) {
   })
 }
 
-// A piece has a dot at its center, since that decides which bite gets it.
+// A piece has a dot at its center, since that decides at which bite the tally counts it.
 pub fn paint_shadow(pen: CanvasRenderingContext2D, topping: Topping) {
   colors = colors_of(topping.filling)
   is_piece = topping.filling.comes_in_pieces()

@@ -22,8 +22,8 @@ pub view Help(on.close) {
         </p>
         <p>
           <b>"A bite "</b>
-          "goes through all the layers. A piece of fruit goes whole to the bite that has its center, "
-          "which the X-ray marks with a dot."
+          "goes through all the layers, and any part of a piece of fruit is enough. The tally counts "
+          "a piece at the bite that has its center, which the X-ray marks with a dot."
         </p>
         <p>
           <b>"Stuck? "</b>

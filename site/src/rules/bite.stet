@@ -20,10 +20,11 @@ pub data Bite { mouths: List<Point>, contents: List<Placed>, probes: List<Probe>
 
 pub fn Bite.has(self, filling: Filling) -> Bool {
   @contents.any(placed => placed.morsel.filling() == filling)
-    or @probes.any(found => found.spreads.has(filling))
+    or @probes.any(found => found.fillings.has(filling))
 }
 
-// This counts morsels, so it can be 0 for a sliver of spread.
+// This counts morsels, so it can be 0 for a sliver of spread, or for fruit whose centers are all
+// in other bites.
 pub fn Bite.amount_of(self, filling: Filling) -> Int {
   @contents.count(placed => placed.morsel.filling() == filling)
 }

@@ -141,7 +141,7 @@ fn check_probes(steps: [Step], cone: Cone) {
       expect bite_at(eaten, fit, spot) == number
       holes = pierce(sample.swings, spot)
       expect found.depth == holes.size
-      expect found.spreads
+      expect found.fillings
         == Filling.all.filter(filling => sample.bundle.crepe.toppings.any(each => {
           each.filling == filling and holes.any(hole => polygon.contains(each.outline, hole.home))
         }))

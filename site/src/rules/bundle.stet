@@ -66,8 +66,8 @@ pub fn Bundle.corners(self) -> List<Point> { @layers.flat_map(layer => layer.out
 // How many layers a pin through this spot would pierce.
 pub fn Bundle.depth_at(self, spot: Point) -> Int { @layers.count(layer => layer.covers(spot)) }
 
-// The spreads that such a pin would go through, on any layer.
-pub fn Bundle.spreads_at(self, spot: Point) -> List<Filling> {
+// The fillings that such a pin would go through, on any layer.
+pub fn Bundle.fillings_at(self, spot: Point) -> List<Filling> {
   claim every filling: Filling {
     result.has(filling) == any topping in @crepe.toppings {
       topping.filling == filling and any layer in @layers {
@@ -77,11 +77,9 @@ pub fn Bundle.spreads_at(self, spot: Point) -> List<Filling> {
   }
 
   homes = @layers.filter(layer => layer.covers(spot)).map(layer => layer.pose.to_own(spot))
-  Filling.all.filter(
-    filling => not filling.comes_in_pieces() and @crepe.toppings.any(topping => {
-      topping.filling == filling and homes.any(home => polygon.contains(topping.outline, home))
-    })
-  )
+  Filling.all.filter(filling => @crepe.toppings.any(topping => {
+    topping.filling == filling and homes.any(home => polygon.contains(topping.outline, home))
+  }))
 }
 
 // Returns the parts of the layers that are behind the crease, and the parts that are in front.

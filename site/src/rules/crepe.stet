@@ -21,7 +21,7 @@ pub fn piece(filling: Filling, center: Point) -> Topping {
 pub type Stuff = batter | spread(Filling) | piece(Filling, number: Int)
 
 // The smallest thing that can be folded or eaten. `home` is where it was on the flat crepe. A piece
-// of fruit is a single morsel, so it goes whole to wherever its center goes.
+// of fruit is a single morsel, so it's counted once, wherever its center goes.
 pub data Morsel { home: Point, stuff: Stuff }
 
 pub fn Morsel.filling(self) -> Filling? {

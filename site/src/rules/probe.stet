@@ -1,6 +1,6 @@
-// Morsels are 5 mm apart, so a narrow stack or a sliver of spread can lie between them. This goes
-// by the outlines, and picks the spots at which a bite has to be probed too. All positions are in
-// the cone's coordinates.
+// Morsels are 5 mm apart, so a narrow stack or a sliver of spread can lie between them, and a
+// piece of fruit has one only at its center. This goes by the outlines, and picks the spots at
+// which a bite has to be probed too. All positions are in the cone's coordinates.
 import ../geometry/plane { Point, Pose, point }
 import ../geometry/polygon
 import ./bundle { Bundle }
@@ -11,13 +11,13 @@ import ./mouth
 // What's narrower than this many millimeters is taken for rounding.
 const hairline = 0.01
 
-// A spot, how many layers are stacked there, and the spreads that are on them there.
-pub data Probe { spot: Point, depth: Int, spreads: List<Filling> }
+// A spot, how many layers are stacked there, and the fillings that are on them there.
+pub data Probe { spot: Point, depth: Int, fillings: List<Filling> }
 
 // Whether a probe has just what's at its spot.
 spec fn Probe.is_true_of(self, folded: Bundle, fit: Fit) -> Bool {
   on_table = fit.pose.to_world(@spot)
-  @depth == folded.depth_at(on_table) and identical(@spreads, folded.spreads_at(on_table))
+  @depth == folded.depth_at(on_table) and identical(@fillings, folded.fillings_at(on_table))
 }
 
 pub fn probes(folded: Bundle, fit: Fit) -> List<Probe> {
@@ -28,7 +28,6 @@ pub fn probes(folded: Bundle, fit: Fit) -> List<Probe> {
   outlines = folded.layers.map(layer => layer.outline.map(corner => fit.pose.to_own(corner)))
   var spots = deepest_spots(outlines, mouths)
   for topping in folded.crepe.toppings {
-    if topping.filling.comes_in_pieces() { continue }
     for layer in folded.layers {
       patch = layer.share_of(topping.outline).map(corner => fit.pose.to_own(corner))
       spots.append(deepest_spots([patch], mouths))
@@ -37,7 +36,7 @@ pub fn probes(folded: Bundle, fit: Fit) -> List<Probe> {
 
   spots.map(spot => {
     on_table = fit.pose.to_world(spot)
-    Probe { spot, depth: folded.depth_at(on_table), spreads: folded.spreads_at(on_table) }
+    Probe { spot, depth: folded.depth_at(on_table), fillings: folded.fillings_at(on_table) }
   })
 }
 

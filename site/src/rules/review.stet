@@ -12,7 +12,7 @@ pub data Taste { bite: Bite, missing: List<Filling>, is_dry: Bool, is_too_thick:
 
 spec fn holds(mouthful: Bite, filling: Filling) -> Bool {
   (any placed in mouthful.contents { placed.morsel.filling() == filling })
-    or any found in mouthful.probes { found.spreads.has(filling) }
+    or any found in mouthful.probes { found.fillings.has(filling) }
 }
 
 // `jaw` is the most layers that the customer can bite through in comfort.

@@ -80,6 +80,8 @@ drawing, the dragging or the page's state is proved.
 - A bite has a filling if any of it is inside, on any layer. That goes for any part of a piece of
   fruit, even one that a crease has carried away from the rest. The tally counts each piece once, at
   the bite that has its center.
+- Praise says that there was only a whisper of a spread that's thin, or of a fruit that has none of
+  its centers in the bite. It names every such filling.
 - If under 0.01 mm² of a topping shows on a layer, that's taken for rounding. A filling that shows
   only edge-on, between two layers, isn't on a face.
 - A bite is as thick as its deepest stack. A stack or a filling that's under 0.02 mm wide within a

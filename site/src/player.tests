@@ -68,11 +68,18 @@ pub fn is_cream(color: TestColor) -> Bool { color.a == 255 and color.b > 190 }
 pub fn is_batter(color: TestColor) -> Bool { color.a == 255 and color.r > 190 and color.b < 190 }
 pub fn is_bare(color: TestColor) -> Bool { color.a < 100 }
 
-// Makes each of the chef's folds by pulling the corner that is farthest from its crease.
 pub fn Player.fold_like_the_chef(edit self, asked: Order) {
   @expected = Bundle(asked.crepe)
-  for crease in asked.chef_folds {
-    grip = @expected.corners().max_by(corner => crease.height_of(corner)) else return
-    @pull(grip, crease.mirror(grip))
-  }
+  for crease in asked.chef_folds { @fold_along(crease) }
+}
+
+// Each crease is given as the chef's are, by the direction that it faces and its offset.
+pub fn Player.fold_at(edit self, creases: [(Int, Int)]) {
+  for (degrees, offset) in creases { @fold_along(Line.facing(F64(degrees), F64(offset))) }
+}
+
+// Pulls the corner that is farthest from the crease.
+fn Player.fold_along(edit self, crease: Line) {
+  grip = @expected.corners().max_by(corner => crease.height_of(corner)) else return
+  @pull(grip, crease.mirror(grip))
 }

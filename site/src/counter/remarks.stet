@@ -1,5 +1,6 @@
 // What a customer says, and the face that goes with it. The wording varies from bite to bite, but a
 // remark always names everything that's wrong.
+import ../rules/bite { Bite }
 import ../rules/filling { Filling }
 import ../rules/mess { Smear }
 import ../rules/review { Review, Taste }
@@ -63,17 +64,21 @@ pub fn on_finishing(judged: Review) -> Remark {
 }
 
 fn praise(taste: Taste, number: Size) -> Text {
-  for filling in Filling.all {
-    if filling.comes_in_pieces() or not taste.bite.has(filling) { continue }
-    if taste.bite.amount_of(filling) < least_generous {
-      return "Only a whisper of {filling.label}, but it's all there."
-    }
+  scant = Filling.all.filter(filling => is_scant(filling, taste.bite))
+  if not scant.is_empty() {
+    return "Only a whisper of {listed(scant)}, but it's all there."
   }
 
   pick(number, [
     "Mmm! A bit of everything.", "Oh, that's good.", "It's all here again!", "Just right.",
     "How did you do that?", "Don't talk to me, I'm busy.", "Lovely, right to the end.",
   ])
+}
+
+// A fruit is scant if the bite has part of a piece, but no piece's center.
+fn is_scant(filling: Filling, mouthful: Bite) -> Bool {
+  enough = if filling.comes_in_pieces() { 1 } else { least_generous }
+  mouthful.has(filling) and mouthful.amount_of(filling) < enough
 }
 
 fn lacking(missing: [Filling], number: Size) -> Text {

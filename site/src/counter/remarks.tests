@@ -1,5 +1,5 @@
 import ../geometry/plane { Point }
-import ../rules/bite { Bite, Placed }
+import ../rules/bite { Placed }
 import ../rules/crepe { Morsel, Stuff }
 import ../rules/mess
 import ../rules/probe { Probe }
@@ -36,6 +36,20 @@ test "so is a sliver that has no morsel" {
   mouthful = Bite { ..tasting([:piece(:kiwi, 0)], 10).bite, probes: [sliver] }
   expect on_bite(review.taste(mouthful, [:jam, :kiwi], 10), 0).text
     == "Only a whisper of jam, but it's all there."
+}
+
+test "so is a fruit that has no center in the bite, even beside a thin spread" {
+  edge = Probe { spot: Point {}, depth: 1, fillings: [:kiwi] }
+  for (jam, kiwis, said) in [
+    (6, 0, "Only a whisper of kiwi, but it's all there."),
+    (5, 0, "Only a whisper of jam and kiwi, but it's all there."),
+    (6, 1, "Mmm! A bit of everything."),
+  ] {
+    contents = List.filled(jam, Stuff.spread(:jam)) + List.filled(kiwis, Stuff.piece(:kiwi, 0))
+    mouthful = Bite { ..tasting(contents, 10).bite, probes: [edge] }
+    expect on_bite(review.taste(mouthful, [:jam, :kiwi], 10), 0)
+      == Remark { mood: :delighted, text: said }
+  }
 }
 
 test "a mess is remarked on, whichever side it's on" {

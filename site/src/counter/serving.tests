@@ -146,3 +146,18 @@ test "skipping by the keyboard leaves the focus on Next order" {
   cook.tab.press("enter")
   expect cook.tab.is_focused("Next order")
 }
+
+test "the forecast, the remark and the stars count part of a slice, and the tally only its center" {
+  var cook = Player()
+  cook.fold_at([(280, 6), (344, -8), (222, -4)])
+  expect cook.tab.count(css(".bites li")) == 6 and cook.tab.count(css(".missing")) == 0
+  cook.tab.click("Serve")
+  wait(1500ms)
+  expect speech(cook) == "Only a whisper of banana, but it's all there."
+  for eaten in [0, 3, 5, 10, 12, 13] {
+    expect tally(cook) == "{eaten} of 13 pieces of banana eaten"
+    wait(2s)
+  }
+
+  expect cook.tab.name_of(css(".verdict .stars")) == "3 of 3 stars"
+}

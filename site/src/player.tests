@@ -17,6 +17,12 @@ pub fn Player.new(is_animated: Bool = false) -> Player {
   Player { tab, expected: Bundle(menu.orders[0].crepe) }
 }
 
+// Chooses an order from the list. `expected` is left as it was.
+pub fn Player.choose(self, title: Str) {
+  @tab.click("Orders")
+  @tab.click(css(".order-card", showing: title))
+}
+
 pub fn Player.pixel_of(self, spot: Point) -> Point {
   box = @tab.bounding_box(css("#table"))
   table.framing(@expected).to_pixel(spot, point(box.width, box.height))

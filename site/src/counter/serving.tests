@@ -161,3 +161,30 @@ test "the forecast, the remark and the stars count part of a slice, and the tall
 
   expect cook.tab.name_of(css(".verdict .stars")) == "3 of 3 stars"
 }
+
+fn serve_folded(title: Str, creases: [(Int, Int)]) -> Player {
+  var cook = Player()
+  cook.choose(title)
+  cook.fold_at(creases)
+  cook.tab.click("Serve")
+  cook
+}
+
+test "praise after two bites with no chocolate doesn't say that it's all here again" {
+  cook = serve_folded("Four Corners", [(329, -6), (225, 16), (4, -7)])
+  wait(5500ms)
+  expect cook.tab.texts(css(".said"))
+    == ["Where did the chocolate go?", "Hm. No chocolate in that one.", "That one had everything."]
+  expect speech(cook) == "That one had everything."
+}
+
+test "a seventh bite is only lovely to the end if there was no complaint on the way" {
+  (creases, faulty, last) = each(
+    ([(23, 0), (144, -12), (209, -9)], 1, "That one had everything."),
+    ([(183, 0), (294, -10), (3, -2)], 0, "Lovely, right to the end."),
+  )
+  cook = serve_folded("Wobbly Tooth", creases)
+  cook.tab.click("Skip to the end")
+  expect cook.tab.count(css(".faulty")) == faulty
+  expect cook.tab.texts(css(".said"))[6] == last
+}

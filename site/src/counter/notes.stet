@@ -22,7 +22,7 @@ pub view Notes(current: Meal) {
           >
             <b class="bite-number">{i + 1}</b>
             <Swatches wanted={wanted} missing={taste.missing}/>
-            <span class="said">{remarks.on_bite(taste, i).text}</span>
+            <span class="said">{remarks.on_bite(taste, current.tasted()[..i]).text}</span>
             <small class.muted={not taste.is_too_thick}>
               {words.layers(taste.bite.thickness())}
             </small>

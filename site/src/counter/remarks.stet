@@ -23,14 +23,15 @@ pub fn on_being_served(smears: [Smear]) -> Remark {
   Remark { mood: :let_down, text: "What a mess! There's {listed(outside)} on the outside." }
 }
 
-// `number` counts from 0.
-pub fn on_bite(taste: Taste, number: Size) -> Remark {
+// `earlier` has all the bites that came before this one.
+pub fn on_bite(taste: Taste, earlier: [Taste]) -> Remark {
   claim (result.mood == :delighted) == (taste.missing.is_empty() and not taste.is_too_thick)
 
   if taste.is_perfect() {
-    return Remark { mood: :delighted, text: praise(taste, number) }
+    return Remark { mood: :delighted, text: praise(taste, earlier) }
   }
 
+  number = earlier.size
   var complaints = List<Text>()
   if taste.is_too_thick { complaints.push(too_thick(taste.bite.thickness(), number)) }
   if taste.is_dry {
@@ -63,16 +64,33 @@ pub fn on_finishing(judged: Review) -> Remark {
   }
 }
 
-fn praise(taste: Taste, number: Size) -> Text {
+fn praise(taste: Taste, earlier: [Taste]) -> Text {
   scant = Filling.all.filter(filling => is_scant(filling, taste.bite))
   if not scant.is_empty() {
     return "Only a whisper of {listed(scant)}, but it's all there."
   }
 
-  pick(number, [
-    "Mmm! A bit of everything.", "Oh, that's good.", "It's all here again!", "Just right.",
-    "How did you do that?", "Don't talk to me, I'm busy.", "Lovely, right to the end.",
-  ])
+  compliment_after(earlier).text
+}
+
+// One that `looks_back` implies that the earlier bites were good too.
+table Compliment | text: Str                     | looks_back: Bool {
+  everything     | "Mmm! A bit of everything."   | false
+  good           | "Oh, that's good."            | false
+  again          | "It's all here again!"        | true
+  just_right     | "Just right."                 | false
+  how            | "How did you do that?"        | false
+  busy           | "Don't talk to me, I'm busy." | false
+  to_the_end     | "Lovely, right to the end."   | true
+}
+
+fn compliment_after(earlier: [Taste]) -> Compliment {
+  claim if result.looks_back {
+    earlier.size > 0
+      and every taste in earlier { taste.missing.is_empty() and not taste.is_too_thick }
+  }
+
+  Compliment.all[earlier.size % Compliment.all.size]
 }
 
 // A fruit is scant if the bite has part of a piece, but no piece's center.

@@ -16,25 +16,31 @@ fn tasting(contents: [Stuff], depth: Int) -> Taste {
   review.taste(Bite { mouths: [], contents: placed, probes: [] }, [:jam, :kiwi], 10)
 }
 
+fn good_bite() -> Taste {
+  tasting(List.filled(6, Stuff.spread(:jam)) + [Stuff.piece(:kiwi, 0)], 10)
+}
+
+fn good_bites(count: Size) -> List<Taste> { List.filled(count, good_bite()) }
+
 test "a remark names every fault, however it's worded" (number: u8) {
-  dry_and_thick = on_bite(tasting([:batter], 11), number).text.lower_ascii()
+  dry_and_thick = on_bite(tasting([:batter], 11), good_bites(number)).text.lower_ascii()
   expect dry_and_thick.contains("dry") and dry_and_thick.contains("too thick")
   expect dry_and_thick.contains("11 layers")
 
-  no_kiwi = on_bite(tasting([:batter, :spread(:jam)], 10), number)
+  no_kiwi = on_bite(tasting([:batter, :spread(:jam)], 10), good_bites(number))
   expect no_kiwi.mood == :let_down
   expect no_kiwi.text.lower_ascii().contains("kiwi") and not no_kiwi.text.contains("jam")
 }
 
 test "a trace of a spread counts, but is noticed" {
-  expect on_bite(tasting([:spread(:jam), :piece(:kiwi, 0)], 10), 0)
+  expect on_bite(tasting([:spread(:jam), :piece(:kiwi, 0)], 10), [])
     == Remark { mood: :delighted, text: "Only a whisper of jam, but it's all there." }
 }
 
 test "so is a sliver that has no morsel" {
   sliver = Probe { spot: Point {}, depth: 1, fillings: [:jam] }
   mouthful = Bite { ..tasting([:piece(:kiwi, 0)], 10).bite, probes: [sliver] }
-  expect on_bite(review.taste(mouthful, [:jam, :kiwi], 10), 0).text
+  expect on_bite(review.taste(mouthful, [:jam, :kiwi], 10), []).text
     == "Only a whisper of jam, but it's all there."
 }
 
@@ -47,7 +53,7 @@ test "so is a fruit that has no center in the bite, even beside a thin spread" {
   ] {
     contents = List.filled(jam, Stuff.spread(:jam)) + List.filled(kiwis, Stuff.piece(:kiwi, 0))
     mouthful = Bite { ..tasting(contents, 10).bite, probes: [edge] }
-    expect on_bite(review.taste(mouthful, [:jam, :kiwi], 10), 0)
+    expect on_bite(review.taste(mouthful, [:jam, :kiwi], 10), [])
       == Remark { mood: :delighted, text: said }
   }
 }
@@ -78,7 +84,30 @@ test "a remark on a bite that isn't dry names every filling that it lacks" (
 ) {
   missing = Filling.all.filter(filling => lacks.has(filling))
   taste = Taste { ..tasting([:spread(:jam)], depth), missing }
-  said = on_bite(taste, number).text.lower_ascii()
+  said = on_bite(taste, good_bites(number)).text.lower_ascii()
   expect missing.all(filling => said.contains(filling.label))
   expect said.contains("too thick") == (depth > 10)
 }
+
+type Earlier = good | lacking | dry | thick
+
+// These speak only of the bite that's in the mouth.
+const about_one_bite: List<Text> = [
+  "Mmm! A bit of everything.", "Oh, that's good.", "Just right.", "How did you do that?",
+  "Don't talk to me, I'm busy.", "That one had everything.",
+]
+
+test "after a bad bite of any kind, praise keeps to the bite at hand" (before: List<Earlier>) {
+  earlier = before.map(kind => match kind {
+    :good => good_bite()
+    :lacking => tasting([:spread(:jam)], 10)
+    :dry => tasting([:batter], 10)
+    :thick => tasting([:spread(:jam), :piece(:kiwi, 0)], 11)
+  })
+
+  said = on_bite(good_bite(), earlier)
+  expect said.mood == :delighted
+  if before.is_empty() or before.any(kind => kind != :good) { expect about_one_bite.has(said.text) }
+}
+
+expect on_bite(good_bite(), good_bites(2)).text == "It's all here again!"

@@ -31,7 +31,7 @@ pub live remark: Remark? = remark_on(try @served, @has_verdict)
 fn remark_on(current: Meal, is_over: Bool) -> Remark {
   if is_over { return remarks.on_finishing(current.review) }
   latest = current.tasted().last() else return remarks.on_being_served(current.review.smears)
-  remarks.on_bite(latest, current.bites_taken - 1)
+  remarks.on_bite(latest, current.tasted()[..current.bites_taken - 1])
 }
 
 pub fn serve() {

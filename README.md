@@ -82,6 +82,7 @@ drawing, the dragging or the page's state is proved.
   the bite that has its center.
 - Praise says that there was only a whisper of a spread that's thin, or of a fruit that has none of
   its centers in the bite. It names every such filling.
+- Praise implies that the earlier bites were good only if none lacked a filling or was too thick.
 - If under 0.01 mm² of a topping shows on a layer, that's taken for rounding. A filling that shows
   only edge-on, between two layers, isn't on a face.
 - A bite is as thick as its deepest stack. A stack or a filling that's under 0.02 mm wide within a

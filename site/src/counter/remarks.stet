@@ -82,7 +82,12 @@ table Compliment | text: Str                     | looks_back: Bool {
   how            | "How did you do that?"        | false
   busy           | "Don't talk to me, I'm busy." | false
   to_the_end     | "Lovely, right to the end."   | true
+  this_one       | "That one had everything."    | false
 }
+
+const usual_compliments: List<Compliment> = [
+  :everything, :good, :again, :just_right, :how, :busy, :to_the_end,
+]
 
 fn compliment_after(earlier: [Taste]) -> Compliment {
   claim if result.looks_back {
@@ -90,7 +95,8 @@ fn compliment_after(earlier: [Taste]) -> Compliment {
       and every taste in earlier { taste.missing.is_empty() and not taste.is_too_thick }
   }
 
-  Compliment.all[earlier.size % Compliment.all.size]
+  usual = usual_compliments[earlier.size % usual_compliments.size]
+  if usual.looks_back and not earlier.all(taste => taste.is_perfect()) { :this_one } else { usual }
 }
 
 // A fruit is scant if the bite has part of a piece, but no piece's center.

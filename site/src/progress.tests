@@ -42,14 +42,33 @@ test "the next order starts with an open crepe, and nothing to undo" {
     and cook.tab.is_disabled("Undo")
 }
 
-test "choosing another order in the middle of a meal earns no stars for either" {
+test "a crepe that was eaten earns its stars, though the player left just before the verdict" {
   var cook = Player()
   cook.fold_in_eighths()
   cook.tab.click("Serve")
+  wait(13s)
+  expect cook.tab.count(css(".bites li")) == 6 and cook.tab.is_visible("Skip to the end")
+  cook.tab.click("Back to the table")
+  expect total(cook) == "2 of 24"
+}
+
+// The stars on each card in the list of orders.
+fn stars_listed(cook: Player) -> List<Int> {
   cook.tab.click("Orders")
-  cook.tab.click(css(".order-card", showing: "Bullseye"))
+  stars = List.filled_by(8, i => cook.tab.count(css(".orders li:nth-child({i + 1}) .earned")))
+  cook.tab.click("Close")
+  stars
+}
+
+test "choosing another order before the first bite leaves the stars with the one that was served" {
+  cook = Player()
+  for _ in 0..3 { cook.tab.click("Hint") }
+  cook.tab.click("Serve")
+  cook.choose("Bullseye")
   wait(30s)
-  expect title(cook) == "Bullseye for Amara" and total(cook) == "0 of 24"
+  expect title(cook) == "Bullseye for Amara" and total(cook) == "3 of 24"
+  cook.tab.reload()
+  expect total(cook) == "3 of 24" and stars_listed(cook) == [3, 0, 0, 0, 0, 0, 0, 0]
 }
 
 test "choosing the order that's on the table keeps its folds" {

@@ -71,6 +71,31 @@ test "choosing another order before the first bite leaves the stars with the one
   expect total(cook) == "3 of 24" and stars_listed(cook) == [3, 0, 0, 0, 0, 0, 0, 0]
 }
 
+type Exit = back | another_order | made_up_order | reload | skip | stay
+
+test "however and whenever a meal is left, its order has its score, and no other does" {
+  set_time_limit(120s)
+  cook = Player()
+  cook.choose("Four Corners")
+  for _ in 0..3 { cook.tab.press("h") }
+  cook.tab.press("s")
+  wait(each(600ms, 13s))
+  match each(Exit.all) {
+    :back => cook.tab.click("Back to the table")
+    :another_order => cook.choose("Bullseye")
+    :made_up_order => {
+      cook.tab.click("Orders")
+      cook.tab.click("Let the cook make one up")
+    }
+    :reload => cook.tab.reload()
+    :skip => cook.tab.click("Skip to the end")
+    :stay => {}
+  }
+
+  wait(20s)
+  expect cook.tab.stored(:local, "scores") == `{"best":{"Four Corners":{"stars":3,"folds":3}}}`
+}
+
 test "choosing the order that's on the table keeps its folds" {
   var cook = Player()
   cook.fold_in_eighths()

@@ -22,8 +22,6 @@ The brief doesn't settle these. Each says what the page does today.
   alone would be stricter, and the chef's folds would have to be checked again.
 - **Should folds be kept?** A reload or another order throws them away, with no warning and no Undo,
   and an order that the cook made up goes with them. They could be saved for each order.
-- **Should stars count from the moment of serving?** They're saved at the verdict, so leaving the
-  counter before then earns none, even after the last bite.
 
 ## How to play
 
@@ -89,6 +87,7 @@ drawing, the dragging or the page's state is proved.
   bite may be taken for rounding.
 - A press within 7 mm of the crepe takes hold of it, and one that's farther off draws a line.
 - Hints cost no stars.
+- A score counts from the moment of serving, for the order that was served, however the meal is left.
 
 ## The code
 

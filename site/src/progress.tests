@@ -123,7 +123,7 @@ test "an order that the cook makes up can be solved, and adds nothing to the tot
   expect title(cook).starts_with("Cook's Whim") and cook.has_folds(0)
 }
 
-test "two tabs that finish their meals at the same time keep both scores" {
+test "two tabs that serve their meals at the same time keep both scores" {
   (first, second) = (Player(), Player())
   second.tab.click("Orders")
   second.tab.click(css(".order-card", showing: "Four Corners"))

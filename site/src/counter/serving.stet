@@ -37,7 +37,10 @@ fn remark_on(current: Meal, is_over: Bool) -> Remark {
 pub fn serve() {
   if @served is not none { return }
   kitchen.cancel_drag()
-  @served = Meal.serve(kitchen.order, kitchen.work.bundle) else return
+  meal = Meal.serve(kitchen.order, kitchen.work.bundle) else return
+  score = Score { stars: meal.review.stars(), folds: kitchen.work.fold_count() }
+  progress.record(kitchen.order.title, score)
+  @served = meal
   @has_verdict = false
   @chosen_bite = none
   eat()
@@ -70,8 +73,6 @@ pub fn skip_to_verdict() {
 
 fn give_verdict() {
   if edit @served is some(current) { current.finish() }
-  stars = @served?.review.stars() else return
-  progress.record(kitchen.order.title, Score { stars, folds: kitchen.work.fold_count() })
   @motion = Motion {}
   @has_verdict = true
 }

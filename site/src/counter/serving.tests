@@ -1,4 +1,4 @@
-import test_tabs { css, wait }
+import test_tabs { becomes_true, css, wait }
 import ../geometry/plane { point }
 import ../paint/eating
 import ../player { Player, is_batter }
@@ -187,4 +187,21 @@ test "a seventh bite is only lovely to the end if there was no complaint on the 
   cook.tab.click("Skip to the end")
   expect cook.tab.count(css(".faulty")) == faulty
   expect cook.tab.texts(css(".said"))[6] == last
+}
+
+fn wait_for_verdict(cook: Player) {
+  expect becomes_true(20s, () => cook.tab.count(css(".verdict")) == 1)
+}
+
+test "Next order ignores a press just after the verdict, and takes one a little later" {
+  cook = Player()
+  for _ in 0..3 { cook.tab.click("Hint") }
+  cook.tab.click("Serve")
+  wait_for_verdict(cook)
+  wait(200ms)
+  cook.tab.click("Next order")
+  expect cook.tab.count(css(".verdict")) == 1
+  wait(1800ms)
+  cook.tab.click("Next order")
+  expect cook.tab.texts(css(".ticket h2")) == ["Four Corners for Tomás"]
 }

@@ -205,3 +205,51 @@ test "Next order ignores a press just after the verdict, and takes one a little 
   cook.tab.click("Next order")
   expect cook.tab.texts(css(".ticket h2")) == ["Four Corners for Tomás"]
 }
+
+type Press = mouse | finger | enter | space
+
+fn press_next_order(cook: Player, press: Press, held_for: Duration) {
+  tab = cook.tab
+  match press {
+    :mouse => {
+      tab.hover("Next order")
+      tab.pointer_down()
+    }
+    :finger => tab.finger_down("Next order", 20.0, 10.0)
+    :enter | :space => tab.key_down(press.name)
+  }
+
+  wait(held_for)
+  if press is :enter | :space { tab.key_repeat(press.name) }
+  match press {
+    :mouse => tab.pointer_up()
+    :finger => tab.finger_up()
+    :enter | :space => tab.key_up(press.name)
+  }
+}
+
+test "no press that begins within a second of the verdict leaves it, and the next one does" {
+  set_time_limit(120s)
+  cook = Player()
+  for _ in 0..3 { cook.tab.press("h") }
+  cook.tab.press("s")
+  wait_for_verdict(cook)
+  press = each(Press.all)
+  (delay, held_for) = each((0ms, 0ms), (850ms, 250ms))
+  wait(delay)
+  press_next_order(cook, press, held_for)
+  expect cook.tab.count(css(".verdict")) == 1
+  wait(1100ms - delay - held_for)
+  press_next_order(cook, press, 0ms)
+  expect cook.tab.texts(css(".ticket h2")) == ["Four Corners for Tomás"]
+}
+
+test "Next order works at once after a skip, even if an earlier meal has only just ended" {
+  cook = serve_an_eighth()
+  wait_for_verdict(cook)
+  cook.tab.click("Back to the table")
+  cook.tab.press("s")
+  cook.tab.press("enter")
+  cook.tab.press("enter")
+  expect cook.tab.texts(css(".ticket h2")) == ["Four Corners for Tomás"]
+}

@@ -88,6 +88,8 @@ drawing, the dragging or the page's state is proved.
 - A press within 7 mm of the crepe takes hold of it, and one that's farther off draws a line.
 - Hints cost no stars.
 - A score counts from the moment of serving, for the order that was served, however the meal is left.
+- For one second after a meal ends by itself, Next order ignores presses, by pointer or by key, even
+  one that's let go later. After Skip to the end, there's no such wait.
 
 ## The code
 

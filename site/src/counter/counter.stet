@@ -24,7 +24,7 @@ fn paint() {
 }
 
 pub view Counter() {
-  // Next order throws the folds away, so it only takes the focus from the button that it replaces.
+  // Next order leaves the verdict, so it only takes the focus from the button that it replaces.
   var is_on_skip = true
 
   task repaint {
@@ -61,10 +61,27 @@ pub view Counter() {
           <Icon name={icons.fast_forward}/>"Skip to the end"
         </button>
       } else {
-        <button class="primary serve end" autofocus={@is_on_skip} on.click={serving.next_order()}>
-          "Next order"<Icon name={icons.arrow_right}/>
-        </button>
+        <NextOrder takes_focus={@is_on_skip}/>
       }
     </div>
   </section>
+}
+
+// This stays enabled while it ignores presses, so that it can hold the focus.
+view NextOrder(takes_focus: Bool) {
+  // A click comes at the end of a press, which may have begun too early.
+  var began_early = false
+
+  <button
+    class="primary serve end"
+    autofocus={takes_focus}
+    on.pointerdown={@began_early = serving.has_just_ended}
+    on.keydown={@began_early = serving.has_just_ended or (event.repeat and @began_early)}
+    on.click={
+      if not @began_early and not serving.has_just_ended { serving.next_order() }
+      @began_early = false
+    }
+  >
+    "Next order"<Icon name={icons.arrow_right}/>
+  </button>
 }

@@ -16,6 +16,9 @@ pub var motion = Motion {}
 // The verdict waits until the last bite has been chewed.
 pub var has_verdict = false
 
+// For a second after a meal ends by itself, a press on Next order was probably meant for Skip.
+pub var has_just_ended = false
+
 var chosen_bite: Int? = none
 
 // The bite that's shown on the open crepe: the one that was chosen, or else the latest.
@@ -42,6 +45,7 @@ pub fn serve() {
   progress.record(kitchen.order.title, score)
   @served = meal
   @has_verdict = false
+  @has_just_ended = false
   @chosen_bite = none
   eat()
 }
@@ -64,6 +68,9 @@ action eat() {
   }
 
   give_verdict()
+  @has_just_ended = true
+  await sleep(1s)
+  @has_just_ended = false
 }
 
 pub fn skip_to_verdict() {

@@ -8,7 +8,7 @@ import ./words
 
 with test_tabs
 
-type Press = hint | turn_over | undo | redo | unfold | serve | swap_order
+type Press = hint | turn_over | undo | redo | unfold | serve | swap_order | reload
 
 // Most presses are hints, so that a session often gets as far as serving.
 const presses: List<Press> = Press.all + [Press.hint, :hint, :hint, :undo, :serve]
@@ -16,12 +16,14 @@ const presses: List<Press> = Press.all + [Press.hint, :hint, :hint, :undo, :serv
 // What has been done to the crepe: the number of one of the chef's folds, or none for a turn.
 type Moves = List<Int?>
 
-// `timeline` has every stage that Undo or Redo can reach, and `now` is a position in it.
+// `timeline` has every stage that Undo or Redo can reach, and `now` is a position in it. `left`
+// has the moves that each order had when it was last put aside.
 data Model {
   order: Int = 0,
   timeline: List<Moves> = [[]],
   now: Int = 0,
   best: Map<Int, Int> = Map(),
+  left: Map<Int, Moves> = Map(),
 }
 
 fn Model.moves(self) -> Moves { @timeline[@now] }
@@ -30,6 +32,14 @@ fn Model.go_to(edit self, moves: Moves) {
   @timeline.truncate(@now + 1)
   @timeline.push(moves)
   @now += 1
+}
+
+// Undo then takes the order's moves back one at a time, and there's nothing to redo.
+fn Model.come_back_to(edit self, order: Int) {
+  @left[@order] = @moves()
+  moves = @left.get(order) else []
+  @timeline = List.filled_by(moves.size + 1, count => moves[..count].list())
+  (@order, @now) = (order, moves.size)
 }
 
 fn Model.bundle(self) -> Bundle {
@@ -60,7 +70,8 @@ fn Model.press(edit self, press: Press) {
     :unfold => if not moves.is_empty() { @go_to([]) }
     :serve =>
       @best[@order] = max(@best.get(@order) else 0, menu.orders[@order].review(@bundle()).stars())
-    :swap_order => self = Model { order: 6 - @order, best: @best }
+    :swap_order => @come_back_to(6 - @order)
+    :reload => @come_back_to(@order)
   }
 }
 
@@ -79,10 +90,8 @@ fn press_on_page(cook: Player, press: Press, next_title: Str) {
         tab.click("Back to the table")
       }
     }
-    :swap_order => {
-      tab.click("Orders")
-      tab.click(css(".order-card", showing: next_title))
-    }
+    :swap_order => cook.choose(next_title)
+    :reload => tab.reload()
   }
 }
 
@@ -97,9 +106,14 @@ test "the ticket, the tools and the score always describe what's on the table" {
     asked = menu.orders[model.order]
     press_on_page(cook, press, asked.title)
     judged = asked.review(model.bundle())
+    expect cook.tab.texts(css(".ticket h2"))[0].starts_with(asked.title)
     expect cook.has_folds(model.moves().count(move => move is not none))
     expect cook.tab.texts(css(".goals small"))
       == words.goals(asked, judged).map(goal => goal.detail)
+    if judged.fit.is_inside() {
+      expect cook.tab.texts(css(".bites small")) == judged.tastes.map(words.bite_summary)
+    }
+
     expect cook.tab.is_enabled("Serve") == judged.fit.is_inside()
     expect cook.tab.is_enabled("Undo") == (model.now > 0)
     expect cook.tab.is_enabled("Redo") == (model.now < model.timeline.size - 1)

@@ -30,6 +30,12 @@ pub fn Line.facing(degrees: F64, offset: F64) -> Line {
   Line { normal: polar(1.0, degrees), offset }
 }
 
+// A line from its own parts, exactly. It's none if the normal isn't of length 1, give or take
+// rounding, since a fold along that would stretch the crepe.
+pub fn Line.of(normal: Point, offset: F64) -> Line? {
+  if normal.length().is_near(1.0, 1e-9) { Line { normal, offset } } else { none }
+}
+
 // Two points that are closer than this don't give a direction that can be trusted.
 const least_span = 1e-4
 

@@ -6,18 +6,62 @@ import ./crepe { Crepe }
 pub type Move = fold(Line) | turn_over
 
 pub type Folding { pub readonly bundle: Bundle, pub readonly moves: List<Move> }
+  // The crepe and the moves are all that it takes to make this very bundle again.
+  claim made_by(@bundle.crepe, @moves) is some(again) and identical(again, @bundle)
+
+spec fn made_by(flat: Crepe, moves: [Move]) -> Bundle? {
+  last = moves.last() else return known_open(flat)
+  known_moved(try made_by(flat, moves[..moves.size - 1]), last)
+}
+
+// Only the claims call these two. A proof takes a call that doesn't return for none.
+fn known_open(flat: Crepe) -> Bundle? { Bundle(flat) }
+fn known_moved(before: Bundle, move: Move) -> Bundle? { moved(before, move) catch _ { none } }
+
+fn moved(before: Bundle, move: Move) -> Bundle {
+  match move {
+    :fold(crease) => before.folded(crease)
+    :turn_over => before.turned_over()
+  }
+}
 
 pub fn Folding.new(flat: Crepe) -> Folding { Folding { bundle: Bundle(flat), moves: [] } }
+
+// It's none if one of the moves can't be made.
+pub fn Folding.replay(flat: Crepe, moves: [Move]) -> Folding? {
+  // Given the crepe and the moves of any bundle that a player has made, it gives just that bundle.
+  claim every left: Folding {
+    if identical(left.bundle.crepe, flat) and identical(left.moves, moves) {
+      result is some(back) and identical(back, left)
+    }
+  }
+
+  var made = Folding(flat)
+  for at, move in moves {
+    invariant identical(made.bundle.crepe, flat) and identical(made.moves, moves[..at])
+
+    next = made.after(move) catch _ {
+      proof stays_refused(flat, moves, at + 1)
+      return none
+    }
+
+    made = next
+  }
+
+  made
+}
+
+proof fn stays_refused(flat: Crepe, moves: [Move], count: Int) {
+  require 0 <= count <= moves.size
+  claim if made_by(flat, moves[..count]) is none { made_by(flat, moves) is none }
+
+  if count < moves.size { stays_refused(flat, moves[..moves.size - 1], count) }
+}
 
 pub fn Folding.after(self, move: Move) -> Folding {
   claim if succeeds { identical(result.bundle.cooked, @bundle.cooked) }
 
-  next = match move {
-    :fold(crease) => @bundle.folded(crease)
-    :turn_over => @bundle.turned_over()
-  }
-
-  Folding { bundle: next, moves: @moves + [move] }
+  Folding { bundle: moved(@bundle, move), moves: @moves + [move] }
 }
 
 // Turning the bundle over doesn't count as a fold.

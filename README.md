@@ -33,7 +33,21 @@ The brief doesn't settle these. Each says what the page does today.
   bite, and one for no bite that's too thick for that customer.
 - **Hint** makes the chef's next fold. The `?` button lists the keys, which can play the whole game.
 
-Your best score on each order is kept in the browser. Folds aren't kept after a reload.
+## What's kept
+
+The browser keeps your best score on each order, and your work.
+
+- Each order keeps its own folds and turns, as they stand after every move, Undo, Redo, Unfold or
+  Hint. An unfinished drag isn't kept, and serving doesn't clear them.
+- Coming back to an order shows that bundle. Undo then takes its moves back one at a time, and
+  there's nothing to redo.
+- A reload opens the order that was last on that tab's table, even one with three stars, and never
+  resumes a meal. A new tab opens the one that was last chosen or changed in any tab. If none was
+  kept, it's the first that lacks three stars.
+- With two tabs, the later change to an order is the one that's kept. Neither touches the other's
+  folds on a different order. A table doesn't follow the other tab's changes while it's in view.
+- Kept folds that can't be read or made give that order's open crepe, and harm nothing else.
+- If the browser won't save, the game still plays, and folds last until the page is reloaded.
 
 ## The rules that it keeps
 

@@ -8,11 +8,12 @@ import ./rules/bundle { Bundle, Refusal }
 import ./rules/folding { Folding, Move }
 import ./rules/order { Order }
 import ./screen
+import ./shelf
 import ./table/gesture { Drag }
 
-pub var order = progress.first_unfinished()
-pub var work = Folding(@order.crepe)
-pub var history = undo.History<Folding>.new(max_steps: 100)
+pub var order = shelf.last_on_table() else progress.first_unfinished()
+pub var work = shelf.work_on(@order)
+pub var history = steps_to(@work)
 pub var drag: Drag? = none
 pub var sees_inside = true
 
@@ -35,13 +36,31 @@ pub live preview: Bundle? = @work.bundle.folded(try @crease) catch _ { none }
 pub live shown = @preview else @work.bundle
 pub live review = @order.review(@shown)
 
-// Choosing the order that's already on the table keeps its folds.
+// Choosing the order that's already on the table keeps its Undo and Redo too.
 pub fn take_order(next: Order) {
   settle()
+  shelf.note_on_table(next)
   if next == @order { return }
   @order = next
-  @work = Folding(next.crepe)
-  @history.clear()
+  @work = shelf.work_on(next)
+  @history = steps_to(@work)
+}
+
+// A history in which Undo takes back each of a bundle's moves, however many it has.
+fn steps_to(done: Folding) -> undo.History<Folding> {
+  var steps = undo.History<Folding>.new(max_steps: max(done.moves.size, 100))
+  var stage = Folding(done.bundle.crepe)
+  for move in done.moves {
+    next = stage.after(move) catch _ { panic("this move has been made before") }
+    steps.record(replace(edit stage, next))
+  }
+
+  steps
+}
+
+fn keep_work() {
+  shelf.keep(@order, @work)
+  shelf.note_on_table(@order)
 }
 
 pub fn toggle_x_ray() { @sees_inside = not @sees_inside }
@@ -80,7 +99,12 @@ fn make_from(start: Folding, move: Move, is_animated: Bool = true) {
   }
 
   if is_animated { swing_flap(Swing(start.bundle, move), is_backward: false) }
+  step_to(next)
+}
+
+fn step_to(take next: Folding) {
   @history.record(replace(edit @work, next))
+  keep_work()
 }
 
 // Makes the chef's next fold. If the player has gone another way, it starts from the open crepe.
@@ -93,19 +117,23 @@ pub fn follow_chef() {
 pub fn undo_move() {
   settle()
   before = copy @work
-  if @history.undo(edit @work) { show_change(before) }
+  if not @history.undo(edit @work) { return }
+  keep_work()
+  show_change(before)
 }
 
 pub fn redo_move() {
   settle()
   before = copy @work
-  if @history.redo(edit @work) { show_change(before) }
+  if not @history.redo(edit @work) { return }
+  keep_work()
+  show_change(before)
 }
 
 // This is a step of its own, so Undo brings the folds back.
 pub fn unfold() {
   settle()
-  if not @work.moves.is_empty() { @history.record(replace(edit @work, Folding(@order.crepe))) }
+  if not @work.moves.is_empty() { step_to(Folding(@order.crepe)) }
 }
 
 // Ends whatever was under way, since it was about the bundle as it has been until now.

@@ -11,16 +11,23 @@ fn serve_and_skip(cook: Player) {
 fn total(cook: Player) -> Text { cook.tab.texts(css(".total"))[0] }
 fn title(cook: Player) -> Text { cook.tab.texts(css(".ticket h2"))[0] }
 
-test "three stars are kept, and after a reload the next order is waiting" {
+test "three stars are kept, and a reload opens the order that earned them" {
   var cook = Player()
   expect total(cook) == "0 of 24"
   cook.fold_like_the_chef(menu.orders[0])
   serve_and_skip(cook)
   cook.tab.reload()
-  expect total(cook) == "3 of 24" and title(cook) == "Four Corners for Tomás"
+  expect total(cook) == "3 of 24" and title(cook) == "The Usual for Odile" and cook.has_folds(3)
   cook.tab.click("Orders")
   expect cook.tab.texts(css(".order-card small"))[..2] == ["in 3 folds", "for Tomás"]
   expect cook.tab.count(css(".order-card .earned")) == 3
+}
+
+test "with only scores saved, the first order that lacks three stars is waiting" {
+  cook = Player()
+  cook.tab.store(:local, "scores", `{"best":{"The Usual":{"stars":3,"folds":3}}}`)
+  cook.tab.reload()
+  expect total(cook) == "3 of 24" and title(cook) == "Four Corners for Tomás"
 }
 
 test "serving the same order twice doesn't add its stars twice" {
@@ -69,6 +76,8 @@ test "choosing another order before the first bite leaves the stars with the one
   expect title(cook) == "Bullseye for Amara" and total(cook) == "3 of 24"
   cook.tab.reload()
   expect total(cook) == "3 of 24" and stars_listed(cook) == [3, 0, 0, 0, 0, 0, 0, 0]
+  cook.choose("The Usual")
+  expect cook.has_folds(3) and cook.tab.is_enabled("Serve")
 }
 
 type Exit = back | another_order | made_up_order | reload | skip | stay

@@ -16,7 +16,10 @@ spec fn made_by(flat: Crepe, moves: [Move]) -> Bundle? {
 
 // Only the claims call these two. A proof takes a call that doesn't return for none.
 fn known_open(flat: Crepe) -> Bundle? { Bundle(flat) }
-fn known_moved(before: Bundle, move: Move) -> Bundle? { moved(before, move) catch _ { none } }
+
+fn known_moved(before: Bundle, move: Move) -> Bundle? {
+  moved(before, move) catch _ { none }
+}
 
 fn moved(before: Bundle, move: Move) -> Bundle {
   match move {

@@ -1,0 +1,50 @@
+// The player's unfinished work, which is kept in the browser. Each order has a key of its own, so a
+// save in one tab, or a text that's damaged, can't touch another order.
+import page
+import ./rules/folding { Folding }
+import ./rules/kept
+import ./rules/menu
+import ./rules/order { Order }
+
+// A text that the browser wouldn't save, and the one that it was to replace.
+data Unsaved { text: Text, replaces: Text? }
+
+var unsaved = Map<Text, Unsaved>()
+
+fn key_of(asked: Order) -> Text { "folds/{asked.title}" }
+
+// The bundle that was left on an order, or else its open crepe.
+pub fn work_on(asked: Order) -> Folding {
+  text = latest_text(key_of(asked)) else return Folding(asked.crepe)
+  kept.folding_of(asked, text) else Folding(asked.crepe)
+}
+
+// A change that wasn't saved stands until another tab saves a later one.
+fn latest_text(key: Str) -> Text? {
+  stored = Storage.get(:local, key)
+  if @unsaved.get(key) is some(held) and held.replaces == stored { held.text } else { stored }
+}
+
+// Call this only for a change, or it could undo a later one that another tab has made.
+pub fn keep(asked: Order, work: Folding) {
+  if not menu.orders.has(asked) { return }
+  (key, text) = (key_of(asked), kept.text_of(work))
+  if Storage.set(:local, key, text) {
+    _ = @unsaved.swap_remove(key)
+  } else {
+    @unsaved[key] = Unsaved { text, replaces: Storage.get(:local, key) }
+  }
+}
+
+// A reload goes by this tab's own order, and a new tab by the latest of any.
+const order_areas: List<page.StorageArea> = [:session, :local]
+
+// If the browser won't save this, a reload just opens another order.
+pub fn note_on_table(asked: Order) {
+  for area in order_areas { _ = Storage.set(area, "order", asked.title) }
+}
+
+pub fn last_on_table() -> Order? {
+  title = try order_areas.filter_map(area => Storage.get(area, "order")).first()
+  menu.orders.first_where(each => each.title == title)
+}

@@ -1,4 +1,5 @@
 import test_tabs { TestColor, css, wait }
+import ./geometry/plane { point }
 import ./player { Player }
 
 with test_tabs
@@ -45,4 +46,108 @@ test "each order keeps its folds and turns, through another order and a reload" 
   expect cook.tab.is_disabled("Undo") and cook.tab.is_disabled("Unfold")
   cook.tab.reload()
   expect title(cook) == "The Usual for Odile" and cook.tab.is_disabled("Unfold")
+}
+
+fn take_hints(cook: Player, count: Int) {
+  for _ in 0..count { cook.tab.click("Hint") }
+}
+
+test "two tabs keep each other's folds, and each reloads its own order" {
+  set_time_limit(120s)
+  (first, second) = (Player(), Player())
+  take_hints(first, 1)
+  second.choose("Bullseye")
+  take_hints(second, 2)
+  take_hints(first, 1)
+
+  third = Player()
+  expect title(third) == "The Usual for Odile" and third.has_folds(2)
+  second.tab.reload()
+  expect title(second) == "Bullseye for Amara"
+  third.choose("Bullseye")
+  expect third.has_folds(2)
+}
+
+test "the later change to an order is kept, and nothing else that a tab does counts as one" {
+  set_time_limit(120s)
+  (first, second) = (Player(), Player())
+  take_hints(first, 3)
+  take_hints(second, 1)
+
+  // None of these changes the first tab's bundle.
+  for key in ["h", "ctrl+shift+z", "x", "s"] { first.tab.press(key) }
+  first.tab.click("Skip to the end")
+  first.choose("The Usual")
+  expect first.has_folds(3)
+  first.choose("Bullseye")
+  first.choose("The Usual")
+  expect first.has_folds(1)
+
+  take_hints(second, 2)
+  take_hints(first, 1)
+  second.tab.reload()
+  expect second.has_folds(2)
+}
+
+test "a drag that wasn't let go isn't kept" {
+  cook = Player()
+  take_hints(cook, 1)
+  cook.hold(point(100.0, 40.0), point(-20.0, 40.0))
+  expect advice(cook) == "Let go to fold, or drag back to cancel."
+  cook.tab.reload()
+  expect cook.has_folds(1)
+}
+
+test "Undo takes back every move of a bundle that has over a hundred" {
+  set_time_limit(120s)
+  cook = Player()
+  turns = List.filled(101, `"turn_over"`).join(",")
+  cook.tab.store(:local, "folds/The Usual", `{"moves":[{"fold":[1,0,0]},` + turns + "]}")
+  cook.tab.reload()
+  for _ in 0..101 { cook.tab.press("ctrl+z") }
+  expect cook.has_folds(1)
+  cook.tab.press("ctrl+z")
+  expect cook.has_folds(0) and cook.tab.is_disabled("Undo")
+}
+
+test "folds that can't be read or made give an open crepe, and harm nothing else" {
+  set_time_limit(120s)
+  cook = Player()
+  take_hints(cook, 3)
+  cook.tab.click("Serve")
+  cook.choose("Bullseye")
+  take_hints(cook, 2)
+  damaged = each(`{"moves":[{"fo`, `{"moves":[{"fold":[1,0,0]},{"fold":[1,0,900]}]}`)
+  cook.tab.store(:local, "folds/Bullseye", damaged)
+  cook.tab.reload()
+  expect title(cook) == "Bullseye for Amara" and cook.has_folds(0) and cook.tab.is_disabled("Undo")
+  take_hints(cook, 1)
+  cook.tab.reload()
+  expect cook.has_folds(1)
+  cook.choose("The Usual")
+  expect cook.has_folds(3) and cook.tab.texts(css(".total")) == ["3 of 24"]
+}
+
+test "a kept order that isn't on the menu is passed over" {
+  cook = Player()
+  cook.tab.store(:local, "order", "Waffles")
+  cook.tab.reload()
+  expect title(cook) == "The Usual for Odile"
+}
+
+test "folds that the browser won't save are still there after another order" {
+  cook = Player()
+  take_hints(cook, 1)
+  cook.tab.set_storage_full(true)
+  take_hints(cook, 2)
+  cook.choose("Bullseye")
+  cook.choose("The Usual")
+  expect cook.has_folds(3)
+
+  // Another tab then finds room for a later change.
+  cook.choose("Bullseye")
+  cook.tab.set_storage_full(false)
+  take_hints(Player(), 1)
+  cook.choose("The Usual")
+  expect cook.has_folds(2)
 }

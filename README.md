@@ -20,8 +20,6 @@ The brief doesn't settle these. Each says what the page does today.
 - **Should a dry nibble cost the star?** A mouthful with under a twentieth of the batter, which is
   35 cm², is judged as part of another bite. So a dry corner or tip can go unremarked. Judging it
   alone would be stricter, and the chef's folds would have to be checked again.
-- **Should folds be kept?** A reload or another order throws them away, with no warning and no Undo,
-  and an order that the cook made up goes with them. They could be saved for each order.
 
 ## How to play
 
@@ -44,6 +42,9 @@ The browser keeps your best score on each order, and your work.
 - A reload opens the order that was last on that tab's table, even one with three stars, and never
   resumes a meal. A new tab opens the one that was last chosen or changed in any tab. If none was
   kept, it's the first that lacks three stars.
+- The cook's latest made-up order is kept too, with its folds, and Orders offers it, without stars.
+  Only making up another replaces it, as Next order does once the menu has run out. If another tab
+  replaces it, it can still be finished, but its folds are no longer kept.
 - With two tabs, the later change to an order is the one that's kept. Neither touches the other's
   folds on a different order. A table doesn't follow the other tab's changes while it's in view.
 - Kept folds that can't be read or made give that order's open crepe, and harm nothing else.

@@ -1,10 +1,19 @@
 // The player's unfinished work, which is kept in the browser. Each order has a key of its own, so a
 // save in one tab, or a text that's damaged, can't touch another order.
 import page
+import storage
 import ./rules/folding { Folding }
 import ./rules/kept
 import ./rules/menu
 import ./rules/order { Order }
+import ./rules/special
+
+live latest_seed = storage.slot<Int?>("made-up", none)
+
+// The latest order that the cook made up, in any tab.
+pub live made_up: Order? = special.invent(try @latest_seed.value)
+
+pub fn replace_made_up(next: Order) { @latest_seed.set(next.seed) }
 
 // A text that the browser wouldn't save, and the one that it was to replace.
 data Unsaved { text: Text, replaces: Text? }
@@ -27,13 +36,20 @@ fn latest_text(key: Str) -> Text? {
 
 // Call this only for a change, or it could undo a later one that another tab has made.
 pub fn keep(asked: Order, work: Folding) {
-  if not menu.orders.has(asked) { return }
-  (key, text) = (key_of(asked), kept.text_of(work))
+  if is_replaced(asked) { return }
+  (key, text) = (key_of(asked), kept.text_of(asked, work))
   if Storage.set(:local, key, text) {
     _ = @unsaved.swap_remove(key)
   } else {
     @unsaved[key] = Unsaved { text, replaces: Storage.get(:local, key) }
   }
+}
+
+// A made-up order stays on its table when another tab replaces it, but has to leave its key alone.
+fn is_replaced(asked: Order) -> Bool {
+  if asked.seed is none { return false }
+  @latest_seed.read_again()
+  asked.seed != @latest_seed.value
 }
 
 // A reload goes by this tab's own order, and a new tab by the latest of any.
@@ -46,5 +62,6 @@ pub fn note_on_table(asked: Order) {
 
 pub fn last_on_table() -> Order? {
   title = try order_areas.filter_map(area => Storage.get(area, "order")).first()
+  if title == special.title { return @made_up }
   menu.orders.first_where(each => each.title == title)
 }

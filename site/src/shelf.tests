@@ -151,3 +151,84 @@ test "folds that the browser won't save are still there after another order" {
   cook.choose("The Usual")
   expect cook.has_folds(2)
 }
+
+fn make_one_up(cook: Player) {
+  cook.tab.click("Orders")
+  cook.tab.click("Let the cook make one up")
+}
+
+// The customer, the cone, the fillings and how the folds are doing.
+fn whole_ticket(cook: Player) -> List<Text> { cook.tab.texts(css(".ticket")) }
+
+test "a made-up order is kept with its folds, and Orders offers it" {
+  set_time_limit(120s)
+  cook = Player()
+  make_one_up(cook)
+  take_hints(cook, 2)
+  (picture_left, ticket_left) = (picture(cook), whole_ticket(cook))
+  cook.choose("The Usual")
+  cook.tab.reload()
+  cook.choose("Cook's Whim")
+  expect cook.has_folds(2) and whole_ticket(cook) == ticket_left and picture(cook) == picture_left
+  cook.tab.reload()
+  expect cook.has_folds(2) and whole_ticket(cook) == ticket_left
+  cook.tab.click("Hint")
+  expect cook.has_folds(3)
+  while cook.tab.is_enabled("Hint") { cook.tab.click("Hint") }
+  cook.tab.click("Serve")
+  cook.tab.click("Skip to the end")
+  expect cook.tab.name_of(css(".verdict .stars")) == "3 of 3 stars"
+}
+
+test "making up another replaces it, with an open crepe and none of its stars" {
+  set_time_limit(120s)
+  cook = Player()
+  make_one_up(cook)
+  while cook.tab.is_enabled("Hint") { cook.tab.click("Hint") }
+  cook.tab.click("Serve")
+  make_one_up(cook)
+  picture_left = picture(cook)
+  cook.tab.reload()
+  expect cook.has_folds(0) and picture(cook) == picture_left
+  cook.tab.click("Orders")
+  expect cook.tab.count(css(".order-card")) == 9 and cook.tab.count(css(".order-card .earned")) == 0
+}
+
+test "folding a made-up order that another tab has replaced leaves the new one alone" {
+  set_time_limit(120s)
+  (first, second) = (Player(), Player())
+  make_one_up(first)
+  make_one_up(second)
+  take_hints(second, 2)
+  take_hints(first, 1)
+  expect first.has_folds(1) and whole_ticket(first) != whole_ticket(second)
+  first.choose("Cook's Whim")
+  expect first.has_folds(2) and whole_ticket(first) == whole_ticket(second)
+}
+
+test "a made-up order outlasts damage to its folds, and a damaged one is passed over" {
+  set_time_limit(120s)
+  cook = Player()
+  make_one_up(cook)
+  when_open = whole_ticket(cook)
+  take_hints(cook, 1)
+  cook.tab.store(:local, "folds/Cook's Whim", "[")
+  cook.tab.reload()
+  expect whole_ticket(cook) == when_open
+  cook.tab.store(:local, "made-up", "[")
+  cook.tab.reload()
+  cook.tab.click("Orders")
+  expect title(cook) == "The Usual for Odile" and cook.tab.count(css(".order-card")) == 8
+}
+
+test "a made-up order that the browser won't save is still there after another order" {
+  cook = Player()
+  make_one_up(cook)
+  cook.tab.set_storage_full(true)
+  make_one_up(cook)
+  take_hints(cook, 2)
+  ticket_left = whole_ticket(cook)
+  cook.choose("The Usual")
+  cook.choose("Cook's Whim")
+  expect cook.has_folds(2) and whole_ticket(cook) == ticket_left
+}

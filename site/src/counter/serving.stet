@@ -8,6 +8,7 @@ import ../rules/order { Order }
 import ../rules/scores { Score }
 import ../rules/special
 import ../screen
+import ../shelf
 import ./remarks { Remark }
 
 pub var served: Meal? = none
@@ -102,5 +103,7 @@ pub fn next_order() {
 }
 
 pub fn switch_to_special() {
-  switch_to(special.invent(Random.below(1_000_000_000)) else panic("the cook ran out of ideas"))
+  invented = special.invent(Random.below(1_000_000_000)) else panic("the cook ran out of ideas")
+  shelf.replace_made_up(invented)
+  switch_to(invented)
 }

@@ -11,12 +11,15 @@ import ../rules/crepe
 import ../rules/menu
 import ../rules/order { Order }
 import ../screen
+import ../shelf
 import ./parts { Stars, TitledDialog }
 
 pub view Orders(on.close) {
+  offered = if shelf.made_up is some(latest) { menu.orders + [latest] } else { menu.orders }
+
   <TitledDialog title="Who's next?" on.close={on.close()}>
     <ul class="orders">
-      for each in menu.orders key each.title {
+      for each in offered key (each.title, each.seed) {
         <li>
           <OrderCard
             asked={each}
@@ -41,8 +44,10 @@ pub view Orders(on.close) {
 }
 
 view OrderCard(asked: Order, on.choose) {
-  best = progress.best_for(asked)
-  is_current = asked.title == kitchen.order.title
+  // Scores go by title, so one for a made-up order may have been earned on another.
+  is_on_menu = asked.seed is none
+  best = if is_on_menu { progress.best_for(asked) } else { none }
+  is_current = asked.title == kitchen.order.title and asked.seed == kitchen.order.seed
 
   <button
     class="plain order-card"
@@ -52,7 +57,7 @@ view OrderCard(asked: Order, on.choose) {
   >
     <canvas aria-hidden="true" on.mount={await paint_thumbnail(element, asked)}></canvas>
     <b>{asked.title}</b>
-    <Stars count={best?.stars else 0}/>
+    if is_on_menu { <Stars count={best?.stars else 0}/> }
     <small>
       if best is some(score) {
         "in {score.folds.with_noun("fold", "folds")}"

@@ -7,15 +7,20 @@ import ./order { Order }
 // A crease keeps its normal, since going by way of an angle would round it.
 type KeptMove = fold(normal_x: F64, normal_y: F64, offset: F64) | turn_over
 
-data Kept { moves: List<KeptMove> }
+// Made-up orders all have the same title, so `seed` says which one the moves were made on.
+data Kept { moves: List<KeptMove>, seed: Int? = none }
 Kept is Json { is_saved = true }
 
-pub fn text_of(work: Folding) -> Text { json.encode(Kept { moves: work.moves.map(kept_move) }) }
+pub fn text_of(asked: Order, work: Folding) -> Text {
+  json.encode(Kept { moves: work.moves.map(kept_move), seed: asked.seed })
+}
 
-// It's none if the text can't be read, or if any of its moves can't be made.
+// It's none if the text can't be read or is another order's, or if any of its moves can't be made.
 pub fn folding_of(asked: Order, text: Str) -> Folding? {
+  found = try json.try_decode<Kept>(text)
+  if found.seed != asked.seed { return none }
   var moves = List<Move>()
-  for each in (try json.try_decode<Kept>(text)).moves { moves.push(try move_of(each)) }
+  for each in found.moves { moves.push(try move_of(each)) }
 
   Folding.replay(asked.crepe, moves)
 }

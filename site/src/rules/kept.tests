@@ -8,7 +8,8 @@ test "a bundle that's read back is the one that was kept" (steps: List<Step>, nu
     left = left.after(if swing.is_whole { :turn_over } else { :fold(swing.line) })
   }
 
-  expect folding_of(asked, text_of(left)) == left
+  expect folding_of(asked, text_of(asked, left)) == left
+  expect folding_of(Order { ..asked, seed: 1 }, text_of(Order { ..asked, seed: 2 }, left)) is none
 }
 
 test "any crease that a drag can make is read back exactly" (from: (i16, i16), to: (i16, i16)) {

@@ -18,7 +18,8 @@ pub table Customer | label: Str       | jaw: Size {
   critic           | "Madame Verdier" | 10
 }
 
-// `chef_folds` is one way to earn three stars.
+// `chef_folds` is one way to earn three stars. Only an order that the cook made up has a `seed`, from
+// which it can be made up again.
 pub data Order {
   title: Text,
   customer: Customer,
@@ -26,6 +27,7 @@ pub data Order {
   cone: Cone,
   crepe: Crepe,
   chef_folds: List<Line>,
+  seed: Int? = none,
 }
 
 pub fn Order.review(self, folded: Bundle) -> Review {

@@ -17,15 +17,16 @@ const dollop_radius = 25.0
 // Toppings stay this far from the rim.
 const bare_rim = 12.0
 
-// It's none if every attempt fails, though nearly every one succeeds.
+// It's none if every attempt fails, though nearly every one succeeds. The browser keeps just the
+// seed, so a change to what a seed gives would swap a player's order for another.
 pub fn invent(seed: Int) -> Order? {
   claim if result is some(invented) {
-    invented.chef_review() is some(judged) and judged.stars() == 3
+    invented.chef_review() is some(judged) and judged.stars() == 3 and invented.seed == seed
   }
 
   var rng = random.new(seed)
   for _ in 0..most_attempts {
-    proposal = propose(edit rng) else continue
+    proposal = Order { ..(propose(edit rng) else continue), seed }
     if proposal.chef_review() is some(judged) and judged.stars() == 3 { return proposal }
   }
 

@@ -11,4 +11,17 @@ test "an order is found for each seed, with at least two fillings, all on the cr
   }
 }
 
-expect invent(1) != invent(2)
+expect invent(1)?.crepe != invent(2)?.crepe
+
+// The last figure changes if any topping moves.
+fn fingerprint(seed: Int) -> (order.Customer, List<Filling>, F64) {
+  invented = invent(seed) else panic("no order was found for seed {seed}")
+  layout = invented.crepe.toppings.sum(each => each.center.x + 2.0 * each.center.y)
+  (invented.customer, invented.crepe.fillings(), layout.round())
+}
+
+test "a seed that a browser has kept still gives the same order" {
+  expect fingerprint(1) == (:amara, [:cream, :pistachio, :banana], -992.0)
+  expect fingerprint(2) == (:odile, [:pistachio, :blueberry], -910.0)
+  expect fingerprint(3) == (:amara, [:jam, :strawberry], -522.0)
+}

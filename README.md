@@ -13,14 +13,6 @@ one has only been tried in Chromium.
     stet prove          # proves the claims
     stet release        # writes the site to site/dist
 
-## Questions for the owner
-
-The brief doesn't settle these. Each says what the page does today.
-
-- **Should a dry nibble cost the star?** A mouthful with under a twentieth of the batter, which is
-  35 cm², is judged as part of another bite. So a dry corner or tip can go unremarked. Judging it
-  alone would be stricter, and the chef's folds would have to be checked again.
-
 ## How to play
 
 - **Fold** by dragging any part of the crepe to where it should land. Or start beside it and draw a
@@ -63,10 +55,12 @@ outlines are deepest, and in each part of a topping that it reaches.
 | Folding never creates or loses crepe or filling. | A spread starts with a morsel on each morsel of batter that's inside its outline, and with no others. After any folds and turns, the layers have exactly the morsels that were cooked. | What's inside an outline, and that the batter's morsels cover the crepe. The outlines keep their area, and each morsel stays inside its layer's outline. |
 | A fold can be along any line. | A fold is refused just when one side has no layers, or it would leave over 128. A layer is only left whole if it's all on one side, to within 0.001 mm. When it's divided, each morsel goes with the side that it's on. | Dividing the outlines, mirroring them, and the order of the layers. Turning a drag into a line. |
 | Each piece is eaten exactly once. | Each piece is one morsel, at its center, and a meal's bites have each morsel exactly once. Taking a bite moves on by just one. | The page takes every bite, and its tally is right. |
-| A bite is judged on all the layers inside it. | A bite leaves nothing within its mouth for later, on any layer, and only the last can take anything from outside its mouth. If there are several, each has a twentieth of the batter or more. A filling is called missing just when no morsel or probe of the bite has it, and a bite too thick just when the stack at one of its morsels or probes is over that customer's limit. The customer is delighted with a bite just when it has neither fault. | That the probes find the deepest stack and every filling. The geometry: where a morsel lands, which layers and toppings are at a spot, what's within a mouth, and that the mouths reach the whole cone. That only nibbles are joined to other bites, and the words of a remark. |
+| A bite is judged on all the layers inside it. | A bite leaves nothing within its mouth for later, on any layer, and only the last can take anything from outside its mouth. If there are several, each has a twentieth of the batter or more. A probe has every filling whose outline is at its spot, on any layer. A filling is called missing just when no morsel or probe of the bite has it, and a bite too thick just when the stack at one of its morsels or probes is over that customer's limit. The customer is delighted with a bite just when it has neither fault. | That the probes find the deepest stack and every filling. The geometry: where a morsel lands, which layers and toppings are at a spot, what's within a mouth, and that the mouths reach the whole cone. That only nibbles are joined to other bites, and the words of a remark. |
 | Filling on an outside face is always reported as a mess. | The smears are just what's left of each topping on each layer, once the layers on the side that it faces are cut out of it. A filling that faces out from the top or the bottom layer is always among them. Both leave out less than 0.01 mm². Any smear costs a star, is a cross on the ticket, and disappoints the customer. | The geometry: which way a layer faces, cutting one outline by another, and measuring areas. The words, stripes and rings that report a smear. |
 | Only a bundle that fits is served. | No meal starts unless every corner of every layer is within the cone's length of its tip. | That no corner goes through the cone's sides. |
 | A bundle that fits can be served. | If it goes in at any angle that's tried, which includes every whole degree, it's said to fit, and sits at most 3 mm higher than it does there. One that's said to fit is never refused. | How deep it goes at one angle, and that the search comes within 0.1 mm of the best angle of all. |
+| Praise is true of the earlier bites. | A compliment that's marked as looking back is only chosen if there were earlier bites, and none lacked a filling or was too thick. | Which words look back, and that the page passes all the earlier bites. |
+| A bundle that you come back to is the one that you left. | Making a bundle's moves again on its crepe gives the very same bundle. | Writing the moves as text and reading them back, that a seed gives the same order, and when the page saves and loads. |
 | Every order can earn three stars. | For an order that the cook makes up, this is checked on every call. | For the eight on the menu, a test plays the chef's folds. That the cook finds an order at all. |
 
 It's also proved that a bundle in its order's cone earns a star for each of the three goals that it
@@ -77,11 +71,13 @@ return, so they don't rule out a panic.
 The tests compare layers, depths, cuts, smears and bites with a slow model that follows single spots
 through the folds, and the fit with one that tries every twentieth of a degree. They use up to six
 generated folds and turns, both square and askew. Page tests drag, interrupt and serve as a person
-would, in one tab and in two, and read back the figures and some pixels of each picture. Random
-sessions of hints, turns, undoing and serving are compared with a plain model. Nothing about the
-drawing, the dragging or the page's state is proved.
+would, in one tab and in several, and read back the figures and some pixels of each picture. They
+also damage what's saved, and fill the browser's storage. Random sessions of hints, turns, undoing,
+serving, changing orders and reloading are compared with a plain model. Nothing about the drawing,
+the dragging or the page's state is proved, which includes when a score counts and when Next order
+takes a press.
 
-## Choices where the brief is silent
+## Rules that the brief leaves open
 
 - A fold takes all the layers on one side of its line, and lays them on top. To fold under, turn the
   bundle over first, which doesn't count as a fold. Crepe has no thickness when it's folded.
@@ -89,7 +85,8 @@ drawing, the dragging or the page's state is proved.
 - The bundle goes into the cone whichever way sinks deepest, give or take 3 mm to stand straighter.
   It's said to fit whenever some way does, though a way with under 0.1 mm to spare can be missed.
 - Bites are circles 86 mm across, taken in rows from the top. One that would have less than a
-  twentieth of the batter counts as part of the next bite, or else of the last.
+  twentieth of the batter, which is 35 cm², is a nibble. It's judged as part of the next bite, or
+  else of the last, so a dry nibble costs no star by itself.
 - A bite has a filling if any of it is inside, on any layer. That goes for any part of a piece of
   fruit, even one that a crease has carried away from the rest. The tally counts each piece once, at
   the bite that has its center.
@@ -102,19 +99,22 @@ drawing, the dragging or the page's state is proved.
   bite may be taken for rounding.
 - A press within 7 mm of the crepe takes hold of it, and one that's farther off draws a line.
 - Hints cost no stars.
-- A score counts from the moment of serving, for the order that was served, however the meal is left.
+- A score counts from the moment of serving, for the order that was served, however the meal is
+  left.
 - For one second after a meal ends by itself, Next order ignores presses, by pointer or by key, even
   one that's let go later. After Skip to the end, there's no such wait.
 
 ## The code
 
 Everything is in site/src. geometry/ and rules/ are plain functions, and rules/ has most of the
-claims. paint/ draws. kitchen.stet, knife.stet, progress.stet and counter/serving.stet have the
-state, and the views are in table/, panels/ and counter/.
+claims. paint/ draws. kitchen.stet, knife.stet, progress.stet, shelf.stet and
+counter/serving.stet have the state, and the views are in table/, panels/ and counter/.
 
 It uses Stet's look, icons, dialog, shortcuts and extra/undo. These were left:
 
 - extra/gestures and extra/zoomable, because a drag here is a fold, and the view frames itself.
+- storage.records for the folds, because it loads after the page has opened, and storage.slot,
+  because it has one fixed key. shelf.stet uses Storage, with a key for each order.
 - extra/data_table, because the bites are a short list in a fixed order, with nothing to sort.
 - toasts, because advice has a line of its own above the crepe, where the player is looking.
 - tabs and tooltips, because every panel is in view during a drag, and each tool shows its name.

@@ -18,8 +18,8 @@ pub table Customer | label: Str       | jaw: Size {
   critic           | "Madame Verdier" | 10
 }
 
-// `chef_folds` is one way to earn three stars. Only an order that the cook made up has a `seed`, from
-// which it can be made up again.
+// `chef_folds` is one way to earn three stars. Only an order that the cook made up has a `seed`,
+// from which it can be made up again.
 pub data Order {
   title: Text,
   customer: Customer,

@@ -17,18 +17,44 @@ one has only been tried in Chromium.
 
 - **Fold** by dragging any part of the crepe to where it should land. Or start beside it and draw a
   line across, and the smaller side folds over. The panels follow your drag.
+- **Adjust** a fold by choosing it in the list above the crepe. Drag its crease to slide it, drag a
+  handle to swing it, or remove it. The later moves are made again, and the panels follow.
 - **Look inside** by pointing at a spot. The cut shows every layer along a line through it, at any
   angle, and a click or a tap pins it.
 - **Serve** it once it fits. There's a star for no filling outside, one for every filling in every
   bite, and one for no bite that's too thick for that customer.
 - **Hint** makes the chef's next fold. The `?` button lists the keys, which can play the whole game.
 
+## Adjusting a fold
+
+- The table lists the moves in order. Choosing a fold shows the bundle as it was just before it, with
+  its crease and the side that lifts, and changes nothing. The ticket, the cone and the cut still
+  describe the finished bundle, so pointing at the table doesn't move the cut meanwhile.
+- Dragging the crease, anywhere along its line, slides it. Dragging a handle swings it about the
+  other one, and the same side still lifts. The handles are where the crease leaves the bundle, or
+  60 mm apart if it's shorter than that. A drag that starts elsewhere does nothing, and nor does a
+  press that moves under 3 pixels.
+- The keys choose a fold, slide it 1 mm, swing it 1° about its middle, and remove it.
+- Later creases keep their lines on the table. If the bundle now lands elsewhere when it's turned
+  over, the creases after that turn shift with it.
+- If the fold or a later one would miss the crepe or leave over 128 parts, the whole change is
+  refused, and the fold stays chosen. The advice names the first such fold, by the number that it has
+  in the list, and does so during a drag too.
+- Each drag, key press or removal that changes something is one step for Undo and Redo. A refused or
+  canceled one is no step. Adjusting adds nothing to the count of folds, and removing takes one off.
+- Done, Escape and Remove show the finished bundle again, though Escape in a drag only cancels that.
+  Turn over, Unfold, Hint, Fold along the cut and Serve leave too, and act on the finished bundle.
+  Undo and Redo leave unless they take back or repeat a slide or swing of the chosen fold. The key of
+  a tool that's disabled doesn't leave. After a reload or a choice of order, no fold is chosen.
+- A chef's fold that has been moved is the player's own, unless it's put back exactly.
+- What's served, scored and kept is always the finished bundle.
+
 ## What's kept
 
 The browser keeps your best score on each order, and your work.
 
-- Each order keeps its own folds and turns, as they stand after every move, Undo, Redo, Unfold or
-  Hint. An unfinished drag isn't kept, and serving doesn't clear them.
+- Each order keeps its own folds and turns, as they stand after every move, adjustment, Undo, Redo,
+  Unfold or Hint. An unfinished drag isn't kept, and serving doesn't clear them.
 - Coming back to an order shows that bundle. Undo then takes its moves back one at a time, and
   there's nothing to redo.
 - A reload opens the order that was last on that tab's table, even one with three stars, and never
@@ -98,6 +124,10 @@ takes a press.
 - A bite is as thick as its deepest stack. A stack or a filling that's under 0.02 mm wide within a
   bite may be taken for rounding.
 - A press within 7 mm of the crepe takes hold of it, and one that's farther off draws a line.
+- Turning over can change the bites. When the finished bundle would earn more stars turned over, the
+  advice says so, ahead of anything but a refusal. It doesn't while the panels are following a drag.
+- The X-ray shows each spread as an outline and dots, in its color on the ticket. No spread's dots
+  cover another's. Only a mess has stripes.
 - Hints cost no stars.
 - A score counts from the moment of serving, for the order that was served, however the meal is
   left.

@@ -63,6 +63,13 @@ pub fn Line.turned(self, degrees: F64) -> Line {
   Line { normal: Pose(degrees: degrees).to_world(@normal), offset: @offset }
 }
 
+// The same line, moved this far toward its front.
+pub fn Line.slid(self, distance: F64) -> Line {
+  Line { normal: @normal, offset: @offset + distance }
+}
+
+pub fn Line.moved(self, step: Point) -> Line { @slid(@normal.dot(step)) }
+
 pub fn Line.nearest_to(self, spot: Point) -> Point { spot - @normal * @height_of(spot) }
 pub fn Line.mirror(self, spot: Point) -> Point { spot - @normal * (2.0 * @height_of(spot)) }
 

@@ -70,6 +70,11 @@ pub fn Folding.after(self, move: Move) -> Folding {
 // Turning the bundle over doesn't count as a fold.
 pub fn Folding.fold_count(self) -> Int { @moves.count(move => move is :fold(_)) }
 
+// The number by which the fold at this position is listed. Turns have none.
+pub fn fold_number(moves: [Move], at: Size) -> Int {
+  moves[..at].count(move => move is :fold(_)) + 1
+}
+
 // How many of these creases have been made, if they're all that has been done.
 pub fn Folding.progress_along(self, creases: [Line]) -> Size? {
   if creases.map(crease => Move.fold(crease)).starts_with(@moves) { @moves.size } else { none }

@@ -1,0 +1,129 @@
+import ../geometry/polygon
+import ./menu
+import ./samples { Step, Swing, fold_sample, landing, sample_crepe }
+
+fn fold(degrees: Int, offset: Int) -> Move { :fold(line(degrees, offset)) }
+fn line(degrees: Int, offset: Int) -> Line { Line.facing(F64(degrees), F64(offset)) }
+
+fn usual(moves: [Move]) -> Folding {
+  Folding.replay(menu.orders[0].crepe, moves) else panic("those moves can't be made")
+}
+
+fn choose(moves: [Move], at: Size) -> Choice {
+  Choice(usual(moves), at) else panic("that's no fold")
+}
+
+fn made(outcome: Outcome) -> Folding {
+  :made(next) = outcome else panic("it was refused")
+  next
+}
+
+fn refusal(fold_number: Int, reason: Refusal) -> Outcome {
+  :refused(Obstacle { fold_number, reason })
+}
+
+fn width(work: Folding) -> F64 { polygon.bounds(work.bundle.corners()).size().x }
+
+test "only a fold can be chosen, and turns don't count toward its number" {
+  moves = [Move.turn_over, fold(0, 0), :turn_over, fold(90, 0)]
+  expect [0, 2, 4].all(at => Choice(usual(moves), at) is none)
+  expect choose(moves, 1).number() == 1 and choose(moves, 3).number() == 2
+  expect choose(moves, 3).before == usual(moves[..3]) and choose(moves, 3).crease == line(90, 0)
+}
+
+test "later creases keep their lines" {
+  chosen = choose([fold(0, 0), fold(90, 0), fold(135, 0)], 1)
+  expect made(chosen.moved_to(line(90, -10))) == usual([fold(0, 0), fold(90, -10), fold(135, 0)])
+  expect made(chosen.removed()) == usual([fold(0, 0), fold(135, 0)])
+}
+
+test "a crease after a turn shifts with the bundle" {
+  moves = [fold(0, 0), :turn_over, fold(0, -50)]
+  next = made(choose(moves, 0).moved_to(line(0, 20)))
+  expect next == usual([fold(0, 20), :turn_over, fold(0, -30)])
+  expect width(usual(moves)).is_near(100.0, 1e-9) and width(next).is_near(120.0, 1e-9)
+
+  // Without fold 1, the rim that fold 2 lifts lands 150 mm farther right.
+  expect made(choose(moves, 0).removed()) == usual([Move.turn_over, fold(0, 100)])
+}
+
+test "turning over twice shifts nothing" {
+  chosen = choose([fold(0, 0), :turn_over, :turn_over, fold(180, 100)], 0)
+  expect made(chosen.moved_to(line(0, 20))).moves
+    == [fold(0, 20), :turn_over, :turn_over, fold(180, 100)]
+}
+
+test "a change is refused at the first fold that would miss, by the number that it's listed with" {
+  chosen = choose([fold(0, 0), fold(0, -20), fold(90, 0)], 0)
+  expect chosen.moved_to(line(0, -30)) == refusal(2, :misses_the_crepe)
+  expect chosen.moved_to(line(0, 151)) == refusal(1, :misses_the_crepe)
+  expect chosen.moved_to(line(0, -10)) is :made(_)
+  expect choose([fold(0, -100), fold(180, 200)], 0).removed() == refusal(2, :misses_the_crepe)
+  expect choose([Move.turn_over, fold(0, -100), :turn_over, :turn_over, fold(180, 200)], 1)
+      .removed()
+    == refusal(2, :misses_the_crepe)
+}
+
+test "a change is refused if a later fold would leave too many parts" {
+  moves = [
+    fold(0, 140), fold(90, 0), fold(90, -75), fold(90, -112), fold(90, -131), fold(0, 0),
+    fold(0, -75), fold(0, -112),
+  ]
+  expect usual(moves).bundle.layers.size == 122
+  expect choose(moves, 0).moved_to(line(0, 120)) == refusal(8, :too_many_layers)
+  expect made(choose(moves, 0).moved_to(line(0, 110))).bundle.layers.size == 122
+}
+
+// A slow model. Each later crease is carried by two of its points: back through the turns that
+// came before it as they were, and then forward through those turns as they are now.
+fn model(swings: [Swing], at: Size, crease: Line?) -> Outcome {
+  var work = Folding(sample_crepe()), old_turns = List<Swing>(), new_turns = List<Swing>()
+  var number = 0
+  for position, swing in swings {
+    if swing.is_whole {
+      old_turns.push(swing)
+      new_turns.push(Swing { line: work.bundle.spine(), is_whole: true })
+      work = work.after(:turn_over) catch _ { panic("a turn is never refused") }
+      continue
+    }
+
+    number += 1
+    axis = (if position == at { crease else continue } else { swing.line }).axis(0.0)
+    ends = [-100.0, 100.0].map(along => {
+      landing(new_turns, landing(old_turns.reversed(), axis.to_world(point(along, 0.0))).0).0
+    })
+
+    carried = Line.through(ends[0], ends[1]) else panic("the points are 200 mm apart")
+    work = work.after(:fold(carried)) catch reason { return refusal(number, reason) }
+  }
+
+  :made(work)
+}
+
+fn is_near(found: Move, expected: Move) -> Bool {
+  (:fold(a), :fold(b)) = (found, expected) else return found == expected
+  a.normal.distance_to(b.normal) < 1e-9 and a.offset.is_near(b.offset, 1e-6)
+}
+
+test "any change comes out as the slow model has it" (steps: List<Step>, slide: i8, turn: i8) {
+  swings = fold_sample(steps).swings
+  moves = swings.map(swing => if swing.is_whole { Move.turn_over } else { Move.fold(swing.line) })
+  finished = Folding.replay(sample_crepe(), moves) else panic("these moves have been made")
+  for at in 0..moves.size {
+    chosen = Choice(finished, at) else continue
+    expect chosen.moved_to(chosen.crease) == :made(finished)
+    crease = chosen.crease.slid(F64(slide) * 0.37).turned(F64(turn) * 0.23)
+    for (found, expected) in [
+      (chosen.moved_to(crease), model(swings, at, crease)),
+      (chosen.removed(), model(swings, at, none)),
+    ] {
+      if found is :made(next) and expected is :made(modeled) {
+        expect next.moves.size == modeled.moves.size
+        for i, move in next.moves { expect is_near(move, modeled.moves[i]) }
+        expect Folding.replay(sample_crepe(), next.moves) == next
+      } else {
+        expect found == expected
+      }
+    }
+  }
+}

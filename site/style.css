@@ -58,6 +58,32 @@ canvas { display: block; width: 100%; height: 100% }
 #table { touch-action: none; cursor: grab }
 #table.holding { cursor: grabbing }
 
+/* The moves keep to one row, which scrolls sideways. */
+.moves { flex: none; display: flex; align-items: center; gap: 4px; height: 52px; padding-inline: 10px; background: rgb(0 0 0 / 0.22); outline: none }
+.moves p { margin: 0 auto; font-size: 0.85rem; opacity: 0.75 }
+
+.moves ol {
+  position: relative;
+  flex: 1;
+  display: flex;
+  align-items: center;
+  gap: 4px;
+  height: 100%;
+  margin: 0;
+  padding: 0;
+  list-style: none;
+  overflow: auto hidden;
+  scrollbar-width: thin;
+  scrollbar-color: rgb(255 255 255 / 0.4) transparent;
+}
+
+.moves li { flex: none; display: flex; align-items: center; gap: 3px; margin: 0; font-size: 0.8rem }
+.moves li:has(> svg) { padding-inline: 4px; opacity: 0.75 }
+.moves button { flex: none; min-height: 38px; padding-inline: 10px; color: var(--chalk); background: rgb(255 255 255 / 0.12); border-color: transparent; box-shadow: none; outline-offset: -3px }
+.moves button:hover { background: rgb(255 255 255 / 0.22) }
+.moves button[aria-pressed="true"] { color: #3a2408; background: #f6c453; outline-color: #3a2408 }
+.moves > button { background: none; border-color: rgb(255 255 255 / 0.4) }
+
 .advice {
   display: grid;
   place-items: center;
@@ -284,6 +310,7 @@ dialog.titled { width: min(780px, 100vw - 24px); max-width: none }
   .kitchen { grid-template: "table" "ticket" "forecast" "cut" / minmax(0, 1fr); align-content: start }
   .eating { grid-template: "table" "notes" "map" / minmax(0, 1fr); align-content: start }
   .table { position: static; height: clamp(340px, 100dvh - 84px, min(100vw + 90px, 640px)) }
+  .kitchen .table { height: clamp(340px, 100dvh - 84px, min(100vw + 142px, 692px)) }
   .origins .picture { min-height: 280px }
   .verdict { bottom: calc(12 * var(--mm)) }
 }

@@ -1,4 +1,5 @@
 // The keyboard's shortcuts. With these, the whole game can be played without a pointer.
+import widgets/list_keys
 import widgets/shortcuts { Command }
 import ./counter/serving
 import ./geometry/plane { point }
@@ -9,7 +10,8 @@ pub type Action =
   | move_pin(right: F64, down: F64)
   | turn_knife(degrees: Int)
   | fold
-  | cancel_drag
+  | choose(list_keys.Move)
+  | cancel
   | undo
   | redo
   | turn_over
@@ -28,7 +30,9 @@ pub const commands: List<Command<Action>> = [
   Command { id: :turn_knife(-3), label: "Turn the cut left", keys: "a" },
   Command { id: :turn_knife(3), label: "Turn the cut right", keys: "d" },
   Command { id: :fold, label: "Fold along the cut", keys: "f" },
-  Command { id: :cancel_drag, label: "Cancel a drag", keys: "escape" },
+  Command { id: :choose(:next), label: "Choose the next fold", keys: "n" },
+  Command { id: :choose(:previous), label: "Choose the previous fold", keys: "p" },
+  Command { id: :cancel, label: "Cancel a drag, or stop adjusting", keys: "escape" },
   Command { id: :undo, label: "Undo", keys: "mod+z" },
   Command { id: :redo, label: "Redo", keys: "mod+shift+z" },
   Command { id: :turn_over, label: "Turn over", keys: "t" },
@@ -51,7 +55,12 @@ fn run(chosen: Action) {
     :move_pin(right, down) => knife.nudge(point(right, down))
     :turn_knife(degrees) => knife.turn_to(knife.degrees + degrees)
     :fold => knife.fold_along()
-    :cancel_drag => kitchen.cancel_drag()
+    :choose(way) => choose_fold(way)
+    :cancel => if kitchen.drag is not none {
+      kitchen.cancel_drag()
+    } else if kitchen.chosen is not none {
+      kitchen.leave()
+    }
     :undo => kitchen.undo_move()
     :redo => kitchen.redo_move()
     :turn_over => kitchen.make(:turn_over)
@@ -59,4 +68,10 @@ fn run(chosen: Action) {
     :hint => kitchen.follow_chef()
     :serve => serving.serve()
   }
+}
+
+fn choose_fold(way: list_keys.Move) {
+  moves = kitchen.work.moves
+  found = list_keys.item_after(way, kitchen.chosen, moves.size, :wrap, at => moves[at] is :fold(_))
+  kitchen.choose(found else return)
 }

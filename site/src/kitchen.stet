@@ -5,6 +5,7 @@ import ./paint/layers { Skin }
 import ./paint/swing { Swing }
 import ./progress
 import ./rules/bundle { Bundle, Refusal }
+import ./rules/choice { Choice }
 import ./rules/folding { Folding, Move }
 import ./rules/order { Order }
 import ./screen
@@ -16,6 +17,10 @@ pub var work = shelf.work_on(@order)
 pub var history = steps_to(@work)
 pub var drag: Drag? = none
 pub var sees_inside = true
+
+// The position among the moves of the fold that's being adjusted. `work` stays the finished bundle.
+pub var chosen: Size? = none
+pub live choice: Choice? = Choice(@work, try @chosen)
 
 // Why the latest fold wasn't made.
 pub var refusal: Refusal? = none
@@ -32,13 +37,16 @@ pub live chef_progress = @work.progress_along(@order.chef_folds)
 pub live crease: Line? = (try @drag).crease(@work.bundle)
 pub live preview: Bundle? = @work.bundle.folded(try @crease) catch _ { none }
 
-// Everything on the page describes this bundle, so it all follows a drag.
+// All the panels describe this bundle, so they all follow a drag.
 pub live shown = @preview else @work.bundle
 pub live review = @order.review(@shown)
 
+// The bundle that a drag starts from.
+pub live on_table = @choice?.before.bundle else @work.bundle
+
 // Choosing the order that's already on the table keeps its Undo and Redo too.
 pub fn take_order(next: Order) {
-  settle()
+  leave()
   shelf.note_on_table(next)
   if next == @order { return }
   @order = next
@@ -69,6 +77,7 @@ pub fn toggle_x_ray() { @sees_inside = not @sees_inside }
 pub fn begin_drag(pointer: Int, spot: Point) {
   if @drag is some(held) and held.pointer != pointer { return }
   settle()
+  if @chosen is not none { return }
   @drag = Drag(pointer, spot, @work.bundle)
 }
 
@@ -87,12 +96,23 @@ pub fn end_drag(pointer: Int, spot: Point) {
 
 pub fn cancel_drag() { @drag = none }
 
+pub fn choose(at: Size) {
+  settle()
+  @chosen = at
+}
+
+// Shows the finished bundle again.
+pub fn leave() {
+  settle()
+  @chosen = none
+}
+
 pub fn make(move: Move, is_animated: Bool = true) {
   make_from(copy @work, move, is_animated: is_animated)
 }
 
 fn make_from(start: Folding, move: Move, is_animated: Bool = true) {
-  settle()
+  leave()
   next = start.after(move) catch reason {
     @refusal = reason
     return
@@ -118,6 +138,7 @@ pub fn undo_move() {
   settle()
   before = copy @work
   if not @history.undo(edit @work) { return }
+  leave()
   keep_work()
   show_change(before)
 }
@@ -126,13 +147,14 @@ pub fn redo_move() {
   settle()
   before = copy @work
   if not @history.redo(edit @work) { return }
+  leave()
   keep_work()
   show_change(before)
 }
 
 // This is a step of its own, so Undo brings the folds back.
 pub fn unfold() {
-  settle()
+  leave()
   if not @work.moves.is_empty() { step_to(Folding(@order.crepe)) }
 }
 

@@ -2,6 +2,8 @@
 import test_tabs { BrowserTab, TestColor, css, open_blank_tab, wait }
 import ./geometry/plane { Line, Point, point }
 import ./rules/bundle { Bundle }
+import ./rules/folding { Folding, Move }
+import ./rules/kept
 import ./rules/menu
 import ./rules/order { Order }
 import ./table/table
@@ -89,3 +91,44 @@ fn Player.fold_along(edit self, crease: Line) {
   grip = @expected.corners().max_by(corner => crease.height_of(corner)) else return
   @pull(grip, crease.mirror(grip))
 }
+
+// A fold as the ticket's cases write it.
+pub fn fold(degrees: Int, offset: Int) -> Move { :fold(Line.facing(F64(degrees), F64(offset))) }
+
+pub fn order_named(title: Str) -> Order {
+  menu.orders.first_where(each => each.title == title) else panic("that isn't on the menu")
+}
+
+// Opens an order with these very moves kept. A drag could only come within a pixel of them.
+pub fn Player.resume(edit self, title: Str, moves: [Move]) {
+  asked = order_named(title)
+  work = Folding.replay(asked.crepe, moves) else panic("those moves can't be made")
+  @tab.store(:local, "folds/{title}", kept.text_of(asked, work))
+  @tab.store(:session, "order", title)
+  @tab.reload()
+  @expected = work.bundle
+}
+
+// The bundle that the browser has kept for the order on the table.
+pub fn Player.kept_work(self) -> Folding {
+  asked = order_named(@tab.stored(:session, "order") else "The Usual")
+  text = @tab.stored(:local, "folds/{asked.title}") else return Folding(asked.crepe)
+  kept.folding_of(asked, text) else panic("what's kept can't be read")
+}
+
+// Chooses a fold from the list, and expects the bundle as it was just before it.
+pub fn Player.choose_fold(edit self, number: Int) {
+  @tab.click("Fold {number}")
+  var stage = Folding(@expected.crepe)
+  for move in @kept_work().moves {
+    if move is :fold(_) and stage.fold_count() == number - 1 { break }
+    stage = stage.after(move)
+  }
+
+  @expected = stage.bundle
+}
+
+pub fn Player.listed(self) -> List<Text> { @tab.texts(css(".moves li")) }
+pub fn Player.chosen(self) -> Text? { @tab.texts(css(".moves [aria-pressed=true]")).first() }
+pub fn Player.goals(self) -> List<Text> { @tab.texts(css(".goals small")) }
+pub fn Player.advice(self) -> Text { @tab.texts(css(".advice"))[0] }

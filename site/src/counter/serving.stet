@@ -42,6 +42,7 @@ pub fn serve() {
   if @served is not none { return }
   kitchen.cancel_drag()
   meal = Meal.serve(kitchen.order, kitchen.work.bundle) else return
+  kitchen.leave()
   score = Score { stars: meal.review.stars(), folds: kitchen.work.fold_count() }
   progress.record(kitchen.order.title, score)
   @served = meal

@@ -8,6 +8,8 @@ import ../rules/layer { Layer }
 import ./canvas
 
 const chalk = "#fff8e8"
+const ink = "#5a3412"
+const gold = "#f6c453"
 pub const knife_color = "#2fb5f0"
 
 // A dashed line right across the table. Its dark edge keeps it visible on the crepe.
@@ -31,9 +33,50 @@ pub fn footprint(pen: CanvasRenderingContext2D, flap: [Layer]) {
   }
 }
 
+// A glow round the part of a stack that a crease would lift. It goes under the stack, so that the
+// fillings keep their colors.
+pub fn lifting_side(pen: CanvasRenderingContext2D, stack: [Layer], crease: Line, pixel: F64) {
+  pen.begin_path()
+  for layer in stack { canvas.add_outline(pen, polygon.part_in_front(layer.outline, crease)) }
+
+  canvas.stroke(pen, "rgb(246 196 83 / 0.3)", 28.0 * pixel)
+  canvas.stroke(pen, chalk, 10.0 * pixel)
+}
+
+// A crease that can be dragged, with a handle at each end and an arrow from the side that lifts.
+// `pixel` is the size of one, since a handle has to suit a finger however small the table is.
+pub fn held_crease(
+  pen: CanvasRenderingContext2D,
+  crease: Line,
+  start: Point,
+  end: Point,
+  pixel: F64,
+) {
+  dashed_line(pen, crease)
+  canvas.trace_segment(pen, start, end)
+  canvas.stroke(pen, ink, 6.0 * pixel)
+  canvas.stroke(pen, gold, 3.5 * pixel)
+  middle = start.toward(end, 0.5)
+  (front, along) = (crease.normal * pixel, crease.normal.quarter_turn() * pixel)
+  tip = middle + front * 9.0
+  canvas.trace_segment(pen, middle + front * 40.0, tip)
+  for side in [-7.0, 7.0] {
+    barb = tip + front * 9.0 + along * side
+    pen.move_to(barb.x, barb.y)
+    pen.line_to(tip.x, tip.y)
+  }
+
+  canvas.stroke(pen, ink, 6.0 * pixel)
+  canvas.stroke(pen, chalk, 3.0 * pixel)
+  for handle in [start, end] {
+    canvas.disc(pen, handle, 10.0 * pixel, gold)
+    canvas.stroke(pen, ink, 2.0 * pixel)
+  }
+}
+
 pub fn fingertip(pen: CanvasRenderingContext2D, spot: Point) {
   canvas.disc(pen, spot, 3.2, chalk)
-  canvas.stroke(pen, "#5a3412", 0.8)
+  canvas.stroke(pen, ink, 0.8)
 }
 
 // Where the cone would be, if it were slid round the bundle as it lies.
@@ -76,7 +119,7 @@ pub fn first_pull(pen: CanvasRenderingContext2D) {
   pen.move_to(end.x + 9.0, end.y - 9.0)
   pen.line_to(end.x, end.y)
   pen.line_to(end.x + 11.0, end.y + 5.5)
-  canvas.stroke(pen, "#5a3412", 3.6)
+  canvas.stroke(pen, ink, 3.6)
   canvas.stroke(pen, chalk, 2.0)
   fingertip(pen, start)
 }

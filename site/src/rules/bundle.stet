@@ -55,7 +55,7 @@ pub fn Bundle.folded(self, crease: Line) -> Bundle {
 pub fn Bundle.turned_over(self) -> Bundle {
   claim identical(result.crepe, @crepe) and identical(result.cooked, @cooked)
 
-  Bundle { crepe: @crepe, cooked: @cooked, layers: flipped(@layers, @spine()) }
+  Bundle { crepe: copy @crepe, cooked: copy @cooked, layers: flipped(@layers, @spine()) }
 }
 
 // The line down the middle, about which the bundle is turned over.

@@ -64,7 +64,7 @@ proof fn stays_refused(flat: Crepe, moves: [Move], count: Int) {
 pub fn Folding.after(self, move: Move) -> Folding {
   claim if succeeds { identical(result.bundle.cooked, @bundle.cooked) }
 
-  Folding { bundle: moved(@bundle, move), moves: @moves + [move] }
+  Folding { bundle: moved(@bundle, move), moves: copy @moves + [move] }
 }
 
 // Turning the bundle over doesn't count as a fold.

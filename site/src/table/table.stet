@@ -11,8 +11,11 @@ import ../paint/mess
 import ../paint/swing { Swing }
 import ../progress
 import ../rules/bundle { Bundle }
+import ../rules/choice { Choice }
 import ../screen
 import ./advice
+import ./handles { Handles }
+import ./move_list { MoveList }
 import ./toolbar { Toolbar }
 
 // The cone is drawn once the bundle sticks out of it by less than this.
@@ -23,14 +26,20 @@ pub fn framing(folded: Bundle) -> Camera { Camera.framing(folded.corners(), 30.0
 // Someone who hasn't earned a star or touched this crepe is shown how to begin.
 live is_new = progress.total_stars == 0 and kitchen.work.moves.is_empty() and kitchen.drag is none
 
-var lens = framing(kitchen.work.bundle)
+live description = if kitchen.choice is some(chosen) {
+  "The crepe, before fold {chosen.number()} of {kitchen.work.fold_count()}"
+} else {
+  "The crepe, with {kitchen.work.fold_count().with_noun("fold", "folds")}"
+}
+
+var lens = framing(kitchen.on_table)
 
 // The view holds still during a drag, so that the crepe stays under the pointer.
 task follow_bundle {
   run while kitchen.drag is none
-  restart on kitchen.work
+  restart on kitchen.on_table
 
-  (from, to) = (copy @lens, framing(kitchen.work.bundle))
+  (from, to) = (copy @lens, framing(kitchen.on_table))
   if from != to {
     await screen.animate(500ms, share => @lens = from.toward(to, share))
   }
@@ -61,7 +70,9 @@ fn take_hold(event: PointerEvent) {
 
 fn follow(event: PointerEvent) {
   kitchen.move_drag(event.id, spot_of(event))
-  knife.hover(if kitchen.drag is none { spot_of(event) } else { none })
+
+  // The cut goes through the finished bundle, which isn't on the table while a fold is chosen.
+  knife.hover(if kitchen.drag is none and kitchen.chosen is none { spot_of(event) } else { none })
 }
 
 fn let_go(event: PointerEvent) {
@@ -79,6 +90,11 @@ fn paint() {
     return
   }
 
+  if kitchen.choice is some(chosen) {
+    paint_choice(pen, chosen, 1.0 / @lens.scale(sheet.size))
+    return
+  }
+
   if kitchen.preview is not none and kitchen.crease is some(crease) {
     guides.footprint(pen, Swing(kitchen.work.bundle, :fold(crease)).lifted)
   }
@@ -87,6 +103,15 @@ fn paint() {
   if kitchen.sees_inside { kitchen.skin.paint_hidden(pen, kitchen.shown.layers) }
   paint_review(pen)
   paint_tools(pen)
+}
+
+fn paint_choice(pen: CanvasRenderingContext2D, chosen: Choice, pixel: F64) {
+  (stage, crease) = (chosen.before.bundle, chosen.crease)
+  ends = Handles(crease, stage)
+  guides.lifting_side(pen, stage.layers, crease, pixel)
+  kitchen.skin.paint_stack(pen, stage.layers)
+  if kitchen.sees_inside { kitchen.skin.paint_hidden(pen, stage.layers) }
+  guides.held_crease(pen, crease, ends.start, ends.end, pixel)
 }
 
 fn paint_review(pen: CanvasRenderingContext2D) {
@@ -118,6 +143,7 @@ fn mark_faults(pen: CanvasRenderingContext2D) {
 pub view Table() {
   task repaint {
     restart on kitchen.shown,
+      kitchen.chosen,
       kitchen.drag,
       kitchen.sees_inside,
       kitchen.flap,
@@ -131,12 +157,13 @@ pub view Table() {
   }
 
   <section class="table" aria-label="The table">
+    <MoveList/>
     <p class="advice" role="status">{advice.text}</p>
     <div class="board">
       <canvas
         id="table"
         role="img"
-        aria-label="The crepe, with {kitchen.work.fold_count().with_noun("fold", "folds")}"
+        aria-label={@description}
         class.holding={kitchen.drag is not none}
         on.pointerdown={if event.button == 0 { take_hold(event) }}
         on.pointermove={follow(event)}

@@ -11,6 +11,9 @@ pub type Action =
   | turn_knife(degrees: Int)
   | fold
   | choose(list_keys.Move)
+  | slide(distance: F64)
+  | swing(degrees: F64)
+  | remove
   | cancel
   | undo
   | redo
@@ -32,6 +35,11 @@ pub const commands: List<Command<Action>> = [
   Command { id: :fold, label: "Fold along the cut", keys: "f" },
   Command { id: :choose(:next), label: "Choose the next fold", keys: "n" },
   Command { id: :choose(:previous), label: "Choose the previous fold", keys: "p" },
+  Command { id: :slide(1.0), label: "Slide it 1 mm, to lift less", keys: "l" },
+  Command { id: :slide(-1.0), label: "Slide it 1 mm, to lift more", keys: "m" },
+  Command { id: :swing(-1.0), label: "Swing it 1° left", keys: "q" },
+  Command { id: :swing(1.0), label: "Swing it 1° right", keys: "e" },
+  Command { id: :remove, label: "Remove it", keys: "r" },
   Command { id: :cancel, label: "Cancel a drag, or stop adjusting", keys: "escape" },
   Command { id: :undo, label: "Undo", keys: "mod+z" },
   Command { id: :redo, label: "Redo", keys: "mod+shift+z" },
@@ -47,7 +55,8 @@ var listener = shortcuts.Listener()
 pub fn press(event: KeyEvent) {
   if serving.served is not none { return }
   chosen = @listener.press(event, commands) else return
-  if not event.repeat or chosen is :move_pin(_, _) | :turn_knife(_) | :undo | :redo { run(chosen) }
+  repeats = chosen is :move_pin(_, _) | :turn_knife(_) | :slide(_) | :swing(_) | :undo | :redo
+  if repeats or not event.repeat { run(chosen) }
 }
 
 fn run(chosen: Action) {
@@ -56,6 +65,9 @@ fn run(chosen: Action) {
     :turn_knife(degrees) => knife.turn_to(knife.degrees + degrees)
     :fold => knife.fold_along()
     :choose(way) => choose_fold(way)
+    :slide(distance) => kitchen.slide_chosen(distance)
+    :swing(degrees) => kitchen.swing_chosen(degrees)
+    :remove => kitchen.remove_chosen()
     :cancel => if kitchen.drag is not none {
       kitchen.cancel_drag()
     } else if kitchen.chosen is not none {

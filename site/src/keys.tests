@@ -3,15 +3,11 @@ import ./player { Player }
 
 with test_tabs
 
-fn press_times(cook: Player, key: Str, count: Int) {
-  for _ in 0..count { cook.tab.press(key) }
-}
-
 test "the pin can be moved and folded along with the keys alone" {
   cook = Player()
-  press_times(cook, "left", 8)
+  cook.press_times("left", 8)
   expect cook.tab.texts(css("#under-pin"))[0].trim() == "1 layer, chocolate"
-  press_times(cook, "d", 31)
+  cook.press_times("d", 31)
   expect cook.tab.value("Angle") == "-87"
   cook.tab.press("f")
   expect cook.has_folds(1)
@@ -50,7 +46,7 @@ test "the keys leave the crepe alone behind a dialog, and once it has been serve
   cook.tab.press("h")
   cook.tab.press("escape")
   expect cook.has_folds(0)
-  press_times(cook, "h", 3)
+  cook.press_times("h", 3)
   cook.tab.press("s")
   cook.tab.press("ctrl+z")
   cook.tab.click("Back to the table")
@@ -70,8 +66,8 @@ test "a fold along the cut leaves the pin on both layers" {
     cook = Player()
     cook.tab.type("Angle", angle)
     cook.tab.focus("X-ray")
-    press_times(cook, "down", 7)
-    press_times(cook, "left", 8)
+    cook.press_times("down", 7)
+    cook.press_times("left", 8)
     cook.tab.press("f")
     expect cook.tab.texts(css("#under-pin"))[0].trim().cut(',').0 == "2 layers"
   }

@@ -5,15 +5,21 @@ import ./paint/layers { Skin }
 import ./paint/swing { Swing }
 import ./progress
 import ./rules/bundle { Bundle, Refusal }
-import ./rules/choice { Choice }
+import ./rules/choice { Choice, Obstacle, Outcome }
 import ./rules/folding { Folding, Move }
 import ./rules/order { Order }
 import ./screen
 import ./shelf
 import ./table/gesture { Drag }
+import ./table/handles { Handles }
+
+// What Undo and Redo go between. If sliding or swinging a fold led here, `adjusted` is its
+// position.
+pub data Version { work: Folding, adjusted: Size? = none }
 
 pub var order = shelf.last_on_table() else progress.first_unfinished()
-pub var work = shelf.work_on(@order)
+var version = Version { work: shelf.work_on(@order) }
+pub live work = @version.work
 pub var history = steps_to(@work)
 pub var drag: Drag? = none
 pub var sees_inside = true
@@ -24,6 +30,9 @@ pub live choice: Choice? = Choice(@work, try @chosen)
 
 // Why the latest fold wasn't made.
 pub var refusal: Refusal? = none
+
+// Why the latest change to the chosen fold wasn't made.
+pub var obstacle: Obstacle? = none
 
 // A move takes effect at once. These only show the flap on its way.
 pub var flap: Swing? = none
@@ -50,17 +59,17 @@ pub fn take_order(next: Order) {
   shelf.note_on_table(next)
   if next == @order { return }
   @order = next
-  @work = shelf.work_on(next)
+  @version = Version { work: shelf.work_on(next) }
   @history = steps_to(@work)
 }
 
 // A history in which Undo takes back each of a bundle's moves, however many it has.
-fn steps_to(done: Folding) -> undo.History<Folding> {
-  var steps = undo.History<Folding>.new(max_steps: max(done.moves.size, 100))
+fn steps_to(done: Folding) -> undo.History<Version> {
+  var steps = undo.History<Version>.new(max_steps: max(done.moves.size, 100))
   var stage = Folding(done.bundle.crepe)
   for move in done.moves {
     next = stage.after(move) catch _ { panic("this move has been made before") }
-    steps.record(replace(edit stage, next))
+    steps.record(Version { work: replace(edit stage, next) })
   }
 
   steps
@@ -122,9 +131,38 @@ fn make_from(start: Folding, move: Move, is_animated: Bool = true) {
   step_to(next)
 }
 
-fn step_to(take next: Folding) {
-  @history.record(replace(edit @work, next))
+fn step_to(take next: Folding, adjusted: Size? = none) {
+  @history.record(replace(edit @version, Version { work: next, adjusted }))
   keep_work()
+}
+
+// A distance that's positive goes toward the side that lifts.
+pub fn slide_chosen(distance: F64) {
+  held = @choice else return
+  adjust(held.moved_to(held.crease.slid(distance)), @chosen)
+}
+
+pub fn swing_chosen(degrees: F64) {
+  held = @choice else return
+  pivot = Handles(held.crease, held.before.bundle).middle()
+  adjust(held.moved_to(held.crease.swung(pivot, degrees)), @chosen)
+}
+
+pub fn remove_chosen() {
+  held = @choice else return
+  adjust(held.removed(), none)
+}
+
+// `adjusted` is the fold that has been slid or swung, which stays chosen.
+fn adjust(take outcome: Outcome, adjusted: Size?) {
+  settle()
+  match take outcome {
+    :made(next) => {
+      @chosen = adjusted
+      step_to(next, adjusted: adjusted)
+    }
+    :refused(found) => @obstacle = found
+  }
 }
 
 // Makes the chef's next fold. If the player has gone another way, it starts from the open crepe.
@@ -136,18 +174,18 @@ pub fn follow_chef() {
 
 pub fn undo_move() {
   settle()
-  before = copy @work
-  if not @history.undo(edit @work) { return }
-  leave()
+  before = copy @version
+  if not @history.undo(edit @version) { return }
+  if before.adjusted != @chosen { leave() }
   keep_work()
-  show_change(before)
+  show_change(before.work)
 }
 
 pub fn redo_move() {
   settle()
   before = copy @work
-  if not @history.redo(edit @work) { return }
-  leave()
+  if not @history.redo(edit @version) { return }
+  if @version.adjusted != @chosen { leave() }
   keep_work()
   show_change(before)
 }
@@ -164,6 +202,7 @@ fn settle() {
   @flap = none
   @drag = none
   @refusal = none
+  @obstacle = none
 }
 
 // Swings a flap if the work differs from what it was by one move, in either direction.

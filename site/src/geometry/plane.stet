@@ -70,6 +70,12 @@ pub fn Line.slid(self, distance: F64) -> Line {
 
 pub fn Line.moved(self, step: Point) -> Line { @slid(@normal.dot(step)) }
 
+// The same line, turned clockwise about a point on it.
+pub fn Line.swung(self, pivot: Point, degrees: F64) -> Line {
+  normal = @turned(degrees).normal
+  Line { normal, offset: normal.dot(pivot) }
+}
+
 pub fn Line.nearest_to(self, spot: Point) -> Point { spot - @normal * @height_of(spot) }
 pub fn Line.mirror(self, spot: Point) -> Point { spot - @normal * (2.0 * @height_of(spot)) }
 

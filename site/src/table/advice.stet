@@ -2,18 +2,26 @@
 import ../kitchen
 import ../rules/bundle { Refusal }
 
-pub live text: Text = match kitchen.refusal {
-  some(reason) => explain(reason)
-  none => if kitchen.preview is none {
-    next_step()
-  } else {
-    "Let go to fold, or drag back to cancel."
-  }
+pub live text: Text = if kitchen.refusal is some(reason) {
+  explain(reason)
+} else if kitchen.obstacle is some(found) {
+  "That can't be done: fold {found.fold_number} would {consequence(found.reason)}."
+} else if kitchen.preview is none {
+  next_step()
+} else {
+  "Let go to fold, or drag back to cancel."
 }
 
 table explain(reason: Refusal) -> Str {
   :misses_the_crepe => "That fold missed the crepe."
   :too_many_layers  => "That's too many layers to fold again."
+}
+
+fn consequence(reason: Refusal) -> Text {
+  match reason {
+    :misses_the_crepe => "miss the crepe"
+    :too_many_layers => "leave too many parts, over {bundle.most_layers}"
+  }
 }
 
 fn next_step() -> Text {

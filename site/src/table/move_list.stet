@@ -42,6 +42,7 @@ pub view MoveList() {
       </ol>
     }
     if kitchen.chosen is not none {
+      <button on.click={kitchen.remove_chosen()}>"Remove"</button>
       <button on.click={kitchen.leave()}>"Done"</button>
     }
   </div>

@@ -1,7 +1,10 @@
-// Adjusts folds by the keys and the buttons.
+// Adjusts folds by the keys, the buttons and the pointer.
 import test_tabs { css }
+import ./geometry/plane { Line, point }
+import ./geometry/polygon
 import ./player { Player, fold }
 import ./rules/folding { Move }
+import ./table/handles { Handles }
 
 with test_tabs
 
@@ -113,4 +116,135 @@ test "the help lists the keys for adjusting" {
   ] {
     expect cook.tab.is_visible(label)
   }
+}
+
+test "the ticket follows a crease as it slides, and the slide is one step that's kept" {
+  var cook = cook_with("Seven Berries", [fold(0, 0), fold(90, 0), fold(135, 0)])
+  cook.choose_fold(2)
+  expect cook.goals()[2] == "3 of 6" and cook.advice().starts_with("Drag the crease")
+  cook.hold(point(-75.0, 0.0), point(-75.0, -5.0))
+  expect cook.goals()[2] == "5 of 6" and cook.advice() == "Let go to leave the crease here."
+  expect cook.creases() == "(0, 0) (90, 0) (135, 0)"
+  cook.point_at(-75.0, -10.0)
+  cook.tab.pointer_up()
+  expect cook.goals()[2] == "6 of 6" and cook.advice() == three_stars
+  expect cook.creases() == "(0, 0) (90, -10) (135, 0)"
+  cook.tab.click("Undo")
+  expect cook.goals()[2] == "3 of 6" and cook.chosen() == "Fold 2"
+  cook.tab.click("Redo")
+  cook.tab.reload()
+  expect cook.has_folds(3) and cook.goals()[2] == "6 of 6"
+}
+
+test "the handles swing a crease, and Serve takes the finished bundle" {
+  var cook = cook_with("Four Corners", [fold(325, 1), fold(245, 1), fold(6, -14)])
+  bites = cook.tab.texts(css(".bites small"))
+  expect bites[0] == "no jam" and bites[2] == "no chocolate"
+  cook.choose_fold(2)
+  wanted = Handles(Line.facing(235.0, 1.0), cook.expected)
+  cook.drag(Handles(Line.facing(245.0, 1.0), cook.expected).start, wanted.start)
+  :fold(halfway) = cook.kept_work().moves[1] else panic("that's a fold")
+  cook.drag(Handles(halfway, cook.expected).end, wanted.end)
+  expect cook.creases() == "(325, 1) (235, 1) (6, -14)" and cook.goals()[2] == "6 of 6"
+  cook.tab.click("Serve")
+  cook.tab.click("Skip to the end")
+  expect cook.tab.has_text(css(".tally"), "8 of 8")
+  cook.tab.click("Orders")
+  expect cook.tab.has_text(css(".order-card", showing: "Four Corners"), "in 3 folds")
+  expect cook.tab.count(css(".order-card .earned")) == 3
+}
+
+test "a crease after a turn keeps its place on the crepe" {
+  var cook = cook_with("The Usual", [fold(0, 0), :turn_over, fold(0, -50)])
+  cook.choose_fold(1)
+  cook.drag(point(0.0, 0.0), point(20.0, 0.0))
+  expect cook.creases() == "(0, 20) turn (0, -30)"
+  expect polygon.bounds(cook.kept_work().bundle.corners()).size().x.round() == 120.0
+  cook.tab.click("Done")
+  before = cook.tab.screen()
+  cook.tab.reload()
+  expect cook.tab.screen() == before
+}
+
+test "a slide that would make a later fold miss is refused, and leaves Redo as it was" {
+  var cook = cook_with("The Usual", [fold(0, 0), fold(0, -20), fold(90, 0)])
+  (panels, refused) =
+    (cook.tab.texts(css(".panel")), "That can't be done: fold 2 would miss the crepe.")
+  cook.choose_fold(1)
+  cook.hold(point(0.0, 0.0), point(-30.0, 0.0))
+  expect cook.advice() == refused and cook.tab.texts(css(".panel")) == panels
+  cook.tab.pointer_up()
+  expect cook.advice() == refused and cook.creases() == "(0, 0) (0, -20) (90, 0)"
+  cook.drag(point(0.0, 0.0), point(-10.0, 0.0))
+  expect cook.advice() != refused and cook.creases() == "(0, -10) (0, -20) (90, 0)"
+  cook.tab.click("Undo")
+  cook.drag(point(0.0, 0.0), point(-30.0, 0.0))
+  cook.tab.click("Redo")
+  expect cook.creases() == "(0, -10) (0, -20) (90, 0)"
+}
+
+test "a drag can pass through a place where there would be too many parts" {
+  var cook = cook_with("The Usual", [
+    fold(0, 140), fold(90, 0), fold(90, -75), fold(90, -112), fold(90, -131), fold(0, 0),
+    fold(0, -75), fold(0, -112),
+  ])
+  refused = "That can't be done: fold 8 would leave too many parts, over 128."
+  cook.choose_fold(1)
+  cook.drag(point(140.0, 0.0), point(120.0, 0.0))
+  expect cook.advice() == refused and cook.creases().starts_with("(0, 140)")
+  cook.hold(point(140.0, 0.0), point(120.0, 0.0))
+  expect cook.advice() == refused
+  cook.point_at(110.0, 0.0)
+  cook.tab.pointer_up()
+  expect cook.creases().starts_with("(0, 110)") and cook.kept_work().bundle.layers.size == 122
+}
+
+test "Escape cancels a drag of the crease, and another shows the finished bundle" {
+  cook = Player()
+  for key in ["h", "h", "h", "n"] { cook.tab.press(key) }
+  before = cook.tab.screen()
+  cook.hold(point(0.0, 0.0), point(0.0, 40.0))
+  expect cook.tab.screen() != before
+  cook.tab.press("escape")
+  cook.tab.pointer_up()
+  expect cook.tab.screen() == before and cook.chosen() == "Fold 1"
+  cook.tab.press("escape")
+  expect cook.has_folds(3) and cook.creases() == "(276, 0) (346, -8) (224, -2)"
+}
+
+test "a tap on the crease, or a drag that comes back or runs along it, is no step" {
+  var cook = cook_with("Seven Berries", [fold(0, 0), fold(90, 0), fold(135, 0), :turn_over])
+  cook.tab.click("Undo")
+  (panels, moves) = (cook.tab.texts(css(".panel")), cook.kept_work().moves)
+  cook.choose_fold(1)
+  for from in [point(0.0, -60.0), point(0.0, 150.0)] {
+    cook.drag(from, from + point(1.0, 0.0))
+    cook.drag(from, from - point(0.0, 50.0))
+    cook.hold(from, from + point(30.0, 0.0))
+    cook.point_at(from.x, from.y)
+    cook.tab.pointer_up()
+  }
+
+  expect cook.kept_work().moves == moves and cook.tab.is_enabled("Redo")
+  expect cook.tab.texts(css(".panel")) == panels
+}
+
+test "a drag that hasn't been let go is never served, scored or kept" {
+  set_time_limit(120s)
+  var cook = cook_with("Seven Berries", [fold(0, 0), fold(90, 0), fold(135, 0)])
+  cook.choose_fold(2)
+  cook.hold(point(-75.0, 0.0), point(-75.0, -10.0))
+  expect cook.goals()[2] == "6 of 6"
+  (key, creases) = each([
+    ("s", "(0, 0) (90, 0) (135, 0)"),
+    ("n", "(0, 0) (90, 0) (135, 0)"),
+    ("l", "(0, 0) (90, 1) (135, 0)"),
+    ("r", "(0, 0) (135, 0)"),
+    ("t", "(0, 0) (90, 0) (135, 0) turn"),
+    ("ctrl+z", "(0, 0) (90, 0)"),
+  ])
+  cook.tab.press(key)
+  cook.tab.pointer_up()
+  expect cook.creases() == creases
+  expect cook.tab.texts(css(".total")) == [if key == "s" { "2 of 24" } else { "0 of 24" }]
 }

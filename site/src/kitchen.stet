@@ -11,7 +11,7 @@ import ./rules/order { Order }
 import ./screen
 import ./shelf
 import ./table/gesture { Drag }
-import ./table/handles { Handles }
+import ./table/handles { Handles, Hold }
 
 // What Undo and Redo go between. If sliding or swinging a fold led here, `adjusted` is its
 // position.
@@ -32,7 +32,7 @@ pub live choice: Choice? = Choice(@work, try @chosen)
 pub var refusal: Refusal? = none
 
 // Why the latest change to the chosen fold wasn't made.
-pub var obstacle: Obstacle? = none
+var last_obstacle: Obstacle? = none
 
 // A move takes effect at once. These only show the flap on its way.
 pub var flap: Swing? = none
@@ -42,16 +42,29 @@ pub live skin = Skin { batter: screen.batter, crepe: @order.crepe }
 
 pub live chef_progress = @work.progress_along(@order.chef_folds)
 
-// The crease that would be made if the drag ended now, and the bundle that it would give.
-pub live crease: Line? = (try @drag).crease(@work.bundle)
-pub live preview: Bundle? = @work.bundle.folded(try @crease) catch _ { none }
+// The bundle that a drag starts from.
+pub live on_table = @choice?.before.bundle else @work.bundle
+
+// The crease that would be made if the drag ended now, and the finished bundle that it would give.
+pub live crease: Line? = (try @drag).crease(@on_table)
+live adjustment: Outcome? = (try @choice).moved_to(try @crease)
+
+pub live preview: Bundle? = match @adjustment {
+  some(:made(next)) => next.bundle
+  some(:refused(_)) => none
+  none => @work.bundle.folded(try @crease) catch _ { none }
+}
+
+// A drag is told what's in its way before it's let go.
+pub live obstacle: Obstacle? = if @adjustment is some(:refused(found)) {
+  found
+} else {
+  @last_obstacle
+}
 
 // All the panels describe this bundle, so they all follow a drag.
 pub live shown = @preview else @work.bundle
 pub live review = @order.review(@shown)
-
-// The bundle that a drag starts from.
-pub live on_table = @choice?.before.bundle else @work.bundle
 
 // Choosing the order that's already on the table keeps its Undo and Redo too.
 pub fn take_order(next: Order) {
@@ -83,11 +96,16 @@ fn keep_work() {
 pub fn toggle_x_ray() { @sees_inside = not @sees_inside }
 
 // A second finger is ignored. If the same pointer is pressed again, its release was never reported.
-pub fn begin_drag(pointer: Int, spot: Point) {
+// `pixel` is the size of one on the table.
+pub fn begin_drag(pointer: Int, spot: Point, pixel: F64) {
   if @drag is some(held) and held.pointer != pointer { return }
   settle()
-  if @chosen is not none { return }
-  @drag = Drag(pointer, spot, @work.bundle)
+  if @choice is some(fold) {
+    hold = Hold(spot, fold.crease, fold.before.bundle, pixel) else return
+    @drag = Drag { pointer, grip: :adjust(hold), start: spot, end: spot }
+  } else {
+    @drag = Drag(pointer, spot, @work.bundle)
+  }
 }
 
 pub fn move_drag(pointer: Int, spot: Point) {
@@ -97,9 +115,13 @@ pub fn move_drag(pointer: Int, spot: Point) {
 pub fn end_drag(pointer: Int, spot: Point) {
   if @drag?.pointer != pointer { return }
   move_drag(pointer, spot)
+  if @adjustment is some(outcome) {
+    adjust(outcome, @chosen)
+  } else if @crease is some(line) {
+    // The preview has already shown the flap in place.
+    make(:fold(line), is_animated: false)
+  }
 
-  // The preview has already shown the flap in place.
-  if @crease is some(line) { make(:fold(line), is_animated: false) }
   @drag = none
 }
 
@@ -161,7 +183,7 @@ fn adjust(take outcome: Outcome, adjusted: Size?) {
       @chosen = adjusted
       step_to(next, adjusted: adjusted)
     }
-    :refused(found) => @obstacle = found
+    :refused(found) => @last_obstacle = found
   }
 }
 
@@ -202,7 +224,7 @@ fn settle() {
   @flap = none
   @drag = none
   @refusal = none
-  @obstacle = none
+  @last_obstacle = none
 }
 
 // Swings a flap if the work differs from what it was by one move, in either direction.

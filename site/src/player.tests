@@ -128,19 +128,26 @@ pub fn Player.choose_fold(edit self, number: Int) {
   @expected = stage.bundle
 }
 
+pub fn Player.drag(self, from: Point, to: Point) {
+  @hold(from, to)
+  @tab.pointer_up()
+}
+
 pub fn Player.press_times(self, key: Str, count: Int) {
   for _ in 0..count { @tab.press(key) }
 }
 
 // The kept moves as the ticket's cases write them, to the nearest degree and millimeter.
 pub fn Player.creases(self) -> Text {
-  @kept_work().moves.map(move => match move {
-    :fold(crease) => {
-      degrees = crease.normal.y.atan2(crease.normal.x).to_degrees().round().to_int_clamped()
-      "({degrees.floor_mod(360)}, {crease.offset.round().to_int_clamped()})"
-    }
-    :turn_over => "turn"
-  }).join(" ")
+  @kept_work().moves
+    .map(move => match move {
+      :fold(crease) => {
+        degrees = crease.normal.y.atan2(crease.normal.x).to_degrees().round().to_int_clamped()
+        "({degrees.floor_mod(360)}, {crease.offset.round().to_int_clamped()})"
+      }
+      :turn_over => "turn"
+    })
+    .join(" ")
 }
 
 pub fn Player.listed(self) -> List<Text> { @tab.texts(css(".moves li")) }

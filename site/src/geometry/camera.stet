@@ -16,6 +16,9 @@ pub fn Camera.framing(points: [Point], margin: F64, least_span: F64) -> Camera {
 
 pub fn Camera.scale(self, size: Point) -> F64 { max(min(size.x, size.y), 1.0) / @span }
 
+// How many millimeters one pixel stands for.
+pub fn Camera.pixel(self, size: Point) -> F64 { 1.0 / @scale(size) }
+
 pub fn Camera.to_world(self, pixel: Point, size: Point) -> Point {
   @center + (pixel - size / 2.0) / @scale(size)
 }

@@ -37,7 +37,9 @@ pub fn footprint(pen: CanvasRenderingContext2D, flap: [Layer]) {
 // fillings keep their colors.
 pub fn lifting_side(pen: CanvasRenderingContext2D, stack: [Layer], crease: Line, pixel: F64) {
   pen.begin_path()
-  for layer in stack { canvas.add_outline(pen, polygon.part_in_front(layer.outline, crease)) }
+  for layer in stack {
+    canvas.add_outline(pen, polygon.part_in_front(layer.outline, crease))
+  }
 
   canvas.stroke(pen, "rgb(246 196 83 / 0.3)", 28.0 * pixel)
   canvas.stroke(pen, chalk, 10.0 * pixel)

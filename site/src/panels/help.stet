@@ -17,6 +17,11 @@ pub view Help(on.close) {
           "across, and the smaller side folds over. Any line will do."
         </p>
         <p>
+          <b>"To adjust a fold, "</b>
+          "choose it in the list above the crepe. Drag its crease to slide it, or a handle to swing "
+          "it, and your later moves are made again."
+        </p>
+        <p>
           <b>"To see inside, "</b>
           "point at a spot, and the cut shows every layer there. Click or tap to pin it."
         </p>

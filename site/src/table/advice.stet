@@ -8,6 +8,8 @@ pub live text: Text = if kitchen.refusal is some(reason) {
   "That can't be done: fold {found.fold_number} would {consequence(found.reason)}."
 } else if kitchen.preview is none {
   next_step()
+} else if kitchen.chosen is not none {
+  "Let go to leave the crease here."
 } else {
   "Let go to fold, or drag back to cancel."
 }
@@ -31,6 +33,10 @@ fn next_step() -> Text {
   }
 
   if judged.stars() == 3 { return "Something in every bite! Serve it while it's warm." }
+  if kitchen.chosen is not none {
+    return "Drag the crease to slide it, or a handle to swing it. The glowing side lifts."
+  }
+
   if kitchen.chef_progress is some(made) {
     return "That's {made} of the chef's {kitchen.order.chef_folds.size} folds. Can you finish it?"
   }

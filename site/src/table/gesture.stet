@@ -2,6 +2,7 @@
 import ../geometry/plane { Line, Point }
 import ../geometry/polygon
 import ../rules/bundle { Bundle }
+import ./handles { Hold }
 
 // A drag that's shorter than this is a click.
 const least_length = 8.0
@@ -10,7 +11,8 @@ const least_length = 8.0
 const grab_margin = 7.0
 
 // A drag that starts on the crepe pulls that spot along. One that starts beside it scores a line.
-pub type Grip = pull | score
+// While a fold is chosen, a drag can only adjust its crease.
+pub type Grip = pull | score | adjust(Hold)
 
 pub data Drag { pointer: Int, grip: Grip, start: Point, end: Point, has_moved: Bool = false }
 
@@ -25,10 +27,19 @@ pub fn Drag.move_to(edit self, spot: Point) {
   if @is_long() { @has_moved = true }
 }
 
-fn Drag.is_long(self) -> Bool { @start.distance_to(@end) >= least_length }
+pub fn Drag.step(self) -> Point { @end - @start }
+
+fn Drag.is_long(self) -> Bool {
+  @step().length() >= if @grip is :adjust(hold) { hold.least_length } else { least_length }
+}
 
 // It's none until the drag is long enough, and a scored line has reached the crepe.
 pub fn Drag.crease(self, folded: Bundle) -> Line? {
+  // Once an adjustment is under way, it can come back as near to where it began as it likes.
+  if @grip is :adjust(hold) {
+    return if @has_moved { hold.crease_after(@step(), folded) } else { none }
+  }
+
   if not @is_long() { return none }
   if @grip == :pull { return Line.between(@start, @end) }
   line = try Line.through(@start, @end)

@@ -65,7 +65,7 @@ fn take_hold(event: PointerEvent) {
     kitchen.cancel_drag()
   }
 
-  kitchen.begin_drag(event.id, spot_of(event))
+  kitchen.begin_drag(event.id, spot_of(event), @lens.pixel(point(event.width, event.height)))
 }
 
 fn follow(event: PointerEvent) {
@@ -78,7 +78,7 @@ fn follow(event: PointerEvent) {
 fn let_go(event: PointerEvent) {
   is_click = kitchen.drag is some(drag) and drag.pointer == event.id and not drag.has_moved
   kitchen.end_drag(event.id, spot_of(event))
-  if is_click { knife.pin(spot_of(event)) }
+  if is_click and kitchen.chosen is none { knife.pin(spot_of(event)) }
 }
 
 fn paint() {
@@ -91,7 +91,7 @@ fn paint() {
   }
 
   if kitchen.choice is some(chosen) {
-    paint_choice(pen, chosen, 1.0 / @lens.scale(sheet.size))
+    paint_choice(pen, chosen, @lens.pixel(sheet.size))
     return
   }
 
@@ -106,8 +106,13 @@ fn paint() {
 }
 
 fn paint_choice(pen: CanvasRenderingContext2D, chosen: Choice, pixel: F64) {
-  (stage, crease) = (chosen.before.bundle, chosen.crease)
-  ends = Handles(crease, stage)
+  (stage, crease) = (chosen.before.bundle, kitchen.crease else chosen.crease)
+  ends = if kitchen.drag is some(drag) and drag.grip is :adjust(hold) and drag.has_moved {
+    hold.handles_after(drag.step())
+  } else {
+    Handles(crease, stage)
+  }
+
   guides.lifting_side(pen, stage.layers, crease, pixel)
   kitchen.skin.paint_stack(pen, stage.layers)
   if kitchen.sees_inside { kitchen.skin.paint_hidden(pen, stage.layers) }

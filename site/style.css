@@ -82,7 +82,7 @@ canvas { display: block; width: 100%; height: 100% }
 .moves button { flex: none; min-height: 38px; padding-inline: 10px; color: var(--chalk); background: rgb(255 255 255 / 0.12); border-color: transparent; box-shadow: none; outline-offset: -3px }
 .moves button:hover { background: rgb(255 255 255 / 0.22) }
 .moves button[aria-pressed="true"] { color: #3a2408; background: #f6c453; outline-color: #3a2408 }
-.moves > button { background: none; border-color: rgb(255 255 255 / 0.4) }
+.moves > button { padding-inline: 8px; font-size: 0.85rem; background: none; box-shadow: inset 0 0 0 1px rgb(255 255 255 / 0.45) }
 
 .advice {
   display: grid;
@@ -313,6 +313,26 @@ dialog.titled { width: min(780px, 100vw - 24px); max-width: none }
   .kitchen .table { height: clamp(340px, 100dvh - 84px, min(100vw + 142px, 692px)) }
   .origins .picture { min-height: 280px }
   .verdict { bottom: calc(12 * var(--mm)) }
+
+  /* While a fold is chosen, the goals come first on the ticket, and the table leaves them room. */
+  .adjusting .table { height: clamp(300px, 100svh - 176px, min(100vw + 142px, 692px)); scroll-margin-block: 6px 170px }
+  .adjusting .ticket .goals { order: -1; border-top: 0; padding-top: 0; border-bottom: 1px dashed var(--border); padding-bottom: 8px }
+}
+
+/* A phone that's on its side only has room for them beside the table. */
+@media (max-height: 520px) and (min-width: 560px) {
+  .kitchen.adjusting { grid-template: "table ticket" auto "table forecast" 1fr "table cut" auto / minmax(0, 1fr) minmax(200px, 36%) }
+  .adjusting .table { position: sticky; height: max(100svh - 16px, 260px); scroll-margin: 8px }
+  .adjusting .advice { font-size: 0.85rem }
+  .adjusting .tool { flex: auto; min-width: 0; padding-inline: 0 }
+  .adjusting .serve { padding-inline: 10px }
+  .adjusting .serve svg { display: none }
+  .adjusting .ticket .goals { order: -1; border: 0; padding: 0 }
+  .adjusting .goals li { grid-template-columns: auto 1fr; gap: 0 6px }
+  .adjusting .goals small { grid-column: 2; text-align: start }
+  .adjusting .ticket .goals li:nth-child(2) { margin-block: 0 }
+  .adjusting .forecast { grid-template: 160px auto / minmax(0, 1fr) }
+  .adjusting .cut-controls { flex-wrap: wrap }
 }
 
 @media (max-width: 480px) {

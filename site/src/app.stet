@@ -5,6 +5,7 @@ import ./counter/notes { Notes }
 import ./counter/origins { Origins }
 import ./counter/serving
 import ./keys
+import ./kitchen
 import ./panels/cut_view { CutView }
 import ./panels/forecast { Forecast }
 import ./panels/help { Help }
@@ -33,7 +34,9 @@ view Page() {
     if serving.served is some(current) {
       <main class="eating"><Counter/><Notes current={current}/><Origins/></main>
     } else {
-      <main class="kitchen"><Ticket/><Table/><Forecast/><CutView/></main>
+      <main class="kitchen" class.adjusting={kitchen.chosen is not none}>
+        <Ticket/><Table/><Forecast/><CutView/>
+      </main>
     }
     if @shows_help { <Help on.close={@shows_help = false}/> }
     if @shows_orders { <Orders on.close={@shows_orders = false}/> }

@@ -161,7 +161,15 @@ pub view Table() {
     paint()
   }
 
-  <section class="table" aria-label="The table">
+  // On a phone, its scroll margin brings the goals into view too.
+  task keep_in_view {
+    run while kitchen.chosen is not none
+    restart on kitchen.chosen
+
+    Window.scroll_into_view("worktop")
+  }
+
+  <section id="worktop" class="table" aria-label="The table">
     <MoveList/>
     <p class="advice" role="status">{advice.text}</p>
     <div class="board">

@@ -1,0 +1,99 @@
+// Adjusts folds by touch, on small screens.
+import test_tabs { BoundingBox, css, open_blank_tab }
+import ./geometry/plane { Point, point }
+import ./player { Player, fold }
+import ./rules/bundle { Bundle }
+import ./rules/folding { Move }
+import ./rules/menu
+
+with test_tabs
+
+const screens = [(320, 568), (360, 640), (390, 844), (667, 375), (932, 400)]
+
+fn on_phone(size: (Int, Int), title: Str, moves: [Move]) -> Player {
+  tab = open_blank_tab()
+  tab.add_touch_screen()
+  tab.set_reduced_motion(true)
+  tab.resize(size.0, size.1)
+  tab.visit("/")
+  var cook = Player { tab, expected: Bundle(menu.orders[0].crepe) }
+  cook.resume(title, moves)
+  cook
+}
+
+// Doesn't lift the finger.
+fn swipe(cook: Player, from: Point, to: Point, finger: Int = 1) {
+  (start, end) = (cook.pixel_of(from), cook.pixel_of(to))
+  cook.tab.finger_down(css("#table"), start.x, start.y, finger: finger)
+  cook.tab.finger_move(css("#table"), end.x, end.y, finger: finger)
+}
+
+fn is_within(box: BoundingBox, frame: BoundingBox) -> Bool {
+  box.x >= frame.x - 1.0
+    and box.y >= frame.y - 1.0
+    and box.x + box.width <= frame.x + frame.width + 1.0
+    and box.y + box.height <= frame.y + frame.height + 1.0
+}
+
+fn shows_table_and_goals(cook: Player, size: (Int, Int)) -> Bool {
+  window = BoundingBox { x: 0.0, y: 0.0, width: F64(size.0), height: F64(size.1) }
+  cook.tab.bounding_boxes(css("#table, .goals li, .tools button, .moves > button"))
+    .all(box => is_within(box, window))
+}
+
+test "a finger slides and swings a crease, with the goals in view all the while" {
+  set_time_limit(120s)
+  size = each(screens)
+  var cook = on_phone(size, "Four Corners", [Move.turn_over, fold(0, 0), fold(135, 0)])
+  cook.tab.tap("Fold 1")
+  cook.expected = Bundle(cook.expected.crepe)
+  board = cook.tab.bounding_box(css("#table"))
+  expect shows_table_and_goals(cook, size) and not cook.tab.overflows_horizontally(css("html"))
+  swipe(cook, point(0.0, 0.0), point(-40.0, 0.0))
+
+  // A long report of a mess takes up the most room.
+  expect cook.goals()[1].size > 45 and shows_table_and_goals(cook, size)
+  expect cook.tab.bounding_box(css("#table")) == board
+  cook.tab.finger_up()
+  expect cook.creases() == "turn (0, -40) (135, 0)"
+  cook.tab.tap("Undo")
+  swipe(cook, point(0.0, 150.0), point(-52.9, 150.0))
+  cook.tab.finger_up()
+  expect cook.creases() == "turn (10, -26) (135, 0)"
+  cook.tab.tap("Remove")
+  expect cook.has_folds(1)
+}
+
+test "a second finger can't take the crease, and a canceled touch leaves it where it was" {
+  var cook = on_phone((390, 844), "The Usual", [fold(0, 0)])
+  cook.choose_fold(1)
+  swipe(cook, point(0.0, 0.0), point(30.0, 0.0))
+  swipe(cook, point(0.0, 150.0), point(-80.0, 120.0), finger: 2)
+  cook.tab.finger_up(finger: 2)
+  expect cook.creases() == "(0, 0)"
+  if each(true, false) {
+    cook.tab.cancel_touch()
+    expect cook.creases() == "(0, 0)" and cook.chosen() == "Fold 1"
+  } else {
+    cook.tab.finger_up()
+    expect cook.creases() == "(0, 30)"
+  }
+}
+
+test "a long list takes no more room than a short one, and scrolls to the chosen fold" {
+  set_time_limit(120s)
+  size = each((320, 568), (1280, 800))
+  long = [fold(0, 0)] + List.filled(40, Move.turn_over) + [fold(90, 0)]
+  rooms = [[fold(0, 0), fold(90, 0)].list(), long].map(moves => {
+    cook = on_phone(size, "The Usual", moves)
+    for (key, shown) in [("x", "Fold 2"), ("n", "Fold 1"), ("n", "Fold 2")] {
+      cook.tab.press(key)
+      expect is_within(cook.tab.bounding_box(shown), cook.tab.bounding_box(css("#moves")))
+    }
+
+    expect shows_table_and_goals(cook, size) and not cook.tab.overflows_horizontally(css("html"))
+    cook.tab.bounding_boxes(css("#table, .tools"))
+  })
+
+  expect rooms[0] == rooms[1]
+}

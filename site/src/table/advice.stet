@@ -14,6 +14,9 @@ pub live text: Text = if kitchen.refusal is some(reason) {
   "Let go to fold, or drag back to cancel."
 }
 
+// This leaves out any drag, so it's only worked out again after a move.
+live stars_if_turned = kitchen.order.review(kitchen.work.bundle.turned_over()).stars()
+
 table explain(reason: Refusal) -> Str {
   :misses_the_crepe => "That fold missed the crepe."
   :too_many_layers  => "That's too many layers to fold again."
@@ -28,6 +31,10 @@ fn consequence(reason: Refusal) -> Text {
 
 fn next_step() -> Text {
   judged = kitchen.review
+  if @stars_if_turned > judged.stars() {
+    return "Turning it over changes the bites, and would earn more stars."
+  }
+
   if kitchen.work.fold_count() == 0 {
     return "Drag an edge over to fold it, or draw a line across from outside."
   }

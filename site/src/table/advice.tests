@@ -1,25 +1,24 @@
 import test_tabs { css }
-import ../geometry/plane { point }
+import ../geometry/plane { point, polar }
+import ../geometry/polygon
 import ../player { Player }
 
 with test_tabs
 
-fn advice(cook: Player) -> Text { cook.tab.texts(css(".advice"))[0] }
-
 test "the advice keeps up with the folding" {
   var cook = Player()
   cook.pull(point(145.0, 0.0), point(-145.0, 0.0))
-  expect advice(cook) == "Keep folding until it fits the classic cone."
+  expect cook.advice() == "Keep folding until it fits the classic cone."
   cook.pull(point(-20.0, 120.0), point(-20.0, -120.0))
   cook.pull(point(-120.0, -20.0), point(-20.0, -120.0))
-  expect advice(cook).starts_with("It fits, but the red bites")
+  expect cook.advice().starts_with("It fits, but the red bites")
 }
 
 test "a hint starts again from the chef's first fold, and Undo brings the player's folds back" {
   var cook = Player()
   cook.fold_in_eighths()
   cook.tab.click("Hint")
-  expect cook.has_folds(1) and advice(cook) == "That's 1 of the chef's 3 folds. Can you finish it?"
+  expect cook.has_folds(1) and cook.advice() == "That's 1 of the chef's 3 folds. Can you finish it?"
   cook.tab.click("Undo")
   expect cook.has_folds(3)
 }
@@ -29,7 +28,7 @@ test "the hints lead to three stars on every order" {
   cook = Player()
   for number in 1..=8 {
     while cook.tab.is_enabled("Hint") { cook.tab.click("Hint") }
-    expect advice(cook) == "Something in every bite! Serve it while it's warm."
+    expect cook.advice() == "Something in every bite! Serve it while it's warm."
     cook.tab.click("Serve")
     cook.tab.click("Skip to the end")
     expect cook.tab.texts(css(".total")) == ["{3 * number} of 24"]
@@ -41,14 +40,48 @@ test "a bundle that fits with filling outside is pointed out as a mess" {
   var cook = Player()
   cook.tab.click("Turn over")
   cook.fold_in_eighths()
-  expect advice(cook) == "It fits, but the stripes show filling on the outside."
+  expect cook.advice() == "It fits, but the stripes show filling on the outside."
 }
 
 test "a fold that would make too many layers is refused, with the reason" {
   cook = Player()
   for _ in 0..7 { cook.tab.press("f") }
-  expect cook.has_folds(7) and advice(cook) != "That's too many layers to fold again."
+  expect cook.has_folds(7) and cook.advice() != "That's too many layers to fold again."
   cook.tab.type("Angle", "-90")
   cook.tab.click("Fold along the cut")
-  expect cook.has_folds(7) and advice(cook) == "That's too many layers to fold again."
+  expect cook.has_folds(7) and cook.advice() == "That's too many layers to fold again."
+}
+
+const turn_it = "Turning it over changes the bites, and would earn more stars."
+
+fn with_berries_turned() -> Player {
+  var cook = Player()
+  cook.choose("Seven Berries")
+  for key in ["h", "h", "h", "t"] { cook.tab.press(key) }
+  cook.expected = cook.kept_work().bundle
+  cook
+}
+
+test "the advice says when turning over would earn more stars, and only then" {
+  cook = with_berries_turned()
+  expect cook.tab.count(css(".bites li:first-child .missing")) == 2 and cook.advice() == turn_it
+  cook.tab.click("Turn over")
+  expect cook.advice() == "Something in every bite! Serve it while it's warm."
+}
+
+test "that comes ahead of the help for a chosen fold, but not of a drag or a refusal" {
+  var cook = with_berries_turned()
+  middle = polygon.centroid(cook.expected.layers[0].outline)
+  cook.hold(middle, middle + point(30.0, 0.0))
+  expect cook.advice() == "Let go to fold, or drag back to cancel."
+  cook.tab.press("escape")
+  cook.tab.pointer_up()
+  cook.choose_fold(1)
+  expect cook.advice() == turn_it
+  cook.hold(polar(9.0, 56.0), polar(160.0, 56.0))
+  expect cook.advice() == "That can't be done: fold 1 would miss the crepe."
+  cook.tab.pointer_up()
+  expect cook.advice() == "That can't be done: fold 1 would miss the crepe."
+  cook.tab.click("Done")
+  expect cook.advice() == turn_it
 }

@@ -7,6 +7,7 @@ import ../rules/layer { Layer }
 import ./batter { Batter }
 import ./canvas
 import ./toppings
+import ./x_ray
 
 // What's needed to paint any layer of one crepe.
 pub data Skin { batter: Batter, crepe: Crepe }
@@ -37,14 +38,26 @@ fn Skin.paint_layer(self, pen: CanvasRenderingContext2D, layer: Layer, shadow: S
 }
 
 // Lets the fillings of every layer show through, as if the bundle were held up to the light. The
-// fruit is painted last, so that no spread hides it.
+// spreads go over the fruit's tint, to keep their colors, and under its marks, so as to hide none.
 pub fn Skin.paint_hidden(self, pen: CanvasRenderingContext2D, stack: [Layer]) {
-  for in_pieces in [false, true] {
-    for layer in stack {
-      within(pen, layer, () => @each_topping_near(layer, topping => {
-        if topping.filling.comes_in_pieces() == in_pieces { toppings.paint_shadow(pen, topping) }
-      }))
-    }
+  @paint_pieces(pen, stack, piece => x_ray.tint_piece(pen, piece))
+  for level, layer in stack {
+    // These spreads are in plain sight.
+    if level == stack.size - 1 and layer.is_face_up() { continue }
+    @each_topping_near(layer, topping => if not topping.filling.comes_in_pieces() {
+      x_ray.dot_spread(pen, topping.filling, layer.share_of(topping.outline))
+      within(pen, layer, () => x_ray.outline_spread(pen, topping))
+    })
+  }
+
+  @paint_pieces(pen, stack, piece => x_ray.mark_piece(pen, piece))
+}
+
+fn Skin.paint_pieces(self, pen: CanvasRenderingContext2D, stack: [Layer], paint: fn(Topping)) {
+  for layer in stack {
+    within(pen, layer, () => @each_topping_near(layer, topping => {
+      if topping.filling.comes_in_pieces() { paint(topping) }
+    }))
   }
 }
 

@@ -23,6 +23,16 @@ pub fn paint(pen: CanvasRenderingContext2D, smears: [Smear]) {
   }
 }
 
+// Broken stripes alone would be lost among the X-ray's dots, so this goes under those.
+pub fn wash_underside(pen: CanvasRenderingContext2D, smears: [Smear]) {
+  pen.begin_path()
+  for smear in smears {
+    if smear.side == :underside { canvas.add_outline(pen, smear.outline) }
+  }
+
+  canvas.fill(pen, "rgb(255 61 110 / 0.4)")
+}
+
 // The stripes are broken for a smear that's underneath, as hidden lines are in a drawing. Their
 // white edges keep them visible on jam and strawberries.
 fn hatch(pen: CanvasRenderingContext2D, outlines: [List<Point>], side: Side) {

@@ -40,18 +40,6 @@ pub fn paint(pen: CanvasRenderingContext2D, topping: Topping) {
   })
 }
 
-// A piece has a dot at its center, since that decides at which bite the tally counts it.
-pub fn paint_shadow(pen: CanvasRenderingContext2D, topping: Topping) {
-  colors = colors_of(topping.filling)
-  is_piece = topping.filling.comes_in_pieces()
-  canvas.trace_outline(pen, topping.outline)
-  pen.global_alpha = if is_piece { 0.4 } else if topping.filling == :cream { 0.28 } else { 0.16 }
-  canvas.fill(pen, colors.body)
-  pen.global_alpha = 0.6
-  canvas.stroke(pen, colors.body, 0.7)
-  if is_piece { canvas.disc(pen, topping.center, 1.6, colors.edge) }
-}
-
 // The ridges that a palette knife leaves. A wide stroke with a slightly narrower one on top leaves
 // a thin line that follows the outline from the inside.
 fn ridges(pen: CanvasRenderingContext2D, colors: Colors) {

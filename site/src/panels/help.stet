@@ -23,7 +23,8 @@ pub view Help(on.close) {
         </p>
         <p>
           <b>"To see inside, "</b>
-          "point at a spot, and the cut shows every layer there. Click or tap to pin it."
+          "point at a spot, and the cut shows every layer there. Click or tap to pin it. The X-ray "
+          "shows a hidden spread as dots of its color. Pink stripes are a mess."
         </p>
         <p>
           <b>"A bite "</b>

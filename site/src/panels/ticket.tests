@@ -1,6 +1,8 @@
 import test_tabs { css, wait }
 import ../geometry/plane { point }
-import ../player { Player, is_batter }
+import ../geometry/polygon
+import ../paint/x_ray
+import ../player { Player, is_batter, is_chocolate }
 
 with test_tabs
 
@@ -34,9 +36,10 @@ test "an eighth fits, and is eight layers thick" {
 test "the X-ray shows hidden chocolate, until it's turned off" {
   var cook = Player()
   cook.pull(point(145.0, 0.0), point(-145.0, 0.0))
-  through = cook.color_at(-50.0, -82.0)
+  dot = x_ray.dots_of(:chocolate, polygon.regular(point(-66.0, 20.0), 8.0, 4))[0]
+  expect is_chocolate(cook.color_at(dot.x, dot.y))
   cook.tab.click("X-ray")
-  expect is_batter(cook.color_at(-50.0, -82.0)) and cook.color_at(-50.0, -82.0).r > through.r + 15
+  expect is_batter(cook.color_at(dot.x, dot.y))
 }
 
 // Whether there's a stripe within the 7 mm that are between one and the next.

@@ -26,6 +26,9 @@ pub fn framing(folded: Bundle) -> Camera { Camera.framing(folded.corners(), 30.0
 // Someone who hasn't earned a star or touched this crepe is shown how to begin.
 live is_new = progress.total_stars == 0 and kitchen.work.moves.is_empty() and kitchen.drag is none
 
+// An open crepe is all mess, and stripes would only hide what's on it.
+live marks_mess = kitchen.shown.layers.size > 1
+
 live description = if kitchen.choice is some(chosen) {
   "The crepe, before fold {chosen.number()} of {kitchen.work.fold_count()}"
 } else {
@@ -100,7 +103,11 @@ fn paint() {
   }
 
   kitchen.skin.paint_stack(pen, kitchen.shown.layers)
-  if kitchen.sees_inside { kitchen.skin.paint_hidden(pen, kitchen.shown.layers) }
+  if kitchen.sees_inside {
+    if @marks_mess { mess.wash_underside(pen, kitchen.review.smears) }
+    kitchen.skin.paint_hidden(pen, kitchen.shown.layers)
+  }
+
   paint_review(pen)
   paint_tools(pen)
 }
@@ -120,8 +127,7 @@ fn paint_choice(pen: CanvasRenderingContext2D, chosen: Choice, pixel: F64) {
 }
 
 fn paint_review(pen: CanvasRenderingContext2D) {
-  // An open crepe is all mess, and stripes would only hide what's on it.
-  if kitchen.shown.layers.size > 1 { mess.paint(pen, kitchen.review.smears) }
+  if @marks_mess { mess.paint(pen, kitchen.review.smears) }
   if kitchen.review.fit.overhang() < nearly_fits { guides.cone_outline(pen, kitchen.review.fit) }
   if kitchen.review.fit.is_inside() { mark_faults(pen) }
 }

@@ -38,6 +38,14 @@ pub fn Order.review(self, folded: Bundle) -> Review {
   Review(folded, @cone, @customer.jaw)
 }
 
+// The bites take far longer to judge than the fit does, so this looks at that first.
+pub fn Order.stars_if_turned(self, folded: Bundle) -> Int {
+  claim result == @review(folded.turned_over()).stars()
+
+  turned = folded.turned_over()
+  if @cone.fit(turned.corners()).is_inside() { @review(turned).stars() } else { 0 }
+}
+
 // It's none if one of the chef's folds can't be made.
 pub fn Order.chef_review(self) -> Review? {
   var folded = Bundle(@crepe)

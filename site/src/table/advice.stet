@@ -15,7 +15,7 @@ pub live text: Text = if kitchen.refusal is some(reason) {
 }
 
 // This leaves out any drag, so it's only worked out again after a move.
-live stars_if_turned = kitchen.order.review(kitchen.work.bundle.turned_over()).stars()
+live stars_if_turned = kitchen.order.stars_if_turned(kitchen.work.bundle)
 
 table explain(reason: Refusal) -> Str {
   :misses_the_crepe => "That fold missed the crepe."
@@ -31,7 +31,7 @@ fn consequence(reason: Refusal) -> Text {
 
 fn next_step() -> Text {
   judged = kitchen.review
-  if @stars_if_turned > judged.stars() {
+  if judged.stars() < 3 and @stars_if_turned > judged.stars() {
     return "Turning it over changes the bites, and would earn more stars."
   }
 

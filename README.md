@@ -41,7 +41,9 @@ one has only been tried in Chromium.
   refused, and the fold stays chosen. The advice names the first such fold, by the number that it has
   in the list, and does so during a drag too.
 - Each drag, key press or removal that changes something is one step for Undo and Redo. A refused or
-  canceled one is no step. Adjusting adds nothing to the count of folds, and removing takes one off.
+  canceled one is no step. A key that's held down goes on sliding or swinging, and is one press.
+  Undo remembers 100 steps, or as many as the bundle had moves when it was opened.
+- Adjusting adds nothing to the count of folds, and removing takes one off.
 - Done, Escape and Remove show the finished bundle again, though Escape in a drag only cancels that.
   Turn over, Unfold, Hint, Fold along the cut and Serve leave too, and act on the finished bundle.
   Undo and Redo leave unless they take back or repeat a slide or swing of the chosen fold. The key of

@@ -58,12 +58,9 @@ test "a chef's fold that's slid by the keys is the player's own, until that's un
   expect cook.creases() == "(276, 0)" and cook.has_folds(1)
 }
 
-test "a key swings the crease a degree about its middle, and repeats while it's held" {
+test "a key swings the crease a degree about its middle" {
   cook = cook_with("The Usual", [fold(0, 0), fold(90, 0)])
-  cook.tab.press("p")
-  cook.tab.key_down("e")
-  cook.tab.key_repeat("e")
-  cook.tab.key_up("e")
+  for key in ["p", "e", "e"] { cook.tab.press(key) }
 
   // Its middle is at (-75, 0), so each degree takes it 1.3 mm from the center.
   expect cook.creases() == "(0, 0) (92, 3)"
@@ -71,6 +68,29 @@ test "a key swings the crease a degree about its middle, and repeats while it's 
   expect cook.creases() == "(0, 0) (91, 1)"
   cook.press_times("q", 2)
   expect cook.creases() == "(0, 0) (89, -1)"
+}
+
+test "a key that's held down goes on sliding until that's refused, and is one step" {
+  cook = cook_with("The Usual", [fold(0, -14), fold(0, -20)])
+  for key in ["n", "m"] { cook.tab.press(key) }
+  cook.tab.key_down("m")
+  for _ in 0..6 { cook.tab.key_repeat("m") }
+  cook.tab.key_up("m")
+  expect cook.creases() == "(0, -19) (0, -20)" and cook.advice().contains("fold 2 would miss")
+  cook.tab.press("ctrl+z")
+  expect cook.creases() == "(0, -15) (0, -20)"
+}
+
+test "a key that's still held when another fold is chosen makes a step for that one" {
+  cook = cook_with("The Usual", [fold(0, 0), fold(90, 0)])
+  cook.tab.press("n")
+  cook.tab.key_down("l")
+  cook.tab.click("Fold 2")
+  cook.tab.key_repeat("l")
+  cook.tab.key_up("l")
+  expect cook.creases() == "(0, 1) (90, 1)"
+  cook.tab.press("ctrl+z")
+  expect cook.creases() == "(0, 1) (90, 0)"
 }
 
 test "with no fold chosen, those keys do nothing" {

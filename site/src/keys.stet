@@ -56,17 +56,17 @@ pub fn press(event: KeyEvent) {
   if serving.served is not none { return }
   chosen = @listener.press(event, commands) else return
   repeats = chosen is :move_pin(_, _) | :turn_knife(_) | :slide(_) | :swing(_) | :undo | :redo
-  if repeats or not event.repeat { run(chosen) }
+  if repeats or not event.repeat { run(chosen, event.repeat) }
 }
 
-fn run(chosen: Action) {
+fn run(chosen: Action, is_repeat: Bool) {
   match chosen {
     :move_pin(right, down) => knife.nudge(point(right, down))
     :turn_knife(degrees) => knife.turn_to(knife.degrees + degrees)
     :fold => knife.fold_along()
     :choose(way) => choose_fold(way)
-    :slide(distance) => kitchen.slide_chosen(distance)
-    :swing(degrees) => kitchen.swing_chosen(degrees)
+    :slide(distance) => kitchen.slide_chosen(distance, is_repeat)
+    :swing(degrees) => kitchen.swing_chosen(degrees, is_repeat)
     :remove => kitchen.remove_chosen()
     :cancel => if kitchen.drag is not none {
       kitchen.cancel_drag()

@@ -28,6 +28,9 @@ pub var sees_inside = true
 pub var chosen: Size? = none
 pub live choice: Choice? = Choice(@work, try @chosen)
 
+// Whether nothing has happened since the latest adjustment.
+var has_just_adjusted = false
+
 // Why the latest fold wasn't made.
 pub var refusal: Refusal? = none
 
@@ -153,35 +156,40 @@ fn make_from(start: Folding, move: Move, is_animated: Bool = true) {
   step_to(next)
 }
 
-fn step_to(take next: Folding, adjusted: Size? = none) {
-  @history.record(replace(edit @version, Version { work: next, adjusted }))
+fn step_to(take next: Folding) {
+  @history.record(replace(edit @version, Version { work: next }))
   keep_work()
 }
 
 // A distance that's positive goes toward the side that lifts.
-pub fn slide_chosen(distance: F64) {
-  held = @choice else return
-  adjust(held.moved_to(held.crease.slid(distance)), @chosen)
+pub fn slide_chosen(distance: F64, is_repeat: Bool) {
+  fold = @choice else return
+  adjust(fold.moved_to(fold.crease.slid(distance)), @chosen, is_repeat: is_repeat)
 }
 
-pub fn swing_chosen(degrees: F64) {
-  held = @choice else return
-  pivot = Handles(held.crease, held.before.bundle).middle()
-  adjust(held.moved_to(held.crease.swung(pivot, degrees)), @chosen)
+pub fn swing_chosen(degrees: F64, is_repeat: Bool) {
+  fold = @choice else return
+  pivot = Handles(fold.crease, fold.before.bundle).middle()
+  adjust(fold.moved_to(fold.crease.swung(pivot, degrees)), @chosen, is_repeat: is_repeat)
 }
 
 pub fn remove_chosen() {
-  held = @choice else return
-  adjust(held.removed(), none)
+  fold = @choice else return
+  adjust(fold.removed(), none)
 }
 
-// `adjusted` is the fold that has been slid or swung, which stays chosen.
-fn adjust(take outcome: Outcome, adjusted: Size?) {
+// `adjusted` is the fold that has been slid or swung, which stays chosen. A key that's held down
+// makes one step, as a drag does, or a few seconds of it would push out all the others.
+fn adjust(take outcome: Outcome, adjusted: Size?, is_repeat: Bool = false) {
+  is_same_step = is_repeat and @has_just_adjusted
   settle()
   match take outcome {
-    :made(next) => {
+    :made(work) => {
+      before = replace(edit @version, Version { work, adjusted })
+      if not is_same_step { @history.record(before) }
       @chosen = adjusted
-      step_to(next, adjusted: adjusted)
+      @has_just_adjusted = true
+      keep_work()
     }
     :refused(found) => @last_obstacle = found
   }
@@ -225,6 +233,7 @@ fn settle() {
   @drag = none
   @refusal = none
   @last_obstacle = none
+  @has_just_adjusted = false
 }
 
 // Swings a flap if the work differs from what it was by one move, in either direction.

@@ -1,77 +1,121 @@
 // Plays random sessions on the page and on a plain model of it, and compares them at each step.
 import random
 import test_tabs { css }
-import ./player { Player }
-import ./rules/bundle { Bundle }
+import ./geometry/plane { Line }
+import ./player { Player, fold }
+import ./rules/folding { Folding, Move }
 import ./rules/menu
+import ./rules/refolding { are_near, refold }
+import ./table/handles { Handles }
 import ./words
 
 with test_tabs
 
-type Press = hint | turn_over | undo | redo | unfold | serve | swap_order | reload
+type Press =
+  | hint
+  | turn_over
+  | undo
+  | redo
+  | unfold
+  | serve
+  | swap_order
+  | reload
+  | choose
+  | slide
+  | swing
+  | remove
+  | escape
 
 // Most presses are hints, so that a session often gets as far as serving.
-const presses: List<Press> = Press.all + [Press.hint, :hint, :hint, :undo, :serve]
+const folding_presses: List<Press> =
+  Press.all[..8].list() + [Press.hint, :hint, :hint, :undo, :serve]
 
-// What has been done to the crepe: the number of one of the chef's folds, or none for a turn.
-type Moves = List<Int?>
+const adjusting_presses: List<Press> =
+  Press.all + [Press.choose, :slide, :slide, :swing, :swing, :undo, :undo, :redo, :turn_over]
+
+// `adjusted` is the position of the fold that was slid or swung to get here.
+data Stage { moves: List<Move> = [], adjusted: Int? = none }
 
 // `timeline` has every stage that Undo or Redo can reach, and `now` is a position in it. `left`
 // has the moves that each order had when it was last put aside.
 data Model {
   order: Int = 0,
-  timeline: List<Moves> = [[]],
+  timeline: List<Stage> = [Stage {}],
   now: Int = 0,
+  chosen: Int? = none,
   best: Map<Int, Int> = Map(),
-  left: Map<Int, Moves> = Map(),
+  left: Map<Int, List<Move>> = Map(),
 }
 
-fn Model.moves(self) -> Moves { @timeline[@now] }
+fn Model.moves(self) -> List<Move> { @timeline[@now].moves }
 
-fn Model.go_to(edit self, moves: Moves) {
+fn Model.go_to(edit self, moves: [Move], adjusted: Int? = none) {
   @timeline.truncate(@now + 1)
-  @timeline.push(moves)
+  @timeline.push(Stage { moves, adjusted })
   @now += 1
+  @chosen = adjusted
 }
 
 // Undo then takes the order's moves back one at a time, and there's nothing to redo.
 fn Model.come_back_to(edit self, order: Int) {
   @left[@order] = @moves()
   moves = @left.get(order) else []
-  @timeline = List.filled_by(moves.size + 1, count => moves[..count].list())
-  (@order, @now) = (order, moves.size)
+  @timeline = List.filled_by(moves.size + 1, count => Stage { moves: moves[..count] })
+  (@order, @now, @chosen) = (order, moves.size, none)
 }
 
-fn Model.bundle(self) -> Bundle {
-  asked = menu.orders[@order]
-  var folded = Bundle(asked.crepe)
-  for move in @moves() {
-    folded = if move is some(number) {
-      folded.folded(asked.chef_folds[number])
-    } else {
-      folded.turned_over()
-    }
+fn Model.after(self, count: Int) -> Folding {
+  Folding.replay(menu.orders[@order].crepe, @moves()[..count]) else panic("these have been made")
+}
+
+fn Model.work(self) -> Folding { @after(@moves().size) }
+
+fn Model.adjust(edit self, press: Press) {
+  at = @chosen else return
+  :fold(crease) = @moves()[at] else panic("only a fold is chosen")
+  changed: Line? = match press {
+    :slide => crease.slid(1.0)
+    :swing => crease.swung(Handles(crease, @after(at).bundle).middle(), 1.0)
+    else => none
   }
 
-  folded
+  :made(next) = refold(@work(), at, changed) else return
+  @go_to(next.moves, adjusted: if changed is none { none } else { at })
 }
 
 fn Model.press(edit self, press: Press) {
   moves = @moves()
+  asked = menu.orders[@order]
+  chefs = asked.chef_folds.map(crease => Move.fold(crease))
   match press {
-    :hint => if moves.has(none) {
-      @go_to([0])
-    } else if moves.size < menu.orders[@order].chef_folds.size {
-      @go_to(moves + [moves.size])
+    :hint => if not chefs.starts_with(moves) {
+      @go_to(chefs[..1])
+    } else if moves.size < chefs.size {
+      @go_to(chefs[..moves.size + 1])
     }
-    :turn_over => @go_to(moves + [none])
-    :undo => @now = max(@now - 1, 0)
-    :redo => @now = min(@now + 1, @timeline.size - 1)
+    :turn_over => @go_to(moves + [Move.turn_over])
+    :undo => if @now > 0 {
+      if @timeline[@now].adjusted != @chosen { @chosen = none }
+      @now -= 1
+    }
+    :redo => if @now < @timeline.size - 1 {
+      @now += 1
+      if @timeline[@now].adjusted != @chosen { @chosen = none }
+    }
     :unfold => if not moves.is_empty() { @go_to([]) }
-    :serve =>
-      @best[@order] = max(@best.get(@order) else 0, menu.orders[@order].review(@bundle()).stars())
+    :serve => {
+      judged = asked.review(@work().bundle)
+      @best[@order] = max(@best.get(@order) else 0, judged.stars())
+      if judged.fit.is_inside() { @chosen = none }
+    }
     :swap_order => @come_back_to(6 - @order)
     :reload => @come_back_to(@order)
+    :choose => {
+      folds = List.filled_by(moves.size, at => Int(at)).filter(at => moves[at] is :fold(_))
+      @chosen = folds.first_where(at => at > (@chosen else -1)) else folds.first()
+    }
+    :slide | :swing | :remove => @adjust(press)
+    :escape => @chosen = none
   }
 }
 
@@ -92,33 +136,84 @@ fn press_on_page(cook: Player, press: Press, next_title: Str) {
     }
     :swap_order => cook.choose(next_title)
     :reload => tab.reload()
+    :choose => tab.press("n")
+    :slide => tab.press("l")
+    :swing => tab.press("e")
+    :remove => tab.press("r")
+    :escape => tab.press("escape")
   }
+}
+
+fn play(edit model: Model, cook: Player, press: Press) {
+  model.press(press)
+  asked = menu.orders[model.order]
+  press_on_page(cook, press, asked.title)
+
+  // The model rounds differently, so it goes on from the page's figures once they're seen to agree.
+  kept = cook.kept_work().moves
+  if press is :slide | :swing | :remove {
+    expect are_near(kept, model.moves())
+    model.timeline[model.now].moves = kept
+  }
+
+  expect kept == model.moves()
+  work = model.work()
+  judged = asked.review(work.bundle)
+  expect cook.tab.texts(css(".ticket h2"))[0].starts_with(asked.title)
+  expect cook.listed().map(name => name == "Turn") == kept.map(move => move == :turn_over)
+  if model.chosen is some(at) {
+    expect cook.chosen() == "Fold {model.after(at + 1).fold_count()}"
+  } else {
+    expect cook.has_folds(kept.count(move => move != :turn_over)) and cook.chosen() is none
+  }
+
+  expect cook.goals() == words.goals(asked, judged).map(goal => goal.detail)
+  if judged.fit.is_inside() {
+    expect cook.tab.texts(css(".bites small")) == judged.tastes.map(words.bite_summary)
+  }
+
+  if not cook.advice().starts_with("That can't be done") {
+    expect cook.advice().starts_with("Turning it over")
+      == (asked.review(work.bundle.turned_over()).stars() > judged.stars())
+  }
+
+  expect cook.tab.is_enabled("Serve") == judged.fit.is_inside()
+  expect cook.tab.is_enabled("Undo") == (model.now > 0)
+  expect cook.tab.is_enabled("Redo") == (model.now < model.timeline.size - 1)
+  expect cook.tab.texts(css(".total")) == ["{model.best.values().sum()} of 24"]
 }
 
 // A session in Chromium takes seconds, so there are a few long ones and not hundreds of short ones.
 test "the ticket, the tools and the score always describe what's on the table" {
-  set_time_limit(180s)
+  set_time_limit(360s)
   cook = Player()
   var model = Model {}, rng = random.new(each(0..3))
   for _ in 0..60 {
-    press = presses[rng.below(presses.size)]
-    model.press(press)
-    asked = menu.orders[model.order]
-    press_on_page(cook, press, asked.title)
-    judged = asked.review(model.bundle())
-    expect cook.tab.texts(css(".ticket h2"))[0].starts_with(asked.title)
-    expect cook.has_folds(model.moves().count(move => move is not none))
-    expect cook.tab.texts(css(".goals small"))
-      == words.goals(asked, judged).map(goal => goal.detail)
-    if judged.fit.is_inside() {
-      expect cook.tab.texts(css(".bites small")) == judged.tastes.map(words.bite_summary)
-    }
-
-    expect cook.tab.is_enabled("Serve") == judged.fit.is_inside()
-    expect cook.tab.is_enabled("Undo") == (model.now > 0)
-    expect cook.tab.is_enabled("Redo") == (model.now < model.timeline.size - 1)
-    expect cook.tab.texts(css(".total")) == ["{model.best.values().sum()} of 24"]
+    play(edit model, cook, folding_presses[rng.below(folding_presses.size)])
   }
 
   expect model.best.values().sum() > 0
+}
+
+test "they describe the finished bundle too, however its folds are adjusted" {
+  set_time_limit(360s)
+  var cook = Player(), model = Model {}, rng = random.new(each(0..4)), adjustments = 0
+
+  // This fits its cone, and has folds on both sides of a turn.
+  cook.resume("The Usual", [fold(0, 0), :turn_over, fold(90, 0), fold(45, -106)])
+  model.timeline = [Stage { moves: cook.kept_work().moves }]
+  model.come_back_to(0)
+  for press in [Press.choose, :slide, :swing] { play(edit model, cook, press) }
+  for _ in 0..60 {
+    // A fold has to be chosen before it can be adjusted, and most other presses leave it.
+    if model.chosen is none and rng.below(3) > 0 { play(edit model, cook, :choose) }
+    press = adjusting_presses[rng.below(adjusting_presses.size)]
+    adjustments += Int(model.chosen is not none and press is :slide | :swing | :remove)
+    play(edit model, cook, press)
+
+    // Another order starts with nothing to adjust.
+    while model.work().fold_count() == 0 { play(edit model, cook, :hint) }
+  }
+
+  expect adjustments >= 8
 }

@@ -1,6 +1,7 @@
 import ../geometry/polygon
 import ./menu
-import ./samples { Step, Swing, fold_sample, landing, sample_crepe }
+import ./refolding { are_near, refold }
+import ./samples { Step, fold_sample, sample_crepe }
 
 fn fold(degrees: Int, offset: Int) -> Move { :fold(line(degrees, offset)) }
 fn line(degrees: Int, offset: Int) -> Line { Line.facing(F64(degrees), F64(offset)) }
@@ -74,37 +75,6 @@ test "a change is refused if a later fold would leave too many parts" {
   expect made(choose(moves, 0).moved_to(line(0, 110))).bundle.layers.size == 122
 }
 
-// A slow model. Each later crease is carried by two of its points: back through the turns that
-// came before it as they were, and then forward through those turns as they are now.
-fn model(swings: [Swing], at: Size, crease: Line?) -> Outcome {
-  var work = Folding(sample_crepe()), old_turns = List<Swing>(), new_turns = List<Swing>()
-  var number = 0
-  for position, swing in swings {
-    if swing.is_whole {
-      old_turns.push(swing)
-      new_turns.push(Swing { line: work.bundle.spine(), is_whole: true })
-      work = work.after(:turn_over) catch _ { panic("a turn is never refused") }
-      continue
-    }
-
-    number += 1
-    axis = (if position == at { crease else continue } else { swing.line }).axis(0.0)
-    ends = [-100.0, 100.0].map(along => {
-      landing(new_turns, landing(old_turns.reversed(), axis.to_world(point(along, 0.0))).0).0
-    })
-
-    carried = Line.through(ends[0], ends[1]) else panic("the points are 200 mm apart")
-    work = work.after(:fold(carried)) catch reason { return refusal(number, reason) }
-  }
-
-  :made(work)
-}
-
-fn is_near(found: Move, expected: Move) -> Bool {
-  (:fold(a), :fold(b)) = (found, expected) else return found == expected
-  a.normal.distance_to(b.normal) < 1e-9 and a.offset.is_near(b.offset, 1e-6)
-}
-
 test "any change comes out as the slow model has it" (steps: List<Step>, slide: i8, turn: i8) {
   swings = fold_sample(steps).swings
   moves = swings.map(swing => if swing.is_whole { Move.turn_over } else { Move.fold(swing.line) })
@@ -114,12 +84,11 @@ test "any change comes out as the slow model has it" (steps: List<Step>, slide: 
     expect chosen.moved_to(chosen.crease) == :made(finished)
     crease = chosen.crease.slid(F64(slide) * 0.37).turned(F64(turn) * 0.23)
     for (found, expected) in [
-      (chosen.moved_to(crease), model(swings, at, crease)),
-      (chosen.removed(), model(swings, at, none)),
+      (chosen.moved_to(crease), refold(finished, at, crease)),
+      (chosen.removed(), refold(finished, at, none)),
     ] {
       if found is :made(next) and expected is :made(modeled) {
-        expect next.moves.size == modeled.moves.size
-        for i, move in next.moves { expect is_near(move, modeled.moves[i]) }
+        expect are_near(next.moves, modeled.moves)
         expect Folding.replay(sample_crepe(), next.moves) == next
       } else {
         expect found == expected

@@ -61,6 +61,33 @@ proof fn stays_refused(flat: Crepe, moves: [Move], count: Int) {
   if count < moves.size { stays_refused(flat, moves[..moves.size - 1], count) }
 }
 
+// Whether this is what comes of making these moves after the earlier ones, on the same crepe.
+pub spec fn Folding.goes_on_from(self, earlier: Folding, moves: [Move]) -> Bool {
+  identical(@bundle.crepe, earlier.bundle.crepe) and identical(@moves, earlier.moves + moves)
+}
+
+// No bundle has a move that was refused.
+pub proof fn is_dead_end(stage: Folding, move: Move) {
+  require known_moved(stage.bundle, move) is none
+  claim every other: Folding {
+    count = stage.moves.size
+    not (identical(other.bundle.crepe, stage.bundle.crepe)
+      and other.moves.size > count
+      and identical(other.moves[..count], stage.moves)
+      and identical(other.moves[count], move))
+  }
+
+  prove every other: Folding {
+    if other.moves.size > stage.moves.size {
+      made_by(other.bundle.crepe, other.moves[..stage.moves.size + 1]) is not none
+    }
+  } by {
+    if other.moves.size > stage.moves.size {
+      stays_refused(other.bundle.crepe, other.moves, stage.moves.size + 1)
+    }
+  }
+}
+
 pub fn Folding.after(self, move: Move) -> Folding {
   claim if succeeds { identical(result.bundle.cooked, @bundle.cooked) }
 

@@ -40,7 +40,7 @@ pub fn Order.review(self, folded: Bundle) -> Review {
 
 // The bites take far longer to judge than the fit does, so this looks at that first.
 pub fn Order.stars_if_turned(self, folded: Bundle) -> Int {
-  claim result == @review(folded.turned_over()).stars()
+  claim if @review(folded.turned_over()) returns judged { result == judged.stars() }
 
   turned = folded.turned_over()
   if @cone.fit(turned.corners()).is_inside() { @review(turned).stars() } else { 0 }

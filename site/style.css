@@ -322,7 +322,7 @@ dialog.titled { width: min(780px, 100vw - 24px); max-width: none }
 /* A phone that's on its side only has room for them beside the table. */
 @media (max-height: 520px) and (min-width: 560px) {
   .kitchen.adjusting { grid-template: "table ticket" auto "table forecast" 1fr "table cut" auto / minmax(0, 1fr) minmax(200px, 36%) }
-  .adjusting .table { position: sticky; height: max(100svh - 16px, 260px); scroll-margin: 8px }
+  .adjusting .table { position: static; height: max(100svh - 16px, 260px); scroll-margin: 8px }
   .adjusting .advice { font-size: 0.85rem }
   .adjusting .tool { flex: auto; min-width: 0; padding-inline: 0 }
   .adjusting .serve { padding-inline: 10px }

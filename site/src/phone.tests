@@ -97,3 +97,14 @@ test "a long list takes no more room than a short one, and scrolls to the chosen
 
   expect rooms[0] == rooms[1]
 }
+
+test "choosing a fold brings the goals back into view, if the page had been scrolled" {
+  set_time_limit(120s)
+  size = each(screens)
+  cook = on_phone(size, "The Usual", [fold(0, 0), fold(90, 0)])
+  for _ in 0..2 {
+    cook.tab.scroll_by(css(".ticket"), 0.0, 300.0)
+    cook.tab.press("n")
+    expect shows_table_and_goals(cook, size)
+  }
+}

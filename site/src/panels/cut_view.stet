@@ -1,5 +1,6 @@
 // The cut through the bundle, and what's under its pin.
 import browser
+import ../kitchen
 import ../knife
 import ../paint/canvas
 import ../paint/cut
@@ -10,7 +11,8 @@ live summary = words.under_pin(knife.section.depth_at(0.0), knife.section.fillin
 
 pub view CutView() {
   task repaint {
-    restart on knife.section, screen.size
+    // Choosing a fold can change this panel's width.
+    restart on knife.section, kitchen.chosen, screen.size
 
     await next_draw()
     if canvas.wipe(document.element("canvas#cut")) is some(sheet) {

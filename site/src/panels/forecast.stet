@@ -29,7 +29,8 @@ fn paint() {
 
 pub view Forecast() {
   task repaint {
-    restart on kitchen.shown, kitchen.sees_inside, screen.size
+    // Choosing a fold can change this panel's width.
+    restart on kitchen.shown, kitchen.sees_inside, kitchen.chosen, screen.size
 
     await next_draw()
     paint()

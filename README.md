@@ -50,6 +50,8 @@ one has only been tried in Chromium.
   a tool that's disabled doesn't leave. After a reload or a choice of order, no fold is chosen.
 - A chef's fold that has been moved is the player's own, unless it's put back exactly.
 - What's served, scored and kept is always the finished bundle.
+- The list keeps to one row, which scrolls. On a phone, choosing a fold puts the goals right under
+  the table, or beside it if the phone is on its side, and scrolls to show both.
 
 ## What's kept
 
@@ -89,21 +91,25 @@ outlines are deepest, and in each part of a topping that it reaches.
 | A bundle that fits can be served. | If it goes in at any angle that's tried, which includes every whole degree, it's said to fit, and sits at most 3 mm higher than it does there. One that's said to fit is never refused. | How deep it goes at one angle, and that the search comes within 0.1 mm of the best angle of all. |
 | Praise is true of the earlier bites. | A compliment that's marked as looking back is only chosen if there were earlier bites, and none lacked a filling or was too thick. | Which words look back, and that the page passes all the earlier bites. |
 | A bundle that you come back to is the one that you left. | Making a bundle's moves again on its crepe gives the very same bundle. | Writing the moves as text and reading them back, that a seed gives the same order, and when the page saves and loads. |
+| An adjusted bundle is the one that its listed moves make. | It's the very bundle that those moves give on the same open crepe, and so is the stage that's shown for a chosen fold. | That the list and the panels show it, and that only the finished bundle is served, scored and kept. |
+| A change happens whole or not at all. | A change that's made keeps the earlier moves exactly, and the later ones in their order. Each later crease faces as it did, and up to the first turn it's the very same line. With no later turn, a change is never refused if its moves could be made by hand. | How far creases shift after a turn, and when that's refused. That the advice names the first fold that fails, and why. That a refusal leaves the page as it was, and one Undo gives the bundle back. Turning a drag or a key into a crease. |
 | Every order can earn three stars. | For an order that the cook makes up, this is checked on every call. | For the eight on the menu, a test plays the chef's folds. That the cook finds an order at all. |
 
 It's also proved that a bundle in its order's cone earns a star for each of the three goals that it
 meets, that one that doesn't fit earns none, and that recording a score never lowers an order's
-stars, adds folds for the same stars, or changes another order's. The proofs are about calls that
-return, so they don't rule out a panic.
+stars, adds folds for the same stars, or changes another order's. The stars that the advice counts
+for turning over are those of the turned bundle, though when it speaks is only tested. The proofs are
+about calls that return, so they don't rule out a panic.
 
 The tests compare layers, depths, cuts, smears and bites with a slow model that follows single spots
-through the folds, and the fit with one that tries every twentieth of a degree. They use up to six
+through the folds, and the fit with one that tries every twentieth of a degree. Adjusted folds are
+compared with a model that carries two points of each crease through the turns. They use up to six
 generated folds and turns, both square and askew. Page tests drag, interrupt and serve as a person
-would, in one tab and in several, and read back the figures and some pixels of each picture. They
-also damage what's saved, and fill the browser's storage. Random sessions of hints, turns, undoing,
-serving, changing orders and reloading are compared with a plain model. Nothing about the drawing,
-the dragging or the page's state is proved, which includes when a score counts and when Next order
-takes a press.
+would, in one tab and in several, by touch on five sizes of phone, and read back the figures and some
+pixels of each picture. They also damage what's saved, and fill the browser's storage. Random
+sessions of hints, turns, adjusting, undoing, serving, changing orders and reloading are compared
+with a plain model. Nothing about the drawing, the dragging or the page's state is proved, which
+includes when a score counts and when Next order takes a press.
 
 ## Rules that the brief leaves open
 
@@ -128,8 +134,8 @@ takes a press.
 - A press within 7 mm of the crepe takes hold of it, and one that's farther off draws a line.
 - Turning over can change the bites. When the finished bundle would earn more stars turned over, the
   advice says so, ahead of anything but a refusal. It doesn't while the panels are following a drag.
-- The X-ray shows each spread as an outline and dots, in its color on the ticket. No spread's dots
-  cover another's. Only a mess has stripes.
+- The X-ray shows each hidden spread as an outline and dots, in its color on the ticket. No spread's
+  dots cover another's. Only a mess has stripes, and the X-ray adds a pink wash to one underneath.
 - Hints cost no stars.
 - A score counts from the moment of serving, for the order that was served, however the meal is
   left.
@@ -142,11 +148,13 @@ Everything is in site/src. geometry/ and rules/ are plain functions, and rules/ 
 claims. paint/ draws. kitchen.stet, knife.stet, progress.stet, shelf.stet and
 counter/serving.stet have the state, and the views are in table/, panels/ and counter/.
 
-It uses Stet's look, icons, dialog, shortcuts and extra/undo. These were left:
+It uses Stet's look, icons, dialog, shortcuts, list_keys and extra/undo. These were left:
 
 - extra/gestures and extra/zoomable, because a drag here is a fold, and the view frames itself.
 - storage.records for the folds, because it loads after the page has opened, and storage.slot,
   because it has one fixed key. shelf.stet uses Storage, with a key for each order.
 - extra/data_table, because the bites are a short list in a fixed order, with nothing to sort.
 - toasts, because advice has a line of its own above the crepe, where the player is looking.
-- tabs and tooltips, because every panel is in view during a drag, and each tool shows its name.
+- tabs and tooltips, because every panel is in view during a drag, and each tool shows its name. The
+  list of moves isn't tabs either, since it usually has none selected, and the arrows move the pin.
+- extra/sortable, because moves are never put in another order.

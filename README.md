@@ -13,6 +13,13 @@ one has only been tried in Chromium.
     stet prove          # proves the claims
     stet release        # writes the site to site/dist
 
+## An open question
+
+Should fruit stay in a wad that goes on the saucer? SPEC.md says that each piece is eaten exactly
+once, and the saucer's ticket doesn't mention fruit. So for now the customer picks the pieces out and
+eats them, and only the crepe and its spreads are left. To leave them in the wad, that rule would
+have to become "eaten or left on the saucer".
+
 ## How to play
 
 - **Fold** by dragging any part of the crepe to where it should land. Or start beside it and draw a
@@ -52,6 +59,21 @@ one has only been tried in Chromium.
 - What's served, scored and kept is always the finished bundle.
 - The list keeps to one row, which scrolls. On a phone, choosing a fold puts the goals right under
   the table, or beside it if the phone is on its side, and scrolls to show both.
+
+## The saucer
+
+- A bite that's too thick for the customer is torn off by hand and put on a saucer, unchewed. One
+  that's exactly at their limit is chewed. The bites and the stars are the same either way.
+- Each piece of fruit whose center is in the wad is picked out and eaten first. The tally counts it
+  at that bite, and the notes say how many were picked out.
+- Each serving starts with no saucer, and it appears with the first wad. Each wad shows its bite's
+  number, and stays through the verdict. They cover neither the face, the remark nor the verdict, on
+  a phone too. The picture's description says how many there are, if there are any.
+- The bite keeps its row in the notes, marked "on the saucer", and can be picked like any other. Its
+  remark gives the layers and whatever it lacks, and doesn't speak of chewing or of a mouthful.
+- If every bite was too thick, the closing remark is "I couldn't bite through any of it.", whatever
+  the stars.
+- A meal ends the same way whether it's watched or skipped.
 
 ## What's kept
 
@@ -134,6 +156,7 @@ includes when a score counts and when Next order takes a press.
 - A press within 7 mm of the crepe takes hold of it, and one that's farther off draws a line.
 - Turning over can change the bites. When the finished bundle would earn more stars turned over, the
   advice says so, ahead of anything but a refusal. It doesn't while the panels are following a drag.
+- When a clean bundle fits but has bad bites, the advice is to serve it or to choose a fold to adjust.
 - The X-ray shows each hidden spread as an outline and dots, in its color on the ticket. No spread's
   dots cover another's. Only a mess has stripes, and the X-ray adds a pink wash to one underneath.
 - Hints cost no stars.

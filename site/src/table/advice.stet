@@ -56,5 +56,5 @@ fn next_step() -> Text {
     return "It fits, but the stripes show filling on the outside."
   }
 
-  "It fits, but the red bites will disappoint. Serve it, or undo and try again."
+  "It fits, but the red bites will disappoint. Serve it, or choose a fold above to adjust it."
 }

@@ -1,7 +1,7 @@
 import test_tabs { css }
 import ../geometry/plane { point, polar }
 import ../geometry/polygon
-import ../player { Player }
+import ../player { Player, fold }
 
 with test_tabs
 
@@ -12,6 +12,13 @@ test "the advice keeps up with the folding" {
   cook.pull(point(-20.0, 120.0), point(-20.0, -120.0))
   cook.pull(point(-120.0, -20.0), point(-20.0, -120.0))
   expect cook.advice().starts_with("It fits, but the red bites")
+}
+
+test "a bundle that fits with bad bites can be served or adjusted" {
+  var cook = Player()
+  cook.resume("The Critic", [fold(0, 0), fold(90, 0), fold(135, 0)])
+  expect cook.advice()
+    == "It fits, but the red bites will disappoint. Serve it, or choose a fold above to adjust it."
 }
 
 test "a hint starts again from the chef's first fold, and Undo brings the player's folds back" {

@@ -32,30 +32,30 @@ pub fn on_bite(taste: Taste, earlier: [Taste]) -> Remark {
   }
 
   number = earlier.size
-  var complaints = List<Text>()
-  if taste.is_too_thick { complaints.push(too_thick(taste.bite.thickness(), number)) }
-  if taste.is_dry {
-    complaints.push(pick(number, [
-      "Dry! That was nothing but crepe.",
-      "So dry. Is there any water?",
-      "A dry mouthful. Not a thing in it.",
-    ]))
-  } else if not taste.is_full() {
-    complaints.push(lacking(taste.missing, number))
+  if taste.is_too_thick {
+    return Remark { mood: :strained, text: on_wad(taste, number) }
   }
 
-  mood = if taste.is_too_thick {
-    Mood.strained
-  } else if taste.is_dry {
-    Mood.parched
-  } else {
-    Mood.let_down
+  if not taste.is_dry {
+    return Remark { mood: :let_down, text: lacking(taste.missing, number) }
   }
 
-  Remark { mood, text: complaints.join(" ") }
+  text = pick(number, [
+    "Dry! That was nothing but crepe.",
+    "So dry. Is there any water?",
+    "A dry mouthful. Not a thing in it.",
+  ])
+  Remark { mood: :parched, text }
 }
 
 pub fn on_finishing(judged: Review) -> Remark {
+  claim (result.text == "I couldn't bite through any of it.")
+    == every taste in judged.tastes { taste.is_too_thick }
+
+  if judged.tastes.all(taste => taste.is_too_thick) {
+    return Remark { mood: :strained, text: "I couldn't bite through any of it." }
+  }
+
   match judged.stars() {
     3 => Remark { mood: :delighted, text: "Something in every bite. I'll be back tomorrow!" }
     2 => Remark { mood: :eager, text: "Not bad at all. It was one thing short of perfect." }
@@ -113,11 +113,18 @@ fn lacking(missing: [Filling], number: Size) -> Text {
   ])
 }
 
-fn too_thick(count: Int, number: Size) -> Text {
-  pick(number, [
-    "Mmph! {count} layers is too thick.",
-    "Too thick! That's {count} layers of chewing.",
-  ])
+// A wad is never in the mouth, so nothing here speaks of chewing it.
+fn on_wad(taste: Taste, number: Size) -> Text {
+  count = taste.bite.thickness()
+  too_thick =
+    pick(number, ["Oof! {count} layers is too thick.", "Too thick! I can't manage {count} layers."])
+  if taste.is_dry {
+    "{too_thick} It's dry, with no {listed(taste.missing, conjunction: "or")}."
+  } else if taste.is_full() {
+    too_thick
+  } else {
+    "{too_thick} {lacking(taste.missing, number)}"
+  }
 }
 
 fn pick(number: Size, choices: [Text]) -> Text { choices[number % choices.size] }

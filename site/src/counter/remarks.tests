@@ -1,6 +1,8 @@
 import ../geometry/plane { Point }
+import ../player { fold, order_named }
 import ../rules/bite { Placed }
 import ../rules/crepe { Morsel, Stuff }
+import ../rules/folding { Folding, Move }
 import ../rules/mess
 import ../rules/probe { Probe }
 import ../rules/review
@@ -30,6 +32,34 @@ test "a remark names every fault, however it's worded" (number: u8) {
   no_kiwi = on_bite(tasting([:batter, :spread(:jam)], 10), good_bites(number))
   expect no_kiwi.mood == :let_down
   expect no_kiwi.text.lower_ascii().contains("kiwi") and not no_kiwi.text.contains("jam")
+}
+
+test "a remark on a wad gives its layers and what it lacks, and doesn't speak of eating it" {
+  (contents, lacks) = each<(List<Stuff>, List<Filling>)>(
+    ([:batter], [:jam, :kiwi]),
+    ([:spread(:jam)], [:kiwi]),
+    ([:spread(:jam), :piece(:kiwi, 0)], []),
+  )
+
+  // The wording comes round again after six bites.
+  said = on_bite(tasting(contents, 16), good_bites(each(0..6))).text.lower_ascii()
+  expect said.contains("16 layers") and said.contains("too thick")
+  expect Filling.all.filter(filling => said.contains(filling.label)) == lacks
+  for word in ["chew", "mouth", "mmph", "water"] { expect not said.contains(word) }
+}
+
+test "the closing remark is about the thickness if every bite was too thick, whatever the stars" {
+  (title, first, stars) = each<(Text, List<Move>, Int)>(
+    ("Cream Tea", [fold(0, 0)], 1),
+    ("The Usual", [:turn_over, fold(0, 0)], 0),
+    ("Wobbly Tooth", [fold(0, 0)], 2),
+  )
+  asked = order_named(title)
+  work = Folding.replay(asked.crepe, first + [fold(90, 0), fold(135, 0)]) else panic("they miss")
+  judged = Review(work.bundle, asked.cone, 7)
+  expect judged.stars() == stars
+  expect on_finishing(judged).text == "I couldn't bite through any of it."
+  expect on_finishing(Review(work.bundle, asked.cone, 8)).text != on_finishing(judged).text
 }
 
 test "a trace of a spread counts, but is noticed" {

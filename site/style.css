@@ -235,6 +235,7 @@ canvas { display: block; width: 100%; height: 100% }
 .notes .bites button:is(:hover, [aria-pressed="true"]) { background: rgb(246 196 83 / 0.22) }
 .notes .said { font-size: 0.875rem }
 .notes small { flex: none }
+.notes .left-over { display: block; font-style: italic }
 .notes .bites small.muted { color: var(--muted-foreground) }
 .notes p { font-size: 0.875rem }
 .notes .tally { margin-top: auto }

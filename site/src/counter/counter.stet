@@ -9,6 +9,11 @@ import ../screen
 import ./serving
 import ./verdict { Verdict }
 
+live description: Text = match serving.served?.wads().size else 0 {
+  0 => "{kitchen.order.customer.label}, with the crepe"
+  count => "{kitchen.order.customer.label}, with {count.with_noun("wad", "wads")} of crepe on the saucer"
+}
+
 fn paint() {
   sheet = canvas.wipe(document.element("canvas#scene")) else return
   (some(current), some(remark)) = (serving.served, serving.remark) else return
@@ -36,11 +41,7 @@ pub view Counter() {
 
   <section class="table counter" aria-label="The counter">
     <div class="board">
-      <canvas
-        id="scene"
-        role="img"
-        aria-label="{kitchen.order.customer.label}, with the crepe"
-      ></canvas>
+      <canvas id="scene" role="img" aria-label={@description}></canvas>
       <p class="speech" role="status">{serving.remark?.text else ""}</p>
       if serving.has_verdict and serving.served is some(current) {
         <Verdict judged={current.review}/>

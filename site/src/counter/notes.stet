@@ -8,6 +8,7 @@ import ./serving
 
 pub view Notes(current: Meal) {
   wanted = kitchen.order.crepe.fillings()
+  wads = current.wads()
 
   <section class="panel notes" aria-label="Tasting notes">
     <h2>"{kitchen.order.customer.label} says"</h2>
@@ -25,6 +26,7 @@ pub view Notes(current: Meal) {
             <span class="said">{remarks.on_bite(taste, current.tasted()[..i]).text}</span>
             <small class.muted={not taste.is_too_thick}>
               {words.layers(taste.bite.thickness())}
+              if wads.has(i) { " " <span class="left-over">"on the saucer"</span> }
             </small>
           </button>
         </li>

@@ -54,6 +54,16 @@ pub fn Meal.finish(edit self) {
 
 pub fn Meal.tasted(self) -> [Taste] { @review.tastes[..@bites_taken] }
 
+// The positions of the bites so far that were too thick, and so were torn off and not chewed.
+pub fn Meal.wads(self) -> List<Size> {
+  var found = List<Size>()
+  for i, taste in @tasted() {
+    if taste.is_too_thick { found.push(i) }
+  }
+
+  found
+}
+
 // The centers of the circles that the first few bites take.
 pub fn Meal.mouths_of_first(self, count: Size) -> List<Point> {
   @review.tastes.first_items(count).flat_map(taste => taste.bite.mouths)

@@ -1,3 +1,4 @@
+import ../geometry/plane { Line, point }
 import ./menu
 
 expect Meal.serve(menu.orders[0], Bundle(menu.orders[0].crepe)) is none
@@ -20,3 +21,39 @@ test "by the last bite, every piece and every morsel of spread has been eaten" {
     }
   }
 }
+
+// An eighth fits the cone. Each further crease is near its middle, and makes part of it thicker.
+fn serve_thickened(asked: Order, creases: [(u8, i8)]) -> Meal? {
+  var folded = Bundle(asked.crepe)
+  for degrees in [0.0, 90.0, 135.0] { folded = folded.folded(Line.facing(degrees, 0.0)) }
+  for (turn, offset) in creases.first_items(3) {
+    crease = Line.facing(F64(turn) * 37.0, F64(offset) / 2.0).moved(point(-40.0, -90.0))
+    folded = folded.folded(crease) catch :misses_the_crepe { continue }
+  }
+
+  Meal.serve(asked, folded)
+}
+
+test "the saucer has each bite so far that's over the limit, and skipping ends the same way" (
+  number: u8,
+  creases: List<(u8, i8)>,
+) {
+  asked = menu.orders[number % menu.orders.size]
+  var meal = serve_thickened(asked, creases) else return
+  var expected = List<Size>(), skips = List<Meal>()
+  for i, taste in copy meal.review.tastes {
+    expect meal.wads() == expected
+    var skipped = copy meal
+    skipped.finish()
+    skips.push(skipped)
+    meal.take_bite()
+    if taste.bite.thickness() > asked.customer.jaw { expected.push(i) }
+  }
+
+  expect meal.wads() == expected and skips.all(skipped => skipped == meal)
+}
+
+// The generated meals include some with both kinds of bite.
+expect serve_thickened(menu.orders[4], [(2, 100)]) is some(meal)
+  and meal.review.tastes.any(taste => taste.is_too_thick)
+  and meal.review.tastes.any(taste => not taste.is_too_thick)

@@ -1,0 +1,119 @@
+// Serves bundles with bites that are too thick.
+import test_tabs { css, wait }
+import ../player { Player, fold }
+
+with test_tabs
+
+const thick_corner: List<(Int, Int)> = [(0, 0), (90, 0), (135, 0), (220, 137)]
+const thick_third: List<(Int, Int)> = [(63, 9), (326, 70), (274, 35), (338, -66), (260, 53)]
+const thick_tip: List<(Int, Int)> = [(0, 0), (90, 0), (135, 0), (65, -24)]
+const all_thick: List<(Int, Int)> = [(0, 0), (90, 0), (135, 0), (290, 115), (125, -24)]
+const eighth: List<(Int, Int)> = [(0, 0), (90, 0), (135, 0)]
+
+// With reduced motion, the first bite comes at 1.4 s, and another every 2 s after that.
+fn serve(title: Str, creases: [(Int, Int)]) -> Player {
+  var cook = Player()
+  cook.resume(title, creases.map(((degrees, offset)) => fold(degrees, offset)))
+  cook.tab.click("Serve")
+  cook
+}
+
+fn speech(cook: Player) -> Text { cook.tab.texts(css(".speech"))[0] }
+fn rows(cook: Player) -> List<Text> { cook.tab.texts(css(".notes small")) }
+fn description(cook: Player) -> Text { cook.tab.name_of(css("#scene")) }
+fn stars(cook: Player) -> Text { cook.tab.name_of(css(".verdict .stars")) }
+
+// Checks each place that tells of the saucer against the numbers of the bites that should be on it.
+fn expect_wads(cook: Player, numbers: [Int]) {
+  expect cook.tab.texts(css(".notes li:has(.left-over) .bite-number"))
+    == numbers.map(number => "{number}")
+  expect description(cook).cut(',').1 == match numbers.size {
+    0 => " with the crepe"
+    1 => " with 1 wad of crepe on the saucer"
+    count => " with {count} wads of crepe on the saucer"
+  }
+}
+
+test "a thick bite goes on the saucer and stays there, and a dry one doesn't" {
+  cook = serve("Cream Tea", thick_corner)
+  expect_wads(cook, [])
+  wait(1500ms)
+  expect speech(cook) == "Oof! 16 layers is too thick."
+  for _ in 0..7 {
+    expect_wads(cook, [1])
+    wait(2s)
+  }
+
+  expect rows(cook) == ["16 layers on the saucer"] + List.filled(5, Text("8 layers"))
+  expect cook.tab.texts(css(".said"))[5] == "A dry mouthful. Not a thing in it."
+  expect stars(cook) == "1 of 3 stars"
+}
+
+const third_rows: List<Text> = [
+  "10 layers",
+  "10 layers",
+  "16 layers on the saucer",
+  "10 layers",
+  "10 layers",
+]
+
+test "a bite at the limit is chewed, and one on the saucer can still be traced" {
+  cook = serve("Bullseye", thick_third)
+  wait(3500ms)
+  expect rows(cook).size == 2
+  expect_wads(cook, [])
+  wait(2s)
+  expect_wads(cook, [3])
+  wait(8s)
+  expect_wads(cook, [3])
+  expect rows(cook) == third_rows and stars(cook) == "2 of 3 stars"
+  expect cook.tab.has_text(css(".origins h2"), "Where bite 5 came from")
+  cook.tab.click(css(".notes button", showing: "on the saucer"))
+  expect cook.tab.has_text(css(".origins h2"), "Where bite 3 came from")
+}
+
+test "skipping puts each wad on the saucer once, and serving again starts without it" {
+  cook = serve("Bullseye", thick_third)
+  cook.tab.click("Skip to the end")
+  expect_wads(cook, [3])
+  expect rows(cook) == third_rows
+  cook.tab.click("Back to the table")
+  cook.tab.press("s")
+  expect_wads(cook, [])
+  wait(5500ms)
+  expect rows(cook).size == 3
+  cook.tab.click("Skip to the end")
+  wait(10s)
+  expect_wads(cook, [3])
+  expect rows(cook) == third_rows
+}
+
+test "the verdict follows by itself when the last bite goes on the saucer" {
+  cook = serve("Cream Tea", thick_tip)
+  wait(9500ms)
+  expect_wads(cook, [])
+  wait(2s)
+  expect speech(cook) == "Too thick! I can't manage 16 layers. Jam would have been nice."
+  wait(2s)
+  expect_wads(cook, [6])
+  expect speech(cook) == "Well, it was a crepe." and stars(cook) == "1 of 3 stars"
+}
+
+test "a customer who couldn't bite through any of it says so, and gives the usual stars" {
+  cook = serve("Cream Tea", all_thick)
+  if each(true, false) { wait(10s) } else { cook.tab.click("Skip to the end") }
+  expect_wads(cook, [1, 2, 3, 4])
+  expect rows(cook) == List.filled(4, Text("16 layers on the saucer"))
+  expect speech(cook) == "I couldn't bite through any of it." and stars(cook) == "2 of 3 stars"
+}
+
+test "there's no saucer if no bite is too thick" {
+  cook = serve("The Critic", eighth)
+  for _ in 0..8 {
+    expect_wads(cook, [])
+    wait(2s)
+  }
+
+  expect rows(cook) == List.filled(6, Text("8 layers")) and stars(cook) == "2 of 3 stars"
+  expect speech(cook) == "Not bad at all. It was one thing short of perfect."
+}

@@ -1,6 +1,7 @@
-// Adjusts folds by touch, on small screens.
-import test_tabs { BoundingBox, css, open_blank_tab }
+// Adjusts folds by touch, and looks at the saucer, on small screens.
+import test_tabs { BoundingBox, css, open_blank_tab, wait }
 import ./geometry/plane { Point, point }
+import ./paint/saucer
 import ./player { Player, fold }
 import ./rules/bundle { Bundle }
 import ./rules/folding { Move }
@@ -106,5 +107,44 @@ test "choosing a fold brings the goals back into view, if the page had been scro
     cook.tab.scroll_by(css(".ticket"), 0.0, 300.0)
     cook.tab.press("n")
     expect shows_table_and_goals(cook, size)
+  }
+}
+
+// Where an oval of the scene is in the window.
+fn box_of(cook: Player, center: Point, radii: Point) -> BoundingBox {
+  scene = cook.tab.bounding_box(css("#scene"))
+  (low, high) = (cook.scene_pixel_of(center - radii), cook.scene_pixel_of(center + radii))
+  BoundingBox {
+    x: scene.x + low.x,
+    y: scene.y + low.y,
+    width: high.x - low.x,
+    height: high.y - low.y,
+  }
+}
+
+test "every wad is in view at the verdict, clear of that and of the remark" {
+  set_time_limit(240s)
+  size = each(screens.list() + [(768, 1024), (1280, 800)])
+
+  // No meal has more than seven bites.
+  (title, creases, count) = each<(Text, List<Move>, Int)>(
+    ("Cream Tea", [fold(135, 0), fold(290, 115), fold(125, -24)], 4),
+    ("Wobbly Tooth", [fold(130, -30)], 7),
+  )
+  cook = on_phone(size, title, [fold(0, 0), fold(90, 0)] + creases)
+  cook.tab.tap("Serve")
+  wait(16s)
+  expect cook.tab.name_of(css("#scene")).ends_with("with {count} wads of crepe on the saucer")
+  expect cook.tab.texts(css(".speech")) == ["I couldn't bite through any of it."]
+  expect cook.tab.name_of(css(".verdict .stars")) == "2 of 3 stars"
+  places = List.filled_by(count, position => saucer.place(position, count))
+  expect cook.sees_saucer() and places.all(place => cook.sees_wad(place))
+
+  window = BoundingBox { x: 0.0, y: 0.0, width: F64(size.0), height: F64(size.1) }
+  others = cook.tab.bounding_boxes(css(".speech, .verdict"))
+  wads = places.map(place => box_of(cook, place, saucer.wad_radii))
+  for box in wads + [box_of(cook, saucer.center, saucer.radii)] {
+    expect is_within(box, window) and is_within(box, cook.tab.bounding_box(css("#scene")))
+    expect not others.any(other => other.overlaps(box))
   }
 }

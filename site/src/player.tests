@@ -1,6 +1,8 @@
 // Plays the game as a person would. Positions are in millimeters on the table.
 import test_tabs { BrowserTab, TestColor, css, open_blank_tab, wait }
 import ./geometry/plane { Line, Point, point }
+import ./paint/eating
+import ./paint/saucer
 import ./rules/bundle { Bundle }
 import ./rules/folding { Folding, Move }
 import ./rules/kept
@@ -154,3 +156,26 @@ pub fn Player.listed(self) -> List<Text> { @tab.texts(css(".moves li")) }
 pub fn Player.chosen(self) -> Text? { @tab.texts(css(".moves [aria-pressed=true]")).first() }
 pub fn Player.goals(self) -> List<Text> { @tab.texts(css(".goals small")) }
 pub fn Player.advice(self) -> Text { @tab.texts(css(".advice"))[0] }
+
+// At the counter, positions are in millimeters of the scene.
+pub fn Player.scene_pixel_of(self, spot: Point) -> Point {
+  box = @tab.bounding_box(css("#scene"))
+  size = point(box.width, box.height)
+  eating.framing(size).to_pixel(spot, size)
+}
+
+pub fn Player.scene_color_at(self, spot: Point) -> TestColor {
+  pixel = @scene_pixel_of(spot)
+  @tab.color_at(css("#scene"), pixel.x, pixel.y)
+}
+
+// This looks at its left rim, which is clear of any wad and of the customer's shirt.
+pub fn Player.sees_saucer(self) -> Bool {
+  is_cream(@scene_color_at(saucer.center - point(saucer.radii.x - 3.0, 0.0)))
+}
+
+// A wad is crepe, with a red badge.
+pub fn Player.sees_wad(self, spot: Point) -> Bool {
+  badge = @scene_color_at(spot + saucer.badge_offset - point(0.65 * saucer.badge_radius, 0.0))
+  badge.r > 150 and badge.g < 100 and is_batter(@scene_color_at(spot + point(11.0, -6.0)))
+}

@@ -11,7 +11,8 @@ import ./verdict { Verdict }
 
 live description: Text = match serving.served?.wads().size else 0 {
   0 => "{kitchen.order.customer.label}, with the crepe"
-  count => "{kitchen.order.customer.label}, with {count.with_noun("wad", "wads")} of crepe on the saucer"
+  count =>
+    "{kitchen.order.customer.label}, with {count.with_noun("wad", "wads")} of crepe on the saucer"
 }
 
 fn paint() {

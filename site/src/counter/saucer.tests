@@ -1,5 +1,7 @@
 // Serves bundles with bites that are too thick.
 import test_tabs { css, wait }
+import ../geometry/plane { point }
+import ../paint/saucer
 import ../player { Player, fold }
 
 with test_tabs
@@ -25,6 +27,11 @@ fn stars(cook: Player) -> Text { cook.tab.name_of(css(".verdict .stars")) }
 
 // Checks each place that tells of the saucer against the numbers of the bites that should be on it.
 fn expect_wads(cook: Player, numbers: [Int]) {
+  expect cook.sees_saucer() == (numbers.size > 0)
+  for position in 0..max(numbers.size, 1) {
+    expect cook.sees_wad(saucer.place(position, max(numbers.size, 1))) == (numbers.size > 0)
+  }
+
   expect cook.tab.texts(css(".notes li:has(.left-over) .bite-number"))
     == numbers.map(number => "{number}")
   expect description(cook).cut(',').1 == match numbers.size {
@@ -70,6 +77,7 @@ test "a bite at the limit is chewed, and one on the saucer can still be traced" 
   expect cook.tab.has_text(css(".origins h2"), "Where bite 5 came from")
   cook.tab.click(css(".notes button", showing: "on the saucer"))
   expect cook.tab.has_text(css(".origins h2"), "Where bite 3 came from")
+  expect_wads(cook, [3])
 }
 
 test "skipping puts each wad on the saucer once, and serving again starts without it" {
@@ -116,4 +124,25 @@ test "there's no saucer if no bite is too thick" {
 
   expect rows(cook) == List.filled(6, Text("8 layers")) and stars(cook) == "2 of 3 stars"
   expect speech(cook) == "Not bad at all. It was one thing short of perfect."
+}
+
+// Which of some spots on the only wad's badge are white.
+fn figure_on_wad(title: Str, creases: [(Int, Int)]) -> List<Bool> {
+  cook = serve(title, creases)
+  cook.tab.click("Skip to the end")
+  middle = saucer.place(0, 1) + saucer.badge_offset
+  figure = List.filled_by(25, i => {
+    cook.scene_color_at(middle + point(1.5 * F64(i % 5 - 2), 2.2 * F64(i / 5 - 2))).g > 150
+  })
+
+  cook.tab.close()
+  figure
+}
+
+test "a wad shows the number of its bite, and not its place on the saucer" {
+  set_time_limit(120s)
+  sixth = figure_on_wad("Cream Tea", thick_tip)
+  expect figure_on_wad("The Usual", thick_tip) == sixth
+  expect figure_on_wad("Cream Tea", thick_corner) != sixth
+  expect figure_on_wad("Bullseye", thick_third) != sixth
 }

@@ -19,10 +19,7 @@ fn tally(cook: Player) -> Text { cook.tab.texts(css(".tally"))[0] }
 
 // Whether there's crepe at a spot that's measured from the tip of the cone in the customer's hand.
 fn has_crepe_at(cook: Player, x: F64, y: F64) -> Bool {
-  box = cook.tab.bounding_box(css("#scene"))
-  size = point(box.width, box.height)
-  pixel = eating.framing(size).to_pixel(eating.resting_tip + point(x, y), size)
-  color = cook.tab.color_at(css("#scene"), pixel.x, pixel.y)
+  color = cook.scene_color_at(eating.resting_tip + point(x, y))
   is_batter(color) and color.b < 160
 }
 

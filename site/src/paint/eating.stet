@@ -12,6 +12,7 @@ import ./canvas { Sheet }
 import ./cone
 import ./customer
 import ./layers { Skin }
+import ./saucer
 import ./toppings
 
 const face_center = Point { x: -105.0, y: -25.0 }
@@ -44,14 +45,16 @@ pub fn Scene.paint(self, sheet: Sheet, skin: Skin) {
     if @meal.bites_taken > 0 { smudges(pen, @meal) }
   })
 
-  if not @holds_cone { return }
-  canvas.apart(pen, () => {
-    at_mouth = face_center + customer.mouth_center + point(0.0, 22.0) - @motion.aim
-    canvas.enter(pen, Pose(origin: resting_tip.toward(at_mouth, @motion.lift)))
-    paint_cone(pen, @meal, skin, if @meal.bites_taken == 0 { @motion.lift } else { 1.0 })
-    hand(pen, customer.skin_of(@customer))
-  })
+  if @holds_cone {
+    canvas.apart(pen, () => {
+      at_mouth = face_center + customer.mouth_center + point(0.0, 22.0) - @motion.aim
+      canvas.enter(pen, Pose(origin: resting_tip.toward(at_mouth, @motion.lift)))
+      paint_cone(pen, @meal, skin, if @meal.bites_taken == 0 { @motion.lift } else { 1.0 })
+      hand(pen, customer.skin_of(@customer))
+    })
+  }
 
+  saucer.paint(pen, @meal)
   if chewing < 1.0 { crumbs(pen, @meal.bites_taken, chewing) }
 }
 

@@ -13,8 +13,9 @@ const all_thick: List<(Int, Int)> = [(0, 0), (90, 0), (135, 0), (290, 115), (125
 const eighth: List<(Int, Int)> = [(0, 0), (90, 0), (135, 0)]
 
 // With reduced motion, the first bite comes at 1.4 s, and another every 2 s after that.
-fn serve(title: Str, creases: [(Int, Int)]) -> Player {
-  var cook = Player()
+fn serve(title: Str, creases: [(Int, Int)], is_animated: Bool = false) -> Player {
+  var cook = Player(is_animated: is_animated)
+  cook.tab.set_frame_rate(20)
   cook.resume(title, creases.map(((degrees, offset)) => fold(degrees, offset)))
   cook.tab.click("Serve")
   cook
@@ -145,4 +146,46 @@ test "a wad shows the number of its bite, and not its place on the saucer" {
   expect figure_on_wad("The Usual", thick_tip) == sixth
   expect figure_on_wad("Cream Tea", thick_corner) != sixth
   expect figure_on_wad("Bullseye", thick_third) != sixth
+}
+
+test "the jaw moves for a bite that's at the limit, and not for a wad" {
+  set_time_limit(120s)
+  (title, creases, is_chewed) =
+    each(("Bullseye", thick_third, true), ("Cream Tea", thick_corner, false))
+  cook = serve(title, creases, is_animated: true)
+
+  // An open mouth reaches the first of these, and the chin leaves the second as it nods.
+  spots = [point(-105.0, 35.0), point(-105.0, 49.0)]
+  at_rest = spots.map(spot => cook.scene_color_at(spot))
+  var has_moved = false
+  wait(1400ms)
+  for _ in 0..30 {
+    wait(50ms)
+    if spots.map(spot => cook.scene_color_at(spot)) != at_rest { has_moved = true }
+  }
+
+  expect has_moved == is_chewed and rows(cook).size == 1
+  expect_wads(cook, if is_chewed { [] } else { [1] })
+}
+
+test "a wad is carried to the saucer, and skipping or leaving on the way doesn't lose or repeat it" {
+  set_time_limit(120s)
+  cook = serve("Cream Tea", thick_corner, is_animated: true)
+
+  // The hand is reaching for it, and then it's carrying it.
+  (delay, is_torn) = each((1650ms, false), (2000ms, true))
+  wait(delay)
+  expect cook.sees_saucer() == is_torn and not cook.sees_wad(saucer.place(0, 1))
+  if each(true, false) {
+    cook.tab.click("Back to the table")
+    cook.tab.press("s")
+    wait(1s)
+    expect_wads(cook, [])
+    expect rows(cook).is_empty()
+  }
+
+  cook.tab.click("Skip to the end")
+  wait(3s)
+  expect_wads(cook, [1])
+  expect rows(cook).size == 6 and stars(cook) == "1 of 3 stars"
 }

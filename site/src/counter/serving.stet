@@ -14,7 +14,7 @@ import ./remarks { Remark }
 pub var served: Meal? = none
 pub var motion = Motion {}
 
-// The verdict waits until the last bite has been chewed.
+// The verdict waits until the last bite has been chewed, or put on the saucer.
 pub var has_verdict = false
 
 // For a second after a meal ends by itself, a press on Next order was probably meant for Skip.
@@ -57,13 +57,9 @@ action eat() {
 
   await sleep(1400ms)
   while @served is some(current) and not current.is_finished() {
-    @motion = Motion { aim: current.review.tastes[current.bites_taken].bite.middle() }
-    await screen.animate(380ms, share => @motion.lift = share)
-    if edit @served is some(bitten) { bitten.take_bite() }
-    await screen.animate(900ms, share => {
-      @motion.lift = max(1.0 - 2.0 * share, 0.0)
-      @motion.chewing = share
-    })
+    next = current.review.tastes[current.bites_taken]
+    @motion = Motion { aim: next.bite.middle() }
+    if next.is_too_thick { await tear_off() } else { await chew() }
 
     // This is time to read the remark, which is longer if nothing has been moving.
     await sleep(if screen.is_still() { 2s } else { 800ms })
@@ -73,6 +69,30 @@ action eat() {
   @has_just_ended = true
   await sleep(1s)
   @has_just_ended = false
+}
+
+fn chew() {
+  await screen.animate(380ms, share => @motion.lift = share)
+  take_bite()
+  await screen.animate(900ms, share => {
+    @motion.lift = max(1.0 - 2.0 * share, 0.0)
+    @motion.chewing = share
+  })
+}
+
+fn tear_off() {
+  await screen.animate(380ms, share => @motion.tear = :reaching(share))
+  take_bite()
+
+  // Without this, the wad would be on the saucer until the next frame.
+  @motion.tear = :carrying(0.0)
+  await screen.animate(650ms, share => @motion.tear = :carrying(share))
+  await screen.animate(250ms, share => @motion.tear = :letting_go(share))
+  @motion.tear = none
+}
+
+fn take_bite() {
+  if edit @served is some(bitten) { bitten.take_bite() }
 }
 
 pub fn skip_to_verdict() {

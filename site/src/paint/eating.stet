@@ -21,8 +21,11 @@ pub const resting_tip = Point { x: 115.0, y: 100.0 }
 // The paper comes this far up the front of the crepe.
 const sleeve_length = 62.0
 
+// What the free hand is doing with a bite that's too thick. Each stage goes from 0 to 1.
+pub type Tear = reaching(F64) | carrying(F64) | letting_go(F64)
+
 // `lift` is 1 when the bite that's `aim` is at the mouth, and `chewing` goes from 0 to 1 after it.
-pub data Motion { aim: Point = Point {}, lift: F64 = 0.0, chewing: F64 = 1.0 }
+pub data Motion { aim: Point = Point {}, lift: F64 = 0.0, chewing: F64 = 1.0, tear: Tear? = none }
 
 pub data Scene { customer: Customer, mood: Mood, meal: Meal, motion: Motion, holds_cone: Bool }
 
@@ -49,13 +52,42 @@ pub fn Scene.paint(self, sheet: Sheet, skin: Skin) {
     canvas.apart(pen, () => {
       at_mouth = face_center + customer.mouth_center + point(0.0, 22.0) - @motion.aim
       canvas.enter(pen, Pose(origin: resting_tip.toward(at_mouth, @motion.lift)))
-      paint_cone(pen, @meal, skin, if @meal.bites_taken == 0 { @motion.lift } else { 1.0 })
+      begun = if @motion.tear is some(:reaching(share)) { share } else { @motion.lift }
+      paint_cone(pen, @meal, skin, if @meal.bites_taken == 0 { begun } else { 1.0 })
       hand(pen, customer.skin_of(@customer))
     })
   }
 
-  saucer.paint(pen, @meal)
+  if @motion.tear is some(tear) { @paint_tear(pen, tear) } else { saucer.paint(pen, @meal) }
   if chewing < 1.0 { crumbs(pen, @meal.bites_taken, chewing) }
+}
+
+// The free hand comes up from under the counter, and goes back there.
+fn Scene.paint_tear(self, pen: CanvasRenderingContext2D, tear: Tear) {
+  torn = if tear is :reaching(_) { none } else { @meal.wads().last() }
+  start = resting_tip + @motion.aim
+  end = torn.map(index => saucer.place_of(@meal, index)) else start
+  grip = match tear {
+    :reaching(share) => point(20.0, 150.0).toward(start, share)
+    :carrying(share) => on_way_down(start, end, share)
+    :letting_go(share) => end.toward(point(end.x, 150.0), share)
+  }
+
+  saucer.paint(pen, @meal, in_hand: torn)
+  canvas.apart(pen, () => {
+    pen.translate(grip.x, grip.y + 34.0)
+    pen.scale(-1, 1)
+    hand(pen, customer.skin_of(@customer))
+  })
+
+  index = torn else return
+  saucer.paint_wad(pen, @meal, index, if tear is :letting_go(_) { end } else { grip })
+}
+
+// This drops before it crosses, so that a wad passes under the face.
+fn on_way_down(start: Point, end: Point, share: F64) -> Point {
+  corner = point(start.x, end.y)
+  start.toward(corner, share).toward(corner.toward(end, share), share)
 }
 
 // The paper is peeled down ahead of the bites, as `peeled` goes from 0 to 1.

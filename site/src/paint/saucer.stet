@@ -41,7 +41,8 @@ pub fn place_of(meal: Meal, index: Size) -> Point {
   )
 }
 
-pub fn paint(pen: CanvasRenderingContext2D, meal: Meal) {
+// `in_hand` is a wad that's left out, since it's painted with the hand that brings it.
+pub fn paint(pen: CanvasRenderingContext2D, meal: Meal, in_hand: Size? = none) {
   wads = meal.wads()
   if wads.is_empty() { return }
   canvas.oval(pen, center + point(0.0, 3.0), radii, 0.0, "#aebdc4")
@@ -49,11 +50,13 @@ pub fn paint(pen: CanvasRenderingContext2D, meal: Meal) {
   canvas.oval(pen, center, radii - point(7.0, 3.5), 0.0, "#f7fafb")
   canvas.stroke(pen, "#5b8fb9", 1.2)
   canvas.oval(pen, center + point(0.0, 1.0), radii * 0.66, 0.0, "#e2e9ec")
-  for index in wads { paint_wad(pen, meal, index, place_of(meal, index)) }
+  for index in wads {
+    if index != in_hand { paint_wad(pen, meal, index, place_of(meal, index)) }
+  }
 }
 
 // A crumpled stack, with the bite's spreads between its layers.
-fn paint_wad(pen: CanvasRenderingContext2D, meal: Meal, index: Size, spot: Point) {
+pub fn paint_wad(pen: CanvasRenderingContext2D, meal: Meal, index: Size, spot: Point) {
   missing = meal.review.tastes[index].missing
   spreads = meal.bundle.crepe.fillings()
     .filter(filling => not filling.comes_in_pieces() and not missing.has(filling))

@@ -37,6 +37,12 @@ pub view Notes(current: Meal) {
       <p class="tally muted">
         "{current.amount_eaten(filling)} of {current.amount_cooked(filling)} pieces of {filling.label} eaten"
       </p>
+      picked = current.amount_picked_out(filling)
+      if picked > 0 {
+        <p class="picked muted">
+          "{kitchen.order.customer.label} picked {picked} of them out of the {if wads.size == 1 { "wad" } else { "wads" }}."
+        </p>
+      }
     }
   </section>
 }

@@ -189,3 +189,38 @@ test "a wad is carried to the saucer, and skipping or leaving on the way doesn't
   expect_wads(cook, [1])
   expect rows(cook).size == 6 and stars(cook) == "1 of 3 stars"
 }
+
+fn tally(cook: Player) -> List<Text> { cook.tab.texts(css(".tally, .picked")) }
+
+test "a wad's fruit is picked out and eaten, so that every piece still is" {
+  // Bites 1, 2, 6 and 7 are too thick, and have 4, 2, 4 and 2 pieces.
+  cook = serve("Wobbly Tooth", [(0, 0), (90, 0), (160, 0)])
+  expect tally(cook) == ["0 of 17 pieces of banana eaten"]
+  wait(1500ms)
+  expect tally(cook)
+    == ["4 of 17 pieces of banana eaten", "Little Pip picked 4 of them out of the wad."]
+  if each(true, false) { wait(14s) } else { cook.tab.click("Skip to the end") }
+  expect_wads(cook, [1, 2, 6, 7])
+  expect tally(cook)
+    == ["17 of 17 pieces of banana eaten", "Little Pip picked 12 of them out of the wads."]
+}
+
+test "the fruit is seen going into the mouth, and then the wad goes on the saucer" {
+  set_time_limit(120s)
+  cook = serve("The Usual", [(0, 0), (90, 0), (135, 0), (220, 137)], is_animated: true)
+
+  // This is in the air, between the cone and the face.
+  var has_flown = false
+  wait(1800ms)
+  for _ in 0..16 {
+    wait(50ms)
+    for y in [-20.0, -30.0, -40.0] {
+      color = cook.scene_color_at(point(-10.0, y))
+      if color.r > 240 and color.g > 220 and color.b < 120 { has_flown = true }
+    }
+  }
+
+  expect has_flown and not cook.sees_wad(saucer.place(0, 1))
+  wait(1300ms)
+  expect_wads(cook, [1])
+}

@@ -59,7 +59,11 @@ action eat() {
   while @served is some(current) and not current.is_finished() {
     next = current.review.tastes[current.bites_taken]
     @motion = Motion { aim: next.bite.middle() }
-    if next.is_too_thick { await tear_off() } else { await chew() }
+    if next.is_too_thick {
+      await tear_off(has_fruit: not next.picked_out().is_empty())
+    } else {
+      await chew()
+    }
 
     // This is time to read the remark, which is longer if nothing has been moving.
     await sleep(if screen.is_still() { 2s } else { 800ms })
@@ -80,12 +84,16 @@ fn chew() {
   })
 }
 
-fn tear_off() {
+fn tear_off(has_fruit: Bool) {
   await screen.animate(380ms, share => @motion.tear = :reaching(share))
   take_bite()
 
   // Without this, the wad would be on the saucer until the next frame.
-  @motion.tear = :carrying(0.0)
+  @motion.tear = if has_fruit { :picking(0.0) } else { :carrying(0.0) }
+  if has_fruit {
+    await screen.animate(800ms, share => @motion.tear = :picking(share))
+  }
+
   await screen.animate(650ms, share => @motion.tear = :carrying(share))
   await screen.animate(250ms, share => @motion.tear = :letting_go(share))
   @motion.tear = none

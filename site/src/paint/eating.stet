@@ -14,6 +14,7 @@ import ./customer
 import ./layers { Skin }
 import ./saucer
 import ./toppings
+import ../rules/filling { Filling }
 
 const face_center = Point { x: -105.0, y: -25.0 }
 pub const resting_tip = Point { x: 115.0, y: 100.0 }
@@ -22,7 +23,7 @@ pub const resting_tip = Point { x: 115.0, y: 100.0 }
 const sleeve_length = 62.0
 
 // What the free hand is doing with a bite that's too thick. Each stage goes from 0 to 1.
-pub type Tear = reaching(F64) | carrying(F64) | letting_go(F64)
+pub type Tear = reaching(F64) | picking(F64) | carrying(F64) | letting_go(F64)
 
 // `lift` is 1 when the bite that's `aim` is at the mouth, and `chewing` goes from 0 to 1 after it.
 pub data Motion { aim: Point = Point {}, lift: F64 = 0.0, chewing: F64 = 1.0, tear: Tear? = none }
@@ -43,7 +44,8 @@ pub fn Scene.paint(self, sheet: Sheet, skin: Skin) {
   lanterns(pen, framing(sheet.size).to_world(Point {}, sheet.size).y)
   canvas.apart(pen, () => {
     canvas.enter(pen, Pose(origin: face_center))
-    gape = if chewing < 1.0 { 0.0 } else { @motion.lift }
+    is_catching = @motion.tear is some(:picking(_))
+    gape = if is_catching { 0.5 } else if chewing < 1.0 { 0.0 } else { @motion.lift }
     customer.paint(pen, @customer, @mood, gape, 2.5 * (chewing * 19.0).sin() * (1.0 - chewing))
     if @meal.bites_taken > 0 { smudges(pen, @meal) }
   })
@@ -69,6 +71,7 @@ fn Scene.paint_tear(self, pen: CanvasRenderingContext2D, tear: Tear) {
   end = torn.map(index => saucer.place_of(@meal, index)) else start
   grip = match tear {
     :reaching(share) => point(20.0, 150.0).toward(start, share)
+    :picking(_) => start
     :carrying(share) => on_way_down(start, end, share)
     :letting_go(share) => end.toward(point(end.x, 150.0), share)
   }
@@ -82,6 +85,21 @@ fn Scene.paint_tear(self, pen: CanvasRenderingContext2D, tear: Tear) {
 
   index = torn else return
   saucer.paint_wad(pen, @meal, index, if tear is :letting_go(_) { end } else { grip })
+  if tear is :picking(share) {
+    toss(pen, @meal.review.tastes[index].picked_out(), start, share)
+  }
+}
+
+// A wad's pieces of fruit hop into the mouth, one after another.
+fn toss(pen: CanvasRenderingContext2D, pieces: [Filling], start: Point, time: F64) {
+  for i, fruit in pieces {
+    share = time * F64(pieces.size + 1) / 2.0 - F64(i) / 2.0
+    if not (0.0 < share < 1.0) { continue }
+    spot = start.toward(face_center + customer.mouth_center, share)
+    colors = toppings.colors_of(fruit)
+    canvas.disc(pen, spot - point(0.0, 140.0 * share * (1.0 - share)), 8.0, colors.body)
+    canvas.stroke(pen, colors.edge, 1.5)
+  }
 }
 
 // This drops before it crosses, so that a wad passes under the face.

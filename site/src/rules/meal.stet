@@ -70,7 +70,11 @@ pub fn Meal.mouths_of_first(self, count: Size) -> List<Point> {
 }
 
 pub fn Meal.amount_eaten(self, filling: Filling) -> Int {
-  @tasted().sum(taste => taste.bite.amount_of(filling))
+  @tasted().sum(taste => taste.amount_eaten(filling))
+}
+
+pub fn Meal.amount_picked_out(self, filling: Filling) -> Int {
+  @tasted().sum(taste => taste.picked_out().count(piece => piece == filling))
 }
 
 pub fn Meal.amount_cooked(self, filling: Filling) -> Int {

@@ -53,6 +53,26 @@ test "the saucer has each bite so far that's over the limit, and skipping ends t
   expect meal.wads() == expected and skips.all(skipped => skipped == meal)
 }
 
+test "every piece is eaten once, however thick its bite, and a wad's spreads aren't" (
+  number: u8,
+  creases: List<(u8, i8)>,
+) {
+  asked = menu.orders[number % menu.orders.size]
+  var meal = serve_thickened(asked, creases) else return
+  meal.finish()
+  for filling in asked.crepe.fillings() {
+    in_wads = meal.wads().sum(index => meal.review.tastes[index].bite.amount_of(filling))
+    if filling.comes_in_pieces() {
+      expect meal.amount_eaten(filling)
+        == asked.crepe.toppings.count(each => each.filling == filling)
+      expect meal.amount_picked_out(filling) == in_wads
+    } else {
+      expect meal.amount_eaten(filling) + in_wads == meal.amount_cooked(filling)
+      expect meal.amount_picked_out(filling) == 0
+    }
+  }
+}
+
 // The generated meals include some with both kinds of bite.
 expect serve_thickened(menu.orders[4], [(2, 100)]) is some(meal)
   and meal.review.tastes.any(taste => taste.is_too_thick)

@@ -37,6 +37,27 @@ pub fn taste(take mouthful: Bite, wanted: [Filling], jaw: Int) -> Taste {
 pub fn Taste.is_full(self) -> Bool { @missing.is_empty() }
 pub fn Taste.is_perfect(self) -> Bool { @is_full() and not @is_too_thick }
 
+// Each piece of fruit has to be eaten, so those in a wad don't go on the saucer with it.
+pub fn Taste.picked_out(self) -> List<Filling> {
+  var pieces = List<Filling>()
+  if not @is_too_thick { return pieces }
+  for placed in @bite.contents {
+    if placed.morsel.filling() is some(filling) and filling.comes_in_pieces() {
+      pieces.push(filling)
+    }
+  }
+
+  pieces
+}
+
+pub fn Taste.amount_eaten(self, filling: Filling) -> Int {
+  if @is_too_thick {
+    @picked_out().count(piece => piece == filling)
+  } else {
+    @bite.amount_of(filling)
+  }
+}
+
 pub type Review {
   pub readonly fit: Fit,
   pub readonly smears: List<Smear>,

@@ -336,6 +336,11 @@ dialog.titled { width: min(780px, 100vw - 24px); max-width: none }
   .adjusting .cut-controls { flex-wrap: wrap }
 }
 
+/* There the verdict spreads sideways too, so that it stays under the closing remark. */
+@media (max-height: 520px) and (min-width: 560px) and (max-width: 880px) {
+  .verdict { right: auto; left: calc(50cqw + 6 * var(--mm)); width: min(50cqw - 14 * var(--mm), 320px) }
+}
+
 @media (max-width: 480px) {
   .total { display: none }
   .advice { font-size: 0.9rem }

@@ -142,6 +142,7 @@ test "every wad is in view at the verdict, clear of that and of the remark" {
 
   window = BoundingBox { x: 0.0, y: 0.0, width: F64(size.0), height: F64(size.1) }
   others = cook.tab.bounding_boxes(css(".speech, .verdict"))
+  expect not others[0].overlaps(others[1])
   wads = places.map(place => box_of(cook, place, saucer.wad_radii))
   for box in wads + [box_of(cook, saucer.center, saucer.radii)] {
     expect is_within(box, window) and is_within(box, cook.tab.bounding_box(css("#scene")))

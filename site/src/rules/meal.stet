@@ -31,6 +31,13 @@ pub fn Meal.serve(asked: Order, folded: Bundle) -> Meal? {
       and served.bites_taken == 0
   }
 
+  // A bite is too thick just when it's over this customer's limit, and so not when it's at it.
+  claim if result is some(served) {
+    served.wads().is_empty() and every taste in served.review.tastes {
+      taste.is_too_thick == taste.bite.is_deeper_than(asked.customer.jaw)
+    }
+  }
+
   judged = asked.review(folded)
   if not judged.fit.is_inside() { return none }
   Meal { bundle: folded, review: judged, bites_taken: 0 }
@@ -43,19 +50,33 @@ pub fn Meal.take_bite(edit self) {
   claim identical(@review, old @review)
   claim @bites_taken == min(old @bites_taken + 1, @review.tastes.size)
 
+  // Skipping to the end after a bite gives the same meal as skipping before it.
+  claim identical(@at_end(), (old self).at_end())
+  claim if @is_finished() { identical(self, (old self).at_end()) }
+
   if not @is_finished() { @bites_taken += 1 }
 }
 
 pub fn Meal.finish(edit self) {
   claim identical(@review, old @review) and @is_finished()
+  claim identical(self, (old self).at_end())
 
   @bites_taken = @review.tastes.size
 }
+
+spec fn Meal.at_end(self) -> Meal { Meal { ..self, bites_taken: @review.tastes.size } }
 
 pub fn Meal.tasted(self) -> [Taste] { @review.tastes[..@bites_taken] }
 
 // The positions of the bites so far that were too thick, and so were torn off and not chewed.
 pub fn Meal.wads(self) -> List<Size> {
+  claim every i: Size {
+    result.count_of(i) == if i < @bites_taken and @review.tastes[i].is_too_thick { 1 } else { 0 }
+  }
+
+  // The customer never leaves a bite that they'd have been delighted with, or one that's to come.
+  claim every i in result { i < @bites_taken and not @review.tastes[i].is_perfect() }
+
   var found = List<Size>()
   for i, taste in @tasted() {
     if taste.is_too_thick { found.push(i) }
@@ -70,6 +91,11 @@ pub fn Meal.mouths_of_first(self, count: Size) -> List<Point> {
 }
 
 pub fn Meal.amount_eaten(self, filling: Filling) -> Int {
+  // The saucer costs no fruit.
+  claim if filling.comes_in_pieces() {
+    result == @tasted().sum(taste => taste.bite.amount_of(filling))
+  }
+
   @tasted().sum(taste => taste.amount_eaten(filling))
 }
 

@@ -39,6 +39,11 @@ pub fn Taste.is_perfect(self) -> Bool { @is_full() and not @is_too_thick }
 
 // Each piece of fruit has to be eaten, so those in a wad don't go on the saucer with it.
 pub fn Taste.picked_out(self) -> List<Filling> {
+  claim every filling: Filling {
+    result.count(piece => piece == filling)
+      == if @is_too_thick and filling.comes_in_pieces() { @bite.amount_of(filling) } else { 0 }
+  }
+
   var pieces = List<Filling>()
   if not @is_too_thick { return pieces }
   for placed in @bite.contents {

@@ -63,7 +63,8 @@ have to become "eaten or left on the saucer".
 ## The saucer
 
 - A bite that's too thick for the customer is torn off by hand and put on a saucer, unchewed. One
-  that's exactly at their limit is chewed. The bites and the stars are the same either way.
+  that's exactly at their limit is chewed. The bites and the stars are the same either way. A meal has
+  at most seven bites, and the saucer has room for them all.
 - Each piece of fruit whose center is in the wad is picked out and eaten first. The tally counts it
   at that bite, and the notes say how many were picked out.
 - Each serving starts with no saucer, and it appears with the first wad. Each wad shows its bite's
@@ -106,8 +107,10 @@ outlines are deepest, and in each part of a topping that it reaches.
 |-|-|-|
 | Folding never creates or loses crepe or filling. | A spread starts with a morsel on each morsel of batter that's inside its outline, and with no others. After any folds and turns, the layers have exactly the morsels that were cooked. | What's inside an outline, and that the batter's morsels cover the crepe. The outlines keep their area, and each morsel stays inside its layer's outline. |
 | A fold can be along any line. | A fold is refused just when one side has no layers, or it would leave over 128. A layer is only left whole if it's all on one side, to within 0.001 mm. When it's divided, each morsel goes with the side that it's on. | Dividing the outlines, mirroring them, and the order of the layers. Turning a drag into a line. |
-| Each piece is eaten exactly once. | Each piece is one morsel, at its center, and a meal's bites have each morsel exactly once. Taking a bite moves on by just one. | The page takes every bite, and its tally is right. |
+| Each piece is eaten exactly once. | Each piece is one morsel, at its center, and a meal's bites have each morsel exactly once. Taking a bite moves on by just one. The count of fruit eaten has every piece of every bite so far, chewed or picked out of a wad. | The page takes every bite, and its tally is right. |
 | A bite is judged on all the layers inside it. | A bite leaves nothing within its mouth for later, on any layer, and only the last can take anything from outside its mouth. If there are several, each has a twentieth of the batter or more. A probe has every filling whose outline is at its spot, on any layer. A filling is called missing just when no morsel or probe of the bite has it, and a bite too thick just when the stack at one of its morsels or probes is over that customer's limit. The customer is delighted with a bite just when it has neither fault. | That the probes find the deepest stack and every filling. The geometry: where a morsel lands, which layers and toppings are at a spot, what's within a mouth, and that the mouths reach the whole cone. That only nibbles are joined to other bites, and the words of a remark. |
+| A wad goes on the saucer just when its bite is too thick, and only once. | A meal starts with no wads. Its wads are just the bites so far whose stack, at a morsel or a probe, is over that customer's limit, each once. The closing remark is "I couldn't bite through any of it." just when every bite is too thick. | That the picture, its description and the notes show those wads, and that they aren't chewed. Their numbers, that they cover nothing, and the words of their remarks. |
+| A meal ends the same way, watched or skipped. | Skipping after any number of bites gives the very same meal as taking them all, and neither changes the bites or the stars. | That the page then shows the same, even if a wad was on its way. |
 | Filling on an outside face is always reported as a mess. | The smears are just what's left of each topping on each layer, once the layers on the side that it faces are cut out of it. A filling that faces out from the top or the bottom layer is always among them. Both leave out less than 0.01 mm². Any smear costs a star, is a cross on the ticket, and disappoints the customer. | The geometry: which way a layer faces, cutting one outline by another, and measuring areas. The words, stripes and rings that report a smear. |
 | Only a bundle that fits is served. | No meal starts unless every corner of every layer is within the cone's length of its tip. | That no corner goes through the cone's sides. |
 | A bundle that fits can be served. | If it goes in at any angle that's tried, which includes every whole degree, it's said to fit, and sits at most 3 mm higher than it does there. One that's said to fit is never refused. | How deep it goes at one angle, and that the search comes within 0.1 mm of the best angle of all. |

@@ -1,0 +1,68 @@
+# Reviews
+
+## 2027-01-09, at 3745d2a
+
+I played the released page in Chromium, by mouse, keys and touch: double presses, held keys, dialogs,
+two tabs, full storage, 128 layers, 300 turns and six sizes of screen. I compared about 4,000 random
+bundles, on the menu's orders and made-up ones, with the tests' slow model for thickness, missing
+fillings, mess and cuts, and read each one back from its saved text. I also searched the creases
+that the keys can make, since those are exact. I found two bugs. A fold is written below as the
+chef's are.
+
+### Bug 1: a bite is given layers that it doesn't have, which costs a star and leaves a wad
+
+**Input.** With nothing saved, choose Seven Berries, and keep the pointer off the table. Press Left 3
+times and Up 6 times. Then press A 30 times and F, A 30 times and F, D 10 times and F, and D 15 times
+and F. Serve it.
+
+**Right answer.** The bundle is nowhere more than 8 layers thick, and Grandma Rose's limit is 9. So
+every bite is chewed, there's no saucer, and it earns two stars. README.md says that a bite is as
+thick as its deepest stack, and that a wad goes on the saucer just when its bite is too thick. A
+separate model, which intersects the layers' outlines, finds no stack over 8.
+
+**What it did.** The ticket says "12 at the thickest", and bite 2 is "too thick: 12". She says "Too
+thick! I can't manage 12 layers.", wad 2 goes on the saucer, and the verdict is one star. Turning the
+same bundle over changes the ticket to "8 at the thickest".
+
+Two more do the same, each with one star in place of two:
+
+| Order | Keys | Deepest stack | What it says |
+|-|-|-|-|
+| Seven Berries | Left 5, Up 6, A 30, F, D 15, F, A 30, F, A 18, F | 8 | bite 3 has 10 |
+| Four Corners | Right, Left, D 15, F, F, D 15, F, A 30, F, D 15, F | 12, which is the limit | bite 3 has 13 |
+
+It's rare: these three came from 200,000 random games with the keys. I never saw it with creases at
+odd angles, such as a drag makes.
+
+### Bug 2: a reload opens another tab's order
+
+**Input.** In tab A, choose Bullseye and press Hint four times. Open tab B, which shows that bundle.
+In B, serve it, skip to the end, and go back to the table. In A, choose Cream Tea. Reload B.
+
+**Right answer.** B shows Bullseye, with its four folds. README.md says "A reload opens the order that
+was last on that tab's table".
+
+**What it did.** B shows Cream Tea's open crepe. Bullseye's folds are still there under Orders. A
+shorter case: with nothing saved, open two tabs, choose Cream Tea in the second, and reload the
+first. It goes from The Usual to Cream Tea.
+
+### For the owner to decide
+
+README.md allows each of these, and I saw each one.
+
+- **Next order can throw away a made-up order, without asking.** Make one up and fold it twice. Then
+  serve The Critic, and press Enter twice, 0.15 s apart. The first press skips, and the second is Next
+  order. The verdict only flashes by, and the made-up order and its folds are gone for good.
+- **A hint can cost the player's own folds.** Fold Cream Tea at (0, 0), (90, 0), (135, 0), and press
+  Hint. Then reload, or look at another order and come back. Undo now gives the open crepe, and the
+  three folds are gone, though the help says "Undo brings your own folds back."
+- **A three-star meal can have a dry mouthful.** On Seven Berries, the chef's own folds leave one of
+  about 23 cm² with nothing in it. Folding at (52, 9), (138, -5), (169, -20) leaves one of 34 cm².
+  Each is a nibble, so it's judged as part of bite 3, and nobody remarks on it.
+- **Fruit is picked out of a wad and eaten.** That's README.md's open question.
+
+### Small things
+
+- On a large phone that's on its side, at 932 x 400, Serve and the other tools stay out of view until
+  the page is scrolled nearly to its end.
+- If the browser's storage is full, the notice that says so covers "Skip to the end" at 1280 x 800.

@@ -4,8 +4,9 @@
 
 I played the released page in Chromium, by mouse, keys and touch: double presses, held keys, dialogs,
 two tabs, full storage, 128 layers, 300 turns and six sizes of screen. I compared about 4,000 random
-bundles, on the menu's orders and made-up ones, with the tests' slow model for thickness, missing
-fillings, mess and cuts, and read each one back from its saved text. I also searched the creases
+bundles, on the menu's orders and made-up ones, with the tests' slow model, looking for a missed
+stack or filling, a wrong mess or a wrong cut, and read each one back from its saved text. One cut of
+millions differed, and 400,000 more through that bundle didn't repeat it. I also searched the creases
 that the keys can make, since those are exact. I found two bugs. A fold is written below as the
 chef's are.
 
@@ -31,8 +32,8 @@ Two more do the same, each with one star in place of two:
 | Seven Berries | Left 5, Up 6, A 30, F, D 15, F, A 30, F, A 18, F | 8 | bite 3 has 10 |
 | Four Corners | Right, Left, D 15, F, F, D 15, F, A 30, F, D 15, F | 12, which is the limit | bite 3 has 13 |
 
-It's rare: these three came from 200,000 random games with the keys. I never saw it with creases at
-odd angles, such as a drag makes.
+It's rare: these three came from 200,000 random games with the keys. I didn't search for it with the
+creases that a drag makes.
 
 ### Bug 2: a reload opens another tab's order
 

@@ -103,28 +103,34 @@ what's eaten, and an outline, which is what's drawn, cut and checked for mess. A
 sliver of spread or part of a piece can lie between morsels, so each bite is also *probed* where its
 outlines are deepest, and in each part of a topping that it reaches.
 
+The proofs leave two things to the tests, for every rule:
+
+- **The geometry.** That's dividing, mirroring, cutting and measuring outlines, where a morsel lands,
+  and which layers and toppings are at a spot or within a mouth. So what's proved about thickness
+  takes the count of layers on trust, and that count is sometimes too high (bug 1 in REVIEWS.md).
+- **The page.** That's all the drawing and dragging, when it saves and loads, when a score counts, and
+  when Next order takes a press.
+
+The proofs don't rule out a panic, either.
+
 | Rule | Proved | Only tested |
 |-|-|-|
-| Folding never creates or loses crepe or filling. | A spread starts with a morsel on each morsel of batter that's inside its outline, and with no others. After any folds and turns, the layers have exactly the morsels that were cooked. | What's inside an outline, and that the batter's morsels cover the crepe. The outlines keep their area, and each morsel stays inside its layer's outline. |
-| A fold can be along any line. | A fold is refused just when one side has no layers, or it would leave over 128. A layer is only left whole if it's all on one side, to within 0.001 mm. When it's divided, each morsel goes with the side that it's on. | Dividing the outlines, mirroring them, and the order of the layers. Turning a drag into a line. |
-| Each piece is eaten exactly once. | Each piece is one morsel, at its center, and a meal's bites have each morsel exactly once. Taking a bite moves on by just one. The count of fruit eaten has every piece of every bite so far, chewed or picked out of a wad. | The page takes every bite, and its tally is right. |
-| A bite is judged on all the layers inside it. | A bite leaves nothing within its mouth for later, on any layer, and only the last can take anything from outside its mouth. If there are several, each has a twentieth of the batter or more. A probe has every filling whose outline is at its spot, on any layer. A filling is called missing just when no morsel or probe of the bite has it, and a bite too thick just when the stack at one of its morsels or probes is over that customer's limit. The customer is delighted with a bite just when it has neither fault. | That the probes find the deepest stack and every filling. The geometry: where a morsel lands, which layers and toppings are at a spot, what's within a mouth, and that the mouths reach the whole cone. That only nibbles are joined to other bites, and the words of a remark. |
-| A wad goes on the saucer just when its bite is too thick, and only once. | A meal starts with no wads. Its wads are just the bites so far whose stack, at a morsel or a probe, is over that customer's limit, each once. The closing remark is "I couldn't bite through any of it." just when every bite is too thick. | That the picture, its description and the notes show those wads, and that they aren't chewed. Their numbers, that they cover nothing, and the words of their remarks. |
+| Folding never creates or loses crepe or filling. | A spread starts with one morsel for each morsel of batter that it covers. After any folds and turns, the layers have exactly the morsels that were cooked. | That the batter's morsels cover the crepe, that the outlines keep their area, and that each morsel stays inside its layer's outline. |
+| A fold can be along any line. | A fold is refused just when one side has no layers, or it would leave over 128. A layer is only left whole if it's all on one side, to within 0.001 mm. When it's divided, each morsel goes with the side that it's on. | Which side lifts, and the order of the layers. |
+| Each piece is eaten exactly once. | Each piece is one morsel, at its center, and a meal's bites have each morsel exactly once. No bite is skipped or taken twice. The count of fruit eaten has every piece of every bite so far, chewed or picked out of a wad. | That the page takes every bite, and shows that count. |
+| A bite is judged on all the layers inside it. | A bite takes every morsel that's left within its mouth, on any layer, and only the last bite can take any from outside it. If there are several bites, each has a twentieth of the batter or more. A probe finds every filling at its spot, on any layer. A filling is called missing just when no morsel or probe of the bite has it. A bite is too thick just when the layers counted at one of its morsels or probes are over that customer's limit. The customer is delighted with a bite just when it has neither fault. | That the probes are put where they find the deepest stack and every filling. That the mouths reach the whole cone, and that only nibbles are joined to other bites. The words of a remark. |
+| A wad goes on the saucer just when its bite is too thick, and only once. | A meal starts with no wads. Its wads are just the bites so far that were judged too thick, each once. The closing remark is "I couldn't bite through any of it." just when every bite was. | That the picture, its description and the notes show those wads, and that they aren't chewed. Their numbers, that they cover nothing, and the words of their remarks. |
 | A meal ends the same way, watched or skipped. | Skipping after any number of bites gives the very same meal as taking them all, and neither changes the bites or the stars. | That the page then shows the same, even if a wad was on its way. |
-| Filling on an outside face is always reported as a mess. | The smears are just what's left of each topping on each layer, once the layers on the side that it faces are cut out of it. A filling that faces out from the top or the bottom layer is always among them. Both leave out less than 0.01 mm². Any smear costs a star, is a cross on the ticket, and disappoints the customer. | The geometry: which way a layer faces, cutting one outline by another, and measuring areas. The words, stripes and rings that report a smear. |
+| Filling on an outside face is always reported as a mess. | The mess is just the filling that no layer covers, on the side that it faces. That always includes a filling that faces out from the top or the bottom layer. A topping is let off on a layer where under 0.01 mm² of it shows. Any mess costs a star, is a cross on the ticket, and disappoints the customer. | Which way a layer faces. The words, stripes and rings that report a mess. |
 | Only a bundle that fits is served. | No meal starts unless every corner of every layer is within the cone's length of its tip. | That no corner goes through the cone's sides. |
-| A bundle that fits can be served. | If it goes in at any angle that's tried, which includes every whole degree, it's said to fit, and sits at most 3 mm higher than it does there. One that's said to fit is never refused. | How deep it goes at one angle, and that the search comes within 0.1 mm of the best angle of all. |
-| Praise is true of the earlier bites. | A compliment that's marked as looking back is only chosen if there were earlier bites, and none lacked a filling or was too thick. | Which words look back, and that the page passes all the earlier bites. |
-| A bundle that you come back to is the one that you left. | Making a bundle's moves again on its crepe gives the very same bundle. | Writing the moves as text and reading them back, that a seed gives the same order, and when the page saves and loads. |
-| An adjusted bundle is the one that its listed moves make. | It's the very bundle that those moves give on the same open crepe, and so is the stage that's shown for a chosen fold. | That the list and the panels show it, and that only the finished bundle is served, scored and kept. |
-| A change happens whole or not at all. | A change that's made keeps the earlier moves exactly, and the later ones in their order. Each later crease faces as it did, and up to the first turn it's the very same line. With no later turn, a change is never refused if its moves could be made by hand. | How far creases shift after a turn, and when that's refused. That the advice names the first fold that fails, and why. That a refusal leaves the page as it was, and one Undo gives the bundle back. Turning a drag or a key into a crease. |
-| Every order can earn three stars. | For an order that the cook makes up, this is checked on every call. | For the eight on the menu, a test plays the chef's folds. That the cook finds an order at all. |
-
-It's also proved that a bundle in its order's cone earns a star for each of the three goals that it
-meets, that one that doesn't fit earns none, and that recording a score never lowers an order's
-stars, adds folds for the same stars, or changes another order's. The stars that the advice counts
-for turning over are those of the turned bundle, though when it speaks is only tested. The proofs are
-about calls that return, so they don't rule out a panic.
+| A bundle that fits can be served. | The cone is tried at every whole degree, and at some angles between. If the bundle goes in at any of those, it's said to fit, and sits at most 3 mm higher than it does there. A meal can start with any bundle that's said to fit. | How deep it goes at one angle, and that the search comes within 0.1 mm of the best angle of all. |
+| Each goal earns a star. | A bundle that fits earns a star for each of the three goals that it meets, and one that doesn't fit earns none. When the advice weighs turning over, it counts the turned bundle's stars. | When the advice says to turn over. |
+| Your best score is kept. | A new score never lowers an order's stars, or changes another order's score. Of two tries with the same stars, the fewer folds are kept. | Which count of folds is kept when the two tries have different stars. |
+| Praise is true of the earlier bites. | A compliment that's marked as looking back, such as "It's all here again!", is only chosen if there were earlier bites, and none lacked a filling or was too thick. | That the right compliments are marked, and that the choice is given all the earlier bites. |
+| A bundle that you come back to is the one that you left. | Making a bundle's moves again on its crepe gives the very same bundle. | Writing the moves as text and reading them back, and that a made-up order comes back the same. |
+| An adjusted bundle is the one that its listed moves make. | It's the very bundle that those moves give on the same open crepe. The one that's shown for a chosen fold is the one that the earlier moves give. | That the list and the panels show it, and that only the finished bundle is served, scored and kept. |
+| A change to a fold happens whole or not at all. | A change that's made keeps the earlier moves exactly, and the later ones in their order. Each later crease faces as it did, and stays on the very same line unless the bundle is turned over in between. If no turn comes after the fold, a change is never refused when its moves could be made by hand. | How far creases shift after a turn, and when that's refused. That the advice names the first fold that fails, and why. That a refusal leaves the page as it was, and one Undo gives the bundle back. |
+| Every order can earn three stars. | For a made-up order, this is checked on every call: the cook plays the chef's folds, and only offers the order if they earn three. | That the chef's folds earn three on each of the menu's eight orders, and that the cook finds an order at all. |
 
 The tests compare layers, depths, cuts, smears and bites with a slow model that follows single spots
 through the folds, and the fit with one that tries every twentieth of a degree. Adjusted folds are
@@ -133,8 +139,7 @@ generated folds and turns, both square and askew. Page tests drag, interrupt and
 would, in one tab and in several, by touch on five sizes of phone, and read back the figures and some
 pixels of each picture. They also damage what's saved, and fill the browser's storage. Random
 sessions of hints, turns, adjusting, undoing, serving, changing orders and reloading are compared
-with a plain model. Nothing about the drawing, the dragging or the page's state is proved, which
-includes when a score counts and when Next order takes a press.
+with a plain model.
 
 ## Rules that the brief leaves open
 

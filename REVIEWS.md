@@ -67,3 +67,19 @@ README.md allows each of these, and I saw each one.
 - On a large phone that's on its side, at 932 x 400, Serve and the other tools stay out of view until
   the page is scrolled nearly to its end.
 - If the browser's storage is full, the notice that says so covers "Skip to the end" at 1280 x 800.
+
+## 2027-01-09, a second review, at 752889b
+
+### Bug 3: the pin gets stuck at a bundle's tip, and no arrow key moves it
+
+**Input.** With nothing saved, stay on The Usual, and keep the pointer off the table. Press Left once.
+Then press A 15 times and F, D 20 times and F, and D 20 times and F. That's a crepe folded in half
+and then in three. Now press any of the arrow keys.
+
+**Right answer.** The arrows can take the pin into the bundle. SPEC.md says that the page "can show a
+cut through any spot", and README.md says that the keys "can play the whole game".
+
+**What it did.** The pin stays on the tip, and all four arrows do nothing, with no word of why. So
+someone with only a keyboard can't look anywhere else in the bundle as it lies, or fold it along any
+line that misses the tip. Escape, turning the cut, and choosing a fold and leaving it don't help.
+Turning the bundle over frees the pin, and no folds are lost.

@@ -70,6 +70,23 @@ README.md allows each of these, and I saw each one.
 
 ## 2027-01-09, a second review, at 752889b
 
+I looked where the review above didn't, in the released page in Chromium, and found one more bug. The
+code hasn't changed since that review, so I didn't try its bugs again. These showed nothing wrong:
+
+- **Drags and adjusting.** I played 168 random games, with 704 drags of the mouse, often exactly
+  level, upright or diagonal, and 502 slides or removals by key, with turns, Undo and Redo. A separate
+  model agreed on every crease and on the fit. It also agreed on the deepest stack, which I compared
+  for bundles that fit and have up to 24 parts. In 74 meals, the verdict matched the ticket, and the
+  tally had every piece. That's too few games to rule out bug 1 for drags, and no change was refused.
+- **Where a bite came from.** The chef's folds earned three stars on the eight orders and on twelve
+  made-up ones. In each, over 99% of the open crepe's pixels were lit for exactly one bite.
+- **What's kept.** I tried storage that's blocked altogether, a made-up order while it's blocked or
+  full, and the browser's Back button after another tab had earned stars.
+- **Keys and presses.** I tried keys from the Angle slider, from a tool that had just been disabled,
+  and as capitals, and a double click or tap on Back to the table, which is where Undo appears.
+- **A mess that's hard to see.** Of 721 messy bundles, made by the rules outside the page, none had a
+  mess on top alone that was too large for a ring and lay wholly between the stripes.
+
 ### Bug 3: the pin gets stuck at a bundle's tip, and no arrow key moves it
 
 **Input.** With nothing saved, stay on The Usual, and keep the pointer off the table. Press Left once.
@@ -83,3 +100,16 @@ cut through any spot", and README.md says that the keys "can play the whole game
 someone with only a keyboard can't look anywhere else in the bundle as it lies, or fold it along any
 line that misses the tip. Escape, turning the cut, and choosing a fold and leaving it don't help.
 Turning the bundle over frees the pin, and no folds are lost.
+
+By a separate model, it happens on about 2% of the bundles that up to three folds through one pin can
+make, at multiples of 15°, from ten places of the pin. I played just this one in the page.
+
+### Small things
+
+I measured the verdict at 32 sizes of window, and a long remark at 17.
+
+- At 480 x 320, the closing remark is pushed off the top of the picture, and can't be read or scrolled
+  to. The notes don't repeat it. It's the same at 480 x 270 and 320 x 256, which are desktop screens
+  zoomed to 400%. To see it, press Hint three times on The Usual, serve, and skip to the end. At
+  481 x 320 it's all in view.
+- The T key does nothing when it sends a Russian letter, as it does with that layout.

@@ -139,6 +139,14 @@ pub fn Player.press_times(self, key: Str, count: Int) {
   for _ in 0..count { @tab.press(key) }
 }
 
+// Presses keys as the ticket's cases write them, such as "left 3, a 30, f".
+pub fn Player.press_keys(self, keys: Str) {
+  for entry in keys.split(',') {
+    (key, count) = entry.trim().cut(' ')
+    @press_times(key, (count else "1").to_int() else panic("that's no count"))
+  }
+}
+
 // The kept moves as the ticket's cases write them, to the nearest degree and millimeter.
 pub fn Player.creases(self) -> Text {
   @kept_work().moves

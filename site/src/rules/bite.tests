@@ -1,9 +1,10 @@
+import random
 import ../geometry/plane { Line, point }
 import ../geometry/polygon
 import ./cone { Cone }
 import ./menu
 import ./review { Review }
-import ./samples { Step, fold_crepe, fold_sample, landing, pierce, sample_crepe }
+import ./samples { Sample, Step, fold_crepe, fold_sample, landing, pierce, sample_crepe }
 
 fn eighth() -> Bundle {
   Bundle(sample_crepe())
@@ -116,10 +117,21 @@ fn junctions(folded: Bundle) -> List<Point> {
   found.values()
 }
 
-test "no stack in a bite is deeper than the bite is said to be" (steps: List<Step>, cone: Cone) {
-  sample = fold_sample([Step.fold_askew(0, 9), :fold_askew(2, -7)] + steps.first_items(3))
+fn check_thickness(sample: Sample, cone: Cone) {
   fit = cone.fit(sample.bundle.corners())
   eaten = bites(sample.bundle, fit)
+
+  // Each bite has a stack that's as deep as it's said to be, and that has some width.
+  for bite in eaten {
+    thickness = bite.thickness()
+    spots = bite.probes.map(found => found.spot) + bite.contents.map(placed => placed.spot)
+    expect spots.any(spot => {
+      ring(fit.pose.to_world(spot), 0.0005)
+        .all(near => pierce(sample.swings, near).size >= thickness)
+    })
+  }
+
+  // It has none that's deeper.
   for spot in junctions(sample.bundle).flat_map(junction => ring(junction, 0.4)) {
     number = bite_at(eaten, fit, spot) else continue
 
@@ -129,6 +141,25 @@ test "no stack in a bite is deeper than the bite is said to be" (steps: List<Ste
         or bite_at(eaten, fit, near) != number
     })
   }
+}
+
+test "a bite is as thick as its deepest stack" (steps: List<Step>, cone: Cone) {
+  check_thickness(
+    fold_sample([Step.fold_askew(0, 9), :fold_askew(2, -7)] + steps.first_items(3)),
+    cone,
+  )
+}
+
+test "a bite is as thick as its deepest stack, however exactly the creases line up" (
+  seed: Int,
+  cone: Cone,
+) {
+  var rng = random.new(seed)
+  check_thickness(samples.seam_on_a_morsel(edit rng, [0.0]), cone)
+
+  // These are rounding, a graze, and the distances at which a probe's line lies along an edge.
+  misses = [0.0, 1e-9, -1e-5, -4e-4, 0.005, -0.005, 0.01, -0.01]
+  check_thickness(samples.seam_on_a_morsel(edit rng, misses), cone)
 }
 
 fn check_probes(steps: [Step], cone: Cone) {

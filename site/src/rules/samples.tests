@@ -1,4 +1,5 @@
 // What the tests of the rules share: a crepe, generated folds, and a slow model of folding.
+import random { Rng }
 import ../geometry/plane { Line, Point, point }
 import ../geometry/polygon
 import ./bundle { Bundle }
@@ -50,6 +51,26 @@ fn crease_for(step: Step, folded: Bundle) -> Line? {
 
   middle = polygon.bounds(folded.corners()).center()
   Line.facing(degrees, Line.facing(degrees, 0.0).height_of(middle) + shift)
+}
+
+// Makes a straight edge on each side of a morsel, and folds those in until they meet on top of it.
+// A third edge may follow them. Each crease is out by one of `misses`.
+pub fn seam_on_a_morsel(edit rng: Rng, misses: [F64]) -> Sample {
+  var sample = fold_sample([Step.fold_askew(u8(rng.below(256)), 100)].first_items(rng.below(2)))
+  cooked = sample.bundle.cooked
+  spot = landing(sample.swings, cooked[rng.below(cooked.size)].home).0
+  degrees = 15.0 * F64(rng.below(24))
+  for side in 0..2 + rng.below(2) {
+    facing = Line.facing(degrees + 180.0 * F64(side), 0.0)
+    reach = F64(if side < 2 { 40 + rng.below(40) } else { 5 + rng.below(10) })
+    for distance in [reach, reach / 2.0] {
+      line = facing.slid(facing.height_of(spot) + distance + misses[rng.below(misses.size)])
+      sample.bundle = sample.bundle.folded(line) catch :misses_the_crepe { continue }
+      sample.swings.push(Swing { line, is_whole: false })
+    }
+  }
+
+  sample
 }
 
 pub data Pierced { home: Point, is_face_up: Bool }

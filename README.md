@@ -13,13 +13,6 @@ one has only been tried in Chromium.
     stet prove          # proves the claims
     stet release        # writes the site to site/dist
 
-## An open question
-
-Should fruit stay in a wad that goes on the saucer? SPEC.md says that each piece is eaten exactly
-once, and the saucer's ticket doesn't mention fruit. So for now the customer picks the pieces out and
-eats them, and only the crepe and its spreads are left. To leave them in the wad, that rule would
-have to become "eaten or left on the saucer".
-
 ## How to play
 
 - **Fold** by dragging any part of the crepe to where it should land. Or start beside it and draw a
@@ -106,8 +99,7 @@ outlines are deepest, and in each part of a topping that it reaches.
 The proofs leave two things to the tests, for every rule:
 
 - **The geometry.** That's dividing, mirroring, cutting and measuring outlines, where a morsel lands,
-  and which layers and toppings are at a spot or within a mouth. So what's proved about thickness
-  takes the count of layers on trust, and that count is sometimes too high (bug 1 in REVIEWS.md).
+  and which layers and toppings are at a spot or within a mouth.
 - **The page.** That's all the drawing and dragging, when it saves and loads, when a score counts, and
   when Next order takes a press.
 
@@ -118,7 +110,7 @@ The proofs don't rule out a panic, either.
 | Folding never creates or loses crepe or filling. | A spread starts with one morsel for each morsel of batter that it covers. After any folds and turns, the layers have exactly the morsels that were cooked. | That the batter's morsels cover the crepe, that the outlines keep their area, and that each morsel stays inside its layer's outline. |
 | A fold can be along any line. | A fold is refused just when one side has no layers, or it would leave over 128. A layer is only left whole if it's all on one side, to within 0.001 mm. When it's divided, each morsel goes with the side that it's on. | Which side lifts, and the order of the layers. |
 | Each piece is eaten exactly once. | Each piece is one morsel, at its center, and a meal's bites have each morsel exactly once. No bite is skipped or taken twice. The count of fruit eaten has every piece of every bite so far, chewed or picked out of a wad. | That the page takes every bite, and shows that count. |
-| A bite is judged on all the layers inside it. | A bite takes every morsel that's left within its mouth, on any layer, and only the last bite can take any from outside it. If there are several bites, each has a twentieth of the batter or more. A probe finds every filling at its spot, on any layer. A filling is called missing just when no morsel or probe of the bite has it. A bite is too thick just when the layers counted at one of its morsels or probes are over that customer's limit. The customer is delighted with a bite just when it has neither fault. | That the probes are put where they find the deepest stack and every filling. That the mouths reach the whole cone, and that only nibbles are joined to other bites. The words of a remark. |
+| A bite is judged on all the layers inside it. | A bite takes every morsel that's left within its mouth, on any layer, and only the last bite can take any from outside it. If there are several bites, each has a twentieth of the batter or more. A probe finds every filling at its spot, on any layer. A filling is called missing just when no morsel or probe of the bite has it. A bite is too thick just when the layers counted at one of its morsels or probes are over that customer's limit. The customer is delighted with a bite just when it has neither fault. | That the layers counted are a real stack, and that the probes are put where they find the deepest one and every filling. That the mouths reach the whole cone, and that only nibbles are joined to other bites. The words of a remark. |
 | A wad goes on the saucer just when its bite is too thick, and only once. | A meal starts with no wads. Its wads are just the bites so far that were judged too thick, each once. The closing remark is "I couldn't bite through any of it." just when every bite was. | That the picture, its description and the notes show those wads, and that they aren't chewed. Their numbers, that they cover nothing, and the words of their remarks. |
 | A meal ends the same way, watched or skipped. | Skipping after any number of bites gives the very same meal as taking them all, and neither changes the bites or the stars. | That the page then shows the same, even if a wad was on its way. |
 | Filling on an outside face is always reported as a mess. | The mess is just the filling that no layer covers, on the side that it faces. That always includes a filling that faces out from the top or the bottom layer. A topping is let off on a layer where under 0.01 mm² of it shows. Any mess costs a star, is a cross on the ticket, and disappoints the customer. | Which way a layer faces. The words, stripes and rings that report a mess. |
@@ -135,7 +127,7 @@ The proofs don't rule out a panic, either.
 The tests compare layers, depths, cuts, smears and bites with a slow model that follows single spots
 through the folds, and the fit with one that tries every twentieth of a degree. Adjusted folds are
 compared with a model that carries two points of each crease through the turns. They use up to six
-generated folds and turns, both square and askew. Page tests drag, interrupt and serve as a person
+generated folds and turns, both square and askew, and seams that are aimed at a morsel. Page tests drag, interrupt and serve as a person
 would, in one tab and in several, by touch on five sizes of phone, and read back the figures and some
 pixels of each picture. They also damage what's saved, and fill the browser's storage. Random
 sessions of hints, turns, adjusting, undoing, serving, changing orders and reloading are compared
@@ -159,8 +151,9 @@ with a plain model.
 - Praise implies that the earlier bites were good only if none lacked a filling or was too thick.
 - If under 0.01 mm² of a topping shows on a layer, that's taken for rounding. A filling that shows
   only edge-on, between two layers, isn't on a face.
-- A bite is as thick as its deepest stack. A stack or a filling that's under 0.02 mm wide within a
-  bite may be taken for rounding.
+- A bite is as thick as its deepest stack. Layers that only meet at their edges are no stack, and
+  nor are those that overlap by under 0.002 mm. A stack or a filling that's under 0.02 mm wide within
+  a bite may be taken for rounding.
 - A press within 7 mm of the crepe takes hold of it, and one that's farther off draws a line.
 - Turning over can change the bites. When the finished bundle would earn more stars turned over, the
   advice says so, ahead of anything but a refusal. It doesn't while the panels are following a drag.

@@ -52,6 +52,31 @@ pub fn contains(corners: [Point], spot: Point) -> Bool {
   is_inside
 }
 
+// Whether a spot is inside, and more than `margin` from every edge. This is asked of every morsel
+// during a drag, so it does both in one pass, and only measures an edge that comes close.
+pub fn surrounds(corners: [Point], spot: Point, margin: F64) -> Bool {
+  var previous = corners.last() else return false
+  var is_inside = false
+  (top, bottom) = (spot.y - margin, spot.y + margin)
+  for corner in corners {
+    if (corner.y >= top or previous.y >= top) and (corner.y <= bottom or previous.y <= bottom) {
+      edge = previous - corner
+
+      // This is the spot's distance from the edge's line, times the edge's length.
+      side = edge.quarter_turn().dot(spot - corner)
+      is_close = side * side <= margin * margin * edge.dot(edge)
+      if is_close and spot.distance_to_segment(previous, corner) <= margin { return false }
+      if (corner.y > spot.y) != (previous.y > spot.y) and side * edge.y > 0.0 {
+        is_inside = not is_inside
+      }
+    }
+
+    previous = corner
+  }
+
+  is_inside
+}
+
 // How far a spot is from the nearest point of the polygon, which is 0 if it's inside.
 pub fn distance(corners: [Point], spot: Point) -> F64 {
   if contains(corners, spot) { return 0.0 }

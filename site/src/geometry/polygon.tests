@@ -23,6 +23,19 @@ expect distance(horseshoe(), point(14.0, 5.0)) == 4.0
 expect distance(horseshoe(), point(33.0, 34.0)) == 5.0
 expect bounds(horseshoe()).center() == point(15.0, 15.0)
 
+test "a polygon surrounds what it contains, but for a margin along its edges" {
+  for corners in [horseshoe(), horseshoe().reversed()] {
+    for i in 0..36 * 36 {
+      spot = point(F64(i % 36) - 3.0, F64(i / 36) - 3.0)
+      is_clear = every at, corner in corners {
+        spot.distance_to_segment(corner, corners[(at + 1) % corners.size]) > 1.5
+      }
+
+      expect surrounds(corners, spot, 1.5) == (contains(corners, spot) and is_clear)
+    }
+  }
+}
+
 test "a line can cut both arms off a horseshoe" {
   arms = part_in_front(horseshoe(), Line.facing(270.0, -10.0))
   expect area(arms).is_near(200.0, 1e-9)

@@ -33,6 +33,14 @@ test "the empty top of the cone is no bite of its own" {
   expect bites_of(small).map(bite => bite.mouths.size) == [4, 1, 1]
 }
 
+// How many layers have an edge within a thousandth of a millimeter, on their side of this spot.
+// Unfolding finds those, but they aren't part of the stack there.
+fn edges_at(folded: Bundle, spot: Point) -> Int {
+  folded.layers.count(layer => {
+    layer.covers(spot) and polygon.walls(layer.outline).any(wall => wall.height_of(spot) <= 0.001)
+  })
+}
+
 test "no bite is a nibble, and each morsel knows how thick the stack is" (steps: List<Step>) {
   sample = fold_sample(steps)
   fit = Cone.classic.fit(sample.bundle.corners())
@@ -40,8 +48,9 @@ test "no bite is a nibble, and each morsel knows how thick the stack is" (steps:
     batter = bite.contents.filter(placed => placed.morsel.stuff == :batter)
     expect batter.size >= 150
     for i in 0..batter.size by 25 {
-      holes = pierce(sample.swings, fit.pose.to_world(batter[i].spot))
-      expect batter[i].depth == holes.size
+      spot = fit.pose.to_world(batter[i].spot)
+      holes = pierce(sample.swings, spot)
+      expect batter[i].depth == holes.size - edges_at(sample.bundle, spot)
       expect holes.any(hole => hole.home.distance_to(batter[i].morsel.home) < 1e-6)
     }
   }
@@ -150,16 +159,41 @@ test "a bite is as thick as its deepest stack" (steps: List<Step>, cone: Cone) {
   )
 }
 
-test "a bite is as thick as its deepest stack, however exactly the creases line up" (
-  seed: Int,
-  cone: Cone,
-) {
+fn check_seams(seed: Int, cone: Cone) {
   var rng = random.new(seed)
   check_thickness(samples.seam_on_a_morsel(edit rng, [0.0]), cone)
 
   // These are rounding, a graze, and the distances at which a probe's line lies along an edge.
   misses = [0.0, 1e-9, -1e-5, -4e-4, 0.005, -0.005, 0.01, -0.01]
   check_thickness(samples.seam_on_a_morsel(edit rng, misses), cone)
+}
+
+test "a bite is as thick as its deepest stack, however exactly the creases line up" (
+  seed: Int,
+  cone: Cone,
+) {
+  check_seams(seed, cone)
+}
+
+test "a seam that a probe's line runs along doesn't hide a real stack" {
+  check_seams(279172874250, :wide)
+}
+
+// Two hems, of two layers each, are folded in until they overlap by this much on a third layer.
+fn thickest_with_overlap(width: F64) -> Int? {
+  hemmed = Bundle(sample_crepe())
+    .folded(Line.facing(0.0, 100.0))
+    .folded(Line.facing(180.0, 100.0))
+    .folded(Line.facing(0.0, 50.0))
+    .folded(Line.facing(180.0, 50.0 - width / 2.0))
+  bites_of(hemmed).map(bite => bite.thickness()).max()
+}
+
+test thickest_with_overlap {
+  0.0    => 3
+  0.0005 => 3
+  0.02   => 5
+  1.0    => 5
 }
 
 fn check_probes(steps: [Step], cone: Cone) {
@@ -171,7 +205,7 @@ fn check_probes(steps: [Step], cone: Cone) {
       spot = fit.pose.to_world(found.spot)
       expect bite_at(eaten, fit, spot) == number
       holes = pierce(sample.swings, spot)
-      expect found.depth == holes.size
+      expect found.depth == holes.size - edges_at(sample.bundle, spot)
       expect found.fillings
         == Filling.all.filter(filling => sample.bundle.crepe.toppings.any(each => {
           each.filling == filling and holes.any(hole => polygon.contains(each.outline, hole.home))

@@ -3,7 +3,7 @@ import ../geometry/plane { Line, Point, Pose }
 import ../geometry/polygon
 import ./crepe { Crepe, Morsel }
 import ./filling { Filling }
-import ./layer { Layer }
+import ./layer { Layer, is_in_stack }
 
 // Each fold can double the layers, so without a limit the page would grind to a halt.
 pub const most_layers = 128
@@ -63,10 +63,12 @@ pub fn Bundle.spine(self) -> Line { Line.facing(0.0, polygon.bounds(@corners()).
 
 pub fn Bundle.corners(self) -> List<Point> { @layers.flat_map(layer => layer.outline) }
 
-// How many layers a pin through this spot would pierce.
-pub fn Bundle.depth_at(self, spot: Point) -> Int { @layers.count(layer => layer.covers(spot)) }
+// How many layers are stacked all round this spot.
+pub fn Bundle.depth_at(self, spot: Point) -> Int {
+  @layers.count(layer => is_in_stack(layer.outline, spot))
+}
 
-// The fillings that such a pin would go through, on any layer.
+// The fillings that a pin through this spot would go through, on any layer.
 pub fn Bundle.fillings_at(self, spot: Point) -> List<Filling> {
   claim every filling: Filling {
     result.has(filling) == any topping in @crepe.toppings {

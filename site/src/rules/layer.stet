@@ -3,6 +3,16 @@ import ../geometry/plane { Line, Point, Pose }
 import ../geometry/polygon
 import ./crepe { Morsel }
 
+// A crease that cuts off no more than this many millimeters may leave a layer whole. So that's how
+// far an edge can be from where it should be.
+const graze = 0.001
+
+// Whether an outline adds to the stack at a spot. Its very edge doesn't, or two layers that only
+// meet there could both be counted, though neither lies on the other.
+pub fn is_in_stack(outline: [Point], spot: Point) -> Bool {
+  polygon.surrounds(outline, spot, graze)
+}
+
 // The outline is convex, and is in the table's coordinates. The pose takes a point of the flat
 // crepe to the table.
 pub data Layer { outline: List<Point>, pose: Pose, morsels: List<Morsel> }
@@ -81,6 +91,6 @@ pub fn Layer.split(self, crease: Line) -> Halves {
 // area, but can still reach a long way.
 fn Layer.part_over(self, line: Line) -> List<Point>? {
   part = polygon.part_in_front(@outline, line)
-  reaches_over = @outline.any(corner => line.height_of(corner) > 0.001)
+  reaches_over = @outline.any(corner => line.height_of(corner) > graze)
   if reaches_over or not polygon.is_negligible(part) { part } else { none }
 }

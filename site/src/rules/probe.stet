@@ -6,6 +6,7 @@ import ../geometry/polygon
 import ./bundle { Bundle }
 import ./cone { Fit }
 import ./filling { Filling }
+import ./layer { is_in_stack }
 import ./mouth
 
 // What's narrower than this many millimeters is taken for rounding.
@@ -48,7 +49,12 @@ fn deepest_spots(outlines: [List<Point>], mouths: [Point]) -> List<Point> {
   for wall in outlines.flat_map(outline => polygon.walls(outline)) {
     for stretch in stretches(wall.axis(hairline), outlines, mouths) {
       taker = mouths.find_where(center => mouth.takes([center], stretch.spot)) else continue
-      if stretch.depth > (deepest.get(taker)?.depth else 0) { deepest[taker] = stretch }
+      record = deepest.get(taker)?.depth else -1
+      if stretch.depth <= record { continue }
+
+      // The line may run along a seam, where it can be given the layers on both sides.
+      depth = outlines.count(outline => is_in_stack(outline, stretch.spot))
+      if depth > record { deepest[taker] = Stretch { ..stretch, depth } }
     }
   }
 

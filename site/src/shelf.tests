@@ -52,6 +52,58 @@ fn take_hints(cook: Player, count: Int) {
   for _ in 0..count { cook.tab.click("Hint") }
 }
 
+// Returns the creases that the drags made.
+fn fold_cream_tea(edit cook: Player) -> Text {
+  cook.choose("Cream Tea")
+  cook.expected = cook.kept_work().bundle
+  cook.fold_at([(0, 0), (90, 0), (135, 0)])
+  cook.creases()
+}
+
+fn expect_three_undos_left(cook: Player) {
+  for folds in [2, 1, 0] {
+    cook.tab.click("Undo")
+    expect cook.has_folds(folds)
+  }
+
+  expect cook.tab.is_disabled("Undo")
+}
+
+test "Undo brings back the folds that Hint replaced, after a reload or another order" {
+  set_time_limit(120s)
+  var cook = Player()
+  mine = fold_cream_tea(edit cook)
+  take_hints(cook, 2)
+  cook.tab.reload()
+  expect cook.has_folds(2) and cook.creases() == "(235, -1) (358, -4)"
+  cook.tab.click("Undo")
+  expect cook.has_folds(1) and cook.creases() == "(235, -1)"
+  cook.tab.click("Undo")
+  expect cook.has_folds(3) and cook.creases() == mine
+
+  cook.tab.click("Redo")
+  cook.choose("Bullseye")
+  cook.choose("Cream Tea")
+  cook.tab.click("Undo")
+  expect cook.has_folds(3) and cook.creases() == mine
+  expect_three_undos_left(cook)
+}
+
+test "the folds that Hint replaced aren't kept once it's undone, or the crepe is unfolded" {
+  set_time_limit(120s)
+  var cook = Player()
+  mine = fold_cream_tea(edit cook)
+  for tool in ["Hint", "Undo"] { cook.tab.click(tool) }
+  cook.tab.reload()
+  expect cook.has_folds(3) and cook.creases() == mine
+  expect_three_undos_left(cook)
+
+  _ = fold_cream_tea(edit cook)
+  for tool in ["Hint", "Unfold"] { cook.tab.click(tool) }
+  cook.tab.reload()
+  expect cook.has_folds(0) and cook.tab.is_disabled("Undo")
+}
+
 test "two tabs keep each other's folds, and each reloads its own order" {
   set_time_limit(120s)
   (first, second) = (Player(), Player())

@@ -33,35 +33,54 @@ const folding_presses: List<Press> =
 const adjusting_presses: List<Press> =
   Press.all + [Press.choose, :slide, :slide, :swing, :swing, :undo, :undo, :redo, :turn_over]
 
-// `adjusted` is the position of the fold that was slid or swung to get here.
-data Stage { moves: List<Move> = [], adjusted: Int? = none }
+// A turn or an adjustment goes another way than the chef, so the next hint starts again.
+const straying_presses: List<Press> = [
+  Press.hint,
+  :hint,
+  :hint,
+  :hint,
+  :turn_over,
+  :turn_over,
+  :slide,
+  :remove,
+  :undo,
+  :redo,
+  :unfold,
+]
+
+// `adjusted` is the position of the fold that was slid or swung to get here. `replaced` has the
+// moves of the bundle that's kept from before Hint started again.
+data Stage { moves: List<Move> = [], adjusted: Int? = none, replaced: List<Move> = [] }
 
 // `timeline` has every stage that Undo or Redo can reach, and `now` is a position in it. `left`
-// has the moves that each order had when it was last put aside.
+// has the stage that each order was at when it was last put aside.
 data Model {
   order: Int = 0,
   timeline: List<Stage> = [Stage {}],
   now: Int = 0,
   chosen: Int? = none,
   best: Map<Int, Int> = Map(),
-  left: Map<Int, List<Move>> = Map(),
+  left: Map<Int, Stage> = Map(),
 }
 
 fn Model.moves(self) -> List<Move> { @timeline[@now].moves }
 
 fn Model.go_to(edit self, moves: [Move], adjusted: Int? = none) {
+  replaced: List<Move> = if moves.is_empty() { [] } else { @timeline[@now].replaced }
   @timeline.truncate(@now + 1)
-  @timeline.push(Stage { moves, adjusted })
+  @timeline.push(Stage { moves, adjusted, replaced })
   @now += 1
   @chosen = adjusted
 }
 
-// Undo then takes the order's moves back one at a time, and there's nothing to redo.
+// Undo then takes the order's moves back one at a time, and then those of the bundle that Hint
+// replaced. There's nothing to redo.
 fn Model.come_back_to(edit self, order: Int) {
-  @left[@order] = @moves()
-  moves = @left.get(order) else []
-  @timeline = List.filled_by(moves.size + 1, count => Stage { moves: moves[..count] })
-  (@order, @now, @chosen) = (order, moves.size, none)
+  @left[@order] = @timeline[@now]
+  Stage { moves, replaced, .. } = (@left.get(order) else Stage {})
+  @timeline = List.filled_by(replaced.size + 1, count => Stage { moves: replaced[..count] })
+    + List.filled_by(moves.size, last => Stage { moves: moves[..=last], replaced })
+  (@order, @now, @chosen) = (order, @timeline.size - 1, none)
 }
 
 fn Model.after(self, count: Int) -> Folding {
@@ -90,6 +109,7 @@ fn Model.press(edit self, press: Press) {
   match press {
     :hint => if not chefs.starts_with(moves) {
       @go_to(chefs[..1])
+      @timeline[@now].replaced = moves
     } else if moves.size < chefs.size {
       @go_to(chefs[..moves.size + 1])
     }
@@ -216,4 +236,30 @@ test "they describe the finished bundle too, however its folds are adjusted" {
   }
 
   expect adjustments >= 8
+}
+
+test "whatever is done around a hint, Undo reaches every bundle that should have been kept" {
+  set_time_limit(360s)
+  cook = Player()
+  var model = Model {}, rng = random.new(each(0..3)), restarts_kept = 0
+  for _ in 0..5 {
+    for _ in 0..6 {
+      press = straying_presses[rng.below(straying_presses.size)]
+      if press is :slide | :remove { play(edit model, cook, :choose) }
+      play(edit model, cook, press)
+    }
+
+    if rng.below(2) == 0 {
+      play(edit model, cook, :reload)
+    } else {
+      for _ in 0..2 { play(edit model, cook, :swap_order) }
+    }
+
+    restarts_kept += Int(not model.timeline[model.now].replaced.is_empty())
+    steps = model.now
+    for _ in 0..steps { play(edit model, cook, :undo) }
+    for _ in 0..steps - rng.below(2) { play(edit model, cook, :redo) }
+  }
+
+  expect restarts_kept > 0
 }

@@ -42,7 +42,7 @@ one has only been tried in Chromium.
   in the list, and does so during a drag too.
 - Each drag, key press or removal that changes something is one step for Undo and Redo. A refused or
   canceled one is no step. A key that's held down goes on sliding or swinging, and is one press.
-  Undo remembers 100 steps, or as many as the bundle had moves when it was opened.
+  Undo remembers 100 steps, or as many as it had when the order was opened.
 - Adjusting adds nothing to the count of folds, and removing takes one off.
 - Done, Escape and Remove show the finished bundle again, though Escape in a drag only cancels that.
   Turn over, Unfold, Hint, Fold along the cut and Serve leave too, and act on the finished bundle.
@@ -77,6 +77,10 @@ The browser keeps your best score on each order, and your work.
   Unfold or Hint. An unfinished drag isn't kept, and serving doesn't clear them.
 - Coming back to an order shows that bundle. Undo then takes its moves back one at a time, and
   there's nothing to redo.
+- When Hint starts again from the open crepe, the order keeps the bundle that it replaced. On coming
+  back, undoing the first of the present moves gives that bundle, and Undo goes on through its moves.
+  An order keeps just the latest such bundle, and only until its list of moves is emptied, by Unfold
+  or by removing the last one. Undo and Redo restore what was kept at their step.
 - A reload opens the order that was last on that tab's table, even one with three stars, and never
   resumes a meal. A new tab opens the one that was last chosen or changed in any tab. If none was
   kept, it's the first that lacks three stars.
@@ -85,7 +89,8 @@ The browser keeps your best score on each order, and your work.
   replaces it, it can still be finished, but its folds are no longer kept.
 - With two tabs, the later change to an order is the one that's kept. Neither touches the other's
   folds on a different order. A table doesn't follow the other tab's changes while it's in view.
-- Kept folds that can't be read or made give that order's open crepe, and harm nothing else.
+- Kept folds that can't be read or made give that order's open crepe, and harm nothing else. If
+  it's only the replaced bundle that can't be made, the present one still opens.
 - If the browser won't save, the game still plays, and folds last until the page is reloaded.
 
 ## The rules that it keeps
@@ -120,6 +125,7 @@ The proofs don't rule out a panic, either.
 | Your best score is kept. | A new score never lowers an order's stars, or changes another order's score. Of two tries with the same stars, the fewer folds are kept. | Which count of folds is kept when the two tries have different stars. |
 | Praise is true of the earlier bites. | A compliment that's marked as looking back, such as "It's all here again!", is only chosen if there were earlier bites, and none lacked a filling or was too thick. | That the right compliments are marked, and that the choice is given all the earlier bites. |
 | A bundle that you come back to is the one that you left. | Making a bundle's moves again on its crepe gives the very same bundle. | Writing the moves as text and reading them back, and that a made-up order comes back the same. |
+| Hint doesn't lose your folds. | The steps that Undo is given on coming back are each move of the replaced bundle, and then each of the present one, which all still keep the other. An open crepe keeps none. | That Hint puts the bundle aside, that later changes carry it along, and that it's saved and read back. |
 | An adjusted bundle is the one that its listed moves make. | It's the very bundle that those moves give on the same open crepe. The one that's shown for a chosen fold is the one that the earlier moves give. | That the list and the panels show it, and that only the finished bundle is served, scored and kept. |
 | A change to a fold happens whole or not at all. | A change that's made keeps the earlier moves exactly, and the later ones in their order. Each later crease faces as it did, and stays on the very same line unless the bundle is turned over in between. If no turn comes after the fold, a change is never refused when its moves could be made by hand. | How far creases shift after a turn, and when that's refused. That the advice names the first fold that fails, and why. That a refusal leaves the page as it was, and one Undo gives the bundle back. |
 | Every order can earn three stars. | For a made-up order, this is checked on every call: the cook plays the chef's folds, and only offers the order if they earn three. | That the chef's folds earn three on each of the menu's eight orders, and that the cook finds an order at all. |

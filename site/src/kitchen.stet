@@ -4,6 +4,7 @@ import ./geometry/plane { Line, Point }
 import ./paint/layers { Skin }
 import ./paint/swing { Swing }
 import ./progress
+import ./rules/attempt { Attempt }
 import ./rules/bundle { Bundle, Refusal }
 import ./rules/choice { Choice, Obstacle, Outcome }
 import ./rules/folding { Folding, Move }
@@ -15,12 +16,13 @@ import ./table/handles { Handles, Hold }
 
 // What Undo and Redo go between. If sliding or swinging a fold led here, `adjusted` is its
 // position.
-pub data Version { work: Folding, adjusted: Size? = none }
+pub data Version { attempt: Attempt, adjusted: Size? = none }
 
 pub var order = shelf.last_on_table() else progress.first_unfinished()
-var version = Version { work: shelf.work_on(@order) }
-pub live work = @version.work
-pub var history = steps_to(@work)
+var version = Version { attempt: shelf.attempt_at(@order) }
+pub live work = @version.attempt.work
+live replaced = @version.attempt.replaced
+pub var history = history_of(@version.attempt)
 pub var drag: Drag? = none
 pub var sees_inside = true
 
@@ -75,24 +77,22 @@ pub fn take_order(next: Order) {
   shelf.note_on_table(next)
   if next == @order { return }
   @order = next
-  @version = Version { work: shelf.work_on(next) }
-  @history = steps_to(@work)
+  @version = Version { attempt: shelf.attempt_at(next) }
+  @history = history_of(@version.attempt)
 }
 
-// A history in which Undo takes back each of a bundle's moves, however many it has.
-fn steps_to(done: Folding) -> undo.History<Version> {
-  var steps = undo.History<Version>.new(max_steps: max(done.moves.size, 100))
-  var stage = Folding(done.bundle.crepe)
-  for move in done.moves {
-    next = stage.after(move) catch _ { panic("this move has been made before") }
-    steps.record(Version { work: replace(edit stage, next) })
-  }
+// A history in which Undo takes back each of an attempt's steps, however many it has.
+fn history_of(left: Attempt) -> undo.History<Version> {
+  var earlier = left.steps()
+  _ = earlier.pop()
+  var steps = undo.History<Version>.new(max_steps: max(earlier.size, 100))
+  for step in take earlier { steps.record(Version { attempt: step }) }
 
   steps
 }
 
 fn keep_work() {
-  shelf.keep(@order, @work)
+  shelf.keep(@order, @version.attempt)
   shelf.note_on_table(@order)
 }
 
@@ -142,10 +142,10 @@ pub fn leave() {
 }
 
 pub fn make(move: Move, is_animated: Bool = true) {
-  make_from(copy @work, move, is_animated: is_animated)
+  make_from(copy @work, move, copy @replaced, is_animated: is_animated)
 }
 
-fn make_from(start: Folding, move: Move, is_animated: Bool = true) {
+fn make_from(start: Folding, move: Move, put_aside: [Move], is_animated: Bool = true) {
   leave()
   next = start.after(move) catch reason {
     @refusal = reason
@@ -153,11 +153,11 @@ fn make_from(start: Folding, move: Move, is_animated: Bool = true) {
   }
 
   if is_animated { swing_flap(Swing(start.bundle, move), is_backward: false) }
-  step_to(next)
+  step_to(Attempt(next, put_aside))
 }
 
-fn step_to(take next: Folding) {
-  @history.record(replace(edit @version, Version { work: next }))
+fn step_to(take next: Attempt) {
+  @history.record(replace(edit @version, Version { attempt: next }))
   keep_work()
 }
 
@@ -185,7 +185,8 @@ fn adjust(take outcome: Outcome, adjusted: Size?, is_repeat: Bool = false) {
   settle()
   match take outcome {
     :made(work) => {
-      before = replace(edit @version, Version { work, adjusted })
+      next = Version { attempt: Attempt(work, @replaced), adjusted }
+      before = replace(edit @version, next)
       if not is_same_step { @history.record(before) }
       @chosen = adjusted
       @has_just_adjusted = true
@@ -195,11 +196,15 @@ fn adjust(take outcome: Outcome, adjusted: Size?, is_repeat: Bool = false) {
   }
 }
 
-// Makes the chef's next fold. If the player has gone another way, it starts from the open crepe.
+// Makes the chef's next fold. If the player has gone another way, it starts from the open crepe,
+// and puts their bundle aside.
 pub fn follow_chef() {
   line = @order.chef_folds.get(@chef_progress else 0) else return
-  start = if @chef_progress is none { Folding(@order.crepe) } else { copy @work }
-  make_from(start, :fold(line), is_animated: true)
+  if @chef_progress is none {
+    make_from(Folding(@order.crepe), :fold(line), copy @work.moves)
+  } else {
+    make(:fold(line))
+  }
 }
 
 pub fn undo_move() {
@@ -208,7 +213,7 @@ pub fn undo_move() {
   if not @history.undo(edit @version) { return }
   if before.adjusted != @chosen { leave() }
   keep_work()
-  show_change(before.work)
+  show_change(before.attempt.work)
 }
 
 pub fn redo_move() {
@@ -223,7 +228,7 @@ pub fn redo_move() {
 // This is a step of its own, so Undo brings the folds back.
 pub fn unfold() {
   leave()
-  if not @work.moves.is_empty() { step_to(Folding(@order.crepe)) }
+  if not @work.moves.is_empty() { step_to(Attempt(Folding(@order.crepe))) }
 }
 
 // Ends whatever was under way, since it was about the bundle as it has been until now.

@@ -3,6 +3,7 @@ import test_tabs { BrowserTab, TestColor, css, open_blank_tab, wait }
 import ./geometry/plane { Line, Point, point }
 import ./paint/eating
 import ./paint/saucer
+import ./rules/attempt { Attempt }
 import ./rules/bundle { Bundle }
 import ./rules/folding { Folding, Move }
 import ./rules/kept
@@ -105,7 +106,7 @@ pub fn order_named(title: Str) -> Order {
 pub fn Player.resume(edit self, title: Str, moves: [Move]) {
   asked = order_named(title)
   work = Folding.replay(asked.crepe, moves) else panic("those moves can't be made")
-  @tab.store(:local, "folds/{title}", kept.text_of(asked, work))
+  @tab.store(:local, "folds/{title}", kept.text_of(asked, Attempt(work)))
   @tab.store(:session, "order", title)
   @tab.reload()
   @expected = work.bundle
@@ -115,7 +116,7 @@ pub fn Player.resume(edit self, title: Str, moves: [Move]) {
 pub fn Player.kept_work(self) -> Folding {
   asked = order_named(@tab.stored(:session, "order") else "The Usual")
   text = @tab.stored(:local, "folds/{asked.title}") else return Folding(asked.crepe)
-  kept.folding_of(asked, text) else panic("what's kept can't be read")
+  kept.attempt_of(asked, text)?.work else panic("what's kept can't be read")
 }
 
 // Chooses a fold from the list, and expects the bundle as it was just before it.

@@ -2,6 +2,7 @@
 // save in one tab, or a text that's damaged, can't touch another order.
 import page
 import storage
+import ./rules/attempt { Attempt }
 import ./rules/folding { Folding }
 import ./rules/kept
 import ./rules/menu
@@ -22,10 +23,10 @@ var unsaved = Map<Text, Unsaved>()
 
 fn key_of(asked: Order) -> Text { "folds/{asked.title}" }
 
-// The bundle that was left on an order, or else its open crepe.
-pub fn work_on(asked: Order) -> Folding {
-  text = latest_text(key_of(asked)) else return Folding(asked.crepe)
-  kept.folding_of(asked, text) else Folding(asked.crepe)
+// What was left on an order, or else its open crepe.
+pub fn attempt_at(asked: Order) -> Attempt {
+  text = latest_text(key_of(asked)) else return Attempt(Folding(asked.crepe))
+  kept.attempt_of(asked, text) else Attempt(Folding(asked.crepe))
 }
 
 // A change that wasn't saved stands until another tab saves a later one.
@@ -35,9 +36,9 @@ fn latest_text(key: Str) -> Text? {
 }
 
 // Call this only for a change, or it could undo a later one that another tab has made.
-pub fn keep(asked: Order, work: Folding) {
+pub fn keep(asked: Order, left: Attempt) {
   if is_replaced(asked) { return }
-  (key, text) = (key_of(asked), kept.text_of(asked, work))
+  (key, text) = (key_of(asked), kept.text_of(asked, left))
   if Storage.set(:local, key, text) {
     _ = @unsaved.swap_remove(key)
   } else {

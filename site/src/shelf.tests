@@ -162,6 +162,20 @@ test "Undo takes back every move of a bundle that has over a hundred" {
   expect cook.has_folds(0) and cook.tab.is_disabled("Undo")
 }
 
+test "Undo goes on through a replaced bundle, though the two have over a hundred moves" {
+  set_time_limit(120s)
+  cook = Player()
+  turns = List.filled(99, `"turn_over"`).join(",")
+  cook.tab.store(:local, "folds/The Usual", `{"moves":[{"fold":[1,0,0]},` + turns + "]}")
+  cook.tab.reload()
+  take_hints(cook, 2)
+  cook.tab.reload()
+  cook.press_times("ctrl+z", 101)
+  expect cook.creases() == "(0, 0)"
+  cook.tab.press("ctrl+z")
+  expect cook.has_folds(0) and cook.tab.is_disabled("Undo")
+}
+
 test "folds that can't be read or made give an open crepe, and harm nothing else" {
   set_time_limit(120s)
   cook = Player()

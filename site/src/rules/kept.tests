@@ -1,15 +1,24 @@
 import ./menu
 import ./samples { Step, fold_crepe }
 
-test "a bundle that's read back is the one that was kept" (steps: List<Step>, number: u8) {
-  asked = menu.orders[Int(number) % menu.orders.size]
-  var left = Folding(asked.crepe)
+fn folded(asked: Order, steps: [Step]) -> Folding {
+  var made = Folding(asked.crepe)
   for swing in fold_crepe(asked.crepe, steps).swings {
-    left = left.after(if swing.is_whole { :turn_over } else { :fold(swing.line) })
+    made = made.after(if swing.is_whole { :turn_over } else { :fold(swing.line) })
   }
 
-  expect folding_of(asked, text_of(asked, left)) == left
-  expect folding_of(Order { ..asked, seed: 1 }, text_of(Order { ..asked, seed: 2 }, left)) is none
+  made
+}
+
+test "an attempt that's read back is the one that was kept" (
+  steps: List<Step>,
+  replaced: List<Step>,
+  number: u8,
+) {
+  asked = menu.orders[Int(number) % menu.orders.size]
+  left = Attempt(folded(asked, steps), folded(asked, replaced).moves)
+  expect attempt_of(asked, text_of(asked, left)) == left
+  expect attempt_of(Order { ..asked, seed: 1 }, text_of(Order { ..asked, seed: 2 }, left)) is none
 }
 
 test "any crease that a drag can make is read back exactly" (from: (i16, i16), to: (i16, i16)) {
@@ -20,7 +29,7 @@ test "any crease that a drag can make is read back exactly" (from: (i16, i16), t
   }
 }
 
-fn folds_in(text: Str) -> Int? { folding_of(menu.orders[0], text)?.fold_count() }
+fn folds_in(text: Str) -> Int? { attempt_of(menu.orders[0], text)?.work.fold_count() }
 
 test folds_in {
   `{"moves":[]}`                         => 0
@@ -33,4 +42,13 @@ test folds_in {
   `{"moves":[{"fold":[2,0,0]}]}`         => none
   `{"moves":[{"fold":[0,0,0]}]}`         => none
   `{"moves":[{"fold":[1e300,1e300,0]}]}` => none
+}
+
+fn replaced_in(text: Str) -> Size? { attempt_of(menu.orders[0], text)?.replaced.size }
+
+test replaced_in {
+  `{"moves":["turn_over"]}`               => 0
+  `{"moves":["turn_over"],"replaced":[{"fold":[1,0,0]},"turn_over"]}` => 2
+  `{"moves":["turn_over"],"replaced":[{"fold":[1,0,0]},{"fold":[1,0,900]}]}` => 0
+  `{"moves":[],"replaced":["turn_over"]}` => 0
 }

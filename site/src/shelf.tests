@@ -272,6 +272,62 @@ test "folding a made-up order that another tab has replaced leaves the new one a
   expect first.has_folds(2) and whole_ticket(first) == whole_ticket(second)
 }
 
+fn serve_and_move_on(cook: Player) {
+  for button in ["Serve", "Skip to the end", "Next order"] { cook.tab.click(button) }
+}
+
+fn finish_by_hints(cook: Player) {
+  while cook.tab.is_enabled("Hint") { cook.tab.click("Hint") }
+}
+
+fn made_up_seed(cook: Player) -> Text? { cook.tab.stored(:local, "made-up") }
+
+test "after the menu, Next order opens the kept made-up order, until that one is served" {
+  set_time_limit(120s)
+  cook = Player()
+  make_one_up(cook)
+  take_hints(cook, 2)
+  (seed, ticket_left) = (made_up_seed(cook), whole_ticket(cook))
+  cook.choose("The Critic")
+  take_hints(cook, 4)
+  serve_and_move_on(cook)
+  expect cook.has_folds(2) and whole_ticket(cook) == ticket_left and made_up_seed(cook) == seed
+
+  finish_by_hints(cook)
+  serve_and_move_on(cook)
+  expect title(cook).starts_with("Cook's Whim") and cook.has_folds(0) and made_up_seed(cook) != seed
+}
+
+test "after the menu, Next order makes one up if none is kept" {
+  set_time_limit(120s)
+  cook = Player()
+  cook.choose("The Critic")
+  take_hints(cook, 4)
+  serve_and_move_on(cook)
+  expect title(cook).starts_with("Cook's Whim") and cook.has_folds(0)
+}
+
+test "Next order opens the order that another tab has made up, with its folds" {
+  set_time_limit(120s)
+  (first, second) = (Player(), Player())
+  make_one_up(first)
+  finish_by_hints(first)
+  make_one_up(second)
+  take_hints(second, 1)
+  serve_and_move_on(first)
+  expect first.has_folds(1) and whole_ticket(first) == whole_ticket(second)
+}
+
+test "Next order doesn't replace a made-up order that this tab hasn't heard of" {
+  set_time_limit(120s)
+  cook = Player()
+  cook.choose("The Critic")
+  take_hints(cook, 4)
+  cook.tab.store(:local, "made-up", "3", is_heard: false)
+  serve_and_move_on(cook)
+  expect title(cook) == "Cook's Whim for Amara" and made_up_seed(cook) == "3"
+}
+
 test "a made-up order outlasts damage to its folds, and a damaged one is passed over" {
   set_time_limit(120s)
   cook = Player()

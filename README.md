@@ -85,8 +85,10 @@ The browser keeps your best score on each order, and your work.
   resumes a meal. A new tab opens the one that was last chosen or changed in any tab. If none was
   kept, it's the first that lacks three stars.
 - The cook's latest made-up order is kept too, with its folds, and Orders offers it, without stars.
-  Only making up another replaces it, as Next order does once the menu has run out. If another tab
-  replaces it, it can still be finished, but its folds are no longer kept.
+  Only making up another replaces it. If another tab does that, it can still be finished, but its
+  folds are no longer kept.
+- Once the menu has run out, Next order opens the kept made-up order, with its folds. It makes up
+  another only if none is kept, or if the kept one is the very order that was just served.
 - With two tabs, the later change to an order is the one that's kept. Neither touches the other's
   folds on a different order. A table doesn't follow the other tab's changes while it's in view.
 - Kept folds that can't be read or made give that order's open crepe, and harm nothing else. If
@@ -105,8 +107,8 @@ The proofs leave two things to the tests, for every rule:
 
 - **The geometry.** That's dividing, mirroring, cutting and measuring outlines, where a morsel lands,
   and which layers and toppings are at a spot or within a mouth.
-- **The page.** That's all the drawing and dragging, when it saves and loads, when a score counts, and
-  when Next order takes a press.
+- **The page.** That's all the drawing and dragging, when it saves and loads, when a score counts, when
+  Next order takes a press, and which order that opens.
 
 The proofs don't rule out a panic, either.
 

@@ -14,6 +14,13 @@ live latest_seed = storage.slot<Int?>("made-up", none)
 // The latest order that the cook made up, in any tab.
 pub live made_up: Order? = special.invent(try @latest_seed.value)
 
+// The made-up order that's kept, unless it's this very one. Another tab may have replaced it
+// unheard.
+pub fn made_up_besides(asked: Order) -> Order? {
+  @latest_seed.read_again()
+  if @latest_seed.value == asked.seed { none } else { @made_up }
+}
+
 pub fn replace_made_up(next: Order) { @latest_seed.set(next.seed) }
 
 // A text that the browser wouldn't save, and the one that it was to replace.

@@ -125,10 +125,11 @@ pub fn switch_to(next: Order) {
   kitchen.take_order(next)
 }
 
-// Once the menu has run out, the cook makes them up.
+// Once the menu has run out, the cook makes them up, but not while one is still waiting.
 pub fn next_order() {
   position = menu.orders.find_where(each => each.title == kitchen.order.title) else menu.orders.size
-  if menu.orders.get(position + 1) is some(next) { switch_to(next) } else { switch_to_special() }
+  waiting = menu.orders.get(position + 1) else shelf.made_up_besides(kitchen.order)
+  if waiting is some(next) { switch_to(next) } else { switch_to_special() }
 }
 
 pub fn switch_to_special() {

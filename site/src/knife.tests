@@ -1,6 +1,6 @@
 import random
 import test_tabs { TestColor, css, wait }
-import ./geometry/plane { Line, point }
+import ./geometry/plane { Line, Point, point }
 import ./player { Player, is_bare, is_batter, is_chocolate }
 
 with test_tabs
@@ -76,4 +76,30 @@ test "the pin is always on the crepe, wherever the keys move it and fold" {
     expect cook.has_folds(1) and not under_pin(cook).starts_with("0")
     cook.tab.press("ctrl+z")
   }
+}
+
+// Where the pin is, to the nearest millimeter. This folds through it both ways, and undoes each.
+fn pin_of(cook: Player) -> Point {
+  var found = Point {}
+  for angle in ["0", "-90"] {
+    cook.tab.type("Angle", angle)
+    cook.tab.click("Fold along the cut")
+    some(:fold(crease)) = cook.kept_work().moves.get(3) else panic("that made no fold")
+    found = found + crease.normal * crease.offset
+    cook.tab.click("Undo")
+  }
+
+  point(found.x.round(), found.y.round())
+}
+
+test "the arrows take the pin from a bundle's tip along its edge, and into it" {
+  set_time_limit(120s)
+  cook = Player()
+  cook.press_keys("left, a 15, f, d 20, f, d 20, f")
+
+  // The tip is at (-3, 0), and nothing is to the left of it or above it.
+  cook.press_keys("left, up, right 10")
+  expect pin_of(cook) == point(27.0, 8.0) and not under_pin(cook).starts_with("0")
+  cook.press_keys("down 10")
+  expect under_pin(cook) == "6 layers, chocolate and cream" and pin_of(cook) == point(27.0, 38.0)
 }

@@ -3,6 +3,7 @@ import ./geometry/plane { Line, Point, Pose }
 import ./geometry/polygon
 import ./kitchen
 import ./rules/cut { Cut }
+import ./rules/pin { is_on_crepe, stepped }
 import ./table/gesture
 
 var pinned: Point? = none
@@ -15,11 +16,10 @@ live spot = on_crepe(@hovered) else on_crepe(@pinned) else middle()
 pub live blade = Pose(origin: @spot, degrees: F64(@degrees))
 pub live section = Cut(kitchen.shown, @blade)
 
-// A fold can take the crepe out from under the pin. This asks a cut, so that it agrees with the one
-// that's shown even at an edge.
+// A fold can take the crepe out from under the pin.
 fn on_crepe(candidate: Point?) -> Point? {
   found = try candidate
-  if Cut(kitchen.shown, Pose(origin: found)).depth_at(0.0) > 0 { found } else { none }
+  if is_on_crepe(kitchen.shown, found) { found } else { none }
 }
 
 // The middle of the largest layer is always on the crepe, since a layer is convex.
@@ -38,7 +38,7 @@ pub fn pin(chosen: Point) {
   @hovered = none
 }
 
-pub fn nudge(step: Point) { pin(@spot + step) }
+pub fn nudge(step: Point) { pin(stepped(kitchen.shown, @spot, step) else return) }
 
 // This is how someone with only a keyboard folds.
 pub fn fold_along() {

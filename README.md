@@ -123,6 +123,7 @@ The proofs don't rule out a panic, either.
 | Filling on an outside face is always reported as a mess. | The mess is just the filling that no layer covers, on the side that it faces. That always includes a filling that faces out from the top or the bottom layer. A topping is let off on a layer where under 0.01 mm² of it shows. Any mess costs a star, is a cross on the ticket, and disappoints the customer. | Which way a layer faces. The words, stripes and rings that report a mess. |
 | Only a bundle that fits is served. | No meal starts unless every corner of every layer is within the cone's length of its tip. | That no corner goes through the cone's sides. |
 | A bundle that fits can be served. | The cone is tried at every whole degree, and at some angles between. If the bundle goes in at any of those, it's said to fit, and sits at most 3 mm higher than it does there. A meal can start with any bundle that's said to fit. | How deep it goes at one angle, and that the search comes within 0.1 mm of the best angle of all. |
+| The arrows take the pin into any part of a bundle, and never off it. | A step that lands on the crepe is taken exactly. That the pin stays on the crepe is checked on every call. | That the pin moves whenever the bundle reaches far enough, how far sideways it goes, and that it gets to within a step of every tip. |
 | Each goal earns a star. | A bundle that fits earns a star for each of the three goals that it meets, and one that doesn't fit earns none. When the advice weighs turning over, it counts the turned bundle's stars. | When the advice says to turn over. |
 | Your best score is kept. | A new score never lowers an order's stars, or changes another order's score. Of two tries with the same stars, the fewer folds are kept. | Which count of folds is kept when the two tries have different stars. |
 | Praise is true of the earlier bites. | A compliment that's marked as looking back, such as "It's all here again!", is only chosen if there were earlier bites, and none lacked a filling or was too thick. | That the right compliments are marked, and that the choice is given all the earlier bites. |
@@ -162,6 +163,8 @@ with a plain model.
 - A bite is as thick as its deepest stack. Layers that only meet at their edges are no stack, and
   nor are those that overlap by under 0.002 mm. A stack or a filling that's under 0.02 mm wide within
   a bite may be taken for rounding.
+- An arrow takes the pin 3 mm whenever the bundle reaches more than that far past it. If that's off
+  the crepe, the pin also goes sideways, no more than it needs to stay on, give or take 0.1 mm.
 - A press within 7 mm of the crepe takes hold of it, and one that's farther off draws a line.
 - Turning over can change the bites. When the finished bundle would earn more stars turned over, the
   advice says so, ahead of anything but a refusal. It doesn't while the panels are following a drag.

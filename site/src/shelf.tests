@@ -120,6 +120,26 @@ test "two tabs keep each other's folds, and each reloads its own order" {
   expect third.has_folds(2)
 }
 
+test "a reload opens the order that a tab was showing, though nothing was chosen there" {
+  (first, second) = (Player(), Player())
+  second.choose("Cream Tea")
+  first.tab.reload()
+  expect title(first) == "The Usual for Odile"
+}
+
+test "opening or reloading a tab doesn't change the order that a new one opens" {
+  set_time_limit(120s)
+  first = Player()
+  first.choose("Bullseye")
+  take_hints(first, 4)
+  second = Player()
+  expect title(second) == "Bullseye for Amara" and second.has_folds(4)
+  first.choose("Cream Tea")
+  second.tab.reload()
+  expect title(second) == "Bullseye for Amara" and second.has_folds(4)
+  expect title(Player()) == "Cream Tea for Bastien"
+}
+
 test "the later change to an order is kept, and nothing else that a tab does counts as one" {
   set_time_limit(120s)
   (first, second) = (Player(), Player())

@@ -12,12 +12,18 @@ import ./words
 with test_tabs
 
 type Dish = on_menu(position: Int) | made_up(seed: Int)
-type Press = choose(Dish) | make_one_up | hint | serve_and_move_on
+type Press = choose(Dish) | make_one_up | hint | serve_and_move_on | reload
 
 // All the folds here are the chef's, so a count says which they are.
 data Table { dish: Dish, folds: Int = 0 }
 
-data Model { tables: List<Table>, kept: Map<Dish, Int> = Map(), made_up: Dish? = none }
+// `latest` is the order that was last chosen or changed in any tab.
+data Model {
+  tables: List<Table> = [],
+  kept: Map<Dish, Int> = Map(),
+  made_up: Dish? = none,
+  latest: Dish = :on_menu(0),
+}
 
 fn order_of(dish: Dish) -> Order {
   match dish {
@@ -26,7 +32,14 @@ fn order_of(dish: Dish) -> Order {
   }
 }
 
+// What a tab shows when it loads. A made-up order that has been replaced gives way to the new one.
+fn Model.loaded(self, last: Dish) -> Table {
+  dish = if last is :made_up(_) and @made_up is some(newest) { newest } else { last }
+  Table { dish, folds: @kept.get(dish) else 0 }
+}
+
 fn Model.choose(edit self, tab: Int, dish: Dish) {
+  @latest = dish
   if dish != @tables[tab].dish { @tables[tab] = Table { dish, folds: @kept.get(dish) else 0 } }
 }
 
@@ -35,6 +48,7 @@ fn Model.hint(edit self, tab: Int) {
   if folds == order_of(dish).chef_folds.size { return }
   @tables[tab].folds = folds + 1
   @kept[dish] = folds + 1
+  @latest = dish
 }
 
 fn kept_made_up(cook: Player) -> Dish? {
@@ -80,6 +94,10 @@ fn Model.play(edit self, tab: Int, cook: Player, press: Press) {
       for button in ["Serve", "Skip to the end", "Next order"] { cook.tab.click(button) }
       @move_on(tab, cook)
     }
+    :reload => {
+      cook.tab.reload()
+      @tables[tab] = @loaded(@tables[tab].dish)
+    }
   }
 }
 
@@ -96,22 +114,28 @@ fn Model.check(self, tab: Int, cook: Player) {
 
 // The orders are near the end of the menu, so that it often runs out.
 fn Model.draw(self, edit rng: Rng) -> Press {
-  match rng.below(8) {
+  match rng.below(11) {
     0 => :choose(:on_menu(6))
     1 => :choose(:on_menu(7))
     2 => :choose(@made_up else Dish.on_menu(7))
     3 => :make_one_up
     4 | 5 => :hint
-    else => :serve_and_move_on
+    6 | 7 => :serve_and_move_on
+    else => :reload
   }
 }
 
 test "each tab has the right order with its folds, whatever the others do" {
   set_time_limit(360s)
-  cooks = [Player(), Player()]
-  var model = Model { tables: List.filled(2, Table { dish: :on_menu(0) }) }
-  var rng = random.new(each(0..2))
-  for _ in 0..30 {
+  var cooks = List<Player>(), model = Model {}, rng = random.new(each(0..3))
+  for step in 0..40 {
+    // Two tabs are open from the start, and others join them.
+    while cooks.size < 2 + step / 10 {
+      cooks.push(Player())
+      model.tables.push(model.loaded(model.latest))
+      model.check(cooks.size - 1, cooks[cooks.size - 1])
+    }
+
     tab = rng.below(cooks.size)
     model.play(tab, cooks[tab], model.draw(edit rng))
     model.check(tab, cooks[tab])

@@ -81,9 +81,11 @@ The browser keeps your best score on each order, and your work.
   back, undoing the first of the present moves gives that bundle, and Undo goes on through its moves.
   An order keeps just the latest such bundle, and only until its list of moves is emptied, by Unfold
   or by removing the last one. Undo and Redo restore what was kept at their step.
-- A reload opens the order that was last on that tab's table, even one with three stars, and never
-  resumes a meal. A new tab opens the one that was last chosen or changed in any tab. If none was
-  kept, it's the first that lacks three stars.
+- A reload opens the order that the tab was showing, even one with three stars or one that was never
+  chosen or folded there, and never resumes a meal. A made-up order that another tab has replaced
+  gives way to the new one.
+- A new tab opens the order that was last chosen or changed in any tab, and merely opening or
+  reloading a tab is neither. If none was kept, it's the first that lacks three stars.
 - The cook's latest made-up order is kept too, with its folds, and Orders offers it, without stars.
   Only making up another replaces it. If another tab does that, it can still be finished, but its
   folds are no longer kept.
@@ -140,7 +142,7 @@ generated folds and turns, both square and askew, and seams that are aimed at a 
 would, in one tab and in several, by touch on five sizes of phone, and read back the figures and some
 pixels of each picture. They also damage what's saved, and fill the browser's storage. Random
 sessions of hints, turns, adjusting, undoing, serving, changing orders and reloading are compared
-with a plain model.
+with a plain model, and so are up to five tabs that go from order to order.
 
 ## Rules that the brief leaves open
 

@@ -71,6 +71,9 @@ pub live obstacle: Obstacle? = if @adjustment is some(:refused(found)) {
 pub live shown = @preview else @work.bundle
 pub live review = @order.review(@shown)
 
+// A reload comes back to the order that the tab opened with, even if nothing is done to it.
+task note_first_order { shelf.note_in_this_tab(@order) }
+
 // Choosing the order that's already on the table keeps its Undo and Redo too.
 pub fn take_order(next: Order) {
   leave()

@@ -24,9 +24,8 @@ test "three stars are kept, and a reload opens the order that earned them" {
 }
 
 test "with only scores saved, the first order that lacks three stars is waiting" {
+  Player().tab.store(:local, "scores", `{"best":{"The Usual":{"stars":3,"folds":3}}}`)
   cook = Player()
-  cook.tab.store(:local, "scores", `{"best":{"The Usual":{"stars":3,"folds":3}}}`)
-  cook.tab.reload()
   expect total(cook) == "3 of 24" and title(cook) == "Four Corners for Tomás"
 }
 
@@ -114,9 +113,8 @@ test "choosing the order that's on the table keeps its folds" {
 }
 
 test "scores that can't be read are treated as none" {
+  Player().tab.store(:local, "scores", `{"best":{"The Usual":{"stars":9,"folds":1}}}`)
   cook = Player()
-  cook.tab.store(:local, "scores", `{"best":{"The Usual":{"stars":9,"folds":1}}}`)
-  cook.tab.reload()
   expect total(cook) == "0 of 24" and title(cook) == "The Usual for Odile"
 }
 

@@ -64,6 +64,9 @@ fn is_replaced(asked: Order) -> Bool {
 const order_areas: List<page.StorageArea> = [:session, :local]
 
 // If the browser won't save this, a reload just opens another order.
+pub fn note_in_this_tab(asked: Order) { _ = Storage.set(:session, "order", asked.title) }
+
+// This is for an order that has just been chosen or changed.
 pub fn note_on_table(asked: Order) {
   for area in order_areas { _ = Storage.set(area, "order", asked.title) }
 }

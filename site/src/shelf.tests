@@ -215,10 +215,8 @@ test "folds that can't be read or made give an open crepe, and harm nothing else
 }
 
 test "a kept order that isn't on the menu is passed over" {
-  cook = Player()
-  cook.tab.store(:local, "order", "Waffles")
-  cook.tab.reload()
-  expect title(cook) == "The Usual for Odile"
+  Player().tab.store(:local, "order", "Waffles")
+  expect title(Player()) == "The Usual for Odile"
 }
 
 test "folds that the browser won't save are still there after another order" {

@@ -42,7 +42,7 @@ one has only been tried in Chromium.
   in the list, and does so during a drag too.
 - Each drag, key press or removal that changes something is one step for Undo and Redo. A refused or
   canceled one is no step. A key that's held down goes on sliding or swinging, and is one press.
-  Undo remembers 100 steps, or as many as it had when the order was opened.
+  Undo remembers 100 steps, or as many as it had when the order was opened, if that's more.
 - Adjusting adds nothing to the count of folds, and removing takes one off.
 - Done, Escape and Remove show the finished bundle again, though Escape in a drag only cancels that.
   Turn over, Unfold, Hint, Fold along the cut and Serve leave too, and act on the finished bundle.
@@ -109,8 +109,8 @@ The proofs leave two things to the tests, for every rule:
 
 - **The geometry.** That's dividing, mirroring, cutting and measuring outlines, where a morsel lands,
   and which layers and toppings are at a spot or within a mouth.
-- **The page.** That's all the drawing and dragging, when it saves and loads, when a score counts, when
-  Next order takes a press, and which order that opens.
+- **The page.** That's all the drawing and dragging, when it saves and loads, when a score counts,
+  when Next order takes a press, and which order that opens.
 
 The proofs don't rule out a panic, either.
 
@@ -125,12 +125,12 @@ The proofs don't rule out a panic, either.
 | Filling on an outside face is always reported as a mess. | The mess is just the filling that no layer covers, on the side that it faces. That always includes a filling that faces out from the top or the bottom layer. A topping is let off on a layer where under 0.01 mm² of it shows. Any mess costs a star, is a cross on the ticket, and disappoints the customer. | Which way a layer faces. The words, stripes and rings that report a mess. |
 | Only a bundle that fits is served. | No meal starts unless every corner of every layer is within the cone's length of its tip. | That no corner goes through the cone's sides. |
 | A bundle that fits can be served. | The cone is tried at every whole degree, and at some angles between. If the bundle goes in at any of those, it's said to fit, and sits at most 3 mm higher than it does there. A meal can start with any bundle that's said to fit. | How deep it goes at one angle, and that the search comes within 0.1 mm of the best angle of all. |
-| The arrows take the pin into any part of a bundle, and never off it. | A step that lands on the crepe is taken exactly. That the pin stays on the crepe is checked on every call. | That the pin moves whenever the bundle reaches far enough, how far sideways it goes, and that it gets to within a step of every tip. |
+| The arrows take the pin into any part of a bundle, and never off it. | A step that the cut finds to be on the crepe is taken exactly. That no step ends off the crepe is checked on every call, by the same cut. | That the pin moves whenever the bundle reaches far enough, how far sideways it goes, and that it gets to within a step of every tip. |
 | Each goal earns a star. | A bundle that fits earns a star for each of the three goals that it meets, and one that doesn't fit earns none. When the advice weighs turning over, it counts the turned bundle's stars. | When the advice says to turn over. |
 | Your best score is kept. | A new score never lowers an order's stars, or changes another order's score. Of two tries with the same stars, the fewer folds are kept. | Which count of folds is kept when the two tries have different stars. |
 | Praise is true of the earlier bites. | A compliment that's marked as looking back, such as "It's all here again!", is only chosen if there were earlier bites, and none lacked a filling or was too thick. | That the right compliments are marked, and that the choice is given all the earlier bites. |
 | A bundle that you come back to is the one that you left. | Making a bundle's moves again on its crepe gives the very same bundle. | Writing the moves as text and reading them back, and that a made-up order comes back the same. |
-| Hint doesn't lose your folds. | The steps that Undo is given on coming back are each move of the replaced bundle, and then each of the present one, which all still keep the other. An open crepe keeps none. | That Hint puts the bundle aside, that later changes carry it along, and that it's saved and read back. |
+| Hint doesn't lose your folds. | The steps that are worked out for Undo on coming back make the replaced bundle a move at a time, and then the present one, each of whose steps still keeps it. An order with no moves keeps no replaced bundle. | That Hint puts the bundle aside, that later changes carry it along, that it's saved and read back, and that Undo goes through those steps. |
 | An adjusted bundle is the one that its listed moves make. | It's the very bundle that those moves give on the same open crepe. The one that's shown for a chosen fold is the one that the earlier moves give. | That the list and the panels show it, and that only the finished bundle is served, scored and kept. |
 | A change to a fold happens whole or not at all. | A change that's made keeps the earlier moves exactly, and the later ones in their order. Each later crease faces as it did, and stays on the very same line unless the bundle is turned over in between. If no turn comes after the fold, a change is never refused when its moves could be made by hand. | How far creases shift after a turn, and when that's refused. That the advice names the first fold that fails, and why. That a refusal leaves the page as it was, and one Undo gives the bundle back. |
 | Every order can earn three stars. | For a made-up order, this is checked on every call: the cook plays the chef's folds, and only offers the order if they earn three. | That the chef's folds earn three on each of the menu's eight orders, and that the cook finds an order at all. |
@@ -138,11 +138,12 @@ The proofs don't rule out a panic, either.
 The tests compare layers, depths, cuts, smears and bites with a slow model that follows single spots
 through the folds, and the fit with one that tries every twentieth of a degree. Adjusted folds are
 compared with a model that carries two points of each crease through the turns. They use up to six
-generated folds and turns, both square and askew, and seams that are aimed at a morsel. Page tests drag, interrupt and serve as a person
-would, in one tab and in several, by touch on five sizes of phone, and read back the figures and some
-pixels of each picture. They also damage what's saved, and fill the browser's storage. Random
-sessions of hints, turns, adjusting, undoing, serving, changing orders and reloading are compared
-with a plain model, and so are up to five tabs that go from order to order.
+generated folds and turns, both square and askew, and seams that are aimed at a morsel. Page tests
+drag, interrupt and serve as a person would, in one tab and in several, by touch on five sizes of
+phone, and read back the figures and some pixels of each picture. They also damage what's saved, and
+fill the browser's storage. Random sessions of hints, turns, adjusting, undoing, serving, changing
+orders and reloading are compared with a plain model, and so are up to five tabs that go from order
+to order.
 
 ## Rules that the brief leaves open
 

@@ -166,8 +166,7 @@ test "the handles swing a crease, and Serve takes the finished bundle" {
   :fold(halfway) = cook.kept_work().moves[1] else panic("that's a fold")
   cook.drag(Handles(halfway, cook.expected).end, wanted.end)
   expect cook.creases() == "(325, 1) (235, 1) (6, -14)" and cook.goals()[2] == "6 of 6"
-  cook.tab.click("Serve")
-  cook.tab.click("Skip to the end")
+  cook.serve_and_skip()
   expect cook.tab.has_text(css(".tally"), "8 of 8")
   cook.tab.click("Orders")
   expect cook.tab.has_text(css(".order-card", showing: "Four Corners"), "in 3 folds")
@@ -188,11 +187,10 @@ test "a crease after a turn keeps its place on the crepe" {
 
 test "a slide that would make a later fold miss is refused, and leaves Redo as it was" {
   var cook = cook_with("The Usual", [fold(0, 0), fold(0, -20), fold(90, 0)])
-  (panels, refused) =
-    (cook.tab.texts(css(".panel")), "That can't be done: fold 2 would miss the crepe.")
+  (panels, refused) = (cook.panels(), "That can't be done: fold 2 would miss the crepe.")
   cook.choose_fold(1)
   cook.hold(point(0.0, 0.0), point(-30.0, 0.0))
-  expect cook.advice() == refused and cook.tab.texts(css(".panel")) == panels
+  expect cook.advice() == refused and cook.panels() == panels
   cook.tab.pointer_up()
   expect cook.advice() == refused and cook.creases() == "(0, 0) (0, -20) (90, 0)"
   cook.drag(point(0.0, 0.0), point(-10.0, 0.0))
@@ -235,7 +233,7 @@ test "Escape cancels a drag of the crease, and another shows the finished bundle
 test "a tap on the crease, or a drag that comes back or runs along it, is no step" {
   var cook = cook_with("Seven Berries", [fold(0, 0), fold(90, 0), fold(135, 0), :turn_over])
   cook.tab.click("Undo")
-  (panels, moves) = (cook.tab.texts(css(".panel")), cook.kept_work().moves)
+  (panels, moves) = (cook.panels(), cook.kept_work().moves)
   cook.choose_fold(1)
   for from in [point(0.0, -60.0), point(0.0, 150.0)] {
     cook.drag(from, from + point(1.0, 0.0))
@@ -246,7 +244,7 @@ test "a tap on the crease, or a drag that comes back or runs along it, is no ste
   }
 
   expect cook.kept_work().moves == moves and cook.tab.is_enabled("Redo")
-  expect cook.tab.texts(css(".panel")) == panels
+  expect cook.panels() == panels
 }
 
 test "a drag that hasn't been let go is never served, scored or kept" {
@@ -266,5 +264,5 @@ test "a drag that hasn't been let go is never served, scored or kept" {
   cook.tab.press(key)
   cook.tab.pointer_up()
   expect cook.creases() == creases
-  expect cook.tab.texts(css(".total")) == [if key == "s" { "2 of 24" } else { "0 of 24" }]
+  expect cook.total() == if key == "s" { "2 of 24" } else { "0 of 24" }
 }

@@ -9,9 +9,8 @@ test "both screens fit a phone, and the verdict stays clear of the speech bubble
   cook.tab.resize(360, 700)
   expect not cook.tab.overflows_horizontally(css("html"))
   expect not cook.tab.overflows_horizontally(css(".tools"))
-  for _ in 0..3 { cook.tab.click("Hint") }
-  cook.tab.click("Serve")
-  cook.tab.click("Skip to the end")
+  cook.take_hints(3)
+  cook.serve_and_skip()
   expect not cook.tab.overflows_horizontally(css("html"))
   expect not cook.tab.bounding_box(css(".verdict")).overlaps(cook.tab.bounding_box(css(".speech")))
 }
@@ -40,11 +39,10 @@ test "the keys are listed for someone who has zoomed in" {
 
 // The pin is then on all four fillings, which is the most that any order has.
 fn fold_four_corners(cook: Player) {
-  cook.tab.click("Orders")
-  cook.tab.click(css(".order-card", showing: "Four Corners"))
-  for _ in 0..3 { cook.tab.click("Hint") }
+  cook.choose("Four Corners")
+  cook.take_hints(3)
   cook.tab.hover("Undo")
-  expect cook.tab.texts(css("#under-pin"))[0].trim() == "8 layers, chocolate, cream, jam and kiwi"
+  expect cook.under_pin() == "8 layers, chocolate, cream, jam and kiwi"
 }
 
 test "a phone shows all that's under the pin" {

@@ -6,7 +6,7 @@ with test_tabs
 test "the pin can be moved and folded along with the keys alone" {
   cook = Player()
   cook.press_times("left", 8)
-  expect cook.tab.texts(css("#under-pin"))[0].trim() == "1 layer, chocolate"
+  expect cook.under_pin() == "1 layer, chocolate"
   cook.press_times("d", 31)
   expect cook.tab.value("Angle") == "-87"
   cook.tab.press("f")
@@ -69,6 +69,6 @@ test "a fold along the cut leaves the pin on both layers" {
     cook.press_times("down", 7)
     cook.press_times("left", 8)
     cook.tab.press("f")
-    expect cook.tab.texts(css("#under-pin"))[0].trim().cut(',').0 == "2 layers"
+    expect cook.under_pin().cut(',').0 == "2 layers"
   }
 }

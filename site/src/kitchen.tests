@@ -75,17 +75,13 @@ fn with_touch_screen() -> Player {
   Player { tab, expected: Bundle(menu.orders[0].crepe) }
 }
 
-// Brings the right edge to the middle with a finger, and doesn't let go.
-fn swipe(cook: Player) {
-  (edge, middle) = (cook.pixel_of(point(140.0, 0.0)), cook.pixel_of(point(0.0, 0.0)))
-  cook.tab.finger_down(css("#table"), edge.x, edge.y)
-  cook.tab.finger_move(css("#table"), middle.x, middle.y)
-}
+const right_edge = point(140.0, 0.0)
+const center = point(0.0, 0.0)
 
 test "a second finger is ignored, and a canceled touch folds nothing" {
   cook = with_touch_screen()
-  (tab, middle) = (cook.tab, cook.pixel_of(point(0.0, 0.0)))
-  swipe(cook)
+  (tab, middle) = (cook.tab, cook.pixel_of(center))
+  cook.swipe(right_edge, center)
   tab.finger_down(css("#table"), middle.x, middle.y - 90.0, finger: 2)
   tab.finger_move(css("#table"), middle.x, middle.y + 90.0, finger: 2)
   tab.finger_up(finger: 2)
@@ -125,7 +121,7 @@ test "a press that comes before the last release was reported starts a new drag"
 test "a finger can fold after another pointer's release was never reported" {
   cook = with_touch_screen()
   cook.tab.fire_event(css("#table"), "pointerdown")
-  swipe(cook)
+  cook.swipe(right_edge, center)
   cook.tab.finger_up()
   expect cook.has_folds(1)
 }
@@ -136,7 +132,12 @@ test "however one drag ends, the next can be made by a finger or by the mouse" {
   set_time_limit(120s)
   cook = with_touch_screen()
   (tab, ending) = (cook.tab, each(Ending.all))
-  if ending == :never_reported { tab.fire_event(css("#table"), "pointerdown") } else { swipe(cook) }
+  if ending == :never_reported {
+    tab.fire_event(css("#table"), "pointerdown")
+  } else {
+    cook.swipe(right_edge, center)
+  }
+
   match ending {
     :never_reported => {}
     :canceled => tab.cancel_touch()
@@ -150,7 +151,7 @@ test "however one drag ends, the next can be made by a finger or by the mouse" {
   if ending is :escaped | :window_left { tab.finger_up() }
   expect cook.has_folds(0)
   if each(true, false) {
-    swipe(cook)
+    cook.swipe(right_edge, center)
     tab.finger_up()
   } else {
     cook.hold(point(140.0, 0.0), point(0.0, 0.0))

@@ -5,19 +5,17 @@ import ./player { Player, is_bare, is_batter, is_chocolate }
 
 with test_tabs
 
-fn under_pin(cook: Player) -> Text { cook.tab.texts(css("#under-pin"))[0].trim() }
-
 test "the cut follows the pointer, and goes back to where it was pinned" {
   var cook = Player()
   cook.pull(point(145.0, 0.0), point(-145.0, 0.0))
   cook.point_at(-50.0, 54.0)
-  expect under_pin(cook) == "2 layers, chocolate and cream"
+  expect cook.under_pin() == "2 layers, chocolate and cream"
   cook.tab.pointer_down()
   cook.tab.pointer_up()
   cook.point_at(-142.0, 10.0)
-  expect under_pin(cook) == "2 layers, no filling"
+  expect cook.under_pin() == "2 layers, no filling"
   cook.tab.hover("Undo")
-  expect under_pin(cook) == "2 layers, chocolate and cream" and cook.has_folds(1)
+  expect cook.under_pin() == "2 layers, chocolate and cream" and cook.has_folds(1)
 }
 
 // How many pixels are chocolate, down a line that's this share of the way across the picture.
@@ -41,7 +39,7 @@ test "a fold along the cut takes the smaller side over, and the pin stays on the
   cook.tab.pointer_up()
   cook.tab.click("Fold along the cut")
   wait(100ms)
-  expect cook.has_folds(1) and not under_pin(cook).starts_with("0")
+  expect cook.has_folds(1) and not cook.under_pin().starts_with("0")
   cook.expected = cook.expected.folded(Line.facing(270.0, 100.0))
   expect is_bare(cook.color_at(0.0, -120.0)) and not is_bare(cook.color_at(0.0, 120.0))
 }
@@ -73,7 +71,7 @@ test "the pin is always on the crepe, wherever the keys move it and fold" {
     }
 
     cook.tab.press("f")
-    expect cook.has_folds(1) and not under_pin(cook).starts_with("0")
+    expect cook.has_folds(1) and not cook.under_pin().starts_with("0")
     cook.tab.press("ctrl+z")
   }
 }
@@ -99,7 +97,7 @@ test "the arrows take the pin from a bundle's tip along its edge, and into it" {
 
   // The tip is at (-3, 0), and nothing is to the left of it or above it.
   cook.press_keys("left, up, right 10")
-  expect pin_of(cook) == point(27.0, 8.0) and not under_pin(cook).starts_with("0")
+  expect pin_of(cook) == point(27.0, 8.0) and not cook.under_pin().starts_with("0")
   cook.press_keys("down 10")
-  expect under_pin(cook) == "6 layers, chocolate and cream" and pin_of(cook) == point(27.0, 38.0)
+  expect cook.under_pin() == "6 layers, chocolate and cream" and pin_of(cook) == point(27.0, 38.0)
 }

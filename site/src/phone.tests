@@ -22,13 +22,6 @@ fn on_phone(size: (Int, Int), title: Str, moves: [Move]) -> Player {
   cook
 }
 
-// Doesn't lift the finger.
-fn swipe(cook: Player, from: Point, to: Point, finger: Int = 1) {
-  (start, end) = (cook.pixel_of(from), cook.pixel_of(to))
-  cook.tab.finger_down(css("#table"), start.x, start.y, finger: finger)
-  cook.tab.finger_move(css("#table"), end.x, end.y, finger: finger)
-}
-
 fn is_within(box: BoundingBox, frame: BoundingBox) -> Bool {
   box.x >= frame.x - 1.0
     and box.y >= frame.y - 1.0
@@ -50,7 +43,7 @@ test "a finger slides and swings a crease, with the goals in view all the while"
   cook.expected = Bundle(cook.expected.crepe)
   board = cook.tab.bounding_box(css("#table"))
   expect shows_table_and_goals(cook, size) and not cook.tab.overflows_horizontally(css("html"))
-  swipe(cook, point(0.0, 0.0), point(-40.0, 0.0))
+  cook.swipe(point(0.0, 0.0), point(-40.0, 0.0))
 
   // A long report of a mess takes up the most room.
   expect cook.goals()[1].size > 45 and shows_table_and_goals(cook, size)
@@ -58,7 +51,7 @@ test "a finger slides and swings a crease, with the goals in view all the while"
   cook.tab.finger_up()
   expect cook.creases() == "turn (0, -40) (135, 0)"
   cook.tab.tap("Undo")
-  swipe(cook, point(0.0, 150.0), point(-52.9, 150.0))
+  cook.swipe(point(0.0, 150.0), point(-52.9, 150.0))
   cook.tab.finger_up()
   expect cook.creases() == "turn (10, -26) (135, 0)"
   cook.tab.tap("Remove")
@@ -68,8 +61,8 @@ test "a finger slides and swings a crease, with the goals in view all the while"
 test "a second finger can't take the crease, and a canceled touch leaves it where it was" {
   var cook = on_phone((390, 844), "The Usual", [fold(0, 0)])
   cook.choose_fold(1)
-  swipe(cook, point(0.0, 0.0), point(30.0, 0.0))
-  swipe(cook, point(0.0, 150.0), point(-80.0, 120.0), finger: 2)
+  cook.swipe(point(0.0, 0.0), point(30.0, 0.0))
+  cook.swipe(point(0.0, 150.0), point(-80.0, 120.0), finger: 2)
   cook.tab.finger_up(finger: 2)
   expect cook.creases() == "(0, 0)"
   if each(true, false) {
@@ -135,8 +128,8 @@ test "every wad is in view at the verdict, clear of that and of the remark" {
   cook.tab.tap("Serve")
   wait(16s)
   expect cook.tab.name_of(css("#scene")).ends_with("with {count} wads of crepe on the saucer")
-  expect cook.tab.texts(css(".speech")) == ["I couldn't bite through any of it."]
-  expect cook.tab.name_of(css(".verdict .stars")) == "2 of 3 stars"
+  expect cook.speech() == "I couldn't bite through any of it."
+  expect cook.stars() == "2 of 3 stars"
   places = List.filled_by(count, position => saucer.place(position, count))
   expect cook.sees_saucer() and places.all(place => cook.sees_wad(place))
 

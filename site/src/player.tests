@@ -28,6 +28,29 @@ pub fn Player.choose(self, title: Str) {
   @tab.click(css(".order-card", showing: title))
 }
 
+pub fn Player.make_one_up(self) {
+  @tab.click("Orders")
+  @tab.click("Let the cook make one up")
+}
+
+pub fn Player.take_hints(self, count: Int) {
+  for _ in 0..count { @tab.click("Hint") }
+}
+
+pub fn Player.finish_by_hints(self) {
+  while @tab.is_enabled("Hint") { @tab.click("Hint") }
+}
+
+pub fn Player.serve_and_skip(self) {
+  @tab.click("Serve")
+  @tab.click("Skip to the end")
+}
+
+pub fn Player.serve_and_move_on(self) {
+  @serve_and_skip()
+  @tab.click("Next order")
+}
+
 pub fn Player.pixel_of(self, spot: Point) -> Point {
   box = @tab.bounding_box(css("#table"))
   table.framing(@expected).to_pixel(spot, point(box.width, box.height))
@@ -53,6 +76,13 @@ pub fn Player.hold(self, from: Point, to: Point) {
   @point_at(from.x, from.y)
   @tab.pointer_down()
   @point_at(to.x, to.y)
+}
+
+// The same with a finger, which isn't lifted.
+pub fn Player.swipe(self, from: Point, to: Point, finger: Int = 1) {
+  (start, end) = (@pixel_of(from), @pixel_of(to))
+  @tab.finger_down(css("#table"), start.x, start.y, finger: finger)
+  @tab.finger_move(css("#table"), end.x, end.y, finger: finger)
 }
 
 pub fn Player.pull(edit self, from: Point, to: Point) {
@@ -164,7 +194,18 @@ pub fn Player.creases(self) -> Text {
 pub fn Player.listed(self) -> List<Text> { @tab.texts(css(".moves li")) }
 pub fn Player.chosen(self) -> Text? { @tab.texts(css(".moves [aria-pressed=true]")).first() }
 pub fn Player.goals(self) -> List<Text> { @tab.texts(css(".goals small")) }
-pub fn Player.advice(self) -> Text { @tab.texts(css(".advice"))[0] }
+pub fn Player.panels(self) -> List<Text> { @tab.texts(css(".panel")) }
+pub fn Player.title(self) -> Text { @only_text(".ticket h2") }
+pub fn Player.advice(self) -> Text { @only_text(".advice") }
+pub fn Player.under_pin(self) -> Text { @only_text("#under-pin").trim() }
+pub fn Player.total(self) -> Text { @only_text(".total") }
+pub fn Player.speech(self) -> Text { @only_text(".speech") }
+pub fn Player.stars(self) -> Text { @tab.name_of(css(".verdict .stars")) }
+
+fn Player.only_text(self, selector: Str) -> Text {
+  [text] = @tab.texts(css(selector)) else panic("there should be just one of those")
+  text
+}
 
 // At the counter, positions are in millimeters of the scene.
 pub fn Player.scene_pixel_of(self, spot: Point) -> Point {

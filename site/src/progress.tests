@@ -3,21 +3,13 @@ import ./player { Player }
 
 with test_tabs
 
-fn serve_and_skip(cook: Player) {
-  cook.tab.click("Serve")
-  cook.tab.click("Skip to the end")
-}
-
-fn total(cook: Player) -> Text { cook.tab.texts(css(".total"))[0] }
-fn title(cook: Player) -> Text { cook.tab.texts(css(".ticket h2"))[0] }
-
 test "three stars are kept, and a reload opens the order that earned them" {
   var cook = Player()
-  expect total(cook) == "0 of 24"
+  expect cook.total() == "0 of 24"
   cook.fold_like_the_chef(menu.orders[0])
-  serve_and_skip(cook)
+  cook.serve_and_skip()
   cook.tab.reload()
-  expect total(cook) == "3 of 24" and title(cook) == "The Usual for Odile" and cook.has_folds(3)
+  expect cook.total() == "3 of 24" and cook.title() == "The Usual for Odile" and cook.has_folds(3)
   cook.tab.click("Orders")
   expect cook.tab.texts(css(".order-card small"))[..2] == ["in 3 folds", "for Tomás"]
   expect cook.tab.count(css(".order-card .earned")) == 3
@@ -26,24 +18,24 @@ test "three stars are kept, and a reload opens the order that earned them" {
 test "with only scores saved, the first order that lacks three stars is waiting" {
   Player().tab.store(:local, "scores", `{"best":{"The Usual":{"stars":3,"folds":3}}}`)
   cook = Player()
-  expect total(cook) == "3 of 24" and title(cook) == "Four Corners for Tomás"
+  expect cook.total() == "3 of 24" and cook.title() == "Four Corners for Tomás"
 }
 
 test "serving the same order twice doesn't add its stars twice" {
   var cook = Player()
   cook.fold_in_eighths()
-  serve_and_skip(cook)
+  cook.serve_and_skip()
   cook.tab.click("Back to the table")
-  serve_and_skip(cook)
-  expect total(cook) == "2 of 24"
+  cook.serve_and_skip()
+  expect cook.total() == "2 of 24"
 }
 
 test "the next order starts with an open crepe, and nothing to undo" {
   var cook = Player()
   cook.fold_in_eighths()
-  serve_and_skip(cook)
+  cook.serve_and_skip()
   cook.tab.click("Next order")
-  expect title(cook) == "Four Corners for Tomás"
+  expect cook.title() == "Four Corners for Tomás"
     and cook.has_folds(0)
     and cook.tab.is_disabled("Undo")
 }
@@ -55,7 +47,7 @@ test "a crepe that was eaten earns its stars, though the player left just before
   wait(13s)
   expect cook.tab.count(css(".bites li")) == 6 and cook.tab.is_visible("Skip to the end")
   cook.tab.click("Back to the table")
-  expect total(cook) == "2 of 24"
+  expect cook.total() == "2 of 24"
 }
 
 // The stars on each card in the list of orders.
@@ -68,13 +60,13 @@ fn stars_listed(cook: Player) -> List<Int> {
 
 test "choosing another order before the first bite leaves the stars with the one that was served" {
   cook = Player()
-  for _ in 0..3 { cook.tab.click("Hint") }
+  cook.take_hints(3)
   cook.tab.click("Serve")
   cook.choose("Bullseye")
   wait(30s)
-  expect title(cook) == "Bullseye for Amara" and total(cook) == "3 of 24"
+  expect cook.title() == "Bullseye for Amara" and cook.total() == "3 of 24"
   cook.tab.reload()
-  expect total(cook) == "3 of 24" and stars_listed(cook) == [3, 0, 0, 0, 0, 0, 0, 0]
+  expect cook.total() == "3 of 24" and stars_listed(cook) == [3, 0, 0, 0, 0, 0, 0, 0]
   cook.choose("The Usual")
   expect cook.has_folds(3) and cook.tab.is_enabled("Serve")
 }
@@ -85,16 +77,13 @@ test "however and whenever a meal is left, its order has its score, and no other
   set_time_limit(120s)
   cook = Player()
   cook.choose("Four Corners")
-  for _ in 0..3 { cook.tab.press("h") }
+  cook.press_times("h", 3)
   cook.tab.press("s")
   wait(each(600ms, 13s))
   match each(Exit.all) {
     :back => cook.tab.click("Back to the table")
     :another_order => cook.choose("Bullseye")
-    :made_up_order => {
-      cook.tab.click("Orders")
-      cook.tab.click("Let the cook make one up")
-    }
+    :made_up_order => cook.make_one_up()
     :reload => cook.tab.reload()
     :skip => cook.tab.click("Skip to the end")
     :stay => {}
@@ -107,64 +96,58 @@ test "however and whenever a meal is left, its order has its score, and no other
 test "choosing the order that's on the table keeps its folds" {
   var cook = Player()
   cook.fold_in_eighths()
-  cook.tab.click("Orders")
-  cook.tab.click(css(".order-card", showing: "The Usual"))
+  cook.choose("The Usual")
   expect cook.has_folds(3)
 }
 
 test "scores that can't be read are treated as none" {
   Player().tab.store(:local, "scores", `{"best":{"The Usual":{"stars":9,"folds":1}}}`)
   cook = Player()
-  expect total(cook) == "0 of 24" and title(cook) == "The Usual for Odile"
+  expect cook.total() == "0 of 24" and cook.title() == "The Usual for Odile"
 }
 
 test "an order that the cook makes up can be solved, and adds nothing to the total" {
   cook = Player()
-  cook.tab.click("Orders")
-  cook.tab.click("Let the cook make one up")
-  expect title(cook).starts_with("Cook's Whim")
-  while cook.tab.is_enabled("Hint") { cook.tab.click("Hint") }
-  serve_and_skip(cook)
-  expect cook.tab.name_of(css(".verdict .stars")) == "3 of 3 stars" and total(cook) == "0 of 24"
+  cook.make_one_up()
+  expect cook.title().starts_with("Cook's Whim")
+  cook.finish_by_hints()
+  cook.serve_and_skip()
+  expect cook.stars() == "3 of 3 stars" and cook.total() == "0 of 24"
   cook.tab.click("Next order")
-  expect title(cook).starts_with("Cook's Whim") and cook.has_folds(0)
+  expect cook.title().starts_with("Cook's Whim") and cook.has_folds(0)
 }
 
 test "two tabs that serve their meals at the same time keep both scores" {
   (first, second) = (Player(), Player())
-  second.tab.click("Orders")
-  second.tab.click(css(".order-card", showing: "Four Corners"))
-  for cook in [first, second] {
-    while cook.tab.is_enabled("Hint") { cook.tab.click("Hint") }
-  }
-
+  second.choose("Four Corners")
+  for cook in [first, second] { cook.finish_by_hints() }
   for cook in [first, second] { cook.tab.click("Serve") }
   wait(30s)
-  expect total(first) == "6 of 24" and total(second) == "6 of 24"
+  expect first.total() == "6 of 24" and second.total() == "6 of 24"
 }
 
 test "a worse try doesn't replace another tab's score that this one hasn't heard of" {
   var cook = Player()
   cook.fold_in_eighths()
   cook.tab.store(:local, "scores", `{"best":{"The Usual":{"stars":3,"folds":5}}}`, is_heard: false)
-  serve_and_skip(cook)
+  cook.serve_and_skip()
   cook.tab.reload()
-  expect total(cook) == "3 of 24"
+  expect cook.total() == "3 of 24"
 }
 
 test "the verdict is still given when the score can't be saved" {
   var cook = Player()
   cook.fold_in_eighths()
   cook.tab.set_storage_full(true)
-  serve_and_skip(cook)
-  expect cook.tab.name_of(css(".verdict .stars")) == "2 of 3 stars"
+  cook.serve_and_skip()
+  expect cook.stars() == "2 of 3 stars"
 }
 
 test "turning over doesn't count as a fold in the score" {
   var cook = Player()
   for _ in 0..2 { cook.tab.press("t") }
   cook.fold_in_eighths()
-  serve_and_skip(cook)
+  cook.serve_and_skip()
   cook.tab.click("Orders")
   expect cook.tab.texts(css(".order-card small"))[0] == "in 3 folds"
 }

@@ -179,7 +179,7 @@ fn play(edit model: Model, cook: Player, press: Press) {
   expect kept == model.moves()
   work = model.work()
   judged = asked.review(work.bundle)
-  expect cook.tab.texts(css(".ticket h2"))[0].starts_with(asked.title)
+  expect cook.title().starts_with(asked.title)
   expect cook.listed().map(name => name == "Turn") == kept.map(move => move == :turn_over)
   if model.chosen is some(at) {
     expect cook.chosen() == "Fold {model.after(at + 1).fold_count()}"
@@ -200,7 +200,7 @@ fn play(edit model: Model, cook: Player, press: Press) {
   expect cook.tab.is_enabled("Serve") == judged.fit.is_inside()
   expect cook.tab.is_enabled("Undo") == (model.now > 0)
   expect cook.tab.is_enabled("Redo") == (model.now < model.timeline.size - 1)
-  expect cook.tab.texts(css(".total")) == ["{model.best.values().sum()} of 24"]
+  expect cook.total() == "{model.best.values().sum()} of 24"
 }
 
 // A session in Chromium takes seconds, so there are a few long ones and not hundreds of short ones.

@@ -4,10 +4,6 @@ import ./player { Player }
 
 with test_tabs
 
-fn title(cook: Player) -> Text { cook.tab.texts(css(".ticket h2"))[0] }
-fn ticket(cook: Player) -> List<Text> { cook.tab.texts(css(".goals small")) }
-fn advice(cook: Player) -> Text { cook.tab.texts(css(".advice"))[0] }
-
 // The colors on a grid of spots across the table, once it has come to rest.
 fn picture(cook: Player) -> List<TestColor> {
   cook.tab.hover("Orders")
@@ -27,17 +23,17 @@ test "each order keeps its folds and turns, through another order and a reload" 
   cook.expected = cook.expected.turned_over()
   wait(600ms)
   cook.fold_at([(90, 0)])
-  (picture_left, ticket_left) = (picture(cook), ticket(cook))
+  (picture_left, ticket_left) = (picture(cook), cook.goals())
 
   cook.choose("Bullseye")
   cook.tab.click("Hint")
   cook.tab.reload()
-  expect title(cook) == "Bullseye for Amara" and cook.has_folds(1)
+  expect cook.title() == "Bullseye for Amara" and cook.has_folds(1)
   cook.tab.click("Hint")
-  expect advice(cook) == "That's 2 of the chef's 4 folds. Can you finish it?"
+  expect cook.advice() == "That's 2 of the chef's 4 folds. Can you finish it?"
 
   cook.choose("The Usual")
-  expect cook.has_folds(2) and ticket(cook) == ticket_left and picture(cook) == picture_left
+  expect cook.has_folds(2) and cook.goals() == ticket_left and picture(cook) == picture_left
   for folds in [1, 1, 0] {
     cook.tab.click("Undo")
     expect cook.has_folds(folds)
@@ -45,11 +41,7 @@ test "each order keeps its folds and turns, through another order and a reload" 
 
   expect cook.tab.is_disabled("Undo") and cook.tab.is_disabled("Unfold")
   cook.tab.reload()
-  expect title(cook) == "The Usual for Odile" and cook.tab.is_disabled("Unfold")
-}
-
-fn take_hints(cook: Player, count: Int) {
-  for _ in 0..count { cook.tab.click("Hint") }
+  expect cook.title() == "The Usual for Odile" and cook.tab.is_disabled("Unfold")
 }
 
 // Returns the creases that the drags made.
@@ -73,7 +65,7 @@ test "Undo brings back the folds that Hint replaced, after a reload or another o
   set_time_limit(120s)
   var cook = Player()
   mine = fold_cream_tea(edit cook)
-  take_hints(cook, 2)
+  cook.take_hints(2)
   cook.tab.reload()
   expect cook.has_folds(2) and cook.creases() == "(235, -1) (358, -4)"
   cook.tab.click("Undo")
@@ -107,15 +99,15 @@ test "the folds that Hint replaced aren't kept once it's undone, or the crepe is
 test "two tabs keep each other's folds, and each reloads its own order" {
   set_time_limit(120s)
   (first, second) = (Player(), Player())
-  take_hints(first, 1)
+  first.take_hints(1)
   second.choose("Bullseye")
-  take_hints(second, 2)
-  take_hints(first, 1)
+  second.take_hints(2)
+  first.take_hints(1)
 
   third = Player()
-  expect title(third) == "The Usual for Odile" and third.has_folds(2)
+  expect third.title() == "The Usual for Odile" and third.has_folds(2)
   second.tab.reload()
-  expect title(second) == "Bullseye for Amara"
+  expect second.title() == "Bullseye for Amara"
   third.choose("Bullseye")
   expect third.has_folds(2)
 }
@@ -124,27 +116,27 @@ test "a reload opens the order that a tab was showing, though nothing was chosen
   (first, second) = (Player(), Player())
   second.choose("Cream Tea")
   first.tab.reload()
-  expect title(first) == "The Usual for Odile"
+  expect first.title() == "The Usual for Odile"
 }
 
 test "opening or reloading a tab doesn't change the order that a new one opens" {
   set_time_limit(120s)
   first = Player()
   first.choose("Bullseye")
-  take_hints(first, 4)
+  first.take_hints(4)
   second = Player()
-  expect title(second) == "Bullseye for Amara" and second.has_folds(4)
+  expect second.title() == "Bullseye for Amara" and second.has_folds(4)
   first.choose("Cream Tea")
   second.tab.reload()
-  expect title(second) == "Bullseye for Amara" and second.has_folds(4)
-  expect title(Player()) == "Cream Tea for Bastien"
+  expect second.title() == "Bullseye for Amara" and second.has_folds(4)
+  expect Player().title() == "Cream Tea for Bastien"
 }
 
 test "the later change to an order is kept, and nothing else that a tab does counts as one" {
   set_time_limit(120s)
   (first, second) = (Player(), Player())
-  take_hints(first, 3)
-  take_hints(second, 1)
+  first.take_hints(3)
+  second.take_hints(1)
 
   // None of these changes the first tab's bundle.
   for key in ["h", "ctrl+shift+z", "x", "s"] { first.tab.press(key) }
@@ -155,17 +147,17 @@ test "the later change to an order is kept, and nothing else that a tab does cou
   first.choose("The Usual")
   expect first.has_folds(1)
 
-  take_hints(second, 2)
-  take_hints(first, 1)
+  second.take_hints(2)
+  first.take_hints(1)
   second.tab.reload()
   expect second.has_folds(2)
 }
 
 test "a drag that wasn't let go isn't kept" {
   cook = Player()
-  take_hints(cook, 1)
+  cook.take_hints(1)
   cook.hold(point(100.0, 40.0), point(-20.0, 40.0))
-  expect advice(cook) == "Let go to fold, or drag back to cancel."
+  expect cook.advice() == "Let go to fold, or drag back to cancel."
   cook.tab.reload()
   expect cook.has_folds(1)
 }
@@ -188,7 +180,7 @@ test "Undo goes on through a replaced bundle, though the two have over a hundred
   turns = List.filled(99, `"turn_over"`).join(",")
   cook.tab.store(:local, "folds/The Usual", `{"moves":[{"fold":[1,0,0]},` + turns + "]}")
   cook.tab.reload()
-  take_hints(cook, 2)
+  cook.take_hints(2)
   cook.tab.reload()
   cook.press_times("ctrl+z", 101)
   expect cook.creases() == "(0, 0)"
@@ -199,31 +191,31 @@ test "Undo goes on through a replaced bundle, though the two have over a hundred
 test "folds that can't be read or made give an open crepe, and harm nothing else" {
   set_time_limit(120s)
   cook = Player()
-  take_hints(cook, 3)
+  cook.take_hints(3)
   cook.tab.click("Serve")
   cook.choose("Bullseye")
-  take_hints(cook, 2)
+  cook.take_hints(2)
   damaged = each(`{"moves":[{"fo`, `{"moves":[{"fold":[1,0,0]},{"fold":[1,0,900]}]}`)
   cook.tab.store(:local, "folds/Bullseye", damaged)
   cook.tab.reload()
-  expect title(cook) == "Bullseye for Amara" and cook.has_folds(0) and cook.tab.is_disabled("Undo")
-  take_hints(cook, 1)
+  expect cook.title() == "Bullseye for Amara" and cook.has_folds(0) and cook.tab.is_disabled("Undo")
+  cook.take_hints(1)
   cook.tab.reload()
   expect cook.has_folds(1)
   cook.choose("The Usual")
-  expect cook.has_folds(3) and cook.tab.texts(css(".total")) == ["3 of 24"]
+  expect cook.has_folds(3) and cook.total() == "3 of 24"
 }
 
 test "a kept order that isn't on the menu is passed over" {
   Player().tab.store(:local, "order", "Waffles")
-  expect title(Player()) == "The Usual for Odile"
+  expect Player().title() == "The Usual for Odile"
 }
 
 test "folds that the browser won't save are still there after another order" {
   cook = Player()
-  take_hints(cook, 1)
+  cook.take_hints(1)
   cook.tab.set_storage_full(true)
-  take_hints(cook, 2)
+  cook.take_hints(2)
   cook.choose("Bullseye")
   cook.choose("The Usual")
   expect cook.has_folds(3)
@@ -231,14 +223,9 @@ test "folds that the browser won't save are still there after another order" {
   // Another tab then finds room for a later change.
   cook.choose("Bullseye")
   cook.tab.set_storage_full(false)
-  take_hints(Player(), 1)
+  Player().take_hints(1)
   cook.choose("The Usual")
   expect cook.has_folds(2)
-}
-
-fn make_one_up(cook: Player) {
-  cook.tab.click("Orders")
-  cook.tab.click("Let the cook make one up")
 }
 
 // The customer, the cone, the fillings and how the folds are doing.
@@ -247,8 +234,8 @@ fn whole_ticket(cook: Player) -> List<Text> { cook.tab.texts(css(".ticket")) }
 test "a made-up order is kept with its folds, and Orders offers it" {
   set_time_limit(120s)
   cook = Player()
-  make_one_up(cook)
-  take_hints(cook, 2)
+  cook.make_one_up()
+  cook.take_hints(2)
   (picture_left, ticket_left) = (picture(cook), whole_ticket(cook))
   cook.choose("The Usual")
   cook.tab.reload()
@@ -258,19 +245,18 @@ test "a made-up order is kept with its folds, and Orders offers it" {
   expect cook.has_folds(2) and whole_ticket(cook) == ticket_left
   cook.tab.click("Hint")
   expect cook.has_folds(3)
-  while cook.tab.is_enabled("Hint") { cook.tab.click("Hint") }
-  cook.tab.click("Serve")
-  cook.tab.click("Skip to the end")
-  expect cook.tab.name_of(css(".verdict .stars")) == "3 of 3 stars"
+  cook.finish_by_hints()
+  cook.serve_and_skip()
+  expect cook.stars() == "3 of 3 stars"
 }
 
 test "making up another replaces it, with an open crepe and none of its stars" {
   set_time_limit(120s)
   cook = Player()
-  make_one_up(cook)
-  while cook.tab.is_enabled("Hint") { cook.tab.click("Hint") }
+  cook.make_one_up()
+  cook.finish_by_hints()
   cook.tab.click("Serve")
-  make_one_up(cook)
+  cook.make_one_up()
   picture_left = picture(cook)
   cook.tab.reload()
   expect cook.has_folds(0) and picture(cook) == picture_left
@@ -281,21 +267,13 @@ test "making up another replaces it, with an open crepe and none of its stars" {
 test "folding a made-up order that another tab has replaced leaves the new one alone" {
   set_time_limit(120s)
   (first, second) = (Player(), Player())
-  make_one_up(first)
-  make_one_up(second)
-  take_hints(second, 2)
-  take_hints(first, 1)
+  first.make_one_up()
+  second.make_one_up()
+  second.take_hints(2)
+  first.take_hints(1)
   expect first.has_folds(1) and whole_ticket(first) != whole_ticket(second)
   first.choose("Cook's Whim")
   expect first.has_folds(2) and whole_ticket(first) == whole_ticket(second)
-}
-
-fn serve_and_move_on(cook: Player) {
-  for button in ["Serve", "Skip to the end", "Next order"] { cook.tab.click(button) }
-}
-
-fn finish_by_hints(cook: Player) {
-  while cook.tab.is_enabled("Hint") { cook.tab.click("Hint") }
 }
 
 fn made_up_seed(cook: Player) -> Text? { cook.tab.stored(:local, "made-up") }
@@ -303,36 +281,38 @@ fn made_up_seed(cook: Player) -> Text? { cook.tab.stored(:local, "made-up") }
 test "after the menu, Next order opens the kept made-up order, until that one is served" {
   set_time_limit(120s)
   cook = Player()
-  make_one_up(cook)
-  take_hints(cook, 2)
+  cook.make_one_up()
+  cook.take_hints(2)
   (seed, ticket_left) = (made_up_seed(cook), whole_ticket(cook))
   cook.choose("The Critic")
-  take_hints(cook, 4)
-  serve_and_move_on(cook)
+  cook.take_hints(4)
+  cook.serve_and_move_on()
   expect cook.has_folds(2) and whole_ticket(cook) == ticket_left and made_up_seed(cook) == seed
 
-  finish_by_hints(cook)
-  serve_and_move_on(cook)
-  expect title(cook).starts_with("Cook's Whim") and cook.has_folds(0) and made_up_seed(cook) != seed
+  cook.finish_by_hints()
+  cook.serve_and_move_on()
+  expect cook.title().starts_with("Cook's Whim")
+    and cook.has_folds(0)
+    and made_up_seed(cook) != seed
 }
 
 test "after the menu, Next order makes one up if none is kept" {
   set_time_limit(120s)
   cook = Player()
   cook.choose("The Critic")
-  take_hints(cook, 4)
-  serve_and_move_on(cook)
-  expect title(cook).starts_with("Cook's Whim") and cook.has_folds(0)
+  cook.take_hints(4)
+  cook.serve_and_move_on()
+  expect cook.title().starts_with("Cook's Whim") and cook.has_folds(0)
 }
 
 test "Next order opens the order that another tab has made up, with its folds" {
   set_time_limit(120s)
   (first, second) = (Player(), Player())
-  make_one_up(first)
-  finish_by_hints(first)
-  make_one_up(second)
-  take_hints(second, 1)
-  serve_and_move_on(first)
+  first.make_one_up()
+  first.finish_by_hints()
+  second.make_one_up()
+  second.take_hints(1)
+  first.serve_and_move_on()
   expect first.has_folds(1) and whole_ticket(first) == whole_ticket(second)
 }
 
@@ -340,33 +320,33 @@ test "Next order doesn't replace a made-up order that this tab hasn't heard of" 
   set_time_limit(120s)
   cook = Player()
   cook.choose("The Critic")
-  take_hints(cook, 4)
+  cook.take_hints(4)
   cook.tab.store(:local, "made-up", "3", is_heard: false)
-  serve_and_move_on(cook)
-  expect title(cook) == "Cook's Whim for Amara" and made_up_seed(cook) == "3"
+  cook.serve_and_move_on()
+  expect cook.title() == "Cook's Whim for Amara" and made_up_seed(cook) == "3"
 }
 
 test "a made-up order outlasts damage to its folds, and a damaged one is passed over" {
   set_time_limit(120s)
   cook = Player()
-  make_one_up(cook)
+  cook.make_one_up()
   when_open = whole_ticket(cook)
-  take_hints(cook, 1)
+  cook.take_hints(1)
   cook.tab.store(:local, "folds/Cook's Whim", "[")
   cook.tab.reload()
   expect whole_ticket(cook) == when_open
   cook.tab.store(:local, "made-up", "[")
   cook.tab.reload()
   cook.tab.click("Orders")
-  expect title(cook) == "The Usual for Odile" and cook.tab.count(css(".order-card")) == 8
+  expect cook.title() == "The Usual for Odile" and cook.tab.count(css(".order-card")) == 8
 }
 
 test "a made-up order that the browser won't save is still there after another order" {
   cook = Player()
-  make_one_up(cook)
+  cook.make_one_up()
   cook.tab.set_storage_full(true)
-  make_one_up(cook)
-  take_hints(cook, 2)
+  cook.make_one_up()
+  cook.take_hints(2)
   ticket_left = whole_ticket(cook)
   cook.choose("The Usual")
   cook.choose("Cook's Whim")

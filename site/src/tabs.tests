@@ -82,7 +82,7 @@ fn Model.play(edit self, tab: Int, cook: Player, press: Press) {
       @choose(tab, dish)
     }
     :make_one_up => {
-      for button in ["Orders", "Let the cook make one up"] { cook.tab.click(button) }
+      cook.make_one_up()
       @take_new_order(tab, cook)
     }
     :hint => {
@@ -91,7 +91,7 @@ fn Model.play(edit self, tab: Int, cook: Player, press: Press) {
     }
     :serve_and_move_on => {
       while cook.tab.is_enabled("Hint") { @play(tab, cook, :hint) }
-      for button in ["Serve", "Skip to the end", "Next order"] { cook.tab.click(button) }
+      cook.serve_and_move_on()
       @move_on(tab, cook)
     }
     :reload => {
@@ -106,7 +106,7 @@ fn Model.check(self, tab: Int, cook: Player) {
   asked = order_of(dish)
   moves = asked.chef_folds[..folds].map(crease => Move.fold(crease))
   work = Folding.replay(asked.crepe, moves) else panic("the chef's folds can be made")
-  expect cook.tab.texts(css(".ticket h2")) == ["{asked.title} for {asked.customer.label}"]
+  expect cook.title() == "{asked.title} for {asked.customer.label}"
   expect cook.has_folds(folds)
   expect cook.goals() == words.goals(asked, asked.review(work.bundle)).map(goal => goal.detail)
   expect kept_made_up(cook) == @made_up

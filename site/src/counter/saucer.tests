@@ -21,10 +21,8 @@ fn serve(title: Str, creases: [(Int, Int)], is_animated: Bool = false) -> Player
   cook
 }
 
-fn speech(cook: Player) -> Text { cook.tab.texts(css(".speech"))[0] }
 fn rows(cook: Player) -> List<Text> { cook.tab.texts(css(".notes small")) }
 fn description(cook: Player) -> Text { cook.tab.name_of(css("#scene")) }
-fn stars(cook: Player) -> Text { cook.tab.name_of(css(".verdict .stars")) }
 
 // Checks each place that tells of the saucer against the numbers of the bites that should be on it.
 fn expect_wads(cook: Player, numbers: [Int]) {
@@ -46,7 +44,7 @@ test "a thick bite goes on the saucer and stays there, and a dry one doesn't" {
   cook = serve("Cream Tea", thick_corner)
   expect_wads(cook, [])
   wait(1500ms)
-  expect speech(cook) == "Oof! 16 layers is too thick."
+  expect cook.speech() == "Oof! 16 layers is too thick."
   for _ in 0..7 {
     expect_wads(cook, [1])
     wait(2s)
@@ -54,7 +52,7 @@ test "a thick bite goes on the saucer and stays there, and a dry one doesn't" {
 
   expect rows(cook) == ["16 layers on the saucer"] + List.filled(5, Text("8 layers"))
   expect cook.tab.texts(css(".said"))[5] == "A dry mouthful. Not a thing in it."
-  expect stars(cook) == "1 of 3 stars"
+  expect cook.stars() == "1 of 3 stars"
 }
 
 const third_rows: List<Text> = [
@@ -74,7 +72,7 @@ test "a bite at the limit is chewed, and one on the saucer can still be traced" 
   expect_wads(cook, [3])
   wait(8s)
   expect_wads(cook, [3])
-  expect rows(cook) == third_rows and stars(cook) == "2 of 3 stars"
+  expect rows(cook) == third_rows and cook.stars() == "2 of 3 stars"
   expect cook.tab.has_text(css(".origins h2"), "Where bite 5 came from")
   cook.tab.click(css(".notes button", showing: "on the saucer"))
   expect cook.tab.has_text(css(".origins h2"), "Where bite 3 came from")
@@ -91,9 +89,8 @@ fn folded_by_keys(title: Str, keys: Str) -> Player {
 
 fn expect_two_stars_and_no_saucer(cook: Player, bites: Size, layers: Int) {
   expect cook.goals()[3] == "{layers} at the thickest"
-  cook.tab.click("Serve")
-  cook.tab.click("Skip to the end")
-  expect rows(cook) == List.filled(bites, "{layers} layers") and stars(cook) == "2 of 3 stars"
+  cook.serve_and_skip()
+  expect rows(cook) == List.filled(bites, "{layers} layers") and cook.stars() == "2 of 3 stars"
   expect_wads(cook, [])
 }
 
@@ -139,10 +136,10 @@ test "the verdict follows by itself when the last bite goes on the saucer" {
   wait(9500ms)
   expect_wads(cook, [])
   wait(2s)
-  expect speech(cook) == "Too thick! I can't manage 16 layers. Jam would have been nice."
+  expect cook.speech() == "Too thick! I can't manage 16 layers. Jam would have been nice."
   wait(2s)
   expect_wads(cook, [6])
-  expect speech(cook) == "Well, it was a crepe." and stars(cook) == "1 of 3 stars"
+  expect cook.speech() == "Well, it was a crepe." and cook.stars() == "1 of 3 stars"
 }
 
 test "a customer who couldn't bite through any of it says so, and gives the usual stars" {
@@ -150,7 +147,7 @@ test "a customer who couldn't bite through any of it says so, and gives the usua
   if each(true, false) { wait(10s) } else { cook.tab.click("Skip to the end") }
   expect_wads(cook, [1, 2, 3, 4])
   expect rows(cook) == List.filled(4, Text("16 layers on the saucer"))
-  expect speech(cook) == "I couldn't bite through any of it." and stars(cook) == "2 of 3 stars"
+  expect cook.speech() == "I couldn't bite through any of it." and cook.stars() == "2 of 3 stars"
 }
 
 test "there's no saucer if no bite is too thick" {
@@ -160,8 +157,8 @@ test "there's no saucer if no bite is too thick" {
     wait(2s)
   }
 
-  expect rows(cook) == List.filled(6, Text("8 layers")) and stars(cook) == "2 of 3 stars"
-  expect speech(cook) == "Not bad at all. It was one thing short of perfect."
+  expect rows(cook) == List.filled(6, Text("8 layers")) and cook.stars() == "2 of 3 stars"
+  expect cook.speech() == "Not bad at all. It was one thing short of perfect."
 }
 
 // Which of some spots on the only wad's badge are white.
@@ -224,7 +221,7 @@ test "a wad is carried to the saucer, and skipping or leaving on the way doesn't
   cook.tab.click("Skip to the end")
   wait(3s)
   expect_wads(cook, [1])
-  expect rows(cook).size == 6 and stars(cook) == "1 of 3 stars"
+  expect rows(cook).size == 6 and cook.stars() == "1 of 3 stars"
 }
 
 fn tally(cook: Player) -> List<Text> { cook.tab.texts(css(".tally, .picked")) }

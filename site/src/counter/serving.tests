@@ -14,7 +14,6 @@ fn serve_an_eighth(is_animated: Bool = false) -> Player {
   cook
 }
 
-fn speech(cook: Player) -> Text { cook.tab.texts(css(".speech"))[0] }
 fn tally(cook: Player) -> Text { cook.tab.texts(css(".tally"))[0] }
 
 // Whether there's crepe at a spot that's measured from the tip of the cone in the customer's hand.
@@ -27,18 +26,18 @@ test "a crepe that doesn't fit can't be served" { expect Player().tab.is_disable
 
 test "the customer eats one bite at a time, from the top left, and remarks on each" {
   cook = serve_an_eighth()
-  expect speech(cook) == "How neat! I can't wait."
+  expect cook.speech() == "How neat! I can't wait."
     and tally(cook) == "0 of 13 pieces of banana eaten"
   expect has_crepe_at(cook, -40.0, -128.0)
   wait(1500ms)
   expect cook.tab.count(css(".bites li")) == 1
   expect not has_crepe_at(cook, -40.0, -128.0) and has_crepe_at(cook, 40.0, -128.0)
   wait(4s)
-  expect speech(cook) == "Cream would have been nice."
+  expect cook.speech() == "Cream would have been nice."
   expect cook.tab.texts(css(".faulty .bite-number")) == ["3"]
   wait(10s)
   expect cook.tab.count(css(".bites li")) == 6 and tally(cook) == "13 of 13 pieces of banana eaten"
-  expect speech(cook) == "Not bad at all. It was one thing short of perfect."
+  expect cook.speech() == "Not bad at all. It was one thing short of perfect."
 }
 
 test "skipping in the middle of a bite eats the rest once" {
@@ -71,13 +70,13 @@ test "a mess is the first thing that the customer mentions" {
   cook.tab.click("Turn over")
   cook.fold_in_eighths()
   cook.tab.click("Serve")
-  expect speech(cook).starts_with("What a mess! There's ")
+  expect cook.speech().starts_with("What a mess! There's ")
 }
 
 test "the verdict has a star for each goal that was met" {
   cook = serve_an_eighth()
   cook.tab.click("Skip to the end")
-  expect cook.tab.name_of(css(".verdict .stars")) == "2 of 3 stars"
+  expect cook.stars() == "2 of 3 stars"
   expect cook.tab.count(css(".verdict .earned")) == 2
   expect cook.tab.texts(css(".verdict .goal-unmet span")) == ["Everything in every bite"]
   expect cook.tab.is_visible("You made 3 folds. The chef makes 3.")
@@ -101,11 +100,10 @@ test "a mess costs a star at the counter, and the verdict names it" {
   var cook = Player()
   cook.tab.click("Turn over")
   cook.fold_in_eighths()
-  cook.tab.click("Serve")
-  cook.tab.click("Skip to the end")
+  cook.serve_and_skip()
   expect cook.tab.texts(css(".verdict .goal-unmet"))[0]
     == "No mess outside cream and banana on top; banana underneath"
-  expect cook.tab.name_of(css(".verdict .stars")) == "1 of 3 stars"
+  expect cook.stars() == "1 of 3 stars"
   expect cook.tab.texts(css(".notes > p"))[0]
     == "What a mess! There's cream and banana on the outside."
 }
@@ -150,13 +148,13 @@ test "the forecast, the remark and the stars count part of a slice, and the tall
   expect cook.tab.count(css(".bites li")) == 6 and cook.tab.count(css(".missing")) == 0
   cook.tab.click("Serve")
   wait(1500ms)
-  expect speech(cook) == "Only a whisper of banana, but it's all there."
+  expect cook.speech() == "Only a whisper of banana, but it's all there."
   for eaten in [0, 3, 5, 10, 12, 13] {
     expect tally(cook) == "{eaten} of 13 pieces of banana eaten"
     wait(2s)
   }
 
-  expect cook.tab.name_of(css(".verdict .stars")) == "3 of 3 stars"
+  expect cook.stars() == "3 of 3 stars"
 }
 
 fn serve_folded(title: Str, creases: [(Int, Int)]) -> Player {
@@ -172,7 +170,7 @@ test "praise after two bites with no chocolate doesn't say that it's all here ag
   wait(5500ms)
   expect cook.tab.texts(css(".said"))
     == ["Where did the chocolate go?", "Hm. No chocolate in that one.", "That one had everything."]
-  expect speech(cook) == "That one had everything."
+  expect cook.speech() == "That one had everything."
 }
 
 test "a seventh bite is only lovely to the end if there was no complaint on the way" {
@@ -192,7 +190,7 @@ fn wait_for_verdict(cook: Player) {
 
 test "Next order ignores a press just after the verdict, and takes one a little later" {
   cook = Player()
-  for _ in 0..3 { cook.tab.click("Hint") }
+  cook.take_hints(3)
   cook.tab.click("Serve")
   wait_for_verdict(cook)
   wait(200ms)
@@ -200,7 +198,7 @@ test "Next order ignores a press just after the verdict, and takes one a little 
   expect cook.tab.count(css(".verdict")) == 1
   wait(1800ms)
   cook.tab.click("Next order")
-  expect cook.tab.texts(css(".ticket h2")) == ["Four Corners for Tomás"]
+  expect cook.title() == "Four Corners for Tomás"
 }
 
 type Press = mouse | finger | enter | space
@@ -228,7 +226,7 @@ fn press_next_order(cook: Player, press: Press, held_for: Duration) {
 test "no press that begins within a second of the verdict leaves it, and the next one does" {
   set_time_limit(120s)
   cook = Player()
-  for _ in 0..3 { cook.tab.press("h") }
+  cook.press_times("h", 3)
   cook.tab.press("s")
   wait_for_verdict(cook)
   press = each(Press.all)
@@ -238,7 +236,7 @@ test "no press that begins within a second of the verdict leaves it, and the nex
   expect cook.tab.count(css(".verdict")) == 1
   wait(1100ms - delay - held_for)
   press_next_order(cook, press, 0ms)
-  expect cook.tab.texts(css(".ticket h2")) == ["Four Corners for Tomás"]
+  expect cook.title() == "Four Corners for Tomás"
 }
 
 test "Next order works at once after a skip, even if an earlier meal has only just ended" {
@@ -248,5 +246,5 @@ test "Next order works at once after a skip, even if an earlier meal has only ju
   cook.tab.press("s")
   cook.tab.press("enter")
   cook.tab.press("enter")
-  expect cook.tab.texts(css(".ticket h2")) == ["Four Corners for Tomás"]
+  expect cook.title() == "Four Corners for Tomás"
 }

@@ -6,12 +6,10 @@ import ../player { Player, is_batter, is_chocolate }
 
 with test_tabs
 
-fn details(cook: Player) -> List<Text> { cook.tab.texts(css(".goals small")) }
-
 test "an open crepe is too long, and all of its filling is a mess" {
   cook = Player()
   expect cook.tab.texts(css(".legend li")) == ["chocolate", "cream", "banana"]
-  expect details(cook)
+  expect cook.goals()
     == ["26.4 cm too long", "chocolate, cream and banana on top", "once it fits", "once it fits"]
   expect cook.tab.count(css(".goal-met")) == 0
 }
@@ -19,17 +17,17 @@ test "an open crepe is too long, and all of its filling is a mess" {
 test "the ticket follows a drag, and names a mess on either side" {
   cook = Player()
   cook.hold(point(145.0, 0.0), point(-145.0, 0.0))
-  expect details(cook)[1] == "clean"
+  expect cook.goals()[1] == "clean"
   cook.point_at(-45.0, 0.0)
-  expect details(cook)[1] == "chocolate and banana on top"
+  expect cook.goals()[1] == "chocolate and banana on top"
   cook.point_at(-215.0, 0.0)
-  expect details(cook)[1] == "cream and banana underneath"
+  expect cook.goals()[1] == "cream and banana underneath"
 }
 
 test "an eighth fits, and is eight layers thick" {
   var cook = Player()
   cook.fold_in_eighths()
-  expect details(cook) == ["it fits", "clean", "5 of 6", "8 at the thickest"]
+  expect cook.goals() == ["it fits", "clean", "5 of 6", "8 at the thickest"]
   expect cook.tab.count(css(".goal-met")) == 3
 }
 
@@ -62,7 +60,7 @@ test "a mess underneath is striped too, where it would be seen through the crepe
   cook.tab.click("Turn over")
   cook.expected = cook.expected.turned_over()
   wait(600ms)
-  expect details(cook)[1] == "chocolate and banana underneath"
+  expect cook.goals()[1] == "chocolate and banana underneath"
 
   // The bundle is turned about x = -50. These stripes are broken, so this looks along three rows.
   expect [18.0, 20.0, 22.0].any(y => is_striped(cook, -17.0, y))
@@ -74,7 +72,7 @@ test "a sliver of mess that's easy to overlook has a ring round it" {
   for (crease, is_messy) in [(11.0, true), (9.0, false)] {
     var cook = Player()
     cook.pull(point(145.0, 0.0), point(2.0 * crease - 145.0, 0.0))
-    expect details(cook)[1] == if is_messy { "chocolate on top" } else { "clean" }
+    expect cook.goals()[1] == if is_messy { "chocolate on top" } else { "clean" }
     expect is_striped(cook, -114.0, 50.0) == is_messy
   }
 }

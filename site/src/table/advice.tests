@@ -34,11 +34,10 @@ test "the hints lead to three stars on every order" {
   set_time_limit(120s)
   cook = Player()
   for number in 1..=8 {
-    while cook.tab.is_enabled("Hint") { cook.tab.click("Hint") }
+    cook.finish_by_hints()
     expect cook.advice() == "Something in every bite! Serve it while it's warm."
-    cook.tab.click("Serve")
-    cook.tab.click("Skip to the end")
-    expect cook.tab.texts(css(".total")) == ["{3 * number} of 24"]
+    cook.serve_and_skip()
+    expect cook.total() == "{3 * number} of 24"
     cook.tab.click("Next order")
   }
 }

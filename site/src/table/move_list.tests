@@ -10,7 +10,6 @@ fn seven_berries() -> Player {
   cook
 }
 
-fn panels(cook: Player) -> List<Text> { cook.tab.texts(css(".panel")) }
 fn is_gold(color: TestColor) -> Bool { (color.r, color.g, color.b) == (246, 196, 83) }
 
 test "the folds are listed by number, with the turns between them" {
@@ -38,19 +37,19 @@ test "choosing a fold shows the bundle before it, with its crease and the side t
 
 test "choosing changes nothing, and nor does pointing, clicking or pulling an edge" {
   var cook = seven_berries()
-  (panels_before, kept_before) = (panels(cook), cook.kept_work())
+  (panels_before, kept_before) = (cook.panels(), cook.kept_work())
   expect cook.goals()[2] == "3 of 6"
   cook.choose_fold(2)
   cook.point_at(-20.0, -120.0)
-  expect panels(cook) == panels_before
+  expect cook.panels() == panels_before
   cook.tab.pointer_down()
   cook.tab.pointer_up()
   cook.hold(point(-20.0, 130.0), point(-60.0, -100.0))
-  expect panels(cook) == panels_before
+  expect cook.panels() == panels_before
   cook.tab.pointer_up()
   expect cook.chosen() == "Fold 2" and cook.tab.is_disabled("Redo")
   cook.tab.click("Done")
-  expect cook.has_folds(3) and panels(cook) == panels_before and cook.kept_work() == kept_before
+  expect cook.has_folds(3) and cook.panels() == panels_before and cook.kept_work() == kept_before
 }
 
 test "the keys go round the folds, and pass over the turns" {

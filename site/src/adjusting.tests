@@ -2,23 +2,18 @@
 import test_tabs { css }
 import ./geometry/plane { Line, point }
 import ./geometry/polygon
-import ./player { Player, fold }
+import ./player { Player }
 import ./rules/folding { Move }
+import ./rules/samples { eighth, fold }
 import ./table/handles { Handles }
 
 with test_tabs
 
 const three_stars = "Something in every bite! Serve it while it's warm."
 
-fn cook_with(title: Str, moves: [Move]) -> Player {
-  var cook = Player()
-  cook.resume(title, moves)
-  cook
-}
-
 test "removing a fold makes the later ones again, and one Undo brings it back in its place" {
   moves = [fold(0, 0), fold(180, 110), fold(90, -10), fold(135, 0)]
-  var cook = cook_with("Seven Berries", moves)
+  var cook = Player(title: "Seven Berries", moves: moves)
   expect cook.goals()[3] == "14 at the thickest" and cook.tab.count(css(".goal-unmet")) == 1
   expect not cook.tab.is_visible("Remove")
   cook.choose_fold(2)
@@ -30,7 +25,7 @@ test "removing a fold makes the later ones again, and one Undo brings it back in
 }
 
 test "a removal that would make a later fold miss is refused, and is no step" {
-  var cook = cook_with("The Usual", [fold(0, -100), fold(180, 200), :turn_over])
+  var cook = Player(title: "The Usual", moves: [fold(0, -100), fold(180, 200), :turn_over])
   cook.tab.click("Undo")
   cook.choose_fold(1)
   cook.tab.click("Remove")
@@ -59,7 +54,7 @@ test "a chef's fold that's slid by the keys is the player's own, until that's un
 }
 
 test "a key swings the crease a degree about its middle" {
-  cook = cook_with("The Usual", [fold(0, 0), fold(90, 0)])
+  cook = Player(title: "The Usual", moves: [fold(0, 0), fold(90, 0)])
   for key in ["p", "e", "e"] { cook.tab.press(key) }
 
   // Its middle is at (-75, 0), so each degree takes it 1.3 mm from the center.
@@ -71,7 +66,7 @@ test "a key swings the crease a degree about its middle" {
 }
 
 test "a key that's held down goes on sliding until that's refused, and is one step" {
-  cook = cook_with("The Usual", [fold(0, -14), fold(0, -20)])
+  cook = Player(title: "The Usual", moves: [fold(0, -14), fold(0, -20)])
   for key in ["n", "m"] { cook.tab.press(key) }
   cook.tab.key_down("m")
   for _ in 0..6 { cook.tab.key_repeat("m") }
@@ -82,7 +77,7 @@ test "a key that's held down goes on sliding until that's refused, and is one st
 }
 
 test "a key that's still held when another fold is chosen makes a step for that one" {
-  cook = cook_with("The Usual", [fold(0, 0), fold(90, 0)])
+  cook = Player(title: "The Usual", moves: [fold(0, 0), fold(90, 0)])
   cook.tab.press("n")
   cook.tab.key_down("l")
   cook.tab.click("Fold 2")
@@ -94,13 +89,13 @@ test "a key that's still held when another fold is chosen makes a step for that 
 }
 
 test "with no fold chosen, those keys do nothing" {
-  cook = cook_with("The Usual", [fold(0, 0)])
+  cook = Player(title: "The Usual", moves: [fold(0, 0)])
   for key in ["l", "m", "q", "e", "r", "ctrl+z"] { cook.tab.press(key) }
   expect cook.has_folds(0) and cook.tab.is_disabled("Undo")
 }
 
 test "Undo and Redo keep a fold chosen only for its own slides and swings" {
-  cook = cook_with("The Usual", [fold(0, 0), fold(90, 0)])
+  cook = Player(title: "The Usual", moves: [fold(0, 0), fold(90, 0)])
   for key in ["n", "l", "n", "e"] { cook.tab.press(key) }
   (undo, redo) = ("ctrl+z", "ctrl+shift+z")
   steps: List<(Str, Text?)> = [
@@ -114,13 +109,13 @@ test "Undo and Redo keep a fold chosen only for its own slides and swings" {
 }
 
 test "taking back a hint leaves, even if it only changed the chosen fold" {
-  cook = cook_with("The Usual", [fold(276, 1)])
+  cook = Player(title: "The Usual", moves: [fold(276, 1)])
   for key in ["h", "n", "ctrl+z"] { cook.tab.press(key) }
   expect cook.creases() == "(276, 1)" and cook.chosen() is none
 }
 
 test "the key of a tool that's disabled leaves the fold chosen" {
-  cook = cook_with("The Usual", [fold(0, 0)])
+  cook = Player(title: "The Usual", moves: [fold(0, 0)])
   for key in ["n", "ctrl+shift+z", "s"] { cook.tab.press(key) }
   expect cook.chosen() == "Fold 1"
 }
@@ -139,7 +134,7 @@ test "the help lists the keys for adjusting" {
 }
 
 test "the ticket follows a crease as it slides, and the slide is one step that's kept" {
-  var cook = cook_with("Seven Berries", [fold(0, 0), fold(90, 0), fold(135, 0)])
+  var cook = Player(title: "Seven Berries", moves: eighth)
   cook.choose_fold(2)
   expect cook.goals()[2] == "3 of 6" and cook.advice().starts_with("Drag the crease")
   cook.hold(point(-75.0, 0.0), point(-75.0, -5.0))
@@ -157,7 +152,7 @@ test "the ticket follows a crease as it slides, and the slide is one step that's
 }
 
 test "the handles swing a crease, and Serve takes the finished bundle" {
-  var cook = cook_with("Four Corners", [fold(325, 1), fold(245, 1), fold(6, -14)])
+  var cook = Player(title: "Four Corners", moves: [fold(325, 1), fold(245, 1), fold(6, -14)])
   bites = cook.tab.texts(css(".bites small"))
   expect bites[0] == "no jam" and bites[2] == "no chocolate"
   cook.choose_fold(2)
@@ -174,7 +169,7 @@ test "the handles swing a crease, and Serve takes the finished bundle" {
 }
 
 test "a crease after a turn keeps its place on the crepe" {
-  var cook = cook_with("The Usual", [fold(0, 0), :turn_over, fold(0, -50)])
+  var cook = Player(title: "The Usual", moves: [fold(0, 0), :turn_over, fold(0, -50)])
   cook.choose_fold(1)
   cook.drag(point(0.0, 0.0), point(20.0, 0.0))
   expect cook.creases() == "(0, 20) turn (0, -30)"
@@ -186,7 +181,7 @@ test "a crease after a turn keeps its place on the crepe" {
 }
 
 test "a slide that would make a later fold miss is refused, and leaves Redo as it was" {
-  var cook = cook_with("The Usual", [fold(0, 0), fold(0, -20), fold(90, 0)])
+  var cook = Player(title: "The Usual", moves: [fold(0, 0), fold(0, -20), fold(90, 0)])
   (panels, refused) = (cook.panels(), "That can't be done: fold 2 would miss the crepe.")
   cook.choose_fold(1)
   cook.hold(point(0.0, 0.0), point(-30.0, 0.0))
@@ -202,7 +197,7 @@ test "a slide that would make a later fold miss is refused, and leaves Redo as i
 }
 
 test "a drag can pass through a place where there would be too many parts" {
-  var cook = cook_with("The Usual", [
+  var cook = Player(title: "The Usual", moves: [
     fold(0, 140), fold(90, 0), fold(90, -75), fold(90, -112), fold(90, -131), fold(0, 0),
     fold(0, -75), fold(0, -112),
   ])
@@ -231,7 +226,7 @@ test "Escape cancels a drag of the crease, and another shows the finished bundle
 }
 
 test "a tap on the crease, or a drag that comes back or runs along it, is no step" {
-  var cook = cook_with("Seven Berries", [fold(0, 0), fold(90, 0), fold(135, 0), :turn_over])
+  var cook = Player(title: "Seven Berries", moves: eighth + [Move.turn_over])
   cook.tab.click("Undo")
   (panels, moves) = (cook.panels(), cook.kept_work().moves)
   cook.choose_fold(1)
@@ -249,7 +244,7 @@ test "a tap on the crease, or a drag that comes back or runs along it, is no ste
 
 test "a drag that hasn't been let go is never served, scored or kept" {
   set_time_limit(120s)
-  var cook = cook_with("Seven Berries", [fold(0, 0), fold(90, 0), fold(135, 0)])
+  var cook = Player(title: "Seven Berries", moves: eighth)
   cook.choose_fold(2)
   cook.hold(point(-75.0, 0.0), point(-75.0, -10.0))
   expect cook.goals()[2] == "6 of 6"

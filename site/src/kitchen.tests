@@ -1,6 +1,5 @@
 import test_tabs { css, open_blank_tab, wait }
 import ./geometry/plane { point }
-import ./rules/menu
 import ./player { Player, is_bare, is_batter, is_chocolate, is_cream }
 
 with test_tabs
@@ -68,18 +67,11 @@ test "a pull away from the crepe is refused, with a reason" {
   expect cook.has_folds(0) and cook.tab.is_visible("That fold missed the crepe.")
 }
 
-fn with_touch_screen() -> Player {
-  tab = open_blank_tab()
-  tab.add_touch_screen()
-  tab.visit("/")
-  Player { tab, expected: Bundle(menu.orders[0].crepe) }
-}
-
 const right_edge = point(140.0, 0.0)
 const center = point(0.0, 0.0)
 
 test "a second finger is ignored, and a canceled touch folds nothing" {
-  cook = with_touch_screen()
+  cook = Player(is_animated: true, has_touch: true)
   (tab, middle) = (cook.tab, cook.pixel_of(center))
   cook.swipe(right_edge, center)
   tab.finger_down(css("#table"), middle.x, middle.y - 90.0, finger: 2)
@@ -119,7 +111,7 @@ test "a press that comes before the last release was reported starts a new drag"
 }
 
 test "a finger can fold after another pointer's release was never reported" {
-  cook = with_touch_screen()
+  cook = Player(is_animated: true, has_touch: true)
   cook.tab.fire_event(css("#table"), "pointerdown")
   cook.swipe(right_edge, center)
   cook.tab.finger_up()
@@ -130,7 +122,7 @@ type Ending = never_reported | canceled | escaped | window_left
 
 test "however one drag ends, the next can be made by a finger or by the mouse" {
   set_time_limit(120s)
-  cook = with_touch_screen()
+  cook = Player(is_animated: true, has_touch: true)
   (tab, ending) = (cook.tab, each(Ending.all))
   if ending == :never_reported {
     tab.fire_event(css("#table"), "pointerdown")

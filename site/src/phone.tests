@@ -2,25 +2,15 @@
 import test_tabs { BoundingBox, css, open_blank_tab, wait }
 import ./geometry/plane { Point, point }
 import ./paint/saucer
-import ./player { Player, fold }
+import ./player { Player }
 import ./rules/bundle { Bundle }
 import ./rules/folding { Move }
 import ./rules/menu
+import ./rules/samples { fold }
 
 with test_tabs
 
 const screens = [(320, 568), (360, 640), (390, 844), (667, 375), (932, 400)]
-
-fn on_phone(size: (Int, Int), title: Str, moves: [Move]) -> Player {
-  tab = open_blank_tab()
-  tab.add_touch_screen()
-  tab.set_reduced_motion(true)
-  tab.resize(size.0, size.1)
-  tab.visit("/")
-  var cook = Player { tab, expected: Bundle(menu.orders[0].crepe) }
-  cook.resume(title, moves)
-  cook
-}
 
 fn is_within(box: BoundingBox, frame: BoundingBox) -> Bool {
   box.x >= frame.x - 1.0
@@ -38,7 +28,12 @@ fn shows_table_and_goals(cook: Player, size: (Int, Int)) -> Bool {
 test "a finger slides and swings a crease, with the goals in view all the while" {
   set_time_limit(120s)
   size = each(screens)
-  var cook = on_phone(size, "Four Corners", [Move.turn_over, fold(0, 0), fold(135, 0)])
+  var cook = Player(
+    title: "Four Corners",
+    moves: [Move.turn_over, fold(0, 0), fold(135, 0)],
+    has_touch: true,
+    window: size,
+  )
   cook.tab.tap("Fold 1")
   cook.expected = Bundle(cook.expected.crepe)
   board = cook.tab.bounding_box(css("#table"))
@@ -59,7 +54,7 @@ test "a finger slides and swings a crease, with the goals in view all the while"
 }
 
 test "a second finger can't take the crease, and a canceled touch leaves it where it was" {
-  var cook = on_phone((390, 844), "The Usual", [fold(0, 0)])
+  var cook = Player(title: "The Usual", moves: [fold(0, 0)], has_touch: true, window: (390, 844))
   cook.choose_fold(1)
   cook.swipe(point(0.0, 0.0), point(30.0, 0.0))
   cook.swipe(point(0.0, 150.0), point(-80.0, 120.0), finger: 2)
@@ -79,7 +74,7 @@ test "a long list takes no more room than a short one, and scrolls to the chosen
   size = each((320, 568), (1280, 800))
   long = [fold(0, 0)] + List.filled(40, Move.turn_over) + [fold(90, 0)]
   rooms = [[fold(0, 0), fold(90, 0)].list(), long].map(moves => {
-    cook = on_phone(size, "The Usual", moves)
+    cook = Player(title: "The Usual", moves: moves, has_touch: true, window: size)
     for (key, shown) in [("x", "Fold 2"), ("n", "Fold 1"), ("n", "Fold 2")] {
       cook.tab.press(key)
       expect is_within(cook.tab.bounding_box(shown), cook.tab.bounding_box(css("#moves")))
@@ -95,7 +90,7 @@ test "a long list takes no more room than a short one, and scrolls to the chosen
 test "choosing a fold brings the goals back into view, if the page had been scrolled" {
   set_time_limit(120s)
   size = each(screens)
-  cook = on_phone(size, "The Usual", [fold(0, 0), fold(90, 0)])
+  cook = Player(title: "The Usual", moves: [fold(0, 0), fold(90, 0)], has_touch: true, window: size)
   for _ in 0..2 {
     cook.tab.scroll_by(css(".ticket"), 0.0, 300.0)
     cook.tab.press("n")
@@ -124,7 +119,8 @@ test "every wad is in view at the verdict, clear of that and of the remark" {
     ("Cream Tea", [fold(135, 0), fold(290, 115), fold(125, -24)], 4),
     ("Wobbly Tooth", [fold(130, -30)], 7),
   )
-  cook = on_phone(size, title, [fold(0, 0), fold(90, 0)] + creases)
+  cook =
+    Player(title: title, moves: [fold(0, 0), fold(90, 0)] + creases, has_touch: true, window: size)
   cook.tab.tap("Serve")
   wait(16s)
   expect cook.tab.name_of(css("#scene")).ends_with("with {count} wads of crepe on the saucer")

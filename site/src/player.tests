@@ -9,17 +9,38 @@ import ./rules/folding { Folding, Move }
 import ./rules/kept
 import ./rules/menu
 import ./rules/order { Order }
+import ./rules/samples { folding_of, order_named }
 import ./table/table
 
 // `expected` is what should be on the table, which says where the camera should be.
 pub data Player { tab: BrowserTab, expected: Bundle }
 
-// Painting every frame of every animation is slow, so most tests ask for reduced motion.
-pub fn Player.new(is_animated: Bool = false) -> Player {
+// Opens a tab. Given a title, it's on that order, with `moves` already made. Painting every frame
+// of every animation is slow, so most tests ask for reduced motion.
+pub fn Player.new(
+  title: Str? = none,
+  moves: [Move] = [],
+  is_animated: Bool = false,
+  has_touch: Bool = false,
+  window: (Int, Int)? = none,
+) -> Player {
   tab = open_blank_tab()
   tab.set_reduced_motion(not is_animated)
+  if has_touch { tab.add_touch_screen() }
+  if window is some((width, height)) { tab.resize(width, height) }
   tab.visit("/")
-  Player { tab, expected: Bundle(menu.orders[0].crepe) }
+  var cook = Player { tab, expected: Bundle(menu.orders[0].crepe) }
+  if title is some(asked) { cook.resume(asked, moves) }
+  cook
+}
+
+// Opens a tab, and serves these moves. With reduced motion, the first bite comes at 1.4 s, and
+// another every 2 s after that.
+pub fn Player.serving(title: Str, moves: [Move], is_animated: Bool = false) -> Player {
+  cook = Player(title: title, moves: moves, is_animated: is_animated)
+  cook.tab.set_frame_rate(20)
+  cook.tab.click("Serve")
+  cook
 }
 
 // Chooses an order from the list. `expected` is left as it was.
@@ -114,9 +135,12 @@ pub fn Player.fold_like_the_chef(edit self, asked: Order) {
   for crease in asked.chef_folds { @fold_along(crease) }
 }
 
-// Each crease is given as the chef's are, by the direction that it faces and its offset.
-pub fn Player.fold_at(edit self, creases: [(Int, Int)]) {
-  for (degrees, offset) in creases { @fold_along(Line.facing(F64(degrees), F64(offset))) }
+// Makes each of these folds by a drag.
+pub fn Player.drag_folds(edit self, folds: [Move]) {
+  for move in folds {
+    :fold(crease) = move else panic("a drag can't turn it over")
+    @fold_along(crease)
+  }
 }
 
 // Pulls the corner that is farthest from the crease.
@@ -125,17 +149,10 @@ fn Player.fold_along(edit self, crease: Line) {
   @pull(grip, crease.mirror(grip))
 }
 
-// A fold as the ticket's cases write it.
-pub fn fold(degrees: Int, offset: Int) -> Move { :fold(Line.facing(F64(degrees), F64(offset))) }
-
-pub fn order_named(title: Str) -> Order {
-  menu.orders.first_where(each => each.title == title) else panic("that isn't on the menu")
-}
-
 // Opens an order with these very moves kept. A drag could only come within a pixel of them.
 pub fn Player.resume(edit self, title: Str, moves: [Move]) {
   asked = order_named(title)
-  work = Folding.replay(asked.crepe, moves) else panic("those moves can't be made")
+  work = folding_of(asked.crepe, moves)
   @tab.store(:local, "folds/{title}", kept.text_of(asked, Attempt(work)))
   @tab.store(:session, "order", title)
   @tab.reload()
@@ -170,7 +187,7 @@ pub fn Player.press_times(self, key: Str, count: Int) {
   for _ in 0..count { @tab.press(key) }
 }
 
-// Presses keys as the ticket's cases write them, such as "left 3, a 30, f".
+// Presses keys that are written like "left 3, a 30, f".
 pub fn Player.press_keys(self, keys: Str) {
   for entry in keys.split(',') {
     (key, count) = entry.trim().cut(' ')
@@ -178,7 +195,7 @@ pub fn Player.press_keys(self, keys: Str) {
   }
 }
 
-// The kept moves as the ticket's cases write them, to the nearest degree and millimeter.
+// The kept moves as the chef's are written, to the nearest degree and millimeter.
 pub fn Player.creases(self) -> Text {
   @kept_work().moves
     .map(move => match move {

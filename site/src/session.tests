@@ -2,10 +2,11 @@
 import random
 import test_tabs { css }
 import ./geometry/plane { Line }
-import ./player { Player, fold }
+import ./player { Player }
 import ./rules/folding { Folding, Move }
 import ./rules/menu
 import ./rules/refolding { are_near, refold }
+import ./rules/samples { fold }
 import ./table/handles { Handles }
 import ./words
 

@@ -1,6 +1,7 @@
 import test_tabs { TestColor, css, wait }
 import ./geometry/plane { point }
 import ./player { Player }
+import ./rules/samples { eighth, fold }
 
 with test_tabs
 
@@ -18,11 +19,11 @@ fn picture(cook: Player) -> List<TestColor> {
 test "each order keeps its folds and turns, through another order and a reload" {
   set_time_limit(120s)
   var cook = Player()
-  cook.fold_at([(0, 0)])
+  cook.drag_folds([fold(0, 0)])
   cook.tab.click("Turn over")
   cook.expected = cook.expected.turned_over()
   wait(600ms)
-  cook.fold_at([(90, 0)])
+  cook.drag_folds([fold(90, 0)])
   (picture_left, ticket_left) = (picture(cook), cook.goals())
 
   cook.choose("Bullseye")
@@ -48,7 +49,7 @@ test "each order keeps its folds and turns, through another order and a reload" 
 fn fold_cream_tea(edit cook: Player) -> Text {
   cook.choose("Cream Tea")
   cook.expected = cook.kept_work().bundle
-  cook.fold_at([(0, 0), (90, 0), (135, 0)])
+  cook.drag_folds(eighth)
   cook.creases()
 }
 

@@ -1,11 +1,11 @@
 import ../geometry/plane { Point }
-import ../player { fold, order_named }
 import ../rules/bite { Placed }
 import ../rules/crepe { Morsel, Stuff }
 import ../rules/folding { Folding, Move }
 import ../rules/mess
 import ../rules/probe { Probe }
 import ../rules/review
+import ../rules/samples { fold, order_named }
 
 // A bite of this stuff, from a crepe with jam and kiwi, for someone who can manage ten layers.
 fn tasting(contents: [Stuff], depth: Int) -> Taste {

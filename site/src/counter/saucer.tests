@@ -2,24 +2,20 @@
 import test_tabs { css, wait }
 import ../geometry/plane { point }
 import ../paint/saucer
-import ../player { Player, fold }
+import ../player { Player }
+import ../rules/folding { Move }
+import ../rules/samples { eighth, fold }
 
 with test_tabs
 
-const thick_corner: List<(Int, Int)> = [(0, 0), (90, 0), (135, 0), (220, 137)]
-const thick_third: List<(Int, Int)> = [(63, 9), (326, 70), (274, 35), (338, -66), (260, 53)]
-const thick_tip: List<(Int, Int)> = [(0, 0), (90, 0), (135, 0), (65, -24)]
-const all_thick: List<(Int, Int)> = [(0, 0), (90, 0), (135, 0), (290, 115), (125, -24)]
-const eighth: List<(Int, Int)> = [(0, 0), (90, 0), (135, 0)]
+const thick_corner: List<Move> = eighth + [fold(220, 137)]
 
-// With reduced motion, the first bite comes at 1.4 s, and another every 2 s after that.
-fn serve(title: Str, creases: [(Int, Int)], is_animated: Bool = false) -> Player {
-  var cook = Player(is_animated: is_animated)
-  cook.tab.set_frame_rate(20)
-  cook.resume(title, creases.map(((degrees, offset)) => fold(degrees, offset)))
-  cook.tab.click("Serve")
-  cook
-}
+const thick_third: List<Move> = [
+  fold(63, 9), fold(326, 70), fold(274, 35), fold(338, -66), fold(260, 53),
+]
+
+const thick_tip: List<Move> = eighth + [fold(65, -24)]
+const all_thick: List<Move> = eighth + [fold(290, 115), fold(125, -24)]
 
 fn rows(cook: Player) -> List<Text> { cook.tab.texts(css(".notes small")) }
 fn description(cook: Player) -> Text { cook.tab.name_of(css("#scene")) }
@@ -41,7 +37,7 @@ fn expect_wads(cook: Player, numbers: [Int]) {
 }
 
 test "a thick bite goes on the saucer and stays there, and a dry one doesn't" {
-  cook = serve("Cream Tea", thick_corner)
+  cook = Player.serving("Cream Tea", thick_corner)
   expect_wads(cook, [])
   wait(1500ms)
   expect cook.speech() == "Oof! 16 layers is too thick."
@@ -64,7 +60,7 @@ const third_rows: List<Text> = [
 ]
 
 test "a bite at the limit is chewed, and one on the saucer can still be traced" {
-  cook = serve("Bullseye", thick_third)
+  cook = Player.serving("Bullseye", thick_third)
   wait(3500ms)
   expect rows(cook).size == 2
   expect_wads(cook, [])
@@ -116,7 +112,7 @@ test "a kiwi on a seam doesn't take its bite over the limit" {
 }
 
 test "skipping puts each wad on the saucer once, and serving again starts without it" {
-  cook = serve("Bullseye", thick_third)
+  cook = Player.serving("Bullseye", thick_third)
   cook.tab.click("Skip to the end")
   expect_wads(cook, [3])
   expect rows(cook) == third_rows
@@ -132,7 +128,7 @@ test "skipping puts each wad on the saucer once, and serving again starts withou
 }
 
 test "the verdict follows by itself when the last bite goes on the saucer" {
-  cook = serve("Cream Tea", thick_tip)
+  cook = Player.serving("Cream Tea", thick_tip)
   wait(9500ms)
   expect_wads(cook, [])
   wait(2s)
@@ -143,7 +139,7 @@ test "the verdict follows by itself when the last bite goes on the saucer" {
 }
 
 test "a customer who couldn't bite through any of it says so, and gives the usual stars" {
-  cook = serve("Cream Tea", all_thick)
+  cook = Player.serving("Cream Tea", all_thick)
   if each(true, false) { wait(10s) } else { cook.tab.click("Skip to the end") }
   expect_wads(cook, [1, 2, 3, 4])
   expect rows(cook) == List.filled(4, Text("16 layers on the saucer"))
@@ -151,7 +147,7 @@ test "a customer who couldn't bite through any of it says so, and gives the usua
 }
 
 test "there's no saucer if no bite is too thick" {
-  cook = serve("The Critic", eighth)
+  cook = Player.serving("The Critic", eighth)
   for _ in 0..8 {
     expect_wads(cook, [])
     wait(2s)
@@ -162,8 +158,8 @@ test "there's no saucer if no bite is too thick" {
 }
 
 // Which of some spots on the only wad's badge are white.
-fn figure_on_wad(title: Str, creases: [(Int, Int)]) -> List<Bool> {
-  cook = serve(title, creases)
+fn figure_on_wad(title: Str, moves: [Move]) -> List<Bool> {
+  cook = Player.serving(title, moves)
   cook.tab.click("Skip to the end")
   middle = saucer.place(0, 1) + saucer.badge_offset
   figure = List.filled_by(25, i => {
@@ -184,9 +180,9 @@ test "a wad shows the number of its bite, and not its place on the saucer" {
 
 test "the jaw moves for a bite that's at the limit, and not for a wad" {
   set_time_limit(120s)
-  (title, creases, is_chewed) =
+  (title, moves, is_chewed) =
     each(("Bullseye", thick_third, true), ("Cream Tea", thick_corner, false))
-  cook = serve(title, creases, is_animated: true)
+  cook = Player.serving(title, moves, is_animated: true)
 
   // An open mouth reaches the first of these, and the chin leaves the second as it nods.
   spots = [point(-105.0, 35.0), point(-105.0, 49.0)]
@@ -204,7 +200,7 @@ test "the jaw moves for a bite that's at the limit, and not for a wad" {
 
 test "a wad is carried to the saucer, and skipping or leaving on the way doesn't lose or repeat it" {
   set_time_limit(120s)
-  cook = serve("Cream Tea", thick_corner, is_animated: true)
+  cook = Player.serving("Cream Tea", thick_corner, is_animated: true)
 
   // The hand is reaching for it, and then it's carrying it.
   (delay, is_torn) = each((1650ms, false), (2000ms, true))
@@ -228,7 +224,7 @@ fn tally(cook: Player) -> List<Text> { cook.tab.texts(css(".tally, .picked")) }
 
 test "a wad's fruit is picked out and eaten, so that every piece still is" {
   // Bites 1, 2, 6 and 7 are too thick, and have 4, 2, 4 and 2 pieces.
-  cook = serve("Wobbly Tooth", [(0, 0), (90, 0), (160, 0)])
+  cook = Player.serving("Wobbly Tooth", [fold(0, 0), fold(90, 0), fold(160, 0)])
   expect tally(cook) == ["0 of 17 pieces of banana eaten"]
   wait(1500ms)
   expect tally(cook)
@@ -241,7 +237,7 @@ test "a wad's fruit is picked out and eaten, so that every piece still is" {
 
 test "the fruit is seen going into the mouth, and then the wad goes on the saucer" {
   set_time_limit(120s)
-  cook = serve("The Usual", [(0, 0), (90, 0), (135, 0), (220, 137)], is_animated: true)
+  cook = Player.serving("The Usual", thick_corner, is_animated: true)
 
   // This is in the air, between the cone and the face.
   var has_flown = false

@@ -2,6 +2,7 @@ import test_tabs { becomes_true, css, wait }
 import ../geometry/plane { point }
 import ../paint/eating
 import ../player { Player, is_batter }
+import ../rules/samples { fold }
 import ./origins
 
 with test_tabs
@@ -144,7 +145,7 @@ test "skipping by the keyboard leaves the focus on Next order" {
 
 test "the forecast, the remark and the stars count part of a slice, and the tally only its center" {
   var cook = Player()
-  cook.fold_at([(280, 6), (344, -8), (222, -4)])
+  cook.drag_folds([fold(280, 6), fold(344, -8), fold(222, -4)])
   expect cook.tab.count(css(".bites li")) == 6 and cook.tab.count(css(".missing")) == 0
   cook.tab.click("Serve")
   wait(1500ms)
@@ -157,16 +158,10 @@ test "the forecast, the remark and the stars count part of a slice, and the tall
   expect cook.stars() == "3 of 3 stars"
 }
 
-fn serve_folded(title: Str, creases: [(Int, Int)]) -> Player {
-  var cook = Player()
-  cook.choose(title)
-  cook.fold_at(creases)
-  cook.tab.click("Serve")
-  cook
-}
-
 test "praise after two bites with no chocolate doesn't say that it's all here again" {
-  cook = serve_folded("Four Corners", [(329, -6), (225, 16), (4, -7)])
+  var cook = Player(title: "Four Corners")
+  cook.drag_folds([fold(329, -6), fold(225, 16), fold(4, -7)])
+  cook.tab.click("Serve")
   wait(5500ms)
   expect cook.tab.texts(css(".said"))
     == ["Where did the chocolate go?", "Hm. No chocolate in that one.", "That one had everything."]
@@ -175,11 +170,12 @@ test "praise after two bites with no chocolate doesn't say that it's all here ag
 
 test "a seventh bite is only lovely to the end if there was no complaint on the way" {
   (creases, faulty, last) = each(
-    ([(23, 0), (144, -12), (209, -9)], 1, "That one had everything."),
-    ([(183, 0), (294, -10), (3, -2)], 0, "Lovely, right to the end."),
+    ([fold(23, 0), fold(144, -12), fold(209, -9)], 1, "That one had everything."),
+    ([fold(183, 0), fold(294, -10), fold(3, -2)], 0, "Lovely, right to the end."),
   )
-  cook = serve_folded("Wobbly Tooth", creases)
-  cook.tab.click("Skip to the end")
+  var cook = Player(title: "Wobbly Tooth")
+  cook.drag_folds(creases)
+  cook.serve_and_skip()
   expect cook.tab.count(css(".faulty")) == faulty
   expect cook.tab.texts(css(".said"))[6] == last
 }

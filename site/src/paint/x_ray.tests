@@ -1,7 +1,8 @@
 import test_tabs { TestColor }
 import ../geometry/plane { polar }
-import ../player { Player, fold, order_named }
+import ../player { Player }
 import ../rules/folding { Move }
+import ../rules/samples { fold, order_named }
 
 test "each spread has dots all over, and none of them touches another's" {
   patch = polygon.regular(point(-7.0, 11.0), 30.0, 4)
@@ -22,8 +23,7 @@ test "a hidden spread has its very color on the ticket, just where it is" with t
 
   // These have all five spreads between them, overlapping each other and fruit.
   asked = order_named(each("Four Corners", "The Critic", "A Tall Order"))
-  var cook = Player()
-  cook.resume(asked.title, asked.chef_folds.map(crease => Move.fold(crease)))
+  cook = Player(title: asked.title, moves: asked.chef_folds.map(crease => Move.fold(crease)))
   folded = copy cook.expected
   for spread in asked.crepe.fillings().filter(filling => spreads.has(filling)) {
     var inside = 0, shown = 0
@@ -46,8 +46,7 @@ test "a hidden spread has its very color on the ticket, just where it is" with t
 fn is_pink(color: TestColor) -> Bool { color.r > 235 and color.g < 165 and color.b > 105 }
 
 test "hidden jam isn't pink, but jam on the underside is, between its dots" with test_tabs {
-  var cook = Player()
-  cook.resume("Four Corners", [fold(270, 60), :turn_over])
+  var cook = Player(title: "Four Corners", moves: [fold(270, 60), :turn_over])
   row = List.filled_by(10, i => -63.0 + F64(i))
   expect row.count(x => is_pink(cook.color_at(x, -40.0))) == 0
   cook.resume("Four Corners", [fold(90, 60), :turn_over])

@@ -4,19 +4,12 @@ import ../geometry/polygon
 import ./cone { Cone }
 import ./menu
 import ./review { Review }
-import ./samples { Sample, Step, fold_crepe, fold_sample, landing, pierce, sample_crepe }
-
-fn eighth() -> Bundle {
-  Bundle(sample_crepe())
-    .folded(Line.facing(0.0, 0.0))
-    .folded(Line.facing(90.0, 0.0))
-    .folded(Line.facing(135.0, 0.0))
-}
+import ./samples { Sample, Step, eighth_of, fold_crepe, fold_sample, landing, pierce, sample_crepe }
 
 fn bites_of(folded: Bundle) -> List<Bite> { bites(folded, Cone.classic.fit(folded.corners())) }
 
 test "an eighth of a crepe is eight layers thick in every bite, and its tip has no cream" {
-  eaten = bites_of(eighth())
+  eaten = bites_of(eighth_of(sample_crepe()))
   expect eaten.all(bite => bite.thickness() == 8)
   expect eaten.sum(bite => bite.amount_of(:banana)) == 3
   tip = eaten.last() else panic("there are no bites")

@@ -1,14 +1,11 @@
 import ../geometry/polygon
 import ./menu
 import ./refolding { are_near, refold }
-import ./samples { Step, fold_sample, sample_crepe }
+import ./samples { Step, eighth, fold, fold_sample, folding_of, sample_crepe }
 
-fn fold(degrees: Int, offset: Int) -> Move { :fold(line(degrees, offset)) }
 fn line(degrees: Int, offset: Int) -> Line { Line.facing(F64(degrees), F64(offset)) }
 
-fn usual(moves: [Move]) -> Folding {
-  Folding.replay(menu.orders[0].crepe, moves) else panic("those moves can't be made")
-}
+fn usual(moves: [Move]) -> Folding { folding_of(menu.orders[0].crepe, moves) }
 
 fn choose(moves: [Move], at: Size) -> Choice {
   Choice(usual(moves), at) else panic("that's no fold")
@@ -33,7 +30,7 @@ test "only a fold can be chosen, and turns don't count toward its number" {
 }
 
 test "later creases keep their lines" {
-  chosen = choose([fold(0, 0), fold(90, 0), fold(135, 0)], 1)
+  chosen = choose(eighth, 1)
   expect made(chosen.moved_to(line(90, -10))) == usual([fold(0, 0), fold(90, -10), fold(135, 0)])
   expect made(chosen.removed()) == usual([fold(0, 0), fold(135, 0)])
 }

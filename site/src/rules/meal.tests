@@ -1,5 +1,6 @@
 import ../geometry/plane { Line, point }
 import ./menu
+import ./samples { eighth_of }
 
 expect Meal.serve(menu.orders[0], Bundle(menu.orders[0].crepe)) is none
 
@@ -24,8 +25,7 @@ test "by the last bite, every piece and every morsel of spread has been eaten" {
 
 // An eighth fits the cone. Each further crease is near its middle, and makes part of it thicker.
 fn serve_thickened(asked: Order, creases: [(u8, i8)]) -> Meal? {
-  var folded = Bundle(asked.crepe)
-  for degrees in [0.0, 90.0, 135.0] { folded = folded.folded(Line.facing(degrees, 0.0)) }
+  var folded = eighth_of(asked.crepe)
   for (turn, offset) in creases.first_items(3) {
     crease = Line.facing(F64(turn) * 37.0, F64(offset) / 2.0).moved(point(-40.0, -90.0))
     folded = folded.folded(crease) catch :misses_the_crepe { continue }

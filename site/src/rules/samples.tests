@@ -1,10 +1,13 @@
-// What the tests of the rules share: a crepe, generated folds, and a slow model of folding.
+// What the tests share: crepes, written and generated folds, and a slow model of folding.
 import random { Rng }
 import ../geometry/plane { Line, Point, point }
 import ../geometry/polygon
 import ./bundle { Bundle }
 import ./cook
 import ./crepe { Crepe }
+import ./folding { Folding, Move }
+import ./menu
+import ./order { Order }
 
 // Chocolate is on the left, cream is at the bottom right, and three bananas are at the top right.
 pub fn sample_crepe() -> Crepe {
@@ -14,6 +17,23 @@ pub fn sample_crepe() -> Crepe {
   ]
   Crepe { toppings: spreads + cook.pieces(:banana, [(30, -60), (70, -30), (90, -80)]) }
 }
+
+pub fn order_named(title: Str) -> Order {
+  menu.orders.first_where(each => each.title == title) else panic("that isn't on the menu")
+}
+
+// A fold as the chef's are written: the direction that its crease faces, and its offset.
+pub fn fold(degrees: Int, offset: Int) -> Move { :fold(Line.facing(F64(degrees), F64(offset))) }
+
+// The right goes over the left, the bottom over the top, and then that quarter is halved. Its tip
+// is at the origin, and it lies between 225° and 270°.
+pub const eighth: List<Move> = [fold(0, 0), fold(90, 0), fold(135, 0)]
+
+pub fn folding_of(flat: Crepe, moves: [Move]) -> Folding {
+  Folding.replay(flat, moves) else panic("those moves can't be made")
+}
+
+pub fn eighth_of(flat: Crepe) -> Bundle { folding_of(flat, eighth).bundle }
 
 // A fold's offset is from the middle of the bundle, so that it seldom misses. Plain folds are at
 // multiples of 15°, so their edges often coincide. One that's askew is at an odd angle, as a

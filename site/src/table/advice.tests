@@ -1,7 +1,8 @@
 import test_tabs { css }
 import ../geometry/plane { point, polar }
 import ../geometry/polygon
-import ../player { Player, fold }
+import ../player { Player }
+import ../rules/samples { eighth, fold }
 
 with test_tabs
 
@@ -15,8 +16,7 @@ test "the advice keeps up with the folding" {
 }
 
 test "a bundle that fits with bad bites can be served or adjusted" {
-  var cook = Player()
-  cook.resume("The Critic", [fold(0, 0), fold(90, 0), fold(135, 0)])
+  cook = Player(title: "The Critic", moves: eighth)
   expect cook.advice()
     == "It fits, but the red bites will disappoint. Serve it, or choose a fold above to adjust it."
 }

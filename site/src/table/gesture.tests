@@ -1,6 +1,6 @@
 import ../geometry/plane { point, polar }
 import ../rules/crepe { Crepe }
-import ../rules/samples { Step, fold_sample }
+import ../rules/samples { Step, eighth_of, fold_sample }
 
 fn crease_on(folded: Bundle, start: Point, end: Point) -> Line? {
   var drag = Drag(1, start, folded)
@@ -9,14 +9,6 @@ fn crease_on(folded: Bundle, start: Point, end: Point) -> Line? {
 }
 
 fn crease_of(start: Point, end: Point) -> Line? { crease_on(Bundle(Crepe {}), start, end) }
-
-// Its tip is at the origin, and it lies between 225° and 270°.
-fn eighth() -> Bundle {
-  Bundle(Crepe {})
-    .folded(Line.facing(0.0, 0.0))
-    .folded(Line.facing(90.0, 0.0))
-    .folded(Line.facing(135.0, 0.0))
-}
 
 test "a pull brings the spot that's held to the pointer, even from just off the edge" {
   crease = crease_of(point(154.0, 0.0), point(-20.0, 30.0)) else panic("there's no crease")
@@ -37,12 +29,12 @@ test "a twitch, or a line that stops short of the crepe, makes no crease" {
 }
 
 test "a long line that only crosses the tip still makes a crease" {
-  crease = crease_on(eighth(), point(-139.0, -5.0), point(141.0, -5.0))
+  crease = crease_on(eighth_of(Crepe {}), point(-139.0, -5.0), point(141.0, -5.0))
   expect crease is some(line) and line.height_of(point(0.0, 0.0)).is_near(5.0, 1e-9)
 }
 
 test "a press that's 3 mm from the tip takes hold of it" {
-  expect Drag(1, polar(3.0, 67.5), eighth()).grip == :pull
+  expect Drag(1, polar(3.0, 67.5), eighth_of(Crepe {})).grip == :pull
 }
 
 // The corner that sticks out farthest in a direction.

@@ -1,14 +1,10 @@
 import test_tabs { TestColor, css }
 import ../geometry/plane { point }
-import ../player { Player, fold, is_bare, is_batter }
+import ../player { Player, is_bare, is_batter }
+import ../rules/folding { Move }
+import ../rules/samples { eighth, fold }
 
 with test_tabs
-
-fn seven_berries() -> Player {
-  var cook = Player()
-  cook.resume("Seven Berries", [fold(0, 0), fold(90, 0), fold(135, 0)])
-  cook
-}
 
 fn is_gold(color: TestColor) -> Bool { (color.r, color.g, color.b) == (246, 196, 83) }
 
@@ -23,7 +19,7 @@ test "the folds are listed by number, with the turns between them" {
 }
 
 test "choosing a fold shows the bundle before it, with its crease and the side that lifts" {
-  var cook = seven_berries()
+  var cook = Player(title: "Seven Berries", moves: eighth)
   cook.tab.click("X-ray")
   cook.choose_fold(2)
   expect cook.tab.name_of(css("#table")) == "The crepe, before fold 2 of 3"
@@ -36,7 +32,7 @@ test "choosing a fold shows the bundle before it, with its crease and the side t
 }
 
 test "choosing changes nothing, and nor does pointing, clicking or pulling an edge" {
-  var cook = seven_berries()
+  var cook = Player(title: "Seven Berries", moves: eighth)
   (panels_before, kept_before) = (cook.panels(), cook.kept_work())
   expect cook.goals()[2] == "3 of 6"
   cook.choose_fold(2)
@@ -73,7 +69,7 @@ test "each tool leaves, and does just what it would with no fold chosen" {
   var cook = Player()
   for tool in ["Turn over", "Unfold", "Hint", "Fold along the cut", "Undo", "Redo"] {
     ends = [false, true].map(chooses => {
-      cook.resume("Seven Berries", [fold(0, 0), fold(90, 0), fold(135, 0), :turn_over])
+      cook.resume("Seven Berries", eighth + [Move.turn_over])
       cook.tab.press("ctrl+z")
       if chooses { cook.choose_fold(2) }
       cook.tab.click(tool)
@@ -85,7 +81,7 @@ test "each tool leaves, and does just what it would with no fold chosen" {
 }
 
 test "no fold is chosen after a meal, a reload or a change of order, but the X-ray leaves it" {
-  var cook = seven_berries()
+  var cook = Player(title: "Seven Berries", moves: eighth)
   cook.choose_fold(2)
   cook.tab.click("X-ray")
   expect cook.chosen() == "Fold 2"

@@ -87,6 +87,17 @@ pub fn Player.color_at(self, x: F64, y: F64) -> TestColor {
   @tab.color_at(css("#table"), pixel.x, pixel.y)
 }
 
+// The colors on a grid of spots across the table, once it has come to rest.
+pub fn Player.picture(self) -> List<TestColor> {
+  @tab.hover("Orders")
+  wait(600ms)
+  box = @tab.bounding_box(css("#table"))
+  List.filled_by(49, i => {
+    (across, down) = (F64(i % 7 + 1) / 8.0, F64(i / 7 + 1) / 8.0)
+    @tab.color_at(css("#table"), box.width * across, box.height * down)
+  })
+}
+
 // This looks at a few spots, so as to see between the stripes that mark a mess.
 pub fn Player.sees(self, x: F64, y: F64, is_wanted: fn(TestColor) -> Bool) -> Bool {
   [0.0, 3.5].any(shift => is_wanted(@color_at(x + shift, y)))
@@ -166,6 +177,8 @@ pub fn Player.kept_work(self) -> Folding {
   kept.attempt_of(asked, text)?.work else panic("what's kept can't be read")
 }
 
+pub fn Player.made_up_seed(self) -> Text? { @tab.stored(:local, "made-up") }
+
 // Chooses a fold from the list, and expects the bundle as it was just before it.
 pub fn Player.choose_fold(edit self, number: Int) {
   @tab.click("Fold {number}")
@@ -217,7 +230,11 @@ pub fn Player.advice(self) -> Text { @only_text(".advice") }
 pub fn Player.under_pin(self) -> Text { @only_text("#under-pin").trim() }
 pub fn Player.total(self) -> Text { @only_text(".total") }
 pub fn Player.speech(self) -> Text { @only_text(".speech") }
+pub fn Player.noted_layers(self) -> List<Text> { @tab.texts(css(".notes small")) }
 pub fn Player.stars(self) -> Text { @tab.name_of(css(".verdict .stars")) }
+
+// The customer, the cone, the fillings and how the folds are doing.
+pub fn Player.whole_ticket(self) -> List<Text> { @tab.texts(css(".ticket")) }
 
 fn Player.only_text(self, selector: Str) -> Text {
   [text] = @tab.texts(css(selector)) else panic("there should be just one of those")
@@ -245,4 +262,20 @@ pub fn Player.sees_saucer(self) -> Bool {
 pub fn Player.sees_wad(self, spot: Point) -> Bool {
   badge = @scene_color_at(spot + saucer.badge_offset - point(0.65 * saucer.badge_radius, 0.0))
   badge.r > 150 and badge.g < 100 and is_batter(@scene_color_at(spot + point(11.0, -6.0)))
+}
+
+// Checks each place that tells of the saucer against the numbers of the bites that should be on it.
+pub fn Player.expect_wads(self, numbers: [Int]) {
+  expect @sees_saucer() == (numbers.size > 0)
+  for position in 0..max(numbers.size, 1) {
+    expect @sees_wad(saucer.place(position, max(numbers.size, 1))) == (numbers.size > 0)
+  }
+
+  expect @tab.texts(css(".notes li:has(.left-over) .bite-number"))
+    == numbers.map(number => "{number}")
+  expect @tab.name_of(css("#scene")).cut(',').1 == match numbers.size {
+    0 => " with the crepe"
+    1 => " with 1 wad of crepe on the saucer"
+    count => " with {count} wads of crepe on the saucer"
+  }
 }

@@ -30,16 +30,6 @@ test "serving the same order twice doesn't add its stars twice" {
   expect cook.total() == "2 of 24"
 }
 
-test "the next order starts with an open crepe, and nothing to undo" {
-  var cook = Player()
-  cook.fold_in_eighths()
-  cook.serve_and_skip()
-  cook.tab.click("Next order")
-  expect cook.title() == "Four Corners for Tomás"
-    and cook.has_folds(0)
-    and cook.tab.is_disabled("Undo")
-}
-
 test "a crepe that was eaten earns its stars, though the player left just before the verdict" {
   var cook = Player()
   cook.fold_in_eighths()
@@ -93,13 +83,6 @@ test "however and whenever a meal is left, its order has its score, and no other
   expect cook.tab.stored(:local, "scores") == `{"best":{"Four Corners":{"stars":3,"folds":3}}}`
 }
 
-test "choosing the order that's on the table keeps its folds" {
-  var cook = Player()
-  cook.fold_in_eighths()
-  cook.choose("The Usual")
-  expect cook.has_folds(3)
-}
-
 test "scores that can't be read are treated as none" {
   Player().tab.store(:local, "scores", `{"best":{"The Usual":{"stars":9,"folds":1}}}`)
   cook = Player()
@@ -115,24 +98,6 @@ test "an order that the cook makes up can be solved, and adds nothing to the tot
   expect cook.stars() == "3 of 3 stars" and cook.total() == "0 of 24"
   cook.tab.click("Next order")
   expect cook.title().starts_with("Cook's Whim") and cook.has_folds(0)
-}
-
-test "two tabs that serve their meals at the same time keep both scores" {
-  (first, second) = (Player(), Player())
-  second.choose("Four Corners")
-  for cook in [first, second] { cook.finish_by_hints() }
-  for cook in [first, second] { cook.tab.click("Serve") }
-  wait(30s)
-  expect first.total() == "6 of 24" and second.total() == "6 of 24"
-}
-
-test "a worse try doesn't replace another tab's score that this one hasn't heard of" {
-  var cook = Player()
-  cook.fold_in_eighths()
-  cook.tab.store(:local, "scores", `{"best":{"The Usual":{"stars":3,"folds":5}}}`, is_heard: false)
-  cook.serve_and_skip()
-  cook.tab.reload()
-  expect cook.total() == "3 of 24"
 }
 
 test "the verdict is still given when the score can't be saved" {

@@ -1,7 +1,6 @@
-// Goes from order to order at random, in several tabs and in a plain model of them. No press may
-// lose an order or its folds, or put the wrong one on a table.
+// Plays in several tabs at once, first in written cases, and then at random beside a plain model.
 import random { Rng }
-import test_tabs { css }
+import test_tabs { css, wait }
 import ./player { Player }
 import ./rules/folding { Folding, Move }
 import ./rules/menu
@@ -11,6 +10,116 @@ import ./words
 
 with test_tabs
 
+test "two tabs keep each other's folds, and each reloads its own order" {
+  set_time_limit(120s)
+  (first, second) = (Player(), Player())
+  first.take_hints(1)
+  second.choose("Bullseye")
+  second.take_hints(2)
+  first.take_hints(1)
+
+  third = Player()
+  expect third.title() == "The Usual for Odile" and third.has_folds(2)
+  second.tab.reload()
+  expect second.title() == "Bullseye for Amara"
+  third.choose("Bullseye")
+  expect third.has_folds(2)
+}
+
+test "a reload opens the order that a tab was showing, though nothing was chosen there" {
+  (first, second) = (Player(), Player())
+  second.choose("Cream Tea")
+  first.tab.reload()
+  expect first.title() == "The Usual for Odile"
+}
+
+test "opening or reloading a tab doesn't change the order that a new one opens" {
+  set_time_limit(120s)
+  first = Player()
+  first.choose("Bullseye")
+  first.take_hints(4)
+  second = Player()
+  expect second.title() == "Bullseye for Amara" and second.has_folds(4)
+  first.choose("Cream Tea")
+  second.tab.reload()
+  expect second.title() == "Bullseye for Amara" and second.has_folds(4)
+  expect Player().title() == "Cream Tea for Bastien"
+}
+
+test "the later change to an order is kept, and nothing else that a tab does counts as one" {
+  set_time_limit(120s)
+  (first, second) = (Player(), Player())
+  first.take_hints(3)
+  second.take_hints(1)
+
+  // None of these changes the first tab's bundle.
+  for key in ["h", "ctrl+shift+z", "x", "s"] { first.tab.press(key) }
+  first.tab.click("Skip to the end")
+  first.choose("The Usual")
+  expect first.has_folds(3)
+  first.choose("Bullseye")
+  first.choose("The Usual")
+  expect first.has_folds(1)
+
+  second.take_hints(2)
+  first.take_hints(1)
+  second.tab.reload()
+  expect second.has_folds(2)
+}
+
+test "folding a made-up order that another tab has replaced leaves the new one alone" {
+  set_time_limit(120s)
+  (first, second) = (Player(), Player())
+  first.make_one_up()
+  second.make_one_up()
+  second.take_hints(2)
+  first.take_hints(1)
+  expect first.has_folds(1) and first.whole_ticket() != second.whole_ticket()
+  first.choose("Cook's Whim")
+  expect first.has_folds(2) and first.whole_ticket() == second.whole_ticket()
+}
+
+test "Next order opens the order that another tab has made up, with its folds" {
+  set_time_limit(120s)
+  (first, second) = (Player(), Player())
+  first.make_one_up()
+  first.finish_by_hints()
+  second.make_one_up()
+  second.take_hints(1)
+  first.serve_and_move_on()
+  expect first.has_folds(1) and first.whole_ticket() == second.whole_ticket()
+}
+
+test "Next order doesn't replace a made-up order that this tab hasn't heard of" {
+  set_time_limit(120s)
+  cook = Player()
+  cook.choose("The Critic")
+  cook.take_hints(4)
+  cook.tab.store(:local, "made-up", "3", is_heard: false)
+  cook.serve_and_move_on()
+  expect cook.title() == "Cook's Whim for Amara" and cook.made_up_seed() == "3"
+}
+
+test "two tabs that serve their meals at the same time keep both scores" {
+  (first, second) = (Player(), Player())
+  second.choose("Four Corners")
+  for cook in [first, second] { cook.finish_by_hints() }
+  for cook in [first, second] { cook.tab.click("Serve") }
+  wait(30s)
+  expect first.total() == "6 of 24" and second.total() == "6 of 24"
+}
+
+test "a worse try doesn't replace another tab's score that this one hasn't heard of" {
+  var cook = Player()
+  cook.fold_in_eighths()
+  cook.tab.store(:local, "scores", `{"best":{"The Usual":{"stars":3,"folds":5}}}`, is_heard: false)
+  cook.serve_and_skip()
+  cook.tab.reload()
+  expect cook.total() == "3 of 24"
+}
+
+// The rest of this file goes from order to order at random. No press may lose an order or its
+// folds, or put the wrong one on a table.
 type Dish = on_menu(position: Int) | made_up(seed: Int)
 type Press = choose(Dish) | make_one_up | hint | serve_and_move_on | reload
 
@@ -51,9 +160,7 @@ fn Model.hint(edit self, tab: Int) {
   @latest = dish
 }
 
-fn kept_made_up(cook: Player) -> Dish? {
-  Dish.made_up(try (try cook.tab.stored(:local, "made-up")).to_int())
-}
+fn kept_made_up(cook: Player) -> Dish? { Dish.made_up(try (try cook.made_up_seed()).to_int()) }
 
 // Only the page knows which order the cook has just made up.
 fn Model.take_new_order(edit self, tab: Int, cook: Player) {

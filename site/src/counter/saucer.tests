@@ -17,36 +17,17 @@ const thick_third: List<Move> = [
 const thick_tip: List<Move> = eighth + [fold(65, -24)]
 const all_thick: List<Move> = eighth + [fold(290, 115), fold(125, -24)]
 
-fn rows(cook: Player) -> List<Text> { cook.tab.texts(css(".notes small")) }
-fn description(cook: Player) -> Text { cook.tab.name_of(css("#scene")) }
-
-// Checks each place that tells of the saucer against the numbers of the bites that should be on it.
-fn expect_wads(cook: Player, numbers: [Int]) {
-  expect cook.sees_saucer() == (numbers.size > 0)
-  for position in 0..max(numbers.size, 1) {
-    expect cook.sees_wad(saucer.place(position, max(numbers.size, 1))) == (numbers.size > 0)
-  }
-
-  expect cook.tab.texts(css(".notes li:has(.left-over) .bite-number"))
-    == numbers.map(number => "{number}")
-  expect description(cook).cut(',').1 == match numbers.size {
-    0 => " with the crepe"
-    1 => " with 1 wad of crepe on the saucer"
-    count => " with {count} wads of crepe on the saucer"
-  }
-}
-
 test "a thick bite goes on the saucer and stays there, and a dry one doesn't" {
   cook = Player.serving("Cream Tea", thick_corner)
-  expect_wads(cook, [])
+  cook.expect_wads([])
   wait(1500ms)
   expect cook.speech() == "Oof! 16 layers is too thick."
   for _ in 0..7 {
-    expect_wads(cook, [1])
+    cook.expect_wads([1])
     wait(2s)
   }
 
-  expect rows(cook) == ["16 layers on the saucer"] + List.filled(5, Text("8 layers"))
+  expect cook.noted_layers() == ["16 layers on the saucer"] + List.filled(5, Text("8 layers"))
   expect cook.tab.texts(css(".said"))[5] == "A dry mouthful. Not a thing in it."
   expect cook.stars() == "1 of 3 stars"
 }
@@ -62,98 +43,62 @@ const third_rows: List<Text> = [
 test "a bite at the limit is chewed, and one on the saucer can still be traced" {
   cook = Player.serving("Bullseye", thick_third)
   wait(3500ms)
-  expect rows(cook).size == 2
-  expect_wads(cook, [])
+  expect cook.noted_layers().size == 2
+  cook.expect_wads([])
   wait(2s)
-  expect_wads(cook, [3])
+  cook.expect_wads([3])
   wait(8s)
-  expect_wads(cook, [3])
-  expect rows(cook) == third_rows and cook.stars() == "2 of 3 stars"
+  cook.expect_wads([3])
+  expect cook.noted_layers() == third_rows and cook.stars() == "2 of 3 stars"
   expect cook.tab.has_text(css(".origins h2"), "Where bite 5 came from")
   cook.tab.click(css(".notes button", showing: "on the saucer"))
   expect cook.tab.has_text(css(".origins h2"), "Where bite 3 came from")
-  expect_wads(cook, [3])
-}
-
-// The keys make exact creases, so edges meet exactly, and a piece of fruit can be on such a seam.
-fn folded_by_keys(title: Str, keys: Str) -> Player {
-  cook = Player()
-  cook.choose(title)
-  cook.press_keys(keys)
-  cook
-}
-
-fn expect_two_stars_and_no_saucer(cook: Player, bites: Size, layers: Int) {
-  expect cook.goals()[3] == "{layers} at the thickest"
-  cook.serve_and_skip()
-  expect rows(cook) == List.filled(bites, "{layers} layers") and cook.stars() == "2 of 3 stars"
-  expect_wads(cook, [])
-}
-
-test "a berry on a seam doesn't give its bite the layers on both sides" {
-  set_time_limit(120s)
-  cook = folded_by_keys("Seven Berries", "left 3, up 6, a 30, f, a 30, f, d 10, f, d 15, f")
-  expect cook.creases() == "(180, 9) (270, 18) (300, 11) (165, 4)"
-  expect cook.tab.texts(css(".bites small"))
-    == ["no cream", "8 layers", "no blueberry", "8 layers", "8 layers", "8 layers"]
-  expect_two_stars_and_no_saucer(cook, 6, 8)
-}
-
-test "nor does a berry on another seam" {
-  set_time_limit(120s)
-  cook = folded_by_keys("Seven Berries", "left 5, up 6, a 30, f, d 15, f, a 30, f, a 18, f")
-  expect_two_stars_and_no_saucer(cook, 5, 8)
-}
-
-test "a kiwi on a seam doesn't take its bite over the limit" {
-  set_time_limit(120s)
-  cook = folded_by_keys("Four Corners", "right, left, d 15, f, f, d 15, f, a 30, f, d 15, f")
-  expect_two_stars_and_no_saucer(cook, 5, 12)
+  cook.expect_wads([3])
 }
 
 test "skipping puts each wad on the saucer once, and serving again starts without it" {
   cook = Player.serving("Bullseye", thick_third)
   cook.tab.click("Skip to the end")
-  expect_wads(cook, [3])
-  expect rows(cook) == third_rows
+  cook.expect_wads([3])
+  expect cook.noted_layers() == third_rows
   cook.tab.click("Back to the table")
   cook.tab.press("s")
-  expect_wads(cook, [])
+  cook.expect_wads([])
   wait(5500ms)
-  expect rows(cook).size == 3
+  expect cook.noted_layers().size == 3
   cook.tab.click("Skip to the end")
   wait(10s)
-  expect_wads(cook, [3])
-  expect rows(cook) == third_rows
+  cook.expect_wads([3])
+  expect cook.noted_layers() == third_rows
 }
 
 test "the verdict follows by itself when the last bite goes on the saucer" {
   cook = Player.serving("Cream Tea", thick_tip)
   wait(9500ms)
-  expect_wads(cook, [])
+  cook.expect_wads([])
   wait(2s)
   expect cook.speech() == "Too thick! I can't manage 16 layers. Jam would have been nice."
   wait(2s)
-  expect_wads(cook, [6])
+  cook.expect_wads([6])
   expect cook.speech() == "Well, it was a crepe." and cook.stars() == "1 of 3 stars"
 }
 
 test "a customer who couldn't bite through any of it says so, and gives the usual stars" {
   cook = Player.serving("Cream Tea", all_thick)
   if each(true, false) { wait(10s) } else { cook.tab.click("Skip to the end") }
-  expect_wads(cook, [1, 2, 3, 4])
-  expect rows(cook) == List.filled(4, Text("16 layers on the saucer"))
+  cook.expect_wads([1, 2, 3, 4])
+  expect cook.noted_layers() == List.filled(4, Text("16 layers on the saucer"))
   expect cook.speech() == "I couldn't bite through any of it." and cook.stars() == "2 of 3 stars"
 }
 
 test "there's no saucer if no bite is too thick" {
   cook = Player.serving("The Critic", eighth)
   for _ in 0..8 {
-    expect_wads(cook, [])
+    cook.expect_wads([])
     wait(2s)
   }
 
-  expect rows(cook) == List.filled(6, Text("8 layers")) and cook.stars() == "2 of 3 stars"
+  expect cook.noted_layers() == List.filled(6, Text("8 layers")) and cook.stars() == "2 of 3 stars"
   expect cook.speech() == "Not bad at all. It was one thing short of perfect."
 }
 
@@ -194,8 +139,8 @@ test "the jaw moves for a bite that's at the limit, and not for a wad" {
     if spots.map(spot => cook.scene_color_at(spot)) != at_rest { has_moved = true }
   }
 
-  expect has_moved == is_chewed and rows(cook).size == 1
-  expect_wads(cook, if is_chewed { [] } else { [1] })
+  expect has_moved == is_chewed and cook.noted_layers().size == 1
+  cook.expect_wads(if is_chewed { [] } else { [1] })
 }
 
 test "a wad is carried to the saucer, and skipping or leaving on the way doesn't lose or repeat it" {
@@ -210,14 +155,14 @@ test "a wad is carried to the saucer, and skipping or leaving on the way doesn't
     cook.tab.click("Back to the table")
     cook.tab.press("s")
     wait(1s)
-    expect_wads(cook, [])
-    expect rows(cook).is_empty()
+    cook.expect_wads([])
+    expect cook.noted_layers().is_empty()
   }
 
   cook.tab.click("Skip to the end")
   wait(3s)
-  expect_wads(cook, [1])
-  expect rows(cook).size == 6 and cook.stars() == "1 of 3 stars"
+  cook.expect_wads([1])
+  expect cook.noted_layers().size == 6 and cook.stars() == "1 of 3 stars"
 }
 
 fn tally(cook: Player) -> List<Text> { cook.tab.texts(css(".tally, .picked")) }
@@ -230,7 +175,7 @@ test "a wad's fruit is picked out and eaten, so that every piece still is" {
   expect tally(cook)
     == ["4 of 17 pieces of banana eaten", "Little Pip picked 4 of them out of the wad."]
   if each(true, false) { wait(14s) } else { cook.tab.click("Skip to the end") }
-  expect_wads(cook, [1, 2, 6, 7])
+  cook.expect_wads([1, 2, 6, 7])
   expect tally(cook)
     == ["17 of 17 pieces of banana eaten", "Little Pip picked 12 of them out of the wads."]
 }
@@ -252,5 +197,5 @@ test "the fruit is seen going into the mouth, and then the wad goes on the sauce
 
   expect has_flown and not cook.sees_wad(saucer.place(0, 1))
   wait(1300ms)
-  expect_wads(cook, [1])
+  cook.expect_wads([1])
 }

@@ -88,7 +88,7 @@ test "a key that's still held when another fold is chosen makes a step for that 
   expect cook.creases() == "(0, 1) (90, 0)"
 }
 
-test "with no fold chosen, those keys do nothing" {
+test "with no fold chosen, the keys that slide, swing and remove do nothing" {
   cook = Player(title: "The Usual", moves: [fold(0, 0)])
   for key in ["l", "m", "q", "e", "r", "ctrl+z"] { cook.tab.press(key) }
   expect cook.has_folds(0) and cook.tab.is_disabled("Undo")
@@ -108,7 +108,7 @@ test "Undo and Redo keep a fold chosen only for its own slides and swings" {
   }
 }
 
-test "taking back a hint leaves, even if it only changed the chosen fold" {
+test "taking back a hint stops the adjusting, even if it only changed the chosen fold" {
   cook = Player(title: "The Usual", moves: [fold(276, 1)])
   for key in ["h", "n", "ctrl+z"] { cook.tab.press(key) }
   expect cook.creases() == "(276, 1)" and cook.chosen() is none

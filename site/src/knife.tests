@@ -25,7 +25,7 @@ fn chocolate_in_cut(cook: Player, share: F64) -> Int {
   heights.count(y => is_chocolate(cook.tab.color_at(css("#cut"), box.width * share, y)))
 }
 
-test "the picture has the chocolate on the left, and none once the knife is upright" {
+test "the cut shows the chocolate on the left, and none once the knife is upright" {
   cook = Player()
   expect chocolate_in_cut(cook, 0.3) > 0 and chocolate_in_cut(cook, 0.7) == 0
   cook.tab.type("Angle", "-90")

@@ -21,7 +21,7 @@ test "choosing the order that's on the table keeps its folds" {
   expect cook.has_folds(3)
 }
 
-test "making up another replaces it, with an open crepe and none of its stars" {
+test "a new made-up order replaces the old one, with an open crepe and none of its stars" {
   set_time_limit(120s)
   cook = Player()
   cook.make_one_up()

@@ -29,7 +29,7 @@ test "a berry on a seam doesn't give its bite the layers on both sides" {
   expect_two_stars_and_no_saucer(cook, 6, 8)
 }
 
-test "nor does a berry on another seam" {
+test "a berry on a seam doesn't make a bite of eight layers into one of ten" {
   set_time_limit(120s)
   cook = folded_by_keys("Seven Berries", "left 5, up 6, a 30, f, d 15, f, a 30, f, a 18, f")
   expect_two_stars_and_no_saucer(cook, 5, 8)

@@ -216,7 +216,7 @@ test "the ticket, the tools and the score always describe what's on the table" {
   expect model.best.values().sum() > 0
 }
 
-test "they describe the finished bundle too, however its folds are adjusted" {
+test "the ticket, the tools and the score describe the finished bundle, however it's adjusted" {
   set_time_limit(360s)
   var cook = Player(), model = Model {}, rng = random.new(each(0..4)), adjustments = 0
 

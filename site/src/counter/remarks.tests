@@ -67,14 +67,14 @@ test "a trace of a spread counts, but is noticed" {
     == Remark { mood: :delighted, text: "Only a whisper of jam, but it's all there." }
 }
 
-test "so is a sliver that has no morsel" {
+test "a sliver of spread that has no morsel counts, but is noticed" {
   sliver = Probe { spot: Point {}, depth: 1, fillings: [:jam] }
   mouthful = Bite { ..tasting([:piece(:kiwi, 0)], 10).bite, probes: [sliver] }
   expect on_bite(review.taste(mouthful, [:jam, :kiwi], 10), []).text
     == "Only a whisper of jam, but it's all there."
 }
 
-test "so is a fruit that has no center in the bite, even beside a thin spread" {
+test "a fruit that has no center in the bite is noticed, even beside a thin spread" {
   edge = Probe { spot: Point {}, depth: 1, fillings: [:kiwi] }
   for (jam, kiwis, said) in [
     (6, 0, "Only a whisper of kiwi, but it's all there."),

@@ -42,7 +42,7 @@ test "no bite is a nibble, and each morsel knows how thick the stack is" (steps:
     expect batter.size >= 150
     for i in 0..batter.size by 25 {
       spot = fit.pose.to_world(batter[i].spot)
-      holes = pierce(sample.swings, spot)
+      holes = pierce(sample.flips, spot)
       expect batter[i].depth == holes.size - edges_at(sample.bundle, spot)
       expect holes.any(hole => hole.home.distance_to(batter[i].morsel.home) < 1e-6)
     }
@@ -77,7 +77,7 @@ test "each bite has what a plain model gives it, from every layer" (steps: List<
   sample = fold_sample([Step.fold_askew(0, 9), :fold_askew(2, -7)] + steps)
   fit = cone.fit(sample.bundle.corners())
   cooked = sample_crepe().morsels()
-  spots = cooked.map(morsel => fit.pose.to_own(landing(sample.swings, morsel.home).0))
+  spots = cooked.map(morsel => fit.pose.to_own(landing(sample.flips, morsel.home).0))
   (found, expected) = (bites(sample.bundle, fit), modeled_bites(cooked, spots, cone))
   expect found.map(bite => bite.contents.size) == expected.map(bite => bite.size)
   for filling in Filling.all {
@@ -129,7 +129,7 @@ fn check_thickness(sample: Sample, cone: Cone) {
     spots = bite.probes.map(found => found.spot) + bite.contents.map(placed => placed.spot)
     expect spots.any(spot => {
       ring(fit.pose.to_world(spot), 0.0005)
-        .all(near => pierce(sample.swings, near).size >= thickness)
+        .all(near => pierce(sample.flips, near).size >= thickness)
     })
   }
 
@@ -139,7 +139,7 @@ fn check_thickness(sample: Sample, cone: Cone) {
 
     // This leaves out a stack that's only a hairline, or that's only just within the bite.
     expect ([spot] + ring(spot, 0.05)).any(near => {
-      pierce(sample.swings, near).size <= eaten[number].thickness()
+      pierce(sample.flips, near).size <= eaten[number].thickness()
         or bite_at(eaten, fit, near) != number
     })
   }
@@ -197,7 +197,7 @@ fn check_probes(steps: [Step], cone: Cone) {
     for found in bite.probes {
       spot = fit.pose.to_world(found.spot)
       expect bite_at(eaten, fit, spot) == number
-      holes = pierce(sample.swings, spot)
+      holes = pierce(sample.flips, spot)
       expect found.depth == holes.size - edges_at(sample.bundle, spot)
       expect found.fillings
         == Filling.all.filter(filling => sample.bundle.crepe.toppings.any(each => {
@@ -238,7 +238,7 @@ test "a bite is never said to lack a filling that's in it" (steps: List<Step>, n
   eaten = judged.tastes.map(taste => taste.bite)
   for topping in asked.crepe.toppings {
     for home in spots_in(topping) {
-      spot = landing(sample.swings, home).0
+      spot = landing(sample.flips, home).0
       taker = bite_at(eaten, judged.fit, spot) else continue
 
       // This leaves out a spot that's only just within the bite.

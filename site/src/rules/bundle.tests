@@ -1,5 +1,5 @@
 import ../geometry/plane { point }
-import ./samples { Step, fold_sample, pierce, probes, sample_crepe }
+import ./samples { Step, fold_sample, pierce, grid_over, sample_crepe }
 
 fn flat() -> Bundle { Bundle(sample_crepe()) }
 
@@ -56,8 +56,8 @@ test "each morsel stays within the outline of its layer" (steps: List<Step>) {
 
 test "the layers at each spot are those that unfolding finds" (steps: List<Step>) {
   sample = fold_sample(steps)
-  for spot in probes(sample.bundle, 12) {
-    expected = pierce(sample.swings, spot)
+  for spot in grid_over(sample.bundle, 12) {
+    expected = pierce(sample.flips, spot)
     found = sample.bundle.layers.filter(layer => layer.covers(spot))
     expect found.map(layer => layer.is_face_up()) == expected.map(hole => hole.is_face_up)
     for i, layer in found {
@@ -69,6 +69,6 @@ test "the layers at each spot are those that unfolding finds" (steps: List<Step>
 test "a hairline of crepe is folded with the rest, and doesn't stick out past the crease" {
   // The first three creases are almost the same, which leaves strips that are 0.0001 mm wide.
   sample = fold_sample([Step.fold(249, 106), :fold(249, 106), :fold(249, 106), :fold(167, -102)])
-  heights = sample.bundle.corners().map(corner => sample.swings[3].line.height_of(corner))
+  heights = sample.bundle.corners().map(corner => sample.flips[3].line.height_of(corner))
   expect (heights.max() else 0.0) <= 0.001
 }

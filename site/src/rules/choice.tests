@@ -29,7 +29,7 @@ test "only a fold can be chosen, and turns don't count toward its number" {
   expect choose(moves, 3).before == usual(moves[..3]) and choose(moves, 3).crease == line(90, 0)
 }
 
-test "later creases keep their lines" {
+test "when a fold is moved or removed, the later creases keep their lines" {
   chosen = choose(eighth, 1)
   expect made(chosen.moved_to(line(90, -10))) == usual([fold(0, 0), fold(90, -10), fold(135, 0)])
   expect made(chosen.removed()) == usual([fold(0, 0), fold(135, 0)])
@@ -45,7 +45,7 @@ test "a crease after a turn shifts with the bundle" {
   expect made(choose(moves, 0).removed()) == usual([Move.turn_over, fold(0, 100)])
 }
 
-test "turning over twice shifts nothing" {
+test "a crease after two turns doesn't shift when an earlier fold moves" {
   chosen = choose([fold(0, 0), :turn_over, :turn_over, fold(180, 100)], 0)
   expect made(chosen.moved_to(line(0, 20))).moves
     == [fold(0, 20), :turn_over, :turn_over, fold(180, 100)]
@@ -72,10 +72,13 @@ test "a change is refused if a later fold would leave too many parts" {
   expect made(choose(moves, 0).moved_to(line(0, 110))).bundle.layers.size == 122
 }
 
-test "any change comes out as the slow model has it" (steps: List<Step>, slide: i8, turn: i8) {
-  swings = fold_sample(steps).swings
-  moves = swings.map(swing => if swing.is_whole { Move.turn_over } else { Move.fold(swing.line) })
-  finished = Folding.replay(sample_crepe(), moves) else panic("these moves have been made")
+test "any change to a fold comes out as the slow model has it" (
+  steps: List<Step>,
+  slide: i8,
+  turn: i8,
+) {
+  moves = fold_sample(steps).moves()
+  finished = folding_of(sample_crepe(), moves)
   for at in 0..moves.size {
     chosen = Choice(finished, at) else continue
     expect chosen.moved_to(chosen.crease) == :made(finished)

@@ -22,7 +22,7 @@ test "a cut shows the layers and the fillings that unfolding finds" (steps: List
   toppings = sample_crepe().toppings
   for step in -20..=20 {
     along = F64(step) * 7.31
-    holes = pierce(sample.swings, knife.to_world(point(along, 0.0)))
+    holes = pierce(sample.flips, knife.to_world(point(along, 0.0)))
     strands = section.strands.filter(strand => strand.span.has(along))
     expect strands.map(strand => strand.is_face_up) == holes.map(hole => hole.is_face_up)
     expect section.depth_at(along) == holes.size
@@ -47,7 +47,7 @@ test "a cut along an edge shows the whole stack from one side of it" (steps: Lis
       if edge.length() < 1.0 { continue }
       knife = Pose(origin: corner + edge * 0.3719, degrees: edge.y.atan2(edge.x).to_degrees())
       strands = Cut(sample.bundle, knife).strands.filter(strand => strand.span.has(0.0))
-      sides = [-1e-9, 1e-9].map(height => pierce(sample.swings, knife.to_world(point(0.0, height))))
+      sides = [-1e-9, 1e-9].map(height => pierce(sample.flips, knife.to_world(point(0.0, height))))
       expect sides.any(
         holes => holes.map(hole => hole.is_face_up) == strands.map(strand => strand.is_face_up)
       )

@@ -2,12 +2,7 @@ import ./menu
 import ./samples { Step, fold_crepe }
 
 fn folded(asked: Order, steps: [Step]) -> Folding {
-  var made = Folding(asked.crepe)
-  for swing in fold_crepe(asked.crepe, steps).swings {
-    made = made.after(if swing.is_whole { :turn_over } else { :fold(swing.line) })
-  }
-
-  made
+  samples.folding_of(asked.crepe, fold_crepe(asked.crepe, steps).moves())
 }
 
 test "an attempt that's read back is the one that was kept" (

@@ -1,7 +1,9 @@
 import ../geometry/plane { point }
 import ./cook
 import ./crepe { Crepe }
-import ./samples { Pierced, Step, fold_crepe, fold_sample, landing, pierce, probes, sample_crepe }
+import ./samples {
+  Pierced, Step, fold_crepe, fold_sample, landing, pierce, grid_over, sample_crepe,
+}
 
 fn with_one_banana(x: Int) -> Bundle { Bundle(Crepe { toppings: cook.pieces(:banana, [(x, 0)]) }) }
 
@@ -37,8 +39,8 @@ fn seen(outermost: Pierced?, faces_up: Bool) -> List<Filling> {
 test "filling is reported just where it can be seen, from above or from below" (steps: List<Step>) {
   sample = fold_sample(steps)
   found = smears(sample.bundle)
-  for spot in probes(sample.bundle, 24) {
-    holes = pierce(sample.swings, spot)
+  for spot in grid_over(sample.bundle, 24) {
+    holes = pierce(sample.flips, spot)
     here = found.filter(smear => polygon.contains(smear.outline, spot))
     expect fillings_on(:top, here) == seen(holes.last(), true)
     expect fillings_on(:underside, here) == seen(holes.first(), false)
@@ -97,18 +99,18 @@ fn is_near_an_edge(folded: Bundle, spot: Point) -> Bool {
   })
 }
 
-// Probes on a grid would almost never hit a smear that's this small.
+// Spots on a grid would almost never hit a smear that's this small.
 fn check_specks(steps: [Step]) {
   specks =
     List.filled_by(60, i => patch_of_jam(plane.polar(2.4 * F64(i + 1), 137.5 * F64(i)), 0.11, 0.11))
   sample = fold_crepe(Crepe { toppings: specks }, steps)
   found = smears(sample.bundle)
   for speck in specks {
-    (spot, is_face_up) = landing(sample.swings, speck.center)
+    (spot, is_face_up) = landing(sample.flips, speck.center)
 
     // An edge could cut it into parts that are too small to count.
     if is_near_an_edge(sample.bundle, spot) { continue }
-    holes = pierce(sample.swings, spot)
+    holes = pierce(sample.flips, spot)
     outermost = if is_face_up { holes[holes.size - 1] } else { holes[0] }
     side = if is_face_up { Side.top } else { Side.underside }
     expect found.any(smear => smear.side == side and polygon.contains(smear.outline, spot))

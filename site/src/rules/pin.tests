@@ -5,7 +5,7 @@ import ./samples { Sample, Step, fold_crepe, pierce }
 
 const arrows = [point(3.0, 0.0), point(-3.0, 0.0), point(0.0, 3.0), point(0.0, -3.0)]
 
-fn has_crepe(sample: Sample, spot: Point) -> Bool { not pierce(sample.swings, spot).is_empty() }
+fn has_crepe(sample: Sample, spot: Point) -> Bool { not pierce(sample.flips, spot).is_empty() }
 
 fn touches_crepe(sample: Sample, spot: Point) -> Bool {
   sample.bundle.layers.any(layer => polygon.distance(layer.outline, spot) < 1e-6)

@@ -2,19 +2,19 @@
 import ../geometry/plane { Line, point }
 import ./choice { Obstacle, Outcome }
 import ./folding { Folding, Move }
-import ./samples { Swing, landing }
+import ./samples { Flip, landing }
 
 // Gives the fold at this position another crease, or none. Each crease is carried by two of its
 // points: back through the turns before it as they were, and then forward through them as they are.
 pub fn refold(finished: Folding, at: Int, crease: Line?) -> Outcome {
   var original = Folding(finished.bundle.crepe), work = Folding(finished.bundle.crepe)
-  var old_turns = List<Swing>(), new_turns = List<Swing>()
+  var old_turns = List<Flip>(), new_turns = List<Flip>()
   for position, move in finished.moves {
     old_spine = original.bundle.spine()
     original = original.after(move) catch _ { panic("this move has been made before") }
     :fold(line) = move else {
-      old_turns.push(Swing { line: old_spine, is_whole: true })
-      new_turns.push(Swing { line: work.bundle.spine(), is_whole: true })
+      old_turns.push(Flip { line: old_spine, is_whole: true })
+      new_turns.push(Flip { line: work.bundle.spine(), is_whole: true })
       work = work.after(move) catch _ { panic("a turn is never refused") }
       continue
     }

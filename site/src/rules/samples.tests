@@ -40,26 +40,31 @@ pub fn eighth_of(flat: Crepe) -> Bundle { folding_of(flat, eighth).bundle }
 // player's is.
 pub type Step = fold(turn: u8, offset: i8) | fold_askew(turn: u8, offset: i8) | turn_over
 
-// What a step did. Everything in front of the line was swung over it, or else the whole bundle was.
-pub data Swing { line: Line, is_whole: Bool }
+// What a step did. Everything in front of the line was flipped over it, or else the whole bundle
+// was.
+pub data Flip { line: Line, is_whole: Bool }
 
-pub data Sample { bundle: Bundle, swings: List<Swing> }
+pub data Sample { bundle: Bundle, flips: List<Flip> }
+
+pub fn Sample.moves(self) -> List<Move> {
+  @flips.map(flip => if flip.is_whole { Move.turn_over } else { Move.fold(flip.line) })
+}
 
 pub fn fold_sample(steps: [Step]) -> Sample { fold_crepe(sample_crepe(), steps) }
 
 pub fn fold_crepe(flat: Crepe, steps: [Step]) -> Sample {
-  var folded = Bundle(flat), swings = List<Swing>()
+  var folded = Bundle(flat), flips = List<Flip>()
   for step in steps.first_items(6) {
     if crease_for(step, folded) is some(line) {
       folded = folded.folded(line) catch :misses_the_crepe { continue }
-      swings.push(Swing { line, is_whole: false })
+      flips.push(Flip { line, is_whole: false })
     } else {
-      swings.push(Swing { line: folded.spine(), is_whole: true })
+      flips.push(Flip { line: folded.spine(), is_whole: true })
       folded = folded.turned_over()
     }
   }
 
-  Sample { bundle: folded, swings }
+  Sample { bundle: folded, flips }
 }
 
 fn crease_for(step: Step, folded: Bundle) -> Line? {
@@ -78,7 +83,7 @@ fn crease_for(step: Step, folded: Bundle) -> Line? {
 pub fn seam_on_a_morsel(edit rng: Rng, misses: [F64]) -> Sample {
   var sample = fold_sample([Step.fold_askew(u8(rng.below(256)), 100)].first_items(rng.below(2)))
   cooked = sample.bundle.cooked
-  spot = landing(sample.swings, cooked[rng.below(cooked.size)].home).0
+  spot = landing(sample.flips, cooked[rng.below(cooked.size)].home).0
   degrees = 15.0 * F64(rng.below(24))
   for side in 0..2 + rng.below(2) {
     facing = Line.facing(degrees + 180.0 * F64(side), 0.0)
@@ -86,7 +91,7 @@ pub fn seam_on_a_morsel(edit rng: Rng, misses: [F64]) -> Sample {
     for distance in [reach, reach / 2.0] {
       line = facing.slid(facing.height_of(spot) + distance + misses[rng.below(misses.size)])
       sample.bundle = sample.bundle.folded(line) catch :misses_the_crepe { continue }
-      sample.swings.push(Swing { line, is_whole: false })
+      sample.flips.push(Flip { line, is_whole: false })
     }
   }
 
@@ -96,27 +101,27 @@ pub fn seam_on_a_morsel(edit rng: Rng, misses: [F64]) -> Sample {
 pub data Pierced { home: Point, is_face_up: Bool }
 
 // What a pin would go through, from the table up. This knows nothing of layers. It takes back the
-// last swing, and asks the same of the spot and of its mirror image.
-pub fn pierce(swings: [Swing], spot: Point) -> List<Pierced> {
-  swing = swings.last() else {
+// last flip, and asks the same of the spot and of its mirror image.
+pub fn pierce(flips: [Flip], spot: Point) -> List<Pierced> {
+  flip = flips.last() else {
     if not polygon.contains(crepe.rim, spot) { return [] }
     return [Pierced { home: spot, is_face_up: true }]
   }
 
-  if not swing.is_whole and swing.line.height_of(spot) > 0.0 { return [] }
-  earlier = swings[..swings.size - 1]
-  swung = pierce(earlier, swing.line.mirror(spot))
+  if not flip.is_whole and flip.line.height_of(spot) > 0.0 { return [] }
+  earlier = flips[..flips.size - 1]
+  flipped = pierce(earlier, flip.line.mirror(spot))
     .reversed()
     .map(hole => Pierced { ..hole, is_face_up: not hole.is_face_up })
-  if swing.is_whole { swung } else { pierce(earlier, spot) + swung }
+  if flip.is_whole { flipped } else { pierce(earlier, spot) + flipped }
 }
 
 // Where a spot of the flat crepe ends up, and whether it then faces up.
-pub fn landing(swings: [Swing], home: Point) -> (Point, Bool) {
+pub fn landing(flips: [Flip], home: Point) -> (Point, Bool) {
   var spot = home, is_face_up = true
-  for swing in swings {
-    if swing.is_whole or swing.line.height_of(spot) > 0.0 {
-      (spot, is_face_up) = (swing.line.mirror(spot), not is_face_up)
+  for flip in flips {
+    if flip.is_whole or flip.line.height_of(spot) > 0.0 {
+      (spot, is_face_up) = (flip.line.mirror(spot), not is_face_up)
     }
   }
 
@@ -124,7 +129,7 @@ pub fn landing(swings: [Swing], home: Point) -> (Point, Bool) {
 }
 
 // Spots all over the bundle and just beyond it, at odd distances so that none is on a crease.
-pub fn probes(folded: Bundle, across: Size) -> List<Point> {
+pub fn grid_over(folded: Bundle, across: Size) -> List<Point> {
   box = polygon.bounds(folded.corners())
   step = (box.size() + point(4.1237, 4.7319)) / F64(across)
   List.filled_by(across * across, i => {

@@ -75,7 +75,7 @@ test "the advice says when turning over would earn more stars, and only then" {
   expect cook.advice() == "Something in every bite! Serve it while it's warm."
 }
 
-test "that comes ahead of the help for a chosen fold, but not of a drag or a refusal" {
+test "advice to turn over outranks the help for a chosen fold, but not a drag or a refusal" {
   var cook = with_berries_turned()
   middle = polygon.centroid(cook.expected.layers[0].outline)
   cook.hold(middle, middle + point(30.0, 0.0))

@@ -31,7 +31,7 @@ test "choosing a fold shows the bundle before it, with its crease and the side t
   expect cook.color_at(6.0, -80.0).a == 0 and cook.color_at(6.0, 80.0).a > 50
 }
 
-test "choosing changes nothing, and nor does pointing, clicking or pulling an edge" {
+test "choosing a fold changes nothing, and nor does pointing, clicking or pulling an edge then" {
   var cook = Player(title: "Seven Berries", moves: eighth)
   (panels_before, kept_before) = (cook.panels(), cook.kept_work())
   expect cook.goals()[2] == "3 of 6"
@@ -64,7 +64,7 @@ test "the keys go round the folds, and pass over the turns" {
   expect cook.chosen() == "Fold 3"
 }
 
-test "each tool leaves, and does just what it would with no fold chosen" {
+test "each tool stops the adjusting, and does just what it would with no fold chosen" {
   set_time_limit(120s)
   var cook = Player()
   for tool in ["Turn over", "Unfold", "Hint", "Fold along the cut", "Undo", "Redo"] {
@@ -80,7 +80,7 @@ test "each tool leaves, and does just what it would with no fold chosen" {
   }
 }
 
-test "no fold is chosen after a meal, a reload or a change of order, but the X-ray leaves it" {
+test "a fold stays chosen through the X-ray, but not a meal, a reload or a change of order" {
   var cook = Player(title: "Seven Berries", moves: eighth)
   cook.choose_fold(2)
   cook.tab.click("X-ray")

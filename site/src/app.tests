@@ -25,6 +25,27 @@ test "the table keeps its place and size during a drag" {
   }
 }
 
+fn table_size(cook: Player) -> (Int, Int) {
+  box = cook.tab.bounding_box(css("#table"))
+  (box.width.round().to_int_clamped(), box.height.round().to_int_clamped())
+}
+
+test "the table has its size on each kind of screen, with a fold chosen and without" {
+  set_time_limit(120s)
+  (window, usual, adjusting) = each(
+    ((1280, 800), (804, 564), (804, 564)),
+    ((1000, 700), (524, 464), (524, 464)),
+    ((768, 1024), (748, 540), (748, 540)),
+    ((667, 375), (647, 188), (398, 213)),
+    ((390, 844), (370, 384), (370, 384)),
+  )
+  cook = Player(window: window)
+  cook.take_hints(3)
+  expect table_size(cook) == usual
+  cook.tab.click("Fold 1")
+  expect table_size(cook) == adjusting
+}
+
 test "nothing goes wrong for someone who presses things at random" {
   set_time_limit(120s)
   Player().tab.run_random_steps(60)

@@ -136,6 +136,7 @@ pub fn Player.has_folds(self, count: Int) -> Bool {
   @tab.name_of(css("#table")) == "The crepe, with {count.with_noun("fold", "folds")}"
 }
 
+pub fn hex(color: TestColor) -> Text { "#{color.r.hex(2)}{color.g.hex(2)}{color.b.hex(2)}" }
 pub fn is_chocolate(color: TestColor) -> Bool { color.a == 255 and color.r < 130 and color.b < 60 }
 pub fn is_cream(color: TestColor) -> Bool { color.a == 255 and color.b > 190 }
 pub fn is_batter(color: TestColor) -> Bool { color.a == 255 and color.r > 190 and color.b < 190 }
@@ -258,10 +259,10 @@ pub fn Player.sees_saucer(self) -> Bool {
   is_cream(@scene_color_at(saucer.center - point(saucer.radii.x - 3.0, 0.0)))
 }
 
-// A wad is crepe, with a red badge.
+// A wad is crepe, with a red badge. Kenji's shirt is another red.
 pub fn Player.sees_wad(self, spot: Point) -> Bool {
   badge = @scene_color_at(spot + saucer.badge_offset - point(0.65 * saucer.badge_radius, 0.0))
-  badge.r > 150 and badge.g < 100 and is_batter(@scene_color_at(spot + point(11.0, -6.0)))
+  hex(badge) == "#bd3320" and is_batter(@scene_color_at(spot + point(11.0, -6.0)))
 }
 
 // Checks each place that tells of the saucer against the numbers of the bites that should be on it.

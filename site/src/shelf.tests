@@ -86,6 +86,23 @@ test "the folds that Hint replaced aren't kept once it's undone, or the crepe is
   expect cook.has_folds(0) and cook.tab.is_disabled("Undo")
 }
 
+test "removing the last fold forgets the bundle that Hint replaced, and Undo brings it back" {
+  var cook = Player(title: "Bullseye", moves: [fold(0, 0), fold(90, 0)])
+  cook.take_hints(1)
+  cook.choose_fold(1)
+  cook.tab.click("Remove")
+  if each(false, true) {
+    cook.tab.click("Undo")
+    cook.tab.reload()
+    expect cook.has_folds(1) and cook.creases() == "(63, 9)"
+    cook.tab.click("Undo")
+    expect cook.has_folds(2) and cook.creases() == "(0, 0) (90, 0)"
+  } else {
+    cook.tab.reload()
+    expect cook.has_folds(0) and cook.tab.is_disabled("Undo")
+  }
+}
+
 test "a drag that wasn't let go isn't kept" {
   cook = Player()
   cook.take_hints(1)

@@ -1,8 +1,9 @@
 // Serves bundles with bites that are too thick.
-import test_tabs { css, wait }
+import test_tabs { becomes_true, css, wait }
 import ../geometry/plane { point }
+import ../paint/eating
 import ../paint/saucer
-import ../player { Player }
+import ../player { Player, is_bare }
 import ../rules/folding { Move }
 import ../rules/samples { eighth, fold }
 
@@ -91,6 +92,14 @@ test "a customer who couldn't bite through any of it says so, and gives the usua
   expect cook.speech() == "I couldn't bite through any of it." and cook.stars() == "2 of 3 stars"
 }
 
+test "a meal with a mess, a missing filling and a wad earns no star" {
+  cook = Player(title: "Cream Tea", moves: [Move.turn_over] + thick_tip)
+  expect cook.goals()[1..] == ["jam underneath", "5 of 6", "16 at the thickest"]
+  cook.serve_and_skip()
+  cook.expect_wads([6])
+  expect cook.stars() == "0 of 3 stars" and cook.speech() == "I think I'll try the waffle stand."
+}
+
 test "there's no saucer if no bite is too thick" {
   cook = Player.serving("The Critic", eighth)
   for _ in 0..8 {
@@ -141,6 +150,21 @@ test "the jaw moves for a bite that's at the limit, and not for a wad" {
 
   expect has_moved == is_chewed and cook.noted_layers().size == 1
   cook.expect_wads(if is_chewed { [] } else { [1] })
+}
+
+test "a dry bite is chewed like any other, and no hand comes to tear it off" {
+  set_time_limit(120s)
+  cook = Player.serving("A Tall Order", eighth, is_animated: true)
+
+  // These are where the cone rests, which is also where a hand would tear a bite off it.
+  at_rest = [-130.0, -100.0, -70.0, -40.0].map(y => eating.resting_tip + point(10.0, y))
+  expect at_rest.all(spot => not is_bare(cook.scene_color_at(spot)))
+  expect becomes_true(10s, () => cook.noted_layers().size == 3)
+  expect at_rest.all(spot => is_bare(cook.scene_color_at(spot)))
+  expect cook.speech() == "A dry mouthful. Not a thing in it."
+  wait(1500ms)
+  expect cook.noted_layers()[2] == "8 layers"
+  cook.expect_wads([])
 }
 
 test "a wad is carried to the saucer, and skipping or leaving on the way doesn't lose or repeat it" {

@@ -1,8 +1,11 @@
 import test_tabs { becomes_true, css, wait }
 import ../geometry/plane { point }
 import ../paint/eating
-import ../player { Player, is_batter }
-import ../rules/samples { fold }
+import ../paint/toppings
+import ../player { Player, hex, is_batter }
+import ../rules/filling { Filling }
+import ../rules/folding { Move }
+import ../rules/samples { eighth, fold }
 import ./origins
 
 with test_tabs
@@ -72,6 +75,24 @@ test "a mess is the first thing that the customer mentions" {
   cook.fold_in_eighths()
   cook.tab.click("Serve")
   expect cook.speech().starts_with("What a mess! There's ")
+}
+
+// The filling that's smudged right of the mouth as we see it, left of it, and under it.
+fn smudges(cook: Player) -> List<Filling?> {
+  [point(-75.0, 25.0), point(-139.0, 19.0), point(-99.0, 39.0)].list().map(spot => {
+    color = hex(cook.scene_color_at(spot))
+    Filling.all.first_where(filling => toppings.colors_of(filling).body == color)
+  })
+}
+
+test "from the first bite on, the customer's face has a smudge of each filling that's outside" {
+  cook = Player.serving("The Usual", [Move.turn_over] + eighth)
+  wait(1300ms)
+  expect smudges(cook) == [none, none, none]
+  wait(200ms)
+  expect smudges(cook) == [:cream, :banana, none]
+  wait_for_verdict(cook)
+  expect smudges(cook) == [:cream, :banana, none]
 }
 
 test "the verdict has a star for each goal that was met" {
@@ -242,5 +263,15 @@ test "Next order works at once after a skip, even if an earlier meal has only ju
   cook.tab.press("s")
   cook.tab.press("enter")
   cook.tab.press("enter")
+  expect cook.title() == "Four Corners for Tomás"
+}
+
+test "after a skip, Next order takes the first press whenever it comes" {
+  cook = Player()
+  cook.take_hints(3)
+  cook.serve_and_skip()
+  expect cook.speech() == "Something in every bite. I'll be back tomorrow!"
+  wait(each(1500ms, 2200ms, 3s))
+  cook.tab.click("Next order")
   expect cook.title() == "Four Corners for Tomás"
 }

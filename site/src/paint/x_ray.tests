@@ -1,6 +1,6 @@
 import test_tabs { TestColor }
 import ../geometry/plane { polar }
-import ../player { Player }
+import ../player { Player, hex }
 import ../rules/folding { Move }
 import ../rules/samples { fold, order_named }
 
@@ -15,8 +15,6 @@ test "each spread has dots all over, and none of them touches another's" {
     expect spreads.all(spread => dots_of(spread, patch).any(dot => dot.distance_to(spot) < 7.0))
   }
 }
-
-fn hex(color: TestColor) -> Text { "#{color.r.hex(2)}{color.g.hex(2)}{color.b.hex(2)}" }
 
 test "a hidden spread has its very color on the ticket, just where it is" with test_tabs {
   set_time_limit(120s)

@@ -5,6 +5,7 @@ import ./counter/serving
 import ./geometry/plane { point }
 import ./kitchen
 import ./knife
+import ./screen
 
 pub type Action =
   | move_pin(right: F64, down: F64)
@@ -76,7 +77,7 @@ fn run(chosen: Action, is_repeat: Bool) {
     :undo => kitchen.undo_move()
     :redo => kitchen.redo_move()
     :turn_over => kitchen.make(:turn_over)
-    :x_ray => kitchen.toggle_x_ray()
+    :x_ray => screen.toggle_x_ray()
     :hint => kitchen.follow_chef()
     :serve => serving.serve()
   }

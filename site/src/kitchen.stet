@@ -2,7 +2,6 @@
 import extra/undo
 import ./geometry/plane { Line, Point }
 import ./paint/layers { Skin }
-import ./paint/swing { Swing }
 import ./progress
 import ./rules/attempt { Attempt }
 import ./rules/bundle { Bundle, Refusal }
@@ -11,6 +10,7 @@ import ./rules/folding { Folding, Move }
 import ./rules/order { Order }
 import ./screen
 import ./shelf
+import ./table/flap
 import ./table/gesture { Drag }
 import ./table/handles { Handles, Hold }
 
@@ -24,7 +24,6 @@ pub live work = @version.attempt.work
 live replaced = @version.attempt.replaced
 pub var history = history_of(@version.attempt)
 pub var drag: Drag? = none
-pub var sees_inside = true
 
 // The position among the moves of the fold that's being adjusted. `work` stays the finished bundle.
 pub var chosen: Size? = none
@@ -38,10 +37,6 @@ pub var refusal: Refusal? = none
 
 // Why the latest change to the chosen fold wasn't made.
 var last_obstacle: Obstacle? = none
-
-// A move takes effect at once. These only show the flap on its way.
-pub var flap: Swing? = none
-pub var flap_progress = 0.0
 
 pub live skin = Skin { batter: screen.batter, crepe: @order.crepe }
 
@@ -99,8 +94,6 @@ fn keep_work() {
   shelf.note_on_table(@order)
 }
 
-pub fn toggle_x_ray() { @sees_inside = not @sees_inside }
-
 // A second finger is ignored. If the same pointer is pressed again, its release was never reported.
 // `pixel` is the size of one on the table.
 pub fn begin_drag(pointer: Int, spot: Point, pixel: F64) {
@@ -155,7 +148,7 @@ fn make_from(start: Folding, move: Move, put_aside: [Move], is_animated: Bool = 
     return
   }
 
-  if is_animated { swing_flap(Swing(start.bundle, move), is_backward: false) }
+  if is_animated { flap.show_move(start.bundle, move) }
   step_to(Attempt(next, put_aside))
 }
 
@@ -216,7 +209,7 @@ pub fn undo_move() {
   if not @history.undo(edit @version) { return }
   if before.adjusted != @chosen { leave() }
   keep_work()
-  show_change(before.attempt.work)
+  flap.show_change(before.attempt.work, @work)
 }
 
 pub fn redo_move() {
@@ -225,7 +218,7 @@ pub fn redo_move() {
   if not @history.redo(edit @version) { return }
   if @version.adjusted != @chosen { leave() }
   keep_work()
-  show_change(before)
+  flap.show_change(before, @work)
 }
 
 // This is a step of its own, so Undo brings the folds back.
@@ -236,31 +229,9 @@ pub fn unfold() {
 
 // Ends whatever was under way, since it was about the bundle as it has been until now.
 fn settle() {
-  swing_flap.stop()
-  @flap = none
+  flap.stop()
   @drag = none
   @refusal = none
   @last_obstacle = none
   @has_just_adjusted = false
-}
-
-// Swings a flap if the work differs from what it was by one move, in either direction.
-fn show_change(before: Folding) {
-  if @work.moves.last() is some(move) and @work.moves == before.moves + [move] {
-    swing_flap(Swing(before.bundle, move), is_backward: false)
-  } else if before.moves.last() is some(move) and before.moves == @work.moves + [move] {
-    swing_flap(Swing(@work.bundle, move), is_backward: true)
-  }
-}
-
-action swing_flap(moving: Swing, is_backward: Bool = false) {
-  restart if running
-
-  @flap = moving
-  @flap_progress = if is_backward { 1.0 } else { 0.0 }
-  await screen.animate(
-    420ms,
-    share => @flap_progress = if is_backward { 1.0 - share } else { share },
-  )
-  @flap = none
 }

@@ -6,6 +6,11 @@ pub var batter = Batter()
 // A picture is painted again whenever this changes.
 pub var size = Window.size()
 
+// Whether the X-ray is on.
+pub var sees_inside = true
+
+pub fn toggle_x_ray() { @sees_inside = not @sees_inside }
+
 task follow_size {
   loop {
     await Window.wait_for(["resize"])

@@ -17,7 +17,7 @@ fn paint() {
   cone.paper(pen, fit.cone, fit.cone.length, "#f0c4b8")
   cone.upright(pen, fit, () => {
     kitchen.skin.paint_stack(pen, layers)
-    if kitchen.sees_inside { kitchen.skin.paint_hidden(pen, layers) }
+    if screen.sees_inside { kitchen.skin.paint_hidden(pen, layers) }
   })
 
   if not fit.is_inside() { return }
@@ -30,7 +30,7 @@ fn paint() {
 pub view Forecast() {
   task repaint {
     // Choosing a fold can change this panel's width.
-    restart on kitchen.shown, kitchen.sees_inside, kitchen.chosen, screen.size
+    restart on kitchen.shown, screen.sees_inside, kitchen.chosen, screen.size
 
     await next_draw()
     paint()

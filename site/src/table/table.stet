@@ -14,6 +14,7 @@ import ../rules/bundle { Bundle }
 import ../rules/choice { Choice }
 import ../screen
 import ./advice
+import ./flap
 import ./handles { Handles }
 import ./move_list { MoveList }
 import ./toolbar { Toolbar }
@@ -88,8 +89,8 @@ fn paint() {
   sheet = canvas.wipe(document.element("canvas#table")) else return
   sheet.look_through(@lens)
   pen = sheet.pen
-  if kitchen.flap is some(flap) {
-    flap.paint(pen, kitchen.skin, kitchen.flap_progress)
+  if flap.moving is some(moving) {
+    moving.paint(pen, kitchen.skin, flap.progress)
     return
   }
 
@@ -103,7 +104,7 @@ fn paint() {
   }
 
   kitchen.skin.paint_stack(pen, kitchen.shown.layers)
-  if kitchen.sees_inside {
+  if screen.sees_inside {
     if @marks_mess { mess.wash_underside(pen, kitchen.review.smears) }
     kitchen.skin.paint_hidden(pen, kitchen.shown.layers)
   }
@@ -122,7 +123,7 @@ fn paint_choice(pen: CanvasRenderingContext2D, chosen: Choice, pixel: F64) {
 
   guides.lifting_side(pen, stage.layers, crease, pixel)
   kitchen.skin.paint_stack(pen, stage.layers)
-  if kitchen.sees_inside { kitchen.skin.paint_hidden(pen, stage.layers) }
+  if screen.sees_inside { kitchen.skin.paint_hidden(pen, stage.layers) }
   guides.held_crease(pen, crease, ends.start, ends.end, pixel)
 }
 
@@ -156,9 +157,9 @@ pub view Table() {
     restart on kitchen.shown,
       kitchen.chosen,
       kitchen.drag,
-      kitchen.sees_inside,
-      kitchen.flap,
-      kitchen.flap_progress,
+      screen.sees_inside,
+      flap.moving,
+      flap.progress,
       knife.blade,
       @lens,
       screen.size

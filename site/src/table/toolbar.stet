@@ -2,6 +2,7 @@
 import icons { Icon }
 import ../counter/serving
 import ../kitchen
+import ../screen
 
 pub view Toolbar() {
   <div class="tools">
@@ -27,8 +28,8 @@ pub view Toolbar() {
     <Tool
       label="X-ray"
       icon={icons.scan_eye}
-      aria-pressed={kitchen.sees_inside}
-      on.click={kitchen.toggle_x_ray()}
+      aria-pressed={screen.sees_inside}
+      on.click={screen.toggle_x_ray()}
     />
     <Tool
       label="Hint"

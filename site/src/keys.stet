@@ -74,8 +74,8 @@ fn run(chosen: Action, is_repeat: Bool) {
     } else if kitchen.chosen is not none {
       kitchen.leave()
     }
-    :undo => kitchen.undo_move()
-    :redo => kitchen.redo_move()
+    :undo => kitchen.travel(:back)
+    :redo => kitchen.travel(:forward)
     :turn_over => kitchen.make(:turn_over)
     :x_ray => screen.toggle_x_ray()
     :hint => kitchen.follow_chef()

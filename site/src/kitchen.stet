@@ -21,7 +21,6 @@ pub data Version { attempt: Attempt, adjusted: Size? = none }
 pub var order = shelf.last_on_table() else progress.first_unfinished()
 var version = Version { attempt: shelf.attempt_at(@order) }
 pub live work = @version.attempt.work
-live replaced = @version.attempt.replaced
 pub var history = history_of(@version.attempt)
 pub var drag: Drag? = none
 
@@ -138,22 +137,30 @@ pub fn leave() {
 }
 
 pub fn make(move: Move, is_animated: Bool = true) {
-  make_from(copy @work, move, copy @replaced, is_animated: is_animated)
-}
-
-fn make_from(start: Folding, move: Move, put_aside: [Move], is_animated: Bool = true) {
   leave()
-  next = start.after(move) catch reason {
+  next = @work.after(move) catch reason {
     @refusal = reason
     return
   }
 
-  if is_animated { flap.show_move(start.bundle, move) }
-  step_to(Attempt(next, put_aside))
+  if is_animated { flap.show_move(@work.bundle, move) }
+  change_to(next)
 }
 
-fn step_to(take next: Attempt) {
-  @history.record(replace(edit @version, Version { attempt: next }))
+// `adjusted` is the position of the fold that was slid or swung, if one was. A change that
+// `extends_step` is undone together with the one before it.
+fn change_to(take next: Folding, adjusted: Size? = none, extends_step: Bool = false) {
+  step_to(Version { attempt: @version.attempt.changed_to(next), adjusted }, extends_step)
+}
+
+// This is Hint's fresh start, which puts the present bundle aside.
+fn restart_as(take next: Folding) {
+  step_to(Version { attempt: @version.attempt.restarted_as(next) }, false)
+}
+
+fn step_to(take next: Version, extends_step: Bool) {
+  before = replace(edit @version, next)
+  if not extends_step { @history.record(before) }
   keep_work()
 }
 
@@ -181,50 +188,51 @@ fn adjust(take outcome: Outcome, adjusted: Size?, is_repeat: Bool = false) {
   settle()
   match take outcome {
     :made(work) => {
-      next = Version { attempt: Attempt(work, @replaced), adjusted }
-      before = replace(edit @version, next)
-      if not is_same_step { @history.record(before) }
+      change_to(work, adjusted: adjusted, extends_step: is_same_step)
       @chosen = adjusted
       @has_just_adjusted = true
-      keep_work()
     }
     :refused(found) => @last_obstacle = found
   }
 }
 
-// Makes the chef's next fold. If the player has gone another way, it starts from the open crepe,
-// and puts their bundle aside.
+// Makes the chef's next fold. If the player has gone another way, it starts from the open crepe.
 pub fn follow_chef() {
-  line = @order.chef_folds.get(@chef_progress else 0) else return
-  if @chef_progress is none {
-    make_from(Folding(@order.crepe), :fold(line), copy @work.moves)
-  } else {
-    make(:fold(line))
+  move = Move.fold(@order.chef_folds.get(@chef_progress else 0) else return)
+  if @chef_progress is not none {
+    make(move)
+    return
   }
+
+  leave()
+  open = Folding(@order.crepe)
+  flap.show_move(open.bundle, move)
+  restart_as(open.after(move) catch _ { panic("the chef's folds can be made") })
 }
 
-pub fn undo_move() {
+// Undo goes back through the history, and Redo goes forward.
+pub type Way = back | forward
+
+// A chosen fold stays chosen only if the step was one of its own slides or swings.
+pub fn travel(way: Way) {
   settle()
   before = copy @version
-  if not @history.undo(edit @version) { return }
-  if before.adjusted != @chosen { leave() }
-  keep_work()
-  flap.show_change(before.attempt.work, @work)
-}
+  has_moved = match way {
+    :back => @history.undo(edit @version)
+    :forward => @history.redo(edit @version)
+  }
 
-pub fn redo_move() {
-  settle()
-  before = copy @work
-  if not @history.redo(edit @version) { return }
-  if @version.adjusted != @chosen { leave() }
+  if not has_moved { return }
   keep_work()
-  flap.show_change(before, @work)
+  adjusted = if way == :back { before.adjusted } else { @version.adjusted }
+  if adjusted != @chosen { leave() }
+  flap.show_change(before.attempt.work, @work)
 }
 
 // This is a step of its own, so Undo brings the folds back.
 pub fn unfold() {
   leave()
-  if not @work.moves.is_empty() { step_to(Attempt(Folding(@order.crepe))) }
+  if not @work.moves.is_empty() { change_to(Folding(@order.crepe)) }
 }
 
 // Ends whatever was under way, since it was about the bundle as it has been until now.

@@ -14,6 +14,22 @@ pub fn Attempt.new(take work: Folding, replaced: [Move] = []) -> Attempt {
   Attempt { replaced: if work.moves.is_empty() { [] } else { replaced }, work }
 }
 
+// After any change but Hint's fresh start, it still keeps the bundle that was put aside.
+pub fn Attempt.changed_to(self, take next: Folding) -> Attempt {
+  claim identical(result.work, next)
+  claim next.moves.is_empty() or identical(result.replaced, @replaced)
+
+  Attempt(next, @replaced)
+}
+
+// Puts the present bundle aside, in place of any earlier one.
+pub fn Attempt.restarted_as(self, take next: Folding) -> Attempt {
+  claim identical(result.work, next)
+  claim next.moves.is_empty() or identical(result.replaced, @work.moves)
+
+  Attempt(next, @work.moves)
+}
+
 // The steps that lead here for someone who comes back to it, from the open crepe to this very one.
 pub fn Attempt.steps(self) -> List<Attempt> {
   claim result.size == 1 + @replaced.size + @work.moves.size

@@ -10,13 +10,13 @@ pub view Toolbar() {
       label="Undo"
       icon={icons.undo_2}
       disabled={not kitchen.history.can_undo()}
-      on.click={kitchen.undo_move()}
+      on.click={kitchen.travel(:back)}
     />
     <Tool
       label="Redo"
       icon={icons.redo_2}
       disabled={not kitchen.history.can_redo()}
-      on.click={kitchen.redo_move()}
+      on.click={kitchen.travel(:forward)}
     />
     <Tool
       label="Unfold"

@@ -4,7 +4,7 @@ import ./geometry/plane { Line, Point }
 import ./paint/layers { Skin }
 import ./progress
 import ./rules/attempt { Attempt }
-import ./rules/bundle { Bundle, Refusal }
+import ./rules/bundle { Bundle }
 import ./rules/choice { Choice, Obstacle, Outcome }
 import ./rules/folding { Folding, Move }
 import ./rules/order { Order }
@@ -31,10 +31,7 @@ pub live choice: Choice? = Choice(@work, try @chosen)
 // Whether nothing has happened since the latest adjustment.
 var has_just_adjusted = false
 
-// Why the latest fold wasn't made.
-pub var refusal: Refusal? = none
-
-// Why the latest change to the chosen fold wasn't made.
+// Why the latest fold, or the latest change to the chosen one, wasn't made.
 var last_obstacle: Obstacle? = none
 
 pub live skin = Skin { batter: screen.batter, crepe: @order.crepe }
@@ -139,7 +136,7 @@ pub fn leave() {
 pub fn make(move: Move, is_animated: Bool = true) {
   leave()
   next = @work.after(move) catch reason {
-    @refusal = reason
+    @last_obstacle = Obstacle { fold_number: @work.fold_count() + 1, reason }
     return
   }
 
@@ -239,7 +236,6 @@ pub fn unfold() {
 fn settle() {
   flap.stop()
   @drag = none
-  @refusal = none
   @last_obstacle = none
   @has_just_adjusted = false
 }

@@ -1,11 +1,10 @@
 // The line above the crepe, which says what to do next.
 import ../kitchen
 import ../rules/bundle { Refusal }
+import ../rules/choice { Obstacle }
 
-pub live text: Text = if kitchen.refusal is some(reason) {
-  explain(reason)
-} else if kitchen.obstacle is some(found) {
-  "That can't be done: fold {found.fold_number} would {consequence(found.reason)}."
+pub live text: Text = if kitchen.obstacle is some(found) {
+  if kitchen.chosen is none { explain(found.reason) } else { explain_change(found) }
 } else if kitchen.preview is none {
   next_step()
 } else if kitchen.chosen is not none {
@@ -20,6 +19,11 @@ live stars_if_turned = kitchen.order.stars_if_turned(kitchen.work.bundle)
 table explain(reason: Refusal) -> Str {
   :misses_the_crepe => "That fold missed the crepe."
   :too_many_layers  => "That's too many layers to fold again."
+}
+
+// A change to the chosen fold can fail at a later one, so this says which.
+fn explain_change(found: Obstacle) -> Text {
+  "That can't be done: fold {found.fold_number} would {consequence(found.reason)}."
 }
 
 fn consequence(reason: Refusal) -> Text {

@@ -58,6 +58,17 @@ test "a fold that would make too many layers is refused, with the reason" {
   expect cook.has_folds(7) and cook.advice() == "That's too many layers to fold again."
 }
 
+test "a new fold that's refused is explained as one, though a fold was chosen just before" {
+  var cook = Player()
+  cook.press_times("f", 7)
+  cook.tab.type("Angle", "-90")
+  cook.choose_fold(1)
+  cook.tab.click("Fold along the cut")
+  expect cook.advice() == "That's too many layers to fold again."
+  cook.choose_fold(1)
+  expect cook.advice().starts_with("Drag the crease")
+}
+
 const turn_it = "Turning it over changes the bites, and would earn more stars."
 
 fn with_berries_turned() -> Player {

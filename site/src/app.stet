@@ -4,6 +4,7 @@ import ./counter/counter { Counter }
 import ./counter/notes { Notes }
 import ./counter/origins { Origins }
 import ./counter/serving
+import ./hands
 import ./keys
 import ./kitchen
 import ./panels/cut_view { CutView }
@@ -34,7 +35,7 @@ view Page() {
     if serving.served is some(current) {
       <main class="eating"><Counter/><Notes current={current}/><Origins/></main>
     } else {
-      <main class="kitchen" class.adjusting={kitchen.chosen is not none}>
+      <main class="kitchen" class.adjusting={hands.chosen is not none}>
         <Ticket/><Table/><Forecast/><CutView/>
       </main>
     }

@@ -3,9 +3,11 @@ import widgets/list_keys
 import widgets/shortcuts { Command }
 import ./counter/serving
 import ./geometry/plane { point }
+import ./hands
 import ./kitchen
 import ./knife
 import ./screen
+import ./tools
 
 pub type Action =
   | move_pin(right: F64, down: F64)
@@ -66,25 +68,25 @@ fn run(chosen: Action, is_repeat: Bool) {
     :turn_knife(degrees) => knife.turn_to(knife.degrees + degrees)
     :fold => knife.fold_along()
     :choose(way) => choose_fold(way)
-    :slide(distance) => kitchen.slide_chosen(distance, is_repeat)
-    :swing(degrees) => kitchen.swing_chosen(degrees, is_repeat)
-    :remove => kitchen.remove_chosen()
-    :cancel => if kitchen.drag is not none {
-      kitchen.cancel_drag()
-    } else if kitchen.chosen is not none {
-      kitchen.leave()
+    :slide(distance) => tools.slide_chosen(distance, is_repeat)
+    :swing(degrees) => tools.swing_chosen(degrees, is_repeat)
+    :remove => tools.remove_chosen()
+    :cancel => if hands.drag is not none {
+      hands.cancel_drag()
+    } else if hands.chosen is not none {
+      hands.leave()
     }
-    :undo => kitchen.travel(:back)
-    :redo => kitchen.travel(:forward)
-    :turn_over => kitchen.make(:turn_over)
+    :undo => tools.undo()
+    :redo => tools.redo()
+    :turn_over => tools.make(:turn_over)
     :x_ray => screen.toggle_x_ray()
-    :hint => kitchen.follow_chef()
+    :hint => tools.follow_chef()
     :serve => serving.serve()
   }
 }
 
 fn choose_fold(way: list_keys.Move) {
   moves = kitchen.work.moves
-  found = list_keys.item_after(way, kitchen.chosen, moves.size, :wrap, at => moves[at] is :fold(_))
-  kitchen.choose(found else return)
+  found = list_keys.item_after(way, hands.chosen, moves.size, :wrap, at => moves[at] is :fold(_))
+  hands.choose(found else return)
 }

@@ -1,10 +1,12 @@
 // Where the cut is. It follows the pointer over the crepe, and otherwise stays where it was pinned.
 import ./geometry/plane { Line, Point, Pose }
 import ./geometry/polygon
+import ./hands
 import ./kitchen
 import ./rules/cut { Cut }
 import ./rules/pin { is_on_crepe, stepped }
 import ./table/gesture
+import ./tools
 
 var pinned: Point? = none
 var hovered: Point? = none
@@ -14,17 +16,17 @@ pub var degrees = 0
 
 live spot = on_crepe(@hovered) else on_crepe(@pinned) else middle()
 pub live blade = Pose(origin: @spot, degrees: F64(@degrees))
-pub live section = Cut(kitchen.shown, @blade)
+pub live section = Cut(hands.shown, @blade)
 
 // A fold can take the crepe out from under the pin.
 fn on_crepe(candidate: Point?) -> Point? {
   found = try candidate
-  if is_on_crepe(kitchen.shown, found) { found } else { none }
+  if is_on_crepe(hands.shown, found) { found } else { none }
 }
 
 // The middle of the largest layer is always on the crepe, since a layer is convex.
 fn middle() -> Point {
-  largest = kitchen.shown.layers.max_by(layer => polygon.area(layer.outline)) else return Point {}
+  largest = hands.shown.layers.max_by(layer => polygon.area(layer.outline)) else return Point {}
   polygon.centroid(largest.outline)
 }
 
@@ -38,11 +40,11 @@ pub fn pin(chosen: Point) {
   @hovered = none
 }
 
-pub fn nudge(step: Point) { pin(stepped(kitchen.shown, @spot, step) else return) }
+pub fn nudge(step: Point) { pin(stepped(hands.shown, @spot, step) else return) }
 
 // This is how someone with only a keyboard folds.
 pub fn fold_along() {
-  kitchen.cancel_drag()
+  hands.cancel_drag()
   line = Line.through(@spot, @spot + @blade.x_axis) else panic("an axis has length 1")
-  kitchen.make(:fold(gesture.lifting_less(line, kitchen.work.bundle)))
+  tools.make(:fold(gesture.lifting_less(line, kitchen.work.bundle)))
 }

@@ -1,4 +1,5 @@
 // The meal that's being eaten, if there is one.
+import ../hands
 import ../kitchen
 import ../paint/eating { Motion }
 import ../progress
@@ -40,9 +41,9 @@ fn remark_on(current: Meal, is_over: Bool) -> Remark {
 
 pub fn serve() {
   if @served is not none { return }
-  kitchen.cancel_drag()
+  hands.cancel_drag()
   meal = Meal.serve(kitchen.order, kitchen.work.bundle) else return
-  kitchen.leave()
+  hands.leave()
   score = Score { stars: meal.review.stars(), folds: kitchen.work.fold_count() }
   progress.record(kitchen.order.title, score)
   @served = meal
@@ -122,6 +123,7 @@ pub fn back_to_table() {
 
 pub fn switch_to(next: Order) {
   back_to_table()
+  hands.leave()
   kitchen.take_order(next)
 }
 

@@ -1,5 +1,6 @@
 // The cut through the bundle, and what's under its pin.
 import browser
+import ../hands
 import ../kitchen
 import ../knife
 import ../paint/canvas
@@ -12,7 +13,7 @@ live summary = words.under_pin(knife.section.depth_at(0.0), knife.section.fillin
 pub view CutView() {
   task repaint {
     // Choosing a fold can change this panel's width.
-    restart on knife.section, kitchen.chosen, screen.size
+    restart on knife.section, hands.chosen, screen.size
 
     await next_draw()
     if canvas.wipe(document.element("canvas#cut")) is some(sheet) {

@@ -1,6 +1,7 @@
 // The bundle as it would stand in its cone, and what each bite would hold.
 import browser
 import ../geometry/camera { Camera }
+import ../hands
 import ../kitchen
 import ../paint/canvas
 import ../paint/cone
@@ -11,8 +12,8 @@ import ./parts { Swatches }
 
 fn paint() {
   sheet = canvas.wipe(document.element("canvas#cone")) else return
-  (pen, fit, layers) = (sheet.pen, kitchen.review.fit, kitchen.shown.layers)
-  corners = kitchen.shown.corners().map(corner => fit.pose.to_own(corner))
+  (pen, fit, layers) = (sheet.pen, hands.review.fit, hands.shown.layers)
+  corners = hands.shown.corners().map(corner => fit.pose.to_own(corner))
   sheet.look_through(Camera.framing(corners + fit.cone.outline(), 3.0, 0.0))
   cone.paper(pen, fit.cone, fit.cone.length, "#f0c4b8")
   cone.upright(pen, fit, () => {
@@ -21,8 +22,8 @@ fn paint() {
   })
 
   if not fit.is_inside() { return }
-  cone.bite_lines(pen, fit.cone, kitchen.review.tastes)
-  for i, taste in kitchen.review.tastes {
+  cone.bite_lines(pen, fit.cone, hands.review.tastes)
+  for i, taste in hands.review.tastes {
     cone.badge(pen, taste.bite.middle(), 9.0, i + 1, taste.is_perfect())
   }
 }
@@ -30,7 +31,7 @@ fn paint() {
 pub view Forecast() {
   task repaint {
     // Choosing a fold can change this panel's width.
-    restart on kitchen.shown, screen.sees_inside, kitchen.chosen, screen.size
+    restart on hands.shown, screen.sees_inside, hands.chosen, screen.size
 
     await next_draw()
     paint()
@@ -42,9 +43,9 @@ pub view Forecast() {
     </div>
     <div>
       <h2>"In the cone"</h2>
-      if kitchen.review.fit.is_inside() {
+      if hands.review.fit.is_inside() {
         <ol class="bites" aria-label="Bites">
-          for i, taste in kitchen.review.tastes key i { <BiteRow number={i + 1} taste={taste}/> }
+          for i, taste in hands.review.tastes key i { <BiteRow number={i + 1} taste={taste}/> }
         </ol>
       } else {
         <p class="muted">

@@ -1,4 +1,5 @@
 // What the customer asked for, and how much of that has been done.
+import ../hands
 import ../kitchen
 import ../words
 import ./parts { Goals, Swatch }
@@ -14,6 +15,6 @@ pub view Ticket() {
         <li><Swatch filling={filling}/>{filling.label}</li>
       }
     </ul>
-    <Goals goals={words.goals(kitchen.order, kitchen.review)}/>
+    <Goals goals={words.goals(kitchen.order, hands.review)}/>
   </section>
 }

@@ -3,7 +3,8 @@ import ../geometry/plane { Line, point }
 import ./bundle { Refusal }
 import ./folding { Folding, Move }
 
-// The first fold that can't be made. After a change to a fold, it has the number that it had before.
+// The first fold that can't be made. After a change to a fold, it has the number that it had
+// before.
 pub data Obstacle { fold_number: Int, reason: Refusal }
 
 pub type Outcome = made(Folding) | refused(Obstacle)

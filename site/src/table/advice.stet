@@ -1,13 +1,14 @@
 // The line above the crepe, which says what to do next.
+import ../hands
 import ../kitchen
 import ../rules/bundle { Refusal }
 import ../rules/choice { Obstacle }
 
-pub live text: Text = if kitchen.obstacle is some(found) {
-  if kitchen.chosen is none { explain(found.reason) } else { explain_change(found) }
-} else if kitchen.preview is none {
+pub live text: Text = if hands.obstacle is some(found) {
+  if hands.chosen is none { explain(found.reason) } else { explain_change(found) }
+} else if hands.preview is none {
   next_step()
-} else if kitchen.chosen is not none {
+} else if hands.chosen is not none {
   "Let go to leave the crease here."
 } else {
   "Let go to fold, or drag back to cancel."
@@ -34,7 +35,7 @@ fn consequence(reason: Refusal) -> Text {
 }
 
 fn next_step() -> Text {
-  judged = kitchen.review
+  judged = hands.review
   if judged.stars() < 3 and @stars_if_turned > judged.stars() {
     return "Turning it over changes the bites, and would earn more stars."
   }
@@ -44,7 +45,7 @@ fn next_step() -> Text {
   }
 
   if judged.stars() == 3 { return "Something in every bite! Serve it while it's warm." }
-  if kitchen.chosen is not none {
+  if hands.chosen is not none {
     return "Drag the crease to slide it, or a handle to swing it. The glowing side lifts."
   }
 

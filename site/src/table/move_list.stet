@@ -1,14 +1,16 @@
 // The row above the crepe, which lists the moves so that a fold can be chosen.
 import browser
 import icons { Icon }
+import ../hands
 import ../kitchen
 import ../rules/folding
 import ../screen
+import ../tools
 
 // Scrolls to the chosen fold, or else to the latest move. Only the list scrolls, and not the page.
 fn reveal_current() {
   list = document.query_selector("ol#moves") else return
-  current = list.children.get(kitchen.chosen else kitchen.work.moves.size - 1) else return
+  current = list.children.get(hands.chosen else kitchen.work.moves.size - 1) else return
   item = current.as<HTMLElement>() else return
   (left, right) = (item.offset_left, item.offset_left + item.offset_width)
   list.scroll_left = min(max(list.scroll_left, F64(right - list.client_width)), F64(left))
@@ -16,7 +18,7 @@ fn reveal_current() {
 
 pub view MoveList() {
   task follow_current {
-    restart on kitchen.chosen, kitchen.work.moves.size, screen.size
+    restart on hands.chosen, kitchen.work.moves.size, screen.size
 
     await next_draw()
     reveal_current()
@@ -31,7 +33,7 @@ pub view MoveList() {
         for at, move in kitchen.work.moves key at {
           <li>
             if move is :fold(_) {
-              <button aria-pressed={kitchen.chosen == at} on.click={kitchen.choose(at)}>
+              <button aria-pressed={hands.chosen == at} on.click={hands.choose(at)}>
                 "Fold {folding.fold_number(kitchen.work.moves, at)}"
               </button>
             } else {
@@ -41,9 +43,9 @@ pub view MoveList() {
         }
       </ol>
     }
-    if kitchen.chosen is not none {
-      <button on.click={kitchen.remove_chosen()}>"Remove"</button>
-      <button on.click={kitchen.leave()}>"Done"</button>
+    if hands.chosen is not none {
+      <button on.click={tools.remove_chosen()}>"Remove"</button>
+      <button on.click={hands.leave()}>"Done"</button>
     }
   </div>
 }

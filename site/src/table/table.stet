@@ -2,6 +2,7 @@
 import browser
 import ../geometry/camera { Camera }
 import ../geometry/plane { Point, point }
+import ../hands
 import ../kitchen
 import ../knife
 import ../paint/canvas
@@ -13,6 +14,7 @@ import ../progress
 import ../rules/bundle { Bundle }
 import ../rules/choice { Choice }
 import ../screen
+import ../tools
 import ./advice
 import ./flap
 import ./handles { Handles }
@@ -25,25 +27,25 @@ const nearly_fits = 70.0
 pub fn framing(folded: Bundle) -> Camera { Camera.framing(folded.corners(), 30.0, 260.0) }
 
 // Someone who hasn't earned a star or touched this crepe is shown how to begin.
-live is_new = progress.total_stars == 0 and kitchen.work.moves.is_empty() and kitchen.drag is none
+live is_new = progress.total_stars == 0 and kitchen.work.moves.is_empty() and hands.drag is none
 
 // An open crepe is all mess, and stripes would only hide what's on it.
-live marks_mess = kitchen.shown.layers.size > 1
+live marks_mess = hands.shown.layers.size > 1
 
-live description = if kitchen.choice is some(chosen) {
+live description = if hands.choice is some(chosen) {
   "The crepe, before fold {chosen.number()} of {kitchen.work.fold_count()}"
 } else {
   "The crepe, with {kitchen.work.fold_count().with_noun("fold", "folds")}"
 }
 
-var lens = framing(kitchen.on_table)
+var lens = framing(hands.on_table)
 
 // The view holds still during a drag, so that the crepe stays under the pointer.
 task follow_bundle {
-  run while kitchen.drag is none
-  restart on kitchen.on_table
+  run while hands.drag is none
+  restart on hands.on_table
 
-  (from, to) = (copy @lens, framing(kitchen.on_table))
+  (from, to) = (copy @lens, framing(hands.on_table))
   if from != to {
     await screen.animate(500ms, share => @lens = from.toward(to, share))
   }
@@ -53,7 +55,7 @@ task follow_bundle {
 task drop_on_blur {
   loop {
     await Window.wait_for(["blur"])
-    kitchen.cancel_drag()
+    hands.cancel_drag()
   }
 }
 
@@ -65,24 +67,24 @@ fn spot_of(event: PointerEvent) -> Point {
 // even if its release was never reported, and mustn't keep this one out.
 fn take_hold(event: PointerEvent) {
   board = document.element("canvas#table")
-  if kitchen.drag is some(held) and not board.has_pointer_capture(held.pointer) {
-    kitchen.cancel_drag()
+  if hands.drag is some(held) and not board.has_pointer_capture(held.pointer) {
+    hands.cancel_drag()
   }
 
-  kitchen.begin_drag(event.id, spot_of(event), @lens.pixel(point(event.width, event.height)))
+  hands.begin_drag(event.id, spot_of(event), @lens.pixel(point(event.width, event.height)))
 }
 
 fn follow(event: PointerEvent) {
-  kitchen.move_drag(event.id, spot_of(event))
+  hands.move_drag(event.id, spot_of(event))
 
   // The cut goes through the finished bundle, which isn't on the table while a fold is chosen.
-  knife.hover(if kitchen.drag is none and kitchen.chosen is none { spot_of(event) } else { none })
+  knife.hover(if hands.drag is none and hands.chosen is none { spot_of(event) } else { none })
 }
 
 fn let_go(event: PointerEvent) {
-  is_click = kitchen.drag is some(drag) and drag.pointer == event.id and not drag.has_moved
-  kitchen.end_drag(event.id, spot_of(event))
-  if is_click and kitchen.chosen is none { knife.pin(spot_of(event)) }
+  is_click = hands.drag is some(drag) and drag.pointer == event.id and not drag.has_moved
+  tools.end_drag(event.id, spot_of(event))
+  if is_click and hands.chosen is none { knife.pin(spot_of(event)) }
 }
 
 fn paint() {
@@ -94,19 +96,19 @@ fn paint() {
     return
   }
 
-  if kitchen.choice is some(chosen) {
+  if hands.choice is some(chosen) {
     paint_choice(pen, chosen, @lens.pixel(sheet.size))
     return
   }
 
-  if kitchen.preview is not none and kitchen.crease is some(crease) {
+  if hands.preview is not none and hands.crease is some(crease) {
     guides.footprint(pen, Swing(kitchen.work.bundle, :fold(crease)).lifted)
   }
 
-  kitchen.skin.paint_stack(pen, kitchen.shown.layers)
+  kitchen.skin.paint_stack(pen, hands.shown.layers)
   if screen.sees_inside {
-    if @marks_mess { mess.wash_underside(pen, kitchen.review.smears) }
-    kitchen.skin.paint_hidden(pen, kitchen.shown.layers)
+    if @marks_mess { mess.wash_underside(pen, hands.review.smears) }
+    kitchen.skin.paint_hidden(pen, hands.shown.layers)
   }
 
   paint_review(pen)
@@ -114,8 +116,8 @@ fn paint() {
 }
 
 fn paint_choice(pen: CanvasRenderingContext2D, chosen: Choice, pixel: F64) {
-  (stage, crease) = (chosen.before.bundle, kitchen.crease else chosen.crease)
-  ends = if kitchen.drag is some(drag) and drag.grip is :adjust(hold) and drag.has_moved {
+  (stage, crease) = (chosen.before.bundle, hands.crease else chosen.crease)
+  ends = if hands.drag is some(drag) and drag.grip is :adjust(hold) and drag.has_moved {
     hold.handles_after(drag.step())
   } else {
     Handles(crease, stage)
@@ -128,35 +130,35 @@ fn paint_choice(pen: CanvasRenderingContext2D, chosen: Choice, pixel: F64) {
 }
 
 fn paint_review(pen: CanvasRenderingContext2D) {
-  if @marks_mess { mess.paint(pen, kitchen.review.smears) }
-  if kitchen.review.fit.overhang() < nearly_fits { guides.cone_outline(pen, kitchen.review.fit) }
-  if kitchen.review.fit.is_inside() { mark_faults(pen) }
+  if @marks_mess { mess.paint(pen, hands.review.smears) }
+  if hands.review.fit.overhang() < nearly_fits { guides.cone_outline(pen, hands.review.fit) }
+  if hands.review.fit.is_inside() { mark_faults(pen) }
 }
 
 fn paint_tools(pen: CanvasRenderingContext2D) {
-  if kitchen.crease is some(crease) {
+  if hands.crease is some(crease) {
     guides.dashed_line(pen, crease)
   } else {
     guides.knife(pen, knife.blade, knife.section)
   }
 
   if @is_new { guides.first_pull(pen) }
-  if kitchen.drag is some(drag) and drag.has_moved { guides.fingertip(pen, drag.end) }
+  if hands.drag is some(drag) and drag.has_moved { guides.fingertip(pen, drag.end) }
 }
 
 fn mark_faults(pen: CanvasRenderingContext2D) {
-  for i, taste in kitchen.review.tastes {
+  for i, taste in hands.review.tastes {
     if taste.is_perfect() { continue }
-    middle = kitchen.review.fit.pose.to_world(taste.bite.middle())
+    middle = hands.review.fit.pose.to_world(taste.bite.middle())
     cone.badge(pen, middle, 4.5, i + 1, false)
   }
 }
 
 pub view Table() {
   task repaint {
-    restart on kitchen.shown,
-      kitchen.chosen,
-      kitchen.drag,
+    restart on hands.shown,
+      hands.chosen,
+      hands.drag,
       screen.sees_inside,
       flap.moving,
       flap.progress,
@@ -170,8 +172,8 @@ pub view Table() {
 
   // On a phone, its scroll margin brings the goals into view too.
   task keep_in_view {
-    run while kitchen.chosen is not none
-    restart on kitchen.chosen
+    run while hands.chosen is not none
+    restart on hands.chosen
 
     Window.scroll_into_view("worktop")
   }
@@ -184,12 +186,12 @@ pub view Table() {
         id="table"
         role="img"
         aria-label={@description}
-        class.holding={kitchen.drag is not none}
+        class.holding={hands.drag is not none}
         on.pointerdown={if event.button == 0 { take_hold(event) }}
         on.pointermove={follow(event)}
         on.pointerup={let_go(event)}
         on.pointerleave={knife.hover(none)}
-        on.pointercancel={if kitchen.drag?.pointer == event.id { kitchen.cancel_drag() }}
+        on.pointercancel={if hands.drag?.pointer == event.id { hands.cancel_drag() }}
       ></canvas>
     </div>
     <Toolbar/>

@@ -1,8 +1,10 @@
 // The buttons along the bottom of the table.
 import icons { Icon }
 import ../counter/serving
+import ../hands
 import ../kitchen
 import ../screen
+import ../tools
 
 pub view Toolbar() {
   <div class="tools">
@@ -10,21 +12,21 @@ pub view Toolbar() {
       label="Undo"
       icon={icons.undo_2}
       disabled={not kitchen.history.can_undo()}
-      on.click={kitchen.travel(:back)}
+      on.click={tools.undo()}
     />
     <Tool
       label="Redo"
       icon={icons.redo_2}
       disabled={not kitchen.history.can_redo()}
-      on.click={kitchen.travel(:forward)}
+      on.click={tools.redo()}
     />
     <Tool
       label="Unfold"
       icon={icons.rotate_ccw}
       disabled={kitchen.work.moves.is_empty()}
-      on.click={kitchen.unfold()}
+      on.click={tools.unfold()}
     />
-    <Tool label="Turn over" icon={icons.flip_horizontal_2} on.click={kitchen.make(:turn_over)}/>
+    <Tool label="Turn over" icon={icons.flip_horizontal_2} on.click={tools.make(:turn_over)}/>
     <Tool
       label="X-ray"
       icon={icons.scan_eye}
@@ -35,11 +37,11 @@ pub view Toolbar() {
       label="Hint"
       icon={icons.chef_hat}
       disabled={kitchen.chef_progress == kitchen.order.chef_folds.size}
-      on.click={kitchen.follow_chef()}
+      on.click={tools.follow_chef()}
     />
     <button
       class="primary serve end"
-      disabled={not kitchen.review.fit.is_inside()}
+      disabled={not hands.review.fit.is_inside()}
       on.click={serving.serve()}
     >
       <Icon name={icons.concierge_bell}/>"Serve"

@@ -281,7 +281,7 @@ dialog h2 { margin: 0; font: italic 700 1.5rem var(--font-heading) }
 dialog.titled { width: min(780px, 100vw - 24px); max-width: none }
 .orders { display: grid; grid-template-columns: repeat(auto-fill, minmax(min(150px, 40%), 1fr)); gap: 8px; margin: 0; padding: 0; list-style: none }
 .orders li { margin: 0 }
-.special { width: 100%; margin-top: 8px }
+.make-one-up { width: 100%; margin-top: 8px }
 
 .order-card { display: grid; justify-items: center; gap: 3px; width: 100%; padding: 10px 6px; border-radius: 14px; text-align: center }
 .order-card:hover, .order-card[aria-current="true"] { background: rgb(246 196 83 / 0.22) }

@@ -12,7 +12,7 @@ import ./shelf
 // position.
 pub data Version { attempt: Attempt, adjusted: Size? = none }
 
-pub var order = shelf.last_on_table() else progress.first_unfinished()
+pub var order = shelf.noted_order() else progress.first_unfinished()
 pub var version = Version { attempt: shelf.attempt_at(@order) }
 pub var history = history_of(@version.attempt)
 
@@ -23,12 +23,12 @@ pub live skin = Skin { batter: screen.batter, crepe: @order.crepe }
 pub live chef_progress = @work.progress_along(@order.chef_folds)
 
 // A reload comes back to the order that the tab opened with, even if nothing is done to it.
-task note_first_order { shelf.note_in_this_tab(@order) }
+task note_first_order { shelf.note_for_reloads(@order) }
 
 // Choosing the order that's already on the table keeps its Undo and Redo too.
 pub fn take_order(next: Order) {
-  shelf.note_on_table(next)
-  if next == @order { return }
+  shelf.note_for_reloads_and_new_tabs(next)
+  if next.id() == @order.id() { return }
   @order = next
   @version = Version { attempt: shelf.attempt_at(next) }
   @history = history_of(@version.attempt)
@@ -77,5 +77,5 @@ pub fn travel(way: Way) -> Bool {
 
 fn keep_work() {
   shelf.keep(@order, @version.attempt)
-  shelf.note_on_table(@order)
+  shelf.note_for_reloads_and_new_tabs(@order)
 }

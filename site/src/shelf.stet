@@ -5,20 +5,24 @@ import storage
 import ./rules/attempt { Attempt }
 import ./rules/folding { Folding }
 import ./rules/kept
+import ./rules/made_up
 import ./rules/menu
 import ./rules/order { Order }
-import ./rules/special
 
 live latest_seed = storage.slot<Int?>("made-up", none)
 
 // The latest order that the cook made up, in any tab.
-pub live made_up: Order? = special.invent(try @latest_seed.value)
+pub live latest_made_up: Order? = made_up.from_seed(try @latest_seed.value)
 
-// The made-up order that's kept, unless it's this very one. Another tab may have replaced it
-// unheard.
-pub fn made_up_besides(asked: Order) -> Order? {
+// Another tab may have replaced it unheard. This only needs its seed, and making it up is slow.
+fn is_latest_made_up(asked: Order) -> Bool {
   @latest_seed.read_again()
-  if @latest_seed.value == asked.seed { none } else { @made_up }
+  @latest_seed.value is some(seed) and asked.id() == :made_up(seed)
+}
+
+// The latest made-up order, unless it's this very one.
+pub fn made_up_besides(asked: Order) -> Order? {
+  if is_latest_made_up(asked) { none } else { @latest_made_up }
 }
 
 pub fn replace_made_up(next: Order) { @latest_seed.set(next.seed) }
@@ -44,7 +48,8 @@ fn latest_text(key: Str) -> Text? {
 
 // Call this only for a change, or it could undo a later one that another tab has made.
 pub fn keep(asked: Order, left: Attempt) {
-  if is_replaced(asked) { return }
+  // A made-up order that another tab has replaced can still be folded, but its key is taken.
+  if asked.is_made_up() and not is_latest_made_up(asked) { return }
   (key, text) = (key_of(asked), kept.text_of(asked, left))
   if Storage.set(:local, key, text) {
     _ = @unsaved.swap_remove(key)
@@ -53,26 +58,20 @@ pub fn keep(asked: Order, left: Attempt) {
   }
 }
 
-// A made-up order stays on its table when another tab replaces it, but has to leave its key alone.
-fn is_replaced(asked: Order) -> Bool {
-  if asked.seed is none { return false }
-  @latest_seed.read_again()
-  asked.seed != @latest_seed.value
-}
-
 // A reload goes by this tab's own order, and a new tab by the latest of any.
 const order_areas: List<page.StorageArea> = [:session, :local]
 
 // If the browser won't save this, a reload just opens another order.
-pub fn note_in_this_tab(asked: Order) { _ = Storage.set(:session, "order", asked.title) }
+pub fn note_for_reloads(asked: Order) { _ = Storage.set(:session, "order", asked.title) }
 
 // This is for an order that has just been chosen or changed.
-pub fn note_on_table(asked: Order) {
+pub fn note_for_reloads_and_new_tabs(asked: Order) {
   for area in order_areas { _ = Storage.set(area, "order", asked.title) }
 }
 
-pub fn last_on_table() -> Order? {
+// The order that this tab should open, if one was noted and still exists.
+pub fn noted_order() -> Order? {
   title = try order_areas.filter_map(area => Storage.get(area, "order")).first()
-  if title == special.title { return @made_up }
+  if title == made_up.title { return @latest_made_up }
   menu.orders.first_where(each => each.title == title)
 }

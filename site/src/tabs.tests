@@ -3,9 +3,9 @@ import random { Rng }
 import test_tabs { css, wait }
 import ./player { Player }
 import ./rules/folding { Folding, Move }
+import ./rules/made_up
 import ./rules/menu
 import ./rules/order { Order }
-import ./rules/special
 import ./words
 
 with test_tabs
@@ -79,6 +79,15 @@ test "folding a made-up order that another tab has replaced leaves the new one a
   expect first.has_folds(2) and first.whole_ticket() == second.whole_ticket()
 }
 
+test "Orders marks the order on the table, and not a made-up one that has replaced it" {
+  set_time_limit(120s)
+  (first, second) = (Player(), Player())
+  for cook in [first, second] { cook.make_one_up() }
+  for cook in [first, second] { cook.tab.click("Orders") }
+  marked = css(".order-card[aria-current=true] b")
+  expect first.tab.texts(marked).is_empty() and second.tab.texts(marked) == ["Cook's Whim"]
+}
+
 test "Next order opens the order that another tab has made up, with its folds" {
   set_time_limit(120s)
   (first, second) = (Player(), Player())
@@ -137,7 +146,7 @@ data Model {
 fn order_of(dish: Dish) -> Order {
   match dish {
     :on_menu(position) => menu.orders[position]
-    :made_up(seed) => special.invent(seed) else panic("the cook made this one up")
+    :made_up(seed) => made_up.from_seed(seed) else panic("the cook made this one up")
   }
 }
 

@@ -2,9 +2,9 @@
 import browser
 import icons { Icon }
 import ../kitchen
+import ../ordering
 import ../paint/canvas
 import ../paint/eating { Scene }
-
 import ../screen
 import ./serving
 import ./verdict { Verdict }
@@ -80,7 +80,7 @@ view NextOrder(takes_focus: Bool) {
     on.pointerdown={@began_early = serving.has_just_ended}
     on.keydown={@began_early = serving.has_just_ended or (event.repeat and @began_early)}
     on.click={
-      if not @began_early and not serving.has_just_ended { serving.next_order() }
+      if not @began_early and not serving.has_just_ended { ordering.next_order() }
       @began_early = false
     }
   >

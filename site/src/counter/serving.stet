@@ -4,12 +4,8 @@ import ../kitchen
 import ../paint/eating { Motion }
 import ../progress
 import ../rules/meal { Meal }
-import ../rules/menu
-import ../rules/order { Order }
 import ../rules/scores { Score }
-import ../rules/special
 import ../screen
-import ../shelf
 import ./remarks { Remark }
 
 pub var served: Meal? = none
@@ -119,23 +115,4 @@ pub fn back_to_table() {
   eat.stop()
   @served = none
   @motion = Motion {}
-}
-
-pub fn switch_to(next: Order) {
-  back_to_table()
-  hands.leave()
-  kitchen.take_order(next)
-}
-
-// Once the menu has run out, the cook makes them up, but not while one is still waiting.
-pub fn next_order() {
-  position = menu.orders.find_where(each => each.title == kitchen.order.title) else menu.orders.size
-  waiting = menu.orders.get(position + 1) else shelf.made_up_besides(kitchen.order)
-  if waiting is some(next) { switch_to(next) } else { switch_to_special() }
-}
-
-pub fn switch_to_special() {
-  invented = special.invent(Random.below(1_000_000_000)) else panic("the cook ran out of ideas")
-  shelf.replace_made_up(invented)
-  switch_to(invented)
 }

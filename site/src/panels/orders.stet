@@ -1,9 +1,9 @@
 // The dialog in which to choose an order.
 import browser
 import icons { Icon }
-import ../counter/serving
 import ../geometry/camera { Camera }
 import ../kitchen
+import ../ordering
 import ../paint/canvas
 import ../paint/layers { Skin }
 import ../progress
@@ -15,16 +15,16 @@ import ../shelf
 import ./parts { Stars, TitledDialog }
 
 pub view Orders(on.close) {
-  offered = if shelf.made_up is some(latest) { menu.orders + [latest] } else { menu.orders }
+  offered = if shelf.latest_made_up is some(latest) { menu.orders + [latest] } else { menu.orders }
 
   <TitledDialog title="Who's next?" on.close={on.close()}>
     <ul class="orders">
-      for each in offered key (each.title, each.seed) {
+      for each in offered key each.id() {
         <li>
           <OrderCard
             asked={each}
             on.choose={
-              serving.switch_to(each)
+              ordering.switch_to(each)
               on.close()
             }
           />
@@ -32,9 +32,9 @@ pub view Orders(on.close) {
       }
     </ul>
     <button
-      class="special"
+      class="make-one-up"
       on.click={
-        serving.switch_to_special()
+        ordering.make_one_up()
         on.close()
       }
     >
@@ -45,9 +45,9 @@ pub view Orders(on.close) {
 
 view OrderCard(asked: Order, on.choose) {
   // Scores go by title, so one for a made-up order may have been earned on another.
-  is_on_menu = asked.seed is none
+  is_on_menu = not asked.is_made_up()
   best = if is_on_menu { progress.best_for(asked) } else { none }
-  is_current = asked.title == kitchen.order.title and asked.seed == kitchen.order.seed
+  is_current = asked.id() == kitchen.order.id()
 
   <button
     class="plain order-card"

@@ -30,6 +30,15 @@ pub data Order {
   seed: Int? = none,
 }
 
+// Two orders are the same just when these are equal. Made-up orders all share one title.
+pub type OrderId = on_menu(title: Text) | made_up(seed: Int)
+
+pub fn Order.id(self) -> OrderId {
+  if @seed is some(number) { :made_up(number) } else { :on_menu(@title) }
+}
+
+pub fn Order.is_made_up(self) -> Bool { @seed is not none }
+
 pub fn Order.review(self, folded: Bundle) -> Review {
   claim result.fit.cone == @cone and identical(result.smears, mess.smears(folded))
   claim result.is_tender()

@@ -1,4 +1,4 @@
-// Invents an order. It starts from a way of folding, and works backward to where the fillings have
+// Makes up an order. It starts from a way of folding, and works backward to where the fillings have
 // to go. That's only a proposal, which is kept if the chef's folds really do earn three stars.
 import random { Rng }
 import ../geometry/plane { Point, polar }
@@ -19,9 +19,9 @@ const bare_rim = 12.0
 
 // It's none if every attempt fails, though nearly every one succeeds. The browser keeps just the
 // seed, so a change to what a seed gives would swap a player's order for another.
-pub fn invent(seed: Int) -> Order? {
-  claim if result is some(invented) {
-    invented.chef_review() is some(judged) and judged.stars() == 3 and invented.seed == seed
+pub fn from_seed(seed: Int) -> Order? {
+  claim if result is some(offered) {
+    offered.chef_review() is some(judged) and judged.stars() == 3 and offered.seed == seed
   }
 
   var rng = random.new(seed)

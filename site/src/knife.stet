@@ -3,8 +3,8 @@ import ./geometry/plane { Line, Point, Pose }
 import ./geometry/polygon
 import ./hands
 import ./kitchen
-import ./rules/cut { Cut }
-import ./rules/pin { is_on_crepe, stepped }
+import ./rules/cut { Cut, shows_crepe_at }
+import ./rules/pin { stepped }
 import ./table/gesture
 import ./tools
 
@@ -21,7 +21,7 @@ pub live section = Cut(hands.shown, @blade)
 // A fold can take the crepe out from under the pin.
 fn on_crepe(candidate: Point?) -> Point? {
   found = try candidate
-  if is_on_crepe(hands.shown, found) { found } else { none }
+  if shows_crepe_at(hands.shown, found) { found } else { none }
 }
 
 // The middle of the largest layer is always on the crepe, since a layer is convex.

@@ -27,8 +27,8 @@ test "a hidden spread has its very color on the ticket, just where it is" with t
     var inside = 0, shown = 0
     for dot in dots_of(spread, folded.corners()) {
       // A dot at an edge is only partly there.
-      around = polygon.regular(dot, 2.0, 8).map(spot => folded.fillings_at(spot).has(spread))
-      if folded.depth_at(dot) == 0 or (around.has(true) and around.has(false)) { continue }
+      around = polygon.regular(dot, 2.0, 8).map(spot => folded.fillings_covering(spot).has(spread))
+      if folded.stack_depth_at(dot) == 0 or (around.has(true) and around.has(false)) { continue }
       is_shown = hex(cook.color_at(dot.x, dot.y)) == toppings.colors_of(spread).body
       expect around[0] or not is_shown
       inside += Int(around[0])

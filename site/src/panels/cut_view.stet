@@ -8,7 +8,8 @@ import ../paint/cut
 import ../screen
 import ../words
 
-live summary = words.under_pin(knife.section.depth_at(0.0), knife.section.fillings_at(0.0))
+live summary =
+  words.under_pin(knife.section.layers_shown_at(0.0), knife.section.fillings_shown_at(0.0))
 
 pub view CutView() {
   task repaint {

@@ -161,7 +161,7 @@ fn is_nibble(contents: [Placed]) -> Bool {
 spec fn is_from(folded: Bundle, fit: Fit, placed: Placed) -> Bool {
   any layer in folded.layers {
     layer.morsels.count_of(placed.morsel) > 0
-      and placed.depth == folded.depth_at(layer.position_of(placed.morsel))
+      and placed.depth == folded.stack_depth_at(layer.position_of(placed.morsel))
       and identical(placed.spot, fit.pose.to_own(layer.position_of(placed.morsel)))
   }
 }
@@ -179,7 +179,11 @@ fn place(folded: Bundle, fit: Fit) -> List<Placed> {
 
     for morsel in layer.morsels {
       position = layer.position_of(morsel)
-      all.push(Placed { morsel, spot: fit.pose.to_own(position), depth: folded.depth_at(position) })
+      all.push(Placed {
+        morsel,
+        spot: fit.pose.to_own(position),
+        depth: folded.stack_depth_at(position),
+      })
     }
   }
 

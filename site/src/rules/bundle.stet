@@ -63,13 +63,14 @@ pub fn Bundle.spine(self) -> Line { Line.facing(0.0, polygon.bounds(@corners()).
 
 pub fn Bundle.corners(self) -> List<Point> { @layers.flat_map(layer => layer.outline) }
 
-// How many layers are stacked all round this spot.
-pub fn Bundle.depth_at(self, spot: Point) -> Int {
+// How many layers are stacked all round this spot. One whose edge is there isn't counted.
+pub fn Bundle.stack_depth_at(self, spot: Point) -> Int {
   @layers.count(layer => is_in_stack(layer.outline, spot))
 }
 
-// The fillings that a pin through this spot would go through, on any layer.
-pub fn Bundle.fillings_at(self, spot: Point) -> List<Filling> {
+// The fillings at this spot, on any layer that covers it. So near an edge, there can be a filling
+// where `stack_depth_at` finds no layer.
+pub fn Bundle.fillings_covering(self, spot: Point) -> List<Filling> {
   claim every filling: Filling {
     result.has(filling) == any topping in @crepe.toppings {
       topping.filling == filling and any layer in @layers {

@@ -10,7 +10,8 @@ test "two folds in half make four layers, in the order that a real crepe has the
   expect homes.map(home => (home.x.round(), home.y.round()))
     == [(-30.0, -50.0), (30.0, -50.0), (30.0, 50.0), (-30.0, 50.0)]
   expect quarter.layers.map(layer => layer.is_face_up()) == [true, false, true, false]
-  expect quarter.depth_at(point(-30.0, -50.0)) == 4 and quarter.depth_at(point(30.0, -50.0)) == 0
+  expect quarter.stack_depth_at(point(-30.0, -50.0)) == 4
+    and quarter.stack_depth_at(point(30.0, -50.0)) == 0
 }
 
 test "a crease that misses, or that runs along an earlier one, is refused" {

@@ -37,14 +37,22 @@ fn strand_of(layer: Layer, folded: Bundle, knife: Pose) -> Strand? {
   Strand { span, is_face_up: layer.is_face_up(), coats, homes: (homes[0], homes[1]) }
 }
 
-pub fn Cut.depth_at(self, along: F64) -> Int { @strands.count(strand => strand.span.has(along)) }
+// Unlike `Bundle.stack_depth_at`, this counts a layer right up to its edge.
+pub fn Cut.layers_shown_at(self, along: F64) -> Int {
+  @strands.count(strand => strand.span.has(along))
+}
 
-pub fn Cut.fillings_at(self, along: F64) -> List<Filling> {
+pub fn Cut.fillings_shown_at(self, along: F64) -> List<Filling> {
   Filling.all.filter(filling => {
     @strands.any(
       strand => strand.coats.any(coat => coat.filling == filling and coat.span.has(along))
     )
   })
+}
+
+// Whether a cut through this spot would show any crepe there, even if it's at an edge.
+pub fn shows_crepe_at(folded: Bundle, spot: Point) -> Bool {
+  Cut(folded, Pose(origin: spot)).layers_shown_at(0.0) > 0
 }
 
 // A place where the crepe turns back, and so joins the ends of two strands.

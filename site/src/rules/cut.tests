@@ -9,7 +9,8 @@ test "a crepe that's folded like a letter shows three strands and two bends" {
     Bend { lower: 0, upper: 1, is_on_left: false },
     Bend { lower: 0, upper: 2, is_on_left: true },
   ]
-  expect section.fillings_at(-25.0) == [:chocolate] and section.fillings_at(40.0).is_empty()
+  expect section.fillings_shown_at(-25.0) == [:chocolate]
+    and section.fillings_shown_at(40.0).is_empty()
 }
 
 expect Cut(Bundle(sample_crepe()), Pose(origin: point(0.0, 200.0))).strands.is_empty()
@@ -25,8 +26,8 @@ test "a cut shows the layers and the fillings that unfolding finds" (steps: List
     holes = pierce(sample.flips, knife.to_world(point(along, 0.0)))
     strands = section.strands.filter(strand => strand.span.has(along))
     expect strands.map(strand => strand.is_face_up) == holes.map(hole => hole.is_face_up)
-    expect section.depth_at(along) == holes.size
-    expect section.fillings_at(along) == Filling.all.filter(filling => toppings.any(each => {
+    expect section.layers_shown_at(along) == holes.size
+    expect section.fillings_shown_at(along) == Filling.all.filter(filling => toppings.any(each => {
       each.filling == filling and holes.any(hole => polygon.contains(each.outline, hole.home))
     }))
 
@@ -53,4 +54,18 @@ test "a cut along an edge shows the whole stack from one side of it" (steps: Lis
       )
     }
   }
+}
+
+test "the three ways to find crepe at a spot agree, except at an edge" {
+  // The crease goes through the chocolate, and leaves two layers on its left.
+  folded = Bundle(sample_crepe()).folded(Line.facing(0.0, -75.0))
+  (inside, covering, stacked, shown) =
+    each((0.002, 2, 2, 2), (0.0005, 2, 0, 2), (1e-7, 2, 0, 0), (-1e-7, 0, 0, 0))
+  spot = point(-75.0 - inside, 10.0)
+  section = Cut(folded, Pose(origin: spot))
+  expect folded.layers.count(layer => layer.covers(spot)) == covering
+  expect folded.fillings_covering(spot).has(:chocolate) == (covering > 0)
+  expect folded.stack_depth_at(spot) == stacked
+  expect section.layers_shown_at(0.0) == shown and shows_crepe_at(folded, spot) == (shown > 0)
+  expect section.fillings_shown_at(0.0).has(:chocolate) == (shown > 0)
 }

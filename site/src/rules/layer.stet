@@ -1,4 +1,14 @@
 // One flat part of a folded crepe, bounded by creases and by the rim.
+//
+// "Is there crepe at this spot?" has three answers. They only differ within `graze` of an edge,
+// where each leans the way that its job needs.
+//
+// - For what's there to be tasted, use `Layer.covers`. It goes right up to the edge, so that no
+//   filling is missed. `Bundle.fillings_covering` goes by it.
+// - For thickness, use `is_in_stack`. It leaves the edge out, so that no bite is given a layer that
+//   it lacks. `Bundle.stack_depth_at` goes by it.
+// - For the pin, use `cut.shows_crepe_at`. It looks a hair to one side, as the picture of the cut
+//   does, so that the two agree. `Cut.layers_shown_at` and `Cut.fillings_shown_at` look there too.
 import ../geometry/plane { Line, Point, Pose }
 import ../geometry/polygon
 import ./crepe { Morsel }
@@ -20,7 +30,9 @@ pub data Layer { outline: List<Point>, pose: Pose, morsels: List<Morsel> }
 // Whether the side that has the fillings is on top.
 pub fn Layer.is_face_up(self) -> Bool { not @pose.is_mirrored() }
 
+// On the very edge, rounding decides.
 pub fn Layer.covers(self, spot: Point) -> Bool { polygon.contains(@outline, spot) }
+
 pub fn Layer.position_of(self, morsel: Morsel) -> Point { @pose.to_world(morsel.home) }
 
 // The part of the flat crepe that this layer was.

@@ -18,7 +18,8 @@ pub data Probe { spot: Point, depth: Int, fillings: List<Filling> }
 // Whether a probe has just what's at its spot.
 spec fn Probe.is_true_of(self, folded: Bundle, fit: Fit) -> Bool {
   on_table = fit.pose.to_world(@spot)
-  @depth == folded.depth_at(on_table) and identical(@fillings, folded.fillings_at(on_table))
+  @depth == folded.stack_depth_at(on_table)
+    and identical(@fillings, folded.fillings_covering(on_table))
 }
 
 pub fn probes(folded: Bundle, fit: Fit) -> List<Probe> {
@@ -37,7 +38,11 @@ pub fn probes(folded: Bundle, fit: Fit) -> List<Probe> {
 
   spots.map(spot => {
     on_table = fit.pose.to_world(spot)
-    Probe { spot, depth: folded.depth_at(on_table), fillings: folded.fillings_at(on_table) }
+    Probe {
+      spot,
+      depth: folded.stack_depth_at(on_table),
+      fillings: folded.fillings_covering(on_table),
+    }
   })
 }
 

@@ -47,20 +47,20 @@ fn folded_order(number: Int, moves: [Move]) -> (Bundle, Review) {
 test "a stack that's too thick costs a star, though it's narrower than a morsel" {
   // Little Pip can manage seven layers.
   (folded, judged) = folded_order(6, [fold(246, 9), fold(6, -8), fold(83, -6)])
-  expect folded.depth_at(point(-9.0, -5.0)) == 8
+  expect folded.stack_depth_at(point(-9.0, -5.0)) == 8
   expect judged.tastes.last()?.bite.thickness() == 8 and judged.stars() == 2
 }
 
 test "a sliver of spread that lies between the morsels is tasted" {
   // The second bite has about 50 mm² of caramel.
   (folded, judged) = folded_order(7, [fold(139, 13), fold(341, 70), fold(82, 14), fold(36, -34)])
-  expect Cut(folded, Pose(origin: point(-18.0, -103.0))).fillings_at(0.0).has(:caramel)
+  expect Cut(folded, Pose(origin: point(-18.0, -103.0))).fillings_shown_at(0.0).has(:caramel)
   expect judged.tastes[1].missing.is_empty() and judged.stars() == 3
 }
 
 test "a bite that has a sliver of spread isn't dry" {
   (folded, judged) = folded_order(2, [fold(194, -2), fold(105, -1), fold(59, 1)])
-  expect Cut(folded, Pose(origin: point(98.0, -94.0))).fillings_at(0.0) == [:pistachio]
+  expect Cut(folded, Pose(origin: point(98.0, -94.0))).fillings_shown_at(0.0) == [:pistachio]
   expect judged.tastes[2].missing == [:strawberry] and not judged.tastes[2].is_dry
 }
 

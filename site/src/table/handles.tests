@@ -81,8 +81,8 @@ test "on any bundle, all of a crease is between its handles, and a small swing k
   ends = Handles(crease, folded)
   outward = (ends.end - ends.start) / ends.start.distance_to(ends.end)
   for beyond in [0.1, 5.0, 30.0] {
-    expect folded.depth_at(ends.end + outward * beyond) == 0
-    expect folded.depth_at(ends.start - outward * beyond) == 0
+    expect folded.stack_depth_at(ends.end + outward * beyond) == 0
+    expect folded.stack_depth_at(ends.start - outward * beyond) == 0
   }
 
   for (held, pivot) in [(ends.start, ends.end), (ends.end, ends.start)] {

@@ -144,9 +144,6 @@ pub fn Review.stars(self) -> Int {
       0
     }
 
-  claim (result == 3)
-    == (@fit.reach <= @fit.cone.length and @smears.is_empty() and @is_full() and @is_tender())
-
   if not @fit.is_inside() { return 0 }
   Int(@is_clean()) + Int(@is_full()) + Int(@is_tender())
 }

@@ -19,7 +19,7 @@ pub fn on_being_served(smears: [Smear]) -> Remark {
     return Remark { mood: :eager, text: "How neat! I can't wait." }
   }
 
-  outside = Filling.all.filter(filling => smears.any(smear => smear.filling == filling))
+  outside = mess.fillings_outside(smears)
   Remark { mood: :let_down, text: "What a mess! There's {listed(outside)} on the outside." }
 }
 

@@ -5,7 +5,9 @@ import random
 import ../counter/remarks { Mood }
 import ../geometry/camera { Camera }
 import ../geometry/plane { Point, Pose, point, polar }
+import ../rules/filling { Filling }
 import ../rules/meal { Meal }
+import ../rules/mess
 import ../rules/mouth
 import ../rules/order { Customer }
 import ./canvas { Sheet }
@@ -14,7 +16,6 @@ import ./customer
 import ./layers { Skin }
 import ./saucer
 import ./toppings
-import ../rules/filling { Filling }
 
 const face_center = Point { x: -105.0, y: -25.0 }
 pub const resting_tip = Point { x: 115.0, y: 100.0 }
@@ -174,8 +175,7 @@ fn hand(pen: CanvasRenderingContext2D, color: Str) {
 // A mess ends up on the customer's face.
 fn smudges(pen: CanvasRenderingContext2D, meal: Meal) {
   spots = [point(30.0, 50.0), point(-34.0, 44.0), point(6.0, 64.0), point(-46.0, 22.0)]
-  outside = meal.bundle.crepe.fillings()
-    .filter(filling => meal.review.smears.any(smear => smear.filling == filling))
+  outside = mess.fillings_outside(meal.review.smears)
   for i, filling in outside.first_items(spots.size) {
     color = toppings.colors_of(filling).body
     canvas.oval(pen, spots[i], point(11.0, 5.5), 25.0 - 50.0 * F64(i), color)

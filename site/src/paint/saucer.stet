@@ -34,11 +34,8 @@ pub fn place(position: Int, count: Int) -> Point {
 
 // Where the wad of the bite at `index` lies, which never changes during a meal.
 pub fn place_of(meal: Meal, index: Size) -> Point {
-  tastes = meal.review.tastes
-  place(
-    tastes[..index].count(taste => taste.is_too_thick),
-    tastes.count(taste => taste.is_too_thick),
-  )
+  wads = meal.wads_at_end()
+  place(wads.find(index) else panic("that bite is no wad"), wads.size)
 }
 
 // `in_hand` is a wad that's left out, since it's painted with the hand that brings it.

@@ -65,8 +65,7 @@ fn stages(flat: Crepe, moves: [Move]) -> List<Folding> {
       identical(stage.bundle.crepe, flat) and identical(stage.moves, moves[..count])
     }
 
-    next = made[at].after(move) catch _ { panic("this move has been made before") }
-    made.push(next)
+    made.push(made[at].after_again(move))
   }
 
   made

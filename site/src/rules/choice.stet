@@ -34,6 +34,8 @@ pub fn Choice.new(finished: Folding, at: Size) -> Choice? {
   }
 
   :fold(crease) = try finished.moves.get(at) else return none
+
+  // This holds one stage at a time, since keeping them all is slower when there are many moves.
   var stage = Folding(finished.bundle.crepe), before = stage, middles = List<F64>()
   for position, move in finished.moves {
     invariant identical(stage.moves, finished.moves[..position]) and middles.size == position
@@ -43,7 +45,7 @@ pub fn Choice.new(finished: Folding, at: Size) -> Choice? {
 
     if position == at { before = stage }
     middles.push(stage.bundle.spine().offset)
-    stage = stage.after(move) catch _ { panic("this move has been made before") }
+    stage = stage.after_again(move)
   }
 
   Choice { moves: finished.moves, at, crease, before, middles }

@@ -94,6 +94,11 @@ pub fn Folding.after(self, move: Move) -> Folding {
   Folding { bundle: moved(@bundle, move), moves: copy @moves + [move] }
 }
 
+// Makes a move that has been made on this very bundle before, and so can't be refused.
+pub fn Folding.after_again(self, move: Move) -> Folding {
+  @after(move) catch _ { panic("this move has been made before") }
+}
+
 // Turning the bundle over doesn't count as a fold.
 pub fn Folding.fold_count(self) -> Int { @moves.count(move => move is :fold(_)) }
 

@@ -77,8 +77,19 @@ pub fn Meal.wads(self) -> List<Size> {
   // The customer never leaves a bite that they'd have been delighted with, or one that's to come.
   claim every i in result { i < @bites_taken and not @review.tastes[i].is_perfect() }
 
+  wads_among(@tasted())
+}
+
+// The wads that there will be once it's finished.
+pub fn Meal.wads_at_end(self) -> List<Size> {
+  claim identical(result, @at_end().wads())
+
+  wads_among(@review.tastes)
+}
+
+fn wads_among(tastes: [Taste]) -> List<Size> {
   var found = List<Size>()
-  for i, taste in @tasted() {
+  for i, taste in tastes {
     if taste.is_too_thick { found.push(i) }
   }
 

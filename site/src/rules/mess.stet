@@ -149,6 +149,15 @@ fn cut_away(parts: [List<Point>], cover: [Line]) -> List<List<Point>> {
   if left.sum(polygon.area) < polygon.negligible_area { [] } else { left }
 }
 
+// The fillings that show on either side, in the order of the table.
+pub fn fillings_outside(found: [Smear]) -> List<Filling> {
+  claim every filling: Filling {
+    result.has(filling) == any smear in found { smear.filling == filling }
+  }
+
+  Filling.all.filter(filling => found.any(smear => smear.filling == filling))
+}
+
 // The fillings that show on one side, in the order of the table.
 pub fn fillings_on(side: Side, found: [Smear]) -> List<Filling> {
   claim every filling: Filling {

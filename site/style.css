@@ -8,12 +8,24 @@
   --wall: light-dark(#f8efdf, #1f1a16);
   --slate: #21484c;
   --chalk: #f8f1e2;
+  --gold-rgb: 246 196 83;
+  --gold: rgb(var(--gold-rgb));
+  --gold-wash: rgb(var(--gold-rgb) / 0.22);
+  --on-gold: #3a2408;
   --good: light-dark(#277a43, #7fd69a);
   --bad: light-dark(#bd3320, #ff9b87);
+
+  --awning-height: 20px;
+  --header-height: 48px; /* This is what its buttons and its padding come to. */
+  --bottom-margin: 16px;
 }
 
 body { background: var(--wall) }
 canvas { display: block; width: 100%; height: 100% }
+
+.stars { display: flex; gap: 0.08em; color: var(--border) }
+.stars svg { width: 1em; height: 1em; fill: currentColor; stroke-width: 1.5 }
+.stars .earned { color: #f2b01e }
 
 /* The stand has a striped awning, with a scalloped edge. */
 .stand { min-height: 100dvh; display: flex; flex-direction: column }
@@ -21,7 +33,7 @@ canvas { display: block; width: 100%; height: 100% }
 .stand::before {
   content: "";
   flex: none;
-  height: 20px;
+  height: var(--awning-height);
   background: repeating-linear-gradient(90deg, #c2412d 0 40px, #fffaf0 40px 80px);
   mask: radial-gradient(20px 14px at 20px 6px, #000 96%, #0000) 0 0 / 40px 20px,
     linear-gradient(#000 6px, #0000 6px);
@@ -30,21 +42,28 @@ canvas { display: block; width: 100%; height: 100% }
 .stand > header, .stand > main { width: 100%; max-width: 1440px; margin-inline: auto; padding-inline: 20px }
 .stand > header { display: flex; align-items: center; gap: 8px; padding-block: 6px 10px }
 .stand > header h1 { margin: 0 auto 0 0; font-size: 1.6rem; font-style: italic }
+.total { align-items: center; gap: 6px; margin-inline-end: 8px; color: var(--foreground); white-space: nowrap }
+.total svg { font-size: 1.25rem }
 
-.kitchen {
+/* Both screens have a table, with a column of panels beside it. */
+.kitchen, .eating {
   flex: 1;
   display: grid;
-  grid-template: "table ticket" auto "table forecast" 1fr "table cut" auto / minmax(0, 1fr) 420px;
+  grid-template: var(--rows) / minmax(0, 1fr) var(--panel-width, 420px);
   gap: 10px 16px;
-  padding-bottom: 16px;
+  padding-bottom: var(--bottom-margin);
 }
+
+.kitchen { --rows: "table ticket" auto "table forecast" 1fr "table cut" auto; --moves-height: 52px }
+.eating { --rows: "table notes" auto "table map" 1fr; --moves-height: 0px }
 
 /* The table. Its size never depends on any text, so the crepe can't shift in the middle of a drag. */
 .table {
+  --rest-of-window: calc(100dvh - var(--awning-height) - var(--header-height) - var(--bottom-margin));
   grid-area: table;
   position: sticky;
   top: 8px;
-  height: max(100dvh - 84px, 460px);
+  height: max(var(--rest-of-window), 460px);
   display: flex;
   flex-direction: column;
   border-radius: 18px;
@@ -59,7 +78,7 @@ canvas { display: block; width: 100%; height: 100% }
 #table.holding { cursor: grabbing }
 
 /* The moves keep to one row, which scrolls sideways. */
-.moves { flex: none; display: flex; align-items: center; gap: 4px; height: 52px; padding-inline: 10px; background: rgb(0 0 0 / 0.22); outline: none }
+.moves { flex: none; display: flex; align-items: center; gap: 4px; height: var(--moves-height); padding-inline: 10px; background: rgb(0 0 0 / 0.22); outline: none }
 .moves p { margin: 0 auto; font-size: 0.85rem; opacity: 0.75 }
 
 .moves ol {
@@ -81,7 +100,7 @@ canvas { display: block; width: 100%; height: 100% }
 .moves li:has(> svg) { padding-inline: 4px; opacity: 0.75 }
 .moves button { flex: none; min-height: 38px; padding-inline: 10px; color: var(--chalk); background: rgb(255 255 255 / 0.12); border-color: transparent; box-shadow: none; outline-offset: -3px }
 .moves button:hover { background: rgb(255 255 255 / 0.22) }
-.moves button[aria-pressed="true"] { color: #3a2408; background: #f6c453; outline-color: #3a2408 }
+.moves button[aria-pressed="true"] { color: var(--on-gold); background: var(--gold); outline-color: var(--on-gold) }
 .moves > button { padding-inline: 8px; font-size: 0.85rem; background: none; box-shadow: inset 0 0 0 1px rgb(255 255 255 / 0.45) }
 
 .advice {
@@ -95,10 +114,15 @@ canvas { display: block; width: 100%; height: 100% }
 }
 
 .tools { display: flex; align-items: center; gap: 4px; padding: 10px; background: rgb(0 0 0 / 0.22) }
-.tool { color: var(--chalk); background: none; border-color: transparent; box-shadow: none; padding-inline: 10px }
+.tool { color: var(--chalk); background: none; border-color: transparent; box-shadow: none; padding-inline: var(--tool-padding, 10px) }
 .tool:hover:enabled, .tool[aria-pressed="true"] { background: rgb(255 255 255 / 0.14) }
 .tool:disabled { opacity: 0.4 }
 .table :focus-visible { outline-color: var(--chalk) }
+
+.serve { padding-inline: 20px; font-size: 1rem; font-weight: 600; color: var(--on-gold); background: var(--gold); border-color: transparent }
+.serve:hover:enabled { background: #ffd572 }
+.serve:disabled { color: var(--chalk); background: rgb(255 255 255 / 0.12); opacity: 0.55 }
+.tools .end { margin-inline-start: auto }
 
 /* The panels beside it */
 .panel {
@@ -138,6 +162,12 @@ canvas { display: block; width: 100%; height: 100% }
 .goals small { text-align: end; line-height: 1.15; font-size: 0.8rem; color: inherit }
 .goals span { color: var(--foreground) }
 .ticket .goals { border-top: 1px dashed var(--border); padding-top: 8px }
+
+/* A list that's short of room calls itself `stacked-goals`, which puts each detail under its goal. */
+@container stacked-goals (min-width: 0) {
+  .goals li { grid-template-columns: auto 1fr; gap: 0 6px }
+  .goals small { grid-column: 2; text-align: start }
+}
 
 /* A mess often takes two lines to describe. */
 .ticket .goals li:nth-child(2) { min-height: 1.9rem; margin-block: -4px }
@@ -179,19 +209,6 @@ canvas { display: block; width: 100%; height: 100% }
 .cut-controls input { accent-color: #1f97cc; min-height: 0 }
 
 /* The counter */
-.eating {
-  flex: 1;
-  display: grid;
-  grid-template: "table notes" auto "table map" 1fr / minmax(0, 1fr) 420px;
-  gap: 10px 16px;
-  padding-bottom: 16px;
-}
-
-.serve { padding-inline: 20px; font-size: 1rem; font-weight: 600; color: #3a2408; background: #f6c453; border-color: transparent }
-.serve:hover:enabled { background: #ffd572 }
-.serve:disabled { color: var(--chalk); background: rgb(255 255 255 / 0.12); opacity: 0.55 }
-.tools .end { margin-inline-start: auto }
-
 /* A millimeter of the scene, as `framing` in eating.stet has it. */
 .counter .board { container-type: size; --mm: min(100cqw / 460, 100cqh / 360) }
 
@@ -232,7 +249,7 @@ canvas { display: block; width: 100%; height: 100% }
   text-align: start;
 }
 
-.notes .bites button:is(:hover, [aria-pressed="true"]) { background: rgb(246 196 83 / 0.22) }
+.notes .bites button:is(:hover, [aria-pressed="true"]) { background: var(--gold-wash) }
 .notes .said { font-size: 0.875rem }
 .notes small { flex: none }
 .notes .left-over { display: block; font-style: italic }
@@ -256,10 +273,6 @@ canvas { display: block; width: 100%; height: 100% }
 .verdict .goals { gap: 6px }
 .verdict .stars { justify-content: center; font-size: 3rem }
 
-.stars { display: flex; gap: 0.08em; color: var(--border) }
-.stars svg { width: 1em; height: 1em; fill: currentColor; stroke-width: 1.5 }
-.stars .earned { color: #f2b01e }
-
 @media (prefers-reduced-motion: no-preference) {
   .verdict .earned { animation: pop 0.45s backwards }
   .verdict .earned:nth-child(2) { animation-delay: 0.18s }
@@ -272,9 +285,6 @@ canvas { display: block; width: 100%; height: 100% }
 }
 
 /* The dialogs */
-.total { align-items: center; gap: 6px; margin-inline-end: 8px; color: var(--foreground); white-space: nowrap }
-.total svg { font-size: 1.25rem }
-
 dialog > header { display: flex; align-items: center; justify-content: space-between }
 dialog h2 { margin: 0; font: italic 700 1.5rem var(--font-heading) }
 
@@ -284,7 +294,7 @@ dialog.titled { width: min(780px, 100vw - 24px); max-width: none }
 .make-one-up { width: 100%; margin-top: 8px }
 
 .order-card { display: grid; justify-items: center; gap: 3px; width: 100%; padding: 10px 6px; border-radius: 14px; text-align: center }
-.order-card:hover, .order-card[aria-current="true"] { background: rgb(246 196 83 / 0.22) }
+.order-card:hover, .order-card[aria-current="true"] { background: var(--gold-wash) }
 .order-card canvas { width: 120px; height: 120px }
 .order-card b { font: 700 1.05rem var(--font-heading) }
 .order-card small { color: var(--muted-foreground) }
@@ -294,62 +304,84 @@ dialog.titled { width: min(780px, 100vw - 24px); max-width: none }
 .help p { margin: 0 0 14px; font-size: 1rem }
 .help .shortcuts { flex: 0 0 250px; margin: 0; font-size: 0.85rem }
 
-/* Where the table is narrow, each tool's name goes under its icon. */
+/*
+ * Smaller screens. Several of these blocks can apply at once, but each only overrides the rules
+ * above, and never another block. So their order doesn't matter.
+ */
+
+/* Where the table is narrow, each tool's name goes under its icon, and the verdict shrinks. */
 @media (max-width: 1160px) {
   .kitchen .tools { gap: 0; padding: 6px }
-  .kitchen .tool { flex-direction: column; gap: 2px; height: auto; padding: 5px 9px; font-size: 0.7rem; white-space: nowrap }
-  .counter .verdict { gap: 6px; padding: 10px; font-size: 0.8rem }
-  .verdict .goals li { grid-template-columns: auto 1fr; gap: 0 6px }
-  .verdict .goals small { grid-column: 2; text-align: start }
+  .kitchen .tool { flex-direction: column; gap: 2px; height: auto; padding: 5px var(--tool-padding, 9px); font-size: 0.7rem; white-space: nowrap }
+  .verdict { gap: 6px; padding: 10px; font-size: 0.8rem }
+  .verdict .goals { container: stacked-goals / inline-size }
   .verdict .stars { font-size: 2rem }
 }
 
-/* On a phone, the panels go under the table. */
+/* On a phone or a tablet, the panels go under the table. */
 @media (max-width: 880px) {
   .stand > header, .stand > main { padding-inline: 10px }
   .stand > header h1 { font-size: clamp(1.05rem, 4.6vw, 1.6rem); line-height: 1.1 }
-  .kitchen { grid-template: "table" "ticket" "forecast" "cut" / minmax(0, 1fr); align-content: start }
-  .eating { grid-template: "table" "notes" "map" / minmax(0, 1fr); align-content: start }
-  .table { position: static; height: clamp(340px, 100dvh - 84px, min(100vw + 90px, 640px)) }
-  .kitchen .table { height: clamp(340px, 100dvh - 84px, min(100vw + 142px, 692px)) }
   .origins .picture { min-height: 280px }
   .verdict { bottom: calc(12 * var(--mm)) }
 
-  /* While a fold is chosen, the goals come first on the ticket, and the table leaves them room. */
-  .adjusting .table { height: clamp(300px, 100svh - 176px, min(100vw + 142px, 692px)); scroll-margin-block: 6px 170px }
-  .adjusting .ticket .goals { order: -1; border-top: 0; padding-top: 0; border-bottom: 1px dashed var(--border); padding-bottom: 8px }
+  /* The advice and the tools take about 90px, so this leaves a square picture, up to 550px across. */
+  .table { --tallest: calc(min(100vw, 550px) + 90px + var(--moves-height)); order: -1 }
+  main:not(.adjusting) { display: flex; flex-direction: column }
+  main:not(.adjusting) .table { position: static; height: clamp(340px, var(--rest-of-window), var(--tallest)) }
+
+  /* Upright, while a fold is chosen, the goals come first on the ticket, right under the table. */
+  @media not ((max-height: 520px) and (min-width: 560px)) {
+    .adjusting { display: flex; flex-direction: column }
+    .adjusting .ticket .goals { order: -1; border-top: 0; padding-top: 0; border-bottom: 1px dashed var(--border); padding-bottom: 8px }
+
+    /* The table leaves a margin above it, and room below for the goals with a long report of a mess. */
+    .adjusting .table {
+      --above: 6px;
+      --below: 170px;
+      position: static;
+      height: clamp(300px, 100svh - var(--above) - var(--below), var(--tallest));
+      scroll-margin-block: var(--above) var(--below);
+    }
+  }
+
+  /* On its side, a phone has the verdict spread out, so that it stays under the closing remark. */
+  @media (max-height: 520px) and (min-width: 560px) {
+    .verdict { right: auto; left: calc(50cqw + 6 * var(--mm)); width: min(50cqw - 14 * var(--mm), 320px) }
+  }
 }
 
-/* A phone that's on its side only has room for them beside the table. */
+/* While a fold is chosen on a phone that's on its side, the goals only fit beside the table. */
 @media (max-height: 520px) and (min-width: 560px) {
-  .kitchen.adjusting { grid-template: "table ticket" auto "table forecast" 1fr "table cut" auto / minmax(0, 1fr) minmax(200px, 36%) }
-  .adjusting .table { position: static; height: max(100svh - 16px, 260px); scroll-margin: 8px }
+  .adjusting { --panel-width: minmax(200px, 36%) }
+  .adjusting .table { --margin: 8px; position: static; height: max(100svh - 2 * var(--margin), 260px); scroll-margin: var(--margin) }
   .adjusting .advice { font-size: 0.85rem }
-  .adjusting .tool { flex: auto; min-width: 0; padding-inline: 0 }
+  .adjusting .tool { --tool-padding: 0; flex: auto; min-width: 0 }
   .adjusting .serve { padding-inline: 10px }
   .adjusting .serve svg { display: none }
-  .adjusting .ticket .goals { order: -1; border: 0; padding: 0 }
-  .adjusting .goals li { grid-template-columns: auto 1fr; gap: 0 6px }
-  .adjusting .goals small { grid-column: 2; text-align: start }
+  .adjusting .ticket .goals { container: stacked-goals / inline-size; order: -1; border: 0; padding: 0 }
   .adjusting .ticket .goals li:nth-child(2) { margin-block: 0 }
   .adjusting .forecast { grid-template: 160px auto / minmax(0, 1fr) }
   .adjusting .cut-controls { flex-wrap: wrap }
 }
 
-/* There the verdict spreads sideways too, so that it stays under the closing remark. */
-@media (max-height: 520px) and (min-width: 560px) and (max-width: 880px) {
-  .verdict { right: auto; left: calc(50cqw + 6 * var(--mm)); width: min(50cqw - 14 * var(--mm), 320px) }
-}
-
+/* An upright phone has no width to spare. */
 @media (max-width: 480px) {
   .total { display: none }
   .advice { font-size: 0.9rem }
-  /* This has room for two lines, so that the cut doesn't jump about as the pin moves. */
-  .cut h2 { min-height: 2.2lh }
-  .kitchen .tool { flex: auto; min-width: 0; padding-inline: 0 }
+  .kitchen .tool { --tool-padding: 0; flex: auto; min-width: 0 }
   .kitchen .serve { padding-inline: 12px; margin-inline-start: 4px }
   .kitchen .serve svg { display: none }
   .verdict { width: calc(235 * var(--mm)) }
-  .board:has(.verdict) .speech { bottom: max(290 * var(--mm), 268px) }
   .verdict :is(p, .goals small) { font-size: 0.75rem }
+
+  /* This has room for two lines, so that the cut doesn't jump about as the pin moves. */
+  .cut h2 { min-height: 2.2lh }
+
+  /* The closing remark clears the verdict, which was measured at 320px wide with a long report. */
+  .board:has(.verdict) .speech {
+    --verdict-height: 252px;
+    --clearance: 16px;
+    bottom: max(290 * var(--mm), var(--verdict-height) + var(--clearance));
+  }
 }

@@ -1,198 +1,243 @@
 # Something in Every Bite
 
-A folding puzzle. The cook has put the chocolate on one side, the banana on another and the cream in
-a corner. Fold the crepe along any lines you like, so that it fits its paper cone and every bite has
-every filling. Then watch a customer eat it. There are eight orders, and after those the cook makes
-up more.
+This is a folding puzzle for the browser. The cook has put the chocolate on one side of a crepe, the
+banana on another and the cream in a corner. You fold it along any lines you like, so that it fits
+its paper cone and every bite has every filling. Then you watch a customer eat it.
 
-It's a web page written in Stet, and drawn on 2D canvases. Stet's pages are experimental, and this
-one has only been tried in Chromium.
+The game always keeps the four rules of its brief, SPEC.md:
 
-    stet run --watch    # serves it at http://127.0.0.1:8080
-    stet test           # runs the tests, which need Node 22.15 or later and Chromium
-    stet prove          # proves the claims
-    stet release        # writes the site to site/dist
+1. Folding never creates or loses crepe or filling.
+2. Each piece of fruit is eaten exactly once.
+3. A bite is judged on all the layers inside it.
+4. Filling on an outside face is always reported as a mess.
+
+## Run it, and serve an order
+
+You need Stet and Node 22.15 or later. Stet's pages are experimental, and this one has only been
+tried in Chromium.
+
+    stet run --watch
+
+1. Open http://127.0.0.1:8080. On a first visit, the order is The Usual, for Odile. The panel beside
+   the crepe is her ticket, and it says that the open crepe is "26.4 cm too long".
+2. Press **Hint** three times, which makes the chef's three folds. The ticket now says "it fits",
+   "clean", "6 of 6" and "8 at the thickest".
+3. Press **Serve**. Odile takes six bites, and eats all 13 pieces of banana. The verdict is three
+   stars, and she says "Something in every bite. I'll be back tomorrow!"
+
+`stet prove` proves the claims, `stet test` runs the tests, which need Chromium, and `stet release`
+writes the site to site/dist.
 
 ## How to play
 
 - **Fold** by dragging any part of the crepe to where it should land. Or start beside it and draw a
   line across, and the smaller side folds over. The panels follow your drag.
-- **Adjust** a fold by choosing it in the list above the crepe. Drag its crease to slide it, drag a
-  handle to swing it, or remove it. The later moves are made again, and the panels follow.
+- **Adjust** a fold by choosing it in the list above the crepe. Slide it, swing it or remove it, and
+  the later moves are made again.
 - **Look inside** by pointing at a spot. The cut shows every layer along a line through it, at any
-  angle, and a click or a tap pins it.
-- **Serve** it once it fits. There's a star for no filling outside, one for every filling in every
-  bite, and one for no bite that's too thick for that customer.
-- **Hint** makes the chef's next fold. The `?` button lists the keys, which can play the whole game.
+  angle, and a click or a tap pins it there.
+- **Serve** the folded crepe, or *bundle*, once it fits. You earn a star for no filling outside, one
+  for every filling in every bite, and one for no bite that's too thick for that customer.
 
-## Adjusting a fold
+There are eight orders, and after those the cook makes up more. Hints cost no stars. The `?` button
+lists the keys, which can play the whole game.
 
-- The table lists the moves in order. Choosing a fold shows the bundle as it was just before it, with
-  its crease and the side that lifts, and changes nothing. The ticket, the cone and the cut still
-  describe the finished bundle, so pointing at the table doesn't move the cut meanwhile.
+## What is proved, and what is only tested
+
+The proofs count *morsels*. There are 3,000 of batter, each about 5 mm across, one more wherever a
+spread covers one of those, and one at the center of each piece of fruit. Each layer also has an
+outline, which is what's drawn, cut and checked for mess. A narrow stack or a sliver of filling can
+lie between morsels, so each bite is also *probed* where it's deepest, and in each topping it
+reaches.
+
+This much is proved of the brief's four rules:
+
+1. After any folds and turns, the layers have exactly the morsels that were cooked. That the
+   outlines keep their area, and that each morsel stays inside its own, is only tested.
+2. A meal's bites have each morsel exactly once, and no bite is skipped or taken twice. The count of
+   fruit eaten has every piece of every bite so far.
+3. A bite takes every morsel that's left within its mouth, on any layer, and only the last takes any
+   from outside it. It lacks a filling just when none of its morsels or probes has it, and it's too
+   thick just when the layers counted at one of them are over the customer's limit. That those
+   layers are a real stack, and that the probes find the deepest one and every filling, is only
+   tested.
+4. The mess is just the filling that no layer covers, on the side that it faces. Any mess costs a
+   star, is a cross on the ticket and disappoints the customer. Which way a layer faces is only
+   tested.
+
+The detailed rules below say what else is proved, and everything else is only tested. That includes
+all the geometry, such as dividing outlines and finding what's at a spot. It also includes all that
+the page does, such as drawing, dragging, wording, saving and going from order to order. The proofs
+don't rule out a panic.
+
+The tests compare layers, cuts, messes, bites, the fit and adjusted folds with separate slow models,
+on up to six generated moves. Page tests play by mouse, keys and touch, on five sizes of phone, with
+damaged and full storage, and read back the figures and some pixels. Random sessions, in up to five
+tabs, are compared with plain models.
+
+## Known limits
+
+- At 480 x 320 or smaller, the closing remark is cut off. At 320 wide, so is the edge of Next order.
+  At 932 x 400, the tools are below the first screen.
+- The notice that storage is full can cover Skip to the end, until it's dismissed.
+- The letter keys don't work with a Russian layout.
+
+## The rules in detail
+
+### At the table
+
+- A fold takes all the layers on one side of its line, and lays them on top. Crepe has no thickness
+  when it's folded. To fold under, turn the bundle over first, which doesn't count as a fold.
+- A press within 7 mm of the crepe takes hold of it, and one that's farther off draws a line.
+- A fold is refused just when one side has no layers, or it would leave over 128 flat parts.
+- An arrow takes the pin 3 mm whenever the bundle reaches more than that far past it. If that's off
+  the crepe, the pin also goes sideways, no more than it needs to stay on, give or take 0.1 mm. So
+  the arrows can take it to within a step of every tip.
+- The X-ray shows each hidden spread as an outline and dots, in its color on the ticket, and no
+  spread's dots cover another's. Only a mess has stripes, and the X-ray washes one underneath in
+  pink.
+- When the finished bundle would earn more stars turned over, the advice says so, unless there's a
+  refusal to explain or the panels are following a drag. When a clean bundle fits but has bad bites,
+  the advice is to serve it or to adjust a fold.
+
+It's proved when a fold is refused, that each morsel goes with its side of the crease, and that a
+layer is only left whole if it's all on one side, to within 0.001 mm. It's also proved that an
+arrow's step onto the crepe is taken exactly, and that the advice is given the turned bundle's true
+stars. That the pin never leaves the crepe is checked on every call.
+
+### Adjusting a fold
+
+- Choosing a fold shows the bundle as it was just before it, with its crease and the side that
+  lifts. The panels still describe the finished bundle, so pointing doesn't move the cut meanwhile.
+  Only the finished bundle is ever served, scored or kept.
 - Dragging the crease, anywhere along its line, slides it. Dragging a handle swings it about the
-  other one, and the same side still lifts. The handles are where the crease leaves the bundle, or
-  60 mm apart if it's shorter than that. A drag that starts elsewhere does nothing, and nor does a
-  press that moves under 3 pixels.
+  other one, and the same side still lifts. The handles are where the crease leaves the bundle, but
+  at least 60 mm apart. Any other drag does nothing, and nor does a press that moves under 3 pixels.
 - The keys choose a fold, slide it 1 mm, swing it 1° about its middle, and remove it.
 - Later creases keep their lines on the table. If the bundle now lands elsewhere when it's turned
   over, the creases after that turn shift with it.
-- If the fold or a later one would miss the crepe or leave over 128 parts, the whole change is
-  refused, and the fold stays chosen. The advice names the first such fold, by the number that it has
-  in the list, and does so during a drag too.
-- Each drag, key press or removal that changes something is one step for Undo and Redo. A refused or
-  canceled one is no step. A key that's held down goes on sliding or swinging, and is one press.
-  Undo remembers 100 steps, or as many as it had when the order was opened, if that's more.
-- Adjusting adds nothing to the count of folds, and removing takes one off.
-- Done, Escape and Remove show the finished bundle again, though Escape in a drag only cancels that.
-  Turn over, Unfold, Hint, Fold along the cut and Serve leave too, and act on the finished bundle.
-  Undo and Redo leave unless they take back or repeat a slide or swing of the chosen fold. The key of
-  a tool that's disabled doesn't leave. After a reload or a choice of order, no fold is chosen.
-- A chef's fold that has been moved is the player's own, unless it's put back exactly.
-- What's served, scored and kept is always the finished bundle.
-- The list keeps to one row, which scrolls. On a phone, choosing a fold puts the goals right under
-  the table, or beside it if the phone is on its side, and scrolls to show both.
+- If that fold or a later one would be refused, the whole change is, and the fold stays chosen. The
+  advice names the first such fold by its number in the list, even during a drag.
+- Adjusting adds nothing to the count of folds, and removing takes one off. A chef's fold that has
+  been moved is the player's own, unless it's put back exactly.
+- Done, Escape, Remove, a reload and a choice of order all stop the adjusting, though Escape in a
+  drag only cancels that. So do Turn over, Unfold, Hint, Fold along the cut and Serve, which act on
+  the finished bundle. Undo and Redo do too, unless their step slid or swung the chosen fold. The
+  key of a disabled tool doesn't.
+- The list shows the moves in order, in one row that scrolls. On a phone, choosing a fold puts the
+  goals right under the table, or beside it if the phone is on its side, and scrolls to show both.
 
-## The saucer
+It's proved that an adjusted bundle is the one that its moves make, and that the one shown for a
+chosen fold is the one that the earlier moves make. A change provably keeps the earlier moves, the
+order and direction of the later ones, and their very lines up to the first turn. With no later
+turn, it's never refused if its moves could be made by hand. Shifts after a turn are only tested.
 
-- A bite that's too thick for the customer is torn off by hand and put on a saucer, unchewed. One
-  that's exactly at their limit is chewed. The bites and the stars are the same either way. A meal has
-  at most seven bites, and the saucer has room for them all.
-- Each piece of fruit whose center is in the wad is picked out and eaten first. The tally counts it
-  at that bite, and the notes say how many were picked out.
-- Each serving starts with no saucer, and it appears with the first wad. Each wad shows its bite's
-  number, and stays through the verdict. They cover neither the face, the remark nor the verdict, on
-  a phone too. The picture's description says how many there are, if there are any.
-- The bite keeps its row in the notes, marked "on the saucer", and can be picked like any other. Its
-  remark gives the layers and whatever it lacks, and doesn't speak of chewing or of a mouthful.
+### Undo and Hint
+
+- Each drag, key press or removal that changes the bundle is one step for Undo and Redo, and a key
+  that's held down to slide or swing is one press. A refused or canceled change is no step.
+- Undo remembers 100 steps, or as many as it had when the order was opened, if that's more. On
+  coming back to an order, it takes the moves back one at a time, and there's nothing to redo.
+- Hint makes the chef's next fold. If you've gone another way, it starts again from the open crepe,
+  and the order keeps the bundle that it replaced. On coming back, Undo goes through the present
+  moves, then to that bundle, and then through its moves. Only the latest such bundle is kept, and
+  only until the list of moves is emptied. Undo and Redo restore what was kept at their step.
+
+It's proved that a fresh start puts the bundle aside, that other changes carry it along until the
+list is empty, and that the steps worked out on coming back go through both bundles. That Hint and
+Undo use these is only tested.
+
+### The cone, the bites and the stars
+
+- The bundle goes into the cone whichever way sinks deepest, give or take 3 mm to stand straighter.
+  It fits whenever some way does, though a way with under 0.1 mm to spare can be missed.
+- Bites are circles 86 mm across, taken in rows from the top, and a meal has at most seven. One with
+  less than a twentieth of the batter, which is 35 cm², is a nibble. It's judged as part of the next
+  bite, or else of the last, so a dry nibble costs no star by itself.
+- A bite has a filling if any of it is inside, on any layer, even part of a piece that a crease has
+  carried away from the rest. The tally counts each piece at the bite that has its center.
+- A bite is as thick as its deepest stack. Layers that only meet at their edges, or overlap by under
+  0.002 mm, are no stack. A stack or a filling under 0.02 mm wide in a bite may be taken for
+  rounding.
+- It's no mess if under 0.01 mm² of a topping shows on a layer, or if it only shows edge-on.
+
+It's proved that a bundle can be served just when it's said to fit, and that every corner is then
+within the cone's length of its tip. If it goes in at any whole degree, or at another angle that's
+tried, it's said to fit, and sits at most 3 mm higher than there. That no corner goes through the
+cone's sides is only tested. It's also proved that no bite of several is a nibble, and that a bundle
+earns a star for each goal that it meets, or none if it doesn't fit.
+
+### At the counter
+
+- A bite with neither fault delights the customer. Their praise says that there was only a whisper
+  of each spread that's thin, and of each fruit that has no center in the bite. It only implies that
+  the earlier bites were good if there were some, and none lacked a filling or was too thick.
+- A bite that's over the customer's limit is a *wad*, and is torn off by hand and put on a saucer,
+  unchewed. One that's exactly at the limit is chewed. Each piece of fruit whose center is in a wad
+  is picked out and eaten first. The tally counts it at that bite, and the notes say how many.
+- The saucer appears with a meal's first wad, and has room for them all. Each wad shows its bite's
+  number, stays through the verdict, and covers neither the face, the remark nor the verdict. The
+  picture's description says how many there are, if there are any.
+- A wad's row in the notes is marked "on the saucer", and can be picked to see where it came from.
+  Its remark gives the layers and whatever it lacks, and doesn't speak of chewing or of a mouthful.
 - If every bite was too thick, the closing remark is "I couldn't bite through any of it.", whatever
   the stars.
-- A meal ends the same way whether it's watched or skipped.
+- A meal ends the same way whether it's watched or skipped. For one second after it ends by itself,
+  Next order ignores presses, by pointer or by key, even one that's let go later. After Skip to the
+  end, there's no such wait.
 
-## What's kept
+It's proved which bites delight, which are wads, when that closing remark is made, and that skipping
+gives the very same meal. The rule on earlier bites is proved for the compliments that are marked as
+looking back. That the right ones are marked is only tested.
 
-The browser keeps your best score on each order, and your work.
+### Orders, and what's kept
 
-- Each order keeps its own folds and turns, as they stand after every move, adjustment, Undo, Redo,
-  Unfold or Hint. An unfinished drag isn't kept, and serving doesn't clear them.
-- Coming back to an order shows that bundle. Undo then takes its moves back one at a time, and
-  there's nothing to redo.
-- When Hint starts again from the open crepe, the order keeps the bundle that it replaced. On coming
-  back, undoing the first of the present moves gives that bundle, and Undo goes on through its moves.
-  An order keeps just the latest such bundle, and only until its list of moves is emptied, by Unfold
-  or by removing the last one. Undo and Redo restore what was kept at their step.
+- The browser keeps your best score on each order, which is the most stars, and then the fewest
+  folds. A score counts from the moment of serving, for that order, however the meal is left.
+- Each order keeps its own moves as they stand after every step, and serving doesn't clear them. An
+  unfinished drag isn't kept.
+- Only the cook's latest made-up order is kept, with its folds, and Orders offers it without stars.
+  Once the menu has run out, Next order opens it, and only makes up another if none is kept or if
+  that very one was just served.
 - A reload opens the order that the tab was showing, even one with three stars or one that was never
-  chosen or folded there, and never resumes a meal. A made-up order that another tab has replaced
-  gives way to the new one.
-- A new tab opens the order that was last chosen or changed in any tab, and merely opening or
-  reloading a tab is neither. If none was kept, it's the first that lacks three stars.
-- The cook's latest made-up order is kept too, with its folds, and Orders offers it, without stars.
-  Only making up another replaces it. If another tab does that, it can still be finished, but its
-  folds are no longer kept.
-- Once the menu has run out, Next order opens the kept made-up order, with its folds. It makes up
-  another only if none is kept, or if the kept one is the very order that was just served.
-- With two tabs, the later change to an order is the one that's kept. Neither touches the other's
-  folds on a different order. A table doesn't follow the other tab's changes while it's in view.
-- Kept folds that can't be read or made give that order's open crepe, and harm nothing else. If
-  it's only the replaced bundle that can't be made, the present one still opens.
+  chosen there, and never resumes a meal. A new tab opens the order that was last chosen or changed
+  in any tab, which opening or reloading doesn't count as, or else the first that lacks three stars.
+- With two tabs, the later change to an order is kept, and other orders aren't touched. A table
+  doesn't follow the other tab while it's in view. If another tab replaces its made-up order, that
+  can still be finished, but its folds are no longer kept, and a reload opens the new one.
+- Kept folds that can't be read or made give that order's open crepe, and harm nothing else. If it's
+  only the bundle that Hint replaced that can't be made, the present one still opens.
 - If the browser won't save, the game still plays, and folds last until the page is reloaded.
 
-## The rules that it keeps
-
-The crepe is divided into *morsels*: 3,000 of batter, each about 5 mm across, one more wherever a
-spread covers one of those, and one for each piece of fruit. Each layer has its morsels, which are
-what's eaten, and an outline, which is what's drawn, cut and checked for mess. A narrow stack, a
-sliver of spread or part of a piece can lie between morsels, so each bite is also *probed* where its
-outlines are deepest, and in each part of a topping that it reaches.
-
-The proofs leave two things to the tests, for every rule:
-
-- **The geometry.** That's dividing, mirroring, cutting and measuring outlines, where a morsel lands,
-  and which layers and toppings are at a spot or within a mouth.
-- **The page.** That's all the drawing and dragging, when it saves and loads, when a score counts,
-  when Next order takes a press, and which order that opens.
-
-The proofs don't rule out a panic, either.
-
-| Rule | Proved | Only tested |
-|-|-|-|
-| Folding never creates or loses crepe or filling. | A spread starts with one morsel for each morsel of batter that it covers. After any folds and turns, the layers have exactly the morsels that were cooked. | That the batter's morsels cover the crepe, that the outlines keep their area, and that each morsel stays inside its layer's outline. |
-| A fold can be along any line. | A fold is refused just when one side has no layers, or it would leave over 128. A layer is only left whole if it's all on one side, to within 0.001 mm. When it's divided, each morsel goes with the side that it's on. | Which side lifts, and the order of the layers. |
-| Each piece is eaten exactly once. | Each piece is one morsel, at its center, and a meal's bites have each morsel exactly once. No bite is skipped or taken twice. The count of fruit eaten has every piece of every bite so far, chewed or picked out of a wad. | That the page takes every bite, and shows that count. |
-| A bite is judged on all the layers inside it. | A bite takes every morsel that's left within its mouth, on any layer, and only the last bite can take any from outside it. If there are several bites, each has a twentieth of the batter or more. A probe finds every filling at its spot, on any layer. A filling is called missing just when no morsel or probe of the bite has it. A bite is too thick just when the layers counted at one of its morsels or probes are over that customer's limit. The customer is delighted with a bite just when it has neither fault. | That the layers counted are a real stack, and that the probes are put where they find the deepest one and every filling. That the mouths reach the whole cone, and that only nibbles are joined to other bites. The words of a remark. |
-| A wad goes on the saucer just when its bite is too thick, and only once. | A meal starts with no wads. Its wads are just the bites so far that were judged too thick, each once. The closing remark is "I couldn't bite through any of it." just when every bite was. | That the picture, its description and the notes show those wads, and that they aren't chewed. Their numbers, that they cover nothing, and the words of their remarks. |
-| A meal ends the same way, watched or skipped. | Skipping after any number of bites gives the very same meal as taking them all, and neither changes the bites or the stars. | That the page then shows the same, even if a wad was on its way. |
-| Filling on an outside face is always reported as a mess. | The mess is just the filling that no layer covers, on the side that it faces. That always includes a filling that faces out from the top or the bottom layer. A topping is let off on a layer where under 0.01 mm² of it shows. Any mess costs a star, is a cross on the ticket, and disappoints the customer. | Which way a layer faces. The words, stripes and rings that report a mess. |
-| Only a bundle that fits is served. | No meal starts unless every corner of every layer is within the cone's length of its tip. | That no corner goes through the cone's sides. |
-| A bundle that fits can be served. | The cone is tried at every whole degree, and at some angles between. If the bundle goes in at any of those, it's said to fit, and sits at most 3 mm higher than it does there. A meal can start with any bundle that's said to fit. | How deep it goes at one angle, and that the search comes within 0.1 mm of the best angle of all. |
-| The arrows take the pin into any part of a bundle, and never off it. | A step that the cut finds to be on the crepe is taken exactly. That no step ends off the crepe is checked on every call, by the same cut. | That the pin moves whenever the bundle reaches far enough, how far sideways it goes, and that it gets to within a step of every tip. |
-| Each goal earns a star. | A bundle that fits earns a star for each of the three goals that it meets, and one that doesn't fit earns none. When the advice weighs turning over, it counts the turned bundle's stars. | When the advice says to turn over. |
-| Your best score is kept. | A new score never lowers an order's stars, or changes another order's score. Of two tries with the same stars, the fewer folds are kept. | Which count of folds is kept when the two tries have different stars. |
-| Praise is true of the earlier bites. | A compliment that's marked as looking back, such as "It's all here again!", is only chosen if there were earlier bites, and none lacked a filling or was too thick. | That the right compliments are marked, and that the choice is given all the earlier bites. |
-| A bundle that you come back to is the one that you left. | Making a bundle's moves again on its crepe gives the very same bundle. | Writing the moves as text and reading them back, and that a made-up order comes back the same. |
-| Hint doesn't lose your folds. | The steps that are worked out for Undo on coming back make the replaced bundle a move at a time, and then the present one, each of whose steps still keeps it. An order with no moves keeps no replaced bundle. | That Hint puts the bundle aside, that later changes carry it along, that it's saved and read back, and that Undo goes through those steps. |
-| An adjusted bundle is the one that its listed moves make. | It's the very bundle that those moves give on the same open crepe. The one that's shown for a chosen fold is the one that the earlier moves give. | That the list and the panels show it, and that only the finished bundle is served, scored and kept. |
-| A change to a fold happens whole or not at all. | A change that's made keeps the earlier moves exactly, and the later ones in their order. Each later crease faces as it did, and stays on the very same line unless the bundle is turned over in between. If no turn comes after the fold, a change is never refused when its moves could be made by hand. | How far creases shift after a turn, and when that's refused. That the advice names the first fold that fails, and why. That a refusal leaves the page as it was, and one Undo gives the bundle back. |
-| Every order can earn three stars. | For a made-up order, this is checked on every call: the cook plays the chef's folds, and only offers the order if they earn three. | That the chef's folds earn three on each of the menu's eight orders, and that the cook finds an order at all. |
-
-The tests compare layers, depths, cuts, smears and bites with a slow model that follows single spots
-through the folds, and the fit with one that tries every twentieth of a degree. Adjusted folds are
-compared with a model that carries two points of each crease through the turns. They use up to six
-generated folds and turns, both square and askew, and seams that are aimed at a morsel. Page tests
-drag, interrupt and serve as a person would, in one tab and in several, by touch on five sizes of
-phone, and read back the figures and some pixels of each picture. They also damage what's saved, and
-fill the browser's storage. Random sessions of hints, turns, adjusting, undoing, serving, changing
-orders and reloading are compared with a plain model, and so are up to five tabs that go from order
-to order.
-
-## Rules that the brief leaves open
-
-- A fold takes all the layers on one side of its line, and lays them on top. To fold under, turn the
-  bundle over first, which doesn't count as a fold. Crepe has no thickness when it's folded.
-- A fold is refused if it would leave more than 128 flat parts.
-- The bundle goes into the cone whichever way sinks deepest, give or take 3 mm to stand straighter.
-  It's said to fit whenever some way does, though a way with under 0.1 mm to spare can be missed.
-- Bites are circles 86 mm across, taken in rows from the top. One that would have less than a
-  twentieth of the batter, which is 35 cm², is a nibble. It's judged as part of the next bite, or
-  else of the last, so a dry nibble costs no star by itself.
-- A bite has a filling if any of it is inside, on any layer. That goes for any part of a piece of
-  fruit, even one that a crease has carried away from the rest. The tally counts each piece once, at
-  the bite that has its center.
-- Praise says that there was only a whisper of a spread that's thin, or of a fruit that has none of
-  its centers in the bite. It names every such filling.
-- Praise implies that the earlier bites were good only if none lacked a filling or was too thick.
-- If under 0.01 mm² of a topping shows on a layer, that's taken for rounding. A filling that shows
-  only edge-on, between two layers, isn't on a face.
-- A bite is as thick as its deepest stack. Layers that only meet at their edges are no stack, and
-  nor are those that overlap by under 0.002 mm. A stack or a filling that's under 0.02 mm wide within
-  a bite may be taken for rounding.
-- An arrow takes the pin 3 mm whenever the bundle reaches more than that far past it. If that's off
-  the crepe, the pin also goes sideways, no more than it needs to stay on, give or take 0.1 mm.
-- A press within 7 mm of the crepe takes hold of it, and one that's farther off draws a line.
-- Turning over can change the bites. When the finished bundle would earn more stars turned over, the
-  advice says so, ahead of anything but a refusal. It doesn't while the panels are following a drag.
-- When a clean bundle fits but has bad bites, the advice is to serve it or to choose a fold to adjust.
-- The X-ray shows each hidden spread as an outline and dots, in its color on the ticket. No spread's
-  dots cover another's. Only a mess has stripes, and the X-ray adds a pink wash to one underneath.
-- Hints cost no stars.
-- A score counts from the moment of serving, for the order that was served, however the meal is
-  left.
-- For one second after a meal ends by itself, Next order ignores presses, by pointer or by key, even
-  one that's let go later. After Skip to the end, there's no such wait.
+It's proved that a new score never lowers an order's stars or changes another order's score, that
+the fewer folds are kept when the stars are equal, and that making a bundle's moves again gives the
+very same bundle. That the chef's folds earn three stars is checked on every call for a made-up
+order, and only tested for the menu's eight.
 
 ## The code
 
-Everything is in site/src. geometry/ and rules/ are plain functions, and rules/ has most of the
-claims. paint/ draws. kitchen.stet, knife.stet, progress.stet, shelf.stet and
-counter/serving.stet have the state, and the views are in table/, panels/ and counter/.
+The code is in site/src, and its styles are in site/style.css.
 
-It uses Stet's look, icons, dialog, shortcuts, list_keys and extra/undo. These were left:
+| Where | What it holds |
+|-|-|
+| geometry/, rules/ | These are plain functions, and rules/ has most of the claims. |
+| kitchen.stet | It keeps the order and the history of the work on it. |
+| hands.stet, knife.stet | They keep the chosen fold, the drag, a refusal and the cut's place. |
+| tools.stet, keys.stet | They have each change that a player can make, and its key. |
+| ordering.stet | It goes from order to order. |
+| shelf.stet, progress.stet | They save the work and the scores in the browser. |
+| app.stet, table/, panels/, counter/ | These are the views. table/flap.stet keeps the swinging flap, and counter/serving.stet the meal. |
+| paint/, screen.stet, words.stet | They draw, keep what the pictures share, and put a review into words. |
 
-- extra/gestures and extra/zoomable, because a drag here is a fold, and the view frames itself.
-- storage.records for the folds, because it loads after the page has opened, and storage.slot,
-  because it has one fixed key. shelf.stet uses Storage, with a key for each order.
-- extra/data_table, because the bites are a short list in a fixed order, with nothing to sort.
-- toasts, because advice has a line of its own above the crepe, where the player is looking.
-- tabs and tooltips, because every panel is in view during a drag, and each tool shows its name. The
+Tests lie beside what they test, or in a file that's named for their subject, such as tabs.tests.
+They share player.tests, which plays the page, and rules/samples.tests, which makes up bundles.
+
+The page uses Stet's look, icons, dialog, shortcuts, list_keys and extra/undo. It leaves these
+parts:
+
+- extra/gestures and extra/zoomable don't suit, since a drag is a fold and the view frames itself.
+- storage.records loads too late for the folds, and storage.slot has only one key.
+- extra/data_table and extra/sortable aren't needed, since bites and moves keep a fixed order.
+- Toasts aren't needed, since the advice has its own line, where the player is looking.
+- Tabs and tooltips aren't needed, since every panel is in view and each tool shows its name. The
   list of moves isn't tabs either, since it usually has none selected, and the arrows move the pin.
-- extra/sortable, because moves are never put in another order.

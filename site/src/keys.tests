@@ -1,4 +1,4 @@
-import test_tabs { css }
+import test_tabs
 import ./player { Player }
 
 with test_tabs

@@ -1,4 +1,4 @@
-import test_tabs { css, open_blank_tab, wait }
+import test_tabs { css, wait }
 import ./geometry/plane { Line, point }
 import ./player { Player, is_bare, is_batter, is_chocolate, is_cream }
 import ./rules/bundle { Bundle }

@@ -1,5 +1,5 @@
 // Adjusts folds by touch, and looks at the saucer, on small screens.
-import test_tabs { BoundingBox, css, open_blank_tab, wait }
+import test_tabs { BoundingBox, css, wait }
 import ./geometry/plane { Point, point }
 import ./paint/saucer
 import ./player { Player }

@@ -1,4 +1,4 @@
-import test_tabs { TestColor, css, wait }
+import test_tabs { css, wait }
 import ./geometry/plane { point }
 import ./player { Player }
 import ./rules/samples { eighth, fold }

@@ -1,4 +1,4 @@
-import ../geometry/plane { point, polar }
+import ../geometry/plane { point }
 import ../geometry/polygon
 import ./crepe { Crepe }
 import ./samples { Sample, Step, fold_crepe, pierce }
